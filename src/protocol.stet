@@ -1,17 +1,12 @@
 // The lines that cross the socket. A client sends one request, and reads its reply.
 import time
+import ./refusal { Refusal }
 
 pub const max_line_bytes = 64 << 10
 
 pub type Request = now
 
 pub type Reply = ok(Moment) | error(Refusal)
-
-// Why a request did nothing. Its name and its explanation are both sent.
-pub table Refusal | explanation: Str {
-  bad_request     | "that isn't a request"
-  too_long        | "a request can have at most 65536 bytes"
-}
 
 // Reads a time in RFC 3339, or a date, which stands for its midnight in UTC.
 pub fn parse_time(text: Str) -> Moment? {
