@@ -1,7 +1,9 @@
 // Serves the Unix socket, with a task for each connection.
 import net
+import tasks
 import server/listener
-import ./protocol { Reply }
+import ./hub { ClientId, Effect, Hub }
+import ./protocol { Reply, Request }
 
 // A participant may be silent for as long as it's busy. To drop it would let the clock move.
 const options: listener.Options = listener.Options {
@@ -10,35 +12,88 @@ const options: listener.Options = listener.Options {
   shutdown_timeout: 1s,
 }
 
+const reply_ready = tasks.Notify.new()
+
+shared port Shared = State { connect, submit, disconnect, has_reply, take_reply }
+
+type State { hub: Hub, last_client: ClientId = 0, replies: Map<ClientId, Reply> = Map() }
+
+fn State.connect(edit self) -> ClientId {
+  @last_client += 1
+  @last_client
+}
+
+fn State.submit(edit self, client: ClientId, request: Request) {
+  @apply(@hub.submit(client, request))
+}
+
+fn State.disconnect(edit self, client: ClientId) {
+  @apply(@hub.disconnect(client))
+  @replies.swap_remove(client)
+}
+
+fn State.has_reply(self, client: ClientId) -> Bool { @replies.has(client) }
+
+fn State.take_reply(edit self, client: ClientId) -> Reply? { @replies.swap_remove(client) }
+
+fn State.apply(edit self, take effects: List<Effect>) {
+  for effect in take effects {
+    match take effect {
+      :reply(client, reply) => {
+        @replies[client] = reply
+        reply_ready.derive(client).wake_all()
+      }
+    }
+  }
+}
+
 // Runs until SIGTERM. Returns false if it couldn't listen.
-pub fn serve(socket: Path, start: Moment) -> Bool {
+pub fn serve(socket: Path, take hub: Hub) -> Bool {
   _ = ProcessControl.umask(0o077)  // Only this user can connect to the socket.
-  listener.serve(
-    net.socket_at(socket),
-    0,
-    options,
-    _ => Console.line("listening on {socket.display()}"),
-    connection => handle_connection(edit connection, start),
-    (_, _) => {},
-  )
+  with Shared = State { hub } {
+    listener.serve(
+      net.socket_at(socket),
+      0,
+      options,
+      _ => Console.line("listening on {socket.display()}"),
+      connection => handle_connection(edit connection),
+      (_, _) => {},
+    )
+  }
+}
+
+// However a connection ends, its Session is dropped, and that runs the cleanup.
+unique type Session { client: ClientId } cleanup end_session(client)
+
+// In a shutdown it's the daemon that hangs up. A busy participant is still busy then, so it has to
+// go on holding the clock, or the sleepers would wake.
+fn end_session(client: ClientId) {
+  if not listener.is_stopping() { Shared.disconnect(client) }
 }
 
 // A bad line doesn't end the connection, since a participant would leave with it.
-fn handle_connection(edit connection: listener.Connection, now: Moment) {
+fn handle_connection(edit connection: listener.Connection) {
+  session = Session { client: Shared.connect() }
   loop {
     connection.mark_idle()
-    reply = answer_next_request(edit connection, now)
+    reply = answer_next_request(edit connection, session.client)
     connection.send(protocol.format_reply(reply))
   }
 }
 
-fn answer_next_request(edit connection: listener.Connection, now: Moment) -> Reply {
+fn answer_next_request(edit connection: listener.Connection, client: ClientId) -> Reply {
   line = connection.read_line(protocol.max_line_bytes) catch :too_long {
     connection.skip_line()
     return :error(:too_long)
   }
 
-  match protocol.parse_request(line) else return :error(:bad_request) {
-    :now => :ok(now)
+  request = protocol.parse_request(line) catch refusal { return :error(refusal) }
+  Shared.submit(client, request)
+  loop {
+    if Shared.take_reply(client) is some(reply) { return reply }
+    connection.flush()
+    outcome =
+      connection.wait_for(reply_ready.derive(client), forever, () => Shared.has_reply(client))
+    if outcome is :peer_closed { fail listener.EndReason.closed }
   }
 }

@@ -2,7 +2,7 @@
 import net
 import streams
 import tasks
-import server/scenarios { start }
+import server/scenarios { send_sigterm, start }
 import ./main
 
 fn with_daemon(scene: fn()) {
@@ -26,9 +26,39 @@ fn Client.read(edit self) -> Text {
   if has_line { @lines.line().utf8_lossy() } else { "(closed)" }
 }
 
-fn Client.ask(edit self, request: Str) -> Text {
+fn Client.write(self, request: Str) {
   @socket.add("{request}\n") catch e { panic("can't send: {e}") }
+}
+
+fn Client.ask(edit self, request: Str) -> Text {
+  @write(request)
   @read()
+}
+
+fn Client.close(take self) {
+  Net.close(@socket)
+  scenarios.wait(1s)
+}
+
+// The reply at this hour of the first day.
+fn ok_at(hour: Int) -> Text { "ok 2027-01-01T{hour.zero_pad(2)}:00:00.000Z" }
+
+fn joined(name: Str) -> Client {
+  var client = connect()
+  expect client.ask("join {name}").starts_with("ok ")
+  client
+}
+
+fn helper_of(name: Str) -> Client {
+  var client = connect()
+  expect client.ask("as {name}").starts_with("ok ")
+  client
+}
+
+fn Client.refusal(edit self, request: Str) -> Text {
+  reply = @ask(request)
+  ["error", name, ..] = reply.words().list() else return "not refused: {reply}"
+  name
 }
 
 test "the clock shows its starting time, however much real time passes" with scenarios {
@@ -46,5 +76,91 @@ test "a bad line is refused, and the connection carries on" with scenarios {
     expect client.ask("when") == "error bad_request that isn't a request"
     expect client.ask("x".repeat(65_537)).starts_with("error too_long ")
     expect client.ask("now") == "ok 2027-01-01T00:00:00.000Z"
+  })
+}
+
+test "a sleeper waits for a busy participant, however long that takes" with scenarios {
+  with_daemon(() => {
+    var a = joined("a"), b = joined("b")
+    expect a.ask("sleep 2h") == ""
+    scenarios.wait(5h)
+    expect b.ask("sleep 2027-01-01T02:00:00+01:00") == ok_at(1)
+    expect a.read() == ""
+    expect b.ask("leave") == ok_at(1)
+    expect a.read() == ok_at(2)
+    expect a.ask("sleep 30d1us") == "ok 2027-01-31T02:00:00.000001Z"
+  })
+}
+
+test "a participant leaves when its connection closes, busy or asleep" with scenarios {
+  with_daemon(() => {
+    var a = joined("a"), early = joined("early"), busy = joined("busy")
+    expect a.ask("sleep 2h") == "" and early.ask("sleep 1h") == ""
+    early.close()
+    expect a.read() == ""
+    busy.close()
+    expect a.read() == ok_at(2)
+  })
+}
+
+test "a participant is busy again if the helper that slept for it goes away" with scenarios {
+  with_daemon(() => {
+    var a = joined("a"), b = joined("b"), helper = helper_of("a")
+    expect helper.ask("sleep 1h") == ""
+    expect a.refusal("sleep 1h") == "not_busy"
+    helper.close()
+    expect b.ask("sleep 2h") == ""
+    expect a.ask("now") == ok_at(0)
+  })
+}
+
+test "a helper doesn't outlast its participant, even if the name is used again" with scenarios {
+  with_daemon(() => {
+    var a = joined("a"), helper = helper_of("a"), other = joined("other")
+    expect helper.ask("sleep 1h") == ""
+    a.close()
+    expect helper.read() == "error has_left the participant has left"
+    expect other.ask("leave") == ok_at(0) and other.ask("join a") == ok_at(0)
+    expect helper.refusal("sleep 1h") == "not_joined"
+  })
+}
+
+test "what a participant can't ask for" with scenarios {
+  with_daemon(() => {
+    var a = joined("a"), tester = connect()
+    expect tester.refusal("join a") == "name_taken"
+    expect tester.refusal("join a/b") == "bad_name"
+    expect tester.refusal("as b") == "unknown_name"
+    expect tester.refusal("sleep 1s") == "not_joined"
+    expect a.refusal("join b") == "has_joined"
+    expect a.refusal("sleep soon") == "bad_time"
+    expect a.refusal("sleep -1s") == "past"
+    expect a.refusal("sleep 2026-12-31") == "past"
+    expect a.refusal("sleep 8000y") == "too_far"
+    expect a.ask("sleep 9999-12-31T23:59:59.999999Z") == "ok 9999-12-31T23:59:59.999999Z"
+    expect a.refusal("sleep 1us") == "too_far"
+  })
+}
+
+test "ties wake in the same order, whatever order the sleeps arrive in" with scenarios {
+  with_daemon(() => {
+    var clients = [joined("b"), joined("c"), joined("a")]
+    simulate(only: [], () => tasks.each(edit clients, (_, client) => client.write("sleep 1h")))
+    for turn in [2, 0, 1] {
+      for index, edit client in clients {
+        expect client.read() == if index == turn { ok_at(1) } else { "" }
+      }
+
+      expect clients[turn].ask("leave") == ok_at(1)
+    }
+  })
+}
+
+test "a shutdown wakes nobody" with scenarios {
+  with_daemon(() => {
+    var busy = joined("busy"), sleeper = joined("sleeper")
+    expect sleeper.ask("sleep 1h") == ""
+    send_sigterm()
+    expect sleeper.read() == "(closed)" and busy.read() == "(closed)"
   })
 }

@@ -3,6 +3,7 @@ import cli
 import io
 import settings
 import ./daemon
+import ./hub { Hub }
 import ./protocol
 
 // Gives test processes one artificial clock, which jumps ahead only when they're all waiting.
@@ -24,7 +25,7 @@ fn serve(socket: Path, options: Serve) -> u8 {
       else return io.report(2, "pretend: --start has to be like 2027-01-31 or 2027-01-31T09:00:00Z")
   }
 
-  if daemon.serve(socket, start) { 0 } else { 1 }
+  if daemon.serve(socket, Hub.new(start)) { 0 } else { 1 }
 }
 
 fn main() -> u8 {

@@ -3,20 +3,61 @@ import time
 import ./refusal { Refusal }
 
 pub const max_line_bytes = 64 << 10
+const max_name_bytes = 200
 
-pub type Request = now
+// A time, as a client may give it.
+pub type When = after(Duration) | at(Moment)
 
-pub type Reply = ok(Moment) | error(Refusal)
+pub type Request = now | join(name: Text) | act_as(name: Text) | leave | sleep(When)
+
+// Every reply but a refusal has the pretend time.
+pub type Reply = ok(now: Moment) | error(Refusal)
+
+pub fn When.resolve(self, now: Moment) -> Moment {
+  claim if succeeds {
+    result == match self {
+      :after(length) => now + length
+      :at(moment) => moment
+    }
+  }
+
+  moment = match self {
+    :after(length) => now + length
+    :at(given) => given
+  }
+
+  // A later time couldn't be written in a reply.
+  if moment.ms() > time.max_millis { fail Refusal.too_far }
+  moment
+}
 
 // Reads a time in RFC 3339, or a date, which stands for its midnight in UTC.
 pub fn parse_time(text: Str) -> Moment? {
   time.parse(text) else time.Date.parse(text)?.start_of_day()
 }
 
-pub fn parse_request(line: [u8]) -> Request? {
-  match (try line.utf8()).words().list() {
+fn parse_when(text: Str) -> When {
+  if parse_time(text) is some(moment) { return :at(moment) }
+  :after(time.parse_duration(text) else fail Refusal.bad_time)
+}
+
+fn parse_name(text: Str) -> Text {
+  is_valid = 1 <= text.size <= max_name_bytes
+    and not text.starts_with("-")
+    and text.bytes.all(byte => byte.is_letter() or byte.is_digit() or byte is '.' | '-' | '_')
+  if not is_valid { fail Refusal.bad_name }
+  text
+}
+
+pub fn parse_request(line: [u8]) -> Request {
+  text = line.utf8() else fail Refusal.bad_request
+  match text.words().list() {
     ["now"] => :now
-    else => none
+    ["join", name] => :join(parse_name(name))
+    ["as", name] => :act_as(parse_name(name))
+    ["leave"] => :leave
+    ["sleep", when] => :sleep(parse_when(when))
+    else => fail Refusal.bad_request
   }
 }
 

@@ -75,6 +75,15 @@ pub fn Timeline.sleep(edit self, name: Str, until: Moment) {
   sleeper.activity = :sleeping(until)
 }
 
+// Makes a waiting participant busy again, without waking it.
+pub fn Timeline.cancel_wait(edit self, name: Str) {
+  require @participants.has(name)
+  claim @activity(name) == :busy
+  claim others_unchanged(old self, self, name)
+
+  @participants[name].activity = :busy
+}
+
 // Returns the earliest wake-up. Of those that tie, it's the one with the first name.
 pub fn Timeline.next_wake_up(self) -> WakeUp? {
   claim if result is some(next) { @activity(next.name)?.wake_time() == next.at }

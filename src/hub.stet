@@ -1,0 +1,103 @@
+// Ties the connections to the timeline: who speaks for which participant, and who is owed a reply.
+// It uses no ports, and returns what the daemon has to do.
+import ./protocol { Reply, Request }
+import ./refusal { Refusal }
+import ./timeline { Timeline }
+
+// Stands for one connection.
+pub type ClientId = Int
+
+pub type Effect = reply(ClientId, Reply)
+
+// What a connection is to a participant. One that has no role is a tester's.
+type Role =
+  | owner(name: Text)   // The participant leaves when this connection closes.
+  | helper(name: Text)  // It only speaks for the participant, as a script's commands do.
+
+fn Role.name(self) -> Str {
+  match self {
+    :owner(name) | :helper(name) => name
+  }
+}
+
+pub type Hub {
+  timeline: Timeline,
+  roles: Map<ClientId, Role> = Map(),
+  waiters: Map<Text, ClientId> = Map(),  // the connection that each waiting participant waits on
+  effects: List<Effect> = [],
+}
+
+pub fn Hub.new(start: Moment) -> Hub { Hub { timeline: Timeline.new(start) } }
+
+// Each request gets one reply, now or from a later call. A client sends no other until then.
+pub fn Hub.submit(edit self, client: ClientId, request: Request) -> List<Effect> {
+  reply = @carry_out(client, request) catch refusal { Reply.error(refusal) }
+  if reply is some(ready) { @effects.push(:reply(client, ready)) }
+  @finish()
+}
+
+pub fn Hub.disconnect(edit self, client: ClientId) -> List<Effect> {
+  if @roles.swap_remove(client) is some(role) {
+    // Whatever started the wait is running again, as a script is after its command was killed.
+    if @waiters.get(role.name()) == client {
+      @waiters.swap_remove(role.name())
+      @timeline.cancel_wait(role.name())
+    }
+
+    if role is :owner(name) { @remove(name) }
+  }
+
+  @finish()
+}
+
+// Returns none if the reply has to wait.
+fn Hub.carry_out(edit self, client: ClientId, request: Request) -> Reply? {
+  match request {
+    :now => {}
+    :join(name) => {
+      @check_has_no_role(client)
+      @timeline.join(name)
+      @roles[client] = :owner(name)
+    }
+    :act_as(name) => {
+      @check_has_no_role(client)
+      if @timeline.activity(name) is none { fail Refusal.unknown_name }
+      @roles[client] = :helper(name)
+    }
+    :leave => @remove(@participant(client))
+    :sleep(when) => {
+      name = @participant(client)
+      @timeline.sleep(name, when.resolve(@timeline.now))
+      @waiters[name] = client
+      return none
+    }
+  }
+
+  :ok(@timeline.now)
+}
+
+fn Hub.check_has_no_role(self, client: ClientId) {
+  if @roles.has(client) { fail Refusal.has_joined }
+}
+
+fn Hub.participant(self, client: ClientId) -> Text {
+  @roles.get(client)?.name() else fail Refusal.not_joined
+}
+
+// Its connections lose their roles, so that they can't speak for whoever takes the name next.
+fn Hub.remove(edit self, name: Str) {
+  @timeline.leave(name)
+  @roles.retain((_, role) => role.name() != name)
+  if @waiters.swap_remove(name) is some(waiter) { @effects.push(:reply(waiter, :error(:has_left))) }
+}
+
+// Any change may have freed the clock, so each one ends here.
+fn Hub.finish(edit self) -> List<Effect> {
+  if @timeline.advance() is some(woken) { @end_wait(woken, :ok(@timeline.now)) }
+  replace(edit @effects, [])
+}
+
+fn Hub.end_wait(edit self, name: Str, take reply: Reply) {
+  waiter = @waiters.swap_remove(name) else panic("a waiting participant has a connection")
+  @effects.push(:reply(waiter, reply))
+}
