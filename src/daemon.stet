@@ -1,6 +1,7 @@
 // Serves the Unix socket, with a task for each connection.
 import net
 import tasks
+import server/config
 import server/listener
 import ./hub { ClientId, Effect, Hub }
 import ./protocol { Reply, Request }
@@ -43,6 +44,7 @@ fn State.apply(edit self, take effects: List<Effect>) {
         @replies[client] = reply
         reply_ready.derive(client).wake_all()
       }
+      :log(line) => Log.line(line)
     }
   }
 }
@@ -88,6 +90,7 @@ fn answer_next_request(edit connection: listener.Connection, client: ClientId) -
   }
 
   request = protocol.parse_request(line) catch refusal { return :error(refusal) }
+  if request is :send(_, _) and not config.has_memory_for_growth() { return :error(:full) }
   Shared.submit(client, request)
   loop {
     if Shared.take_reply(client) is some(reply) { return reply }

@@ -2,7 +2,7 @@
 import net
 import streams
 import tasks
-import server/scenarios { send_sigterm, start }
+import server/scenarios { checkpoint, send_sigterm, start }
 import ./main
 
 fn with_daemon(scene: fn()) {
@@ -42,6 +42,10 @@ fn Client.close(take self) {
 
 // The reply at this hour of the first day.
 fn ok_at(hour: Int) -> Text { "ok 2027-01-01T{hour.zero_pad(2)}:00:00.000Z" }
+
+fn message_at(hour: Int, sender_and_text: Str) -> Text {
+  "message 2027-01-01T{hour.zero_pad(2)}:00:00.000Z {sender_and_text}"
+}
 
 fn joined(name: Str) -> Client {
   var client = connect()
@@ -122,6 +126,7 @@ test "a helper doesn't outlast its participant, even if the name is used again" 
     expect helper.read() == "error has_left the participant has left"
     expect other.ask("leave") == ok_at(0) and other.ask("join a") == ok_at(0)
     expect helper.refusal("sleep 1h") == "not_joined"
+    expect helper.refusal("send a hello") == "not_joined"
   })
 }
 
@@ -162,5 +167,58 @@ test "a shutdown wakes nobody" with scenarios {
     expect sleeper.ask("sleep 1h") == ""
     send_sigterm()
     expect sleeper.read() == "(closed)" and busy.read() == "(closed)"
+  })
+}
+
+test "a message holds the clock until its recipient has dealt with it" with scenarios {
+  with_daemon(() => {
+    var a = joined("a"), b = joined("b")
+    expect b.ask("receive 5h") == ""
+    expect a.ask("send b  día uno ") == ok_at(0) and a.ask("sleep 1h") == ""
+    expect b.read() == message_at(0, "a  día uno ")
+    expect a.read() == ""
+
+    // The first deadline is forgotten.
+    expect b.ask("receive") == "" and a.read() == ok_at(1)
+    expect a.ask("sleep 6h") == ok_at(7) and b.read() == ""
+  })
+}
+
+test "a sleeper reads its messages in order once it wakes, and then times out" with scenarios {
+  with_daemon(() => {
+    var a = joined("a"), b = joined("b"), tester = connect()
+    expect b.ask("sleep 2h") == ""
+    expect a.ask("send b one") == ok_at(0) and tester.ask("send b") == ok_at(0)
+    expect b.read() == ""
+    expect a.ask("receive") == "" and b.read() == ok_at(2)
+    expect b.ask("receive 0s") == message_at(2, "a one")
+    expect b.ask("receive") == message_at(2, "- ")
+    expect b.ask("receive 1h") == ok_at(3)
+  })
+}
+
+test "messages that are sent at the same moment each arrive once" with scenarios {
+  with_daemon(() => {
+    var reader = joined("reader"), senders = [joined("a"), joined("b"), joined("c")]
+    expect reader.ask("receive") == ""
+    simulate(only: [], () => tasks.each(edit senders, (index, sender) => {
+      expect sender.ask("send reader {index}") == ok_at(0)
+      sender.write("sleep 2h")
+    }))
+
+    received = [reader.read(), reader.ask("receive"), reader.ask("receive")]
+    expect received.sorted() == [message_at(0, "a 0"), message_at(0, "b 1"), message_at(0, "c 2")]
+    expect reader.ask("receive 1h") == ok_at(1)
+  })
+}
+
+test "a message is refused or its loss is logged" with scenarios {
+  with_daemon(() => {
+    since = checkpoint()
+    var a = joined("a")
+    expect a.refusal("send b hello") == "unknown_name"
+    expect a.refusal("send a one\rtwo") == "bad_message"
+    expect a.ask("send a hello") == ok_at(0) and a.ask("leave") == ok_at(0)
+    expect since.log_lines() == [`"a" never read 1 of its messages`]
   })
 }

@@ -1,22 +1,24 @@
 // Ties the connections to the timeline: who speaks for which participant, and who is owed a reply.
 // It uses no ports, and returns what the daemon has to do.
-import ./protocol { Reply, Request }
+import ./protocol { Reply, Request, When }
 import ./refusal { Refusal }
-import ./timeline { Timeline }
+import ./timeline { Message, Timeline }
 
 // Stands for one connection.
 pub type ClientId = Int
 
-pub type Effect = reply(ClientId, Reply)
+pub type Effect = reply(ClientId, Reply) | log(LogLine)
 
-// What a connection is to a participant. One that has no role is a tester's.
+// What a connection is to a participant. One that has never had a role is a tester's.
 type Role =
   | owner(name: Text)   // The participant leaves when this connection closes.
   | helper(name: Text)  // It only speaks for the participant, as a script's commands do.
+  | former              // Its participant has left.
 
-fn Role.name(self) -> Str {
+fn Role.name(self) -> Str? {
   match self {
     :owner(name) | :helper(name) => name
+    :former => none
   }
 }
 
@@ -37,14 +39,14 @@ pub fn Hub.submit(edit self, client: ClientId, request: Request) -> List<Effect>
 }
 
 pub fn Hub.disconnect(edit self, client: ClientId) -> List<Effect> {
-  if @roles.swap_remove(client) is some(role) {
+  if @roles.swap_remove(client) is some(role) and role.name() is some(name) {
     // Whatever started the wait is running again, as a script is after its command was killed.
-    if @waiters.get(role.name()) == client {
-      @waiters.swap_remove(role.name())
-      @timeline.cancel_wait(role.name())
+    if @waiters.get(name) == client {
+      @waiters.swap_remove(name)
+      @timeline.cancel_wait(name)
     }
 
-    if role is :owner(name) { @remove(name) }
+    if role is :owner(_) { @remove(name) }
   }
 
   @finish()
@@ -71,13 +73,32 @@ fn Hub.carry_out(edit self, client: ClientId, request: Request) -> Reply? {
       @waiters[name] = client
       return none
     }
+    :send(to, text) => @send(client, to, text)
+    :receive(when) => return @receive(client, when)
   }
 
   :ok(@timeline.now)
 }
 
+fn Hub.send(edit self, client: ClientId, to: Str, text: Str) {
+  sender: Text? = if @roles.has(client) { @participant(client) } else { none }
+  if sender is some(name) { @timeline.check_is_busy(name) }
+  if @timeline.send(to, Message { sender, text }) {
+    message = @timeline.receive(to, none) else panic("a message was just sent")
+    @end_wait(to, :message(@timeline.now, message))
+  }
+}
+
+fn Hub.receive(edit self, client: ClientId, when: When?) -> Reply? {
+  name = @participant(client)
+  until = when.map(given => given.resolve(@timeline.now))
+  if @timeline.receive(name, until) is some(message) { return :message(@timeline.now, message) }
+  @waiters[name] = client
+  none
+}
+
 fn Hub.check_has_no_role(self, client: ClientId) {
-  if @roles.has(client) { fail Refusal.has_joined }
+  if @roles.get(client)?.name() is not none { fail Refusal.has_joined }
 }
 
 fn Hub.participant(self, client: ClientId) -> Text {
@@ -86,8 +107,16 @@ fn Hub.participant(self, client: ClientId) -> Text {
 
 // Its connections lose their roles, so that they can't speak for whoever takes the name next.
 fn Hub.remove(edit self, name: Str) {
+  unread = @timeline.participants[name].inbox.size
+  if unread > 0 {
+    @effects.push(:log("{name} never read {unread} of its messages"))
+  }
+
   @timeline.leave(name)
-  @roles.retain((_, role) => role.name() != name)
+  for _, edit role in @roles {
+    if role.name() == name { role = :former }
+  }
+
   if @waiters.swap_remove(name) is some(waiter) { @effects.push(:reply(waiter, :error(:has_left))) }
 }
 

@@ -1,17 +1,26 @@
 // The lines that cross the socket. A client sends one request, and reads its reply.
 import time
 import ./refusal { Refusal }
+import ./timeline { Message }
 
 pub const max_line_bytes = 64 << 10
 const max_name_bytes = 200
+const no_sender = "-"  // No name begins with a dash.
 
 // A time, as a client may give it.
 pub type When = after(Duration) | at(Moment)
 
-pub type Request = now | join(name: Text) | act_as(name: Text) | leave | sleep(When)
+pub type Request =
+  | now
+  | join(name: Text)
+  | act_as(name: Text)
+  | leave
+  | sleep(When)
+  | send(to: Text, text: Text)
+  | receive(until: When?)
 
 // Every reply but a refusal has the pretend time.
-pub type Reply = ok(now: Moment) | error(Refusal)
+pub type Reply = ok(now: Moment) | message(now: Moment, Message) | error(Refusal)
 
 pub fn When.resolve(self, now: Moment) -> Moment {
   claim if succeeds {
@@ -49,14 +58,25 @@ fn parse_name(text: Str) -> Text {
   text
 }
 
+// All that follows the space after the name is the message.
+fn parse_send(operands: Str) -> Request {
+  (to, rest) = operands.cut(' ')
+  text = rest else ""
+  if text.has('\r') or text.has('\n') { fail Refusal.bad_message }
+  :send(parse_name(to), text)
+}
+
 pub fn parse_request(line: [u8]) -> Request {
   text = line.utf8() else fail Refusal.bad_request
+  if text.strip_prefix("send ") is some(operands) { return parse_send(operands) }
   match text.words().list() {
     ["now"] => :now
     ["join", name] => :join(parse_name(name))
     ["as", name] => :act_as(parse_name(name))
     ["leave"] => :leave
     ["sleep", when] => :sleep(parse_when(when))
+    ["receive"] => :receive(none)
+    ["receive", when] => :receive(parse_when(when))
     else => fail Refusal.bad_request
   }
 }
@@ -64,6 +84,8 @@ pub fn parse_request(line: [u8]) -> Request {
 pub fn format_reply(reply: Reply) -> Text {
   match reply {
     :ok(now) => "ok {time.format(now)}\n"
+    :message(now, message) =>
+      "message {time.format(now)} {message.sender else no_sender} {message.text}\n"
     :error(refusal) => "error {refusal.name} {refusal.explanation}\n"
   }
 }

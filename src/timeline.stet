@@ -2,35 +2,58 @@
 // processes, and only `advance` changes the time.
 import ./refusal { Refusal }
 
-pub type Activity = busy | sleeping(until: Moment)
+pub type Activity =
+  | busy
+  | sleeping(until: Moment)
+  | receiving(until: Moment?)  // waiting for a message, perhaps with a deadline
 
 pub fn Activity.holds_clock(self) -> Bool {
   claim result == (self is :busy)
 
   match self {
     :busy => true
-    :sleeping(_) => false
+    :sleeping(_) | :receiving(_) => false
   }
 }
 
 pub fn Activity.wake_time(self) -> Moment? {
+  claim every at: Moment {
+    (result == at) == (self == :sleeping(at) or self == :receiving(at))
+  }
+
   match self {
     :busy => none
     :sleeping(until) => until
+    :receiving(deadline) => deadline
   }
 }
 
-pub data Participant { activity: Activity }
+// A message with no sender is from a tester.
+pub data Message { sender: Text?, text: Text }
+
+pub data Participant { activity: Activity, inbox: Deque<Message> = Deque() }
 
 pub data WakeUp { at: Moment, name: Text }
 
 pub type Timeline { pub readonly now: Moment, pub readonly participants: Map<Text, Participant> }
   // Nobody oversleeps.
   claim every _, each in @participants {
-    if each.activity is :sleeping(until) { @now <= until }
+    if each.activity.wake_time() is some(at) { @now <= at }
+  }
+  // Nobody is left waiting for a message that has already been sent.
+  claim every _, each in @participants {
+    if each.activity is :receiving(_) { each.inbox.is_empty() }
   }
   claim every method { @now >= old @now }
   claim every method except [advance] { @now == old @now }
+  // Messages come only by `send`, and go only by `receive` or with their recipient.
+  claim every method except [send, receive, leave] {
+    every name: Text { unread(self, name) == unread(old self, name) }
+  }
+
+spec fn unread(timeline: Timeline, name: Str) -> [Message] {
+  if timeline.participants.get(name) is some(each) { each.inbox.into_list() } else { [] }
+}
 
 // Says that only the participant called `name` may have changed, come or gone.
 spec fn others_unchanged(before: Timeline, after: Timeline, name: Str) -> Bool {
@@ -69,10 +92,59 @@ pub fn Timeline.sleep(edit self, name: Str, until: Moment) {
   claim if fails { identical(self, old self) } else { @activity(name) == :sleeping(until) }
   claim others_unchanged(old self, self, name)
 
-  edit sleeper = @participants.get(name) else fail Refusal.unknown_name
-  if sleeper.activity is not :busy { fail Refusal.not_busy }
+  @check_is_busy(name)
   if until < @now { fail Refusal.past }
-  sleeper.activity = :sleeping(until)
+  @participants[name].activity = :sleeping(until)
+}
+
+// Only a participant that holds the clock may act.
+pub fn Timeline.check_is_busy(self, name: Str) {
+  claim succeeds == (@activity(name) == :busy)
+
+  activity = @activity(name) else fail Refusal.unknown_name
+  if activity is not :busy { fail Refusal.not_busy }
+}
+
+// Returns true if the recipient was waiting for a message. It's then busy, so the clock stays still
+// while the message travels. A sleeper sleeps on.
+pub fn Timeline.send(edit self, to: Str, take message: Message) -> Bool {
+  claim succeeds == (old @participants).has(to)
+  claim if fails {
+    identical(self, old self)
+  } else {
+    unread(self, to) == unread(old self, to) + [old message]
+      and result == ((old self).activity(to) is some(:receiving(_)))
+      and if result { @activity(to) == :busy } else { @activity(to) == (old self).activity(to) }
+  }
+
+  claim others_unchanged(old self, self, to)
+
+  edit recipient = @participants.get(to) else fail Refusal.unknown_name
+  was_receiving = recipient.activity is :receiving(_)
+  if was_receiving { recipient.activity = :busy }
+  recipient.inbox.push_back(message)
+  was_receiving
+}
+
+// Returns the oldest unread message. If there's none, the participant starts to wait for one.
+pub fn Timeline.receive(edit self, name: Str, until: Moment?) -> Message? {
+  claim succeeds == ((old self).activity(name) == :busy and (until else @now) >= @now)
+  claim if fails {
+    identical(self, old self)
+  } else if result is some(message) {
+    unread(old self, name) == [message] + unread(self, name) and @activity(name) == :busy
+  } else {
+    unread(old self, name).size == 0 and @activity(name) == :receiving(until)
+  }
+
+  claim others_unchanged(old self, self, name)
+
+  @check_is_busy(name)
+  if until is some(deadline) and deadline < @now { fail Refusal.past }
+  edit recipient = @participants[name]
+  message = recipient.inbox.pop_front()
+  if message is none { recipient.activity = :receiving(until) }
+  message
 }
 
 // Makes a waiting participant busy again, without waking it.
@@ -113,7 +185,7 @@ pub fn Timeline.advance(edit self) -> Text? {
 
   // Whoever wakes had asked for exactly this time, and nobody else is disturbed.
   claim if result is some(woken) {
-    (old self).activity(woken) == :sleeping(@now)
+    (old self).activity(woken)?.wake_time() == @now
       and @activity(woken) == :busy
       and others_unchanged(old self, self, woken)
   }
@@ -123,13 +195,13 @@ pub fn Timeline.advance(edit self) -> Text? {
   // Ties go in order of name.
   claim if result is some(woken) {
     every name, each in old @participants {
-      if each.activity == :sleeping(@now) { woken <= name }
+      if each.activity.wake_time() == @now { woken <= name }
     }
   }
 
   // The clock doesn't stall: someone is now busy, or nobody has a time to wake at.
   claim (any _, each in @participants { each.activity is :busy })
-    or every _, each in @participants { each.activity is not :sleeping(_) }
+    or every _, each in @participants { each.activity.wake_time() is none }
 
   if @is_held() { return none }
   next = try @next_wake_up()
