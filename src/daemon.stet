@@ -90,7 +90,10 @@ fn answer_next_request(edit connection: listener.Connection, client: ClientId) -
   }
 
   request = protocol.parse_request(line) catch refusal { return :error(refusal) }
-  if request is :send(_, _) and not config.has_memory_for_growth() { return :error(:full) }
+  if request is :send(_, _) | :announce(_) and not config.has_memory_for_growth() {
+    return :error(:full)
+  }
+
   Shared.submit(client, request)
   loop {
     if Shared.take_reply(client) is some(reply) { return reply }

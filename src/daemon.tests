@@ -222,3 +222,30 @@ test "a message is refused or its loss is logged" with scenarios {
     expect since.log_lines() == [`"a" never read 1 of its messages`]
   })
 }
+
+test "a child holds the clock until it joins, even if its parent has gone" with scenarios {
+  with_daemon(() => {
+    var parent = joined("parent"), sleeper = joined("sleeper"), child = connect()
+    expect parent.ask("announce child") == ok_at(0) and parent.ask("send child hi") == ok_at(0)
+    parent.close()
+    expect sleeper.ask("sleep 1h") == ""
+    expect child.refusal("as child") == "not_arrived"
+    expect child.ask("join child") == ok_at(0) and sleeper.read() == ""
+    expect child.ask("receive") == message_at(0, "parent hi")
+    expect child.ask("receive") == "" and sleeper.read() == ok_at(1)
+  })
+}
+
+test "only a child that hasn't joined can be reported lost" with scenarios {
+  with_daemon(() => {
+    since = checkpoint()
+    var parent = joined("parent"), tester = connect()
+    expect parent.ask("announce child") == ok_at(0) and parent.ask("sleep 1h") == ""
+    expect tester.refusal("announce child") == "name_taken"
+    expect tester.refusal("lost parent") == "has_arrived"
+    expect tester.refusal("lost other") == "unknown_name"
+    expect parent.read() == ""
+    expect tester.ask("lost child") == ok_at(0) and parent.read() == ok_at(1)
+    expect since.log_lines() == [`"child" is lost`]
+  })
+}

@@ -63,7 +63,8 @@ fn Hub.carry_out(edit self, client: ClientId, request: Request) -> Reply? {
     }
     :act_as(name) => {
       @check_has_no_role(client)
-      if @timeline.activity(name) is none { fail Refusal.unknown_name }
+      activity = @timeline.activity(name) else fail Refusal.unknown_name
+      if activity is :announced { fail Refusal.not_arrived }
       @roles[client] = :helper(name)
     }
     :leave => @remove(@participant(client))
@@ -75,14 +76,18 @@ fn Hub.carry_out(edit self, client: ClientId, request: Request) -> Reply? {
     }
     :send(to, text) => @send(client, to, text)
     :receive(when) => return @receive(client, when)
+    :announce(child) => {
+      _ = @speaker(client)
+      @timeline.announce(child)
+    }
+    :lost(child) => @report_lost(child)
   }
 
   :ok(@timeline.now)
 }
 
 fn Hub.send(edit self, client: ClientId, to: Str, text: Str) {
-  sender: Text? = if @roles.has(client) { @participant(client) } else { none }
-  if sender is some(name) { @timeline.check_is_busy(name) }
+  sender = @speaker(client)
   if @timeline.send(to, Message { sender, text }) {
     message = @timeline.receive(to, none) else panic("a message was just sent")
     @end_wait(to, :message(@timeline.now, message))
@@ -97,6 +102,13 @@ fn Hub.receive(edit self, client: ClientId, when: When?) -> Reply? {
   none
 }
 
+fn Hub.report_lost(edit self, child: Str) {
+  unread = @timeline.participants.get(child)?.inbox.size else fail Refusal.unknown_name
+  @timeline.report_lost(child)
+  @effects.push(:log("{child} is lost"))
+  @log_unread(child, unread)
+}
+
 fn Hub.check_has_no_role(self, client: ClientId) {
   if @roles.get(client)?.name() is not none { fail Refusal.has_joined }
 }
@@ -105,13 +117,23 @@ fn Hub.participant(self, client: ClientId) -> Text {
   @roles.get(client)?.name() else fail Refusal.not_joined
 }
 
+// For a request that a tester may make too. Returns the busy participant, or none for a tester.
+fn Hub.speaker(self, client: ClientId) -> Text? {
+  if not @roles.has(client) { return none }
+  name = @participant(client)
+  @timeline.check_is_busy(name)
+  name
+}
+
+fn Hub.log_unread(edit self, name: Str, count: Int) {
+  if count > 0 {
+    @effects.push(:log("{name} never read {count} of its messages"))
+  }
+}
+
 // Its connections lose their roles, so that they can't speak for whoever takes the name next.
 fn Hub.remove(edit self, name: Str) {
-  unread = @timeline.participants[name].inbox.size
-  if unread > 0 {
-    @effects.push(:log("{name} never read {unread} of its messages"))
-  }
-
+  @log_unread(name, @timeline.participants[name].inbox.size)
   @timeline.leave(name)
   for _, edit role in @roles {
     if role.name() == name { role = :former }

@@ -18,6 +18,8 @@ pub type Request =
   | sleep(When)
   | send(to: Text, text: Text)
   | receive(until: When?)
+  | announce(child: Text)
+  | lost(child: Text)
 
 // Every reply but a refusal has the pretend time.
 pub type Reply = ok(now: Moment) | message(now: Moment, Message) | error(Refusal)
@@ -77,6 +79,8 @@ pub fn parse_request(line: [u8]) -> Request {
     ["sleep", when] => :sleep(parse_when(when))
     ["receive"] => :receive(none)
     ["receive", when] => :receive(parse_when(when))
+    ["announce", child] => :announce(parse_name(child))
+    ["lost", child] => :lost(parse_name(child))
     else => fail Refusal.bad_request
   }
 }

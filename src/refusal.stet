@@ -10,6 +10,8 @@ pub table Refusal | explanation: Str {
   has_left        | "the participant has left"
   name_taken      | "that name is in use"
   unknown_name    | "nobody has that name"
+  not_arrived     | "that child hasn't joined yet"
+  has_arrived     | "that participant has joined, so it isn't lost"
   not_busy        | "the participant is already waiting"
   past            | "that time has passed"
   too_far         | "the clock ends with the year 9999"

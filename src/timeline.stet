@@ -3,15 +3,16 @@
 import ./refusal { Refusal }
 
 pub type Activity =
+  | announced  // a child that has yet to join
   | busy
   | sleeping(until: Moment)
   | receiving(until: Moment?)  // waiting for a message, perhaps with a deadline
 
 pub fn Activity.holds_clock(self) -> Bool {
-  claim result == (self is :busy)
+  claim result == (self is :busy | :announced)
 
   match self {
-    :busy => true
+    :announced | :busy => true
     :sleeping(_) | :receiving(_) => false
   }
 }
@@ -22,7 +23,7 @@ pub fn Activity.wake_time(self) -> Moment? {
   }
 
   match self {
-    :busy => none
+    :announced | :busy => none
     :sleeping(until) => until
     :receiving(deadline) => deadline
   }
@@ -47,8 +48,14 @@ pub type Timeline { pub readonly now: Moment, pub readonly participants: Map<Tex
   claim every method { @now >= old @now }
   claim every method except [advance] { @now == old @now }
   // Messages come only by `send`, and go only by `receive` or with their recipient.
-  claim every method except [send, receive, leave] {
+  claim every method except [send, receive, leave, report_lost] {
     every name: Text { unread(self, name) == unread(old self, name) }
+  }
+  // A child stays announced until it joins or is reported lost.
+  claim every method except [join, report_lost] {
+    every name: Text {
+      if (old self).activity(name) == :announced { @activity(name) == :announced }
+    }
   }
 
 spec fn unread(timeline: Timeline, name: Str) -> [Message] {
@@ -70,16 +77,38 @@ pub fn Timeline.is_held(self) -> Bool {
   @participants.any((_, each) => each.activity.holds_clock())
 }
 
-pub fn Timeline.join(edit self, name: Str) {
+pub fn Timeline.announce(edit self, name: Str) {
   claim fails == (old @participants).has(name)
-  claim if fails { identical(self, old self) } else { @activity(name) == :busy }
+  claim if fails { identical(self, old self) } else { @activity(name) == :announced }
   claim others_unchanged(old self, self, name)
 
   if @participants.has(name) { fail Refusal.name_taken }
-  @participants[name] = Participant { activity: :busy }
+  @participants[name] = Participant { activity: :announced }
+}
+
+pub fn Timeline.report_lost(edit self, name: Str) {
+  claim succeeds == ((old self).activity(name) == :announced)
+  claim if fails { identical(self, old self) } else { not @participants.has(name) }
+  claim others_unchanged(old self, self, name)
+
+  activity = @activity(name) else fail Refusal.unknown_name
+  if activity is not :announced { fail Refusal.has_arrived }
+  @participants.swap_remove(name)
+}
+
+// The name may be new or announced. A child gets the messages that were sent before it joined.
+pub fn Timeline.join(edit self, name: Str) {
+  claim succeeds == ((old self).activity(name) is none | some(:announced))
+  claim if fails { identical(self, old self) } else { @activity(name) == :busy }
+  claim others_unchanged(old self, self, name)
+
+  edit joiner = @participants.get_or_insert(name, Participant { activity: :announced })
+  if joiner.activity is not :announced { fail Refusal.name_taken }
+  joiner.activity = :busy
 }
 
 pub fn Timeline.leave(edit self, name: Str) {
+  require @activity(name) != :announced
   claim not @participants.has(name)
   claim others_unchanged(old self, self, name)
 
@@ -97,7 +126,7 @@ pub fn Timeline.sleep(edit self, name: Str, until: Moment) {
   @participants[name].activity = :sleeping(until)
 }
 
-// Only a participant that holds the clock may act.
+// A participant may act only while it's busy.
 pub fn Timeline.check_is_busy(self, name: Str) {
   claim succeeds == (@activity(name) == :busy)
 
@@ -149,7 +178,7 @@ pub fn Timeline.receive(edit self, name: Str, until: Moment?) -> Message? {
 
 // Makes a waiting participant busy again, without waking it.
 pub fn Timeline.cancel_wait(edit self, name: Str) {
-  require @participants.has(name)
+  require @activity(name) is some(:sleeping(_) | :receiving(_))
   claim @activity(name) == :busy
   claim others_unchanged(old self, self, name)
 
@@ -178,9 +207,9 @@ pub fn Timeline.next_wake_up(self) -> WakeUp? {
 // If everyone is waiting, jumps to the next wake-up and returns who woke. That participant then
 // holds the clock, so those who tie take turns.
 pub fn Timeline.advance(edit self) -> Text? {
-  // Nothing happens while anyone is busy.
+  // Nothing happens while anyone is busy, or a child has yet to join.
   claim every _, each in old @participants {
-    if each.activity is :busy { result is none and identical(self, old self) }
+    if each.activity is :busy | :announced { result is none and identical(self, old self) }
   }
 
   // Whoever wakes had asked for exactly this time, and nobody else is disturbed.
@@ -199,8 +228,8 @@ pub fn Timeline.advance(edit self) -> Text? {
     }
   }
 
-  // The clock doesn't stall: someone is now busy, or nobody has a time to wake at.
-  claim (any _, each in @participants { each.activity is :busy })
+  // The clock doesn't stall: someone now holds it, or nobody has a time to wake at.
+  claim (any _, each in @participants { each.activity is :busy | :announced })
     or every _, each in @participants { each.activity.wake_time() is none }
 
   if @is_held() { return none }
