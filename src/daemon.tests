@@ -249,3 +249,43 @@ test "only a child that hasn't joined can be reported lost" with scenarios {
     expect since.log_lines() == [`"child" is lost`]
   })
 }
+
+test "a stop lets those who are due at it wake, and nobody after it" with scenarios {
+  with_daemon(() => {
+    var a = joined("a"), tester = connect()
+    expect tester.ask("stop 2027-01-01T02:00:00Z") == ok_at(0)
+    expect a.ask("sleep 2h") == ok_at(2) and a.ask("sleep 3h") == ""
+    expect tester.refusal("stop 2027-01-01T01:00:00Z") == "past"
+    expect tester.ask("stop 1h") == ok_at(2) and tester.ask("settle") == ok_at(3)
+    expect a.read() == ""
+    expect tester.ask("resume") == ok_at(3) and a.read() == ok_at(5)
+  })
+}
+
+test "with nothing to wake for, a stop leaves the time alone and a step moves it" with scenarios {
+  with_daemon(() => {
+    var tester = connect()
+    expect tester.ask("stop 5h") == ok_at(0) and tester.ask("settle") == ok_at(0)
+    expect tester.ask("step") == ok_at(0)
+    expect tester.ask("step 2h") == ok_at(2)
+    expect tester.refusal("step 2027-01-01") == "past"
+
+    // A step leaves the clock stopped.
+    var a = joined("a")
+    expect a.ask("sleep 1us") == ""
+  })
+}
+
+test "a step goes to the next wake-up, and ends when all who woke are waiting" with scenarios {
+  with_daemon(() => {
+    var a = joined("a"), b = joined("b"), tester = connect()
+    expect a.refusal("step") == "not_tester"
+    expect a.ask("sleep 3h") == "" and tester.ask("step") == ""
+    expect b.ask("sleep 1h") == ok_at(1) and tester.read() == ""
+    expect b.ask("sleep 2h") == "" and tester.read() == ok_at(1)
+
+    expect tester.ask("step") == "" and a.read() == ok_at(3)
+    expect a.ask("sleep 1h") == "" and b.read() == ok_at(3) and tester.read() == ""
+    expect b.ask("leave") == ok_at(3) and tester.read() == ok_at(3) and a.read() == ""
+  })
+}

@@ -2,7 +2,7 @@
 // It uses no ports, and returns what the daemon has to do.
 import ./protocol { Reply, Request, When }
 import ./refusal { Refusal }
-import ./timeline { Message, Timeline }
+import ./timeline { Message, Pace, Timeline }
 
 // Stands for one connection.
 pub type ClientId = Int
@@ -26,10 +26,11 @@ pub type Hub {
   timeline: Timeline,
   roles: Map<ClientId, Role> = Map(),
   waiters: Map<Text, ClientId> = Map(),  // the connection that each waiting participant waits on
+  settling: Set<ClientId> = Set(),  // the testers that are waiting for the clock to come to rest
   effects: List<Effect> = [],
 }
 
-pub fn Hub.new(start: Moment) -> Hub { Hub { timeline: Timeline.new(start) } }
+pub fn Hub.new(take timeline: Timeline) -> Hub { Hub { timeline } }
 
 // Each request gets one reply, now or from a later call. A client sends no other until then.
 pub fn Hub.submit(edit self, client: ClientId, request: Request) -> List<Effect> {
@@ -39,6 +40,7 @@ pub fn Hub.submit(edit self, client: ClientId, request: Request) -> List<Effect>
 }
 
 pub fn Hub.disconnect(edit self, client: ClientId) -> List<Effect> {
+  @settling.swap_remove(client)
   if @roles.swap_remove(client) is some(role) and role.name() is some(name) {
     // Whatever started the wait is running again, as a script is after its command was killed.
     if @waiters.get(name) == client {
@@ -57,12 +59,12 @@ fn Hub.carry_out(edit self, client: ClientId, request: Request) -> Reply? {
   match request {
     :now => {}
     :join(name) => {
-      @check_has_no_role(client)
+      if @is_participant(client) { fail Refusal.has_joined }
       @timeline.join(name)
       @roles[client] = :owner(name)
     }
     :act_as(name) => {
-      @check_has_no_role(client)
+      if @is_participant(client) { fail Refusal.has_joined }
       activity = @timeline.activity(name) else fail Refusal.unknown_name
       if activity is :announced { fail Refusal.not_arrived }
       @roles[client] = :helper(name)
@@ -81,6 +83,11 @@ fn Hub.carry_out(edit self, client: ClientId, request: Request) -> Reply? {
       @timeline.announce(child)
     }
     :lost(child) => @report_lost(child)
+    :stop(when) => @timeline.set_pace(:stop_at(when.resolve(@timeline.now)))
+    :step(none) => return @settle(client, :step_once)
+    :step(some(when)) => return @settle(client, :step_to(when.resolve(@timeline.now)))
+    :resume => @timeline.set_pace(:free)
+    :settle => return @settle(client, none)
   }
 
   :ok(@timeline.now)
@@ -109,9 +116,15 @@ fn Hub.report_lost(edit self, child: Str) {
   @log_unread(child, unread)
 }
 
-fn Hub.check_has_no_role(self, client: ClientId) {
-  if @roles.get(client)?.name() is not none { fail Refusal.has_joined }
+// Has the client wait until nobody holds the clock and it can go no further.
+fn Hub.settle(edit self, client: ClientId, step: Pace?) -> Reply? {
+  if @is_participant(client) { fail Refusal.not_tester }
+  if step is some(pace) { @timeline.set_pace(pace) }
+  @settling.add(client)
+  none
 }
+
+fn Hub.is_participant(self, client: ClientId) -> Bool { @roles.get(client)?.name() is not none }
 
 fn Hub.participant(self, client: ClientId) -> Text {
   @roles.get(client)?.name() else fail Refusal.not_joined
@@ -145,6 +158,11 @@ fn Hub.remove(edit self, name: Str) {
 // Any change may have freed the clock, so each one ends here.
 fn Hub.finish(edit self) -> List<Effect> {
   if @timeline.advance() is some(woken) { @end_wait(woken, :ok(@timeline.now)) }
+  if not @settling.is_empty() and not @timeline.is_held() {
+    for tester in @settling { @effects.push(:reply(tester, :ok(@timeline.now))) }
+    @settling.clear()
+  }
+
   replace(edit @effects, [])
 }
 

@@ -5,6 +5,7 @@ import settings
 import ./daemon
 import ./hub { Hub }
 import ./protocol
+import ./timeline { Timeline }
 
 // Gives test processes one artificial clock, which jumps ahead only when they're all waiting.
 // PRETEND_CLOCK has the path of the daemon's socket.
@@ -12,7 +13,8 @@ type Command =
   | serve(Serve)  // run the daemon
 
 data Serve {
-  start: Text?,  // the date or time that the clock starts at (default: the real time)
+  start: Text?,   // the date or time that the clock starts at (default: the real time)
+  stopped: Bool,  // keep the clock at its start until a tester moves it
 }
 
 Command is cli.Cli
@@ -25,7 +27,7 @@ fn serve(socket: Path, options: Serve) -> u8 {
       else return io.report(2, "pretend: --start has to be like 2027-01-31 or 2027-01-31T09:00:00Z")
   }
 
-  if daemon.serve(socket, Hub.new(start)) { 0 } else { 1 }
+  if daemon.serve(socket, Hub.new(Timeline.new(start, options.stopped))) { 0 } else { 1 }
 }
 
 fn main() -> u8 {

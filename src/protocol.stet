@@ -20,6 +20,10 @@ pub type Request =
   | receive(until: When?)
   | announce(child: Text)
   | lost(child: Text)
+  | stop(at: When)
+  | step(to: When?)
+  | resume
+  | settle
 
 // Every reply but a refusal has the pretend time.
 pub type Reply = ok(now: Moment) | message(now: Moment, Message) | error(Refusal)
@@ -81,6 +85,12 @@ pub fn parse_request(line: [u8]) -> Request {
     ["receive", when] => :receive(parse_when(when))
     ["announce", child] => :announce(parse_name(child))
     ["lost", child] => :lost(parse_name(child))
+    ["stop"] => :stop(:after(0s))
+    ["stop", when] => :stop(parse_when(when))
+    ["step"] => :step(none)
+    ["step", when] => :step(parse_when(when))
+    ["resume"] => :resume
+    ["settle"] => :settle
     else => fail Refusal.bad_request
   }
 }

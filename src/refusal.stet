@@ -7,6 +7,7 @@ pub table Refusal | explanation: Str {
   bad_message     | "a message has to be one line"
   not_joined      | "only a participant can do that"
   has_joined      | "this connection already speaks for a participant"
+  not_tester      | "a participant would hold the clock while it waited for it"
   has_left        | "the participant has left"
   name_taken      | "that name is in use"
   unknown_name    | "nobody has that name"

@@ -36,7 +36,31 @@ pub data Participant { activity: Activity, inbox: Deque<Message> = Deque() }
 
 pub data WakeUp { at: Moment, name: Text }
 
-pub type Timeline { pub readonly now: Moment, pub readonly participants: Map<Text, Participant> }
+// How far the testers let the clock go. Those who are due at a stop's very time do wake.
+pub type Pace =
+  | free
+  | stop_at(Moment)  // Cuts short a jump that would pass this time.
+  | step_to(Moment)  // The same, but goes to this time even with no wake-up to jump to.
+  | step_once        // Stops at the next wake-up, which isn't known until everyone is waiting.
+
+pub fn Pace.stop(self) -> Moment? {
+  claim every at: Moment {
+    (result == at) == (self == :stop_at(at) or self == :step_to(at))
+  }
+
+  match self {
+    :stop_at(at) | :step_to(at) => at
+    :free | :step_once => none
+  }
+}
+
+pub type Timeline {
+  pub readonly now: Moment,
+  pub readonly pace: Pace = :free,
+  pub readonly participants: Map<Text, Participant>,
+}
+  // The clock is never past a stop.
+  claim if @pace.stop() is some(stop) { @now <= stop }
   // Nobody oversleeps.
   claim every _, each in @participants {
     if each.activity.wake_time() is some(at) { @now <= at }
@@ -47,6 +71,7 @@ pub type Timeline { pub readonly now: Moment, pub readonly participants: Map<Tex
   }
   claim every method { @now >= old @now }
   claim every method except [advance] { @now == old @now }
+  claim every method except [set_pace, advance] { @pace == old @pace }
   // Messages come only by `send`, and go only by `receive` or with their recipient.
   claim every method except [send, receive, leave, report_lost] {
     every name: Text { unread(self, name) == unread(old self, name) }
@@ -69,7 +94,13 @@ spec fn others_unchanged(before: Timeline, after: Timeline, name: Str) -> Bool {
   }
 }
 
-pub fn Timeline.new(start: Moment) -> Timeline { Timeline { now: start, participants: Map() } }
+pub fn Timeline.new(start: Moment, is_stopped: Bool = false) -> Timeline {
+  Timeline {
+    now: start,
+    pace: if is_stopped { :stop_at(start) } else { :free },
+    participants: Map(),
+  }
+}
 
 pub fn Timeline.activity(self, name: Str) -> Activity? { @participants.get(name)?.activity }
 
@@ -204,8 +235,17 @@ pub fn Timeline.next_wake_up(self) -> WakeUp? {
   first
 }
 
-// If everyone is waiting, jumps to the next wake-up and returns who woke. That participant then
-// holds the clock, so those who tie take turns.
+pub fn Timeline.set_pace(edit self, pace: Pace) {
+  claim succeeds == ((pace.stop() else @now) >= @now)
+  claim if fails { identical(self, old self) } else { @pace == pace }
+  claim identical(@participants, old @participants)
+
+  if pace.stop() is some(stop) and stop < @now { fail Refusal.past }
+  @pace = pace
+}
+
+// If everyone is waiting, jumps to the next wake-up and returns who woke, unless a stop comes
+// first. Whoever woke then holds the clock, so those who tie take turns.
 pub fn Timeline.advance(edit self) -> Text? {
   // Nothing happens while anyone is busy, or a child has yet to join.
   claim every _, each in old @participants {
@@ -228,13 +268,48 @@ pub fn Timeline.advance(edit self) -> Text? {
     }
   }
 
-  // The clock doesn't stall: someone now holds it, or nobody has a time to wake at.
-  claim (any _, each in @participants { each.activity is :busy | :announced })
-    or every _, each in @participants { each.activity.wake_time() is none }
+  // A stop stays in place, and only a step to the next wake-up turns into one.
+  claim if old @pace is :step_once {
+    @pace == :stop_at(@now) or (@pace == :step_once and @now == old @now)
+  } else {
+    @pace == old @pace
+  }
+
+  // The time moves only to a wake-up or a stop.
+  claim @now == old @now or result is not none or (old @pace).stop() == @now
+
+  // The clock doesn't stall. Unless someone now holds it, every wake-up that's left is after a stop
+  // that it has reached, and any step is complete.
+  claim (any _, each in @participants { each.activity is :busy | :announced }) or is_at_rest(self)
 
   if @is_held() { return none }
-  next = try @next_wake_up()
-  @now = next.at
-  @participants[next.name].activity = :busy
-  next.name
+  next = @next_wake_up()
+  if @pace is :step_once {
+    if next is none { @pace = :stop_at(@now) }
+    if next is some(first) and first.at > @now { @pace = :stop_at(first.at) }
+  }
+
+  if next is some(first) and first.at <= (@pace.stop() else first.at) {
+    @now = first.at
+    @participants[first.name].activity = :busy
+    return first.name
+  }
+
+  match @pace {
+    :stop_at(stop) => if next is not none { @now = stop }
+    :step_to(stop) => @now = stop
+    :free | :step_once => {}
+  }
+
+  none
+}
+
+spec fn is_at_rest(timeline: Timeline) -> Bool {
+  now = timeline.now
+  pace = timeline.pace
+  pace is not :step_once
+    and (pace is not :step_to(_) or pace == :step_to(now))
+    and every _, each in timeline.participants {
+      if each.activity.wake_time() is some(at) { pace.stop() == now and at > now }
+    }
 }
