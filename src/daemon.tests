@@ -2,8 +2,10 @@
 import net
 import streams
 import tasks
+import time
 import server/scenarios { checkpoint, send_sigterm, start }
 import ./main
+import ./status { Entry }
 
 fn with_daemon(scene: fn()) {
   settings: [Str] = ["PRETEND_CLOCK=clock.sock", "serve", "--start=2027-01-01"]
@@ -287,5 +289,29 @@ test "a step goes to the next wake-up, and ends when all who woke are waiting" w
     expect tester.ask("step") == "" and a.read() == ok_at(3)
     expect a.ask("sleep 1h") == "" and b.read() == ok_at(3) and tester.read() == ""
     expect b.ask("leave") == ok_at(3) and tester.read() == ok_at(3) and a.read() == ""
+  })
+}
+
+test "the status says who holds the clock, and for how long" with scenarios {
+  with_daemon(() => {
+    var b = joined("b"), a = joined("a"), tester = connect()
+    expect a.ask("sleep 1us") == "" and b.ask("sleep 1h") == ""
+    expect a.read().starts_with("ok ") and a.ask("announce c").starts_with("ok ")
+    expect a.ask("send b hello").starts_with("ok ")
+    :status(found) = protocol.parse_reply(tester.ask("status")) else panic("no status")
+    midnight = time.parse("2027-01-01T00:00:00Z") else panic("that's a time")
+    expect found.now == midnight + 1us and found.stop is none and found.held_by == ["a", "c"]
+
+    // The simulated socket takes a few milliseconds, so this compares whole seconds. A minute
+    // passed while b waited for a reply.
+    expect found.participants.map(entry => Entry {
+      ..entry,
+      held_ms: entry.held_ms.map(ms => ms - ms % 1000),
+    })
+      == [
+        Entry { name: "a", state: :busy, held_ms: 60_000 },
+        Entry { name: "b", state: :sleeping, until: midnight + 1h, unread: 1 },
+        Entry { name: "c", state: :announced, held_ms: 0, announced_by: "a" },
+      ]
   })
 }

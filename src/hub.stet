@@ -1,7 +1,8 @@
 // Ties the connections to the timeline: who speaks for which participant, and who is owed a reply.
-// It uses no ports, and returns what the daemon has to do.
+// It never waits or touches a socket, and returns what the daemon has to do.
 import ./protocol { Reply, Request, When }
 import ./refusal { Refusal }
+import ./status { Entry, Status }
 import ./timeline { Message, Pace, Timeline }
 
 // Stands for one connection.
@@ -22,8 +23,15 @@ fn Role.name(self) -> Str? {
   }
 }
 
+// What's known of a participant besides what the timeline needs.
+data Details {
+  holding_since: MonotonicTime,  // when it last began to hold the clock
+  announced_by: Text? = none,
+}
+
 pub type Hub {
   timeline: Timeline,
+  details: Map<Text, Details> = Map(),
   roles: Map<ClientId, Role> = Map(),
   waiters: Map<Text, ClientId> = Map(),  // the connection that each waiting participant waits on
   settling: Set<ClientId> = Set(),  // the testers that are waiting for the clock to come to rest
@@ -46,6 +54,7 @@ pub fn Hub.disconnect(edit self, client: ClientId) -> List<Effect> {
     if @waiters.get(name) == client {
       @waiters.swap_remove(name)
       @timeline.cancel_wait(name)
+      @details[name].holding_since = Clock.monotonic()
     }
 
     if role is :owner(_) { @remove(name) }
@@ -61,6 +70,7 @@ fn Hub.carry_out(edit self, client: ClientId, request: Request) -> Reply? {
     :join(name) => {
       if @is_participant(client) { fail Refusal.has_joined }
       @timeline.join(name)
+      @details[name] = Details { holding_since: Clock.monotonic() }
       @roles[client] = :owner(name)
     }
     :act_as(name) => {
@@ -79,8 +89,9 @@ fn Hub.carry_out(edit self, client: ClientId, request: Request) -> Reply? {
     :send(to, text) => @send(client, to, text)
     :receive(when) => return @receive(client, when)
     :announce(child) => {
-      _ = @speaker(client)
+      announced_by = @speaker(client)
       @timeline.announce(child)
+      @details[child] = Details { holding_since: Clock.monotonic(), announced_by }
     }
     :lost(child) => @report_lost(child)
     :stop(when) => @timeline.set_pace(:stop_at(when.resolve(@timeline.now)))
@@ -88,6 +99,7 @@ fn Hub.carry_out(edit self, client: ClientId, request: Request) -> Reply? {
     :step(some(when)) => return @settle(client, :step_to(when.resolve(@timeline.now)))
     :resume => @timeline.set_pace(:free)
     :settle => return @settle(client, none)
+    :status => return :status(@status())
   }
 
   :ok(@timeline.now)
@@ -112,6 +124,7 @@ fn Hub.receive(edit self, client: ClientId, when: When?) -> Reply? {
 fn Hub.report_lost(edit self, child: Str) {
   unread = @timeline.participants.get(child)?.inbox.size else fail Refusal.unknown_name
   @timeline.report_lost(child)
+  @details.swap_remove(child)
   @effects.push(:log("{child} is lost"))
   @log_unread(child, unread)
 }
@@ -148,6 +161,7 @@ fn Hub.log_unread(edit self, name: Str, count: Int) {
 fn Hub.remove(edit self, name: Str) {
   @log_unread(name, @timeline.participants[name].inbox.size)
   @timeline.leave(name)
+  @details.swap_remove(name)
   for _, edit role in @roles {
     if role.name() == name { role = :former }
   }
@@ -168,5 +182,31 @@ fn Hub.finish(edit self) -> List<Effect> {
 
 fn Hub.end_wait(edit self, name: Str, take reply: Reply) {
   waiter = @waiters.swap_remove(name) else panic("a waiting participant has a connection")
+  @details[name].holding_since = Clock.monotonic()
   @effects.push(:reply(waiter, reply))
+}
+
+fn Hub.status(self) -> Status {
+  participants = @timeline.participants.keys().sorted().map(name => @entry(name))
+  held_by = participants.filter(entry => entry.held_ms is not none).map(entry => entry.name)
+  Status { now: @timeline.now, stop: @timeline.pace.stop(), held_by, participants }
+}
+
+fn Hub.entry(self, name: Str) -> Entry {
+  participant = @timeline.participants[name]
+  details = @details[name]
+  held_for = Clock.monotonic() - details.holding_since
+  Entry {
+    name,
+    state: match participant.activity {
+      :announced => :announced
+      :busy => :busy
+      :sleeping(_) => :sleeping
+      :receiving(_) => :receiving
+    },
+    until: participant.activity.wake_time(),
+    held_ms: if participant.activity.holds_clock() { held_for.ms() } else { none },
+    announced_by: details.announced_by,
+    unread: participant.inbox.size,
+  }
 }

@@ -1,24 +1,54 @@
-// pretend: one artificial clock for cooperating test processes.
+// pretend: one artificial clock for cooperating test processes. This is both the daemon and the
+// commands that scripts and testers use.
 import cli
 import io
 import settings
+import system
+import ./client
+import ./commands
 import ./daemon
 import ./hub { Hub }
-import ./protocol
+import ./protocol { When, parse_name, parse_when }
+import ./refusal { Refusal }
 import ./timeline { Timeline }
 
 // Gives test processes one artificial clock, which jumps ahead only when they're all waiting.
-// PRETEND_CLOCK has the path of the daemon's socket.
+// PRETEND_CLOCK is the path of the daemon's socket, and PRETEND_NAME the participant to speak for.
+// WHEN is a length such as 90s or 1d12h, a date such as 2027-01-31, or a time in RFC 3339.
 type Command =
   | serve(Serve)  // run the daemon
+  | now  // print the pretend time
+  | sleep(when: Text)  // sleep until then
+  | send(name: Text, text: cli.AnyText)  // send one line to a participant
+  | receive(when: Text?)  // print the next message's sender and text, or exit with 3 by then
+  | announce(name: Text)  // hold the clock for a child until it joins
+  | lost(name: Text)  // report that an announced child will never join
+  | leave  // stop being a participant
+  | stop(when: Text?)  // stop the clock now, or let it run no further than then
+  | step(when: Text?, Patience)  // go to the next wake-up, or to then, and stop there
+  | resume  // let the clock run freely
+  | settle(Patience)  // wait until everyone is waiting and the clock can go no further
+  | status(StatusOptions)  // show who holds the clock, and what the others wait for
 
 data Serve {
   start: Text?,   // the date or time that the clock starts at (default: the real time)
   stopped: Bool,  // keep the clock at its start until a tester moves it
 }
 
+data Patience {
+  timeout: Timeout?,  // after this much real time, say who holds the clock and exit with 3
+}
+
+data StatusOptions {
+  json: Bool,  // print it as JSON
+}
+
+type Timeout = Duration where it > 0s, "has to be more than zero"
+
 Command is cli.Cli
 Serve is cli.Cli { start as "--start TIME" }
+Patience is cli.Cli { timeout as "--timeout LENGTH" }
+StatusOptions is cli.Cli
 
 fn serve(socket: Path, options: Serve) -> u8 {
   start = match options.start {
@@ -30,12 +60,50 @@ fn serve(socket: Path, options: Serve) -> u8 {
   if daemon.serve(socket, Hub.new(Timeline.new(start, options.stopped))) { 0 } else { 1 }
 }
 
+fn participant() -> Text? {
+  name = try Env.get("PRETEND_NAME")
+  if name.is_empty() { none } else { parse_name(name) }
+}
+
+fn parse_optional_when(text: Text?) -> When? { text.map(given => parse_when(given)) }
+
+fn run(socket: Path, command: Command) -> u8 {
+  match command {
+    :serve(options) => serve(socket, options)
+    :now => commands.now(socket)
+    :sleep(when) => commands.tell(socket, participant(), :sleep(parse_when(when)))
+    :send(name, text) => commands.tell(socket, participant(), protocol.new_send(name, text.text()))
+    :receive(when) => commands.receive(socket, participant(), parse_optional_when(when))
+    :announce(name) => commands.tell(socket, participant(), :announce(parse_name(name)))
+    :lost(name) => commands.tell(socket, none, :lost(parse_name(name)))
+    :leave => commands.tell(socket, participant(), :leave)
+    :stop(when) => commands.tell(socket, none, :stop(parse_optional_when(when) else :after(0s)))
+    :step(when, patience) => commands.settle(
+      socket,
+      participant(),
+      :step(parse_optional_when(when)),
+      patience.timeout else forever,
+    )
+    :resume => commands.tell(socket, none, :resume)
+    :settle(patience) =>
+      commands.settle(socket, participant(), :settle, patience.timeout else forever)
+    :status(options) => commands.status(socket, options.json)
+  }
+}
+
+fn report(exit_code: u8, message: Str) -> u8 {
+  io.report(exit_code, "pretend: {system.unquoted_line(message)}")
+}
+
 fn main() -> u8 {
   command = cli.read<Command>("pretend") catch e { return cli.report(e) }
   socket = settings.path("PRETEND_CLOCK")
-    else return io.report(2, "pretend: set PRETEND_CLOCK to the path of the daemon's socket")
+    else return report(2, "set PRETEND_CLOCK to the path of the daemon's socket")
 
-  match command {
-    :serve(options) => serve(socket, options)
+  run(socket, command) catch e {
+    match e {
+      Refusal(bad_argument) => report(2, bad_argument.explanation)
+      client.Failure(failure) => report(1, failure.describe())
+    }
   }
 }

@@ -1,6 +1,8 @@
 // The lines that cross the socket. A client sends one request, and reads its reply.
+import json
 import time
 import ./refusal { Refusal }
+import ./status { Status }
 import ./timeline { Message }
 
 pub const max_line_bytes = 64 << 10
@@ -24,9 +26,10 @@ pub type Request =
   | step(to: When?)
   | resume
   | settle
+  | status
 
 // Every reply but a refusal has the pretend time.
-pub type Reply = ok(now: Moment) | message(now: Moment, Message) | error(Refusal)
+pub type Reply = ok(now: Moment) | message(now: Moment, Message) | status(Status) | error(Refusal)
 
 pub fn When.resolve(self, now: Moment) -> Moment {
   claim if succeeds {
@@ -51,12 +54,12 @@ pub fn parse_time(text: Str) -> Moment? {
   time.parse(text) else time.Date.parse(text)?.start_of_day()
 }
 
-fn parse_when(text: Str) -> When {
+pub fn parse_when(text: Str) -> When {
   if parse_time(text) is some(moment) { return :at(moment) }
   :after(time.parse_duration(text) else fail Refusal.bad_time)
 }
 
-fn parse_name(text: Str) -> Text {
+pub fn parse_name(text: Str) -> Text {
   is_valid = 1 <= text.size <= max_name_bytes
     and not text.starts_with("-")
     and text.bytes.all(byte => byte.is_letter() or byte.is_digit() or byte is '.' | '-' | '_')
@@ -64,17 +67,18 @@ fn parse_name(text: Str) -> Text {
   text
 }
 
-// All that follows the space after the name is the message.
-fn parse_send(operands: Str) -> Request {
-  (to, rest) = operands.cut(' ')
-  text = rest else ""
+pub fn new_send(to: Str, text: Str) -> Request {
   if text.has('\r') or text.has('\n') { fail Refusal.bad_message }
   :send(parse_name(to), text)
 }
 
 pub fn parse_request(line: [u8]) -> Request {
   text = line.utf8() else fail Refusal.bad_request
-  if text.strip_prefix("send ") is some(operands) { return parse_send(operands) }
+  if text.strip_prefix("send ") is some(operands) {
+    (to, rest) = operands.cut(' ')  // All that follows the space after the name is the message.
+    return new_send(to, rest else "")
+  }
+
   match text.words().list() {
     ["now"] => :now
     ["join", name] => :join(parse_name(name))
@@ -91,15 +95,62 @@ pub fn parse_request(line: [u8]) -> Request {
     ["step", when] => :step(parse_when(when))
     ["resume"] => :resume
     ["settle"] => :settle
+    ["status"] => :status
     else => fail Refusal.bad_request
   }
 }
 
+fn format_when(when: When) -> Text {
+  match when {
+    :after(length) => time.format_duration(length)
+    :at(moment) => time.format(moment)
+  }
+}
+
+pub fn format_request(request: Request) -> Text {
+  match request {
+    :now => "now\n"
+    :join(name) => "join {name}\n"
+    :act_as(name) => "as {name}\n"
+    :leave => "leave\n"
+    :sleep(when) => "sleep {format_when(when)}\n"
+    :send(to, text) => "send {to} {text}\n"
+    :receive(none) => "receive\n"
+    :receive(some(when)) => "receive {format_when(when)}\n"
+    :announce(child) => "announce {child}\n"
+    :lost(child) => "lost {child}\n"
+    :stop(when) => "stop {format_when(when)}\n"
+    :step(none) => "step\n"
+    :step(some(when)) => "step {format_when(when)}\n"
+    :resume => "resume\n"
+    :settle => "settle\n"
+    :status => "status\n"
+  }
+}
+
+pub fn format_message(message: Message) -> Text { "{message.sender else no_sender} {message.text}" }
+
 pub fn format_reply(reply: Reply) -> Text {
   match reply {
     :ok(now) => "ok {time.format(now)}\n"
-    :message(now, message) =>
-      "message {time.format(now)} {message.sender else no_sender} {message.text}\n"
+    :message(now, message) => "message {time.format(now)} {format_message(message)}\n"
+    :status(status) => "status {time.format(status.now)} {json.encode(status)}\n"
     :error(refusal) => "error {refusal.name} {refusal.explanation}\n"
+  }
+}
+
+pub fn parse_reply(line: [u8]) -> Reply? {
+  (kind, after_kind) = (try line.utf8()).cut(' ')
+  (word, rest) = (try after_kind).cut(' ')
+  match kind {
+    "ok" => :ok(try time.parse(word))
+    "message" => {
+      (name, text) = (try rest).cut(' ')
+      sender: Text? = if name == no_sender { none } else { name }
+      :message(try time.parse(word), Message { sender, text: try text })
+    }
+    "status" => :status(try json.try_decode<Status>(try rest))
+    "error" => :error(try Refusal.from_name(word))
+    else => none
   }
 }

@@ -1,0 +1,45 @@
+// One connection to the daemon, as the commands use it.
+import net
+import streams
+import system
+import tasks
+import ./protocol { Reply, Request }
+import ./refusal { Refusal }
+
+// A script may run its first command just after it has put the daemon in the background.
+const startup_wait = 5s
+
+pub type Client { socket: net.Conn, lines: streams.LineReader }
+
+pub type Failure = unreachable(Text) | disconnected | bad_reply | refused(Refusal)
+
+pub fn Failure.describe(self) -> Text {
+  match self {
+    :unreachable(why) => "can't reach the daemon: {why}"
+    :disconnected => "the daemon closed the connection"
+    :bad_reply => "the daemon's reply makes no sense"
+    :refused(refusal) => refusal.explanation
+  }
+}
+
+pub fn connect(path: Path) -> Client {
+  deadline = Clock.monotonic() + startup_wait
+  loop {
+    socket = net.connect_at(path) catch e {
+      if Clock.monotonic() < deadline and tasks.sleep(10ms) is :woke { continue }
+      fail Failure.unreachable("{e}")
+    }
+
+    return Client { socket, lines: streams.LineReader.new(system.no_limit) }
+  }
+}
+
+// Waits for the reply for as long as it takes. A refusal is a failure.
+pub fn Client.ask(edit self, request: Request) -> Reply {
+  @socket.add(protocol.format_request(request)) catch _ { fail Failure.disconnected }
+  has_line = @socket.next_line(edit @lines) catch _ { fail Failure.disconnected }
+  if not has_line { fail Failure.disconnected }
+  reply = protocol.parse_reply(@lines.line()) else fail Failure.bad_reply
+  if reply is :error(refusal) { fail Failure.refused(refusal) }
+  reply
+}

@@ -1,0 +1,91 @@
+// These tests run the commands against the daemon, as processes on a simulated machine.
+import net
+import server/scenarios { CommandResult, run_command, start, start_command }
+
+fn with_daemon(scene: fn()) {
+  scenarios.run(main, autostart: false, settings: ["PRETEND_CLOCK=clock.sock"], () => {
+    start(["serve", "--start=2027-01-01", "--stopped"])
+    scene()
+  })
+}
+
+// The participant lasts as long as the connection that this returns.
+fn join(name: Str) -> net.Conn {
+  {
+    socket = net.connect_at("clock.sock")
+    socket.add("join {name}\n")
+    expect socket.next()?.starts_with("ok ") == true
+    socket
+  } catch e {
+    panic("can't join: {e}")
+  }
+}
+
+fn printed(text: Str) -> CommandResult { CommandResult { stdout: "{text}\n" } }
+
+fn failed(exit_code: Int, message: Str) -> CommandResult {
+  CommandResult { exit_code, stderr: "pretend: {message}\n" }
+}
+
+test "a script sleeps while a tester steps" with scenarios {
+  with_daemon(() => {
+    _a = join("a")
+    sleep = start_command("PRETEND_NAME=a sleep 30d")
+    expect run_command("step 2027-01-15") == printed("2027-01-15T00:00:00.000Z")
+    expect run_command("status")
+      == printed("2027-01-15T00:00:00.000Z, stopped\n  a: asleep until 2027-01-31T00:00:00.000Z")
+    expect run_command("stop 1d") == CommandResult {}
+    expect run_command("settle") == printed("2027-01-16T00:00:00.000Z")
+    expect sleep.exit_code() is none
+
+    expect run_command("resume") == CommandResult {}
+    expect sleep.wait_for_exit(1s) == 0
+    expect run_command("now") == printed("2027-01-31T00:00:00.000Z")
+  })
+}
+
+test "a script receives a message, or exits with 3 at its deadline" with scenarios {
+  with_daemon(() => {
+    _a = join("a")
+    expect run_command("send a -5") == CommandResult {}
+    expect run_command("PRETEND_NAME=a send a hello") == CommandResult {}
+    expect run_command("PRETEND_NAME=a receive") == printed("- -5")
+    expect run_command("PRETEND_NAME=a receive 1h") == printed("a hello")
+    expect run_command("PRETEND_NAME=a receive 0s") == CommandResult { exit_code: 3 }
+  })
+}
+
+test "a step that takes too long says who holds the clock" with scenarios {
+  with_daemon(() => {
+    expect run_command("announce child") == CommandResult {}
+    result = run_command("step 1d --timeout 10s")
+    expect result.exit_code == 3 and result.stdout == ""
+    expect result.stderr.contains("2027-01-01T00:00:00.000Z, held by child\n")
+    expect run_command("lost child") == CommandResult {}
+    expect run_command("settle --timeout 10s") == printed("2027-01-02T00:00:00.000Z")
+  })
+}
+
+test "a command that is waiting fails if the daemon dies" with scenarios {
+  with_daemon(() => {
+    daemon = start_command("PRETEND_CLOCK=other.sock serve --stopped")
+    expect run_command("PRETEND_CLOCK=other.sock announce a") == CommandResult {}
+    step = start_command("PRETEND_CLOCK=other.sock step")
+    expect step.wait_for_exit(1m) is none
+    daemon.signal(:kill)
+    expect step.wait_for_exit(1s) == 1
+    expect step.stderr() == "pretend: the daemon closed the connection\n"
+  })
+}
+
+test "a refusal exits with 1, and a bad argument with 2" with scenarios {
+  with_daemon(() => {
+    expect run_command("sleep 1h") == failed(1, "only a participant can do that")
+    expect run_command("PRETEND_NAME=a leave") == failed(1, "nobody has that name")
+    expect run_command("stop 2026-01-01") == failed(1, "that time has passed")
+    expect run_command("PRETEND_CLOCK=missing.sock now").exit_code == 1
+    expect run_command("sleep 5") == failed(2, Refusal.bad_time.explanation)
+    expect run_command("announce a/b") == failed(2, Refusal.bad_name.explanation)
+    expect run_command("serve --start 1h").exit_code == 2
+  })
+}

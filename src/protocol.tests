@@ -1,0 +1,49 @@
+fn line_of(text: Str) -> Str { text.trim_suffix("\n") }
+
+test "a line is read as the request that it was written from" {
+  when = each(When.after(0s), :after(36h + 1us), :after(-1s), :at(Moment.from_ms(1)))
+  requests: List<Request> = [
+    :now,
+    :join("a.b_c-1"),
+    :act_as("a"),
+    :leave,
+    :sleep(when),
+    :send("a", ""),
+    :send("a", " two\twords "),
+    :receive(none),
+    :receive(when),
+    :announce("a"),
+    :lost("a"),
+    :stop(when),
+    :step(none),
+    :step(when),
+    :resume,
+    :settle,
+    :status,
+  ]
+
+  for request in requests {
+    expect parse_request(line_of(format_request(request))) == request
+  }
+}
+
+test "a message reaches its reader unchanged, or is refused" (text: Text, is_from_tester: Bool) {
+  request = new_send("b", text) catch refusal {
+    expect refusal == :bad_message and (text.has('\n') or text.has('\r'))
+    return
+  }
+
+  expect parse_request(line_of(format_request(request))) == :send("b", text)
+  sender: Text? = if is_from_tester { none } else { "a" }
+  reply = Reply.message(Moment.epoch(), Message { sender, text })
+  expect parse_reply(line_of(format_reply(reply))) == reply
+}
+
+test "every refusal is read back" (refusal: Refusal) {
+  expect parse_reply(line_of(format_reply(:error(refusal)))) == :error(refusal)
+}
+
+test "a name can't hold a second word or line" {
+  expect parse_name(each("", "-", "a b", "a\nleave", "é", "x".repeat(201))) fails :bad_name
+  expect parse_name("x".repeat(200)) succeeds
+}

@@ -1,0 +1,82 @@
+// What a tester sees of the clock. It crosses the socket as JSON.
+import json { Json }
+import time
+
+pub data Status {
+  now: Moment,
+  stop: Moment?,
+  held_by: List<Text>,
+  participants: List<Entry>,  // in order of name
+}
+
+pub type State = announced | busy | sleeping | receiving
+
+pub data Entry {
+  name: Text,
+  state: State,
+  until: Moment? = none,
+  held_ms: Int? = none,  // how long it has been holding the clock, in real time
+  announced_by: Text? = none,
+  unread: Int = 0,
+}
+
+Status is Json
+
+pub fn Status.describe(self) -> Text {
+  var lines = "{time.format(@now)}, {@describe_clock()}"
+  if @stop is some(stop) and stop > @now { lines.add("\nstops at {time.format(stop)}") }
+  for entry in @participants { lines.add("\n  {entry.name}: {entry.describe()}") }
+  lines
+}
+
+fn Status.describe_clock(self) -> Text {
+  is_stopped = @stop == @now
+  if @held_by.is_empty() {
+    return if is_stopped { "stopped" } else { "with no wake-up to jump to" }
+  }
+
+  "{if is_stopped { "stopped and " } else { "" }}held by {@held_by.join(", ")}"
+}
+
+table describe_state(state: State) -> Str {
+  :announced => "yet to join"
+  :busy      => "busy"
+  :sleeping  => "asleep"
+  :receiving => "waiting for a message"
+}
+
+fn Entry.describe(self) -> Text {
+  var words: Text = describe_state(@state)
+  if @until is some(until) { words.add(" until {time.format(until)}") }
+  if @held_ms is some(ms) {
+    words.add(" for {time.format_duration(Duration.from_ms(ms))}")
+  }
+
+  if @announced_by is some(parent) { words.add(", announced by {parent}") }
+  if @unread > 0 { words.add(", {@unread} unread") }
+  words
+}
+
+test "the holders come first, and then a line for each participant" {
+  now = Moment.epoch()
+  status = Status {
+    now,
+    stop: now + 2h,
+    held_by: ["a", "b"],
+    participants: [
+      Entry { name: "a", state: :busy, held_ms: 61_500 },
+      Entry { name: "b", state: :announced, held_ms: 20, announced_by: "a", unread: 2 },
+      Entry { name: "c", state: :sleeping, until: now + 1h },
+      Entry { name: "d", state: :receiving },
+    ],
+  }
+
+  expect status.describe() == """
+    1970-01-01T00:00:00.000Z, held by a, b
+    stops at 1970-01-01T02:00:00.000Z
+      a: busy for 1m1.5s
+      b: yet to join for 20ms, announced by a, 2 unread
+      c: asleep until 1970-01-01T01:00:00.000Z
+      d: waiting for a message
+    """
+}
