@@ -4,6 +4,7 @@ import tasks
 import server/config
 import server/listener
 import ./hub { ClientId, Effect, Hub }
+import ./processes { Lookup, OsProcess }
 import ./protocol { Reply, Request }
 
 // A participant may be silent for as long as it's busy. To drop it would let the clock move.
@@ -14,18 +15,32 @@ const options: listener.Options = listener.Options {
 }
 
 const reply_ready = tasks.Notify.new()
+const watch_added = tasks.Notify.new()
 
-shared port Shared = State { connect, submit, disconnect, has_reply, take_reply }
+shared port Shared = State {
+  connect,
+  submit,
+  disconnect,
+  has_reply,
+  take_reply,
+  next_watch,
+  process_ended,
+}
 
-type State { hub: Hub, last_client: ClientId = 0, replies: Map<ClientId, Reply> = Map() }
+type State {
+  hub: Hub,
+  last_client: ClientId = 0,
+  replies: Map<ClientId, Reply> = Map(),
+  new_watches: List<OsProcess> = [],
+}
 
 fn State.connect(edit self) -> ClientId {
   @last_client += 1
   @last_client
 }
 
-fn State.submit(edit self, client: ClientId, request: Request) {
-  @apply(@hub.submit(client, request))
+fn State.submit(edit self, client: ClientId, request: Request, process: Lookup) {
+  @apply(@hub.submit(client, request, process))
 }
 
 fn State.disconnect(edit self, client: ClientId) {
@@ -37,12 +52,20 @@ fn State.has_reply(self, client: ClientId) -> Bool { @replies.has(client) }
 
 fn State.take_reply(edit self, client: ClientId) -> Reply? { @replies.swap_remove(client) }
 
+fn State.next_watch(edit self) -> OsProcess? { @new_watches.pop() }
+
+fn State.process_ended(edit self, process: OsProcess) { @apply(@hub.process_ended(process)) }
+
 fn State.apply(edit self, take effects: List<Effect>) {
   for effect in take effects {
     match take effect {
       :reply(client, reply) => {
         @replies[client] = reply
         reply_ready.derive(client).wake_all()
+      }
+      :watch(process) => {
+        @new_watches.push(process)
+        watch_added.wake_all()
       }
       :log(line) => Log.line(line)
     }
@@ -60,8 +83,17 @@ pub fn serve(socket: Path, take hub: Hub) -> Bool {
       _ => Console.line("listening on {socket.display()}"),
       connection => handle_connection(edit connection),
       (_, _) => {},
+      background: watch_processes,
     )
   }
+}
+
+fn watch_processes() {
+  tasks.workers(
+    max_tasks: tasks.unlimited,
+    () => watch_added.wait_for_item(() => Shared.next_watch()),
+    process => if processes.wait_for_end(process) { Shared.process_ended(process) },
+  )
 }
 
 // However a connection ends, its Session is dropped, and that runs the cleanup.
@@ -94,7 +126,13 @@ fn answer_next_request(edit connection: listener.Connection, client: ClientId) -
     return :error(:full)
   }
 
-  Shared.submit(client, request)
+  process: Lookup = match request {
+    :join(_) => processes.peer(connection.socket)
+    :watch(_, pid) => processes.named_by_peer(connection.socket, pid)
+    else => :hidden
+  }
+
+  Shared.submit(client, request, process)
   loop {
     if Shared.take_reply(client) is some(reply) { return reply }
     connection.flush()

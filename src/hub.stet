@@ -1,5 +1,6 @@
 // Ties the connections to the timeline: who speaks for which participant, and who is owed a reply.
 // It never waits or touches a socket, and returns what the daemon has to do.
+import ./processes { Lookup, OsProcess }
 import ./protocol { Reply, Request, When }
 import ./refusal { Refusal }
 import ./status { Entry, Status }
@@ -8,7 +9,7 @@ import ./timeline { Message, Pace, Timeline }
 // Stands for one connection.
 pub type ClientId = Int
 
-pub type Effect = reply(ClientId, Reply) | log(LogLine)
+pub type Effect = reply(ClientId, Reply) | watch(OsProcess) | log(LogLine)
 
 // What a connection is to a participant. One that has never had a role is a tester's.
 type Role =
@@ -26,6 +27,7 @@ fn Role.name(self) -> Str? {
 // What's known of a participant besides what the timeline needs.
 data Details {
   holding_since: MonotonicTime,  // when it last began to hold the clock
+  process: OsProcess? = none,    // When this ends, the participant has left or the child is lost.
   announced_by: Text? = none,
 }
 
@@ -35,14 +37,16 @@ pub type Hub {
   roles: Map<ClientId, Role> = Map(),
   waiters: Map<Text, ClientId> = Map(),  // the connection that each waiting participant waits on
   settling: Set<ClientId> = Set(),  // the testers that are waiting for the clock to come to rest
+  watched: Set<OsProcess> = Set(),
   effects: List<Effect> = [],
 }
 
 pub fn Hub.new(take timeline: Timeline) -> Hub { Hub { timeline } }
 
 // Each request gets one reply, now or from a later call. A client sends no other until then.
-pub fn Hub.submit(edit self, client: ClientId, request: Request) -> List<Effect> {
-  reply = @carry_out(client, request) catch refusal { Reply.error(refusal) }
+// `process` is the caller's for a `join`, and the one that's named for a `watch`.
+pub fn Hub.submit(edit self, client: ClientId, request: Request, process: Lookup) -> List<Effect> {
+  reply = @carry_out(client, request, process) catch refusal { Reply.error(refusal) }
   if reply is some(ready) { @effects.push(:reply(client, ready)) }
   @finish()
 }
@@ -63,8 +67,22 @@ pub fn Hub.disconnect(edit self, client: ClientId) -> List<Effect> {
   @finish()
 }
 
+// A connection can outlast its process, since a forked child has a copy of it.
+pub fn Hub.process_ended(edit self, process: OsProcess) -> List<Effect> {
+  @watched.swap_remove(process)
+  for name in @details.filter((_, details) => details.process == process).keys() {
+    if @timeline.activity(name) == :announced {
+      @report_lost(name) catch _ { panic("an announced child can be reported lost") }
+    } else {
+      @remove(name)
+    }
+  }
+
+  @finish()
+}
+
 // Returns none if the reply has to wait.
-fn Hub.carry_out(edit self, client: ClientId, request: Request) -> Reply? {
+fn Hub.carry_out(edit self, client: ClientId, request: Request, process: Lookup) -> Reply? {
   match request {
     :now => {}
     :join(name) => {
@@ -72,6 +90,7 @@ fn Hub.carry_out(edit self, client: ClientId, request: Request) -> Reply? {
       @timeline.join(name)
       @details[name] = Details { holding_since: Clock.monotonic() }
       @roles[client] = :owner(name)
+      if process is :found(found) { @tie_to_process(name, found) }
     }
     :act_as(name) => {
       if @is_participant(client) { fail Refusal.has_joined }
@@ -93,6 +112,7 @@ fn Hub.carry_out(edit self, client: ClientId, request: Request) -> Reply? {
       @timeline.announce(child)
       @details[child] = Details { holding_since: Clock.monotonic(), announced_by }
     }
+    :watch(child, _) => @watch(child, process)
     :lost(child) => @report_lost(child)
     :stop(when) => @timeline.set_pace(:stop_at(when.resolve(@timeline.now)))
     :step(none) => return @settle(client, :step_once)
@@ -119,6 +139,21 @@ fn Hub.receive(edit self, client: ClientId, when: When?) -> Reply? {
   if @timeline.receive(name, until) is some(message) { return :message(@timeline.now, message) }
   @waiters[name] = client
   none
+}
+
+// A quick child may have joined, and even left, before its parent asks for this.
+fn Hub.watch(edit self, child: Str, process: Lookup) {
+  if @timeline.activity(child) != :announced { return }
+  match process {
+    :found(found) => @tie_to_process(child, found)
+    :ended => @report_lost(child)
+    :hidden => fail Refusal.hidden_process
+  }
+}
+
+fn Hub.tie_to_process(edit self, name: Str, process: OsProcess) {
+  @details[name].process = process
+  if @watched.add(process) { @effects.push(:watch(process)) }
 }
 
 fn Hub.report_lost(edit self, child: Str) {
@@ -206,6 +241,7 @@ fn Hub.entry(self, name: Str) -> Entry {
     },
     until: participant.activity.wake_time(),
     held_ms: if participant.activity.holds_clock() { held_for.ms() } else { none },
+    pid: details.process?.pid,
     announced_by: details.announced_by,
     unread: participant.inbox.size,
   }

@@ -8,7 +8,7 @@ import ./client
 import ./commands
 import ./daemon
 import ./hub { Hub }
-import ./protocol { When, parse_name, parse_when }
+import ./protocol { When, parse_name, parse_pid, parse_when }
 import ./refusal { Refusal }
 import ./timeline { Timeline }
 
@@ -22,6 +22,7 @@ type Command =
   | send(name: Text, text: cli.AnyText)  // send one line to a participant
   | receive(when: Text?)  // print the next message's sender and text, or exit with 3 by then
   | announce(name: Text)  // hold the clock for a child until it joins
+  | watch(name: Text, pid: Text)  // have an announced child reported lost if that process ends
   | lost(name: Text)  // report that an announced child will never join
   | leave  // stop being a participant
   | stop(when: Text?)  // stop the clock now, or let it run no further than then
@@ -75,6 +76,7 @@ fn run(socket: Path, command: Command) -> u8 {
     :send(name, text) => commands.tell(socket, participant(), protocol.new_send(name, text.text()))
     :receive(when) => commands.receive(socket, participant(), parse_optional_when(when))
     :announce(name) => commands.tell(socket, participant(), :announce(parse_name(name)))
+    :watch(name, pid) => commands.tell(socket, none, :watch(parse_name(name), parse_pid(pid)))
     :lost(name) => commands.tell(socket, none, :lost(parse_name(name)))
     :leave => commands.tell(socket, participant(), :leave)
     :stop(when) => commands.tell(socket, none, :stop(parse_optional_when(when) else :after(0s)))

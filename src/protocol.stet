@@ -1,6 +1,7 @@
 // The lines that cross the socket. A client sends one request, and reads its reply.
 import json
 import time
+import ./processes { Pid }
 import ./refusal { Refusal }
 import ./status { Status }
 import ./timeline { Message }
@@ -21,6 +22,7 @@ pub type Request =
   | send(to: Text, text: Text)
   | receive(until: When?)
   | announce(child: Text)
+  | watch(child: Text, Pid)
   | lost(child: Text)
   | stop(at: When)
   | step(to: When?)
@@ -67,6 +69,12 @@ pub fn parse_name(text: Str) -> Text {
   text
 }
 
+pub fn parse_pid(text: Str) -> Pid {
+  number = text.to_int() else fail Refusal.bad_pid
+  if not (0 < number <= Int(i32.max_value())) { fail Refusal.bad_pid }
+  number
+}
+
 pub fn new_send(to: Str, text: Str) -> Request {
   if text.has('\r') or text.has('\n') { fail Refusal.bad_message }
   :send(parse_name(to), text)
@@ -88,6 +96,7 @@ pub fn parse_request(line: [u8]) -> Request {
     ["receive"] => :receive(none)
     ["receive", when] => :receive(parse_when(when))
     ["announce", child] => :announce(parse_name(child))
+    ["watch", child, pid] => :watch(parse_name(child), parse_pid(pid))
     ["lost", child] => :lost(parse_name(child))
     ["stop"] => :stop(:after(0s))
     ["stop", when] => :stop(parse_when(when))
@@ -118,6 +127,7 @@ pub fn format_request(request: Request) -> Text {
     :receive(none) => "receive\n"
     :receive(some(when)) => "receive {format_when(when)}\n"
     :announce(child) => "announce {child}\n"
+    :watch(child, pid) => "watch {child} {pid}\n"
     :lost(child) => "lost {child}\n"
     :stop(when) => "stop {format_when(when)}\n"
     :step(none) => "step\n"

@@ -13,6 +13,7 @@ test "a line is read as the request that it was written from" {
     :receive(none),
     :receive(when),
     :announce("a"),
+    :watch("a", 12),
     :lost("a"),
     :stop(when),
     :step(none),

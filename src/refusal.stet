@@ -4,6 +4,7 @@ pub table Refusal | explanation: Str {
   too_long        | "a request can have at most 65536 bytes"
   bad_name        | "a name has 1 to 200 letters, digits, dots, dashes or underscores, and no dash first"
   bad_time        | "expected a length such as 90s or 1d12h, a date, or a time in RFC 3339"
+  bad_pid         | "a pid is a number above zero"
   bad_message     | "a message has to be one line"
   not_joined      | "only a participant can do that"
   has_joined      | "this connection already speaks for a participant"
@@ -13,6 +14,7 @@ pub table Refusal | explanation: Str {
   unknown_name    | "nobody has that name"
   not_arrived     | "that child hasn't joined yet"
   has_arrived     | "that participant has joined, so it isn't lost"
+  hidden_process  | "the daemon can't see that process"
   not_busy        | "the participant is already waiting"
   past            | "that time has passed"
   too_far         | "the clock ends with the year 9999"

@@ -16,6 +16,7 @@ pub data Entry {
   state: State,
   until: Moment? = none,
   held_ms: Int? = none,  // how long it has been holding the clock, in real time
+  pid: Int? = none,
   announced_by: Text? = none,
   unread: Int = 0,
 }
@@ -52,6 +53,7 @@ fn Entry.describe(self) -> Text {
     words.add(" for {time.format_duration(Duration.from_ms(ms))}")
   }
 
+  if @pid is some(pid) { words.add(", pid {pid}") }
   if @announced_by is some(parent) { words.add(", announced by {parent}") }
   if @unread > 0 { words.add(", {@unread} unread") }
   words
@@ -64,7 +66,7 @@ test "the holders come first, and then a line for each participant" {
     stop: now + 2h,
     held_by: ["a", "b"],
     participants: [
-      Entry { name: "a", state: :busy, held_ms: 61_500 },
+      Entry { name: "a", state: :busy, held_ms: 61_500, pid: 77 },
       Entry { name: "b", state: :announced, held_ms: 20, announced_by: "a", unread: 2 },
       Entry { name: "c", state: :sleeping, until: now + 1h },
       Entry { name: "d", state: :receiving },
@@ -74,7 +76,7 @@ test "the holders come first, and then a line for each participant" {
   expect status.describe() == """
     1970-01-01T00:00:00.000Z, held by a, b
     stops at 1970-01-01T02:00:00.000Z
-      a: busy for 1m1.5s
+      a: busy for 1m1.5s, pid 77
       b: yet to join for 20ms, announced by a, 2 unread
       c: asleep until 1970-01-01T01:00:00.000Z
       d: waiting for a message

@@ -1,0 +1,55 @@
+// Finds and watches the real processes behind participants.
+import io
+import net
+
+// A pid can be used again, so it takes the start time as well to name one process.
+pub data OsProcess { pid: Pid, start_time: Int }
+
+pub type Pid = Int where it > 0
+
+pub type Lookup = found(OsProcess) | ended | hidden
+
+fn look_up(pid: Pid) -> Lookup {
+  match Machine.process(pid) {
+    :ok(info) => :found(OsProcess { pid, start_time: info.start_time else return :hidden })
+    :failed(:missing) => :ended
+    :failed(_) => :hidden
+  }
+}
+
+// Finds the process that opened a connection. One in another container may be hidden.
+pub fn peer(socket: net.Conn) -> Lookup {
+  :known(credentials) = Sockets.peer_credentials(socket) else return :hidden
+  look_up(Pid.of(credentials.process) else return :hidden)
+}
+
+// Finds a process that the peer named. If the peer is in another PID namespace, its number means
+// some other process here, or none, and a child that's on its way could be taken for lost.
+pub fn named_by_peer(socket: net.Conn, pid: Pid) -> Lookup {
+  :found(caller) = peer(socket) else return :hidden
+  status = io.read("/proc/{caller.pid}/status") catch _ { return :hidden }
+  if is_in_inner_namespace(status.utf8_lossy()) { :hidden } else { look_up(pid) }
+}
+
+// The NSpid line has the process's pid in each namespace, from this one inward.
+fn is_in_inner_namespace(status: Str) -> Bool {
+  status.lines().any(line => line.starts_with("NSpid:") and line.words().count() > 2)
+}
+
+test is_in_inner_namespace {
+  "Name:\tsh\nNSpid:\t4021\nNSsid:\t9\n" => false
+  "Name:\tsh\nNSpid:\t4021\t7\n"         => true
+  "Name:\tsh\n"                          => false
+}
+
+// Returns false if the wait was canceled, or the process can't be watched.
+pub fn wait_for_end(process: OsProcess) -> Bool {
+  match ProcessControl.wait_for_exit(process.pid, process.start_time) {
+    :exited => true
+    :canceled | :timed_out => false
+    :failed(_) | :malformed => {
+      Log.line("can't watch process {process.pid}, so its end won't be noticed")
+      false
+    }
+  }
+}

@@ -1,0 +1,62 @@
+"""What the Python scripts share: a daemon to test, and a connection to it."""
+import contextlib
+import json
+import os
+import signal
+import socket
+import subprocess
+
+PROGRAM = os.environ["PROGRAM"]
+os.environ["PRETEND_CLOCK"] = "clock.sock"
+os.environ.pop("PRETEND_NAME", None)
+
+
+@contextlib.contextmanager
+def daemon(*options):
+    # A hang raises KeyboardInterrupt, so that the daemon is still stopped.
+    signal.signal(signal.SIGALRM, signal.default_int_handler)
+    signal.alarm(120)
+    process = subprocess.Popen(
+        [PROGRAM, "serve", "--start=2027-01-01", *options], stdout=subprocess.PIPE
+    )
+    try:
+        assert process.stdout.readline().startswith(b"listening")
+        yield process
+        assert process.poll() is None, "the daemon died"
+    finally:
+        process.kill()
+        process.wait()
+
+
+class Client:
+    def __init__(self, name=None):
+        self.socket = socket.socket(socket.AF_UNIX)
+        self.socket.connect("clock.sock")
+        self.lines = self.socket.makefile("rb")
+        if name:
+            self.tell(f"join {name}")
+
+    def write(self, request):
+        self.socket.sendall(request.encode() + b"\n")
+
+    def read(self):
+        return self.lines.readline().decode().removesuffix("\n")
+
+    def ask(self, request):
+        self.write(request)
+        return self.read()
+
+    def tell(self, request):
+        reply = self.ask(request)
+        assert reply.startswith("ok "), f"{request[:80]}: {reply}"
+
+    def status(self):
+        return json.loads(self.ask("status").split(" ", 2)[2])
+
+    def close(self):
+        self.lines.close()
+        self.socket.close()
+
+
+def ok_at(hour):
+    return f"ok 2027-01-01T{hour:02}:00:00.000Z"
