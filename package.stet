@@ -5,3 +5,5 @@ limits src/main.stet
   may listen on $PRETEND_CLOCK
   may connect to $PRETEND_CLOCK
   may read /proc
+  may run anything
+  only src/launch may use exec.any_program, exec.replace

@@ -98,6 +98,11 @@ fn Hub.carry_out(edit self, client: ClientId, request: Request, process: Lookup)
       if activity is :announced { fail Refusal.not_arrived }
       @roles[client] = :helper(name)
     }
+    :detach => {
+      name = @participant(client)
+      if @details[name].process is none { fail Refusal.hidden_process }  // Nothing would end it.
+      @roles[client] = :helper(name)
+    }
     :leave => @remove(@participant(client))
     :sleep(when) => {
       name = @participant(client)

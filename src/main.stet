@@ -8,6 +8,7 @@ import ./client
 import ./commands
 import ./daemon
 import ./hub { Hub }
+import ./launch
 import ./protocol { When, parse_name, parse_pid, parse_when }
 import ./refusal { Refusal }
 import ./timeline { Timeline }
@@ -17,6 +18,7 @@ import ./timeline { Timeline }
 // WHEN is a length such as 90s or 1d12h, a date such as 2027-01-31, or a time in RFC 3339.
 type Command =
   | serve(Serve)  // run the daemon
+  | run(name: Text, program: cli.Rest)  // run a program, with its arguments, as a participant
   | now  // print the pretend time
   | sleep(when: Text)  // sleep until then
   | send(name: Text, text: cli.AnyText)  // send one line to a participant
@@ -61,6 +63,12 @@ fn serve(socket: Path, options: Serve) -> u8 {
   if daemon.serve(socket, Hub.new(Timeline.new(start, options.stopped))) { 0 } else { 1 }
 }
 
+fn run_program(socket: Path, name: Str, words: [Text]) -> u8 {
+  command = if words.first() == "--" { words[1..] } else { words }
+  program = command.first() else return report(2, "run needs a program after the name")
+  launch.run_as(socket, name, program, command[1..])
+}
+
 fn participant() -> Text? {
   name = try Env.get("PRETEND_NAME")
   if name.is_empty() { none } else { parse_name(name) }
@@ -71,6 +79,7 @@ fn parse_optional_when(text: Text?) -> When? { text.map(given => parse_when(give
 fn run(socket: Path, command: Command) -> u8 {
   match command {
     :serve(options) => serve(socket, options)
+    :run(name, words) => run_program(socket, parse_name(name), words.texts())
     :now => commands.now(socket)
     :sleep(when) => commands.tell(socket, participant(), :sleep(parse_when(when)))
     :send(name, text) => commands.tell(socket, participant(), protocol.new_send(name, text.text()))

@@ -17,6 +17,7 @@ pub type Request =
   | now
   | join(name: Text)
   | act_as(name: Text)
+  | detach
   | leave
   | sleep(When)
   | send(to: Text, text: Text)
@@ -91,6 +92,7 @@ pub fn parse_request(line: [u8]) -> Request {
     ["now"] => :now
     ["join", name] => :join(parse_name(name))
     ["as", name] => :act_as(parse_name(name))
+    ["detach"] => :detach
     ["leave"] => :leave
     ["sleep", when] => :sleep(parse_when(when))
     ["receive"] => :receive(none)
@@ -121,6 +123,7 @@ pub fn format_request(request: Request) -> Text {
     :now => "now\n"
     :join(name) => "join {name}\n"
     :act_as(name) => "as {name}\n"
+    :detach => "detach\n"
     :leave => "leave\n"
     :sleep(when) => "sleep {format_when(when)}\n"
     :send(to, text) => "send {to} {text}\n"

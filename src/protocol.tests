@@ -6,6 +6,7 @@ test "a line is read as the request that it was written from" {
     :now,
     :join("a.b_c-1"),
     :act_as("a"),
+    :detach,
     :leave,
     :sleep(when),
     :send("a", ""),
