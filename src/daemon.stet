@@ -14,6 +14,10 @@ const options: listener.Options = listener.Options {
   shutdown_timeout: 1s,
 }
 
+// The daemon can hear a request just before it sees a hang-up or an exit that came first. So if
+// another's name or wait is in a request's way, that has this long to go.
+const departure_wait = 250ms
+
 const reply_ready = tasks.Notify.new()
 const watch_added = tasks.Notify.new()
 
@@ -132,12 +136,25 @@ fn answer_next_request(edit connection: listener.Connection, client: ClientId) -
     else => :hidden
   }
 
-  Shared.submit(client, request, process)
+  deadline = Clock.monotonic() + departure_wait
+  loop {
+    Shared.submit(client, request, process)
+    reply = wait_for_reply(edit connection, client)
+    is_in_the_way = reply is :error(:name_taken | :not_busy)
+    if not is_in_the_way or Clock.monotonic() >= deadline or tasks.sleep(5ms) is not :woke {
+      return reply
+    }
+  }
+}
+
+fn wait_for_reply(edit connection: listener.Connection, client: ClientId) -> Reply {
   loop {
     if Shared.take_reply(client) is some(reply) { return reply }
     connection.flush()
-    outcome =
-      connection.wait_for(reply_ready.derive(client), forever, () => Shared.has_reply(client))
+
+    // SIGTERM doesn't end this wait, so it's taken in short pieces.
+    if listener.is_draining() { fail listener.EndReason.draining }
+    outcome = connection.wait_for(reply_ready.derive(client), 250ms, () => Shared.has_reply(client))
     if outcome is :peer_closed { fail listener.EndReason.closed }
   }
 }

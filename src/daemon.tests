@@ -167,7 +167,9 @@ test "a shutdown wakes nobody" with scenarios {
   with_daemon(() => {
     var busy = joined("busy"), sleeper = joined("sleeper")
     expect sleeper.ask("sleep 1h") == ""
+    since = checkpoint()
     send_sigterm()
+    expect since.exit_codes() == [0] and since.log_lines().is_empty()
     expect sleeper.read() == "(closed)" and busy.read() == "(closed)"
   })
 }
@@ -313,5 +315,23 @@ test "the status says who holds the clock, and for how long" with scenarios {
         Entry { name: "b", state: :sleeping, until: midnight + 1h, unread: 1 },
         Entry { name: "c", state: :announced, held_ms: 0, announced_by: "a" },
       ]
+  })
+}
+
+test "a request that overtakes a hang-up isn't refused for it" with scenarios {
+  with_daemon(() => {
+    var first = joined("a"), second = connect()
+    second.write("join a")
+    scenarios.wait(20ms)
+    first.close()
+    expect second.read() == ok_at(0)
+
+    var holder = joined("holder"), helper = helper_of("a")
+    expect helper.ask("sleep 5h") == ""
+    second.write("sleep 1h")
+    scenarios.wait(20ms)
+    helper.close()
+    holder.close()
+    expect second.read() == ok_at(1)
   })
 }

@@ -81,7 +81,13 @@ def a_parent_leaves_at_its_exit_though_its_child_has_its_socket():
     assert tester.ask("receive") == "message 2027-01-01T01:00:00.000Z child awake"
 
 
+def a_name_is_free_as_soon_as_its_connection_is_closed():
+    for _ in range(3000):
+        Client("again").close()
+
+
 for case in [
+    a_name_is_free_as_soon_as_its_connection_is_closed,
     a_child_that_dies_before_it_joins_is_lost,
     a_child_that_died_before_the_watch_is_lost,
     a_watch_ends_when_the_child_joins,
