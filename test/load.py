@@ -1,0 +1,59 @@
+#!/usr/bin/env python3
+"""Many participants, and the largest messages, through the built daemon."""
+import resource
+import time
+
+from harness import Client, daemon, ok_at
+
+_, max_files = resource.getrlimit(resource.RLIMIT_NOFILE)
+resource.setrlimit(resource.RLIMIT_NOFILE, (max_files, max_files))
+
+
+def a_thousand_sleepers_take_turns_for_thirty_days():
+    clients = [Client(f"p{number:04}") for number in range(1000)]
+    for client in reversed(clients):
+        client.write("sleep 1d")
+
+    # Anyone who woke out of turn would hold the clock, and this would hang.
+    for day in range(2, 32):
+        for client in clients:
+            assert client.read() == f"ok 2027-01-{day:02}T00:00:00.000Z"
+            client.write("sleep 1d")
+
+    assert len(Client().status()["participants"]) == 1000
+
+
+def a_sleeper_gets_a_backlog_of_the_largest_messages():
+    sender, reader = Client("sender"), Client("reader")
+    reader.write("sleep 1h")
+    room = 65536 - len("send reader ")
+    texts = [f"{number} ".ljust(room, "x") for number in range(2000)]
+    for text in texts:
+        sender.tell(f"send reader {text}")
+
+    assert sender.ask("send reader " + "x" * (room + 1)).startswith("error too_long ")
+    sender.close()
+    assert reader.read() == ok_at(1)
+    for text in texts:
+        assert reader.ask("receive") == f"message 2027-01-01T01:00:00.000Z sender {text}"
+
+    assert reader.ask("receive 1h") == ok_at(2)
+
+
+def one_participant_wakes_every_minute_for_thirty_days():
+    client = Client("poller")
+    for _ in range(30 * 24 * 60):
+        client.tell("sleep 1m")
+
+    assert client.ask("now") == "ok 2027-01-31T00:00:00.000Z"
+
+
+for case in [
+    a_thousand_sleepers_take_turns_for_thirty_days,
+    a_sleeper_gets_a_backlog_of_the_largest_messages,
+    one_participant_wakes_every_minute_for_thirty_days,
+]:
+    began = time.monotonic()
+    with daemon():
+        case()
+    print(f"{case.__name__}: {time.monotonic() - began:.1f} s", flush=True)
