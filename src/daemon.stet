@@ -86,10 +86,14 @@ pub fn serve(socket: Path, take hub: Hub) -> Bool {
       options,
       _ => Console.line("listening on {socket.display()}"),
       connection => handle_connection(edit connection),
-      (_, _) => {},
+      say_goodbye,
       background: watch_processes,
     )
   }
+}
+
+fn say_goodbye(socket: net.Conn, reason: listener.EndReason) {
+  if reason is :full { _ = Net.write(socket, protocol.format_reply(:error(:full))) }
 }
 
 fn watch_processes() {

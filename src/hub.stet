@@ -40,6 +40,8 @@ pub type Hub {
   watched: Set<OsProcess> = Set(),
   effects: List<Effect> = [],
 }
+  // No request, hang-up or exit sets the time back.
+  claim every method { @timeline.now >= old @timeline.now }
 
 pub fn Hub.new(take timeline: Timeline) -> Hub { Hub { timeline } }
 

@@ -18,5 +18,5 @@ pub table Refusal | explanation: Str {
   not_busy        | "the participant is already waiting"
   past            | "that time has passed"
   too_far         | "the clock ends with the year 9999"
-  full            | "the daemon is short of memory"
+  full            | "the daemon is short of memory or descriptors"
 }
