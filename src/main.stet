@@ -74,6 +74,11 @@ fn participant() -> Text? {
   if name.is_empty() { none } else { parse_name(name) }
 }
 
+// An argument's stray bytes come escaped, and would reach the recipient as other characters.
+fn parse_message(argument: cli.AnyText) -> Text {
+  system.raw_name_bytes(argument.text()).into_text() else fail Refusal.bad_message
+}
+
 fn parse_optional_when(text: Text?) -> When? { text.map(given => parse_when(given)) }
 
 fn run(socket: Path, command: Command) -> u8 {
@@ -82,7 +87,8 @@ fn run(socket: Path, command: Command) -> u8 {
     :run(name, words) => run_program(socket, parse_name(name), words.texts())
     :now => commands.now(socket)
     :sleep(when) => commands.tell(socket, participant(), :sleep(parse_when(when)))
-    :send(name, text) => commands.tell(socket, participant(), protocol.new_send(name, text.text()))
+    :send(name, text) =>
+      commands.tell(socket, participant(), protocol.new_send(name, parse_message(text)))
     :receive(when) => commands.receive(socket, participant(), parse_optional_when(when))
     :announce(name) => commands.tell(socket, participant(), :announce(parse_name(name)))
     :watch(name, pid) => commands.tell(socket, none, :watch(parse_name(name), parse_pid(pid)))

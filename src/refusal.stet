@@ -5,7 +5,7 @@ pub table Refusal | explanation: Str {
   bad_name        | "a name has 1 to 200 letters, digits, dots, dashes or underscores, and no dash first"
   bad_time        | "expected a length such as 90s or 1d12h, a date, or a time in RFC 3339"
   bad_pid         | "a pid is a number above zero"
-  bad_message     | "a message has to be one line"
+  bad_message     | "a message has to be one line of UTF-8"
   not_joined      | "only a participant can do that"
   has_joined      | "this connection already speaks for a participant"
   not_tester      | "a participant would hold the clock while it waited for it"

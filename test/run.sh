@@ -27,6 +27,10 @@ expect "$(exit_code pretend run b sh -c 'exit 7')" 7
 expect "$(exit_code pretend run c ./missing)" 127
 expect "$(exit_code pretend run d)" 2
 
+# A message that can't be carried exactly is refused.
+expect "$(exit_code pretend run m pretend send m "$(printf 'caf\351')")" 2
+expect "$(exit_code pretend run m pretend send m "$(printf 'one\nleave')")" 2
+
 # A name is free again as soon as its program has ended.
 for _ in $(seq 100); do pretend run again true; done
 
