@@ -13,3 +13,22 @@
 5. An announced child holds the clock until it joins or is reported lost.
 6. The clock never passes the time at which a tester stopped it.
 7. The clock never stalls without a reason: if everyone is waiting and no stop is in the way, the next sleeper wakes.
+
+## Other rules
+- Those who are due at a stop's very time wake before the clock comes to rest.
+- `stop`, `step` and `resume` each replace the one before. A `step` that timed out is still in force.
+- With no wake-up pending, the clock stays where it is, even if a `stop` is ahead. `step WHEN` moves it anyway, and a plain `step` just stops it.
+- A participant can't `step` or `settle`, since it would be waiting for itself.
+- A wait until a past time is refused. One until the present time ends in its turn, once everyone else is waiting.
+- A deadline on `receive` ties with sleeps by name, and a message that's sent before its turn comes wins.
+- Times are in UTC, to the microsecond, in the years 0 to 9999. Anything finer is dropped, and a day is always 24 hours.
+- If the command or connection that a participant waits on is killed, the participant is busy again. A message that was already on its way to that connection is lost with it.
+- A message to a name that's neither joined nor announced is refused. Messages that are unread when their recipient leaves or is lost are dropped, and the daemon logs how many.
+- A name is free once its participant has left or been lost, so a lost child that turns up joins as a newcomer, at the time that it is then.
+- A name has 1 to 200 ASCII letters, digits, dots, dashes or underscores, and doesn't begin with a dash. A request has at most 65,536 bytes.
+- A request that finds its name taken, or its participant waiting, is refused only after 250 ms, in case the daemon has yet to see a hang-up or an exit.
+- `watch` does nothing unless the name is still announced, since a quick child may have come and gone. It's refused from another PID namespace, where pids mean something else. `run` and `detach` are refused if the daemon can't see the caller's process.
+- A participant is never dropped for being silent or for a bad request. One that sends requests and stops reading their replies is dropped a minute after its socket fills.
+- A command waits up to 5 s for the daemon to start listening.
+- Only the daemon's user can connect. The socket's file stays after the daemon ends, and the next daemon replaces it. Nothing else is saved.
+- When the daemon ends, its connections close, and no sleeper is told that it woke.
