@@ -95,6 +95,9 @@ spec fn others_unchanged(before: Timeline, after: Timeline, name: Str) -> Bool {
 }
 
 pub fn Timeline.new(start: Moment, is_stopped: Bool = false) -> Timeline {
+  claim result.now == start and result.participants.is_empty()
+  claim if is_stopped { result.pace == :stop_at(start) } else { result.pace == :free }
+
   Timeline {
     now: start,
     pace: if is_stopped { :stop_at(start) } else { :free },
@@ -105,6 +108,8 @@ pub fn Timeline.new(start: Moment, is_stopped: Bool = false) -> Timeline {
 pub fn Timeline.activity(self, name: Str) -> Activity? { @participants.get(name)?.activity }
 
 pub fn Timeline.is_held(self) -> Bool {
+  claim result == is_anyone_holding(self)
+
   @participants.any((_, each) => each.activity.holds_clock())
 }
 
@@ -275,12 +280,25 @@ pub fn Timeline.advance(edit self) -> Text? {
     @pace == old @pace
   }
 
+  // A step to the next wake-up always wakes someone, if everyone is waiting and anyone has a time.
+  claim if old @pace is :step_once and not is_anyone_holding(old self) {
+    (result is not none) == has_wake_up(old self)
+  }
+
+  // Those who were already due don't use up that step, and it can't end while the clock is held.
+  claim if old @pace is :step_once {
+    (@pace is :step_once) == (@now == old @now and is_anyone_holding(self))
+  }
+
   // The time moves only to a wake-up or a stop.
   claim @now == old @now or result is not none or (old @pace).stop() == @now
 
+  // With nothing to wake for, only a step to a given time moves it.
+  claim if not has_wake_up(old self) and old @pace is not :step_to(_) { @now == old @now }
+
   // The clock doesn't stall. Unless someone now holds it, every wake-up that's left is after a stop
   // that it has reached, and any step is complete.
-  claim (any _, each in @participants { each.activity is :busy | :announced }) or is_at_rest(self)
+  claim is_anyone_holding(self) or is_at_rest(self)
 
   if @is_held() { return none }
   next = @next_wake_up()
@@ -302,6 +320,14 @@ pub fn Timeline.advance(edit self) -> Text? {
   }
 
   none
+}
+
+spec fn is_anyone_holding(timeline: Timeline) -> Bool {
+  any _, each in timeline.participants { each.activity is :busy | :announced }
+}
+
+spec fn has_wake_up(timeline: Timeline) -> Bool {
+  any _, each in timeline.participants { each.activity.wake_time() is not none }
 }
 
 spec fn is_at_rest(timeline: Timeline) -> Bool {

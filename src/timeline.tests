@@ -36,3 +36,18 @@ test "a sleep can end at the present time, but not before it" {
   expect timeline.sleep("a", at(200)) fails :not_busy
   expect timeline.advance() == "a" and timeline.now == at(100)
 }
+
+test "a plain step wakes those who are due, goes to the next wake-up and stops there" {
+  var timeline = with_members(["due", "next", "later"])
+  timeline.sleep("due", at(100))
+  timeline.sleep("next", at(200))
+  timeline.sleep("later", at(300))
+  timeline.set_pace(:step_once)
+  expect timeline.advance() == "due" and timeline.now == at(100)
+
+  timeline.leave("due")
+  expect timeline.advance() == "next" and timeline.now == at(200)
+
+  timeline.leave("next")
+  expect timeline.advance() is none and timeline.now == at(200)
+}
