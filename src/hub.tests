@@ -1,7 +1,8 @@
 // Compares the hub with a plain model of the rules, whose clock ticks an hour at a time.
 import random
+import tasks
 
-const names: [Str; 3] = ["a", "b", "c"]
+const names: List<Text> = ["a", "b", "c"]
 
 type Doing = absent | expected | working | asleep | listening
 
@@ -9,39 +10,216 @@ data Person {
   doing: Doing = :absent,
   due: Int? = none,
   mail: List<Message> = [],
-  waits_on: ClientId = 0,
+  process: OsProcess? = none,
+  parent: Text? = none,
+  began_to_hold: Int = 0,  // in real seconds
+}
+
+data Connection {
+  speaks_for: Int? = none,
+  is_owner: Bool = false,
+  has_spoken_for_anyone: Bool = false,
+  is_waiting: Bool = false,  // for its participant to wake, or else for the clock to settle
+}
+
+// All that one step tells the daemon to do.
+data Output {
+  replies: Map<ClientId, Reply> = Map(),
+  watches: List<OsProcess> = [],
+  log: List<Text> = [],
 }
 
 type Model {
   people: List<Person> = [Person {}, Person {}, Person {}],
+  connections: Map<ClientId, Connection> = Map(),
+  watched: List<OsProcess> = [],
   hour: Int = 0,
+  real_seconds: Int = 0,
   limit: Int? = none,
   must_reach_limit: Bool = false,
   stops_at_next_wake_up: Bool = false,
-  steppers: List<ClientId> = [],
-  replies: Map<ClientId, Reply> = Map(),
+  output: Output = Output {},
 }
 
 fn moment(hour: Int) -> Moment { Moment.epoch() + 1h * hour }
 
-fn Model.ok(edit self, client: ClientId) { @replies[client] = :ok(moment(@hour)) }
+fn number_of(name: Str) -> Int {
+  names.find_where(each => each == name) else panic("no such name")
+}
 
-fn Model.refuse(edit self, client: ClientId, why: Refusal) { @replies[client] = :error(why) }
+fn Model.ok(self) -> Reply { :ok(moment(@hour)) }
 
-fn Model.wake(edit self, who: Int, take reply: Reply) {
-  @replies[@people[who].waits_on] = reply
-  @people[who] = Person { doing: :working, mail: @people[who].mail }
+fn Model.hour_of(self, when: When) -> Int {
+  hour = match when {
+    :after(length) => @hour + length.seconds() / 3600
+    :at(given) => given.seconds() / 3600
+  }
+
+  if hour >= hours_to_year_10000 { fail Refusal.too_far }
+  hour
+}
+
+const hours_to_year_10000 = 70_389_528
+
+fn Model.reply(edit self, client: ClientId, take reply: Reply) {
+  @output.replies[client] = reply
+  @connections[client].is_waiting = false
+}
+
+// Replies to whatever waits for that participant, or with none, to the testers that wait.
+fn Model.end_waits(edit self, who: Int?, reply: Reply) {
+  for client, connection in copy @connections {
+    if connection.is_waiting and connection.speaks_for == who { @reply(client, reply) }
+  }
+}
+
+fn Model.set_to_work(edit self, who: Int) {
+  @people[who] = Person { ..@people[who], doing: :working, due: none, began_to_hold: @real_seconds }
 }
 
 fn Model.depart(edit self, who: Int) {
-  if @people[who].doing is :asleep | :listening { @refuse(@people[who].waits_on, :has_left) }
-  @people[who] = Person {}
+  person = replace(edit @people[who], Person {})
+  if person.doing is :expected { @output.log.push("\"{names[who]}\" is lost") }
+  if person.mail.size > 0 {
+    @output.log.push("\"{names[who]}\" never read {person.mail.size} of its messages")
+  }
+
+  @end_waits(who, :error(:has_left))
+  for _, edit connection in @connections {
+    if connection.speaks_for == who { connection = Connection { has_spoken_for_anyone: true } }
+  }
+}
+
+fn Model.watch(edit self, who: Int, process: OsProcess) {
+  @people[who].process = process
+  if not @watched.has(process) {
+    @watched.push(process)
+    @output.watches.push(process)
+  }
 }
 
 fn Model.limit_to(edit self, limit: Int?, must_reach: Bool = false) {
+  if limit is some(hour) and hour < @hour { fail Refusal.past }
   @limit = limit
   @must_reach_limit = must_reach
   @stops_at_next_wake_up = false
+}
+
+fn Model.speaker(self, client: ClientId) -> Int {
+  @connections[client].speaks_for else fail Refusal.not_joined
+}
+
+// The participant's name, or none for a tester.
+fn Model.signature(self, client: ClientId) -> Text? {
+  if not @connections[client].has_spoken_for_anyone { return none }
+  if @people[@speaker(client)].doing is not :working { fail Refusal.not_busy }
+  names[@speaker(client)]
+}
+
+fn Model.begin_wait(edit self, client: ClientId, doing: Doing, until: When?) -> Reply? {
+  who = @speaker(client)
+  due = until.map(when => @hour_of(when))
+  if @people[who].doing is not :working { fail Refusal.not_busy }
+  if due is some(hour) and hour < @hour { fail Refusal.past }
+  if doing is :listening and not @people[who].mail.is_empty() {
+    return :message(moment(@hour), @people[who].mail.remove(0))
+  }
+
+  @people[who] = Person { ..@people[who], doing, due }
+  none
+}
+
+// Returns none if the connection has to wait.
+fn Model.answer(edit self, client: ClientId, request: Request, process: Lookup) -> Reply? {
+  is_participant = @connections[client].speaks_for is not none
+  match request {
+    :now => {}
+    :status => return :status(@status())
+    :join(name) | :act_as(name) => {
+      who = number_of(name)
+      doing = @people[who].doing
+      if is_participant { fail Refusal.has_joined }
+      if request is :join(_) {
+        if doing is not (:absent | :expected) { fail Refusal.name_taken }
+        @people[who] = Person { mail: @people[who].mail }
+        @set_to_work(who)
+        if process is :found(found) { @watch(who, found) }
+      } else {
+        if doing is :absent { fail Refusal.unknown_name }
+        if doing is :expected { fail Refusal.not_arrived }
+      }
+
+      is_owner = request is :join(_)
+      @connections[client] = Connection { speaks_for: who, is_owner, has_spoken_for_anyone: true }
+    }
+    :detach => {
+      if @people[@speaker(client)].process is none { fail Refusal.hidden_process }
+      @connections[client].is_owner = false
+    }
+    :leave => @depart(@speaker(client))
+    :sleep(when) => return @begin_wait(client, :asleep, when)
+    :receive(until) => return @begin_wait(client, :listening, until)
+    :send(name, text) => {
+      to = number_of(name)
+      message = Message { sender: @signature(client), text }
+      match @people[to].doing {
+        :absent => fail Refusal.unknown_name
+        :listening => {
+          @end_waits(to, :message(moment(@hour), message))
+          @set_to_work(to)
+        }
+        else => @people[to].mail.push(message)
+      }
+    }
+    :announce(name) => {
+      parent = @signature(client)
+      if @people[number_of(name)].doing is not :absent { fail Refusal.name_taken }
+      @people[number_of(name)] = Person { doing: :expected, parent, began_to_hold: @real_seconds }
+    }
+    :watch(name, _) => if @people[number_of(name)].doing is :expected {
+      match process {
+        :found(found) => @watch(number_of(name), found)
+        :ended => @depart(number_of(name))
+        :hidden => fail Refusal.hidden_process
+      }
+    }
+    :lost(name) => match @people[number_of(name)].doing {
+      :absent => fail Refusal.unknown_name
+      :expected => @depart(number_of(name))
+      else => fail Refusal.has_arrived
+    }
+    :stop(when) => @limit_to(@hour_of(when))
+    :resume => @limit_to(none)
+    :step(to) => {
+      limit = to.map(when => @hour_of(when))
+      if is_participant { fail Refusal.not_tester }
+      @limit_to(limit, must_reach: to is not none)
+      @stops_at_next_wake_up = to is none
+      return none
+    }
+    :settle => return if is_participant { :error(:not_tester) } else { none }
+  }
+
+  @ok()
+}
+
+fn Model.submit(edit self, client: ClientId, request: Request, process: Lookup) {
+  reply = @answer(client, request, process) catch refusal { Reply.error(refusal) }
+  if reply is some(ready) { @reply(client, ready) } else { @connections[client].is_waiting = true }
+}
+
+fn Model.hang_up(edit self, client: ClientId) {
+  connection = @connections.swap_remove(client) else panic("it's open")
+  who = connection.speaks_for else return
+  if connection.is_waiting { @set_to_work(who) }
+  if connection.is_owner { @depart(who) }
+}
+
+fn Model.end_process(edit self, process: OsProcess) {
+  @watched.retain(each => each != process)
+  for who in 0..names.size {
+    if @people[who].process == process { @depart(who) }
+  }
 }
 
 fn Model.tick(edit self) {
@@ -50,7 +228,8 @@ fn Model.tick(edit self) {
   loop {
     if @people.find_where(person => person.due == @hour) is some(who) {
       if @stops_at_next_wake_up and @hour > began { @limit_to(@hour) }
-      return @wake(who, :ok(moment(@hour)))
+      @end_waits(who, @ok())
+      return @set_to_work(who)
     }
 
     has_somewhere_to_go = @must_reach_limit or @people.any(person => person.due is not none)
@@ -59,174 +238,180 @@ fn Model.tick(edit self) {
   }
 
   if @stops_at_next_wake_up { @limit_to(@hour) }
-  for stepper in replace(edit @steppers, []) { @ok(stepper) }
+  @end_waits(none, @ok())
 }
 
-// Takes each step in both. A request has a connection of its own, as a command's does.
+fn Model.status(self) -> Status {
+  var status = Status {
+    now: moment(@hour),
+    stop: @limit.map(moment),
+    held_by: [],
+    participants: [],
+  }
+
+  for who, person in @people {
+    is_holding = person.doing is :expected | :working
+    if is_holding { status.held_by.push(names[who]) }
+    status.participants.push(Entry {
+      name: names[who],
+      state: match person.doing {
+        :absent => continue
+        :expected => :announced
+        :working => :busy
+        :asleep => :sleeping
+        :listening => :receiving
+      },
+      until: person.due.map(moment),
+      held_ms: if is_holding { (@real_seconds - person.began_to_hold) * 1000 } else { none },
+      pid: person.process?.pid,
+      announced_by: person.parent,
+      unread: person.mail.size,
+    })
+  }
+
+  status
+}
+
+// Draws steps, and takes each in both.
 type Trial {
+  rng: random.Rng,
   hub: Hub = Hub.new(Timeline.new(Moment.epoch())),
   model: Model = Model {},
-  owners: [ClientId; 3] = [0, 0, 0],
-  client: ClientId = 0,
-  replies: Map<ClientId, Reply> = Map(),
+  last_client: ClientId = 0,
 }
 
-fn process_of(who: Int) -> OsProcess { OsProcess { pid: 100 + who, start_time: 1 } }
+// Two of these have the same pid, and several participants may share one.
+fn Trial.draw_process(edit self) -> OsProcess {
+  number = @rng.below(4)
+  OsProcess { pid: 100 + number % 3, start_time: number }
+}
 
-fn Trial.record(edit self, effects: [Effect]) {
+fn Trial.draw_lookup(edit self) -> Lookup {
+  match @rng.below(6) {
+    0 => :hidden
+    1 => :ended
+    else => :found(@draw_process())
+  }
+}
+
+fn Trial.draw_when(edit self) -> When {
+  hours = match @rng.below(30) {
+    0 => hours_to_year_10000
+    1..=2 => -1
+    else => @rng.below(4)
+  }
+
+  if @rng.below(2) == 0 { :after(1h * hours) } else { :at(moment(@model.hour + hours)) }
+}
+
+fn Trial.draw_request(edit self, is_for_participant: Bool) -> Request {
+  name = names[@rng.below(names.size)]
+  when = @draw_when()
+  maybe_when: When? = if @rng.below(3) == 0 { none } else { when }
+
+  // Most of a participant's requests are waits, or someone would nearly always hold the clock.
+  match @rng.below(if is_for_participant { 70 } else { 30 }) {
+    0..=4 => :join(name)
+    5..=9 => :act_as(name)
+    10 => :announce(name)
+    11..=12 => :watch(name, 1)
+    13..=14 => :lost(name)
+    15 => :stop(when)
+    16..=17 => :resume
+    18..=20 => :step(maybe_when)
+    21 => :settle
+    22 => :now
+    23 => :status
+    24 | 30 => :leave
+    25 | 31..=32 => :detach
+    26..=27 | 33..=39 => :send(name, "sent after {@model.real_seconds} s")
+    28 | 40..=51 => :receive(maybe_when)
+    else => :sleep(when)
+  }
+}
+
+// A connection that's waiting sends nothing. Of the others, a busy participant's is the likeliest.
+fn Trial.draw_client(edit self) -> ClientId {
+  idle = @model.connections.filter((_, connection) => not connection.is_waiting)
+  working = idle.filter((_, connection) => {
+    connection.speaks_for is some(who) and @model.people[who].doing is :working
+  })
+
+  if @rng.below(2) == 0 and @rng.choice(working.keys()) is some(client) { return client }
+  if @rng.below(3) > 0 and @rng.choice(idle.keys()) is some(client) { return client }
+  @last_client += 1
+  @model.connections[@last_client] = Connection {}
+  @last_client
+}
+
+fn output_of(effects: [Effect]) -> Output {
+  var output = Output {}
   for effect in effects {
-    if effect is :reply(client, reply) { expect @replies.put(client, reply) is none }
-  }
-}
-
-fn Trial.submit(edit self, request: Request, process: Lookup = :hidden) {
-  @record(@hub.submit(@client, request, process))
-}
-
-// Returns false, having checked the refusal, if that participant can't act now.
-fn Trial.submit_as(edit self, who: Int, request: Request) -> Bool {
-  doing = @model.people[who].doing
-  @submit(:act_as(names[who]))
-  match doing {
-    :absent => @model.refuse(@client, :unknown_name)
-    :expected => @model.refuse(@client, :not_arrived)
-    :working | :asleep | :listening => {
-      expect @replies.swap_remove(@client) == :ok(moment(@model.hour))
-      @submit(request)
-      if doing is not :working { @model.refuse(@client, :not_busy) }
+    match effect {
+      :reply(client, reply) => expect output.replies.put(client, reply) is none
+      :watch(process) => output.watches.push(process)
+      :log(line) => output.log.push("{line}")
     }
   }
 
-  doing is :working
+  output
 }
 
-fn Trial.arrive(edit self, who: Int, is_announcement: Bool) {
-  doing = @model.people[who].doing
-  @submit(
-    if is_announcement { :announce(names[who]) } else { :join(names[who]) },
-    :found(process_of(who)),
-  )
-  if doing is not :absent and (is_announcement or doing is not :expected) {
-    return @model.refuse(@client, :name_taken)
-  }
-
-  @model.people[who].doing = if is_announcement { :expected } else { :working }
-  if not is_announcement { @owners[who] = @client }
-  @model.ok(@client)
-}
-
-fn Trial.report_lost(edit self, who: Int) {
-  @submit(:lost(names[who]))
-  match @model.people[who].doing {
-    :absent => @model.refuse(@client, :unknown_name)
-    :expected => {
-      @model.depart(who)
-      @model.ok(@client)
-    }
-    else => @model.refuse(@client, :has_arrived)
-  }
-}
-
-fn Trial.die(edit self, who: Int, is_noticed_by_process: Bool) {
-  @record(
-    if is_noticed_by_process {
-      @hub.process_ended(process_of(who))
-    } else {
-      @hub.disconnect(@owners[who])
-    }
-  )
-  if @model.people[who].doing is not :expected { @model.depart(who) }
-}
-
-fn Trial.interrupt(edit self, who: Int) {
-  person = @model.people[who]
-  if person.doing is not (:asleep | :listening) { return }
-  @record(@hub.disconnect(person.waits_on))
-  @model.people[who] = Person { doing: :working, mail: person.mail }
-}
-
-fn Trial.sleep(edit self, who: Int, hours: Int) {
-  if not @submit_as(who, :sleep(:after(1h * hours))) { return }
-  edit person = @model.people[who]
-  person = Person { doing: :asleep, due: @model.hour + hours, mail: person.mail, waits_on: @client }
-}
-
-fn Trial.receive(edit self, who: Int, hours: Int?) {
-  due = hours.map(count => @model.hour + count)
-  if not @submit_as(who, :receive(due.map(hour => When.at(moment(hour))))) { return }
-  if @model.people[who].mail.is_empty() {
-    @model.people[who] = Person { doing: :listening, due, waits_on: @client }
+fn Trial.take_step(edit self) -> Output {
+  _ = tasks.sleep(1s)
+  @model.real_seconds += 1
+  effects = if @rng.below(40) == 0 {
+    process = @draw_process()
+    @model.end_process(process)
+    @hub.process_ended(process)
+  } else if @rng.below(40) < @model.connections.size {
+    client = @model.connections.keys()[@rng.below(@model.connections.size)]
+    @model.hang_up(client)
+    @hub.disconnect(client)
   } else {
-    @model.replies[@client] = :message(moment(@model.hour), @model.people[who].mail.remove(0))
-  }
-}
-
-fn Trial.send(edit self, who: Int, to: Int) {
-  message = Message { sender: names[who], text: "number {@client}" }
-  if not @submit_as(who, :send(names[to], message.text)) { return }
-  match @model.people[to].doing {
-    :absent => return @model.refuse(@client, :unknown_name)
-    :listening => @model.wake(to, :message(moment(@model.hour), message))
-    else => @model.people[to].mail.push(message)
+    client = @draw_client()
+    request = @draw_request(@model.connections[client].speaks_for is not none)
+    process = @draw_lookup()
+    @model.submit(client, request, process)
+    @hub.submit(client, request, process)
   }
 
-  @model.ok(@client)
+  @model.tick()
+  var output = output_of(effects), expected = replace(edit @model.output, Output {})
+
+  // Those who end with one process may be logged in any order.
+  output.log.sort()
+  expected.log.sort()
+  expect output == expected
+  expect @hub.status() == @model.status()
+  output
 }
 
-fn Trial.stop_or_resume(edit self, hours: Int?) {
-  @submit(if hours is some(count) { :stop(:after(1h * count)) } else { :resume })
-  @model.limit_to(hours.map(count => @model.hour + count))
-  @model.ok(@client)
+test "the hub does the same as a plain model" (seed: u64) {
+  var trial = Trial { rng: random.new(seed) }
+  for _ in 0..300 { _ = trial.take_step() }
 }
 
-fn Trial.step(edit self, hours: Int?) {
-  @submit(:step(hours.map(count => When.after(1h * count))))
-  @model.limit_to(hours.map(count => @model.hour + count), must_reach: hours is not none)
-  @model.stops_at_next_wake_up = hours is none
-  @model.steppers.push(@client)
-}
-
-test "the hub gives the same replies as a plain model" (seed: u64) {
-  var trial = Trial {}, rng = random.new(seed)
-  for _ in 0..300 {
-    trial.client += 1
-    who = rng.below(3)
-    hours = rng.below(4)
-    maybe_hours: Int? = if rng.below(3) == 0 { none } else { hours }
-
-    // Most steps are waits, or someone would nearly always hold the clock.
-    match rng.below(32) {
-      0..=3 => trial.arrive(who, is_announcement: false)
-      4 => trial.arrive(who, is_announcement: true)
-      5 => trial.report_lost(who)
-      6 => trial.die(who, is_noticed_by_process: hours < 2)
-      7 => trial.interrupt(who)
-      8..=9 => trial.stop_or_resume(maybe_hours)
-      10..=12 => trial.step(maybe_hours)
-      13..=17 => trial.send(who, rng.below(3))
-      18..=24 => trial.receive(who, maybe_hours)
-      else => trial.sleep(who, hours)
+test "a long comparison meets every refusal that the hub has, and moves the clock" {
+  var trial = Trial { rng: random.new(1) }, refusals = Set<Refusal>(), messages = 0
+  for _ in 0..3000 {
+    for _, reply in trial.take_step().replies {
+      if reply is :error(refusal) { refusals.add(refusal) }
+      if reply is :message(_, _) { messages += 1 }
     }
-
-    trial.model.tick()
-    expect replace(edit trial.replies, Map()) == replace(edit trial.model.replies, Map())
-
-    status = trial.hub.status()
-    holders = [0, 1, 2].filter(each => trial.model.people[each].doing is :expected | :working)
-    expect status.now == moment(trial.model.hour)
-    expect status.held_by == holders.map(each => "{names[each]}")
   }
+
+  // These come from the parser and the daemon.
+  expect Refusal.all.filter(refusal => not refusals.has(refusal))
+    == [:bad_request, :too_long, :bad_name, :bad_time, :bad_pid, :bad_message, :full]
+  expect trial.model.hour >= 100 and messages >= 50
 }
 
 test "a process that the daemon can't see can be neither watched nor detached" {
-  var trial = Trial {}
-  trial.submit(:announce("child"))
-  trial.client = 1
-  trial.submit(:watch("child", 5), :hidden)
-  trial.client = 2
-  trial.submit(:join("a"), :hidden)
-  trial.replies.swap_remove(2)
-  trial.submit(:detach)
-  expect trial.replies[1] == :error(:hidden_process) and trial.replies[2] == :error(:hidden_process)
-  expect trial.hub.status().held_by == ["a", "child"]
+  var hub = Hub.new(Timeline.new(Moment.epoch()))
+  _ = hub.submit(0, :announce("child"), :hidden)
+  expect hub.submit(1, :watch("child", 5), :hidden) == [:reply(1, :error(:hidden_process))]
+  _ = hub.submit(2, :join("a"), :hidden)
+  expect hub.submit(2, :detach, :hidden) == [:reply(2, :error(:hidden_process))]
+  expect hub.status().held_by == ["a", "child"]
 }
