@@ -132,6 +132,19 @@ test "a helper doesn't outlast its participant, even if the name is used again" 
   })
 }
 
+test "a connection can't swap its participant for another" with scenarios {
+  with_daemon(() => {
+    var a = joined("a"), b = joined("b"), helper = helper_of("a")
+    expect a.refusal("as b") == "has_joined" and a.refusal("as a") == "has_joined"
+    expect helper.refusal("as b") == "has_joined" and helper.refusal("join c") == "has_joined"
+
+    // So `a` still leaves with the connection that joined.
+    expect b.ask("sleep 1h") == ""
+    a.close()
+    expect b.read() == ok_at(1)
+  })
+}
+
 test "what a participant can't ask for" with scenarios {
   with_daemon(() => {
     var a = joined("a"), tester = connect()
