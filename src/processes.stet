@@ -1,6 +1,7 @@
 // Finds and watches the real processes behind participants.
 import io
 import net
+import tasks
 
 // A pid can be used again, so it takes the start time as well to name one process.
 pub data OsProcess { pid: Pid, start_time: Int }
@@ -42,14 +43,20 @@ test is_in_inner_namespace {
   "Name:\tsh\n"                          => false
 }
 
-// Returns false if the wait was canceled, or the process can't be watched.
+// Returns false if the wait was canceled. A watch takes a descriptor, and may have to wait for one.
+// To give up would leave a dead process holding the clock for good.
 pub fn wait_for_end(process: OsProcess) -> Bool {
-  match ProcessControl.wait_for_exit(process.pid, process.start_time) {
-    :exited => true
-    :canceled | :timed_out => false
-    :failed(_) | :malformed => {
-      Log.line("can't watch process {process.pid}, so its end won't be noticed")
-      false
+  var has_logged = false
+  loop {
+    match ProcessControl.wait_for_exit(process.pid, process.start_time) {
+      :exited => return true
+      :canceled | :timed_out => return false
+      :failed(_) | :malformed => if not has_logged {
+        Log.line("can't watch process {process.pid} yet, so its end may be noticed late")
+        has_logged = true
+      }
     }
+
+    if tasks.sleep(250ms) is not :woke { return false }
   }
 }

@@ -1,7 +1,7 @@
 // These tests have a fake machine, on which the peer's pid is 20 and the one that it names is 30.
 import fake_net { FakeNet, FakeSockets }
 import sockets { Credentials }
-import system { FakeDisk }
+import system { FakeDisk, FakeLog }
 import unix { FakeMachine, FakeProcess, ProcessInfo }
 
 fn running(start_time: Int?) -> ProcessInfo {
@@ -63,4 +63,22 @@ test "a process that can't be looked up isn't taken for ended" {
   Machine.process.answer_next(:ok(running(5)))
   Machine.process.answer_next(:failed(:denied))
   expect named_by_peer(socket_from(20), 30) == :hidden
+}
+
+test "a watch that can't be set up is tried again, and isn't taken for an exit"
+    with Log = FakeLog.new() {
+  for _ in 0..3 { ProcessControl.wait_for_exit.answer_next(:failed(:too_many)) }
+  ProcessControl.wait_for_exit.answer_next(:exited)
+  expect wait_for_end(OsProcess { pid: 30, start_time: 6 })
+  expect ProcessControl.wait_for_exit.calls.size == 4
+  expect ProcessControl.wait_for_exit.calls.all(call => {
+    call.args.pid == 30 and call.args.start_time == 6
+  })
+
+  expect Log.lines == ["can't watch process 30 yet, so its end may be noticed late"]
+}
+
+test "a watch that's canceled isn't taken for an exit" {
+  ProcessControl.wait_for_exit.answer_next(:canceled)
+  expect not wait_for_end(OsProcess { pid: 30, start_time: 6 })
 }

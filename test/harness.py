@@ -2,6 +2,7 @@
 import contextlib
 import json
 import os
+import resource
 import signal
 import socket
 import subprocess
@@ -12,12 +13,18 @@ os.environ.pop("PRETEND_NAME", None)
 
 
 @contextlib.contextmanager
-def daemon(*options):
+def daemon(*options, max_files=None):
+    def limit_files():
+        if max_files:
+            resource.setrlimit(resource.RLIMIT_NOFILE, (max_files, max_files))
+
     # A hang raises KeyboardInterrupt, so that the daemon is still stopped.
     signal.signal(signal.SIGALRM, signal.default_int_handler)
     signal.alarm(120)
     process = subprocess.Popen(
-        [PROGRAM, "serve", "--start=2027-01-01", *options], stdout=subprocess.PIPE
+        [PROGRAM, "serve", "--start=2027-01-01", *options],
+        stdout=subprocess.PIPE,
+        preexec_fn=limit_files,
     )
     try:
         assert process.stdout.readline().startswith(b"listening")

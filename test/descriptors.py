@@ -1,0 +1,49 @@
+#!/usr/bin/env python3
+"""The built daemon, with too few file descriptors for its clients."""
+import subprocess
+import time
+
+from harness import Client, daemon, ok_at
+
+MAX_FILES = 128
+
+
+def children_hold_the_clock_until_they_end_though_too_many_to_watch():
+    parent, tester = Client("parent"), Client()
+    children = [subprocess.Popen(["sleep", "120"]) for _ in range(MAX_FILES + 20)]
+    try:
+        for number, child in enumerate(children):
+            parent.tell(f"announce child{number}")
+            parent.tell(f"watch child{number} {child.pid}")
+
+        parent.write("sleep 1h")
+        time.sleep(0.6)
+        assert sum(name != "parent" for name in tester.status()["held_by"]) == len(children)
+    finally:
+        for child in children:
+            child.kill()
+            child.wait()
+
+    parent.socket.settimeout(30)
+    assert parent.read() == ok_at(1)
+
+
+def a_newcomer_is_refused_and_nobody_is_dropped_for_it():
+    busy, sleeper, tester = Client("busy"), Client("sleeper"), Client()
+    sleeper.write("sleep 1h")
+    crowd = [Client() for _ in range(MAX_FILES // 2)]
+    assert crowd[-1].read().startswith("error full ")
+
+    # The first of the crowd has said nothing yet, and still has its place.
+    assert crowd[0].ask("now") == ok_at(0) and tester.ask("now") == ok_at(0)
+    busy.tell("leave")
+    assert sleeper.read() == ok_at(1)
+
+
+for case in [
+    children_hold_the_clock_until_they_end_though_too_many_to_watch,
+    a_newcomer_is_refused_and_nobody_is_dropped_for_it,
+]:
+    print(case.__name__, flush=True)
+    with daemon(max_files=MAX_FILES):
+        case()
