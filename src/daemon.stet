@@ -100,8 +100,13 @@ fn watch_processes() {
   tasks.workers(
     max_tasks: tasks.unlimited,
     () => watch_added.wait_for_item(() => Shared.next_watch()),
-    process => if processes.wait_for_end(process) { Shared.process_ended(process) },
+    process => if processes.wait_for_end(process) { end_process(process) },
   )
+}
+
+// A test's programs are often killed along with the daemon, and that mustn't wake the sleepers.
+fn end_process(process: OsProcess) {
+  if not listener.is_stopping() { Shared.process_ended(process) }
 }
 
 // However a connection ends, its Session is dropped, and that runs the cleanup.

@@ -13,7 +13,7 @@ os.environ.pop("PRETEND_NAME", None)
 
 
 @contextlib.contextmanager
-def daemon(*options, max_files=None):
+def daemon(*options, max_files=None, is_stopped_by_test=False):
     def limit_files():
         if max_files:
             resource.setrlimit(resource.RLIMIT_NOFILE, (max_files, max_files))
@@ -29,7 +29,10 @@ def daemon(*options, max_files=None):
     try:
         assert process.stdout.readline().startswith(b"listening")
         yield process
-        assert process.poll() is None, "the daemon died"
+        if is_stopped_by_test:
+            assert process.wait() == 0
+        else:
+            assert process.poll() is None, "the daemon died"
     finally:
         process.kill()
         process.wait()

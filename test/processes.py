@@ -5,7 +5,7 @@ import signal
 import subprocess
 import time
 
-from harness import Client, daemon, ok_at
+from harness import PROGRAM, Client, daemon, ok_at
 
 
 def fork(work):
@@ -86,6 +86,27 @@ def a_name_is_free_as_soon_as_its_connection_is_closed():
         Client("again").close()
 
 
+def is_listening():
+    try:
+        Client().close()
+        return True
+    except ConnectionError:
+        return False
+
+
+def an_exit_during_a_shutdown_wakes_nobody(server):
+    sleeper, tester = Client("sleeper"), Client()
+    sleeper.tell("announce busy")
+    with subprocess.Popen([PROGRAM, "run", "busy", "cat"], stdin=subprocess.PIPE):
+        wait_until(lambda: tester.status()["participants"][0]["state"] == "busy")
+        sleeper.write("sleep 1h")
+        wait_until(lambda: tester.status()["held_by"] == ["busy"])
+        server.terminate()
+        wait_until(lambda: not is_listening())
+
+    assert sleeper.read() == ""
+
+
 for case in [
     a_name_is_free_as_soon_as_its_connection_is_closed,
     a_child_that_dies_before_it_joins_is_lost,
@@ -96,3 +117,7 @@ for case in [
     print(case.__name__, flush=True)
     with daemon():
         case()
+
+print(an_exit_during_a_shutdown_wakes_nobody.__name__, flush=True)
+with daemon(is_stopped_by_test=True) as server:
+    an_exit_during_a_shutdown_wakes_nobody(server)
