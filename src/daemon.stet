@@ -61,6 +61,8 @@ fn State.next_watch(edit self) -> OsProcess? { @new_watches.pop() }
 fn State.process_ended(edit self, process: OsProcess) { @apply(@hub.process_ended(process)) }
 
 fn State.apply(edit self, take effects: List<Effect>) {
+  claim never panics
+
   for effect in take effects {
     match take effect {
       :reply(client, reply) => {

@@ -1,5 +1,7 @@
 // Ties the connections to the timeline: who speaks for which participant, and who is owed a reply.
 // It never waits or touches a socket, and returns what the daemon has to do.
+must not panic  // The hub is shared state, so a panic here would end the daemon.
+
 import ./processes { Lookup, OsProcess }
 import ./protocol { Reply, Request, When }
 import ./refusal { Refusal }
@@ -40,10 +42,41 @@ pub type Hub {
   watched: Set<OsProcess> = Set(),
   effects: List<Effect> = [],
 }
+  // Each participant has its details.
+  claim every name: Text { @details.has(name) == @timeline.participants.has(name) }
+  // A participant is waiting exactly when a connection waits for it, and that one speaks for it.
+  claim every name: Text {
+    @waiters.has(name) == (@timeline.activity(name) is some(:sleeping(_) | :receiving(_)))
+  }
+  claim every name, waiter in @waiters { speaks_for(self, waiter, name) }
+  // A connection speaks only for a participant that has joined, and is still here.
+  claim every _, role in @roles {
+    if role is :owner(name) | :helper(name) { has_joined(self, name) }
+  }
   // No request, hang-up or exit sets the time back.
   claim every method { @timeline.now >= old @timeline.now }
 
-pub fn Hub.new(take timeline: Timeline) -> Hub { Hub { timeline } }
+spec fn speaks_for(hub: Hub, client: ClientId, name: Str) -> Bool {
+  hub.roles.get(client) is some(:owner(its) | :helper(its)) and its == name
+}
+
+spec fn has_joined(hub: Hub, name: Str) -> Bool {
+  hub.timeline.activity(name) is some(:busy | :sleeping(_) | :receiving(_))
+}
+
+// Says that only the participant called `name` may have changed, come or gone.
+spec fn others_unchanged(before: Hub, after: Hub, name: Str) -> Bool {
+  every other: Text {
+    other == name
+      or (after.timeline.participants.get(other) == before.timeline.participants.get(other)
+        and after.details.get(other) == before.details.get(other)
+        and after.waiters.get(other) == before.waiters.get(other))
+  }
+}
+
+pub fn Hub.new(start: Moment, is_stopped: Bool = false) -> Hub {
+  Hub { timeline: Timeline.new(start, is_stopped) }
+}
 
 // Each request gets one reply, now or from a later call. A client sends no other until then.
 // `process` is the caller's for a `join`, and the one that's named for a `watch`.
@@ -55,24 +88,27 @@ pub fn Hub.submit(edit self, client: ClientId, request: Request, process: Lookup
 
 pub fn Hub.disconnect(edit self, client: ClientId) -> List<Effect> {
   @settling.swap_remove(client)
-  if @roles.swap_remove(client) is some(role) and role.name() is some(name) {
-    // Whatever started the wait is running again, as a script is after its command was killed.
-    if @waiters.get(name) == client {
-      @waiters.swap_remove(name)
-      @timeline.cancel_wait(name)
-      @details[name].holding_since = Clock.monotonic()
-    }
 
-    if role is :owner(_) { @remove(name) }
+  // Whatever started the wait is running again, as a script is after its command was killed.
+  if @roles.get(client)?.name() is some(name) and @waiters.get(name) == client {
+    @waiters.swap_remove(name)
+    @timeline.cancel_wait(name)
+    @details[name].holding_since = Clock.monotonic()
   }
 
+  if @roles.swap_remove(client) is some(:owner(name)) { @remove(name) }
   @finish()
 }
 
 // A connection can outlast its process, since a forked child has a copy of it.
 pub fn Hub.process_ended(edit self, process: OsProcess) -> List<Effect> {
   @watched.swap_remove(process)
-  for name in @details.filter((_, details) => details.process == process).keys() {
+  ended = @details.filter((_, details) => details.process == process)
+  for name, _ in ended {
+    invariant every other: Text {
+      if _rest.has(other) { @details.has(other) }
+    }
+
     if @timeline.activity(name) == :announced {
       @report_lost(name) catch _ { panic("an announced child can be reported lost") }
     } else {
@@ -136,7 +172,8 @@ fn Hub.send(edit self, client: ClientId, to: Str, text: Str) {
   sender = @speaker(client)
   if @timeline.send(to, Message { sender, text }) {
     message = @timeline.receive(to, none) else panic("a message was just sent")
-    @end_wait(to, :message(@timeline.now, message))
+    waiter = @waiters.swap_remove(to) else panic("a waiting participant has a connection")
+    @end_wait(to, waiter, :message(@timeline.now, message))
   }
 }
 
@@ -159,11 +196,16 @@ fn Hub.watch(edit self, child: Str, process: Lookup) {
 }
 
 fn Hub.tie_to_process(edit self, name: Str, process: OsProcess) {
+  proved require @details.has(name)
+
   @details[name].process = process
   if @watched.add(process) { @effects.push(:watch(process)) }
 }
 
 fn Hub.report_lost(edit self, child: Str) {
+  claim succeeds == ((old self).timeline.activity(child) == :announced)
+  claim others_unchanged(old self, self, child)
+
   unread = @timeline.participants.get(child)?.inbox.size else fail Refusal.unknown_name
   @timeline.report_lost(child)
   @details.swap_remove(child)
@@ -201,6 +243,9 @@ fn Hub.log_unread(edit self, name: Str, count: Int) {
 
 // Its connections lose their roles, so that they can't speak for whoever takes the name next.
 fn Hub.remove(edit self, name: Str) {
+  proved require has_joined(self, name)
+  claim others_unchanged(old self, self, name) and not @details.has(name)
+
   @log_unread(name, @timeline.participants[name].inbox.size)
   @timeline.leave(name)
   @details.swap_remove(name)
@@ -213,7 +258,11 @@ fn Hub.remove(edit self, name: Str) {
 
 // Any change may have freed the clock, so each one ends here.
 fn Hub.finish(edit self) -> List<Effect> {
-  if @timeline.advance() is some(woken) { @end_wait(woken, :ok(@timeline.now)) }
+  if @timeline.advance() is some(woken) {
+    waiter = @waiters.swap_remove(woken) else panic("a waiting participant has a connection")
+    @end_wait(woken, waiter, :ok(@timeline.now))
+  }
+
   if not @settling.is_empty() and not @timeline.is_held() {
     for tester in @settling { @effects.push(:reply(tester, :ok(@timeline.now))) }
     @settling.clear()
@@ -222,8 +271,9 @@ fn Hub.finish(edit self) -> List<Effect> {
   replace(edit @effects, [])
 }
 
-fn Hub.end_wait(edit self, name: Str, take reply: Reply) {
-  waiter = @waiters.swap_remove(name) else panic("a waiting participant has a connection")
+fn Hub.end_wait(edit self, name: Str, waiter: ClientId, take reply: Reply) {
+  proved require @details.has(name)
+
   @details[name].holding_since = Clock.monotonic()
   @effects.push(:reply(waiter, reply))
 }
@@ -235,6 +285,8 @@ fn Hub.status(self) -> Status {
 }
 
 fn Hub.entry(self, name: Str) -> Entry {
+  proved require @details.has(name)
+
   participant = @timeline.participants[name]
   details = @details[name]
   held_for = Clock.monotonic() - details.holding_since

@@ -275,7 +275,7 @@ fn Model.status(self) -> Status {
 // Draws steps, and takes each in both.
 type Trial {
   rng: random.Rng,
-  hub: Hub = Hub.new(Timeline.new(Moment.epoch())),
+  hub: Hub = Hub.new(Moment.epoch()),
   model: Model = Model {},
   last_client: ClientId = 0,
 }
@@ -408,7 +408,7 @@ test "a long comparison meets every refusal that the hub has, and moves the cloc
 }
 
 test "a process that the daemon can't see can be neither watched nor detached" {
-  var hub = Hub.new(Timeline.new(Moment.epoch()))
+  var hub = Hub.new(Moment.epoch())
   _ = hub.submit(0, :announce("child"), :hidden)
   expect hub.submit(1, :watch("child", 5), :hidden) == [:reply(1, :error(:hidden_process))]
   _ = hub.submit(2, :join("a"), :hidden)

@@ -11,7 +11,6 @@ import ./hub { Hub }
 import ./launch
 import ./protocol { When, parse_name, parse_pid, parse_when }
 import ./refusal { Refusal }
-import ./timeline { Timeline }
 
 // Gives test processes one artificial clock, which jumps ahead only when they're all waiting.
 // PRETEND_CLOCK is the path of the daemon's socket, and PRETEND_NAME the participant to speak for.
@@ -60,7 +59,7 @@ fn serve(socket: Path, options: Serve) -> u8 {
       else return io.report(2, "pretend: --start has to be like 2027-01-31 or 2027-01-31T09:00:00Z")
   }
 
-  if daemon.serve(socket, Hub.new(Timeline.new(start, options.stopped))) { 0 } else { 1 }
+  if daemon.serve(socket, Hub.new(start, options.stopped)) { 0 } else { 1 }
 }
 
 fn run_program(socket: Path, name: Str, words: [Text]) -> u8 {
