@@ -40,7 +40,6 @@ pub type Hub {
   waiters: Map<Text, ClientId> = Map(),  // the connection that each waiting participant waits on
   settling: Set<ClientId> = Set(),  // the testers that are waiting for the clock to come to rest
   watched: Set<OsProcess> = Set(),
-  effects: List<Effect> = [],
 }
   // Each participant has its details.
   claim every name: Text { @details.has(name) == @timeline.participants.has(name) }
@@ -81,12 +80,15 @@ pub fn Hub.new(start: Moment, is_stopped: Bool = false) -> Hub {
 // Each request gets one reply, now or from a later call. A client sends no other until then.
 // `process` is the caller's for a `join`, and the one that's named for a `watch`.
 pub fn Hub.submit(edit self, client: ClientId, request: Request, process: Lookup) -> List<Effect> {
-  reply = @carry_out(client, request, process) catch refusal { Reply.error(refusal) }
-  if reply is some(ready) { @effects.push(:reply(client, ready)) }
-  @finish()
+  var effects = List<Effect>()
+  reply = @carry_out(client, request, process, edit effects) catch refusal { Reply.error(refusal) }
+  if reply is some(ready) { effects.push(:reply(client, ready)) }
+  @finish(edit effects)
+  effects
 }
 
 pub fn Hub.disconnect(edit self, client: ClientId) -> List<Effect> {
+  var effects = List<Effect>()
   @settling.swap_remove(client)
 
   // Whatever started the wait is running again, as a script is after its command was killed.
@@ -96,12 +98,14 @@ pub fn Hub.disconnect(edit self, client: ClientId) -> List<Effect> {
     @details[name].holding_since = Clock.monotonic()
   }
 
-  if @roles.swap_remove(client) is some(:owner(name)) { @remove(name) }
-  @finish()
+  if @roles.swap_remove(client) is some(:owner(name)) { @remove(name, edit effects) }
+  @finish(edit effects)
+  effects
 }
 
 // A connection can outlast its process, since a forked child has a copy of it.
 pub fn Hub.process_ended(edit self, process: OsProcess) -> List<Effect> {
+  var effects = List<Effect>()
   @watched.swap_remove(process)
   ended = @details.filter((_, details) => details.process == process)
   for name, _ in ended {
@@ -110,17 +114,24 @@ pub fn Hub.process_ended(edit self, process: OsProcess) -> List<Effect> {
     }
 
     if @timeline.activity(name) == :announced {
-      @report_lost(name) catch _ { panic("an announced child can be reported lost") }
+      @report_lost(name, edit effects) catch _ { panic("an announced child can be reported lost") }
     } else {
-      @remove(name)
+      @remove(name, edit effects)
     }
   }
 
-  @finish()
+  @finish(edit effects)
+  effects
 }
 
 // Returns none if the reply has to wait.
-fn Hub.carry_out(edit self, client: ClientId, request: Request, process: Lookup) -> Reply? {
+fn Hub.carry_out(
+  edit self,
+  client: ClientId,
+  request: Request,
+  process: Lookup,
+  edit effects: List<Effect>,
+) -> Reply? {
   match request {
     :now => {}
     :join(name) => {
@@ -128,7 +139,7 @@ fn Hub.carry_out(edit self, client: ClientId, request: Request, process: Lookup)
       @timeline.join(name)
       @details[name] = Details { holding_since: Clock.monotonic() }
       @roles[client] = :owner(name)
-      if process is :found(found) { @tie_to_process(name, found) }
+      if process is :found(found) { @tie_to_process(name, found, edit effects) }
     }
     :act_as(name) => {
       if @is_participant(client) { fail Refusal.has_joined }
@@ -141,22 +152,22 @@ fn Hub.carry_out(edit self, client: ClientId, request: Request, process: Lookup)
       if @details[name].process is none { fail Refusal.hidden_process }  // Nothing would end it.
       @roles[client] = :helper(name)
     }
-    :leave => @remove(@participant(client))
+    :leave => @remove(@participant(client), edit effects)
     :sleep(when) => {
       name = @participant(client)
       @timeline.sleep(name, when.resolve(@timeline.now))
       @waiters[name] = client
       return none
     }
-    :send(to, text) => @send(client, to, text)
+    :send(to, text) => @send(client, to, text, edit effects)
     :receive(when) => return @receive(client, when)
     :announce(child) => {
       announced_by = @speaker(client)
       @timeline.announce(child)
       @details[child] = Details { holding_since: Clock.monotonic(), announced_by }
     }
-    :watch(child, _) => @watch(child, process)
-    :lost(child) => @report_lost(child)
+    :watch(child, _) => @watch(child, process, edit effects)
+    :lost(child) => @report_lost(child, edit effects)
     :stop(when) => @timeline.set_pace(:stop_at(when.resolve(@timeline.now)))
     :step(none) => return @settle(client, :step_once)
     :step(some(when)) => return @settle(client, :step_to(when.resolve(@timeline.now)))
@@ -168,12 +179,12 @@ fn Hub.carry_out(edit self, client: ClientId, request: Request, process: Lookup)
   :ok(@timeline.now)
 }
 
-fn Hub.send(edit self, client: ClientId, to: Str, text: Str) {
+fn Hub.send(edit self, client: ClientId, to: Str, text: Str, edit effects: List<Effect>) {
   sender = @speaker(client)
   if @timeline.send(to, Message { sender, text }) {
     message = @timeline.receive(to, none) else panic("a message was just sent")
     waiter = @waiters.swap_remove(to) else panic("a waiting participant has a connection")
-    @end_wait(to, waiter, :message(@timeline.now, message))
+    @end_wait(to, waiter, :message(@timeline.now, message), edit effects)
   }
 }
 
@@ -186,31 +197,31 @@ fn Hub.receive(edit self, client: ClientId, when: When?) -> Reply? {
 }
 
 // A quick child may have joined, and even left, before its parent asks for this.
-fn Hub.watch(edit self, child: Str, process: Lookup) {
+fn Hub.watch(edit self, child: Str, process: Lookup, edit effects: List<Effect>) {
   if @timeline.activity(child) != :announced { return }
   match process {
-    :found(found) => @tie_to_process(child, found)
-    :ended => @report_lost(child)
+    :found(found) => @tie_to_process(child, found, edit effects)
+    :ended => @report_lost(child, edit effects)
     :hidden => fail Refusal.hidden_process
   }
 }
 
-fn Hub.tie_to_process(edit self, name: Str, process: OsProcess) {
+fn Hub.tie_to_process(edit self, name: Str, process: OsProcess, edit effects: List<Effect>) {
   proved require @details.has(name)
 
   @details[name].process = process
-  if @watched.add(process) { @effects.push(:watch(process)) }
+  if @watched.add(process) { effects.push(:watch(process)) }
 }
 
-fn Hub.report_lost(edit self, child: Str) {
+fn Hub.report_lost(edit self, child: Str, edit effects: List<Effect>) {
   claim succeeds == ((old self).timeline.activity(child) == :announced)
   claim others_unchanged(old self, self, child)
 
   unread = @timeline.participants.get(child)?.inbox.size else fail Refusal.unknown_name
   @timeline.report_lost(child)
   @details.swap_remove(child)
-  @effects.push(:log("{child} is lost"))
-  @log_unread(child, unread)
+  effects.push(:log("{child} is lost"))
+  log_unread(child, unread, edit effects)
 }
 
 // Has the client wait until nobody holds the clock and it can go no further.
@@ -235,47 +246,51 @@ fn Hub.speaker(self, client: ClientId) -> Text? {
   name
 }
 
-fn Hub.log_unread(edit self, name: Str, count: Int) {
+fn log_unread(name: Str, count: Int, edit effects: List<Effect>) {
   if count > 0 {
-    @effects.push(:log("{name} never read {count} of its messages"))
+    effects.push(:log("{name} never read {count} of its messages"))
   }
 }
 
 // Its connections lose their roles, so that they can't speak for whoever takes the name next.
-fn Hub.remove(edit self, name: Str) {
+fn Hub.remove(edit self, name: Str, edit effects: List<Effect>) {
   proved require has_joined(self, name)
   claim others_unchanged(old self, self, name) and not @details.has(name)
 
-  @log_unread(name, @timeline.participants[name].inbox.size)
+  log_unread(name, @timeline.participants[name].inbox.size, edit effects)
   @timeline.leave(name)
   @details.swap_remove(name)
   for _, edit role in @roles {
     if role.name() == name { role = :former }
   }
 
-  if @waiters.swap_remove(name) is some(waiter) { @effects.push(:reply(waiter, :error(:has_left))) }
+  if @waiters.swap_remove(name) is some(waiter) { effects.push(:reply(waiter, :error(:has_left))) }
 }
 
 // Any change may have freed the clock, so each one ends here.
-fn Hub.finish(edit self) -> List<Effect> {
+fn Hub.finish(edit self, edit effects: List<Effect>) {
   if @timeline.advance() is some(woken) {
     waiter = @waiters.swap_remove(woken) else panic("a waiting participant has a connection")
-    @end_wait(woken, waiter, :ok(@timeline.now))
+    @end_wait(woken, waiter, :ok(@timeline.now), edit effects)
   }
 
   if not @settling.is_empty() and not @timeline.is_held() {
-    for tester in @settling { @effects.push(:reply(tester, :ok(@timeline.now))) }
+    for tester in @settling { effects.push(:reply(tester, :ok(@timeline.now))) }
     @settling.clear()
   }
-
-  replace(edit @effects, [])
 }
 
-fn Hub.end_wait(edit self, name: Str, waiter: ClientId, take reply: Reply) {
+fn Hub.end_wait(
+  edit self,
+  name: Str,
+  waiter: ClientId,
+  take reply: Reply,
+  edit effects: List<Effect>,
+) {
   proved require @details.has(name)
 
   @details[name].holding_since = Clock.monotonic()
-  @effects.push(:reply(waiter, reply))
+  effects.push(:reply(waiter, reply))
 }
 
 fn Hub.status(self) -> Status {
