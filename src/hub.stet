@@ -8,6 +8,8 @@ import ./refusal { Refusal }
 import ./status { Entry, Status }
 import ./timeline { Message, Pace, Timeline }
 
+part hub_terms
+
 // Stands for one connection.
 pub type ClientId = Int
 
@@ -55,24 +57,6 @@ pub type Hub {
   // No request, hang-up or exit sets the time back.
   claim every method { @timeline.now >= old @timeline.now }
 
-spec fn speaks_for(hub: Hub, client: ClientId, name: Str) -> Bool {
-  hub.roles.get(client) is some(:owner(its) | :helper(its)) and its == name
-}
-
-spec fn has_joined(hub: Hub, name: Str) -> Bool {
-  hub.timeline.activity(name) is some(:busy | :sleeping(_) | :receiving(_))
-}
-
-// Says that only the participant called `name` may have changed, come or gone.
-spec fn others_unchanged(before: Hub, after: Hub, name: Str) -> Bool {
-  every other: Text {
-    other == name
-      or (after.timeline.participants.get(other) == before.timeline.participants.get(other)
-        and after.details.get(other) == before.details.get(other)
-        and after.waiters.get(other) == before.waiters.get(other))
-  }
-}
-
 pub fn Hub.new(start: Moment, is_stopped: Bool = false) -> Hub {
   Hub { timeline: Timeline.new(start, is_stopped) }
 }
@@ -80,6 +64,23 @@ pub fn Hub.new(start: Moment, is_stopped: Bool = false) -> Hub {
 // Each request gets one reply, now or from a later call. A client sends no other until then.
 // `process` is the caller's for a `join`, and the one that's named for a `watch`.
 pub fn Hub.submit(edit self, client: ClientId, request: Request, process: Lookup) -> List<Effect> {
+  claim if owed(old self, client) == 0 {
+    every each: ClientId {
+      balance(self, result, each) == owed(old self, each) + if each == client { 1 } else { 0 }
+    }
+  }
+
+  // A wait ends only at its time, unless this request is a message for it or has it leave.
+  claim every name, _ in old @waiters {
+    waits_or_wakes(old self, self, result, name)
+      or (request is :send(to, text)
+        and to == name
+        and has_received(old self, self, result, name, message_from(old self, client, text)))
+      or (request is :leave
+        and speaks_for(old self, client, name)
+        and has_departed(old self, self, result, name))
+  }
+
   var effects = List<Effect>()
   reply = @carry_out(client, request, process, edit effects) catch refusal { Reply.error(refusal) }
   if reply is some(ready) { effects.push(:reply(client, ready)) }
@@ -88,6 +89,20 @@ pub fn Hub.submit(edit self, client: ClientId, request: Request, process: Lookup
 }
 
 pub fn Hub.disconnect(edit self, client: ClientId) -> List<Effect> {
+  claim every each: ClientId {
+    balance(self, result, each) == if each == client { 0 } else { owed(old self, each) }
+  }
+
+  claim every name, waiter in old @waiters {
+    if waiter == client {
+      not @waiters.has(name)
+    } else if old @roles.get(client) == :owner(name) {
+      has_departed(old self, self, result, name)
+    } else {
+      waits_or_wakes(old self, self, result, name)
+    }
+  }
+
   var effects = List<Effect>()
   @settling.swap_remove(client)
 
@@ -105,13 +120,28 @@ pub fn Hub.disconnect(edit self, client: ClientId) -> List<Effect> {
 
 // A connection can outlast its process, since a forked child has a copy of it.
 pub fn Hub.process_ended(edit self, process: OsProcess) -> List<Effect> {
+  claim every each: ClientId { balance(self, result, each) == owed(old self, each) }
+  claim every name, details in old @details {
+    if details.process == process {
+      has_departed(old self, self, result, name)
+    } else if (old @waiters).has(name) {
+      waits_or_wakes(old self, self, result, name)
+    }
+  }
+
   var effects = List<Effect>()
   @watched.swap_remove(process)
   ended = @details.filter((_, details) => details.process == process)
   for name, _ in ended {
     invariant every other: Text {
-      if _rest.has(other) { @details.has(other) }
+      if ended.has(other) and not _rest.has(other) {
+        has_departed(old self, self, effects, other)
+      } else {
+        is_unchanged(old self, self, other)
+      }
     }
+
+    invariant every each: ClientId { balance(self, effects, each) == owed(old self, each) }
 
     if @timeline.activity(name) == :announced {
       @report_lost(name, edit effects) catch _ { panic("an announced child can be reported lost") }
@@ -132,6 +162,24 @@ fn Hub.carry_out(
   process: Lookup,
   edit effects: List<Effect>,
 ) -> Reply? {
+  claim if owed(old self, client) == 0 {
+    every each: ClientId {
+      balance(self, effects, each)
+        == balance(old self, old effects, each)
+          + if each == client and succeeds and result is none { 1 } else { 0 }
+    }
+  }
+
+  claim every name, _ in old @waiters {
+    is_still_waiting(old self, self, name)
+      or (request is :send(to, text)
+        and to == name
+        and has_received(old self, self, effects, name, message_from(old self, client, text)))
+      or (request is :leave
+        and speaks_for(old self, client, name)
+        and has_departed(old self, self, effects, name))
+  }
+
   match request {
     :now => {}
     :join(name) => {
@@ -180,6 +228,17 @@ fn Hub.carry_out(
 }
 
 fn Hub.send(edit self, client: ClientId, to: Str, text: Str, edit effects: List<Effect>) {
+  claim if succeeds and (old self).timeline.activity(to) is some(:receiving(_)) {
+    has_received(old self, self, effects, to, message_from(old self, client, text))
+  } else {
+    is_still_waiting(old self, self, to)
+  }
+
+  claim others_unchanged(old self, self, to)
+  claim every each: ClientId {
+    balance(self, effects, each) == balance(old self, old effects, each)
+  }
+
   sender = @speaker(client)
   if @timeline.send(to, Message { sender, text }) {
     message = @timeline.receive(to, none) else panic("a message was just sent")
@@ -215,7 +274,13 @@ fn Hub.tie_to_process(edit self, name: Str, process: OsProcess, edit effects: Li
 
 fn Hub.report_lost(edit self, child: Str, edit effects: List<Effect>) {
   claim succeeds == ((old self).timeline.activity(child) == :announced)
+  claim if succeeds { not @timeline.participants.has(child) }
   claim others_unchanged(old self, self, child)
+  claim every each: ClientId {
+    balance(self, effects, each) == balance(old self, old effects, each)
+  }
+
+  claim (old effects).is_prefix_of(effects)
 
   unread = @timeline.participants.get(child)?.inbox.size else fail Refusal.unknown_name
   @timeline.report_lost(child)
@@ -255,7 +320,12 @@ fn log_unread(name: Str, count: Int, edit effects: List<Effect>) {
 // Its connections lose their roles, so that they can't speak for whoever takes the name next.
 fn Hub.remove(edit self, name: Str, edit effects: List<Effect>) {
   proved require has_joined(self, name)
-  claim others_unchanged(old self, self, name) and not @details.has(name)
+  claim has_departed(old self, self, effects, name) and others_unchanged(old self, self, name)
+  claim every each: ClientId {
+    balance(self, effects, each) == balance(old self, old effects, each)
+  }
+
+  claim (old effects).is_prefix_of(effects)
 
   log_unread(name, @timeline.participants[name].inbox.size, edit effects)
   @timeline.leave(name)
@@ -269,13 +339,38 @@ fn Hub.remove(edit self, name: Str, edit effects: List<Effect>) {
 
 // Any change may have freed the clock, so each one ends here.
 fn Hub.finish(edit self, edit effects: List<Effect>) {
+  claim every name: Text {
+    if (old @waiters).has(name) {
+      waits_or_wakes(old self, self, effects, name)
+    } else {
+      is_unchanged(old self, self, name)
+    }
+  }
+
+  claim every each: ClientId {
+    balance(self, effects, each) == balance(old self, old effects, each)
+  }
+
+  claim (old effects).is_prefix_of(effects)
+
   if @timeline.advance() is some(woken) {
     waiter = @waiters.swap_remove(woken) else panic("a waiting participant has a connection")
     @end_wait(woken, waiter, :ok(@timeline.now), edit effects)
   }
 
   if not @settling.is_empty() and not @timeline.is_held() {
-    for tester in @settling { effects.push(:reply(tester, :ok(@timeline.now))) }
+    spec before = effects
+    for tester in @settling {
+      invariant before.is_prefix_of(effects)
+      invariant every each: ClientId {
+        reply_count(effects, each)
+          == reply_count(before, each)
+            + if @settling.has(each) and not _rest.has(each) { 1 } else { 0 }
+      }
+
+      effects.push(:reply(tester, :ok(@timeline.now)))
+    }
+
     @settling.clear()
   }
 }
