@@ -6,7 +6,7 @@ import ./processes { Lookup, OsProcess }
 import ./protocol { Reply, Request, When }
 import ./refusal { Refusal }
 import ./status { Entry, Status }
-import ./timeline { Message, Pace, Timeline }
+import ./timeline { Message, Pace, Timeline, is_anyone_holding, is_at_rest }
 
 part hub_terms
 
@@ -56,6 +56,10 @@ pub type Hub {
   }
   // No request, hang-up or exit sets the time back.
   claim every method { @timeline.now >= old @timeline.now }
+  // Each of them takes the clock as far as it can go. Testers wait for that, and no longer.
+  claim every pub method {
+    is_anyone_holding(@timeline) or (is_at_rest(@timeline) and @settling.is_empty())
+  }
 
 pub fn Hub.new(start: Moment, is_stopped: Bool = false) -> Hub {
   Hub { timeline: Timeline.new(start, is_stopped) }
@@ -81,6 +85,17 @@ pub fn Hub.submit(edit self, client: ClientId, request: Request, process: Lookup
         and has_departed(old self, self, result, name))
   }
 
+  // Whoever holds the clock goes on holding it, unless this request lets go for them.
+  claim every name: Text {
+    if holds_clock(old self, name) and not lets_go(old self, client, request, process, name) {
+      is_still_holding(old self, self, name)
+        or (request == :join(name) and has_arrived(old self, self, name))
+    }
+  }
+
+  claim every tester in old @settling { waits_or_settles(self, result, tester) }
+  claim if request is not (:stop(_) | :step(_) | :resume) { has_pace(self, old @timeline.pace) }
+
   var effects = List<Effect>()
   reply = @carry_out(client, request, process, edit effects) catch refusal { Reply.error(refusal) }
   if reply is some(ready) { effects.push(:reply(client, ready)) }
@@ -94,14 +109,23 @@ pub fn Hub.disconnect(edit self, client: ClientId) -> List<Effect> {
   }
 
   claim every name, waiter in old @waiters {
-    if waiter == client {
-      not @waiters.has(name)
-    } else if old @roles.get(client) == :owner(name) {
-      has_departed(old self, self, result, name)
+    if old @roles.get(client) == :owner(name) {
+      waiter == client or has_departed(old self, self, result, name)
+    } else if waiter == client {
+      @timeline.activity(name) == :busy and @timeline.now == old @timeline.now
     } else {
       waits_or_wakes(old self, self, result, name)
     }
   }
+
+  claim every name: Text {
+    if holds_clock(old self, name) and old @roles.get(client) != :owner(name) {
+      is_still_holding(old self, self, name)
+    }
+  }
+
+  claim every tester in old @settling { tester == client or waits_or_settles(self, result, tester) }
+  claim has_pace(self, old @timeline.pace)
 
   var effects = List<Effect>()
   @settling.swap_remove(client)
@@ -126,8 +150,13 @@ pub fn Hub.process_ended(edit self, process: OsProcess) -> List<Effect> {
       has_departed(old self, self, result, name)
     } else if (old @waiters).has(name) {
       waits_or_wakes(old self, self, result, name)
+    } else {
+      is_still_holding(old self, self, name)
     }
   }
+
+  claim every tester in old @settling { waits_or_settles(self, result, tester) }
+  claim has_pace(self, old @timeline.pace)
 
   var effects = List<Effect>()
   @watched.swap_remove(process)
@@ -179,6 +208,17 @@ fn Hub.carry_out(
         and speaks_for(old self, client, name)
         and has_departed(old self, self, effects, name))
   }
+
+  claim every name: Text {
+    if holds_clock(old self, name) and not lets_go(old self, client, request, process, name) {
+      is_still_holding(old self, self, name)
+        or (request == :join(name) and has_arrived(old self, self, name))
+    }
+  }
+
+  claim every tester in old @settling { @settling.has(tester) }
+  claim @timeline.now == old @timeline.now
+  claim if request is not (:stop(_) | :step(_) | :resume) { @timeline.pace == old @timeline.pace }
 
   match request {
     :now => {}
@@ -352,6 +392,13 @@ fn Hub.finish(edit self, edit effects: List<Effect>) {
   }
 
   claim (old effects).is_prefix_of(effects)
+  claim every name: Text {
+    if holds_clock(old self, name) { identical(self, old self) }
+  }
+
+  claim is_anyone_holding(@timeline) or (is_at_rest(@timeline) and @settling.is_empty())
+  claim every tester in old @settling { waits_or_settles(self, effects, tester) }
+  claim has_pace(self, old @timeline.pace)
 
   if @timeline.advance() is some(woken) {
     waiter = @waiters.swap_remove(woken) else panic("a waiting participant has a connection")
@@ -362,6 +409,10 @@ fn Hub.finish(edit self, edit effects: List<Effect>) {
     spec before = effects
     for tester in @settling {
       invariant before.is_prefix_of(effects)
+      invariant every each in @settling {
+        _rest.has(each) or effects.has(:reply(each, :ok(@timeline.now)))
+      }
+
       invariant every each: ClientId {
         reply_count(effects, each)
           == reply_count(before, each)

@@ -42,11 +42,16 @@ spec fn is_still_waiting(before: Hub, after: Hub, name: Str) -> Bool {
 }
 
 // Says that a wait until `due` has ended at exactly that time, and that `waiter` was told that
-// time.
+// time. Everyone else is waiting, and any who tie with it have later names.
 spec fn has_woken(hub: Hub, effects: [Effect], name: Str, waiter: ClientId, due: Moment?) -> Bool {
   hub.timeline.now == due
     and hub.timeline.activity(name) == :busy
     and effects.has(:reply(waiter, :ok(hub.timeline.now)))
+    and every other: Text {
+      other == name
+        or (not holds_clock(hub, other)
+          and if hub.timeline.activity(other)?.wake_time() == due { name <= other })
+    }
 }
 
 // Says that a participant's wait goes on as it was, or else has ended at its time.
@@ -84,4 +89,43 @@ spec fn has_departed(before: Hub, after: Hub, effects: [Effect], name: Str) -> B
     and if before.waiters.get(name) is some(waiter) {
       effects.has(:reply(waiter, :error(:has_left)))
     }
+}
+
+spec fn holds_clock(hub: Hub, name: Str) -> Bool {
+  hub.timeline.activity(name) is some(:busy | :announced)
+}
+
+spec fn is_still_holding(before: Hub, after: Hub, name: Str) -> Bool {
+  after.timeline.activity(name) == before.timeline.activity(name)
+    and after.timeline.now == before.timeline.now
+}
+
+spec fn has_arrived(before: Hub, after: Hub, name: Str) -> Bool {
+  after.timeline.activity(name) == :busy and after.timeline.now == before.timeline.now
+}
+
+// The only requests by which a busy participant or an announced child stops holding the clock.
+spec fn lets_go(hub: Hub, client: ClientId, request: Request, process: Lookup, name: Str) -> Bool {
+  is_child = hub.timeline.activity(name) == :announced
+  match request {
+    :sleep(_) | :receive(_) | :leave => speaks_for(hub, client, name)
+    :lost(child) => is_child and child == name
+    :watch(child, _) => is_child and child == name and process is :ended
+    else => false
+  }
+}
+
+// Says that a tester is still waiting if the clock is held, and has been told the time if it isn't.
+spec fn waits_or_settles(hub: Hub, effects: [Effect], tester: ClientId) -> Bool {
+  if is_anyone_holding(hub.timeline) {
+    hub.settling.has(tester)
+  } else {
+    effects.has(:reply(tester, :ok(hub.timeline.now)))
+  }
+}
+
+// Says that the clock runs as the testers last said. A plain step ends in a stop where it gets to.
+spec fn has_pace(hub: Hub, pace: Pace) -> Bool {
+  hub.timeline.pace == pace
+    or (pace is :step_once and hub.timeline.pace == :stop_at(hub.timeline.now))
 }

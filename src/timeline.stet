@@ -322,7 +322,7 @@ pub fn Timeline.advance(edit self) -> Text? {
   none
 }
 
-spec fn is_anyone_holding(timeline: Timeline) -> Bool {
+pub spec fn is_anyone_holding(timeline: Timeline) -> Bool {
   any _, each in timeline.participants { each.activity is :busy | :announced }
 }
 
@@ -330,7 +330,7 @@ spec fn has_wake_up(timeline: Timeline) -> Bool {
   any _, each in timeline.participants { each.activity.wake_time() is not none }
 }
 
-spec fn is_at_rest(timeline: Timeline) -> Bool {
+pub spec fn is_at_rest(timeline: Timeline) -> Bool {
   now = timeline.now
   pace = timeline.pace
   pace is not :step_once
