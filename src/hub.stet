@@ -2,11 +2,12 @@
 // It never waits or touches a socket, and returns what the daemon has to do.
 must not panic  // The hub is shared state, so a panic here would end the daemon.
 
+import time
 import ./processes { Lookup, OsProcess }
-import ./protocol { Reply, Request, When }
+import ./protocol { Reply, Request, When, time_of }
 import ./refusal { Refusal }
 import ./status { Entry, Status }
-import ./timeline { Message, Pace, Timeline, is_anyone_holding, is_at_rest }
+import ./timeline { Activity, Message, Pace, Timeline, is_anyone_holding, is_at_rest, unread }
 
 part hub_terms
 
@@ -96,6 +97,36 @@ pub fn Hub.submit(edit self, client: ClientId, request: Request, process: Lookup
   claim every tester in old @settling { waits_or_settles(self, result, tester) }
   claim if request is not (:stop(_) | :step(_) | :resume) { has_pace(self, old @timeline.pace) }
 
+  // A busy participant's sleep begins, for the time that it asked for.
+  claim if request is :sleep(when)
+      and busy_speaker(old self, client) is some(name)
+      and valid_time(old self, when) is some(until) {
+    has_begun_wait(self, result, name, client, :sleeping(until))
+  }
+
+  // Its `receive` gets the oldest unread message, or else begins a wait.
+  claim if request is :receive(when) and reader(old self, client, request) is some(name) {
+    if unread(old @timeline, name).first() is some(oldest) {
+      result.has(:reply(client, :message(old @timeline.now, oldest)))
+        and has_read_one(old self, self, name)
+    } else {
+      has_begun_wait(self, result, name, client, :receiving(deadline(old self, when)))
+    }
+  }
+
+  // A message goes to a recipient that's waiting for one, or else to the back of its inbox.
+  claim if request is :send(_, text) and recipient(old self, client, request) is some(to) {
+    result.has(:reply(client, :ok(old @timeline.now)))
+      and is_delivered(old self, self, result, to, message_from(old self, client, text))
+  }
+
+  // Nothing else touches the messages of a participant that's still here.
+  claim every name: Text {
+    keeps_messages(old self, self, name)
+      or reader(old self, client, request) == name
+      or recipient(old self, client, request) == name
+  }
+
   var effects = List<Effect>()
   reply = @carry_out(client, request, process, edit effects) catch refusal { Reply.error(refusal) }
   if reply is some(ready) { effects.push(:reply(client, ready)) }
@@ -126,6 +157,7 @@ pub fn Hub.disconnect(edit self, client: ClientId) -> List<Effect> {
 
   claim every tester in old @settling { tester == client or waits_or_settles(self, result, tester) }
   claim has_pace(self, old @timeline.pace)
+  claim every name: Text { keeps_messages(old self, self, name) }
 
   var effects = List<Effect>()
   @settling.swap_remove(client)
@@ -157,6 +189,7 @@ pub fn Hub.process_ended(edit self, process: OsProcess) -> List<Effect> {
 
   claim every tester in old @settling { waits_or_settles(self, result, tester) }
   claim has_pace(self, old @timeline.pace)
+  claim every name: Text { keeps_messages(old self, self, name) }
 
   var effects = List<Effect>()
   @watched.swap_remove(process)
@@ -220,6 +253,34 @@ fn Hub.carry_out(
   claim @timeline.now == old @timeline.now
   claim if request is not (:stop(_) | :step(_) | :resume) { @timeline.pace == old @timeline.pace }
 
+  claim if request is :sleep(when)
+      and busy_speaker(old self, client) is some(name)
+      and valid_time(old self, when) is some(until) {
+    succeeds and result is none and is_waiting_on(self, name, client, :sleeping(until))
+  }
+
+  claim if request is :receive(when) and reader(old self, client, request) is some(name) {
+    if unread(old @timeline, name).first() is some(oldest) {
+      succeeds and result == :message(@timeline.now, oldest) and has_read_one(old self, self, name)
+    } else {
+      succeeds
+        and result is none
+        and is_waiting_on(self, name, client, :receiving(deadline(old self, when)))
+    }
+  }
+
+  claim if request is :send(_, text) and recipient(old self, client, request) is some(to) {
+    succeeds
+      and result == :ok(@timeline.now)
+      and is_delivered(old self, self, effects, to, message_from(old self, client, text))
+  }
+
+  claim every name: Text {
+    keeps_messages(old self, self, name)
+      or reader(old self, client, request) == name
+      or recipient(old self, client, request) == name
+  }
+
   match request {
     :now => {}
     :join(name) => {
@@ -279,6 +340,13 @@ fn Hub.send(edit self, client: ClientId, to: Str, text: Str, edit effects: List<
     balance(self, effects, each) == balance(old self, old effects, each)
   }
 
+  claim succeeds == (may_speak(old self, client) and (old @timeline.participants).has(to))
+  claim if fails {
+    identical(self, old self)
+  } else {
+    is_delivered(old self, self, effects, to, message_from(old self, client, text))
+  }
+
   sender = @speaker(client)
   if @timeline.send(to, Message { sender, text }) {
     message = @timeline.receive(to, none) else panic("a message was just sent")
@@ -322,11 +390,11 @@ fn Hub.report_lost(edit self, child: Str, edit effects: List<Effect>) {
 
   claim (old effects).is_prefix_of(effects)
 
-  unread = @timeline.participants.get(child)?.inbox.size else fail Refusal.unknown_name
+  unread_count = @timeline.participants.get(child)?.inbox.size else fail Refusal.unknown_name
   @timeline.report_lost(child)
   @details.swap_remove(child)
   effects.push(:log("{child} is lost"))
-  log_unread(child, unread, edit effects)
+  log_unread(child, unread_count, edit effects)
 }
 
 // Has the client wait until nobody holds the clock and it can go no further.
@@ -399,6 +467,7 @@ fn Hub.finish(edit self, edit effects: List<Effect>) {
   claim is_anyone_holding(@timeline) or (is_at_rest(@timeline) and @settling.is_empty())
   claim every tester in old @settling { waits_or_settles(self, effects, tester) }
   claim has_pace(self, old @timeline.pace)
+  claim every name: Text { unread(@timeline, name) == unread(old @timeline, name) }
 
   if @timeline.advance() is some(woken) {
     waiter = @waiters.swap_remove(woken) else panic("a waiting participant has a connection")

@@ -129,3 +129,78 @@ spec fn has_pace(hub: Hub, pace: Pace) -> Bool {
   hub.timeline.pace == pace
     or (pace is :step_once and hub.timeline.pace == :stop_at(hub.timeline.now))
 }
+
+// The participant that a connection speaks for, if that's busy.
+spec fn busy_speaker(hub: Hub, client: ClientId) -> Text? {
+  if hub.roles.get(client) is some(:owner(name) | :helper(name))
+      and hub.timeline.activity(name) == :busy {
+    name
+  } else {
+    none
+  }
+}
+
+// Says that a connection is a tester's or a busy participant's.
+spec fn may_speak(hub: Hub, client: ClientId) -> Bool {
+  not hub.roles.has(client) or busy_speaker(hub, client) is not none
+}
+
+// The time that a request names, unless that has passed or is after the year 9999.
+spec fn valid_time(hub: Hub, when: When) -> Moment? {
+  at = time_of(when, hub.timeline.now)
+  if hub.timeline.now <= at and at.ms() <= time.max_millis { at } else { none }
+}
+
+spec fn deadline(hub: Hub, when: When?) -> Moment? { valid_time(hub, try when) }
+
+// Whose message a request asks for, if it's a valid `receive`.
+spec fn reader(hub: Hub, client: ClientId, request: Request) -> Text? {
+  :receive(when) = request else return none
+  if when is none or deadline(hub, when) is not none { busy_speaker(hub, client) } else { none }
+}
+
+// Whom a request is for, if it's a valid `send`.
+spec fn recipient(hub: Hub, client: ClientId, request: Request) -> Text? {
+  :send(to, _) = request else return none
+  if may_speak(hub, client) and hub.timeline.participants.has(to) { to } else { none }
+}
+
+spec fn is_waiting_on(hub: Hub, name: Str, client: ClientId, wait: Activity) -> Bool {
+  hub.timeline.activity(name) == wait and hub.waiters.get(name) == client
+}
+
+// A wait ends in the call that began it, if everyone else is waiting for a later time.
+spec fn has_begun_wait(
+  hub: Hub,
+  effects: [Effect],
+  name: Str,
+  client: ClientId,
+  wait: Activity,
+) -> Bool {
+  is_waiting_on(hub, name, client, wait) or has_woken(hub, effects, name, client, wait.wake_time())
+}
+
+spec fn has_read_one(before: Hub, after: Hub, name: Str) -> Bool {
+  unread(before.timeline, name).size > 0
+    and unread(after.timeline, name) == unread(before.timeline, name)[1..]
+    and is_still_holding(before, after, name)
+}
+
+spec fn is_delivered(
+  before: Hub,
+  after: Hub,
+  effects: [Effect],
+  to: Str,
+  message: Message,
+) -> Bool {
+  if before.timeline.activity(to) is some(:receiving(_)) {
+    has_received(before, after, effects, to, message) and unread(after.timeline, to).size == 0
+  } else {
+    unread(after.timeline, to) == unread(before.timeline, to) + [message]
+  }
+}
+
+spec fn keeps_messages(before: Hub, after: Hub, name: Str) -> Bool {
+  not after.timeline.participants.has(name)
+    or unread(after.timeline, name) == unread(before.timeline, name)
+}

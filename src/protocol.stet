@@ -34,13 +34,16 @@ pub type Request =
 // Every reply but a refusal has the pretend time.
 pub type Reply = ok(now: Moment) | message(now: Moment, Message) | status(Status) | error(Refusal)
 
-pub fn When.resolve(self, now: Moment) -> Moment {
-  claim if succeeds {
-    result == match self {
-      :after(length) => now + length
-      :at(moment) => moment
-    }
+pub spec fn time_of(when: When, now: Moment) -> Moment {
+  match when {
+    :after(length) => now + length
+    :at(moment) => moment
   }
+}
+
+pub fn When.resolve(self, now: Moment) -> Moment {
+  claim succeeds == (time_of(self, now).ms() <= time.max_millis)
+  claim if succeeds { result == time_of(self, now) }
 
   moment = match self {
     :after(length) => now + length

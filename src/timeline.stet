@@ -83,7 +83,7 @@ pub type Timeline {
     }
   }
 
-spec fn unread(timeline: Timeline, name: Str) -> [Message] {
+pub spec fn unread(timeline: Timeline, name: Str) -> [Message] {
   if timeline.participants.get(name) is some(each) { each.inbox.into_list() } else { [] }
 }
 
