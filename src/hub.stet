@@ -95,7 +95,10 @@ pub fn Hub.submit(edit self, client: ClientId, request: Request, process: Lookup
   }
 
   claim every tester in old @settling { waits_or_settles(self, result, tester) }
-  claim if request is not (:stop(_) | :step(_) | :resume) { has_pace(self, old @timeline.pace) }
+
+  // A valid `stop`, `step` or `resume` takes effect, and nothing else changes how the clock runs.
+  claim has_pace(self, pace_after(old self, client, request))
+  claim if begins_to_settle(old self, client, request) { waits_or_settles(self, result, client) }
 
   // A busy participant's sleep begins, for the time that it asked for.
   claim if request is :sleep(when)
@@ -125,6 +128,18 @@ pub fn Hub.submit(edit self, client: ClientId, request: Request, process: Lookup
     keeps_messages(old self, self, name)
       or reader(old self, client, request) == name
       or recipient(old self, client, request) == name
+  }
+
+  // A valid `join` or `announce` holds the clock from then on, and `leave` and `lost` let it go.
+  claim if newcomer(old self, client, request) is some(name) {
+    result.has(:reply(client, :ok(old @timeline.now)))
+      and has_entered(old self, self, request, name)
+  }
+
+  claim every name: Text {
+    if is_sent_away(old self, client, request, process, name) {
+      not @timeline.participants.has(name)
+    }
   }
 
   var effects = List<Effect>()
@@ -251,7 +266,8 @@ fn Hub.carry_out(
 
   claim every tester in old @settling { @settling.has(tester) }
   claim @timeline.now == old @timeline.now
-  claim if request is not (:stop(_) | :step(_) | :resume) { @timeline.pace == old @timeline.pace }
+  claim @timeline.pace == pace_after(old self, client, request)
+  claim if begins_to_settle(old self, client, request) { @settling.has(client) }
 
   claim if request is :sleep(when)
       and busy_speaker(old self, client) is some(name)
@@ -279,6 +295,16 @@ fn Hub.carry_out(
     keeps_messages(old self, self, name)
       or reader(old self, client, request) == name
       or recipient(old self, client, request) == name
+  }
+
+  claim if newcomer(old self, client, request) is some(name) {
+    succeeds and result == :ok(@timeline.now) and has_entered(old self, self, request, name)
+  }
+
+  claim every name: Text {
+    if is_sent_away(old self, client, request, process, name) {
+      not @timeline.participants.has(name)
+    }
   }
 
   match request {

@@ -204,3 +204,53 @@ spec fn keeps_messages(before: Hub, after: Hub, name: Str) -> Bool {
   not after.timeline.participants.has(name)
     or unread(after.timeline, name) == unread(before.timeline, name)
 }
+
+spec fn is_tester(hub: Hub, client: ClientId) -> Bool {
+  hub.roles.get(client) is none | some(:former)
+}
+
+spec fn begins_to_settle(hub: Hub, client: ClientId, request: Request) -> Bool {
+  is_tester(hub, client) and match request {
+    :settle | :step(none) => true
+    :step(some(when)) => valid_time(hub, when) is not none
+    else => false
+  }
+}
+
+spec fn pace_after(hub: Hub, client: ClientId, request: Request) -> Pace {
+  if request is :resume { return :free }
+  if request is :stop(when) and valid_time(hub, when) is some(at) { return :stop_at(at) }
+  if request is :step(to) and begins_to_settle(hub, client, request) {
+    return if deadline(hub, to) is some(at) { :step_to(at) } else { :step_once }
+  }
+
+  hub.timeline.pace
+}
+
+// Whom a request brings in, if it's a valid `join` or `announce`.
+spec fn newcomer(hub: Hub, client: ClientId, request: Request) -> Text? {
+  match request {
+    :join(name) if is_tester(hub, client) and not has_joined(hub, name) => name
+    :announce(name) if may_speak(hub, client) and not hub.timeline.participants.has(name) => name
+    else => none
+  }
+}
+
+spec fn has_entered(before: Hub, after: Hub, request: Request, name: Str) -> Bool {
+  after.timeline.now == before.timeline.now
+    and if request is :join(_) {
+      after.timeline.activity(name) == :busy
+    } else {
+      after.timeline.activity(name) == :announced
+    }
+}
+
+spec fn is_sent_away(
+  hub: Hub,
+  client: ClientId,
+  request: Request,
+  process: Lookup,
+  name: Str,
+) -> Bool {
+  lets_go(hub, client, request, process, name) and request is not (:sleep(_) | :receive(_))
+}
