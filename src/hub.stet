@@ -55,6 +55,15 @@ pub type Hub {
   claim every _, role in @roles {
     if role is :owner(name) | :helper(name) { has_joined(self, name) }
   }
+  // Whoever has joined has a connection or a process whose end makes it leave, so it can't be left
+  // holding the clock after its program has gone.
+  claim every name, details in @details {
+    if details.process is some(process) {
+      @watched.has(process)
+    } else {
+      not has_joined(self, name) or has_owner(self, name)
+    }
+  }
   // No request, hang-up or exit sets the time back.
   claim every method { @timeline.now >= old @timeline.now }
   // Each of them takes the clock as far as it can go. Testers wait for that, and no longer.
@@ -142,6 +151,27 @@ pub fn Hub.submit(edit self, client: ClientId, request: Request, process: Lookup
     }
   }
 
+  // A connection keeps its participant until that leaves, and only `detach` gives up owning it.
+  claim every each: ClientId {
+    keeps_role(old self, self, each)
+      or (each == client and takes_role(old self, self, client, request))
+  }
+
+  claim if request is :join(name) and newcomer(old self, client, request) == name {
+    @roles.get(client) == :owner(name)
+  }
+
+  // A participant is tied to the process that joined, and a child to the one that's watched for it.
+  claim if tied_by(old self, client, request, process) is some(name) {
+    process_of(self, name) == found_process(process)
+  }
+
+  claim every name: Text {
+    keeps_process(old self, self, name) or tied_by(old self, client, request, process) == name
+  }
+
+  claim every each in @watched { (old @watched).has(each) or result.has(:watch(each)) }
+
   var effects = List<Effect>()
   reply = @carry_out(client, request, process, edit effects) catch refusal { Reply.error(refusal) }
   if reply is some(ready) { effects.push(:reply(client, ready)) }
@@ -173,6 +203,9 @@ pub fn Hub.disconnect(edit self, client: ClientId) -> List<Effect> {
   claim every tester in old @settling { tester == client or waits_or_settles(self, result, tester) }
   claim has_pace(self, old @timeline.pace)
   claim every name: Text { keeps_messages(old self, self, name) }
+  claim if old @roles.get(client) is some(:owner(name)) { not @timeline.participants.has(name) }
+  claim every each: ClientId { each == client or keeps_role(old self, self, each) }
+  claim every name: Text { keeps_process(old self, self, name) }
 
   var effects = List<Effect>()
   @settling.swap_remove(client)
@@ -184,7 +217,8 @@ pub fn Hub.disconnect(edit self, client: ClientId) -> List<Effect> {
     @details[name].holding_since = Clock.monotonic()
   }
 
-  if @roles.swap_remove(client) is some(:owner(name)) { @remove(name, edit effects) }
+  if @roles.get(client) is some(:owner(name)) { @remove(copy name, edit effects) }
+  @roles.swap_remove(client)
   @finish(edit effects)
   effects
 }
@@ -205,9 +239,11 @@ pub fn Hub.process_ended(edit self, process: OsProcess) -> List<Effect> {
   claim every tester in old @settling { waits_or_settles(self, result, tester) }
   claim has_pace(self, old @timeline.pace)
   claim every name: Text { keeps_messages(old self, self, name) }
+  claim every each: ClientId { keeps_role(old self, self, each) }
+  claim not @watched.has(process)
+  claim every name: Text { keeps_process(old self, self, name) }
 
   var effects = List<Effect>()
-  @watched.swap_remove(process)
   ended = @details.filter((_, details) => details.process == process)
   for name, _ in ended {
     invariant every other: Text {
@@ -219,6 +255,7 @@ pub fn Hub.process_ended(edit self, process: OsProcess) -> List<Effect> {
     }
 
     invariant every each: ClientId { balance(self, effects, each) == owed(old self, each) }
+    invariant every each: ClientId { keeps_role(old self, self, each) }
 
     if @timeline.activity(name) == :announced {
       @report_lost(name, edit effects) catch _ { panic("an announced child can be reported lost") }
@@ -227,6 +264,7 @@ pub fn Hub.process_ended(edit self, process: OsProcess) -> List<Effect> {
     }
   }
 
+  @watched.swap_remove(process)
   @finish(edit effects)
   effects
 }
@@ -307,26 +345,33 @@ fn Hub.carry_out(
     }
   }
 
+  claim every each: ClientId {
+    keeps_role(old self, self, each)
+      or (each == client and takes_role(old self, self, client, request))
+  }
+
+  claim if request is :join(name) and newcomer(old self, client, request) == name {
+    @roles.get(client) == :owner(name)
+  }
+
+  claim if tied_by(old self, client, request, process) is some(name) {
+    process_of(self, name) == found_process(process)
+  }
+
+  claim every name: Text {
+    keeps_process(old self, self, name) or tied_by(old self, client, request, process) == name
+  }
+
+  claim every each in @watched { (old @watched).has(each) or effects.has(:watch(each)) }
+
   match request {
     :now => {}
     :join(name) => {
-      if @is_participant(client) { fail Refusal.has_joined }
-      @timeline.join(name)
-      @details[name] = Details { holding_since: Clock.monotonic() }
-      @roles[client] = :owner(name)
+      @join(client, name)
       if process is :found(found) { @tie_to_process(name, found, edit effects) }
     }
-    :act_as(name) => {
-      if @is_participant(client) { fail Refusal.has_joined }
-      activity = @timeline.activity(name) else fail Refusal.unknown_name
-      if activity is :announced { fail Refusal.not_arrived }
-      @roles[client] = :helper(name)
-    }
-    :detach => {
-      name = @participant(client)
-      if @details[name].process is none { fail Refusal.hidden_process }  // Nothing would end it.
-      @roles[client] = :helper(name)
-    }
+    :act_as(name) => @act_as(client, name)
+    :detach => @detach(client)
     :leave => @remove(@participant(client), edit effects)
     :sleep(when) => {
       name = @participant(client)
@@ -354,6 +399,26 @@ fn Hub.carry_out(
   :ok(@timeline.now)
 }
 
+fn Hub.join(edit self, client: ClientId, name: Str) {
+  if @is_participant(client) { fail Refusal.has_joined }
+  @timeline.join(name)
+  @details[name] = Details { holding_since: Clock.monotonic() }
+  @roles[client] = :owner(name)
+}
+
+fn Hub.act_as(edit self, client: ClientId, name: Str) {
+  if @is_participant(client) { fail Refusal.has_joined }
+  activity = @timeline.activity(name) else fail Refusal.unknown_name
+  if activity is :announced { fail Refusal.not_arrived }
+  @roles[client] = :helper(name)
+}
+
+fn Hub.detach(edit self, client: ClientId) {
+  name = @participant(client)
+  if @details[name].process is none { fail Refusal.hidden_process }  // Nothing would end it.
+  @roles[client] = :helper(name)
+}
+
 fn Hub.send(edit self, client: ClientId, to: Str, text: Str, edit effects: List<Effect>) {
   claim if succeeds and (old self).timeline.activity(to) is some(:receiving(_)) {
     has_received(old self, self, effects, to, message_from(old self, client, text))
@@ -372,6 +437,8 @@ fn Hub.send(edit self, client: ClientId, to: Str, text: Str, edit effects: List<
   } else {
     is_delivered(old self, self, effects, to, message_from(old self, client, text))
   }
+
+  claim every name: Text { keeps_process(old self, self, name) }
 
   sender = @speaker(client)
   if @timeline.send(to, Message { sender, text }) {
@@ -415,6 +482,7 @@ fn Hub.report_lost(edit self, child: Str, edit effects: List<Effect>) {
   }
 
   claim (old effects).is_prefix_of(effects)
+  claim identical(@roles, old @roles)
 
   unread_count = @timeline.participants.get(child)?.inbox.size else fail Refusal.unknown_name
   @timeline.report_lost(child)
@@ -460,6 +528,7 @@ fn Hub.remove(edit self, name: Str, edit effects: List<Effect>) {
   }
 
   claim (old effects).is_prefix_of(effects)
+  claim every each: ClientId { keeps_role(old self, self, each) }
 
   log_unread(name, @timeline.participants[name].inbox.size, edit effects)
   @timeline.leave(name)
@@ -494,6 +563,8 @@ fn Hub.finish(edit self, edit effects: List<Effect>) {
   claim every tester in old @settling { waits_or_settles(self, effects, tester) }
   claim has_pace(self, old @timeline.pace)
   claim every name: Text { unread(@timeline, name) == unread(old @timeline, name) }
+  claim identical(@roles, old @roles) and identical(@watched, old @watched)
+  claim every name: Text { keeps_process(old self, self, name) }
 
   if @timeline.advance() is some(woken) {
     waiter = @waiters.swap_remove(woken) else panic("a waiting participant has a connection")

@@ -254,3 +254,46 @@ spec fn is_sent_away(
 ) -> Bool {
   lets_go(hub, client, request, process, name) and request is not (:sleep(_) | :receive(_))
 }
+
+spec fn has_owner(hub: Hub, name: Str) -> Bool {
+  any _, role in hub.roles { role is :owner(its) and its == name }
+}
+
+// Says that a connection has the role that it had, unless its participant has gone.
+spec fn keeps_role(before: Hub, after: Hub, client: ClientId) -> Bool {
+  if before.roles.get(client) is some(:owner(name) | :helper(name))
+      and not after.timeline.participants.has(name) {
+    after.roles.get(client) == :former
+  } else {
+    after.roles.get(client) == before.roles.get(client)
+  }
+}
+
+spec fn takes_role(before: Hub, after: Hub, client: ClientId, request: Request) -> Bool {
+  match request {
+    :join(name) => is_tester(before, client) and after.roles.get(client) == :owner(name)
+    :act_as(name) => is_tester(before, client) and after.roles.get(client) == :helper(name)
+    :detach =>
+      before.roles.get(client) is some(:owner(name)) and after.roles.get(client) == :helper(name)
+    else => false
+  }
+}
+
+spec fn process_of(hub: Hub, name: Str) -> OsProcess? { hub.details.get(name)?.process }
+
+spec fn found_process(lookup: Lookup) -> OsProcess? {
+  if lookup is :found(process) { process } else { none }
+}
+
+// Whose process a request sets, if it's a valid `join` or `watch`.
+spec fn tied_by(hub: Hub, client: ClientId, request: Request, process: Lookup) -> Text? {
+  match request {
+    :join(_) => newcomer(hub, client, request)
+    :watch(child, _) if process is :found(_) and hub.timeline.activity(child) == :announced => child
+    else => none
+  }
+}
+
+spec fn keeps_process(before: Hub, after: Hub, name: Str) -> Bool {
+  not after.details.has(name) or process_of(after, name) == process_of(before, name)
+}
