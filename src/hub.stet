@@ -7,7 +7,9 @@ import ./processes { Lookup, OsProcess }
 import ./protocol { Reply, Request, When, time_of }
 import ./refusal { Refusal }
 import ./status { Entry, Status }
-import ./timeline { Activity, Message, Pace, Timeline, is_anyone_holding, is_at_rest, unread }
+import ./timeline {
+  Activity, Message, Pace, Timeline, has_wake_up, is_anyone_holding, is_at_rest, unread,
+}
 
 part hub_terms
 
@@ -72,6 +74,9 @@ pub type Hub {
   }
 
 pub fn Hub.new(start: Moment, is_stopped: Bool = false) -> Hub {
+  claim result.timeline.now == start and result.timeline.participants.is_empty()
+  claim result.timeline.pace.stop() == if is_stopped { some(start) } else { none }
+
   Hub { timeline: Timeline.new(start, is_stopped) }
 }
 
@@ -106,7 +111,7 @@ pub fn Hub.submit(edit self, client: ClientId, request: Request, process: Lookup
   claim every tester in old @settling { waits_or_settles(self, result, tester) }
 
   // A valid `stop`, `step` or `resume` takes effect, and nothing else changes how the clock runs.
-  claim has_pace(self, pace_after(old self, client, request))
+  claim has_pace(old self, self, pace_after(old self, client, request))
   claim if begins_to_settle(old self, client, request) { waits_or_settles(self, result, client) }
 
   // A busy participant's sleep begins, for the time that it asked for.
@@ -184,6 +189,7 @@ pub fn Hub.disconnect(edit self, client: ClientId) -> List<Effect> {
     balance(self, result, each) == if each == client { 0 } else { owed(old self, each) }
   }
 
+  // A wait is cut short only if this connection was the one that waited, or the owner.
   claim every name, waiter in old @waiters {
     if old @roles.get(client) == :owner(name) {
       waiter == client or has_departed(old self, self, result, name)
@@ -201,7 +207,7 @@ pub fn Hub.disconnect(edit self, client: ClientId) -> List<Effect> {
   }
 
   claim every tester in old @settling { tester == client or waits_or_settles(self, result, tester) }
-  claim has_pace(self, old @timeline.pace)
+  claim has_pace(old self, self, old @timeline.pace)
   claim every name: Text { keeps_messages(old self, self, name) }
   claim if old @roles.get(client) is some(:owner(name)) { not @timeline.participants.has(name) }
   claim every each: ClientId { each == client or keeps_role(old self, self, each) }
@@ -226,6 +232,8 @@ pub fn Hub.disconnect(edit self, client: ClientId) -> List<Effect> {
 // A connection can outlast its process, since a forked child has a copy of it.
 pub fn Hub.process_ended(edit self, process: OsProcess) -> List<Effect> {
   claim every each: ClientId { balance(self, result, each) == owed(old self, each) }
+
+  // Exactly those who are tied to the process go.
   claim every name, details in old @details {
     if details.process == process {
       has_departed(old self, self, result, name)
@@ -237,7 +245,7 @@ pub fn Hub.process_ended(edit self, process: OsProcess) -> List<Effect> {
   }
 
   claim every tester in old @settling { waits_or_settles(self, result, tester) }
-  claim has_pace(self, old @timeline.pace)
+  claim has_pace(old self, self, old @timeline.pace)
   claim every name: Text { keeps_messages(old self, self, name) }
   claim every each: ClientId { keeps_role(old self, self, each) }
   claim not @watched.has(process)
@@ -269,7 +277,8 @@ pub fn Hub.process_ended(edit self, process: OsProcess) -> List<Effect> {
   effects
 }
 
-// Returns none if the reply has to wait.
+// Returns none if the reply has to wait. The claims are `submit`'s, as they stand before `finish`
+// lets the clock move.
 fn Hub.carry_out(
   edit self,
   client: ClientId,
@@ -561,7 +570,7 @@ fn Hub.finish(edit self, edit effects: List<Effect>) {
 
   claim is_anyone_holding(@timeline) or (is_at_rest(@timeline) and @settling.is_empty())
   claim every tester in old @settling { waits_or_settles(self, effects, tester) }
-  claim has_pace(self, old @timeline.pace)
+  claim has_pace(old self, self, old @timeline.pace)
   claim every name: Text { unread(@timeline, name) == unread(old @timeline, name) }
   claim identical(@roles, old @roles) and identical(@watched, old @watched)
   claim every name: Text { keeps_process(old self, self, name) }

@@ -124,10 +124,18 @@ spec fn waits_or_settles(hub: Hub, effects: [Effect], tester: ClientId) -> Bool 
   }
 }
 
-// Says that the clock runs as the testers last said. A plain step ends in a stop where it gets to.
-spec fn has_pace(hub: Hub, pace: Pace) -> Bool {
-  hub.timeline.pace == pace
-    or (pace is :step_once and hub.timeline.pace == :stop_at(hub.timeline.now))
+// Says that the clock runs as the testers last said. A plain step turns into a stop once it has
+// moved the time and woken someone, or has found everyone waiting with no time to wake at.
+spec fn has_pace(before: Hub, after: Hub, pace: Pace) -> Bool {
+  timeline = after.timeline
+  if pace is not :step_once { return timeline.pace == pace }
+  if timeline.now > before.timeline.now {
+    timeline.pace == :stop_at(timeline.now) and is_anyone_holding(timeline)
+  } else if is_anyone_holding(timeline) {
+    timeline.pace == :step_once
+  } else {
+    timeline.pace == :stop_at(timeline.now) and not has_wake_up(timeline)
+  }
 }
 
 // The participant that a connection speaks for, if that's busy.

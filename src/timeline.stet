@@ -326,7 +326,7 @@ pub spec fn is_anyone_holding(timeline: Timeline) -> Bool {
   any _, each in timeline.participants { each.activity is :busy | :announced }
 }
 
-spec fn has_wake_up(timeline: Timeline) -> Bool {
+pub spec fn has_wake_up(timeline: Timeline) -> Bool {
   any _, each in timeline.participants { each.activity.wake_time() is not none }
 }
 
