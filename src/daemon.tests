@@ -348,3 +348,37 @@ test "a request that overtakes a hang-up isn't refused for it" with scenarios {
     expect second.read() == ok_at(1)
   })
 }
+
+// The hub's claim that each request gets one reply rests on this.
+test "requests that are sent together are each taken after the reply before" with scenarios {
+  with_daemon(() => {
+    var a = joined("a"), b = joined("b"), tester = connect()
+    expect a.ask("sleep 1h\nnow\nsleep 1h\nleave") == ""
+    expect tester.ask("settle\nsettle\njoin c") == ""
+    expect b.ask("leave") == ok_at(0)
+    expect [a.read(), a.read(), a.read(), a.read()] == [ok_at(1), ok_at(1), ok_at(2), ok_at(2)]
+    expect [tester.read(), tester.read(), tester.read()] == [ok_at(2), ok_at(2), ok_at(2)]
+    expect a.read() == "" and tester.read() == ""
+  })
+}
+
+test "of two that take one name at the same moment, exactly one gets it" with scenarios {
+  with_daemon(() => {
+    var clients = [connect(), connect()]
+    simulate(only: [], () => tasks.each(edit clients, (_, client) => client.write("join a")))
+    expect [clients[0].read(), clients[1].read()].sorted()
+      == ["error name_taken that name is in use", ok_at(0)]
+  })
+}
+
+test "a participant that stops reading its replies is dropped after a minute" with scenarios {
+  with_daemon(() => {
+    var deaf = joined("deaf"), sleeper = joined("sleeper"), tester = connect()
+    sleeper.write("sleep 1h")
+    deaf.write("{"status\n".repeat(1000)}now")
+    scenarios.wait(55s)
+    expect tester.ask("now") == ok_at(0)
+    scenarios.wait(15s)
+    expect tester.ask("now") == ok_at(1) and sleeper.read() == ok_at(1)
+  })
+}

@@ -89,3 +89,38 @@ test "a refusal exits with 1, and a bad argument with 2" with scenarios {
     expect run_command("serve --start 1h").exit_code == 2
   })
 }
+
+test "a command waits 5 s for the daemon to start" with scenarios {
+  with_daemon(() => {
+    too_early = start_command("PRETEND_CLOCK=late.sock now")
+    scenarios.wait(2s)
+    in_time = start_command("PRETEND_CLOCK=late.sock now")
+    expect too_early.wait_for_exit(2.5s) is none and too_early.wait_for_exit(1s) == 1
+
+    _daemon = start_command("PRETEND_CLOCK=late.sock serve --start 2030-01-01")
+    expect in_time.wait_for_exit(1s) == 0 and in_time.stdout() == "2030-01-01T00:00:00.000Z\n"
+  })
+}
+
+test "a stop with no time stops the clock where it is" with scenarios {
+  with_daemon(() => {
+    _a = join("a")
+    expect run_command("resume") == CommandResult {} and run_command("stop") == CommandResult {}
+    sleep = start_command("PRETEND_NAME=a sleep 1us")
+    expect run_command("settle") == printed("2027-01-01T00:00:00.000Z")
+    expect sleep.exit_code() is none
+  })
+}
+
+test "a participant's command can't step or settle, or announce while it's asleep" with scenarios {
+  with_daemon(() => {
+    _a = join("a")
+    for command in ["step", "settle"] {
+      expect run_command("PRETEND_NAME=a {command}") == failed(1, Refusal.not_tester.explanation)
+    }
+
+    _sleep = start_command("PRETEND_NAME=a sleep 1h")
+    expect run_command("settle").exit_code == 0
+    expect run_command("PRETEND_NAME=a announce b") == failed(1, Refusal.not_busy.explanation)
+  })
+}

@@ -49,3 +49,18 @@ test "a name can't hold a second word or line" {
   expect parse_name(each("", "-", "a b", "a\nleave", "é", "x".repeat(201))) fails :bad_name
   expect parse_name("x".repeat(200)) succeeds
 }
+
+test "a line that isn't quite a request is refused" {
+  expect parse_request([0x6e, 0x6f, 0x77, 0xff]) fails :bad_request
+  expect parse_request(each("", "sleep", "leave now", "sleep 1h 2h", "join")) fails :bad_request
+  expect parse_request("watch a {each("0", "-1", "x", "2147483648")}") fails :bad_pid
+  expect parse_request("{each("join", "as", "announce", "lost", "send")} -") fails :bad_name
+}
+
+test "a time is read in UTC, to the microsecond, in the years 0 to 9999" {
+  expect parse_when("1970-01-02") == :at(Moment.epoch() + 24h)
+  expect parse_when("1970-01-01T01:00:00.0000019+01:00") == :at(Moment.epoch() + 1us)
+  expect parse_when("1d12h") == :after(36h)
+  expect parse_when(each("0000-01-01T00:00:00+01:00", "9999-12-31T23:59:59-01:00")) fails :bad_time
+  expect parse_request("stop") == :stop(:after(0s))
+}
