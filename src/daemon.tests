@@ -382,3 +382,30 @@ test "a participant that stops reading its replies is dropped after a minute" wi
     expect tester.ask("now") == ok_at(1) and sleeper.read() == ok_at(1)
   })
 }
+
+test "a participant that's silent for a year keeps its place" with scenarios {
+  with_daemon(() => {
+    var a = joined("a")
+    scenarios.wait(24h * 365)
+    expect a.ask("sleep 1h") == ok_at(1)
+  })
+}
+
+test "a name that stays taken is refused after 250 ms" with scenarios {
+  with_daemon(() => {
+    _a = joined("a")
+    var second = connect()
+    began = Clock.monotonic()
+    expect second.refusal("join a") == "name_taken"
+    expect 250ms <= Clock.monotonic() - began < 300ms
+  })
+}
+
+test "a reply isn't kept for a connection that has gone" {
+  var state = State { hub: Hub.new(Moment.epoch()) }
+  client = state.connect()
+  state.submit(client, :now, :hidden)
+  expect state.has_reply(client)
+  state.disconnect(client)
+  expect state.replies.is_empty()
+}

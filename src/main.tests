@@ -124,3 +124,13 @@ test "a participant's command can't step or settle, or announce while it's aslee
     expect run_command("PRETEND_NAME=a announce b") == failed(1, Refusal.not_busy.explanation)
   })
 }
+
+test "a script that leaves stops holding the clock" with scenarios {
+  with_daemon(() => {
+    _a = join("a")
+    expect run_command("status").stdout
+      .starts_with("2027-01-01T00:00:00.000Z, stopped and held by a\n")
+    expect run_command("PRETEND_NAME=a leave") == CommandResult {}
+    expect run_command("status") == printed("2027-01-01T00:00:00.000Z, stopped")
+  })
+}

@@ -107,6 +107,16 @@ def an_exit_during_a_shutdown_wakes_nobody(server):
     assert sleeper.read() == ""
 
 
+def nor_does_a_hang_up(server):
+    sleeper, busy = Client("sleeper"), Client("busy")
+    sleeper.write("sleep 1h")
+    wait_until(lambda: busy.status()["held_by"] == ["busy"])
+    server.terminate()
+    wait_until(lambda: not is_listening())
+    busy.close()
+    assert sleeper.read() == ""
+
+
 for case in [
     a_name_is_free_as_soon_as_its_connection_is_closed,
     a_child_that_dies_before_it_joins_is_lost,
@@ -118,6 +128,7 @@ for case in [
     with daemon():
         case()
 
-print(an_exit_during_a_shutdown_wakes_nobody.__name__, flush=True)
-with daemon(is_stopped_by_test=True) as server:
-    an_exit_during_a_shutdown_wakes_nobody(server)
+for case in [an_exit_during_a_shutdown_wakes_nobody, nor_does_a_hang_up]:
+    print(case.__name__, flush=True)
+    with daemon(is_stopped_by_test=True) as server:
+        case(server)
