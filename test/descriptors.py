@@ -34,7 +34,11 @@ def a_newcomer_is_refused_and_nobody_is_dropped_for_it():
     crowd = [Client() for _ in range(MAX_FILES // 2)]
     assert crowd[-1].read().startswith("error full ")
 
-    # The first of the crowd has said nothing yet, and still has its place.
+    # A listener's other policies make room by dropping someone who has been silent for 5 s.
+    time.sleep(6)
+    newcomer = Client()
+    newcomer.socket.settimeout(30)
+    assert newcomer.read().startswith("error full ")
     assert crowd[0].ask("now") == ok_at(0) and tester.ask("now") == ok_at(0)
     busy.tell("leave")
     assert sleeper.read() == ok_at(1)
