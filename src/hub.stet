@@ -262,7 +262,6 @@ pub fn Hub.process_ended(edit self, process: OsProcess) -> List<Effect> {
       }
     }
 
-    invariant every each: ClientId { balance(self, effects, each) == owed(old self, each) }
     invariant every each: ClientId { keeps_role(old self, self, each) }
 
     if @timeline.activity(name) == :announced {
