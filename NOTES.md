@@ -13,6 +13,8 @@
 5. An announced child holds the clock until it joins or is reported lost.
 6. The clock never passes the time at which a tester stopped it.
 7. The clock never stalls without a reason: if everyone is waiting and no stop is in the way, the next sleeper wakes.
+8. Each request gets one reply, on the connection that sent it. A connection's next request waits until then.
+9. A connection speaks for one participant, until that leaves. A participant leaves when its process ends, or when the connection that joined closes without a `detach`.
 
 ## Other rules
 - Those who are due at a stop's very time wake before the clock comes to rest.

@@ -97,20 +97,38 @@ The requests are the commands from `now` to `status`, without options, and these
 
 ## What's proved
 
-These are proved of the timeline, src/timeline.stet, for any participants and any order of calls:
+The proofs cover the hub, src/hub.stet, and the timeline inside it. The hub takes each request,
+hang-up and process exit, and says which replies to send. For any order of those:
 
-- The time never goes backward, and stands still while anyone is busy or a child is yet to join.
-- A child stays announced until it joins or is reported lost.
-- The clock never passes a sleeper's time, and wakes a sleeper only at exactly that time. Ties wake
-  one at a time, in order of name.
-- Nobody is left waiting for a message that has been sent. Messages are read once each and in order,
-  and are dropped only when their recipient leaves or is lost.
-- The clock never passes a stop.
-- When the clock is asked to advance and everyone is waiting, the next sleeper wakes, unless a stop
-  comes first.
+- The time never goes backward. It stands still while a participant is busy, until that one sleeps,
+  waits for a message or leaves, and while a child is announced, until it joins or is reported lost.
+- A busy participant's `sleep` or `receive` is accepted, unless its time has passed or is after the
+  year 9999. Each waiting participant has a connection that's owed a reply.
+- A wait ends at exactly its time, and the connection that began it is told that time. It ends
+  sooner only if a `receive` gets a message, that connection closes, or the participant leaves.
+- Ties wake one at a time, in order of name.
+- A message from a tester or a busy participant, to anyone who's joined or announced, goes at once
+  to a connection that's waiting for it, or else to the back of the inbox. `receive` takes the
+  oldest. Nothing else adds or drops one, until its recipient leaves or is lost.
+- A valid `join`, `announce`, `leave`, `lost`, `stop`, `step` or `resume` takes effect.
+- The clock never passes a stop, and nothing but those last three requests changes a stop.
+- The clock never stalls: if everyone is waiting, the next sleeper wakes, unless a stop comes first.
+  A plain `step` goes to the next wake-up, if there is one, and stops there.
+- `step` and `settle` are told the time as soon as nobody holds the clock and it can go no further.
+- Each request gets exactly one reply, or is still owed it, until its connection closes. This
+  assumes that a connection's next request isn't taken until then.
+- A connection can't swap its participant. Whoever has joined always has a connection that owns it
+  or a process that the daemon was told to watch, and leaves when the hub hears that either ended.
+- The hub and the timeline never panic, short of running out of memory.
 
-The rest is only tested: turning connections and requests into those calls, asking the clock to
-advance after each, and sending the right reply to the right client. src/hub.tests compares that
-with a plain model, and other tests run the whole program on a simulated machine. The scripts in
-test/ cover what needs a real one: processes that fork and die, `run`, the demo, a thousand
-participants and the largest messages. Running across PID namespaces hasn't been tried.
+The proofs stop at the hub's edge. These are only tested:
+
+| What | How |
+|-|-|
+| Which refusal a bad request gets, that `as` and `detach` are accepted, `now`, `status` and the log | src/hub.tests compares every kind of request, and the whole status, with a plain model. |
+| Reading requests one at a time, writing each reply to its socket, noticing hang-ups, and the commands | src/protocol.tests, and the whole program on a simulated machine in src/daemon.tests and src/main.tests. |
+| Finding a process and noticing its end, `run`, and a shutdown's races | src/processes.tests on a fake machine, and scripts in test/ with real processes. |
+| The demo, a thousand participants, the largest messages, and running short of descriptors or memory | Scripts in test/. |
+
+A peer in another PID namespace has been tried only on the fake machine. One check is left to run
+time in the daemon's shared state: that its 64-bit count of connections doesn't overflow.
