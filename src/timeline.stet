@@ -105,7 +105,12 @@ pub fn Timeline.new(start: Moment, is_stopped: Bool = false) -> Timeline {
   }
 }
 
-pub fn Timeline.activity(self, name: Str) -> Activity? { @participants.get(name)?.activity }
+pub fn Timeline.activity(self, name: Str) -> Activity? {
+  claim (result is none) == not @participants.has(name)
+  claim if @participants.has(name) { result == @participants[name].activity }
+
+  @participants.get(name)?.activity
+}
 
 pub fn Timeline.is_held(self) -> Bool {
   claim result == is_anyone_holding(self)
