@@ -408,6 +408,8 @@ fn Hub.carry_out(
 }
 
 fn Hub.join(edit self, client: ClientId, name: Str) {
+  claim every each: ClientId { owed(self, each) == owed(old self, each) }
+
   if @is_participant(client) { fail Refusal.has_joined }
   @timeline.join(name)
   @details[name] = Details { holding_since: Clock.monotonic() }
@@ -415,6 +417,8 @@ fn Hub.join(edit self, client: ClientId, name: Str) {
 }
 
 fn Hub.act_as(edit self, client: ClientId, name: Str) {
+  claim every each: ClientId { owed(self, each) == owed(old self, each) }
+
   if @is_participant(client) { fail Refusal.has_joined }
   activity = @timeline.activity(name) else fail Refusal.unknown_name
   if activity is :announced { fail Refusal.not_arrived }
@@ -422,6 +426,8 @@ fn Hub.act_as(edit self, client: ClientId, name: Str) {
 }
 
 fn Hub.detach(edit self, client: ClientId) {
+  claim every each: ClientId { owed(self, each) == owed(old self, each) }
+
   name = @participant(client)
   if @details[name].process is none { fail Refusal.hidden_process }  // Nothing would end it.
   @roles[client] = :helper(name)
@@ -457,6 +463,11 @@ fn Hub.send(edit self, client: ClientId, to: Str, text: Str, edit effects: List<
 }
 
 fn Hub.receive(edit self, client: ClientId, when: When?) -> Reply? {
+  claim every each: ClientId {
+    owed(self, each)
+      == owed(old self, each) + if each == client and succeeds and result is none { 1 } else { 0 }
+  }
+
   name = @participant(client)
   until = when.map(given => given.resolve(@timeline.now))
   if @timeline.receive(name, until) is some(message) { return :message(@timeline.now, message) }
@@ -466,6 +477,10 @@ fn Hub.receive(edit self, client: ClientId, when: When?) -> Reply? {
 
 // A quick child may have joined, and even left, before its parent asks for this.
 fn Hub.watch(edit self, child: Str, process: Lookup, edit effects: List<Effect>) {
+  claim every each: ClientId {
+    balance(self, effects, each) == balance(old self, old effects, each)
+  }
+
   if @timeline.activity(child) != :announced { return }
   match process {
     :found(found) => @tie_to_process(child, found, edit effects)
@@ -476,6 +491,9 @@ fn Hub.watch(edit self, child: Str, process: Lookup, edit effects: List<Effect>)
 
 fn Hub.tie_to_process(edit self, name: Str, process: OsProcess, edit effects: List<Effect>) {
   proved require @details.has(name)
+  claim every each: ClientId {
+    balance(self, effects, each) == balance(old self, old effects, each)
+  }
 
   @details[name].process = process
   if @watched.add(process) { effects.push(:watch(process)) }
