@@ -371,15 +371,17 @@ test "of two that take one name at the same moment, exactly one gets it" with sc
   })
 }
 
-test "a participant that stops reading its replies is dropped after a minute" with scenarios {
+test "a participant that stops reading its replies goes on holding the clock" with scenarios {
   with_daemon(() => {
     var deaf = joined("deaf"), sleeper = joined("sleeper"), tester = connect()
     sleeper.write("sleep 1h")
-    deaf.write("{"status\n".repeat(1000)}now")
-    scenarios.wait(55s)
+    deaf.write("{"status\n".repeat(1000)}leave")
+    scenarios.wait(1h)
     expect tester.ask("now") == ok_at(0)
-    scenarios.wait(15s)
-    expect tester.ask("now") == ok_at(1) and sleeper.read() == ok_at(1)
+
+    // It can carry on where it left off.
+    for _ in 0..1000 { expect deaf.read().starts_with("status ") }
+    expect deaf.read() == ok_at(0) and sleeper.read() == ok_at(1)
   })
 }
 

@@ -1,5 +1,7 @@
 #!/usr/bin/env python3
 """The built daemon, with too little memory for the messages that it's sent."""
+import time
+
 from harness import Client, daemon, ok_at
 
 
@@ -7,7 +9,7 @@ def text(number):
     return f"{number} ".ljust(60000, "x")
 
 
-with daemon(max_memory="64M"):
+def a_sender_is_refused_and_nothing_is_lost():
     sender, reader = Client("sender"), Client("reader")
     sent = 0
     while (reply := sender.ask(f"send reader {text(sent)}")) == ok_at(0):
@@ -24,3 +26,33 @@ with daemon(max_memory="64M"):
 
     sender.tell("send reader last")
     assert reader.ask("receive") == "message 2027-01-01T00:00:00.000Z sender last"
+
+
+def those_whose_connections_are_closed_for_room_go_on_holding_the_clock():
+    sender, reader = Client("sender"), Client("reader")
+    crowd = {f"p{number:03}": Client(f"p{number:03}") for number in range(200)}
+    while sender.ask(f"send reader {text(0)}") == ok_at(0):
+        pass
+
+    # Each is partway through a long request, and there's no room for them all.
+    for client in crowd.values():
+        client.socket.sendall(f"send reader {text(0)}".encode())
+
+    def is_answered(client):
+        try:
+            return client.ask("") != "" and client.ask("now") == ok_at(0)
+        except ConnectionError:
+            return False
+
+    time.sleep(1)
+    assert not all([is_answered(client) for client in crowd.values()]), "memory never ran short"
+    assert Client().status()["held_by"] == [*crowd, "reader", "sender"]
+
+
+for case in [
+    a_sender_is_refused_and_nothing_is_lost,
+    those_whose_connections_are_closed_for_room_go_on_holding_the_clock,
+]:
+    print(case.__name__, flush=True)
+    with daemon(max_memory="64M"):
+        case()
