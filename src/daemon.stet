@@ -3,7 +3,7 @@ import net
 import tasks
 import server/config
 import server/listener
-import ./hub { ClientId, Effect, Hub }
+import ./hub { ClientId, Closer, Effect, Hub }
 import ./processes { Lookup, OsProcess }
 import ./protocol { Reply, Request }
 
@@ -47,8 +47,8 @@ fn State.submit(edit self, client: ClientId, request: Request, process: Lookup) 
   @apply(@hub.submit(client, request, process))
 }
 
-fn State.disconnect(edit self, client: ClientId) {
-  @apply(@hub.disconnect(client))
+fn State.disconnect(edit self, client: ClientId, closer: Closer) {
+  @apply(@hub.disconnect(client, closer))
   @replies.swap_remove(client)
 }
 
@@ -111,21 +111,32 @@ fn end_process(process: OsProcess) {
   if not listener.is_stopping() { Shared.process_ended(process) }
 }
 
-// However a connection ends, its Session is dropped, and that runs the cleanup.
-unique type Session { client: ClientId } cleanup end_session(client)
+// Unless the peer hangs up, the cleanup runs, even if the task is stopped for want of memory.
+unique type Session { client: ClientId } cleanup end_session(client, :daemon)
 
 // In a shutdown it's the daemon that hangs up. A busy participant is still busy then, so it has to
 // go on holding the clock, or the sleepers would wake.
-fn end_session(client: ClientId) {
-  if not listener.is_stopping() { Shared.disconnect(client) }
+fn end_session(client: ClientId, closer: Closer) {
+  if not listener.is_stopping() { Shared.disconnect(client, closer) }
+}
+
+fn handle_connection(edit connection: listener.Connection) {
+  session = Session { client: Shared.connect() }
+  answer_requests(edit connection, session.client) catch reason {
+    if reason is :closed | :aborted {
+      end_session(session.client, :peer)
+      session.cancel_cleanup()
+    }
+
+    fail reason
+  }
 }
 
 // A bad line doesn't end the connection, since a participant would leave with it.
-fn handle_connection(edit connection: listener.Connection) {
-  session = Session { client: Shared.connect() }
+fn answer_requests(edit connection: listener.Connection, client: ClientId) {
   loop {
     connection.mark_idle()
-    reply = answer_next_request(edit connection, session.client)
+    reply = answer_next_request(edit connection, client)
     connection.send(protocol.format_reply(reply))
   }
 }

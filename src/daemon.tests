@@ -408,6 +408,6 @@ test "a reply isn't kept for a connection that has gone" {
   client = state.connect()
   state.submit(client, :now, :hidden)
   expect state.has_reply(client)
-  state.disconnect(client)
+  state.disconnect(client, each(Closer.all))
   expect state.replies.is_empty()
 }

@@ -18,6 +18,9 @@ pub type ClientId = Int
 
 pub type Effect = reply(ClientId, Reply) | watch(OsProcess) | log(LogLine)
 
+// Who ended a connection. The daemon has to close one itself if it has no memory left to serve it.
+pub type Closer = peer | daemon
+
 // What a connection is to a participant. One that has never had a role is a tester's.
 type Role =
   | owner(name: Text)   // The participant leaves when this connection closes.
@@ -184,7 +187,14 @@ pub fn Hub.submit(edit self, client: ClientId, request: Request, process: Lookup
   effects
 }
 
-pub fn Hub.disconnect(edit self, client: ClientId) -> List<Effect> {
+pub fn Hub.disconnect(edit self, client: ClientId, closer: Closer) -> List<Effect> {
+  // A program is still running after the daemon has hung up on it, so that can't free the clock.
+  claim if closer is :daemon {
+    @timeline.now == old @timeline.now and every name: Text {
+      @timeline.participants.has(name) == (old @timeline.participants).has(name)
+    }
+  }
+
   claim every each: ClientId {
     balance(self, result, each) == if each == client { 0 } else { owed(old self, each) }
   }

@@ -367,7 +367,7 @@ fn Trial.take_step(edit self) -> Output {
   } else if @rng.below(40) < @model.connections.size {
     client = @model.connections.keys()[@rng.below(@model.connections.size)]
     @model.hang_up(client)
-    @hub.disconnect(client)
+    @hub.disconnect(client, :peer)
   } else {
     client = @draw_client()
     request = @draw_request(@model.connections[client].speaks_for is not none)
