@@ -14,7 +14,7 @@
 6. The clock never passes the time at which a tester stopped it.
 7. The clock never stalls without a reason: if everyone is waiting and no stop is in the way, the next sleeper wakes.
 8. Each request gets one reply, on the connection that sent it. A connection's next request waits until then.
-9. A connection speaks for one participant, until that leaves. A participant leaves when its process ends, or when the connection that joined closes without a `detach`.
+9. A connection speaks for one participant, until that leaves. A participant leaves when its process ends, or when it closes the connection that joined without a `detach`. Nothing that the daemon does to a connection makes it leave.
 
 ## Other rules
 - Those who are due at a stop's very time wake before the clock comes to rest.
@@ -31,7 +31,8 @@
 - A request that finds its name taken, or its participant waiting, is refused only after 250 ms, in case the daemon has yet to see a hang-up or an exit.
 - `watch` does nothing unless the name is still announced, since a quick child may have come and gone. It's refused from another PID namespace, where pids mean something else. `run` and `detach` are refused if the daemon can't see the caller's process.
 - If the daemon can't watch a process, as when it's out of descriptors, it logs that and tries again every 250 ms. The participant or child keeps its place meanwhile.
-- A participant is never dropped for being silent or for a bad request. One that sends requests and stops reading their replies is dropped a minute after its socket fills.
+- A participant is never dropped for being silent, for a bad request or for leaving its replies unread.
+- When memory runs out, the daemon may have to close a connection. If that one had joined, the daemon logs it, and the participant stays until its process ends. It can come back with `as`. If the daemon can't see its process, it stays until someone sends `as` and `leave` for it.
 - A command waits up to 5 s for the daemon to start listening.
 - Only the daemon's user can connect. The socket's file stays after the daemon ends, and the next daemon replaces it. Nothing else is saved.
 - When the daemon ends, its connections close, and no sleeper is told that it woke.

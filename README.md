@@ -118,7 +118,9 @@ hang-up and process exit, and says which replies to send. For any order of those
 - Each request gets exactly one reply, or is still owed it, until its connection closes. This
   assumes that a connection's next request isn't taken until then.
 - A connection can't swap its participant. Whoever has joined always has a connection that owns it
-  or a process that the daemon was told to watch, and leaves when the hub hears that either ended.
+  or a process that the daemon was told to watch, and leaves when the hub hears that the peer hung
+  up or the process ended. The exception is one whose connection the daemon itself had to close.
+- A connection that the daemon closes makes nobody leave, and whoever held the clock still does.
 - The hub and the timeline never panic, short of running out of memory.
 
 The proofs stop at the hub's edge. These are only tested:
@@ -126,7 +128,7 @@ The proofs stop at the hub's edge. These are only tested:
 | What | How |
 |-|-|
 | Which refusal a bad request gets, that `as` and `detach` are accepted, `now`, `status` and the log | src/hub.tests compares every kind of request, and the whole status, with a plain model. |
-| Reading requests one at a time, writing each reply to its socket, noticing hang-ups, and the commands | src/protocol.tests, and the whole program on a simulated machine in src/daemon.tests and src/main.tests. |
+| Reading requests one at a time, writing each reply to its socket, noticing hang-ups and who caused them, and the commands | src/protocol.tests, and the whole program on a simulated machine in src/daemon.tests and src/main.tests. |
 | Finding a process and noticing its end, `run`, and a shutdown's races | src/processes.tests on a fake machine, and scripts in test/ with real processes. |
 | The demo, a thousand participants, the largest messages, and running short of descriptors or memory | Scripts in test/. |
 

@@ -7,9 +7,10 @@ import ./hub { ClientId, Closer, Effect, Hub }
 import ./processes { Lookup, OsProcess }
 import ./protocol { Reply, Request }
 
-// A participant may be silent for as long as it's busy. To drop it would let the clock move.
+// A participant may be silent, or leave its replies unread, for as long as it's busy.
 const options: listener.Options = listener.Options {
   idle_timeout: forever,
+  write_timeout: forever,
   evict_when_full: :never,
   shutdown_timeout: 1s,
 }
@@ -114,8 +115,7 @@ fn end_process(process: OsProcess) {
 // Unless the peer hangs up, the cleanup runs, even if the task is stopped for want of memory.
 unique type Session { client: ClientId } cleanup end_session(client, :daemon)
 
-// In a shutdown it's the daemon that hangs up. A busy participant is still busy then, so it has to
-// go on holding the clock, or the sleepers would wake.
+// In a shutdown the hub isn't told, since a busy participant's hang-up would wake the sleepers.
 fn end_session(client: ClientId, closer: Closer) {
   if not listener.is_stopping() { Shared.disconnect(client, closer) }
 }
@@ -132,7 +132,7 @@ fn handle_connection(edit connection: listener.Connection) {
   }
 }
 
-// A bad line doesn't end the connection, since a participant would leave with it.
+// A bad line doesn't end the connection, since a participant needs it.
 fn answer_requests(edit connection: listener.Connection, client: ClientId) {
   loop {
     connection.mark_idle()

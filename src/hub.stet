@@ -39,6 +39,7 @@ data Details {
   holding_since: MonotonicTime,  // when it last began to hold the clock
   process: OsProcess? = none,    // When this ends, the participant has left or the child is lost.
   announced_by: Text? = none,
+  is_cut_off: Bool = false,  // The daemon closed the connection that owned it.
 }
 
 pub type Hub {
@@ -61,12 +62,18 @@ pub type Hub {
     if role is :owner(name) | :helper(name) { has_joined(self, name) }
   }
   // Whoever has joined has a connection or a process whose end makes it leave, so it can't be left
-  // holding the clock after its program has gone.
+  // holding the clock after its program has gone. If the daemon has cut off one whose process it
+  // can't see, there's no telling, and that one stays until a request has it leave.
   claim every name, details in @details {
     if details.process is some(process) {
       @watched.has(process)
     } else {
-      not has_joined(self, name) or has_owner(self, name)
+      not has_joined(self, name) or has_owner(self, name) or details.is_cut_off
+    }
+  }
+  claim every method except [disconnect] {
+    every name: Text {
+      if is_cut_off(self, name) { is_cut_off(old self, name) }
     }
   }
   // No request, hang-up or exit sets the time back.
@@ -190,8 +197,9 @@ pub fn Hub.submit(edit self, client: ClientId, request: Request, process: Lookup
 pub fn Hub.disconnect(edit self, client: ClientId, closer: Closer) -> List<Effect> {
   // A program is still running after the daemon has hung up on it, so that can't free the clock.
   claim if closer is :daemon {
-    @timeline.now == old @timeline.now and every name: Text {
+    every name: Text {
       @timeline.participants.has(name) == (old @timeline.participants).has(name)
+        and if holds_clock(old self, name) { is_still_holding(old self, self, name) }
     }
   }
 
@@ -199,9 +207,9 @@ pub fn Hub.disconnect(edit self, client: ClientId, closer: Closer) -> List<Effec
     balance(self, result, each) == if each == client { 0 } else { owed(old self, each) }
   }
 
-  // A wait is cut short only if this connection was the one that waited, or the owner.
+  // A wait is cut short only if this connection was the one that waited, or the owner hung up.
   claim every name, waiter in old @waiters {
-    if old @roles.get(client) == :owner(name) {
+    if leaves_with(old self, client, closer, name) {
       waiter == client or has_departed(old self, self, result, name)
     } else if waiter == client {
       @timeline.activity(name) == :busy and @timeline.now == old @timeline.now
@@ -211,7 +219,7 @@ pub fn Hub.disconnect(edit self, client: ClientId, closer: Closer) -> List<Effec
   }
 
   claim every name: Text {
-    if holds_clock(old self, name) and old @roles.get(client) != :owner(name) {
+    if holds_clock(old self, name) and not leaves_with(old self, client, closer, name) {
       is_still_holding(old self, self, name)
     }
   }
@@ -219,7 +227,10 @@ pub fn Hub.disconnect(edit self, client: ClientId, closer: Closer) -> List<Effec
   claim every tester in old @settling { tester == client or waits_or_settles(self, result, tester) }
   claim has_pace(old self, self, old @timeline.pace)
   claim every name: Text { keeps_messages(old self, self, name) }
-  claim if old @roles.get(client) is some(:owner(name)) { not @timeline.participants.has(name) }
+  claim every name: Text {
+    if leaves_with(old self, client, closer, name) { not @timeline.participants.has(name) }
+  }
+
   claim every each: ClientId { each == client or keeps_role(old self, self, each) }
   claim every name: Text { keeps_process(old self, self, name) }
 
@@ -233,7 +244,16 @@ pub fn Hub.disconnect(edit self, client: ClientId, closer: Closer) -> List<Effec
     @details[name].holding_since = Clock.monotonic()
   }
 
-  if @roles.get(client) is some(:owner(name)) { @remove(copy name, edit effects) }
+  if @roles.get(client) is some(:owner(name)) {
+    match closer {
+      :peer => @remove(copy name, edit effects)
+      :daemon => {
+        @details[name].is_cut_off = true
+        effects.push(:log("{name} was cut off, and stays until it leaves or its process ends"))
+      }
+    }
+  }
+
   @roles.swap_remove(client)
   @finish(edit effects)
   effects

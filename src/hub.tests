@@ -208,11 +208,13 @@ fn Model.submit(edit self, client: ClientId, request: Request, process: Lookup) 
   if reply is some(ready) { @reply(client, ready) } else { @connections[client].is_waiting = true }
 }
 
-fn Model.hang_up(edit self, client: ClientId) {
+fn Model.hang_up(edit self, client: ClientId, closer: Closer) {
   connection = @connections.swap_remove(client) else panic("it's open")
   who = connection.speaks_for else return
   if connection.is_waiting { @set_to_work(who) }
-  if connection.is_owner { @depart(who) }
+  if not connection.is_owner { return }
+  if closer is :peer { return @depart(who) }
+  @output.log.push("\"{names[who]}\" was cut off, and stays until it leaves or its process ends")
 }
 
 fn Model.end_process(edit self, process: OsProcess) {
@@ -366,8 +368,9 @@ fn Trial.take_step(edit self) -> Output {
     @hub.process_ended(process)
   } else if @rng.below(40) < @model.connections.size {
     client = @model.connections.keys()[@rng.below(@model.connections.size)]
-    @model.hang_up(client)
-    @hub.disconnect(client, :peer)
+    closer: Closer = if @rng.below(5) == 0 { :daemon } else { :peer }
+    @model.hang_up(client, closer)
+    @hub.disconnect(client, closer)
   } else {
     client = @draw_client()
     request = @draw_request(@model.connections[client].speaks_for is not none)

@@ -267,6 +267,12 @@ spec fn has_owner(hub: Hub, name: Str) -> Bool {
   any _, role in hub.roles { role is :owner(its) and its == name }
 }
 
+spec fn is_cut_off(hub: Hub, name: Str) -> Bool { hub.details.get(name)?.is_cut_off == true }
+
+spec fn leaves_with(hub: Hub, client: ClientId, closer: Closer, name: Str) -> Bool {
+  closer is :peer and hub.roles.get(client) is some(:owner(its)) and its == name
+}
+
 // Says that a connection has the role that it had, unless its participant has gone.
 spec fn keeps_role(before: Hub, after: Hub, client: ClientId) -> Bool {
   if before.roles.get(client) is some(:owner(name) | :helper(name))

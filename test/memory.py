@@ -45,8 +45,14 @@ def those_whose_connections_are_closed_for_room_go_on_holding_the_clock():
             return False
 
     time.sleep(1)
-    assert not all([is_answered(client) for client in crowd.values()]), "memory never ran short"
+    cut_off = [name for name, client in crowd.items() if not is_answered(client)]
+    assert cut_off, "memory never ran short"
     assert Client().status()["held_by"] == [*crowd, "reader", "sender"]
+
+    # One that was cut off can come back.
+    again = Client()
+    again.tell(f"as {cut_off[0]}")
+    again.tell("leave")
 
 
 for case in [

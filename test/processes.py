@@ -86,6 +86,17 @@ def a_name_is_free_as_soon_as_its_connection_is_closed():
         Client("again").close()
 
 
+def a_participant_that_hangs_up_with_replies_unread_leaves():
+    sleeper = Client("sleeper")
+    for hour, count in enumerate([1, 5000], start=1):
+        deaf = Client("deaf")
+        deaf.write("\n".join(["status"] * count))
+        sleeper.write("sleep 1h")
+        time.sleep(0.2)
+        deaf.close()
+        assert sleeper.read() == ok_at(hour)
+
+
 def is_listening():
     try:
         Client().close()
@@ -119,6 +130,7 @@ def nor_does_a_hang_up(server):
 
 for case in [
     a_name_is_free_as_soon_as_its_connection_is_closed,
+    a_participant_that_hangs_up_with_replies_unread_leaves,
     a_child_that_dies_before_it_joins_is_lost,
     a_child_that_died_before_the_watch_is_lost,
     a_watch_ends_when_the_child_joins,
