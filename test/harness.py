@@ -6,6 +6,7 @@ import resource
 import signal
 import socket
 import subprocess
+import time
 
 PROGRAM = os.environ["PROGRAM"]
 os.environ["PRETEND_CLOCK"] = "clock.sock"
@@ -37,6 +38,22 @@ def daemon(*options, max_files=None, max_memory=None, is_stopped_by_test=False):
     finally:
         process.kill()
         process.wait()
+
+
+@contextlib.contextmanager
+def paused(process):
+    """Keeps the daemon from running, as a busy machine may."""
+    process.send_signal(signal.SIGSTOP)
+    os.waitpid(process.pid, os.WUNTRACED)
+    try:
+        yield
+    finally:
+        process.send_signal(signal.SIGCONT)
+
+
+def wait_until(condition):
+    while not condition():
+        time.sleep(0.01)
 
 
 class Client:

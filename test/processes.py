@@ -5,7 +5,7 @@ import signal
 import subprocess
 import time
 
-from harness import PROGRAM, Client, daemon, ok_at
+from harness import PROGRAM, Client, daemon, ok_at, wait_until
 
 
 def fork(work):
@@ -16,11 +16,6 @@ def fork(work):
         finally:
             os._exit(0)
     return pid
-
-
-def wait_until(condition):
-    while not condition():
-        time.sleep(0.01)
 
 
 def a_child_that_dies_before_it_joins_is_lost():
