@@ -1,44 +1,80 @@
 #!/usr/bin/env python3
-"""What comes after a wait was killed mustn't overtake that, however late the built daemon runs.
+"""However late the built daemon runs, nothing overtakes the end of a wait that came before it.
 
-A connection that has already sent something is ahead in the daemon's queue, so it's read first.
+Each case pauses the daemon, kills a's wait in one way, and then has b act in one way.
 """
-from harness import Client, daemon, ok_at, paused, wait_until
+import contextlib
+import itertools
+import subprocess
+
+from harness import PROGRAM, Client, daemon, ok_at, paused, wait_until
 
 
-def a_message_isnt_given_to_a_receive_that_was_killed(server):
-    a, b, helper = Client("a"), Client("b"), Client()
-    helper.tell("as a")
-    helper.write("receive")
-    wait_until(lambda: b.status()["held_by"] == ["b"])
+class Participant:
+    """Has a process of its own or else a connection that owns it, and a helper to speak for it."""
+
+    def __init__(self, name, has_process, cleanups):
+        if has_process:
+            command = [PROGRAM, "run", name, "sh", "-c", "echo; exec cat"]
+            self.process = subprocess.Popen(command, stdin=subprocess.PIPE, stdout=subprocess.PIPE)
+            cleanups.enter_context(self.process).stdout.readline()
+        else:
+            self.owner = Client(name)
+        self.helper = Client()
+        self.helper.tell(f"as {name}")
+
+    def act(self, action):
+        if action == "exit":
+            self.process.kill()
+            self.process.wait()
+        elif action == "close owner":
+            self.owner.close()
+        elif action == "close helper":
+            self.helper.close()
+        else:
+            self.helper.write(action)
+
+
+def state(tester, name):
+    return {each["name"]: each["state"] for each in tester.status()["participants"]}.get(name)
+
+
+def check(server, cleanups, wait, kill, action):
+    tester, stepper, later = Client(), Client(), Client("later")
+    a = Participant("a", kill == "exit", cleanups)
+    b = Participant("b", action == "exit", cleanups)
+    a.act(wait)
+    later.write("sleep 2h")
+    stepper.write("step")
+    wait_until(lambda: (status := tester.status())["held_by"] == ["b"] and "stop" not in status)
+
     with paused(server):
-        b.write("now")
-        helper.close()
-        b.write("send a hello")
+        if action != "exit":
+            # A connection that has sent part of a line is ahead in the daemon's queue.
+            (b.owner if action == "close owner" else b.helper).socket.sendall(action[:1].encode())
+        a.act(kill)
+        b.act(action if action in ["exit", "close owner"] else action[1:])
 
-    assert b.read() == ok_at(0) and b.read() == ok_at(0)
-    assert b.status()["participants"][0]["unread"] == 1
-    assert a.ask("receive") == "message 2027-01-01T00:00:00.000Z b hello"
-
-
-def the_clock_waits_for_one_whose_sleep_was_killed(server):
-    a, b, helper = Client("a"), Client("b"), Client()
-    helper.tell("as a")
-    helper.write("sleep 2h")
-    wait_until(lambda: b.status()["held_by"] == ["b"])
-    with paused(server):
-        b.write("now")
-        helper.close()
-        b.write("sleep 1h")
-
-    wait_until(lambda: "a" in a.status()["held_by"])
-    assert a.ask("now") == ok_at(0)
+    is_still_here = kill == "close helper"
+    wait_until(lambda: state(tester, "a") == ("busy" if is_still_here else None))
+    if action.startswith("send"):
+        if is_still_here:
+            assert b.helper.read() == ok_at(0)
+            assert tester.status()["participants"][0]["unread"] == 1
+            assert a.owner.ask("receive") == "message 2027-01-01T00:00:00.000Z b hello"
+        else:
+            assert b.helper.read().startswith("error unknown_name ")
+    else:
+        # Either a holds the clock, or the step passes over its wake-up.
+        wait_until(lambda: state(tester, "b") != "busy")
+        assert tester.ask("now") == ok_at(0 if is_still_here else 2)
 
 
-for case in [
-    a_message_isnt_given_to_a_receive_that_was_killed,
-    the_clock_waits_for_one_whose_sleep_was_killed,
-]:
-    print(case.__name__, flush=True)
-    with daemon() as server:
-        case(server)
+for case in itertools.product(
+    ["sleep 1h", "receive 1h"],
+    ["close helper", "close owner", "exit"],
+    ["send a hello", "sleep 3h", "receive", "leave", "close owner", "exit"],
+):
+    print(case, flush=True)
+    with contextlib.ExitStack() as cleanups, daemon("--stopped") as server:
+        check(server, cleanups, *case)
