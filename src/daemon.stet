@@ -15,8 +15,8 @@ const options: listener.Options = listener.Options {
   shutdown_timeout: 1s,
 }
 
-// The daemon can hear a request just before it sees a hang-up or an exit that came first. So if
-// another's name or wait is in a request's way, that has this long to go.
+// Even after `catch_up`, a hang-up or an exit may be on its way. So if another's name or wait is in
+// a request's way, that has this long to go.
 const departure_wait = 250ms
 
 const reply_ready = tasks.Notify.new()
@@ -26,6 +26,8 @@ shared port Shared = State {
   connect,
   submit,
   disconnect,
+  owns_busy_participant,
+  has_busy_participant_in,
   has_reply,
   take_reply,
   next_watch,
@@ -51,6 +53,14 @@ fn State.submit(edit self, client: ClientId, request: Request, process: Lookup) 
 fn State.disconnect(edit self, client: ClientId, closer: Closer) {
   @apply(@hub.disconnect(client, closer))
   @replies.swap_remove(client)
+}
+
+fn State.owns_busy_participant(self, client: ClientId) -> Bool {
+  @hub.owns_busy_participant(client)
+}
+
+fn State.has_busy_participant_in(self, process: OsProcess) -> Bool {
+  @hub.has_busy_participant_in(process)
 }
 
 fn State.has_reply(self, client: ClientId) -> Bool { @replies.has(client) }
@@ -109,8 +119,14 @@ fn watch_processes() {
 
 // A test's programs are often killed along with the daemon, and that mustn't wake the sleepers.
 fn end_process(process: OsProcess) {
+  if Shared.has_busy_participant_in(process) { catch_up() }  // Its last requests go first.
   if not listener.is_stopping() { Shared.process_ended(process) }
 }
+
+// A task may read its socket before the others hear of what reached theirs sooner. So before
+// anything that could move the time or hand over a message, this lets them see to the hang-ups and
+// exits that came first. A sleep of 0s wouldn't do, since it doesn't ask the system for news.
+fn catch_up() { _ = tasks.sleep(1us) }
 
 // Unless the peer hangs up, the cleanup runs, even if the task is stopped for want of memory.
 unique type Session { client: ClientId } cleanup end_session(client, :daemon)
@@ -124,6 +140,7 @@ fn handle_connection(edit connection: listener.Connection) {
   session = Session { client: Shared.connect() }
   answer_requests(edit connection, session.client) catch reason {
     if reason is :closed | :aborted {
+      if Shared.owns_busy_participant(session.client) { catch_up() }
       end_session(session.client, :peer)
       session.cancel_cleanup()
     }
@@ -141,12 +158,20 @@ fn answer_requests(edit connection: listener.Connection, client: ClientId) {
   }
 }
 
-fn answer_next_request(edit connection: listener.Connection, client: ClientId) -> Reply {
-  line = connection.read_line(protocol.max_line_bytes) catch :too_long {
+// Returns none if the line is too long.
+fn read_request(edit connection: listener.Connection) -> List<u8>? {
+  has_caught_up = connection.buffered().has('\n')  // It came with the request before.
+  line: List<u8>? = connection.read_line(protocol.max_line_bytes) catch :too_long {
     connection.skip_line()
-    return :error(:too_long)
+    none
   }
 
+  if not has_caught_up { catch_up() }
+  line
+}
+
+fn answer_next_request(edit connection: listener.Connection, client: ClientId) -> Reply {
+  line = read_request(edit connection) else return :error(:too_long)
   request = protocol.parse_request(line) catch refusal { return :error(refusal) }
   if request is :send(_, _) | :announce(_) and not config.has_memory_for_growth() {
     return :error(:full)

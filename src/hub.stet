@@ -306,6 +306,15 @@ pub fn Hub.process_ended(edit self, process: OsProcess) -> List<Effect> {
   effects
 }
 
+// Says whether this connection's hang-up would take away a participant that holds the clock.
+pub fn Hub.owns_busy_participant(self, client: ClientId) -> Bool {
+  @roles.get(client) is some(:owner(name)) and @timeline.activity(name) == :busy
+}
+
+pub fn Hub.has_busy_participant_in(self, process: OsProcess) -> Bool {
+  @details.any((name, details) => details.process == process and @timeline.activity(name) == :busy)
+}
+
 // Returns none if the reply has to wait. The claims are `submit`'s, as they stand before `finish`
 // lets the clock move.
 fn Hub.carry_out(

@@ -5,7 +5,7 @@ import signal
 import subprocess
 import time
 
-from harness import PROGRAM, Client, daemon, ok_at, wait_until
+from harness import PROGRAM, Client, daemon, ok_at, paused, wait_until
 
 
 def fork(work):
@@ -92,6 +92,24 @@ def a_participant_that_hangs_up_with_replies_unread_leaves():
         assert sleeper.read() == ok_at(hour)
 
 
+def what_a_process_sent_is_taken_before_its_exit(server):
+    def work():
+        me = Client("hasty")
+        os.kill(os.getpid(), signal.SIGSTOP)
+        me.write("send reader one\nsend reader two")
+
+    reader = Client("reader")
+    hasty = fork(work)
+    os.waitpid(hasty, os.WUNTRACED)
+    reader.tell("now")
+    with paused(server):
+        os.kill(hasty, signal.SIGCONT)
+        os.waitpid(hasty, 0)
+
+    for text in ["one", "two"]:
+        assert reader.ask("receive 1h") == f"message 2027-01-01T00:00:00.000Z hasty {text}"
+
+
 def is_listening():
     try:
         Client().close()
@@ -134,6 +152,10 @@ for case in [
     print(case.__name__, flush=True)
     with daemon():
         case()
+
+print(what_a_process_sent_is_taken_before_its_exit.__name__, flush=True)
+with daemon() as server:
+    what_a_process_sent_is_taken_before_its_exit(server)
 
 for case in [an_exit_during_a_shutdown_wakes_nobody, nor_does_a_hang_up]:
     print(case.__name__, flush=True)
