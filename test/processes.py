@@ -141,6 +141,17 @@ def nor_does_a_hang_up(server):
     assert sleeper.read() == ""
 
 
+def nor_does_a_leave(server):
+    sleeper, busy = Client("sleeper"), Client("busy")
+    sleeper.write("sleep 1h")
+    wait_until(lambda: busy.status()["held_by"] == ["busy"])
+    with paused(server):
+        server.terminate()
+        busy.write("leave")
+
+    assert sleeper.read() == ""
+
+
 for case in [
     a_name_is_free_as_soon_as_its_connection_is_closed,
     a_participant_that_hangs_up_with_replies_unread_leaves,
@@ -157,7 +168,7 @@ print(what_a_process_sent_is_taken_before_its_exit.__name__, flush=True)
 with daemon() as server:
     what_a_process_sent_is_taken_before_its_exit(server)
 
-for case in [an_exit_during_a_shutdown_wakes_nobody, nor_does_a_hang_up]:
+for case in [an_exit_during_a_shutdown_wakes_nobody, nor_does_a_hang_up, nor_does_a_leave]:
     print(case.__name__, flush=True)
     with daemon(is_stopped_by_test=True) as server:
         case(server)
