@@ -86,5 +86,13 @@ class Client:
         self.socket.close()
 
 
+def is_listening():
+    try:
+        Client().close()
+        return True
+    except ConnectionError:
+        return False
+
+
 def ok_at(hour):
     return f"ok 2027-01-01T{hour:02}:00:00.000Z"

@@ -1,13 +1,14 @@
 #!/usr/bin/env python3
-"""However late the built daemon runs, nothing overtakes the end of a wait that came before it.
+"""However late the built daemon runs, nothing overtakes what came before it.
 
-Each case pauses the daemon, kills a's wait in one way, and then has b act in one way.
+Each case kills a's wait or the daemon in one way, and then has b act in one way.
 """
 import contextlib
 import itertools
+import signal
 import subprocess
 
-from harness import PROGRAM, Client, daemon, ok_at, paused, wait_until
+from harness import PROGRAM, Client, daemon, is_listening, ok_at, paused, wait_until
 
 
 class Participant:
@@ -22,6 +23,15 @@ class Participant:
             self.owner = Client(name)
         self.helper = Client()
         self.helper.tell(f"as {name}")
+
+    def begin(self, action):
+        """Sends an action's first byte, so the daemon turns to it first. Returns what's left."""
+        if action == "close owner":
+            self.owner.socket.sendall(b" ")
+        elif action != "exit":
+            self.helper.socket.sendall(action[0].encode())
+            return action[1:]
+        return action
 
     def act(self, action):
         if action == "exit":
@@ -39,7 +49,7 @@ def state(tester, name):
     return {each["name"]: each["state"] for each in tester.status()["participants"]}.get(name)
 
 
-def check(server, cleanups, wait, kill, action):
+def check_killed_wait(server, cleanups, wait, kill, action):
     tester, stepper, later = Client(), Client(), Client("later")
     a = Participant("a", kill == "exit", cleanups)
     b = Participant("b", action == "exit", cleanups)
@@ -49,11 +59,9 @@ def check(server, cleanups, wait, kill, action):
     wait_until(lambda: (status := tester.status())["held_by"] == ["b"] and "stop" not in status)
 
     with paused(server):
-        if action != "exit":
-            # A connection that has sent part of a line is ahead in the daemon's queue.
-            (b.owner if action == "close owner" else b.helper).socket.sendall(action[:1].encode())
+        rest = b.begin(action)
         a.act(kill)
-        b.act(action if action in ["exit", "close owner"] else action[1:])
+        b.act(rest)
 
     is_still_here = kill == "close helper"
     wait_until(lambda: state(tester, "a") == ("busy" if is_still_here else None))
@@ -70,11 +78,29 @@ def check(server, cleanups, wait, kill, action):
         assert tester.ask("now") == ok_at(0 if is_still_here else 2)
 
 
-for case in itertools.product(
-    ["sleep 1h", "receive 1h"],
-    ["close helper", "close owner", "exit"],
-    ["send a hello", "sleep 3h", "receive", "leave", "close owner", "exit"],
-):
+def check_shutdown(server, cleanups, wait, kill, action):
+    tester, a = Client(), Participant("a", False, cleanups)
+    b = Participant("b", action == "exit", cleanups)
+    a.act(wait)
+    rest = b.begin(action)
+    wait_until(lambda: tester.status()["held_by"] == ["b"])
+    server.send_signal(kill)
+    wait_until(lambda: not is_listening())
+    with contextlib.suppress(ConnectionError):  # The daemon may have gone by now.
+        b.act(rest)
+
+    assert a.helper.read() == ""
+
+
+WAITS = ["sleep 1h", "receive 1h"]
+ACTIONS = ["send a hello", "sleep 3h", "receive", "leave", "close owner", "exit"]
+
+for case in itertools.product(WAITS, ["close helper", "close owner", "exit"], ACTIONS):
     print(case, flush=True)
     with contextlib.ExitStack() as cleanups, daemon("--stopped") as server:
-        check(server, cleanups, *case)
+        check_killed_wait(server, cleanups, *case)
+
+for case in itertools.product(WAITS, [signal.SIGTERM, signal.SIGINT], ACTIONS):
+    print(case, flush=True)
+    with contextlib.ExitStack() as cleanups, daemon(is_stopped_by_test=True) as server:
+        check_shutdown(server, cleanups, *case)

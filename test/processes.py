@@ -5,7 +5,7 @@ import signal
 import subprocess
 import time
 
-from harness import PROGRAM, Client, daemon, ok_at, paused, wait_until
+from harness import PROGRAM, Client, daemon, is_listening, ok_at, paused, wait_until
 
 
 def fork(work):
@@ -110,14 +110,6 @@ def what_a_process_sent_is_taken_before_its_exit(server):
         assert reader.ask("receive 1h") == f"message 2027-01-01T00:00:00.000Z hasty {text}"
 
 
-def is_listening():
-    try:
-        Client().close()
-        return True
-    except ConnectionError:
-        return False
-
-
 def an_exit_during_a_shutdown_wakes_nobody(server):
     sleeper, tester = Client("sleeper"), Client()
     sleeper.tell("announce busy")
@@ -141,17 +133,6 @@ def nor_does_a_hang_up(server):
     assert sleeper.read() == ""
 
 
-def nor_does_a_leave(server):
-    sleeper, busy = Client("sleeper"), Client("busy")
-    sleeper.write("sleep 1h")
-    wait_until(lambda: busy.status()["held_by"] == ["busy"])
-    with paused(server):
-        server.terminate()
-        busy.write("leave")
-
-    assert sleeper.read() == ""
-
-
 for case in [
     a_name_is_free_as_soon_as_its_connection_is_closed,
     a_participant_that_hangs_up_with_replies_unread_leaves,
@@ -168,7 +149,7 @@ print(what_a_process_sent_is_taken_before_its_exit.__name__, flush=True)
 with daemon() as server:
     what_a_process_sent_is_taken_before_its_exit(server)
 
-for case in [an_exit_during_a_shutdown_wakes_nobody, nor_does_a_hang_up, nor_does_a_leave]:
+for case in [an_exit_during_a_shutdown_wakes_nobody, nor_does_a_hang_up]:
     print(case.__name__, flush=True)
     with daemon(is_stopped_by_test=True) as server:
         case(server)
