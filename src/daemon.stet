@@ -117,10 +117,9 @@ fn watch_processes() {
   )
 }
 
-// A test's programs are often killed along with the daemon, and that mustn't wake the sleepers.
 fn end_process(process: OsProcess) {
   if Shared.has_busy_participant_in(process) { catch_up() }  // Its last requests go first.
-  if not listener.is_stopping() { Shared.process_ended(process) }
+  Shared.process_ended(process)
 }
 
 // A task may read its socket before the others hear of what reached theirs sooner. So before
@@ -131,7 +130,7 @@ fn catch_up() { _ = tasks.sleep(1us) }
 // Unless the peer hangs up, the cleanup runs, even if the task is stopped for want of memory.
 unique type Session { client: ClientId } cleanup end_session(client, :daemon)
 
-// In a shutdown the hub isn't told, since a busy participant's hang-up would wake the sleepers.
+// A shutdown closes every connection, which isn't worth a line in the log for each.
 fn end_session(client: ClientId, closer: Closer) {
   if not listener.is_stopping() { Shared.disconnect(client, closer) }
 }
@@ -196,11 +195,13 @@ fn answer_next_request(edit connection: listener.Connection, client: ClientId) -
 
 fn wait_for_reply(edit connection: listener.Connection, client: ClientId) -> Reply {
   loop {
+    // A test's programs are often killed along with the daemon, and whatever they do on their way
+    // out mustn't wake the sleepers.
+    if listener.is_stopping() { fail listener.EndReason.draining }
     if Shared.take_reply(client) is some(reply) { return reply }
     connection.flush()
 
     // SIGTERM doesn't end this wait, so it's taken in short pieces.
-    if listener.is_draining() { fail listener.EndReason.draining }
     outcome = connection.wait_for(reply_ready.derive(client), 250ms, () => Shared.has_reply(client))
     if outcome is :peer_closed { fail listener.EndReason.closed }
   }
