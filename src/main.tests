@@ -55,6 +55,15 @@ test "a script receives a message, or exits with 3 at its deadline" with scenari
   })
 }
 
+test "a message that looks like an option or like HTTP is sent as it is" with scenarios {
+  text = each("-h", "--help", "HTTP/1.1")
+  with_daemon(() => {
+    _a = join("a")
+    expect run_command("send a {text}") == CommandResult {}
+    expect run_command("PRETEND_NAME=a receive") == printed("- {text}")
+  })
+}
+
 test "a step that takes too long says who holds the clock" with scenarios {
   with_daemon(() => {
     expect run_command("announce child") == CommandResult {}
