@@ -1,5 +1,6 @@
 // These tests run the commands against the daemon, as processes on a simulated machine.
 import net
+import shlex
 import server/scenarios { CommandResult, run_command, start, start_command }
 
 fn with_daemon(scene: fn()) {
@@ -55,13 +56,26 @@ test "a script receives a message, or exits with 3 at its deadline" with scenari
   })
 }
 
-test "a message that looks like an option or like HTTP is sent as it is" with scenarios {
-  text = each("-h", "--help", "HTTP/1.1")
+// Sends it from a tester and from a participant, with and without a `--` before it.
+fn expect_to_arrive(text: Str) {
   with_daemon(() => {
     _a = join("a")
-    expect run_command("send a {text}") == CommandResult {}
-    expect run_command("PRETEND_NAME=a receive") == printed("- {text}")
+    for (setting, sender) in [("", "-"), ("PRETEND_NAME=a ", "a")] {
+      for separator in ["", "-- "] {
+        expect run_command("{setting}send a {separator}{shlex.join([text])}") == CommandResult {}
+        expect run_command("PRETEND_NAME=a receive") == printed("{sender} {text}")
+      }
+    }
   })
+}
+
+test "any line that a command sends arrives as it is" (text: Text) with scenarios {
+  // The first two are refused, and no argument can hold the third.
+  expect_to_arrive(text.replace("\n", "").replace("\r", "").replace("\0", ""))
+}
+
+test "so does one that means something to the command line or the listener" with scenarios {
+  expect_to_arrive(each("", "-", "--", "-h", "--help", "--json", "help", "HTTP/1.1", "HTTP/2"))
 }
 
 test "a step that takes too long says who holds the clock" with scenarios {
