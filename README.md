@@ -39,7 +39,7 @@ before a slow one has joined. Start with `--stopped` to leave time for that.
 | `run NAME PROGRAM…` | Runs a program as a participant, until it ends. |
 | `now` | Prints the time. |
 | `sleep WHEN` | Sleeps until then. |
-| `send NAME TEXT` | Sends one line. A tester may send too, and is shown as `-`. |
+| `send NAME TEXT` | Sends one line, even one that looks like an option. A tester may send too, and is shown as `-`. |
 | `receive [WHEN]` | Waits for a message, until then at most, and prints `SENDER TEXT`. |
 | `announce NAME` | Holds the clock until a child of that name joins or is reported lost. |
 | `watch NAME PID` | Has the daemon report that child lost if the process ends before it joins. |

@@ -13,6 +13,8 @@ const options: listener.Options = listener.Options {
   write_timeout: forever,
   evict_when_full: :never,
   shutdown_timeout: 1s,
+  // A line such as `send a HTTP/2` isn't from a browser, which can't reach this socket.
+  http: true,
 }
 
 // Even after `catch_up`, a hang-up or an exit may be on its way. So if another's name or wait is in

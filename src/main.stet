@@ -20,7 +20,7 @@ type Command =
   | run(name: Text, program: cli.Rest)  // run a program, with its arguments, as a participant
   | now  // print the pretend time
   | sleep(when: Text)  // sleep until then
-  | send(name: Text, text: cli.AnyText)  // send one line to a participant
+  | send(name: Text, text: cli.Rest)  // send one line, as one argument, to a participant
   | receive(when: Text?)  // print the next message's sender and text, or exit with 3 by then
   | announce(name: Text)  // hold the clock for a child until it joins
   | watch(name: Text, pid: Text)  // have an announced child reported lost if that process ends
@@ -73,9 +73,16 @@ fn participant() -> Text? {
   if name.is_empty() { none } else { parse_name(name) }
 }
 
-// An argument's stray bytes come escaped, and would reach the recipient as other characters.
-fn parse_message(argument: cli.AnyText) -> Text {
-  system.raw_name_bytes(argument.text()).into_text() else fail Refusal.bad_message
+// The message is never read as an option, even if it's `--help`. A `--` before it is allowed.
+fn send(socket: Path, name: Str, words: [Text]) -> u8 {
+  argument = match words {
+    [text] | ["--", text] => text
+    else => return report(2, "send needs the message after the name, as one argument")
+  }
+
+  // An argument's stray bytes come escaped, and would reach the recipient as other characters.
+  message = system.raw_name_bytes(argument).into_text() else fail Refusal.bad_message
+  commands.tell(socket, participant(), protocol.new_send(name, message))
 }
 
 fn parse_optional_when(text: Text?) -> When? { text.map(given => parse_when(given)) }
@@ -86,8 +93,7 @@ fn run(socket: Path, command: Command) -> u8 {
     :run(name, words) => run_program(socket, parse_name(name), words.texts())
     :now => commands.now(socket)
     :sleep(when) => commands.tell(socket, participant(), :sleep(parse_when(when)))
-    :send(name, text) =>
-      commands.tell(socket, participant(), protocol.new_send(name, parse_message(text)))
+    :send(name, words) => send(socket, name, words.texts())
     :receive(when) => commands.receive(socket, participant(), parse_optional_when(when))
     :announce(name) => commands.tell(socket, participant(), :announce(parse_name(name)))
     :watch(name, pid) => commands.tell(socket, none, :watch(parse_name(name), parse_pid(pid)))

@@ -109,6 +109,7 @@ test "a refusal exits with 1, and a bad argument with 2" with scenarios {
     expect run_command("PRETEND_CLOCK=missing.sock now").exit_code == 1
     expect run_command("sleep 5") == failed(2, Refusal.bad_time.explanation)
     expect run_command("announce a/b") == failed(2, Refusal.bad_name.explanation)
+    expect run_command("send a").exit_code == 2 and run_command("send a two words").exit_code == 2
     expect run_command("serve --start 1h").exit_code == 2
   })
 }
