@@ -89,6 +89,17 @@ test "a step that takes too long says who holds the clock" with scenarios {
   })
 }
 
+test "a timeout holds even if the daemon never answers" with scenarios {
+  command = "{each("", "PRETEND_NAME=a ")}{each("step", "step 1d", "settle")} --timeout 10s"
+  with_daemon(() => {
+    _frozen = net.listen_at("frozen.sock") catch e { panic("can't listen: {e}") }
+    waiting = start_command("PRETEND_CLOCK=frozen.sock {command}")
+    expect waiting.wait_for_exit(9s) is none and waiting.wait_for_exit(7s) == 3
+    expect waiting.stderr()
+      == "pretend: the clock didn't come to rest, and the daemon didn't say why\n"
+  })
+}
+
 test "a command that is waiting fails if the daemon dies" with scenarios {
   with_daemon(() => {
     daemon = start_command("PRETEND_CLOCK=other.sock serve --stopped")
