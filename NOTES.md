@@ -34,6 +34,6 @@
 - If the daemon can't watch a process, as when it's out of descriptors, it logs that and tries again every 250 ms. The participant or child keeps its place meanwhile.
 - A participant is never dropped for being silent, for a bad request or for leaving its replies unread.
 - When memory runs out, the daemon may have to close a connection. If that one had joined, the daemon logs it, and the participant stays until its process ends. It can come back with `as`. If the daemon can't see its process, it stays until someone sends `as` and `leave` for it.
-- A command waits up to 5 s for the daemon to start listening.
+- A command waits up to 5 s for the daemon to start listening. One whose `--timeout` has run out waits up to 5 s more for the status.
 - Only the daemon's user can connect. The socket's file stays after the daemon ends, and the next daemon replaces it. Nothing else is saved.
 - Once the daemon has noticed SIGTERM or SIGINT, it answers no more valid requests, so no sleeper is told that it woke. Its connections close. What a program does in the moment before it notices still counts, so to end a test cleanly, wait for the daemon to exit before killing the programs.

@@ -10,17 +10,19 @@ import ./status { Status }
 // No message came by the deadline, or the clock didn't come to rest in time.
 const timed_out_code: u8 = 3
 
-// Connects on behalf of the participant that this command is part of, if there is one.
-fn connect_as(socket: Path, participant: Text?) -> Client {
-  var daemon = client.connect(socket)
+// How long a command that has run out of time waits to be told why.
+const status_wait = 5s
+
+// Asks on behalf of the participant that this command is part of, if there is one.
+fn ask_as(edit daemon: Client, participant: Text?, request: Request) -> Reply {
   if participant is some(name) { _ = daemon.ask(:act_as(name)) }
-  daemon
+  daemon.ask(request)
 }
 
 // Makes a request whose reply isn't worth printing.
 pub fn tell(socket: Path, participant: Text?, request: Request) -> u8 {
-  var daemon = connect_as(socket, participant)
-  _ = daemon.ask(request)
+  var daemon = client.connect(socket)
+  _ = ask_as(edit daemon, participant, request)
   0
 }
 
@@ -30,8 +32,9 @@ pub fn now(socket: Path) -> u8 {
 }
 
 pub fn receive(socket: Path, participant: Text?, until: When?) -> u8 {
-  var daemon = connect_as(socket, participant)
-  :message(_, message) = daemon.ask(:receive(until)) else return timed_out_code
+  var daemon = client.connect(socket)
+  :message(_, message) =
+    ask_as(edit daemon, participant, :receive(until)) else return timed_out_code
   Console.print(protocol.format_message(message))
   0
 }
@@ -39,15 +42,26 @@ pub fn receive(socket: Path, participant: Text?, until: When?) -> u8 {
 // Makes a request that ends when the clock comes to rest. If that takes longer than `timeout` in
 // real time, it says who is in the way.
 pub fn settle(socket: Path, participant: Text?, request: Request, timeout: Duration) -> u8 {
-  var daemon = connect_as(socket, participant)
+  var daemon = client.connect(socket)
   deadline = Clock.monotonic() + timeout
-  reply = tasks.limit_waits(timeout, () => daemon.ask(request)) catch failure {
+  reply = tasks.limit_waits(
+    timeout,
+    () => ask_as(edit daemon, participant, request),
+  ) catch failure {
     if Clock.monotonic() < deadline { fail failure }
-    io.print_error("pretend: the clock didn't come to rest\n{read_status(socket).describe()}")
+    io.print_error("pretend: the clock didn't come to rest{explain_timeout(socket)}")
     return timed_out_code
   }
 
   print_time(reply)
+}
+
+fn explain_timeout(socket: Path) -> Text {
+  found = tasks.limit_waits(status_wait, () => read_status(socket)) catch _ {
+    return ", and the daemon didn't say why"
+  }
+
+  "\n{found.describe()}"
 }
 
 pub fn status(socket: Path, as_json: Bool) -> u8 {
