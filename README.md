@@ -102,6 +102,7 @@ hang-up and process exit, and says which replies to send. For any order of those
 
 - The time never goes backward. It stands still while a participant is busy, until that one sleeps,
   waits for a message or leaves, and while a child is announced, until it joins or is reported lost.
+  A `sleep` or `receive` for a time that has passed doesn't let it go.
 - A busy participant's `sleep` or `receive` is accepted, unless its time has passed or is after the
   year 9999. Each waiting participant has a connection that's owed a reply.
 - A wait ends at exactly its time, and the connection that began it is told that time. It ends
@@ -117,9 +118,10 @@ hang-up and process exit, and says which replies to send. For any order of those
 - `step` and `settle` are told the time as soon as nobody holds the clock and it can go no further.
 - Each request gets exactly one reply, or is still owed it, until its connection closes. This
   assumes that a connection's next request isn't taken until then.
-- A connection can't swap its participant. Whoever has joined always has a connection that owns it
-  or a process that the daemon was told to watch, and leaves when the hub hears that the peer hung
-  up or the process ended. The exception is one whose connection the daemon itself had to close.
+- A connection can't swap its participant, and comes to own one only by a valid `join`.
+- Whoever has joined has a connection that owns it or a process that the daemon was told to watch,
+  unless the daemon itself had to close that connection. It leaves when the hub hears that its owner
+  hung up or its process ended.
 - A connection that the daemon closes makes nobody leave, and whoever held the clock still does.
 - The hub and the timeline never panic, short of running out of memory.
 

@@ -108,7 +108,9 @@ spec fn has_arrived(before: Hub, after: Hub, name: Str) -> Bool {
 spec fn lets_go(hub: Hub, client: ClientId, request: Request, process: Lookup, name: Str) -> Bool {
   is_child = hub.timeline.activity(name) == :announced
   match request {
-    :sleep(_) | :receive(_) | :leave => speaks_for(hub, client, name)
+    :sleep(when) => speaks_for(hub, client, name) and valid_time(hub, when) is not none
+    :receive(_) => reader(hub, client, request) == name and unread(hub.timeline, name).size == 0
+    :leave => speaks_for(hub, client, name)
     :lost(child) => is_child and child == name
     :watch(child, _) => is_child and child == name and process is :ended
     else => false
@@ -285,7 +287,8 @@ spec fn keeps_role(before: Hub, after: Hub, client: ClientId) -> Bool {
 
 spec fn takes_role(before: Hub, after: Hub, client: ClientId, request: Request) -> Bool {
   match request {
-    :join(name) => is_tester(before, client) and after.roles.get(client) == :owner(name)
+    :join(name) =>
+      newcomer(before, client, request) == name and after.roles.get(client) == :owner(name)
     :act_as(name) => is_tester(before, client) and after.roles.get(client) == :helper(name)
     :detach =>
       before.roles.get(client) is some(:owner(name)) and after.roles.get(client) == :helper(name)
