@@ -1,9 +1,12 @@
 # Notes
 
 ## Open questions
-- **What does a message do to a participant that's asleep?** The spec says that the clock waits for undelivered messages, and that sleepers wake at exactly their time. If a message were undelivered until it was read, one sent to a sleeper would stop the clock for good, and if it woke the sleeper, that would be early. So a message counts as delivered once it's in its recipient's inbox. A participant that's waiting for a message gets it at once, and one that's asleep reads it later.
+- **What does a message do to a participant that's asleep?** The spec says that the clock waits for undelivered messages, and that sleepers wake at exactly their time. If a message were undelivered until it was read, one sent to a sleeper would stop the clock for good, and if it woke the sleeper, that would be early. So a message counts as delivered once it's in its recipient's inbox. A participant that's waiting for a message gets it at once, and one that's asleep reads it later, so the clock may jump a month with that message unread. The other choice is for a message to end a sleep early.
 - **Which fixed order do ties go in?** By name, byte by byte. The order in which sleeps were asked for would depend on how the system scheduled the processes.
-- **Who reports a child lost?** Anyone may, and the daemon does if it was given the child's process and that ends first. There's no timeout, since a slow machine would then change a test's result.
+- **Should a wait of 0s go behind those who are already due?** It ties with them by name. So if `a` polls with `receive 0s` or `sleep 0s` for something from `b`, who is due at the same time, `b` never wakes, though it would with their names swapped. The other choice is to go in rounds, by name within each.
+- **Should a reader confirm each message?** It doesn't, so a message is lost, with nothing logged, if its `receive` is killed while the reply is on its way, or can't print it. To confirm would add a request to the protocol, and a message could then come twice.
+- **Who reports a child lost?** Anyone may, and the daemon does if it was given the child's process and that ends first. There's no timeout, since a slow machine would then change a test's result. So a child that's announced but not watched, and dies before it joins, holds the clock until someone says `lost`.
+- **How large does a test get?** There's no limit on the number of names, so the machine sets one. If watched children use up the daemon's descriptors, nobody can connect, even to join, until some of them end. If names fill its memory, as 65,000 long ones do 64 MB, a `status` ends the daemon. The other choice is a fixed limit, with a refusal past it.
 
 ## Rules that must always hold
 1. The time never goes backward.
@@ -24,13 +27,14 @@
 - A wait until a past time is refused. One until the present time ends in its turn, once everyone else is waiting.
 - A deadline on `receive` ties with sleeps by name, and a message that's sent before its turn comes wins.
 - Times are in UTC, to the microsecond, in the years 0 to 9999. Anything finer is dropped, and a day is always 24 hours.
-- If the command or connection that a participant waits on is killed, the participant is busy again. A message that was already on its way to that connection is lost with it.
+- If the command or connection that a participant waits on is killed, the participant is busy again.
 - A message to a name that's neither joined nor announced is refused. Messages that are unread when their recipient leaves or is lost are dropped, and the daemon logs how many.
 - A name is free once its participant has left or been lost, so a lost child that turns up joins as a newcomer, at the time that it is then.
 - A name has 1 to 200 ASCII letters, digits, dots, dashes or underscores, and doesn't begin with a dash. A request has at most 65,536 bytes.
 - If a wait is killed or a process ends, the daemon deals with that before any request that was sent afterward, unless it has fallen more than about 60 connections behind.
 - A request that finds its name taken, or its participant waiting, is refused only after 250 ms, in case the daemon has yet to see a hang-up or an exit.
-- `watch` does nothing unless the name is still announced, since a quick child may have come and gone. It's refused from another PID namespace, where pids mean something else. `run` and `detach` are refused if the daemon can't see the caller's process.
+- `watch` does nothing unless the name is still announced, since a quick child may have come and gone. It's refused from another PID namespace, where pids mean something else. `run` and `detach` are refused if the daemon can't see the caller's process, as may happen when it's out of descriptors. A plain `join` then works, and only its connection's end makes it leave.
+- `run` passes on no variable whose name begins with `STET_`, and a script that it runs needs a `#!` line.
 - If the daemon can't watch a process, as when it's out of descriptors, it logs that and tries again every 250 ms. The participant or child keeps its place meanwhile.
 - A participant is never dropped for being silent, for a bad request or for leaving its replies unread.
 - When memory runs out, the daemon may have to close a connection. If that one had joined, the daemon logs it, and the participant stays until its process ends. It can come back with `as`. If the daemon can't see its process, it stays until someone sends `as` and `leave` for it.

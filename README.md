@@ -132,6 +132,7 @@ The proofs stop at the hub's edge. These are only tested:
 | Which refusal a bad request gets, that `as` and `detach` are accepted, `now`, `status` and the log | src/hub.tests compares every kind of request, and the whole status, with a plain model. |
 | Reading requests one at a time, writing each reply to its socket, noticing hang-ups and who caused them, and the commands | src/protocol.tests, and the whole program on a simulated machine in src/daemon.tests and src/main.tests. |
 | Finding a process and noticing its end, `run`, and a shutdown's races | src/processes.tests on a fake machine, and scripts in test/ with real processes. |
+| That the hub hears of a killed wait before whatever came after it, and that a shutdown ends no wait | test/overtaking.py, which tries each way to kill with each thing that may come next. |
 | The demo, a thousand participants, the largest messages, and running short of descriptors or memory | Scripts in test/. |
 
 A peer in another PID namespace has been tried only on the fake machine. One check is left to run
