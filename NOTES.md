@@ -31,7 +31,7 @@
 - A message to a name that's neither joined nor announced is refused. Messages that are unread when their recipient leaves or is lost are dropped, and the daemon logs how many.
 - A name is free once its participant has left or been lost, so a lost child that turns up joins as a newcomer, at the time that it is then.
 - A name has 1 to 200 ASCII letters, digits, dots, dashes or underscores, and doesn't begin with a dash. A request has at most 65,536 bytes.
-- If a wait is killed or a process ends, the daemon deals with that before any request that was sent afterward, unless it has fallen more than about 60 connections behind.
+- If a wait is killed, or a waiting participant's process ends, the daemon deals with that before any request that was sent afterward, unless it has fallen more than about 60 connections behind.
 - A request that finds its name taken, or its participant waiting, is refused only after 250 ms, in case the daemon has yet to see a hang-up or an exit.
 - `watch` does nothing unless the name is still announced, since a quick child may have come and gone. It's refused from another PID namespace, where pids mean something else. `run` and `detach` are refused if the daemon can't see the caller's process, as may happen when it's out of descriptors. A plain `join` then works, and only its connection's end makes it leave.
 - `run` passes on no variable whose name begins with `STET_`, and a script that it runs needs a `#!` line.
