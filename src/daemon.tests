@@ -176,6 +176,120 @@ test "ties wake in the same order, whatever order the sleeps arrive in" with sce
   })
 }
 
+// The reply at the midnight that begins this day of January.
+fn ok_on(day: Int) -> Text { "ok 2027-01-{day.zero_pad(2)}T00:00:00.000Z" }
+
+// Expects one of them to wake on that day, and none of the others.
+fn expect_turn(edit clients: [Client], turn: Int, day: Int) {
+  for index, edit client in clients {
+    expect client.read() == if index == turn { ok_on(day) } else { "" }
+  }
+}
+
+test "a program that polls lets another that's due wake, whatever it's called" with scenarios {
+  name = each("app", "web")
+  with_daemon(() => {
+    var poller = joined(name), mailer = joined("mailer")
+    expect poller.ask("sleep 1d") == ""
+    mailer.write("sleep 1d")
+    if name == "app" {
+      expect poller.read() == ok_on(2) and poller.ask("receive 0s") == ""
+    }
+
+    expect mailer.read() == ok_on(2) and mailer.ask("send {name} hello") == ok_on(2)
+    if name == "web" {
+      expect mailer.ask("receive") == "" and poller.read() == ok_on(2)
+      poller.write("receive 0s")
+    }
+
+    expect poller.read() == "message 2027-01-02T00:00:00.000Z mailer hello"
+  })
+}
+
+test "a wait for the present time goes in the next round, however it's put" with scenarios {
+  wait = "{each("sleep", "receive")} {each("0s", "2027-01-02", "2027-01-02T01:00:00+01:00")}"
+  with_daemon(() => {
+    var clients = [joined("a"), joined("b"), joined("c")]
+    for index in [2, 1] { expect clients[index].ask("sleep 1d") == "" }
+    clients[0].write("sleep 1d")
+    for request in [wait, "sleep 1d"] {
+      for turn in 0..3 {
+        expect_turn(edit clients, turn, 2)
+        clients[turn].write(request)
+      }
+    }
+
+    expect_turn(edit clients, 0, 3)
+  })
+}
+
+test "the next round goes by name, whichever of two busy programs asked first" with scenarios {
+  order = each([0, 1], [1, 0])
+  with_daemon(() => {
+    var clients = [joined("a"), joined("b"), joined("c")]
+    for index, request in ["receive", "sleep 1d", "sleep 1d"] { clients[index].write(request) }
+    expect_turn(edit clients, 1, 2)
+    expect clients[1].ask("send a hi") == ok_on(2)
+    expect clients[0].read() == "message 2027-01-02T00:00:00.000Z b hi"
+    for index in order {
+      expect clients[index].ask(["sleep 2027-01-02", "sleep 0s"][index]) == ""
+    }
+
+    for turn in [2, 0, 1] {
+      expect_turn(edit clients, turn, 2)
+      clients[turn].write("sleep 1d")
+    }
+  })
+}
+
+test "two that keep sleeping for no time take turns, and the time stays" with scenarios {
+  with_daemon(() => {
+    var clients = [joined("a"), joined("b")]
+    expect clients[1].ask("sleep 0s") == ""
+    clients[0].write("sleep 0s")
+    for turn in [0, 1, 0, 1, 0, 1] {
+      expect_turn(edit clients, turn, 1)
+      clients[turn].write("sleep 0s")
+    }
+  })
+}
+
+test "a step is answered once every round at its stop has been played" with scenarios {
+  with_daemon(() => {
+    var a = joined("a"), b = joined("b"), c = joined("c"), tester = connect()
+    expect tester.ask("stop") == ok_on(1)
+    expect a.ask("sleep 1d") == "" and b.ask("sleep 1d") == "" and c.ask("sleep 2d") == ""
+    expect tester.ask("step") == "" and a.read() == ok_on(2)
+    expect a.ask("sleep 0s") == "" and b.read() == ok_on(2) and tester.read() == ""
+    expect b.ask("sleep 5d") == "" and a.read() == ok_on(2) and tester.read() == ""
+    expect a.ask("sleep 5d") == "" and tester.read() == ok_on(2) and c.read() == ""
+  })
+}
+
+test "a wait that's killed and asked for again goes in the next round" with scenarios {
+  with_daemon(() => {
+    var a = joined("a"), b = joined("b"), c = joined("c"), helper = helper_of("b")
+    expect helper.ask("sleep 1d") == "" and c.ask("sleep 1d") == ""
+    expect a.ask("sleep 1d") == ok_on(2)
+    helper.close()
+    expect b.ask("sleep 2027-01-02") == "" and a.ask("sleep 1d") == ""
+    expect c.read() == ok_on(2) and b.read() == ""
+    expect c.ask("sleep 1d") == "" and b.read() == ok_on(2)
+  })
+}
+
+test "a newcomer goes in the next round, even under a name that was in this one" with scenarios {
+  with_daemon(() => {
+    var a = joined("a"), b = joined("b"), c = joined("c")
+    expect b.ask("sleep 1d") == "" and c.ask("sleep 1d") == "" and a.ask("sleep 1d") == ok_on(2)
+    b.close()
+    var newcomer = joined("b")
+    expect newcomer.ask("sleep 0s") == "" and a.ask("sleep 1d") == ""
+    expect c.read() == ok_on(2) and newcomer.read() == ""
+    expect c.ask("sleep 1d") == "" and newcomer.read() == ok_on(2)
+  })
+}
+
 test "a shutdown wakes nobody" with scenarios {
   with_daemon(() => {
     var busy = joined("busy"), sleeper = joined("sleeper")
