@@ -9,6 +9,7 @@ type Doing = absent | expected | working | asleep | listening
 data Person {
   doing: Doing = :absent,
   due: Int? = none,
+  round: Int = 0,  // which of that hour's rounds it's due in
   mail: List<Message> = [],
   process: OsProcess? = none,
   parent: Text? = none,
@@ -34,6 +35,7 @@ type Model {
   connections: Map<ClientId, Connection> = Map(),
   watched: List<OsProcess> = [],
   hour: Int = 0,
+  round: Int = 0,  // the latest to have begun in this hour
   real_seconds: Int = 0,
   limit: Int? = none,
   must_reach_limit: Bool = false,
@@ -125,7 +127,8 @@ fn Model.begin_wait(edit self, client: ClientId, doing: Doing, until: When?) -> 
     return :message(moment(@hour), @people[who].mail.remove(0))
   }
 
-  @people[who] = Person { ..@people[who], doing, due }
+  round = if due == @hour { @round + 1 } else { 0 }
+  @people[who] = Person { ..@people[who], doing, due, round }
   none
 }
 
@@ -228,7 +231,9 @@ fn Model.tick(edit self) {
   if @people.any(person => person.doing is :expected | :working) { return }
   began = @hour
   loop {
-    if @people.find_where(person => person.due == @hour) is some(who) {
+    round = @people.filter(person => person.due == @hour).map(person => person.round).min()
+    if @people.find_where(person => person.due == @hour and person.round == round) is some(who) {
+      @round = @people[who].round
       if @stops_at_next_wake_up and @hour > began { @limit_to(@hour) }
       @end_waits(who, @ok())
       return @set_to_work(who)
@@ -237,6 +242,7 @@ fn Model.tick(edit self) {
     has_somewhere_to_go = @must_reach_limit or @people.any(person => person.due is not none)
     if @limit == @hour or not has_somewhere_to_go { break }
     @hour += 1
+    @round = 0
   }
 
   if @stops_at_next_wake_up { @limit_to(@hour) }
