@@ -2,8 +2,6 @@
 
 ## Open questions
 - **What does a message do to a participant that's asleep?** The spec says that the clock waits for undelivered messages, and that sleepers wake at exactly their time. If a message were undelivered until it was read, one sent to a sleeper would stop the clock for good, and if it woke the sleeper, that would be early. So a message counts as delivered once it's in its recipient's inbox. A participant that's waiting for a message gets it at once, and one that's asleep reads it later, so the clock may jump a month with that message unread. The other choice is for a message to end a sleep early.
-- **Which fixed order do ties go in?** By name, byte by byte. The order in which sleeps were asked for would depend on how the system scheduled the processes.
-- **Should a wait of 0s go behind those who are already due?** It ties with them by name. So if `a` polls with `receive 0s` or `sleep 0s` for something from `b`, who is due at the same time, `b` never wakes, though it would with their names swapped. The other choice is to go in rounds, by name within each.
 - **Should a reader confirm each message?** It doesn't, so a message is lost, with nothing logged, if its `receive` is killed while the reply is on its way, or can't print it. To confirm would add a request to the protocol, and a message could then come twice.
 - **Who reports a child lost?** Anyone may, and the daemon does if it was given the child's process and that ends first. There's no timeout, since a slow machine would then change a test's result. So a child that's announced but not watched, and dies before it joins, holds the clock until someone says `lost`.
 - **How large does a test get?** There's no limit on the number of names, so the machine sets one. If watched children use up the daemon's descriptors, nobody can connect, even to join, until some of them end. If names fill its memory, as 65,000 long ones do 64 MB, a `status` ends the daemon. The other choice is a fixed limit, with a refusal past it.
@@ -11,7 +9,7 @@
 ## Rules that must always hold
 1. The time never goes backward.
 2. The time stands still while any participant is busy.
-3. A sleeper wakes at exactly the time that it asked for. Those who asked for the same time wake one at a time, in order of name.
+3. A sleeper wakes at exactly the time that it asked for. Ties go in rounds. A round is all the waits that are due when it begins, and they end one at a time, in order of name, byte by byte. Nobody who's due is passed over for a wait that began after their round did, and the order never depends on which of two busy programs asked first.
 4. The time stands still while a message is on its way to someone who's waiting for it. A participant gets each of its messages once, in the order they were sent.
 5. An announced child holds the clock until it joins or is reported lost.
 6. The clock never passes the time at which a tester stopped it.
@@ -20,12 +18,13 @@
 9. A connection speaks for one participant, until that leaves. A participant leaves when its process ends, or when it closes the connection that joined without a `detach`. Nothing that the daemon does to a connection makes it leave.
 
 ## Other rules
-- Those who are due at a stop's very time wake before the clock comes to rest.
+- All the rounds at a stop's very time are played before the clock comes to rest, and none uses up a plain `step`.
 - `stop`, `step` and `resume` each replace the one before. A `step` that timed out is still in force.
 - With no wake-up pending, the clock stays where it is, even if a `stop` is ahead. `step WHEN` moves it anyway, and a plain `step` just stops it.
 - A participant can't `step` or `settle`, since it would be waiting for itself.
-- A wait until a past time is refused. One until the present time ends in its turn, once everyone else is waiting.
-- A deadline on `receive` ties with sleeps by name, and a message that's sent before its turn comes wins.
+- A wait until a past time is refused. One until the present time goes in the next round, however its time is written, and even if it's a newcomer's or is asked for again after it was killed.
+- The next round begins when none of this one's waits is left and nobody holds the clock.
+- A deadline on `receive` ties with sleeps. A message that's sent before its turn comes ends it at once, whichever round it's in.
 - Times are in UTC, to the microsecond, in the years 0 to 9999. Anything finer is dropped, and a day is always 24 hours.
 - If the command or connection that a participant waits on is killed, the participant is busy again.
 - A message to a name that's neither joined nor announced is refused. Messages that are unread when their recipient leaves or is lost are dropped, and the daemon logs how many.

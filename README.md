@@ -60,6 +60,12 @@ that waits for a sleeping child in any other way, as by the shell's `wait`, wait
 receive a message from the child, or leave first. A thread or a background job that uses the clock
 needs a name of its own.
 
+Ties go in *rounds*. A round is all the waits that are due when it begins, and they end one at a
+time, in order of name. A wait for the present time, such as `sleep 0s` or `receive 0s`, goes in the
+next round, so a program that polls lets everyone else who's due have a turn. But the time moves
+only when no round is left, so a program that polls for something that only comes later keeps it
+still for ever. The cure is a deadline above zero, as in `receive 1m`.
+
 ## The protocol
 
 A program can use the socket itself. It sends a line and reads a line, and has to keep both
@@ -107,7 +113,10 @@ hang-up and process exit, and says which replies to send. For any order of those
   year 9999. Each waiting participant has a connection that's owed a reply.
 - A wait ends at exactly its time, and the connection that began it is told that time. It ends
   sooner only if a `receive` gets a message, that connection closes, or the participant leaves.
-- Ties wake one at a time, in order of name.
+- Ties wake one at a time, in rounds, and by name within each. A round begins only when nobody holds
+  the clock and none of the last one's waits is left, and has exactly the waits that are due then.
+  No wait joins it later, and none loses its place until it ends. So nobody who's due is passed over
+  for a wait that began after their round did.
 - A message from a tester or a busy participant, to anyone who's joined or announced, goes at once
   to a connection that's waiting for it, or else to the back of the inbox. `receive` takes the
   oldest. Nothing else adds or drops one, until its recipient leaves or is lost.
@@ -130,6 +139,7 @@ The proofs stop at the hub's edge. These are only tested:
 | What | How |
 |-|-|
 | Which refusal a bad request gets, that `as` and `detach` are accepted, `now`, `status` and the log | src/hub.tests compares every kind of request, and the whole status, with a plain model. |
+| That the order of waking doesn't depend on which busy program asked first | src/timeline.tests plays drawn programs in two orders. |
 | Reading requests one at a time, writing each reply to its socket, noticing hang-ups and who caused them, and the commands | src/protocol.tests, and the whole program on a simulated machine in src/daemon.tests and src/main.tests. |
 | Finding a process and noticing its end, `run`, and a shutdown's races | src/processes.tests on a fake machine, and scripts in test/ with real processes. |
 | That the hub hears of a killed wait before whatever came after it, and that a shutdown ends no wait | test/overtaking.py, which tries each way to kill with each thing that may come next. |

@@ -78,7 +78,13 @@ pub type Hub {
   }
   // No request, hang-up or exit sets the time back.
   claim every method { @timeline.now >= old @timeline.now }
-  // Each of them takes the clock as far as it can go. Testers wait for that, and no longer.
+  // Nobody loses a place in the round while their wait goes on.
+  claim every pub method {
+    every name: Text {
+      if is_left_over(old self, self, name) { @timeline.round.has(name) }
+    }
+  }
+  // Each event takes the clock as far as it can go. Testers wait for that, and no longer.
   claim every pub method {
     is_anyone_holding(@timeline) or (is_at_rest(@timeline) and @settling.is_empty())
   }
@@ -128,7 +134,7 @@ pub fn Hub.submit(edit self, client: ClientId, request: Request, process: Lookup
   claim if request is :sleep(when)
       and busy_speaker(old self, client) is some(name)
       and valid_time(old self, when) is some(until) {
-    has_begun_wait(self, result, name, client, :sleeping(until))
+    has_begun_wait(old self, self, result, name, client, :sleeping(until))
   }
 
   // Its `receive` gets the oldest unread message, or else begins a wait.
@@ -137,7 +143,7 @@ pub fn Hub.submit(edit self, client: ClientId, request: Request, process: Lookup
       result.has(:reply(client, :message(old @timeline.now, oldest)))
         and has_read_one(old self, self, name)
     } else {
-      has_begun_wait(self, result, name, client, :receiving(deadline(old self, when)))
+      has_begun_wait(old self, self, result, name, client, :receiving(deadline(old self, when)))
     }
   }
 
@@ -190,7 +196,9 @@ pub fn Hub.submit(edit self, client: ClientId, request: Request, process: Lookup
   var effects = List<Effect>()
   reply = @carry_out(client, request, process, edit effects) catch refusal { Reply.error(refusal) }
   if reply is some(ready) { effects.push(:reply(client, ready)) }
+  spec between = self
   @finish(edit effects)
+  proof turn_carries_over(old self, between, self)
   effects
 }
 
@@ -255,7 +263,9 @@ pub fn Hub.disconnect(edit self, client: ClientId, closer: Closer) -> List<Effec
   }
 
   @roles.swap_remove(client)
+  spec between = self
   @finish(edit effects)
+  proof turn_carries_over(old self, between, self)
   effects
 }
 
@@ -293,6 +303,7 @@ pub fn Hub.process_ended(edit self, process: OsProcess) -> List<Effect> {
     }
 
     invariant every each: ClientId { keeps_role(old self, self, each) }
+    invariant keeps_round(old self, self)
 
     if @timeline.activity(name) == :announced {
       @report_lost(name, edit effects) catch _ { panic("an announced child can be reported lost") }
@@ -302,7 +313,17 @@ pub fn Hub.process_ended(edit self, process: OsProcess) -> List<Effect> {
   }
 
   @watched.swap_remove(process)
+  spec between = self
+  prove every name, details in old @details {
+    if details.process == process {
+      has_departed(old self, self, effects, name)
+    } else {
+      is_unchanged(old self, self, name)
+    }
+  }
+
   @finish(edit effects)
+  proof turn_carries_over(old self, between, self)
   effects
 }
 
@@ -350,7 +371,7 @@ fn Hub.carry_out(
   }
 
   claim every tester in old @settling { @settling.has(tester) }
-  claim @timeline.now == old @timeline.now
+  claim @timeline.now == old @timeline.now and keeps_round(old self, self)
   claim @timeline.pace == pace_after(old self, client, request)
   claim if begins_to_settle(old self, client, request) { @settling.has(client) }
 
@@ -492,6 +513,7 @@ fn Hub.send(edit self, client: ClientId, to: Str, text: Str, edit effects: List<
   }
 
   claim every name: Text { keeps_process(old self, self, name) }
+  claim keeps_round(old self, self)
 
   sender = @speaker(client)
   if @timeline.send(to, Message { sender, text }) {
@@ -547,7 +569,7 @@ fn Hub.report_lost(edit self, child: Str, edit effects: List<Effect>) {
   }
 
   claim (old effects).is_prefix_of(effects)
-  claim identical(@roles, old @roles)
+  claim identical(@roles, old @roles) and keeps_round(old self, self)
 
   unread_count = @timeline.participants.get(child)?.inbox.size else fail Refusal.unknown_name
   @timeline.report_lost(child)
@@ -594,6 +616,7 @@ fn Hub.remove(edit self, name: Str, edit effects: List<Effect>) {
 
   claim (old effects).is_prefix_of(effects)
   claim every each: ClientId { keeps_role(old self, self, each) }
+  claim keeps_round(old self, self)
 
   log_unread(name, @timeline.participants[name].inbox.size, edit effects)
   @timeline.leave(name)
@@ -630,6 +653,9 @@ fn Hub.finish(edit self, edit effects: List<Effect>) {
   claim every name: Text { unread(@timeline, name) == unread(old @timeline, name) }
   claim identical(@roles, old @roles) and identical(@watched, old @watched)
   claim every name: Text { keeps_process(old self, self, name) }
+  claim every name: Text {
+    if is_left_over(old self, self, name) { @timeline.round.has(name) }
+  }
 
   if @timeline.advance() is some(woken) {
     waiter = @waiters.swap_remove(woken) else panic("a waiting participant has a connection")

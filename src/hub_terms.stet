@@ -41,24 +41,67 @@ spec fn is_still_waiting(before: Hub, after: Hub, name: Str) -> Bool {
     and after.waiters.get(name) == before.waiters.get(name)
 }
 
-// Says that a wait until `due` has ended at exactly that time, and that `waiter` was told that
-// time. Everyone else is waiting, and any who tie with it have later names.
-spec fn has_woken(hub: Hub, effects: [Effect], name: Str, waiter: ClientId, due: Moment?) -> Bool {
-  hub.timeline.now == due
-    and hub.timeline.activity(name) == :busy
-    and effects.has(:reply(waiter, :ok(hub.timeline.now)))
-    and every other: Text {
-      other == name
-        or (not holds_clock(hub, other)
-          and if hub.timeline.activity(other)?.wake_time() == due { name <= other })
-    }
+// Says that a wait until `due` has ended at exactly that time and in its turn, and that `waiter`
+// was told that time.
+spec fn has_woken(
+  before: Hub,
+  after: Hub,
+  effects: [Effect],
+  name: Str,
+  waiter: ClientId,
+  due: Moment?,
+) -> Bool {
+  after.timeline.now == due
+    and after.timeline.activity(name) == :busy
+    and effects.has(:reply(waiter, :ok(after.timeline.now)))
+    and has_turn(before, after, name)
+}
+
+// Says that everyone else is waiting, and that the rest of a participant's round have later names.
+// That's the round from before or, only if none of that one's waits is left, a new one of all who
+// are due.
+spec fn has_turn(before: Hub, after: Hub, name: Str) -> Bool {
+  opaque
+  timeline = after.timeline
+  every other: Text {
+    other == name
+      or (not holds_clock(after, other)
+        and (not timeline.round.has(other) or name <= other)
+        and if before.timeline.round.has(name) {
+          timeline.round.has(other) == is_left_over(before, after, other)
+        } else {
+          not is_left_over(before, after, other)
+            and timeline.round.has(other) == (timeline.activity(other)?.wake_time() == timeline.now)
+        })
+  }
+}
+
+// Says that a participant was in the round, and is still waiting.
+spec fn is_left_over(before: Hub, after: Hub, name: Str) -> Bool {
+  before.timeline.round.has(name) and after.waiters.has(name)
+}
+
+// Says that no wait has joined the round, and that only those which ended have left it.
+spec fn keeps_round(before: Hub, after: Hub) -> Bool {
+  every name: Text {
+    after.timeline.round.has(name) == is_left_over(before, after, name)
+  }
+}
+
+// Whoever has the turn once an event has been dealt with also has it by the round from before that.
+proof fn turn_carries_over(before: Hub, between: Hub, after: Hub) {
+  require keeps_round(before, between)
+  require every name, _ in after.waiters { between.waiters.has(name) }
+  claim every name, _ in between.waiters {
+    if has_turn(between, after, name) { has_turn(before, after, name) }
+  }
 }
 
 // Says that a participant's wait goes on as it was, or else has ended at its time.
 spec fn waits_or_wakes(before: Hub, after: Hub, effects: [Effect], name: Str) -> Bool {
   waiter = before.waiters.get(name) else return false
   is_still_waiting(before, after, name)
-    or has_woken(after, effects, name, waiter, before.timeline.activity(name)?.wake_time())
+    or has_woken(before, after, effects, name, waiter, before.timeline.activity(name)?.wake_time())
 }
 
 spec fn message_from(hub: Hub, client: ClientId, text: Text) -> Message {
@@ -179,15 +222,17 @@ spec fn is_waiting_on(hub: Hub, name: Str, client: ClientId, wait: Activity) -> 
   hub.timeline.activity(name) == wait and hub.waiters.get(name) == client
 }
 
-// A wait ends in the call that began it, if everyone else is waiting for a later time.
+// A wait ends in the call that began it, if everyone else is waiting and its turn comes first.
 spec fn has_begun_wait(
-  hub: Hub,
+  before: Hub,
+  after: Hub,
   effects: [Effect],
   name: Str,
   client: ClientId,
   wait: Activity,
 ) -> Bool {
-  is_waiting_on(hub, name, client, wait) or has_woken(hub, effects, name, client, wait.wake_time())
+  is_waiting_on(after, name, client, wait)
+    or has_woken(before, after, effects, name, client, wait.wake_time())
 }
 
 spec fn has_read_one(before: Hub, after: Hub, name: Str) -> Bool {

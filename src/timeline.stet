@@ -58,12 +58,20 @@ pub type Timeline {
   pub readonly now: Moment,
   pub readonly pace: Pace = :free,
   pub readonly participants: Map<Text, Participant>,
+  // Ties go in rounds. These were due when the present round began, and are still in that wait.
+  pub readonly round: Set<Text> = Set(),
 }
   // The clock is never past a stop.
   claim if @pace.stop() is some(stop) { @now <= stop }
   // Nobody oversleeps.
   claim every _, each in @participants {
     if each.activity.wake_time() is some(at) { @now <= at }
+  }
+  // Those in the round are due now, so the time can't move until it's over.
+  claim every name: Text {
+    if @round.has(name) {
+      @activity(name) == :sleeping(@now) or @activity(name) == :receiving(@now)
+    }
   }
   // Nobody is left waiting for a message that has already been sent.
   claim every _, each in @participants {
@@ -72,6 +80,12 @@ pub type Timeline {
   claim every method { @now >= old @now }
   claim every method except [advance] { @now == old @now }
   claim every method except [set_pace, advance] { @pace == old @pace }
+  // A wait that begins stays out of the round, and one that's in it stays there until it ends.
+  claim every method except [advance] {
+    every name: Text {
+      @round.has(name) == ((old @round).has(name) and @activity(name) == (old self).activity(name))
+    }
+  }
   // Messages come only by `send`, and go only by `receive` or with their recipient.
   claim every method except [send, receive, leave, report_lost] {
     every name: Text { unread(self, name) == unread(old self, name) }
@@ -154,9 +168,10 @@ pub fn Timeline.leave(edit self, name: Str) {
   claim others_unchanged(old self, self, name)
 
   @participants.swap_remove(name)
+  @round.swap_remove(name)
 }
 
-// A sleep until the present time is a sleep like any other, so it lets those who are busy finish.
+// A sleep until the present time ends in the next round, so it lets those who are due go first.
 pub fn Timeline.sleep(edit self, name: Str, until: Moment) {
   claim succeeds == ((old self).activity(name) == :busy and until >= @now)
   claim if fails { identical(self, old self) } else { @activity(name) == :sleeping(until) }
@@ -191,8 +206,12 @@ pub fn Timeline.send(edit self, to: Str, take message: Message) -> Bool {
 
   edit recipient = @participants.get(to) else fail Refusal.unknown_name
   was_receiving = recipient.activity is :receiving(_)
-  if was_receiving { recipient.activity = :busy }
   recipient.inbox.push_back(message)
+  if was_receiving {
+    recipient.activity = :busy
+    @round.swap_remove(to)
+  }
+
   was_receiving
 }
 
@@ -224,6 +243,21 @@ pub fn Timeline.cancel_wait(edit self, name: Str) {
   claim others_unchanged(old self, self, name)
 
   @participants[name].activity = :busy
+  @round.swap_remove(name)
+}
+
+// Returns the first name that's left in the round.
+fn Timeline.next_in_round(self) -> WakeUp? {
+  claim if result is some(next) { next.at == @now and @round.has(next.name) }
+  claim every name in @round { result is some(next) and next.name <= name }
+
+  var first: Str? = none
+  for name in @round {
+    if first is some(next) and next <= name { continue }
+    first = name
+  }
+
+  WakeUp { at: @now, name: try first }
 }
 
 // Returns the earliest wake-up. Of those that tie, it's the one with the first name.
@@ -245,6 +279,17 @@ pub fn Timeline.next_wake_up(self) -> WakeUp? {
   first
 }
 
+fn Timeline.due_at(self, at: Moment) -> Set<Text> {
+  claim every name: Text { result.has(name) == (@activity(name)?.wake_time() == at) }
+
+  var due = Set<Text>()
+  for name, each in @participants {
+    if each.activity.wake_time() == at { due.add(name) }
+  }
+
+  due
+}
+
 pub fn Timeline.set_pace(edit self, pace: Pace) {
   claim succeeds == ((pace.stop() else @now) >= @now)
   claim if fails { identical(self, old self) } else { @pace == pace }
@@ -254,8 +299,9 @@ pub fn Timeline.set_pace(edit self, pace: Pace) {
   @pace = pace
 }
 
-// If everyone is waiting, jumps to the next wake-up and returns who woke, unless a stop comes
-// first. Whoever woke then holds the clock, so those who tie take turns.
+// If everyone is waiting, wakes the next in the round and returns who that is. If the round is
+// over, the next begins at the earliest wake-up, unless a stop comes first. Whoever woke then holds
+// the clock, so those who tie take turns.
 pub fn Timeline.advance(edit self) -> Text? {
   // Nothing happens while anyone is busy, or a child has yet to join.
   claim every _, each in old @participants {
@@ -269,12 +315,15 @@ pub fn Timeline.advance(edit self) -> Text? {
       and others_unchanged(old self, self, woken)
   }
 
-  claim if result is none { identical(@participants, old @participants) }
+  claim if result is none {
+    identical(@participants, old @participants) and identical(@round, old @round)
+  }
 
-  // Ties go in order of name.
+  // Whoever wakes has the first name in the round, and the others stay in it.
   claim if result is some(woken) {
-    every name, each in old @participants {
-      if each.activity.wake_time() == @now { woken <= name }
+    is_in_round(old self, @now, woken) and every name: Text {
+      @round.has(name) == (name != woken and is_in_round(old self, @now, name))
+        and if @round.has(name) { woken <= name }
     }
   }
 
@@ -306,14 +355,16 @@ pub fn Timeline.advance(edit self) -> Text? {
   claim is_anyone_holding(self) or is_at_rest(self)
 
   if @is_held() { return none }
-  next = @next_wake_up()
+  next = @next_in_round() else @next_wake_up()
   if @pace is :step_once {
     if next is none { @pace = :stop_at(@now) }
     if next is some(first) and first.at > @now { @pace = :stop_at(first.at) }
   }
 
   if next is some(first) and first.at <= (@pace.stop() else first.at) {
+    if @round.is_empty() { @round = @due_at(first.at) }
     @now = first.at
+    @round.swap_remove(first.name)
     @participants[first.name].activity = :busy
     return first.name
   }
@@ -325,6 +376,15 @@ pub fn Timeline.advance(edit self) -> Text? {
   }
 
   none
+}
+
+// Says that a wait is in the round that's under way or, if that's over, in one that begins at `at`.
+spec fn is_in_round(timeline: Timeline, at: Moment, name: Str) -> Bool {
+  if timeline.round.is_empty() {
+    timeline.activity(name)?.wake_time() == at
+  } else {
+    timeline.round.has(name)
+  }
 }
 
 pub spec fn is_anyone_holding(timeline: Timeline) -> Bool {
