@@ -1,15 +1,17 @@
 #!/usr/bin/env python3
 """The built daemon, asked for a status that it may have no room for."""
+import itertools
 import json
+import time
 
 from harness import Client, daemon, ok_at
 
 
-def announce(client, width, limit=1_000_000):
-    """Announces names of that width, until the limit or a refusal, and returns them."""
+def announce(client, width, count=1_000_000, first=0):
+    """Announces that many names of that width, or until one is refused, and returns them."""
     names = []
-    while len(names) < limit:
-        batch = [f"{number:0{width}}" for number in range(len(names), min(len(names) + 500, limit))]
+    for start in range(first, first + count, 500):
+        batch = [f"{number:0{width}}" for number in range(start, min(start + 500, first + count))]
         client.write("\n".join(f"announce {name}" for name in batch))
         replies = [client.read() for _ in batch]
         assert all(reply == ok_at(0) or reply.startswith("error full ") for reply in replies)
@@ -18,6 +20,22 @@ def announce(client, width, limit=1_000_000):
             break
 
     return names
+
+
+def send_mail(sender, to, count=2000):
+    """Sends that many long messages, or until one is refused, and returns how many went."""
+    for sent in range(count):
+        reply = sender.ask(f"send {to} {'x' * 60000}")
+        if reply != ok_at(0):
+            assert reply.startswith("error full "), reply
+            return sent
+
+    return count
+
+
+def read_mail(reader, count):
+    for _ in range(count):
+        assert reader.ask("receive").endswith("x" * 60000)
 
 
 def is_whole(reply, names):
@@ -48,10 +66,98 @@ def a_participant_asks_among_many_short_names():
     assert a.ask("receive") == "message 2027-01-01T00:00:00.000Z a hi"
 
 
-for case in [
-    a_tester_asks_once_long_names_have_filled_the_memory,
-    a_participant_asks_among_many_short_names,
+def one_asks_at_every_size_until_the_memory_is_full(width, parent_width, mail_count):
+    parent_name = "p" * parent_width
+    a, parent = Client("a"), Client(parent_name) if parent_width else Client()
+    members = ["a", parent_name] if parent_width else ["a"]
+    assert send_mail(parent, "a", mail_count) == mail_count
+    names = []
+    while more := announce(parent, width, 500 + len(names) // 4, first=len(names)):
+        names += more
+        assert is_whole(a.ask("status"), names + members) or len(names) > 2000
+        assert parent.ask("now") == ok_at(0)
+
+    read_mail(a, mail_count)
+
+
+def many_ask_and_are_slow_to_read_while_mail_fills_the_memory(count):
+    tester = Client()
+    crowd = {f"p{number:03}": Client(f"p{number:03}") for number in range(100)}
+    names = [*announce(tester, 200, count), *crowd]
+    for client in crowd.values():
+        client.write("status")
+
+    time.sleep(1)
+    sent = send_mail(tester, "p000")
+    time.sleep(2.5)  # A listener may give up on a slow reader after 2 s, when memory is short.
+    assert sum(is_whole(client.read(), names) for client in crowd.values()) > 0
+
+    # Each still speaks for its participant, and there's room for a status again.
+    read_mail(crowd["p000"], sent)
+    for name, client in crowd.items():
+        client.tell(f"send {name} hi")
+        assert client.ask("receive") == f"message 2027-01-01T00:00:00.000Z {name} hi"
+
+    assert is_whole(tester.ask("status"), names)
+
+
+def some_ask_while_others_are_partway_through_long_requests():
+    testers = [Client() for _ in range(10)]
+    names = announce(testers[0], 12, 30_000)
+    crowd = {f"p{number:03}": Client(f"p{number:03}") for number in range(200)}
+    for client in crowd.values():
+        client.socket.sendall(b"now".ljust(60000))
+
+    time.sleep(0.5)
+    for tester in testers:
+        tester.write("status")
+
+    time.sleep(2.5)
+    assert all(client.ask("") == ok_at(0) for client in crowd.values())
+    assert sum(is_whole(tester.read(), [*names, *crowd]) for tester in testers) > 0
+
+
+def many_ask_for_a_small_status_again_and_again_without_reading():
+    a = Client("a")
+    names = [*announce(a, 12, 200), "a"]
+    crowd = [Client() for _ in range(400)]
+    send_mail(a, "a")
+    for client in crowd:
+        client.write("status\n" * 20 + "now")
+
+    time.sleep(1)
+    for client in crowd:
+        for _ in range(20):
+            is_whole(client.read(), names)
+        assert client.read() == ok_at(0)
+
+
+def a_status_is_given_when_there_is_room_and_gives_it_back(width, count):
+    a = Client("a")
+    names = [*announce(Client(), width, count), "a"]
+    room = send_mail(a, "a")
+    assert is_whole(a.ask("status"), names) or count > 2000
+    read_mail(a, room)
+    for _ in range(5):
+        assert is_whole(a.ask("status"), names)
+
+    assert send_mail(a, "a") >= room * 0.95
+
+
+for case, *arguments in [
+    [a_tester_asks_once_long_names_have_filled_the_memory],
+    [a_participant_asks_among_many_short_names],
+    *itertools.product(
+        [one_asks_at_every_size_until_the_memory_is_full], [6, 33, 200], [0, 200], [0, 500]
+    ),
+    [many_ask_and_are_slow_to_read_while_mail_fills_the_memory, 1000],
+    [many_ask_and_are_slow_to_read_while_mail_fills_the_memory, 10_000],
+    [some_ask_while_others_are_partway_through_long_requests],
+    [many_ask_for_a_small_status_again_and_again_without_reading],
+    [a_status_is_given_when_there_is_room_and_gives_it_back, 12, 2000],
+    [a_status_is_given_when_there_is_room_and_gives_it_back, 12, 65_000],
+    [a_status_is_given_when_there_is_room_and_gives_it_back, 200, 20_000],
 ]:
-    print(case.__name__, flush=True)
+    print(case.__name__, *arguments, flush=True)
     with daemon(max_memory="64M"):
-        case()
+        case(*arguments)
