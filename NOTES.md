@@ -4,7 +4,7 @@
 - **What does a message do to a participant that's asleep?** The spec says that the clock waits for undelivered messages, and that sleepers wake at exactly their time. If a message were undelivered until it was read, one sent to a sleeper would stop the clock for good, and if it woke the sleeper, that would be early. So a message counts as delivered once it's in its recipient's inbox. A participant that's waiting for a message gets it at once, and one that's asleep reads it later, so the clock may jump a month with that message unread. The other choice is for a message to end a sleep early.
 - **Should a reader confirm each message?** It doesn't, so a message is lost, with nothing logged, if its `receive` is killed while the reply is on its way, or can't print it. To confirm would add a request to the protocol, and a message could then come twice.
 - **Who reports a child lost?** Anyone may, and the daemon does if it was given the child's process and that ends first. There's no timeout, since a slow machine would then change a test's result. So a child that's announced but not watched, and dies before it joins, holds the clock until someone says `lost`.
-- **How large does a test get?** There's no limit on the number of names, so the machine sets one. If watched children use up the daemon's descriptors, nobody can connect, even to join, until some of them end. If names fill its memory, as 65,000 long ones do 64 MB, a `status` ends the daemon. The other choice is a fixed limit, with a refusal past it.
+- **How large does a test get?** There's no limit on the number of names, so the machine sets one. If watched children use up the daemon's descriptors, nobody can connect, even to join, until some of them end. The other choice is a fixed limit, with a refusal past it.
 
 ## Rules that must always hold
 1. The time never goes backward.
@@ -16,6 +16,7 @@
 7. The clock never stalls without a reason: if everyone is waiting and no stop is in the way, the next sleeper wakes.
 8. Each request gets one reply, on the connection that sent it. A connection's next request waits until then.
 9. A connection speaks for one participant, until that leaves. A participant leaves when its process ends, or when it closes the connection that joined without a `detach`. Nothing that the daemon does to a connection makes it leave.
+10. Asking for the status never ends the daemon or takes a participant away. The reply is the whole status, or the refusal `full`, and the connection stays open.
 
 ## Other rules
 - All the rounds at a stop's very time are played before the clock comes to rest, and none uses up a plain `step`.
@@ -36,6 +37,7 @@
 - `run` passes on no variable whose name begins with `STET_`, and a script that it runs needs a `#!` line.
 - If the daemon can't watch a process, as when it's out of descriptors, it logs that and tries again every 250 ms. The participant or child keeps its place meanwhile.
 - A participant is never dropped for being silent, for a bad request or for leaving its replies unread.
+- A `status` is reckoned to need 256 bytes for each participant, plus its name twice and its announcer's once. It's refused if that would take the daemon past 80% of its memory limit. One that needs over 5% of the limit also has to fit in the 70% that names and messages may fill. It takes up that room until it's been read.
 - When memory runs out, the daemon may have to close a connection. If that one had joined, the daemon logs it, and the participant stays until its process ends. It can come back with `as`. If the daemon can't see its process, it stays until someone sends `as` and `leave` for it.
 - A command waits up to 5 s for the daemon to start listening. One whose `--timeout` has run out waits up to 5 s more for the status.
 - Only the daemon's user can connect. The socket's file stays after the daemon ends, and the next daemon replaces it. Nothing else is saved.

@@ -98,7 +98,7 @@ The requests are the commands from `now` to `status`, without options, and these
 |-|-|
 | `ok NOW` | The request is done. After `receive`, the deadline came and no message did. |
 | `message NOW SENDER TEXT` | After `receive`. |
-| `status NOW JSON` | After `status`. |
+| `status NOW JSON` | After `status`. If there's no room for all of it, the reply is `error full`. |
 | `error CODE EXPLANATION` | Nothing was done. src/refusal.stet lists the codes. |
 
 ## What's proved
@@ -143,6 +143,7 @@ The proofs stop at the hub's edge. These are only tested:
 | Reading requests one at a time, writing each reply to its socket, noticing hang-ups and who caused them, and the commands | src/protocol.tests, and the whole program on a simulated machine in src/daemon.tests and src/main.tests. |
 | Finding a process and noticing its end, `run`, and a shutdown's races | src/processes.tests on a fake machine, and scripts in test/ with real processes. |
 | That the hub hears of a killed wait before whatever came after it, and that a shutdown ends no wait | test/overtaking.py, which tries each way to kill with each thing that may come next. |
+| That a `status` is whole or refused as `full`, and harms nobody either way | test/status.py, with 64 MB filled in many ways. |
 | The demo, a thousand participants, the largest messages, and running short of descriptors or memory | Scripts in test/. |
 
 A peer in another PID namespace has been tried only on the fake machine. One check is left to run

@@ -73,7 +73,7 @@ pub fn status(socket: Path, as_json: Bool) -> u8 {
 fn read_status(socket: Path) -> Status {
   var daemon = client.connect(socket)
   :status(found) = daemon.ask(:status) else fail Failure.bad_reply
-  found
+  found.into_owned()
 }
 
 fn print_time(reply: Reply) -> u8 {

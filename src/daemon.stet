@@ -1,5 +1,6 @@
 // Serves the Unix socket, with a task for each connection.
 import net
+import runtime
 import tasks
 import server/config
 import server/listener
@@ -30,6 +31,7 @@ shared port Shared = State {
   disconnect,
   owns_busy_participant,
   has_busy_participant_in,
+  status_cost,
   has_reply,
   take_reply,
   next_watch,
@@ -64,6 +66,8 @@ fn State.owns_busy_participant(self, client: ClientId) -> Bool {
 fn State.has_busy_participant_in(self, process: OsProcess) -> Bool {
   @hub.has_busy_participant_in(process)
 }
+
+fn State.status_cost(self) -> Int { @hub.status_cost() }
 
 fn State.has_reply(self, client: ClientId) -> Bool { @replies.has(client) }
 
@@ -108,7 +112,7 @@ pub fn serve(socket: Path, take hub: Hub) -> Bool {
 }
 
 fn say_goodbye(socket: net.Conn, reason: listener.EndReason) {
-  if reason is :full { _ = Net.write(socket, protocol.format_reply(:error(:full))) }
+  if reason is :full { _ = Net.write(socket, protocol.format_refusal(:full)) }
 }
 
 fn watch_processes() {
@@ -155,7 +159,7 @@ fn answer_requests(edit connection: listener.Connection, client: ClientId) {
   loop {
     connection.mark_idle()
     reply = answer_next_request(edit connection, client)
-    connection.send(protocol.format_reply(reply))
+    protocol.write_reply(reply, piece => connection.send(piece))
   }
 }
 
@@ -174,9 +178,7 @@ fn read_request(edit connection: listener.Connection) -> List<u8>? {
 fn answer_next_request(edit connection: listener.Connection, client: ClientId) -> Reply {
   line = read_request(edit connection) else return :error(:too_long)
   request = protocol.parse_request(line) catch refusal { return :error(refusal) }
-  if request is :send(_, _) | :announce(_) and not config.has_memory_for_growth() {
-    return :error(:full)
-  }
+  if not has_room_for(request) { return :error(:full) }
 
   process: Lookup = match request {
     :join(_) => processes.peer(connection.socket)
@@ -193,6 +195,28 @@ fn answer_next_request(edit connection: listener.Connection, client: ClientId) -
       return reply
     }
   }
+}
+
+fn has_room_for(request: Request) -> Bool {
+  match request {
+    :send(_, _) | :announce(_) => config.has_memory_for_growth()
+    :status => has_room_for_status(Shared.status_cost())
+    else => true
+  }
+}
+
+// The hub can't be stopped partway through a status, so the room has to be there first. The status
+// then counts as long-lived memory until it's been read. `reserve_memory` wouldn't do, since it
+// gives up on a slow reader as if that had hung up.
+fn has_room_for_status(bytes: Int) -> Bool {
+  limit = runtime.read(:memory_limit) else return true
+  used = runtime.read(:memory) else return true
+
+  // Not far past four fifths of the limit, the runtime starts to stop connections.
+  if bytes > limit / 5 * 4 - used { return false }
+
+  // A large one mustn't crowd out messages, but a small one is given even when they've filled up.
+  bytes <= limit / 20 or config.has_memory_for_growth(bytes)
 }
 
 fn wait_for_reply(edit connection: listener.Connection, client: ClientId) -> Reply {

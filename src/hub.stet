@@ -461,7 +461,7 @@ fn Hub.carry_out(
     :step(some(when)) => return @settle(client, :step_to(when.resolve(@timeline.now)))
     :resume => @timeline.set_pace(:free)
     :settle => return @settle(client, none)
-    :status => return :status(@status())
+    :status => return :status(Frozen.of(@status()))
   }
 
   :ok(@timeline.now)
@@ -696,9 +696,21 @@ fn Hub.end_wait(
   effects.push(:reply(waiter, reply))
 }
 
+// How many bytes it may take to build the status. Beside their text, a participant's entry and its
+// place in `held_by` were measured at 170 to 210.
+pub fn Hub.status_cost(self) -> Int {
+  var bytes = 0
+  for name, details in @details {
+    bytes = bytes.saturating_add(256 + 2 * name.size + (details.announced_by?.size else 0))
+  }
+
+  bytes
+}
+
 fn Hub.status(self) -> Status {
   participants = @timeline.participants.keys().sorted().map(name => @entry(name))
-  held_by = participants.filter(entry => entry.held_ms is not none).map(entry => entry.name)
+  held_by =
+    participants.filter_map(entry => if entry.held_ms is none { none } else { copy entry.name })
   Status { now: @timeline.now, stop: @timeline.pace.stop(), held_by, participants }
 }
 

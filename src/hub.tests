@@ -137,7 +137,7 @@ fn Model.answer(edit self, client: ClientId, request: Request, process: Lookup) 
   is_participant = @connections[client].speaks_for is not none
   match request {
     :now => {}
-    :status => return :status(@status())
+    :status => return :status(Frozen.of(@status()))
     :join(name) | :act_as(name) => {
       who = number_of(name)
       doing = @people[who].doing

@@ -8,6 +8,7 @@ import ./timeline { Message }
 
 pub const max_line_bytes = 64 << 10
 const max_name_bytes = 200
+const piece_bytes = 8 << 10
 const no_sender = "-"  // No name begins with a dash.
 
 // A time, as a client may give it.
@@ -31,8 +32,12 @@ pub type Request =
   | settle
   | status
 
-// Every reply but a refusal has the pretend time.
-pub type Reply = ok(now: Moment) | message(now: Moment, Message) | status(Status) | error(Refusal)
+// Every reply but a refusal has the pretend time. A status may be huge, so it's never copied.
+pub type Reply =
+  | ok(now: Moment)
+  | message(now: Moment, Message)
+  | status(Frozen<Status>)
+  | error(Refusal)
 
 pub spec fn time_of(when: When, now: Moment) -> Moment {
   match when {
@@ -146,14 +151,25 @@ pub fn format_request(request: Request) -> Text {
 
 pub fn format_message(message: Message) -> Text { "{message.sender else no_sender} {message.text}" }
 
-pub fn format_reply(reply: Reply) -> Text {
+// Passes the reply's line to `send`, in pieces if it's a long status.
+pub fn write_reply<E>(reply: Reply, send: fn(Str) fails E) {
   match reply {
-    :ok(now) => "ok {time.format(now)}\n"
-    :message(now, message) => "message {time.format(now)} {format_message(message)}\n"
-    :status(status) => "status {time.format(status.now)} {json.encode(status)}\n"
-    :error(refusal) => "error {refusal.name} {refusal.explanation}\n"
+    :ok(now) => send("ok {time.format(now)}\n")
+    :message(now, message) => send("message {time.format(now)} {format_message(message)}\n")
+    :status(status) => {
+      var piece = "status {time.format(status.now)} "
+      status.encode_in_parts(part => {
+        piece.add(part)
+        if piece.size >= piece_bytes { send(replace(edit piece, "")) }
+      })
+
+      send("{piece}\n")
+    }
+    :error(refusal) => send(format_refusal(refusal))
   }
 }
+
+pub fn format_refusal(refusal: Refusal) -> Text { "error {refusal.name} {refusal.explanation}\n" }
 
 pub fn parse_reply(line: [u8]) -> Reply? {
   (kind, after_kind) = (try line.utf8()).cut(' ')
@@ -165,7 +181,7 @@ pub fn parse_reply(line: [u8]) -> Reply? {
       sender: Text? = if name == no_sender { none } else { name }
       :message(try time.parse(word), Message { sender, text: try text })
     }
-    "status" => :status(try json.try_decode<Status>(try rest))
+    "status" => :status(Frozen.of(try json.try_decode<Status>(try rest)))
     "error" => :error(try Refusal.from_name(word))
     else => none
   }

@@ -1,4 +1,12 @@
+import ./status { Entry }
+
 fn line_of(text: Str) -> Str { text.trim_suffix("\n") }
+
+fn format_reply(reply: Reply) -> Text {
+  var line = ""
+  write_reply(reply, piece => line.add(piece))
+  line
+}
 
 test "a line is read as the request that it was written from" {
   when = each(When.after(0s), :after(36h + 1us), :after(-1s), :at(Moment.from_ms(1)))
@@ -43,6 +51,25 @@ test "a message reaches its reader unchanged, or is refused" (text: Text, is_fro
 
 test "every refusal is read back" (refusal: Refusal) {
   expect parse_reply(line_of(format_reply(:error(refusal)))) == :error(refusal)
+}
+
+test "a status's pieces are short, and add up to its JSON" (has_stop: Bool, entry: Entry) {
+  now = Moment.epoch()
+  count = each(0, 1, 2, 300)
+  status = Status {
+    now,
+    stop: if has_stop { now + 1h } else { none },
+    held_by: List.filled_by(count, index => "p{index}"),
+    participants: List.filled(count, entry),
+  }
+
+  var line = ""
+  write_reply(:status(Frozen.of(status)), piece => {
+    expect piece.size <= piece_bytes + json.encode(entry).size
+    line.add(piece)
+  })
+
+  expect line == "status 1970-01-01T00:00:00.000Z {json.encode(status)}\n"
 }
 
 test "a name can't hold a second word or line" {

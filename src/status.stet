@@ -22,6 +22,28 @@ pub data Entry {
 }
 
 Status is Json
+Entry is Json
+
+// Passes `add` what `json.encode` would return, with no more than one participant at a time.
+pub fn Status.encode_in_parts<E>(self, add: fn(Str) fails E) {
+  add("\{\"now\":{json.encode(@now)},")
+  if @stop is some(stop) { add("\"stop\":{json.encode(stop)},") }
+  add(`"held_by":`)
+  encode_list(@held_by, add)
+  add(`,"participants":`)
+  encode_list(@participants, add)
+  add("}")
+}
+
+fn encode_list<T: Json, E>(items: [T], add: fn(Str) fails E) {
+  add("[")
+  for index, item in items {
+    if index > 0 { add(",") }
+    add(json.encode(item))
+  }
+
+  add("]")
+}
 
 pub fn Status.describe(self) -> Text {
   var lines = "{time.format(@now)}, {@describe_clock()}"
