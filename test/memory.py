@@ -28,6 +28,19 @@ def a_sender_is_refused_and_nothing_is_lost():
     assert reader.ask("receive") == "message 2027-01-01T00:00:00.000Z sender last"
 
 
+def a_flood_of_short_messages_is_refused_and_the_daemon_carries_on(size):
+    sender, reader = Client("sender"), Client("reader")
+    replies = [ok_at(0)]
+    while replies[-1] == ok_at(0):
+        sender.write("\n".join([f"send reader {'x' * size}"] * 500))
+        replies = [sender.read() for _ in range(500)]
+
+    assert replies[-1].startswith("error full "), replies[-1]
+    assert Client().status()["held_by"] == ["reader", "sender"]
+    assert reader.ask("receive") == f"message 2027-01-01T00:00:00.000Z sender {'x' * size}"
+    sender.tell("leave")
+
+
 def those_whose_connections_are_closed_for_room_go_on_holding_the_clock():
     sender, reader = Client("sender"), Client("reader")
     crowd = {f"p{number:03}": Client(f"p{number:03}") for number in range(200)}
@@ -55,10 +68,14 @@ def those_whose_connections_are_closed_for_room_go_on_holding_the_clock():
     again.tell("leave")
 
 
-for case in [
-    a_sender_is_refused_and_nothing_is_lost,
-    those_whose_connections_are_closed_for_room_go_on_holding_the_clock,
+for case, *arguments in [
+    [a_sender_is_refused_and_nothing_is_lost],
+    *[
+        [a_flood_of_short_messages_is_refused_and_the_daemon_carries_on, size]
+        for size in [0, 10, 30, 60, 100, 150, 300]
+    ],
+    [those_whose_connections_are_closed_for_room_go_on_holding_the_clock],
 ]:
-    print(case.__name__, flush=True)
+    print(case.__name__, *arguments, flush=True)
     with daemon(max_memory="64M"):
-        case()
+        case(*arguments)
