@@ -37,6 +37,7 @@
 - `run` passes on no variable whose name begins with `STET_`, and a script that it runs needs a `#!` line.
 - If the daemon can't watch a process, as when it's out of descriptors, it logs that and tries again every 250 ms. The participant or child keeps its place meanwhile.
 - A participant is never dropped for being silent, for a bad request or for leaving its replies unread.
+- `send` and `announce` are refused as `full` once the daemon's data fills 70% of its memory limit. A `send` counts 48 bytes more for each message that its recipient hasn't read, so that the inbox has room to grow.
 - A `status` is reckoned to need 256 bytes for each participant, plus its name twice and its announcer's once. It's refused if that would take the daemon past 80% of its memory limit. One that needs over 5% of the limit also has to fit in the 70% that names and messages may fill. It takes up that room until it's been read.
 - When memory runs out, the daemon may have to close a connection. If that one had joined, the daemon logs it, and the participant stays until its process ends. It can come back with `as`. If the daemon can't see its process, it stays until someone sends `as` and `leave` for it.
 - A command waits up to 5 s for the daemon to start listening. One whose `--timeout` has run out waits up to 5 s more for the status.

@@ -32,6 +32,7 @@ shared port Shared = State {
   owns_busy_participant,
   has_busy_participant_in,
   status_cost,
+  send_cost,
   has_reply,
   take_reply,
   next_watch,
@@ -68,6 +69,8 @@ fn State.has_busy_participant_in(self, process: OsProcess) -> Bool {
 }
 
 fn State.status_cost(self) -> Int { @hub.status_cost() }
+
+fn State.send_cost(self, to: Str) -> Int { @hub.send_cost(to) }
 
 fn State.has_reply(self, client: ClientId) -> Bool { @replies.has(client) }
 
@@ -199,7 +202,8 @@ fn answer_next_request(edit connection: listener.Connection, client: ClientId) -
 
 fn has_room_for(request: Request) -> Bool {
   match request {
-    :send(_, _) | :announce(_) => config.has_memory_for_growth()
+    :send(to, _) => config.has_memory_for_growth(Shared.send_cost(to))
+    :announce(_) => config.has_memory_for_growth()
     :status => has_room_for_status(Shared.status_cost())
     else => true
   }

@@ -696,6 +696,11 @@ fn Hub.end_wait(
   effects.push(:reply(waiter, reply))
 }
 
+// How many bytes one more message may take besides its text, since a full inbox doubles its slots.
+pub fn Hub.send_cost(self, to: Str) -> Int {
+  (@timeline.participants.get(to)?.inbox.size else 0) * 48
+}
+
 // How many bytes it may take to build the status. Beside their text, a participant's entry and its
 // place in `held_by` were measured at 170 to 210.
 pub fn Hub.status_cost(self) -> Int {
