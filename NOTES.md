@@ -1,16 +1,13 @@
 # Notes
 
 ## Open questions
-- **What does a message do to a participant that's asleep?** The spec says that the clock waits for undelivered messages, and that sleepers wake at exactly their time. If a message were undelivered until it was read, one sent to a sleeper would stop the clock for good, and if it woke the sleeper, that would be early. So a message counts as delivered once it's in its recipient's inbox. A participant that's waiting for a message gets it at once, and one that's asleep reads it later, so the clock may jump a month with that message unread. The other choice is for a message to end a sleep early.
-- **Should a reader confirm each message?** It doesn't, so a message is lost, with nothing logged, if its `receive` is killed while the reply is on its way, or can't print it. To confirm would add a request to the protocol, and a message could then come twice.
-- **Who reports a child lost?** Anyone may, and the daemon does if it was given the child's process and that ends first. There's no timeout, since a slow machine would then change a test's result. So a child that's announced but not watched, and dies before it joins, holds the clock until someone says `lost`.
-- **How large does a test get?** There's no limit on the number of names, so the machine sets one. If watched children use up the daemon's descriptors, nobody can connect, even to join, until some of them end. The other choice is a fixed limit, with a refusal past it.
+None.
 
 ## Rules that must always hold
 1. The time never goes backward.
 2. The time stands still while any participant is busy.
 3. A sleeper wakes at exactly the time that it asked for. Ties go in rounds. A round is all the waits that are due when it begins, and they end one at a time, in order of name, byte by byte. Nobody who's due is passed over for a wait that began after their round did, and the order never depends on which of two busy programs asked first.
-4. The time stands still while a message is on its way to someone who's waiting for it. A participant gets each of its messages once, in the order they were sent.
+4. The time stands still while a message is on its way to someone who's waiting for it. A participant's messages are handed over in the order they were sent, and each once at most.
 5. An announced child holds the clock until it joins or is reported lost.
 6. The clock never passes the time at which a tester stopped it.
 7. The clock never stalls without a reason: if everyone is waiting and no stop is in the way, the next sleeper wakes.
@@ -27,6 +24,10 @@
 - The next round begins when none of this one's waits is left and nobody holds the clock.
 - A deadline on `receive` ties with sleeps. A message that's sent before its turn comes ends it at once, whichever round it's in.
 - Times are in UTC, to the microsecond, in the years 0 to 9999. Anything finer is dropped, and a day is always 24 hours.
+- A message is delivered once it's in its recipient's inbox. It never ends a sleep, and the clock may jump while a sleeper has unread mail.
+- Readers don't confirm, so a message is lost, with nothing logged, if its `receive` dies while the reply is on its way or can't print it.
+- An announced child has no timeout. Anyone may report it lost, and the daemon does if it's watching the child's process and that ends first.
+- There's no fixed limit on the number of names. Memory and descriptors set one.
 - If the command or connection that a participant waits on is killed, the participant is busy again.
 - A message to a name that's neither joined nor announced is refused. Messages that are unread when their recipient leaves or is lost are dropped, and the daemon logs how many.
 - A name is free once its participant has left or been lost, so a lost child that turns up joins as a newcomer, at the time that it is then.

@@ -101,6 +101,38 @@ The requests are the commands from `now` to `status`, without options, and these
 | `status NOW JSON` | After `status`. If there's no room for all of it, the reply is `error full`. |
 | `error CODE EXPLANATION` | Nothing was done. src/refusal.stet lists the codes. |
 
+## Limits
+
+A message is handed over once at most, since readers don't confirm. So it's lost if its `receive`
+dies while the reply is on its way, or can't print it.
+
+There's no fixed limit on names, but the daemon's hard limit on descriptors sets two:
+
+| Hard limit (`ulimit -Hn`) | Connections | Connections and watched processes together |
+|-|-|-|
+| 1,024 | 448 | about 1,010 |
+| 4,096 | 1,984 | about 4,080 |
+| N | N / 2 − 64 | about N − 12 |
+
+A participant that joins through the socket keeps a connection, and one under `run` has one while it
+waits or runs a command. So 448 participants fit under 1,024, or one fewer for each tester who's
+connected. The daemon also watches each process that has joined, and each child that `watch` names.
+Those 448, each in its own process, leave room for about 115 watched children.
+
+- Past the limit on connections, a new one is told `error full` and closed. A command prints
+  `the daemon is short of memory or descriptors`, and exits with 1. Nobody is dropped to make room.
+- When watched processes use up the rest, the daemon logs `can't watch process PID yet`, and may
+  notice an end late. `run` and `watch` fail with `the daemon can't see that process`, and a new
+  connection may have to wait until a descriptor is free.
+
+To allow more, raise the hard limit before you start the daemon, to twice the participants, plus the
+watched children, plus 128. That takes `ulimit -Hn 4096` as root, `nofile` in limits.conf,
+`LimitNOFILE=` in systemd or `--ulimit nofile=` in Docker. The daemon raises its own soft limit.
+
+The daemon's memory limit is the machine's or the container's, unless you set one as in
+`STET_MEMORY=64M`. It allows a connection for each 40 KB. When memory is short, `send`, `announce`
+and `status` are refused as `full`. Reading messages or reporting children lost makes room.
+
 ## What's proved
 
 The proofs cover the hub, src/hub.stet, and the timeline inside it. The hub takes each request,
