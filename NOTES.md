@@ -12,8 +12,11 @@ None.
 6. The clock never passes the time at which a tester stopped it.
 7. The clock never stalls without a reason: if everyone is waiting and no stop is in the way, the next sleeper wakes.
 8. Each request gets one reply, on the connection that sent it. A connection's next request waits until then.
-9. A connection speaks for one participant, until that leaves. A participant leaves when its process ends, or when it closes the connection that joined without a `detach`. Nothing that the daemon does to a connection makes it leave.
+9. A connection speaks for one participant, until that leaves. A participant leaves when its process ends, or when it closes the connection that joined without a `detach`. Nothing that the daemon does to a connection makes it leave. Once a spawned program has ended, nobody can speak for it, and its name holds the clock until the daemon knows the outcome.
 10. Asking for the status never ends the daemon or takes a participant away. The reply is the whole status, or the refusal `full`, and the connection stays open.
+11. A participant that waits for another wakes at the very time that the other went, or at its deadline if that's earlier.
+12. No failure slips by: once a spawned participant has failed, no `step` or `settle` succeeds until a `wait` has been told.
+13. The order of waking never depends on whether a `wait` was asked just before or just after its name went.
 
 ## Other rules
 - All the rounds at a stop's very time are played before the clock comes to rest, and none uses up a plain `step`.
@@ -23,6 +26,15 @@ None.
 - A wait until a past time is refused. One until the present time goes in the next round, however its time is written, and even if it's a newcomer's or is asked for again after it was killed.
 - The next round begins when none of this one's waits is left and nobody holds the clock.
 - A deadline on `receive` ties with sleeps. A message that's sent before its turn comes ends it at once, whichever round it's in.
+- When a name goes, the participants that wait for it become due in the next round, as does a `wait` for a name that's already gone. One whose deadline is in the present round keeps its place. Whoever's turn comes after the name went gets that outcome, even if the name has been taken again.
+- Deadlines and killed waits work for `wait` as for `receive`, but no message ends a `wait`. The status shows the deadline that was asked for, even once the name has gone.
+- A `wait` for oneself is refused, as is one for a name that's neither present nor remembered, and a tester's with a deadline. A connection whose participant has left waits as a tester. A participant may use `--timeout` too, and is then busy again.
+- Each name that goes has one outcome. So a spawned program that asks to `leave` has `left`, however it ends later.
+- An outcome is remembered until its name is taken again, or at least until 10,000 other names have gone. An unheard failure is never forgotten.
+- A failure is heard when a `wait` is answered with it, and not when that becomes due. The answer doesn't count for a later failure under the same name. As with a message, it does count if the `wait` dies while the reply is on its way.
+- `spawn` is refused whenever `announce` would be, and also if the daemon can't see its processes. It returns once the program has started, or has been found not to.
+- Each spawned program has a keeper, a `pretend` process that's its parent and tells the daemon how it ended. The keeper ignores SIGTERM, SIGINT, SIGHUP and SIGQUIT. If it's killed, or can't get a connection within 5 s, the program keeps its place until it ends, and the outcome is `unknown`.
+- A `status` waits up to 250 ms for the outcome of a spawned program that has ended. After that it shows the name as busy, with no pid.
 - Times are in UTC, to the microsecond, in the years 0 to 9999. Anything finer is dropped, and a day is always 24 hours.
 - A message is delivered once it's in its recipient's inbox. It never ends a sleep, and the clock may jump while a sleeper has unread mail.
 - Readers don't confirm, so a message is lost, with nothing logged, if its `receive` dies while the reply is on its way or can't print it.
@@ -30,17 +42,17 @@ None.
 - There's no fixed limit on the number of names. Memory and descriptors set one.
 - If the command or connection that a participant waits on is killed, the participant is busy again.
 - A message to a name that's neither joined nor announced is refused. Messages that are unread when their recipient leaves or is lost are dropped, and the daemon logs how many.
-- A name is free once its participant has left or been lost, so a lost child that turns up joins as a newcomer, at the time that it is then.
+- A name is free once its participant has left or been lost, unless it has an unheard failure. So a lost child that turns up joins as a newcomer, at the time that it is then.
 - A name has 1 to 200 ASCII letters, digits, dots, dashes or underscores, and doesn't begin with a dash. A request has at most 65,536 bytes.
 - If a wait is killed, or a waiting participant's process ends, the daemon deals with that before any request that was sent afterward, unless it has fallen more than about 60 connections behind.
 - A request that finds its name taken, or its participant waiting, is refused only after 250 ms, in case the daemon has yet to see a hang-up or an exit.
 - `watch` does nothing unless the name is still announced, since a quick child may have come and gone. It's refused from another PID namespace, where pids mean something else. `run` and `detach` are refused if the daemon can't see the caller's process, as may happen when it's out of descriptors. A plain `join` then works, and only its connection's end makes it leave.
-- `run` passes on no variable whose name begins with `STET_`, and a script that it runs needs a `#!` line.
+- `run` and `spawn` pass on no variable whose name begins with `STET_`, and a script that they run needs a `#!` line.
 - If the daemon can't watch a process, as when it's out of descriptors, it logs that and tries again every 250 ms. The participant or child keeps its place meanwhile.
 - A participant is never dropped for being silent, for a bad request or for leaving its replies unread.
-- `send` and `announce` are refused as `full` once the daemon's data fills 70% of its memory limit. A `send` counts 48 bytes more for each message that its recipient hasn't read, so that the inbox has room to grow.
-- A `status` is reckoned to need 256 bytes for each participant, plus its name twice and its announcer's once. It's refused if that would take the daemon past 80% of its memory limit. One that needs over 5% of the limit also has to fit in the 70% that names and messages may fill. It takes up that room until it's been read.
+- `send`, `announce` and `spawn` are refused as `full` once the daemon's data fills 70% of its memory limit. A `send` counts 48 bytes more for each message that its recipient hasn't read, so that the inbox has room to grow.
+- A `status` is reckoned to need 256 bytes for each participant, plus its name twice, and its announcer's and the one that it waits for once. An unheard failure counts as 256 bytes and its name. It's refused if that would take the daemon past 80% of its memory limit. One that needs over 5% of the limit also has to fit in the 70% that names and messages may fill. It takes up that room until it's been read.
 - When memory runs out, the daemon may have to close a connection. If that one had joined, the daemon logs it, and the participant stays until its process ends. It can come back with `as`. If the daemon can't see its process, it stays until someone sends `as` and `leave` for it.
-- A command waits up to 5 s for the daemon to start listening. One whose `--timeout` has run out waits up to 5 s more for the status.
+- A command waits up to 5 s for the daemon to start listening. One whose `--timeout` has run out waits up to 5 s more for the status, and so does a `step` or `settle` that has a failure to show. A `wait` that turns out to have been answered in that time prints its outcome after all.
 - Only the daemon's user can connect. The socket's file stays after the daemon ends, and the next daemon replaces it. Nothing else is saved.
 - Once the daemon has noticed SIGTERM or SIGINT, it answers no more valid requests, so no sleeper is told that it woke. Its connections close. What a program does in the moment before it notices still counts, so to end a test cleanly, wait for the daemon to exit before killing the programs.
