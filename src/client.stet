@@ -37,6 +37,16 @@ pub fn connect(path: Path) -> Client {
 // Waits for the reply for as long as it takes. A refusal is a failure.
 pub fn Client.ask(edit self, request: Request) -> Reply {
   @socket.add(protocol.format_request(request)) catch _ { fail Failure.disconnected }
+  @read_reply()
+}
+
+// Withdraws the request that's waiting, and returns its reply if the daemon had given one.
+pub fn Client.give_up(edit self) -> Reply? {
+  Net.shutdown(@socket)
+  @read_reply() catch _ { none }
+}
+
+fn Client.read_reply(edit self) -> Reply {
   has_line = @socket.next_line(edit @lines) catch _ { fail Failure.disconnected }
   if not has_line { fail Failure.disconnected }
   reply = protocol.parse_reply(@lines.line()) else fail Failure.bad_reply

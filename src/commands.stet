@@ -7,8 +7,11 @@ import ./client { Client, Failure }
 import ./protocol { Reply, Request, When }
 import ./status { Status }
 
-// No message came by the deadline, or the clock didn't come to rest in time.
+// What the command waited for didn't come in time.
 const timed_out_code: u8 = 3
+
+// The name that was waited for didn't end well.
+const failure_code: u8 = 4
 
 // How long a command that has run out of time waits to be told why.
 const status_wait = 5s
@@ -39,21 +42,50 @@ pub fn receive(socket: Path, participant: Text?, until: When?) -> u8 {
   0
 }
 
+pub fn wait(socket: Path, participant: Text?, name: Str, until: When?, timeout: Duration) -> u8 {
+  var daemon = client.connect(socket)
+  reply = ask_within(edit daemon, participant, :wait(name, until), timeout)
+  if reply is some(in_time) { return print_outcome(in_time) }
+
+  // The daemon counts its answer as heard, so one that crosses with the timeout is still printed.
+  tasks.limit_waits(status_wait, () => {
+    if daemon.give_up() is some(late) and late is :ended(_, _) { return print_outcome(late) }
+    report_timeout(socket, "{name} didn't end")
+  })
+}
+
+fn print_outcome(reply: Reply) -> u8 {
+  :ended(_, outcome) = reply else return timed_out_code
+  Console.print(outcome.describe())
+  if outcome.is_success() { 0 } else { failure_code }
+}
+
 // Makes a request that ends when the clock comes to rest. If that takes longer than `timeout` in
 // real time, it says who is in the way.
 pub fn settle(socket: Path, participant: Text?, request: Request, timeout: Duration) -> u8 {
   var daemon = client.connect(socket)
-  deadline = Clock.monotonic() + timeout
-  reply = tasks.limit_waits(
-    timeout,
-    () => ask_as(edit daemon, participant, request),
-  ) catch failure {
-    if Clock.monotonic() < deadline { fail failure }
-    io.print_error("pretend: the clock didn't come to rest{explain_timeout(socket)}")
-    return timed_out_code
-  }
-
+  reply = ask_within(edit daemon, participant, request, timeout)
+    else return report_timeout(socket, "the clock didn't come to rest")
   print_time(reply)
+}
+
+// Returns none if the reply takes longer than `timeout` in real time.
+fn ask_within(
+  edit daemon: Client,
+  participant: Text?,
+  request: Request,
+  timeout: Duration,
+) -> Reply? {
+  deadline = Clock.monotonic() + timeout
+  tasks.limit_waits(timeout, () => ask_as(edit daemon, participant, request)) catch failure {
+    if Clock.monotonic() < deadline { fail failure }
+    none
+  }
+}
+
+fn report_timeout(socket: Path, complaint: Str) -> u8 {
+  io.print_error("pretend: {complaint}{explain_timeout(socket)}")
+  timed_out_code
 }
 
 fn explain_timeout(socket: Path) -> Text {

@@ -3,6 +3,7 @@
 must not panic  // The hub is shared state, so a panic here would end the daemon.
 
 import time
+import ./outcomes { Outcomes }
 import ./processes { Lookup, OsProcess }
 import ./protocol { Reply, Request, When, time_of }
 import ./refusal { Refusal }
@@ -49,6 +50,8 @@ pub type Hub {
   waiters: Map<Text, ClientId> = Map(),  // the connection that each waiting participant waits on
   settling: Set<ClientId> = Set(),  // the testers that are waiting for the clock to come to rest
   watched: Set<OsProcess> = Set(),
+  tester_waits: Map<ClientId, Text> = Map(),  // the name that each tester in `wait` is waiting for
+  outcomes: Outcomes = Outcomes.new(),
 }
   // Each participant has its details.
   claim every name: Text { @details.has(name) == @timeline.participants.has(name) }
@@ -244,6 +247,7 @@ pub fn Hub.disconnect(edit self, client: ClientId, closer: Closer) -> List<Effec
 
   var effects = List<Effect>()
   @settling.swap_remove(client)
+  @tester_waits.swap_remove(client)
 
   // Whatever started the wait is running again, as a script is after its command was killed.
   if @roles.get(client)?.name() is some(name) and @waiters.get(name) == client {
@@ -449,6 +453,10 @@ fn Hub.carry_out(
     }
     :send(to, text) => @send(client, to, text, edit effects)
     :receive(when) => return @receive(client, when)
+    :wait(target, when) => {
+      @wait(client, target, when)
+      return none
+    }
     :announce(child) => {
       announced_by = @speaker(client)
       @timeline.announce(child)
@@ -536,6 +544,17 @@ fn Hub.receive(edit self, client: ClientId, when: When?) -> Reply? {
   none
 }
 
+// `finish` answers the wait, even if the name has already gone.
+fn Hub.wait(edit self, client: ClientId, target: Str, when: When?) {
+  if @is_participant(client) { fail Refusal.not_tester }
+  if when is not none { fail Refusal.not_joined }
+  if not @timeline.participants.has(target) and @outcomes.get(target) is none {
+    fail Refusal.unknown_name
+  }
+
+  @tester_waits[client] = target
+}
+
 // A quick child may have joined, and even left, before its parent asks for this.
 fn Hub.watch(edit self, child: Str, process: Lookup, edit effects: List<Effect>) {
   claim every each: ClientId {
@@ -574,6 +593,7 @@ fn Hub.report_lost(edit self, child: Str, edit effects: List<Effect>) {
   unread_count = @timeline.participants.get(child)?.inbox.size else fail Refusal.unknown_name
   @timeline.report_lost(child)
   @details.swap_remove(child)
+  @outcomes.record(child, :lost)
   effects.push(:log("{child} is lost"))
   log_unread(child, unread_count, edit effects)
 }
@@ -621,6 +641,7 @@ fn Hub.remove(edit self, name: Str, edit effects: List<Effect>) {
   log_unread(name, @timeline.participants[name].inbox.size, edit effects)
   @timeline.leave(name)
   @details.swap_remove(name)
+  @outcomes.record(name, :left)
   for _, edit role in @roles {
     if role.name() == name { role = :former }
   }
@@ -628,8 +649,22 @@ fn Hub.remove(edit self, name: Str, edit effects: List<Effect>) {
   if @waiters.swap_remove(name) is some(waiter) { effects.push(:reply(waiter, :error(:has_left))) }
 }
 
-// Any change may have freed the clock, so each one ends here.
+// Any change may have taken a name away or freed the clock, so each one ends here.
 fn Hub.finish(edit self, edit effects: List<Effect>) {
+  @answer_tester_waits(edit effects)
+  @outcomes.forget_old()
+  @move_clock(edit effects)
+}
+
+fn Hub.answer_tester_waits(edit self, edit effects: List<Effect>) {
+  for tester, target in @tester_waits.filter((_, name) => not @timeline.participants.has(name)) {
+    outcome = @outcomes.get(target) else panic("a name that's waited for is remembered")
+    @tester_waits.swap_remove(tester)
+    effects.push(:reply(tester, :ended(@timeline.now, outcome)))
+  }
+}
+
+fn Hub.move_clock(edit self, edit effects: List<Effect>) {
   claim every name: Text {
     if (old @waiters).has(name) {
       waits_or_wakes(old self, self, effects, name)

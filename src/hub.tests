@@ -1,6 +1,7 @@
 // Compares the hub with a plain model of the rules, whose clock ticks an hour at a time.
 import random
 import tasks
+import ./outcomes { Outcome }
 
 const names: List<Text> = ["a", "b", "c"]
 
@@ -21,6 +22,7 @@ data Connection {
   is_owner: Bool = false,
   has_spoken_for_anyone: Bool = false,
   is_waiting: Bool = false,  // for its participant to wake, or else for the clock to settle
+  waits_for: Int? = none,    // or for this one to go
 }
 
 // All that one step tells the daemon to do.
@@ -33,6 +35,7 @@ data Output {
 type Model {
   people: List<Person> = [Person {}, Person {}, Person {}],
   connections: Map<ClientId, Connection> = Map(),
+  outcomes: List<Outcome?> = [none, none, none],
   watched: List<OsProcess> = [],
   hour: Int = 0,
   round: Int = 0,  // the latest to have begun in this hour
@@ -66,12 +69,15 @@ const hours_to_year_10000 = 70_389_528
 fn Model.reply(edit self, client: ClientId, take reply: Reply) {
   @output.replies[client] = reply
   @connections[client].is_waiting = false
+  @connections[client].waits_for = none
 }
 
-// Replies to whatever waits for that participant, or with none, to the testers that wait.
+// Replies to whatever waits for that participant, or with none, to the testers that settle.
 fn Model.end_waits(edit self, who: Int?, reply: Reply) {
   for client, connection in copy @connections {
-    if connection.is_waiting and connection.speaks_for == who { @reply(client, reply) }
+    if connection.is_waiting and connection.speaks_for == who and connection.waits_for is none {
+      @reply(client, reply)
+    }
   }
 }
 
@@ -89,6 +95,12 @@ fn Model.depart(edit self, who: Int) {
   @end_waits(who, :error(:has_left))
   for _, edit connection in @connections {
     if connection.speaks_for == who { connection = Connection { has_spoken_for_anyone: true } }
+  }
+
+  outcome: Outcome = if person.doing is :expected { :lost } else { :left }
+  @outcomes[who] = outcome
+  for client, connection in copy @connections {
+    if connection.waits_for == who { @reply(client, :ended(moment(@hour), outcome)) }
   }
 }
 
@@ -132,6 +144,17 @@ fn Model.begin_wait(edit self, client: ClientId, doing: Doing, until: When?) -> 
   none
 }
 
+fn Model.wait(edit self, client: ClientId, target: Int, until: When?) -> Reply? {
+  if @connections[client].speaks_for is not none { fail Refusal.not_tester }
+  if until is not none { fail Refusal.not_joined }
+  if @people[target].doing is :absent {
+    return :ended(moment(@hour), @outcomes[target] else fail Refusal.unknown_name)
+  }
+
+  @connections[client].waits_for = target
+  none
+}
+
 // Returns none if the connection has to wait.
 fn Model.answer(edit self, client: ClientId, request: Request, process: Lookup) -> Reply? {
   is_participant = @connections[client].speaks_for is not none
@@ -162,6 +185,7 @@ fn Model.answer(edit self, client: ClientId, request: Request, process: Lookup) 
     :leave => @depart(@speaker(client))
     :sleep(when) => return @begin_wait(client, :asleep, when)
     :receive(until) => return @begin_wait(client, :listening, until)
+    :wait(name, until) => return @wait(client, number_of(name), until)
     :send(name, text) => {
       to = number_of(name)
       message = Message { sender: @signature(client), text }
@@ -318,7 +342,7 @@ fn Trial.draw_request(edit self, is_for_participant: Bool) -> Request {
   maybe_when: When? = if @rng.below(3) == 0 { none } else { when }
 
   // Most of a participant's requests are waits, or someone would nearly always hold the clock.
-  match @rng.below(if is_for_participant { 70 } else { 30 }) {
+  match @rng.below(if is_for_participant { 72 } else { 32 }) {
     0..=4 => :join(name)
     5..=9 => :act_as(name)
     10 => :announce(name)
@@ -330,10 +354,12 @@ fn Trial.draw_request(edit self, is_for_participant: Bool) -> Request {
     21 => :settle
     22 => :now
     23 => :status
-    24 | 30 => :leave
-    25 | 31..=32 => :detach
-    26..=27 | 33..=39 => :send(name, "sent after {@model.real_seconds} s")
-    28 | 40..=51 => :receive(maybe_when)
+    24 | 32 => :leave
+    25 | 33..=34 => :detach
+    26..=27 | 35..=41 => :send(name, "sent after {@model.real_seconds} s")
+    28 | 42..=53 => :receive(maybe_when)
+    29 => :wait(name, none)
+    30 => :wait(name, maybe_when)
     else => :sleep(when)
   }
 }

@@ -24,7 +24,9 @@ spec fn others_unchanged(before: Hub, after: Hub, name: Str) -> Bool {
 spec fn owed(hub: Hub, client: ClientId) -> Int {
   is_waiter =
     hub.roles.get(client) is some(:owner(name) | :helper(name)) and hub.waiters.get(name) == client
-  (if is_waiter { 1 } else { 0 }) + (if hub.settling.has(client) { 1 } else { 0 })
+  (if is_waiter { 1 } else { 0 })
+    + (if hub.settling.has(client) { 1 } else { 0 })
+    + (if hub.tester_waits.has(client) { 1 } else { 0 })
 }
 
 spec fn reply_count(effects: [Effect], client: ClientId) -> Int {

@@ -22,6 +22,7 @@ type Command =
   | sleep(when: Text)  // sleep until then
   | send(name: Text, text: cli.Rest)  // send one line, as one argument, to a participant
   | receive(when: Text?)  // print the next message's sender and text, or exit with 3 by then
+  | wait(name: Text, when: Text?, Patience)  // print how that name went, or exit with 3 by then
   | announce(name: Text)  // hold the clock for a child until it joins
   | watch(name: Text, pid: Text)  // have an announced child reported lost if that process ends
   | lost(name: Text)  // report that an announced child will never join
@@ -95,6 +96,13 @@ fn run(socket: Path, command: Command) -> u8 {
     :sleep(when) => commands.tell(socket, participant(), :sleep(parse_when(when)))
     :send(name, words) => send(socket, name, words.texts())
     :receive(when) => commands.receive(socket, participant(), parse_optional_when(when))
+    :wait(name, when, patience) => commands.wait(
+      socket,
+      participant(),
+      parse_name(name),
+      parse_optional_when(when),
+      patience.timeout else forever,
+    )
     :announce(name) => commands.tell(socket, participant(), :announce(parse_name(name)))
     :watch(name, pid) => commands.tell(socket, none, :watch(parse_name(name), parse_pid(pid)))
     :lost(name) => commands.tell(socket, none, :lost(parse_name(name)))

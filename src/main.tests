@@ -169,3 +169,52 @@ test "a script that leaves stops holding the clock" with scenarios {
     expect run_command("status") == printed("2027-01-01T00:00:00.000Z, stopped")
   })
 }
+
+test "a tester's wait prints how a name went, and neither holds nor moves the clock"
+    with scenarios {
+  with_daemon(() => {
+    _a = join("a")
+    wait = start_command("wait a")
+    sleep = start_command("PRETEND_NAME=a sleep 2d")
+    expect run_command("step 1d") == printed("2027-01-02T00:00:00.000Z")
+    expect wait.wait_for_exit(1m) is none and sleep.exit_code() is none
+    expect run_command("PRETEND_NAME=a leave") == CommandResult {}
+    expect wait.wait_for_exit(1s) == 0 and wait.stdout() == "left\n"
+    expect run_command("wait a") == printed("left")
+
+    expect run_command("wait nobody") == failed(1, "nobody has that name")
+    expect run_command("announce late") == CommandResult {}
+    expect run_command("wait late 1d") == failed(1, "only a participant can do that")
+    expect run_command("lost late") == CommandResult {}
+    expect run_command("settle") == printed("2027-01-02T00:00:00.000Z")
+    expect run_command("wait late") == CommandResult { exit_code: 4, stdout: "lost\n" }
+  })
+}
+
+test "a wait that takes too long shows the status" with scenarios {
+  with_daemon(() => {
+    expect run_command("announce child") == CommandResult {}
+    result = run_command("wait child --timeout 10s")
+    expect result.exit_code == 3 and result.stdout == ""
+    expect result.stderr.starts_with(
+      "pretend: child didn't end\n2027-01-01T00:00:00.000Z, stopped and held by child\n"
+    )
+  })
+}
+
+test "a wait's timeout holds if the daemon never answers, but drops no answer" with scenarios {
+  is_answered = each(false, true)
+  with_daemon(() => {
+    slow = net.listen_at("slow.sock") catch e { panic("can't listen: {e}") }
+    waiting = start_command("PRETEND_CLOCK=slow.sock wait a --timeout 10s")
+    expect waiting.wait_for_exit(11s) is none
+    if is_answered {
+      :ok(socket) = slow.next_client() else panic("the command didn't connect")
+      socket.add("ended 2027-01-01T00:00:00.000Z lost\n") catch e { panic("can't answer: {e}") }
+      expect waiting.wait_for_exit(1s) == 4 and waiting.stdout() == "lost\n"
+    } else {
+      expect waiting.wait_for_exit(5s) == 3
+      expect waiting.stderr() == "pretend: a didn't end, and the daemon didn't say why\n"
+    }
+  })
+}

@@ -1,6 +1,7 @@
 // The lines that cross the socket. A client sends one request, and reads its reply.
 import json
 import time
+import ./outcomes { Outcome, parse_outcome }
 import ./processes { Pid }
 import ./refusal { Refusal }
 import ./status { Status }
@@ -23,6 +24,7 @@ pub type Request =
   | sleep(When)
   | send(to: Text, text: Text)
   | receive(until: When?)
+  | wait(name: Text, until: When?)
   | announce(child: Text)
   | watch(child: Text, Pid)
   | lost(child: Text)
@@ -36,6 +38,7 @@ pub type Request =
 pub type Reply =
   | ok(now: Moment)
   | message(now: Moment, Message)
+  | ended(now: Moment, Outcome)
   | status(Frozen<Status>)
   | error(Refusal)
 
@@ -105,6 +108,8 @@ pub fn parse_request(line: [u8]) -> Request {
     ["sleep", when] => :sleep(parse_when(when))
     ["receive"] => :receive(none)
     ["receive", when] => :receive(parse_when(when))
+    ["wait", name] => :wait(parse_name(name), none)
+    ["wait", name, when] => :wait(parse_name(name), parse_when(when))
     ["announce", child] => :announce(parse_name(child))
     ["watch", child, pid] => :watch(parse_name(child), parse_pid(pid))
     ["lost", child] => :lost(parse_name(child))
@@ -137,6 +142,8 @@ pub fn format_request(request: Request) -> Text {
     :send(to, text) => "send {to} {text}\n"
     :receive(none) => "receive\n"
     :receive(some(when)) => "receive {format_when(when)}\n"
+    :wait(name, none) => "wait {name}\n"
+    :wait(name, some(when)) => "wait {name} {format_when(when)}\n"
     :announce(child) => "announce {child}\n"
     :watch(child, pid) => "watch {child} {pid}\n"
     :lost(child) => "lost {child}\n"
@@ -156,6 +163,7 @@ pub fn write_reply<E>(reply: Reply, send: fn(Str) fails E) {
   match reply {
     :ok(now) => send("ok {time.format(now)}\n")
     :message(now, message) => send("message {time.format(now)} {format_message(message)}\n")
+    :ended(now, outcome) => send("ended {time.format(now)} {outcome.describe()}\n")
     :status(status) => {
       var piece = "status {time.format(status.now)} "
       status.encode_in_parts(part => {
@@ -181,6 +189,7 @@ pub fn parse_reply(line: [u8]) -> Reply? {
       sender: Text? = if name == no_sender { none } else { name }
       :message(try time.parse(word), Message { sender, text: try text })
     }
+    "ended" => :ended(try time.parse(word), try parse_outcome((try rest).words().list()))
     "status" => :status(Frozen.of(try json.try_decode<Status>(try rest)))
     "error" => :error(try Refusal.from_name(word))
     else => none

@@ -21,6 +21,8 @@ test "a line is read as the request that it was written from" {
     :send("a", " two\twords "),
     :receive(none),
     :receive(when),
+    :wait("a", none),
+    :wait("a", when),
     :announce("a"),
     :watch("a", 12),
     :lost("a"),
@@ -46,6 +48,11 @@ test "a message reaches its reader unchanged, or is refused" (text: Text, is_fro
   expect parse_request(line_of(format_request(request))) == :send("b", text)
   sender: Text? = if is_from_tester { none } else { "a" }
   reply = Reply.message(Moment.epoch(), Message { sender, text })
+  expect parse_reply(line_of(format_reply(reply))) == reply
+}
+
+test "every outcome is read back" (outcome: Outcome) {
+  reply = Reply.ended(Moment.epoch(), outcome)
   expect parse_reply(line_of(format_reply(reply))) == reply
 }
 
@@ -81,7 +88,7 @@ test "a line that isn't quite a request is refused" {
   expect parse_request([0x6e, 0x6f, 0x77, 0xff]) fails :bad_request
   expect parse_request(each("", "sleep", "leave now", "sleep 1h 2h", "join")) fails :bad_request
   expect parse_request("watch a {each("0", "-1", "x", "2147483648")}") fails :bad_pid
-  expect parse_request("{each("join", "as", "announce", "lost", "send")} -") fails :bad_name
+  expect parse_request("{each("join", "as", "announce", "lost", "send", "wait")} -") fails :bad_name
 }
 
 test "a time is read in UTC, to the microsecond, in the years 0 to 9999" {
