@@ -290,6 +290,63 @@ test "a newcomer goes in the next round, even under a name that was in this one"
   })
 }
 
+fn ended_on(day: Int, outcome: Str) -> Text {
+  "ended 2027-01-{day.zero_pad(2)}T00:00:00.000Z {outcome}"
+}
+
+test "those who wait for a name go in the next round, and no message ends that" with scenarios {
+  with_daemon(() => {
+    var kid = joined("kid"), z = joined("z"), a = joined("a"), b = joined("b"), tester = connect()
+    expect tester.ask("stop") == ok_on(1)
+    expect kid.ask("sleep 1d") == "" and z.ask("sleep 1d") == ""
+    expect b.ask("wait kid") == "" and a.ask("wait kid") == ""
+    expect tester.ask("send a hi") == ok_on(1)
+    expect tester.ask("status").contains(`{"name":"a","state":"waiting","for":"kid","unread":1}`)
+    expect tester.ask("resume") == ok_on(1) and kid.read() == ok_on(2)
+    expect kid.ask("leave") == ok_on(2)
+    expect z.read() == ok_on(2) and a.read() == "" and b.read() == ""
+    expect z.ask("sleep 1d") == "" and a.read() == ended_on(2, "left") and b.read() == ""
+    expect a.ask("sleep 1d") == "" and b.read() == ended_on(2, "left")
+  })
+}
+
+test "a wait whose deadline is in this round keeps its place when the name goes" with scenarios {
+  with_daemon(() => {
+    var a = joined("a"), kid = joined("kid"), z = joined("z"), tester = connect()
+    expect tester.ask("stop") == ok_on(1)
+    expect a.ask("wait kid 1d") == "" and z.ask("wait kid 1d") == "" and kid.ask("sleep 1d") == ""
+    expect tester.ask("resume") == ok_on(1) and a.read() == ok_on(2)
+    expect a.ask("sleep 0s") == "" and kid.read() == ok_on(2) and kid.ask("leave") == ok_on(2)
+    expect z.read() == ended_on(2, "left") and a.read() == ""
+    expect z.ask("sleep 1d") == "" and a.read() == ok_on(2)
+  })
+}
+
+test "a wait gets the outcome that it became due for, though the name is reused" with scenarios {
+  with_daemon(() => {
+    var a = joined("a"), b = joined("b"), kid = joined("kid")
+    expect connect().ask("stop") == ok_on(1)
+    expect a.refusal("wait a") == "own_name"
+    expect kid.ask("leave") == ok_on(1) and a.ask("wait kid") == ""
+    expect b.ask("announce kid") == ok_on(1) and b.ask("lost kid") == ok_on(1) and a.read() == ""
+    expect b.ask("sleep 1d") == "" and a.read() == ended_on(1, "left")
+    expect a.ask("wait kid") == ended_on(1, "lost")
+  })
+}
+
+test "testers and participants that wait as the name goes are each told once" with scenarios {
+  with_daemon(() => {
+    var clients = [joined("a"), joined("b"), joined("kid"), connect(), connect()]
+    simulate(only: [], () => tasks.each(edit clients, (index, client) => {
+      client.write(if index == 2 { "leave" } else { "wait kid" })
+    }))
+
+    told = ended_on(1, "left")
+    for index, reply in [told, "", ok_on(1), told, told] { expect clients[index].read() == reply }
+    expect clients[0].ask("leave") == ok_on(1) and clients[1].read() == told
+  })
+}
+
 test "a shutdown wakes nobody" with scenarios {
   with_daemon(() => {
     var busy = joined("busy"), sleeper = joined("sleeper")

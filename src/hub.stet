@@ -3,7 +3,7 @@
 must not panic  // The hub is shared state, so a panic here would end the daemon.
 
 import time
-import ./outcomes { Outcomes }
+import ./outcomes { Outcome, Outcomes }
 import ./processes { Lookup, OsProcess }
 import ./protocol { Reply, Request, When, time_of }
 import ./refusal { Refusal }
@@ -43,6 +43,10 @@ data Details {
   is_cut_off: Bool = false,  // The daemon closed the connection that owned it.
 }
 
+// A participant's `wait`. The outcome is kept here from the moment that the target goes, since its
+// name may be taken again before this participant's turn.
+data Wait { target: Text, deadline: Moment?, outcome: Outcome? = none }
+
 pub type Hub {
   timeline: Timeline,
   details: Map<Text, Details> = Map(),
@@ -50,6 +54,7 @@ pub type Hub {
   waiters: Map<Text, ClientId> = Map(),  // the connection that each waiting participant waits on
   settling: Set<ClientId> = Set(),  // the testers that are waiting for the clock to come to rest
   watched: Set<OsProcess> = Set(),
+  waits: Map<Text, Wait> = Map(),             // for each participant that's in `wait`
   tester_waits: Map<ClientId, Text> = Map(),  // the name that each tester in `wait` is waiting for
   outcomes: Outcomes = Outcomes.new(),
 }
@@ -57,7 +62,8 @@ pub type Hub {
   claim every name: Text { @details.has(name) == @timeline.participants.has(name) }
   // A participant is waiting exactly when a connection waits for it, and that one speaks for it.
   claim every name: Text {
-    @waiters.has(name) == (@timeline.activity(name) is some(:sleeping(_) | :receiving(_)))
+    @waiters.has(name)
+      == (@timeline.activity(name) is some(:sleeping(_) | :receiving(_) | :waiting(_)))
   }
   claim every name, waiter in @waiters { speaks_for(self, waiter, name) }
   // A connection speaks only for a participant that has joined, and is still here.
@@ -252,6 +258,7 @@ pub fn Hub.disconnect(edit self, client: ClientId, closer: Closer) -> List<Effec
   // Whatever started the wait is running again, as a script is after its command was killed.
   if @roles.get(client)?.name() is some(name) and @waiters.get(name) == client {
     @waiters.swap_remove(name)
+    @waits.swap_remove(name)
     @timeline.cancel_wait(name)
     @details[name].holding_since = Clock.monotonic()
   }
@@ -544,15 +551,24 @@ fn Hub.receive(edit self, client: ClientId, when: When?) -> Reply? {
   none
 }
 
-// `finish` answers the wait, even if the name has already gone.
+// Even if the name has already gone, that's left to `finish`, so it makes no difference which came
+// first.
 fn Hub.wait(edit self, client: ClientId, target: Str, when: When?) {
-  if @is_participant(client) { fail Refusal.not_tester }
-  if when is not none { fail Refusal.not_joined }
   if not @timeline.participants.has(target) and @outcomes.get(target) is none {
     fail Refusal.unknown_name
   }
 
-  @tester_waits[client] = target
+  if not @is_participant(client) and when is none {
+    @tester_waits[client] = target
+    return
+  }
+
+  name = @participant(client)
+  if name == target { fail Refusal.own_name }
+  deadline = when.map(given => given.resolve(@timeline.now))
+  @timeline.wait(name, deadline)
+  @waits[name] = Wait { target, deadline }
+  @waiters[name] = client
 }
 
 // A quick child may have joined, and even left, before its parent asks for this.
@@ -641,6 +657,7 @@ fn Hub.remove(edit self, name: Str, edit effects: List<Effect>) {
   log_unread(name, @timeline.participants[name].inbox.size, edit effects)
   @timeline.leave(name)
   @details.swap_remove(name)
+  @waits.swap_remove(name)
   @outcomes.record(name, :left)
   for _, edit role in @roles {
     if role.name() == name { role = :former }
@@ -651,17 +668,31 @@ fn Hub.remove(edit self, name: Str, edit effects: List<Effect>) {
 
 // Any change may have taken a name away or freed the clock, so each one ends here.
 fn Hub.finish(edit self, edit effects: List<Effect>) {
+  @release_waits()
   @answer_tester_waits(edit effects)
   @outcomes.forget_old()
   @move_clock(edit effects)
 }
 
+// Gives each participant that's waiting for a name which has gone its outcome, and makes it due.
+fn Hub.release_waits(edit self) {
+  released =
+    @waits.filter((_, wait) => wait.outcome is none and not @timeline.participants.has(wait.target))
+  for name, wait in released {
+    @waits[name].outcome = @remembered(wait.target)
+    @timeline.make_due(name)
+  }
+}
+
 fn Hub.answer_tester_waits(edit self, edit effects: List<Effect>) {
   for tester, target in @tester_waits.filter((_, name) => not @timeline.participants.has(name)) {
-    outcome = @outcomes.get(target) else panic("a name that's waited for is remembered")
     @tester_waits.swap_remove(tester)
-    effects.push(:reply(tester, :ended(@timeline.now, outcome)))
+    effects.push(:reply(tester, :ended(@timeline.now, @remembered(target))))
   }
+}
+
+fn Hub.remembered(self, target: Str) -> Outcome {
+  @outcomes.get(target) else panic("a name that's waited for is present or remembered")
 }
 
 fn Hub.move_clock(edit self, edit effects: List<Effect>) {
@@ -694,7 +725,12 @@ fn Hub.move_clock(edit self, edit effects: List<Effect>) {
 
   if @timeline.advance() is some(woken) {
     waiter = @waiters.swap_remove(woken) else panic("a waiting participant has a connection")
-    @end_wait(woken, waiter, :ok(@timeline.now), edit effects)
+    reply: Reply = match @waits.swap_remove(woken)?.outcome {
+      some(outcome) => :ended(@timeline.now, outcome)
+      none => :ok(@timeline.now)
+    }
+
+    @end_wait(woken, waiter, reply, edit effects)
   }
 
   if not @settling.is_empty() and not @timeline.is_held() {
@@ -744,6 +780,7 @@ pub fn Hub.status_cost(self) -> Int {
     bytes = bytes.saturating_add(256 + 2 * name.size + (details.announced_by?.size else 0))
   }
 
+  for _, wait in @waits { bytes = bytes.saturating_add(wait.target.size) }
   bytes
 }
 
@@ -759,6 +796,7 @@ fn Hub.entry(self, name: Str) -> Entry {
 
   participant = @timeline.participants[name]
   details = @details[name]
+  wait = @waits.get(name)
   held_for = Clock.monotonic() - details.holding_since
   Entry {
     name,
@@ -767,8 +805,10 @@ fn Hub.entry(self, name: Str) -> Entry {
       :busy => :busy
       :sleeping(_) => :sleeping
       :receiving(_) => :receiving
+      :waiting(_) => :waiting
     },
-    until: participant.activity.wake_time(),
+    waits_for: wait?.target,
+    until: if wait is some(asked) { asked.deadline } else { participant.activity.wake_time() },
     held_ms: if participant.activity.holds_clock() { held_for.ms() } else { none },
     pid: details.process?.pid,
     announced_by: details.announced_by,

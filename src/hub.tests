@@ -5,13 +5,16 @@ import ./outcomes { Outcome }
 
 const names: List<Text> = ["a", "b", "c"]
 
-type Doing = absent | expected | working | asleep | listening
+type Doing = absent | expected | working | asleep | listening | following
+
+data Following { target: Int, deadline: Int?, news: Outcome? = none }
 
 data Person {
   doing: Doing = :absent,
   due: Int? = none,
   round: Int = 0,  // which of that hour's rounds it's due in
   mail: List<Message> = [],
+  follows: Following? = none,
   process: OsProcess? = none,
   parent: Text? = none,
   began_to_hold: Int = 0,  // in real seconds
@@ -82,7 +85,13 @@ fn Model.end_waits(edit self, who: Int?, reply: Reply) {
 }
 
 fn Model.set_to_work(edit self, who: Int) {
-  @people[who] = Person { ..@people[who], doing: :working, due: none, began_to_hold: @real_seconds }
+  @people[who] = Person {
+    ..@people[who],
+    doing: :working,
+    due: none,
+    follows: none,
+    began_to_hold: @real_seconds,
+  }
 }
 
 fn Model.depart(edit self, who: Int) {
@@ -101,6 +110,20 @@ fn Model.depart(edit self, who: Int) {
   @outcomes[who] = outcome
   for client, connection in copy @connections {
     if connection.waits_for == who { @reply(client, :ended(moment(@hour), outcome)) }
+  }
+
+  for follower in 0..names.size {
+    if @people[follower].follows?.target == who { @break_news(follower, outcome) }
+  }
+}
+
+// One that's already due keeps its round, and only the first news counts.
+fn Model.break_news(edit self, who: Int, outcome: Outcome) {
+  edit person = @people[who]
+  if edit person.follows is some(following) and following.news is none { following.news = outcome }
+  if person.due != @hour {
+    person.due = @hour
+    person.round = @round + 1
   }
 }
 
@@ -145,12 +168,22 @@ fn Model.begin_wait(edit self, client: ClientId, doing: Doing, until: When?) -> 
 }
 
 fn Model.wait(edit self, client: ClientId, target: Int, until: When?) -> Reply? {
-  if @connections[client].speaks_for is not none { fail Refusal.not_tester }
-  if until is not none { fail Refusal.not_joined }
-  if @people[target].doing is :absent {
-    return :ended(moment(@hour), @outcomes[target] else fail Refusal.unknown_name)
+  outcome: Outcome? = if @people[target].doing is :absent {
+    @outcomes[target] else fail Refusal.unknown_name
+  } else {
+    none
   }
 
+  if @connections[client].speaks_for is some(who) {
+    if who == target { fail Refusal.own_name }
+    _ = @begin_wait(client, :following, until)
+    @people[who].follows = Following { target, deadline: @people[who].due }
+    if outcome is some(news) { @break_news(who, news) }
+    return none
+  }
+
+  if until is not none { fail Refusal.not_joined }
+  if outcome is some(news) { return :ended(moment(@hour), news) }
   @connections[client].waits_for = target
   none
 }
@@ -259,7 +292,8 @@ fn Model.tick(edit self) {
     if @people.find_where(person => person.due == @hour and person.round == round) is some(who) {
       @round = @people[who].round
       if @stops_at_next_wake_up and @hour > began { @limit_to(@hour) }
-      @end_waits(who, @ok())
+      news = @people[who].follows?.news
+      @end_waits(who, if news is some(outcome) { :ended(moment(@hour), outcome) } else { @ok() })
       return @set_to_work(who)
     }
 
@@ -292,8 +326,10 @@ fn Model.status(self) -> Status {
         :working => :busy
         :asleep => :sleeping
         :listening => :receiving
+        :following => :waiting
       },
-      until: person.due.map(moment),
+      waits_for: person.follows.map(following => copy names[following.target]),
+      until: (if person.follows is some(asked) { asked.deadline } else { person.due }).map(moment),
       held_ms: if is_holding { (@real_seconds - person.began_to_hold) * 1000 } else { none },
       pid: person.process?.pid,
       announced_by: person.parent,
@@ -342,7 +378,7 @@ fn Trial.draw_request(edit self, is_for_participant: Bool) -> Request {
   maybe_when: When? = if @rng.below(3) == 0 { none } else { when }
 
   // Most of a participant's requests are waits, or someone would nearly always hold the clock.
-  match @rng.below(if is_for_participant { 72 } else { 32 }) {
+  match @rng.below(if is_for_participant { 82 } else { 32 }) {
     0..=4 => :join(name)
     5..=9 => :act_as(name)
     10 => :announce(name)
@@ -359,7 +395,7 @@ fn Trial.draw_request(edit self, is_for_participant: Bool) -> Request {
     26..=27 | 35..=41 => :send(name, "sent after {@model.real_seconds} s")
     28 | 42..=53 => :receive(maybe_when)
     29 => :wait(name, none)
-    30 => :wait(name, maybe_when)
+    30 | 54..=63 => :wait(name, maybe_when)
     else => :sleep(when)
   }
 }
@@ -449,4 +485,47 @@ test "a process that the daemon can't see can be neither watched nor detached" {
   _ = hub.submit(2, :join("a"), :hidden)
   expect hub.submit(2, :detach, :hidden) == [:reply(2, :error(:hidden_process))]
   expect hub.status().held_by == ["a", "child"]
+}
+
+const cast: List<Text> = ["a", "b", "c", "d", "e"]
+
+// Each of the cast has a connection whose number is its place in that list.
+fn Hub.ask_in_order(edit self, moves: [(ClientId, Request)]) -> Map<ClientId, Reply> {
+  var replies = Map<ClientId, Reply>()
+  for (client, request) in moves {
+    for to, reply in output_of(@submit(client, request, :hidden)).replies { replies[to] = reply }
+  }
+
+  replies
+}
+
+fn draw_move(edit rng: random.Rng, client: ClientId) -> Request {
+  when = When.after(1h * rng.below(2))
+  other = cast[(client + 1 + rng.below(cast.size - 1)) % cast.size]
+  match rng.below(6) {
+    0..=1 => :leave
+    2 => :sleep(when)
+    3 => :wait(other, none)
+    else => :wait(other, when)
+  }
+}
+
+test "the order of waking doesn't depend on whether a wait or a leave came first" (seed: u64) {
+  var rng = random.new(seed), one = Hub.new(Moment.epoch()), other = Hub.new(Moment.epoch())
+  for turn in 0..100 {
+    // Some of those who have left come back, so that several are busy at once.
+    for client, name in cast {
+      if one.timeline.participants.has(name) or (turn > 0 and rng.below(2) == 0) { continue }
+      expect one.submit(client, :join(name), :hidden) == other.submit(client, :join(name), :hidden)
+    }
+
+    var moves = List<(ClientId, Request)>()
+    for client, name in cast {
+      if one.timeline.activity(name) == :busy { moves.push((client, draw_move(edit rng, client))) }
+    }
+
+    replies = one.ask_in_order(moves)
+    rng.shuffle(edit moves)
+    expect other.ask_in_order(moves) == replies and other.status() == one.status()
+  }
 }

@@ -6,7 +6,7 @@ spec fn speaks_for(hub: Hub, client: ClientId, name: Str) -> Bool {
 }
 
 spec fn has_joined(hub: Hub, name: Str) -> Bool {
-  hub.timeline.activity(name) is some(:busy | :sleeping(_) | :receiving(_))
+  hub.timeline.activity(name) is some(:busy | :sleeping(_) | :receiving(_) | :waiting(_))
 }
 
 spec fn is_unchanged(before: Hub, after: Hub, name: Str) -> Bool {

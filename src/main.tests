@@ -191,6 +191,25 @@ test "a tester's wait prints how a name went, and neither holds nor moves the cl
   })
 }
 
+test "a script waits for another, or exits with 3 at its deadline" with scenarios {
+  with_daemon(() => {
+    _parent = join("parent")
+    _kid = join("kid")
+    _sleep = start_command("PRETEND_NAME=kid sleep 2d")
+    expect run_command("resume") == CommandResult {}
+    expect run_command("PRETEND_NAME=parent wait kid 1d") == CommandResult { exit_code: 3 }
+    expect run_command("now") == printed("2027-01-02T00:00:00.000Z")
+    expect run_command("PRETEND_NAME=parent wait parent") == failed(1, Refusal.own_name.explanation)
+
+    wait = start_command("PRETEND_NAME=parent wait kid")
+    expect wait.wait_for_exit(1m) is none
+    expect run_command("status").stdout.ends_with("\n  parent: waiting for kid to end\n")
+    expect run_command("PRETEND_NAME=kid leave") == CommandResult {}
+    expect wait.wait_for_exit(1s) == 0 and wait.stdout() == "left\n"
+    expect run_command("now") == printed("2027-01-03T00:00:00.000Z")
+  })
+}
+
 test "a wait that takes too long shows the status" with scenarios {
   with_daemon(() => {
     expect run_command("announce child") == CommandResult {}

@@ -12,6 +12,7 @@ pub table Refusal | explanation: Str {
   has_left        | "the participant has left"
   name_taken      | "that name is in use"
   unknown_name    | "nobody has that name"
+  own_name        | "a participant can't wait for itself"
   not_arrived     | "that child hasn't joined yet"
   has_arrived     | "that participant has joined, so it isn't lost"
   hidden_process  | "the daemon can't see that process"

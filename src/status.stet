@@ -9,11 +9,12 @@ pub data Status {
   participants: List<Entry>,  // in order of name
 }
 
-pub type State = announced | busy | sleeping | receiving
+pub type State = announced | busy | sleeping | receiving | waiting
 
 pub data Entry {
   name: Text,
   state: State,
+  waits_for: Text? = none,
   until: Moment? = none,
   held_ms: Int? = none,  // how long it has been holding the clock, in real time
   pid: Int? = none,
@@ -22,7 +23,7 @@ pub data Entry {
 }
 
 Status is Json
-Entry is Json
+Entry is Json { waits_for as "for" }
 
 // Passes `add` what `json.encode` would return, with no more than one participant at a time.
 pub fn Status.encode_in_parts<E>(self, add: fn(Str) fails E) {
@@ -66,10 +67,12 @@ table describe_state(state: State) -> Str {
   :busy      => "busy"
   :sleeping  => "asleep"
   :receiving => "waiting for a message"
+  :waiting   => "waiting"
 }
 
 fn Entry.describe(self) -> Text {
   var words: Text = describe_state(@state)
+  if @waits_for is some(target) { words.add(" for {target} to end") }
   if @until is some(until) { words.add(" until {time.format(until)}") }
   if @held_ms is some(ms) {
     words.add(" for {time.format_duration(Duration.from_ms(ms))}")
@@ -92,6 +95,8 @@ test "the holders come first, and then a line for each participant" {
       Entry { name: "b", state: :announced, held_ms: 20, announced_by: "a", unread: 2 },
       Entry { name: "c", state: :sleeping, until: now + 1h },
       Entry { name: "d", state: :receiving },
+      Entry { name: "e", state: :waiting, waits_for: "c" },
+      Entry { name: "f", state: :waiting, waits_for: "c", until: now + 1h },
     ],
   }
 
@@ -102,5 +107,7 @@ test "the holders come first, and then a line for each participant" {
       b: yet to join for 20ms, announced by a, 2 unread
       c: asleep until 1970-01-01T01:00:00.000Z
       d: waiting for a message
+      e: waiting for c to end
+      f: waiting for c to end until 1970-01-01T01:00:00.000Z
     """
 }

@@ -7,25 +7,26 @@ pub type Activity =
   | busy
   | sleeping(until: Moment)
   | receiving(until: Moment?)  // waiting for a message, perhaps with a deadline
+  | waiting(until: Moment?)    // waiting for another name to go, and due at that time if it has one
 
 pub fn Activity.holds_clock(self) -> Bool {
   claim result == (self is :busy | :announced)
 
   match self {
     :announced | :busy => true
-    :sleeping(_) | :receiving(_) => false
+    :sleeping(_) | :receiving(_) | :waiting(_) => false
   }
 }
 
 pub fn Activity.wake_time(self) -> Moment? {
   claim every at: Moment {
-    (result == at) == (self == :sleeping(at) or self == :receiving(at))
+    (result == at) == (self == :sleeping(at) or self == :receiving(at) or self == :waiting(at))
   }
 
   match self {
     :announced | :busy => none
     :sleeping(until) => until
-    :receiving(deadline) => deadline
+    :receiving(deadline) | :waiting(deadline) => deadline
   }
 }
 
@@ -70,7 +71,9 @@ pub type Timeline {
   // Those in the round are due now, so the time can't move until it's over.
   claim every name: Text {
     if @round.has(name) {
-      @activity(name) == :sleeping(@now) or @activity(name) == :receiving(@now)
+      @activity(name) == :sleeping(@now)
+        or @activity(name) == :receiving(@now)
+        or @activity(name) == :waiting(@now)
     }
   }
   // Nobody is left waiting for a message that has already been sent.
@@ -236,9 +239,29 @@ pub fn Timeline.receive(edit self, name: Str, until: Moment?) -> Message? {
   message
 }
 
+// Begins a wait that no message ends. It lasts until its deadline, or until `make_due`.
+pub fn Timeline.wait(edit self, name: Str, until: Moment?) {
+  claim succeeds == ((old self).activity(name) == :busy and (until else @now) >= @now)
+  claim if fails { identical(self, old self) } else { @activity(name) == :waiting(until) }
+  claim others_unchanged(old self, self, name)
+
+  @check_is_busy(name)
+  if until is some(deadline) and deadline < @now { fail Refusal.past }
+  @participants[name].activity = :waiting(until)
+}
+
+// The wait keeps its place if it's in this round, and otherwise goes in the next.
+pub fn Timeline.make_due(edit self, name: Str) {
+  require @activity(name) is some(:waiting(_))
+  claim @activity(name) == :waiting(@now) and identical(@round, old @round)
+  claim others_unchanged(old self, self, name)
+
+  @participants[name].activity = :waiting(@now)
+}
+
 // Makes a waiting participant busy again, without waking it.
 pub fn Timeline.cancel_wait(edit self, name: Str) {
-  require @activity(name) is some(:sleeping(_) | :receiving(_))
+  require @activity(name) is some(:sleeping(_) | :receiving(_) | :waiting(_))
   claim @activity(name) == :busy
   claim others_unchanged(old self, self, name)
 

@@ -79,7 +79,7 @@ fn Timeline.disturb(edit self, move: Move) {
   if move.kills is some(name) and @activity(name) != :busy { @cancel_wait(name) }
 }
 
-fn Timeline.wait(edit self, move: Move) {
+fn Timeline.let_go(edit self, move: Move) {
   if move.is_sleep { return @sleep(move.name, @now + move.length) }
   while @receive(move.name, @now + move.length) is not none {}
 }
@@ -92,7 +92,7 @@ test "no program can keep one that's due waiting for more than a round" (seed: u
   for _ in 0..200 {
     move = draw_move(edit rng, rng.choice(timeline.busy_names()) else panic("the clock stalled"))
     timeline.disturb(move)
-    timeline.wait(move)
+    timeline.let_go(move)
 
     // A wait for the present time also has to let the round that's under way finish.
     under_way = cast.filter(name => move.length == 0s and timeline.is_due(name))
@@ -122,7 +122,7 @@ test "the order of waking doesn't depend on which busy program asked first" (see
 fn Timeline.wait_in_order(edit self, moves: [Move]) -> List<Text> {
   var woken = List<Text>()
   for move in moves {
-    @wait(move)
+    @let_go(move)
     if @advance() is some(name) { woken.push(name) }
   }
 

@@ -92,7 +92,7 @@ def check_shutdown(server, cleanups, wait, kill, action):
     assert a.helper.read() == ""
 
 
-WAITS = ["sleep 1h", "receive 1h"]
+WAITS = ["sleep 1h", "receive 1h", "wait b 1h"]
 ACTIONS = ["send a hello", "sleep 3h", "receive", "leave", "close owner", "exit"]
 
 for case in itertools.product(WAITS, ["close helper", "close owner", "exit"], ACTIONS):
