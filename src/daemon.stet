@@ -31,6 +31,7 @@ shared port Shared = State {
   disconnect,
   owns_busy_participant,
   has_busy_participant_in,
+  is_anyone_ending,
   status_cost,
   send_cost,
   has_reply,
@@ -51,8 +52,14 @@ fn State.connect(edit self) -> ClientId {
   @last_client
 }
 
-fn State.submit(edit self, client: ClientId, request: Request, process: Lookup) {
-  @apply(@hub.submit(client, request, process))
+fn State.submit(
+  edit self,
+  client: ClientId,
+  request: Request,
+  process: Lookup,
+  keeper: OsProcess?,
+) {
+  @apply(@hub.submit(client, request, process, keeper))
 }
 
 fn State.disconnect(edit self, client: ClientId, closer: Closer) {
@@ -67,6 +74,8 @@ fn State.owns_busy_participant(self, client: ClientId) -> Bool {
 fn State.has_busy_participant_in(self, process: OsProcess) -> Bool {
   @hub.has_busy_participant_in(process)
 }
+
+fn State.is_anyone_ending(self) -> Bool { @hub.is_anyone_ending() }
 
 fn State.status_cost(self) -> Int { @hub.status_cost() }
 
@@ -181,17 +190,23 @@ fn read_request(edit connection: listener.Connection) -> List<u8>? {
 fn answer_next_request(edit connection: listener.Connection, client: ClientId) -> Reply {
   line = read_request(edit connection) else return :error(:too_long)
   request = protocol.parse_request(line) catch refusal { return :error(refusal) }
+  if request is :status { wait_for_keepers() }
   if not has_room_for(request) { return :error(:full) }
 
   process: Lookup = match request {
-    :join(_) => processes.peer(connection.socket)
+    :join(_) | :spawn(_) | :report(_, _) => processes.peer(connection.socket)
     :watch(_, pid) => processes.named_by_peer(connection.socket, pid)
     else => :hidden
   }
 
+  keeper = match process {
+    :found(found) if request is :spawn(_) => processes.keeper_of(found)
+    else => none
+  }
+
   deadline = Clock.monotonic() + departure_wait
   loop {
-    Shared.submit(client, request, process)
+    Shared.submit(client, request, process, keeper)
     reply = wait_for_reply(edit connection, client)
     is_in_the_way = reply is :error(:name_taken | :not_busy)
     if not is_in_the_way or Clock.monotonic() >= deadline or tasks.sleep(5ms) is not :woke {
@@ -200,10 +215,16 @@ fn answer_next_request(edit connection: listener.Connection, client: ClientId) -
   }
 }
 
+// A status that's asked for after a spawned program has ended should show how it did.
+fn wait_for_keepers() {
+  deadline = Clock.monotonic() + departure_wait
+  while Shared.is_anyone_ending() and Clock.monotonic() < deadline and tasks.sleep(5ms) is :woke {}
+}
+
 fn has_room_for(request: Request) -> Bool {
   match request {
     :send(to, _) => config.has_memory_for_growth(Shared.send_cost(to))
-    :announce(_) => config.has_memory_for_growth()
+    :announce(_) | :spawn(_) => config.has_memory_for_growth()
     :status => has_room_for_status(Shared.status_cost())
     else => true
   }

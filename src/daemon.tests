@@ -577,7 +577,7 @@ test "a name that stays taken is refused after 250 ms" with scenarios {
 test "a reply isn't kept for a connection that has gone" {
   var state = State { hub: Hub.new(Moment.epoch()) }
   client = state.connect()
-  state.submit(client, :now, :hidden)
+  state.submit(client, :now, :hidden, none)
   expect state.has_reply(client)
   state.disconnect(client, each(Closer.all))
   expect state.replies.is_empty()

@@ -54,6 +54,7 @@ pub type Hub {
   waiters: Map<Text, ClientId> = Map(),  // the connection that each waiting participant waits on
   settling: Set<ClientId> = Set(),  // the testers that are waiting for the clock to come to rest
   watched: Set<OsProcess> = Set(),
+  keepers: Map<Text, OsProcess> = Map(),      // the parent that reports each spawned program's end
   waits: Map<Text, Wait> = Map(),             // for each participant that's in `wait`
   tester_waits: Map<ClientId, Text> = Map(),  // the name that each tester in `wait` is waiting for
   outcomes: Outcomes = Outcomes.new(),
@@ -106,8 +107,15 @@ pub fn Hub.new(start: Moment, is_stopped: Bool = false) -> Hub {
 }
 
 // Each request gets one reply, now or from a later call. A client sends no other until then.
-// `process` is the caller's for a `join`, and the one that's named for a `watch`.
-pub fn Hub.submit(edit self, client: ClientId, request: Request, process: Lookup) -> List<Effect> {
+// `process` is the caller's for a `join`, a `spawn` or a `report`, and the one that's named for a
+// `watch`. `keeper` is the caller's parent for a `spawn`.
+pub fn Hub.submit(
+  edit self,
+  client: ClientId,
+  request: Request,
+  process: Lookup,
+  keeper: OsProcess? = none,
+) -> List<Effect> {
   claim if owed(old self, client) == 0 {
     every each: ClientId {
       balance(self, result, each) == owed(old self, each) + if each == client { 1 } else { 0 }
@@ -203,7 +211,10 @@ pub fn Hub.submit(edit self, client: ClientId, request: Request, process: Lookup
   claim every each in @watched { (old @watched).has(each) or result.has(:watch(each)) }
 
   var effects = List<Effect>()
-  reply = @carry_out(client, request, process, edit effects) catch refusal { Reply.error(refusal) }
+  reply = @carry_out(client, request, process, keeper, edit effects) catch refusal {
+    Reply.error(refusal)
+  }
+
   if reply is some(ready) { effects.push(:reply(client, ready)) }
   spec between = self
   @finish(edit effects)
@@ -265,7 +276,7 @@ pub fn Hub.disconnect(edit self, client: ClientId, closer: Closer) -> List<Effec
 
   if @roles.get(client) is some(:owner(name)) {
     match closer {
-      :peer => @remove(copy name, edit effects)
+      :peer => @remove(copy name, :left, edit effects)
       :daemon => {
         @details[name].is_cut_off = true
         effects.push(:log("{name} was cut off, and stays until it leaves or its process ends"))
@@ -316,11 +327,7 @@ pub fn Hub.process_ended(edit self, process: OsProcess) -> List<Effect> {
     invariant every each: ClientId { keeps_role(old self, self, each) }
     invariant keeps_round(old self, self)
 
-    if @timeline.activity(name) == :announced {
-      @report_lost(name, edit effects) catch _ { panic("an announced child can be reported lost") }
-    } else {
-      @remove(name, edit effects)
-    }
+    @see_off(name, process, edit effects)
   }
 
   @watched.swap_remove(process)
@@ -338,13 +345,35 @@ pub fn Hub.process_ended(edit self, process: OsProcess) -> List<Effect> {
   effects
 }
 
+// Deals with a name whose process has ended. Only a spawned program's keeper knows how it did, so
+// that name holds the clock until the keeper reports or ends too.
+fn Hub.see_off(edit self, name: Str, process: OsProcess, edit effects: List<Effect>) {
+  if @timeline.activity(name) == :announced {
+    @report_lost(name, edit effects) catch _ { panic("an announced child can be reported lost") }
+    return
+  }
+
+  keeper = @keepers.get(name) else return @remove(name, :left, edit effects)
+  if keeper == process { return @remove(name, :unknown, edit effects) }
+  @timeline.begin_to_end(name)
+  @details[name].holding_since = Clock.monotonic()
+  @release_connections(name, edit effects)
+  @tie_to_process(name, keeper, edit effects)
+}
+
+pub fn Hub.is_anyone_ending(self) -> Bool {
+  @keepers.any((name, _) => @timeline.activity(name) == :ending)
+}
+
 // Says whether this connection's hang-up would take away a participant that holds the clock.
 pub fn Hub.owns_busy_participant(self, client: ClientId) -> Bool {
   @roles.get(client) is some(:owner(name)) and @timeline.activity(name) == :busy
 }
 
 pub fn Hub.has_busy_participant_in(self, process: OsProcess) -> Bool {
-  @details.any((name, details) => details.process == process and @timeline.activity(name) == :busy)
+  @details.any((name, details) => {
+    details.process == process and @timeline.activity(name) is some(:busy | :ending)
+  })
 }
 
 // Returns none if the reply has to wait. The claims are `submit`'s, as they stand before `finish`
@@ -354,6 +383,7 @@ fn Hub.carry_out(
   client: ClientId,
   request: Request,
   process: Lookup,
+  keeper: OsProcess?,
   edit effects: List<Effect>,
 ) -> Reply? {
   claim if owed(old self, client) == 0 {
@@ -451,7 +481,7 @@ fn Hub.carry_out(
     }
     :act_as(name) => @act_as(client, name)
     :detach => @detach(client)
-    :leave => @remove(@participant(client), edit effects)
+    :leave => @remove(@participant(client), :left, edit effects)
     :sleep(when) => {
       name = @participant(client)
       @timeline.sleep(name, when.resolve(@timeline.now))
@@ -471,6 +501,12 @@ fn Hub.carry_out(
     }
     :watch(child, _) => @watch(child, process, edit effects)
     :lost(child) => @report_lost(child, edit effects)
+    :spawn(name) => @spawn(client, name, process, keeper, edit effects)
+    :report(name, outcome) => {
+      :found(caller) = process else fail Refusal.hidden_process
+      if @keepers.get(name) != caller { fail Refusal.unknown_name }
+      @remove(name, outcome, edit effects)
+    }
     :stop(when) => @timeline.set_pace(:stop_at(when.resolve(@timeline.now)))
     :step(none) => return @settle(client, :step_once)
     :step(some(when)) => return @settle(client, :step_to(when.resolve(@timeline.now)))
@@ -491,12 +527,31 @@ fn Hub.join(edit self, client: ClientId, name: Str) {
   @roles[client] = :owner(name)
 }
 
+// The caller is about to become the program. Its connection gets no role, since that will close.
+fn Hub.spawn(
+  edit self,
+  client: ClientId,
+  name: Str,
+  process: Lookup,
+  keeper: OsProcess?,
+  edit effects: List<Effect>,
+) {
+  _ = @speaker(client)
+  if @timeline.participants.has(name) { fail Refusal.name_taken }
+  (:found(program), some(parent)) = (process, keeper) else fail Refusal.hidden_process
+  @timeline.join(name)
+  @details[name] = Details { holding_since: Clock.monotonic() }
+  @keepers[name] = parent
+  @tie_to_process(name, program, edit effects)
+}
+
 fn Hub.act_as(edit self, client: ClientId, name: Str) {
   claim every each: ClientId { owed(self, each) == owed(old self, each) }
 
   if @is_participant(client) { fail Refusal.has_joined }
   activity = @timeline.activity(name) else fail Refusal.unknown_name
   if activity is :announced { fail Refusal.not_arrived }
+  if activity is :ending { fail Refusal.unknown_name }
   @roles[client] = :helper(name)
 }
 
@@ -642,8 +697,7 @@ fn log_unread(name: Str, count: Int, edit effects: List<Effect>) {
   }
 }
 
-// Its connections lose their roles, so that they can't speak for whoever takes the name next.
-fn Hub.remove(edit self, name: Str, edit effects: List<Effect>) {
+fn Hub.remove(edit self, name: Str, outcome: Outcome, edit effects: List<Effect>) {
   proved require has_joined(self, name)
   claim has_departed(old self, self, effects, name) and others_unchanged(old self, self, name)
   claim every each: ClientId {
@@ -657,8 +711,14 @@ fn Hub.remove(edit self, name: Str, edit effects: List<Effect>) {
   log_unread(name, @timeline.participants[name].inbox.size, edit effects)
   @timeline.leave(name)
   @details.swap_remove(name)
+  @keepers.swap_remove(name)
+  @outcomes.record(name, outcome)
+  @release_connections(name, edit effects)
+}
+
+// Its connections lose their roles, so that they can't speak for whoever takes the name next.
+fn Hub.release_connections(edit self, name: Str, edit effects: List<Effect>) {
   @waits.swap_remove(name)
-  @outcomes.record(name, :left)
   for _, edit role in @roles {
     if role.name() == name { role = :former }
   }
@@ -802,7 +862,7 @@ fn Hub.entry(self, name: Str) -> Entry {
     name,
     state: match participant.activity {
       :announced => :announced
-      :busy => :busy
+      :busy | :ending => :busy
       :sleeping(_) => :sleeping
       :receiving(_) => :receiving
       :waiting(_) => :waiting
@@ -810,7 +870,7 @@ fn Hub.entry(self, name: Str) -> Entry {
     waits_for: wait?.target,
     until: if wait is some(asked) { asked.deadline } else { participant.activity.wake_time() },
     held_ms: if participant.activity.holds_clock() { held_for.ms() } else { none },
-    pid: details.process?.pid,
+    pid: if participant.activity is :ending { none } else { details.process?.pid },
     announced_by: details.announced_by,
     unread: participant.inbox.size,
   }

@@ -5,7 +5,7 @@ import ./outcomes { Outcome }
 
 const names: List<Text> = ["a", "b", "c"]
 
-type Doing = absent | expected | working | asleep | listening | following
+type Doing = absent | expected | working | asleep | listening | following | dead
 
 data Following { target: Int, deadline: Int?, news: Outcome? = none }
 
@@ -16,6 +16,7 @@ data Person {
   mail: List<Message> = [],
   follows: Following? = none,
   process: OsProcess? = none,
+  keeper: OsProcess? = none,
   parent: Text? = none,
   began_to_hold: Int = 0,  // in real seconds
 }
@@ -94,19 +95,21 @@ fn Model.set_to_work(edit self, who: Int) {
   }
 }
 
-fn Model.depart(edit self, who: Int) {
+fn Model.silence(edit self, who: Int) {
+  @end_waits(who, :error(:has_left))
+  for _, edit connection in @connections {
+    if connection.speaks_for == who { connection = Connection { has_spoken_for_anyone: true } }
+  }
+}
+
+fn Model.depart(edit self, who: Int, outcome: Outcome) {
   person = replace(edit @people[who], Person {})
   if person.doing is :expected { @output.log.push("\"{names[who]}\" is lost") }
   if person.mail.size > 0 {
     @output.log.push("\"{names[who]}\" never read {person.mail.size} of its messages")
   }
 
-  @end_waits(who, :error(:has_left))
-  for _, edit connection in @connections {
-    if connection.speaks_for == who { connection = Connection { has_spoken_for_anyone: true } }
-  }
-
-  outcome: Outcome = if person.doing is :expected { :lost } else { :left }
+  @silence(who)
   @outcomes[who] = outcome
   for client, connection in copy @connections {
     if connection.waits_for == who { @reply(client, :ended(moment(@hour), outcome)) }
@@ -189,7 +192,13 @@ fn Model.wait(edit self, client: ClientId, target: Int, until: When?) -> Reply? 
 }
 
 // Returns none if the connection has to wait.
-fn Model.answer(edit self, client: ClientId, request: Request, process: Lookup) -> Reply? {
+fn Model.answer(
+  edit self,
+  client: ClientId,
+  request: Request,
+  process: Lookup,
+  keeper: OsProcess?,
+) -> Reply? {
   is_participant = @connections[client].speaks_for is not none
   match request {
     :now => {}
@@ -204,7 +213,7 @@ fn Model.answer(edit self, client: ClientId, request: Request, process: Lookup) 
         @set_to_work(who)
         if process is :found(found) { @watch(who, found) }
       } else {
-        if doing is :absent { fail Refusal.unknown_name }
+        if doing is :absent | :dead { fail Refusal.unknown_name }
         if doing is :expected { fail Refusal.not_arrived }
       }
 
@@ -215,7 +224,7 @@ fn Model.answer(edit self, client: ClientId, request: Request, process: Lookup) 
       if @people[@speaker(client)].process is none { fail Refusal.hidden_process }
       @connections[client].is_owner = false
     }
-    :leave => @depart(@speaker(client))
+    :leave => @depart(@speaker(client), :left)
     :sleep(when) => return @begin_wait(client, :asleep, when)
     :receive(until) => return @begin_wait(client, :listening, until)
     :wait(name, until) => return @wait(client, number_of(name), until)
@@ -223,7 +232,7 @@ fn Model.answer(edit self, client: ClientId, request: Request, process: Lookup) 
       to = number_of(name)
       message = Message { sender: @signature(client), text }
       match @people[to].doing {
-        :absent => fail Refusal.unknown_name
+        :absent | :dead => fail Refusal.unknown_name
         :listening => {
           @end_waits(to, :message(moment(@hour), message))
           @set_to_work(to)
@@ -239,14 +248,29 @@ fn Model.answer(edit self, client: ClientId, request: Request, process: Lookup) 
     :watch(name, _) => if @people[number_of(name)].doing is :expected {
       match process {
         :found(found) => @watch(number_of(name), found)
-        :ended => @depart(number_of(name))
+        :ended => @depart(number_of(name), :lost)
         :hidden => fail Refusal.hidden_process
       }
     }
     :lost(name) => match @people[number_of(name)].doing {
       :absent => fail Refusal.unknown_name
-      :expected => @depart(number_of(name))
+      :expected => @depart(number_of(name), :lost)
       else => fail Refusal.has_arrived
+    }
+    :spawn(name) => {
+      who = number_of(name)
+      _ = @signature(client)
+      if @people[who].doing is not :absent { fail Refusal.name_taken }
+      :found(found) = process else fail Refusal.hidden_process
+      if keeper is none { fail Refusal.hidden_process }
+      @people[who] = Person { keeper }
+      @set_to_work(who)
+      @watch(who, found)
+    }
+    :report(name, outcome) => {
+      :found(found) = process else fail Refusal.hidden_process
+      if @people[number_of(name)].keeper != found { fail Refusal.unknown_name }
+      @depart(number_of(name), outcome)
     }
     :stop(when) => @limit_to(@hour_of(when))
     :resume => @limit_to(none)
@@ -263,8 +287,14 @@ fn Model.answer(edit self, client: ClientId, request: Request, process: Lookup) 
   @ok()
 }
 
-fn Model.submit(edit self, client: ClientId, request: Request, process: Lookup) {
-  reply = @answer(client, request, process) catch refusal { Reply.error(refusal) }
+fn Model.submit(
+  edit self,
+  client: ClientId,
+  request: Request,
+  process: Lookup,
+  keeper: OsProcess?,
+) {
+  reply = @answer(client, request, process, keeper) catch refusal { Reply.error(refusal) }
   if reply is some(ready) { @reply(client, ready) } else { @connections[client].is_waiting = true }
 }
 
@@ -273,19 +303,31 @@ fn Model.hang_up(edit self, client: ClientId, closer: Closer) {
   who = connection.speaks_for else return
   if connection.is_waiting { @set_to_work(who) }
   if not connection.is_owner { return }
-  if closer is :peer { return @depart(who) }
+  if closer is :peer { return @depart(who, :left) }
   @output.log.push("\"{names[who]}\" was cut off, and stays until it leaves or its process ends")
 }
 
 fn Model.end_process(edit self, process: OsProcess) {
   @watched.retain(each => each != process)
   for who in 0..names.size {
-    if @people[who].process == process { @depart(who) }
+    person = @people[who]
+    if person.process != process { continue }
+    match (person.doing, person.keeper) {
+      (:expected, _) => @depart(who, :lost)
+      (_, none) => @depart(who, :left)
+      (:dead, _) => @depart(who, :unknown)
+      (_, some(keeper)) => {
+        @silence(who)
+        @set_to_work(who)
+        @people[who].doing = :dead
+        @watch(who, keeper)
+      }
+    }
   }
 }
 
 fn Model.tick(edit self) {
-  if @people.any(person => person.doing is :expected | :working) { return }
+  if @people.any(person => person.doing is :expected | :working | :dead) { return }
   began = @hour
   loop {
     round = @people.filter(person => person.due == @hour).map(person => person.round).min()
@@ -316,14 +358,14 @@ fn Model.status(self) -> Status {
   }
 
   for who, person in @people {
-    is_holding = person.doing is :expected | :working
+    is_holding = person.doing is :expected | :working | :dead
     if is_holding { status.held_by.push(names[who]) }
     status.participants.push(Entry {
       name: names[who],
       state: match person.doing {
         :absent => continue
         :expected => :announced
-        :working => :busy
+        :working | :dead => :busy
         :asleep => :sleeping
         :listening => :receiving
         :following => :waiting
@@ -331,7 +373,7 @@ fn Model.status(self) -> Status {
       waits_for: person.follows.map(following => copy names[following.target]),
       until: (if person.follows is some(asked) { asked.deadline } else { person.due }).map(moment),
       held_ms: if is_holding { (@real_seconds - person.began_to_hold) * 1000 } else { none },
-      pid: person.process?.pid,
+      pid: if person.doing is :dead { none } else { person.process?.pid },
       announced_by: person.parent,
       unread: person.mail.size,
     })
@@ -378,7 +420,7 @@ fn Trial.draw_request(edit self, is_for_participant: Bool) -> Request {
   maybe_when: When? = if @rng.below(3) == 0 { none } else { when }
 
   // Most of a participant's requests are waits, or someone would nearly always hold the clock.
-  match @rng.below(if is_for_participant { 82 } else { 32 }) {
+  match @rng.below(if is_for_participant { 88 } else { 38 }) {
     0..=4 => :join(name)
     5..=9 => :act_as(name)
     10 => :announce(name)
@@ -390,12 +432,14 @@ fn Trial.draw_request(edit self, is_for_participant: Bool) -> Request {
     21 => :settle
     22 => :now
     23 => :status
-    24 | 32 => :leave
-    25 | 33..=34 => :detach
-    26..=27 | 35..=41 => :send(name, "sent after {@model.real_seconds} s")
-    28 | 42..=53 => :receive(maybe_when)
+    24 | 38 => :leave
+    25 | 39..=40 => :detach
+    26..=27 | 41..=47 => :send(name, "sent after {@model.real_seconds} s")
+    28 | 48..=59 => :receive(maybe_when)
     29 => :wait(name, none)
-    30 | 54..=63 => :wait(name, maybe_when)
+    30 | 60..=69 => :wait(name, maybe_when)
+    31..=32 => :spawn(name)
+    33..=36 => :report(name, [Outcome.exited(0), :exited(1), :killed(9)][@rng.below(3)])
     else => :sleep(when)
   }
 }
@@ -430,7 +474,7 @@ fn output_of(effects: [Effect]) -> Output {
 fn Trial.take_step(edit self) -> Output {
   _ = tasks.sleep(1s)
   @model.real_seconds += 1
-  effects = if @rng.below(40) == 0 {
+  effects = if @rng.below(20) == 0 {
     process = @draw_process()
     @model.end_process(process)
     @hub.process_ended(process)
@@ -442,17 +486,26 @@ fn Trial.take_step(edit self) -> Output {
   } else {
     client = @draw_client()
     request = @draw_request(@model.connections[client].speaks_for is not none)
-    process = @draw_lookup()
-    @model.submit(client, request, process)
-    @hub.submit(client, request, process)
+    var process = @draw_lookup(), keeper: OsProcess? = @draw_process()
+    if keeper is some(drawn) and process == :found(drawn) { keeper = none }
+
+    // Most reports come from the right keeper.
+    if request is :report(name, _) and @model.people[number_of(name)].keeper is some(its) {
+      if @rng.below(4) > 0 { process = :found(its) }
+    }
+
+    @model.submit(client, request, process, keeper)
+    @hub.submit(client, request, process, keeper)
   }
 
   @model.tick()
   var output = output_of(effects), expected = replace(edit @model.output, Output {})
 
-  // Those who end with one process may be logged in any order.
+  // Those who end with one process may be logged, and have their keepers watched, in any order.
   output.log.sort()
   expected.log.sort()
+  output.watches.sort_by(each => each.start_time)
+  expected.watches.sort_by(each => each.start_time)
   expect output == expected
   expect @hub.status() == @model.status()
   output
@@ -465,7 +518,7 @@ test "the hub does the same as a plain model" (seed: u64) {
 
 test "a long comparison meets every refusal that the hub has, and moves the clock" {
   var trial = Trial { rng: random.new(1) }, refusals = Set<Refusal>(), messages = 0
-  for _ in 0..3000 {
+  for _ in 0..6000 {
     for _, reply in trial.take_step().replies {
       if reply is :error(refusal) { refusals.add(refusal) }
       if reply is :message(_, _) { messages += 1 }
@@ -487,13 +540,42 @@ test "a process that the daemon can't see can be neither watched nor detached" {
   expect hub.status().held_by == ["a", "child"]
 }
 
+const program = OsProcess { pid: 10, start_time: 0 }
+const its_keeper = OsProcess { pid: 9, start_time: 0 }
+
+fn Hub.ask(edit self, client: ClientId, request: Request) -> Map<ClientId, Reply> {
+  output_of(@submit(client, request, :hidden)).replies
+}
+
+test "a spawned program that dies asleep holds the clock until its outcome is known" {
+  var hub = Hub.new(Moment.epoch(), is_stopped: true)
+  _ = hub.submit(0, :spawn("kid"), :found(program), its_keeper)
+  _ = hub.ask_in_order([(1, :act_as("kid")), (1, :sleep(:after(9h))), (2, :join("parent"))])
+  expect hub.ask(2, :wait("kid", none)).is_empty()
+  expect hub.process_ended(program) == [:reply(1, :error(:has_left)), :watch(its_keeper)]
+  expect hub.ask(3, :step(:after(5h))).is_empty()
+
+  // What it left running can't free the clock, or hide the failure.
+  expect hub.ask(1, each(Request.leave, :sleep(:after(1h))))[1] == :error(:not_joined)
+  expect hub.ask(1, each(Request.act_as("kid"), :send("kid", "")))[1] is :error(_)
+  expect hub.ask(1, :lost("kid"))[1] == :error(:has_arrived)
+
+  outcome = each(Outcome.killed(9), :unknown)
+  effects = match outcome {
+    :unknown => hub.process_ended(its_keeper)
+    else => hub.submit(4, :report("kid", outcome), :found(its_keeper))
+  }
+
+  expect output_of(effects).replies[2] == :ended(Moment.epoch(), outcome)
+}
+
+// Each has a connection whose number is its place in this list.
 const cast: List<Text> = ["a", "b", "c", "d", "e"]
 
-// Each of the cast has a connection whose number is its place in that list.
 fn Hub.ask_in_order(edit self, moves: [(ClientId, Request)]) -> Map<ClientId, Reply> {
   var replies = Map<ClientId, Reply>()
   for (client, request) in moves {
-    for to, reply in output_of(@submit(client, request, :hidden)).replies { replies[to] = reply }
+    for to, reply in @ask(client, request) { replies[to] = reply }
   }
 
   replies

@@ -2,24 +2,35 @@
 
 const remembered_count = 10_000
 
-pub type Outcome = left | lost
+pub type Outcome =
+  | exited(code: u8)
+  | killed(signal: u8)
+  | unknown  // A spawned program ended, and its keeper never said how.
+  | lost
+  | left
 
 pub fn Outcome.describe(self) -> Text {
   match self {
-    :left => "left"
+    :exited(code) => "exited {code}"
+    :killed(signal) => "killed {signal}"
+    :unknown => "unknown"
     :lost => "lost"
+    :left => "left"
   }
 }
 
 pub fn parse_outcome(words: [Str]) -> Outcome? {
   match words {
-    ["left"] => :left
+    ["exited", code] => :exited(try u8.of(try code.to_int()))
+    ["killed", signal] => :killed(try u8.of(try signal.to_int()))
+    ["unknown"] => :unknown
     ["lost"] => :lost
+    ["left"] => :left
     else => none
   }
 }
 
-pub fn Outcome.is_success(self) -> Bool { self is :left }
+pub fn Outcome.is_success(self) -> Bool { self is :exited(0) | :left }
 
 // The latest outcome of each name, in two generations, so that the older can be dropped whole.
 pub type Outcomes { recent: Map<Text, Outcome> = Map(), older: Map<Text, Outcome> = Map() }

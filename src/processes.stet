@@ -32,6 +32,19 @@ pub fn named_by_peer(socket: net.Conn, pid: Pid) -> Lookup {
   if is_in_inner_namespace(status.utf8_lossy()) { :hidden } else { look_up(pid) }
 }
 
+// Finds the keeper of a process that `spawn` has started. That's its parent, unless the keeper has
+// died and another program has adopted it. Such a one would never say how it ended.
+pub fn keeper_of(process: OsProcess) -> OsProcess? {
+  :ok(child) = Machine.process(process.pid) else return none
+  pid = try Pid.of(child.parent)
+  :ok(parent) = Machine.process(pid) else return none
+  if parent.name == child.name {
+    OsProcess { pid, start_time: try parent.start_time }
+  } else {
+    none
+  }
+}
+
 // The NSpid line has the process's pid in each namespace, from this one inward.
 fn is_in_inner_namespace(status: Str) -> Bool {
   status.lines().any(line => line.starts_with("NSpid:") and line.words().count() > 2)

@@ -65,6 +65,18 @@ test "a process that can't be looked up isn't taken for ended" {
   expect named_by_peer(socket_from(20), 30) == :hidden
 }
 
+test "a keeper is a parent that runs the same program" {
+  child = OsProcess { pid: 30, start_time: 6 }
+  Machine.processes[30] = ProcessInfo { ..running(6), parent: 20 }
+  expect keeper_of(child) == OsProcess { pid: 20, start_time: 5 }
+
+  Machine.processes[20] = ProcessInfo { ..running(5), name: "init" }
+  expect keeper_of(child) is none
+
+  Machine.processes[30] = ProcessInfo { ..running(6), parent: each(0, 21) }
+  expect keeper_of(child) is none
+}
+
 test "a watch that can't be set up is tried again, and isn't taken for an exit"
     with Log = FakeLog.new() {
   for _ in 0..3 { ProcessControl.wait_for_exit.answer_next(:failed(:too_many)) }

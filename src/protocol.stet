@@ -28,6 +28,8 @@ pub type Request =
   | announce(child: Text)
   | watch(child: Text, Pid)
   | lost(child: Text)
+  | spawn(name: Text)
+  | report(name: Text, Outcome)
   | stop(at: When)
   | step(to: When?)
   | resume
@@ -113,6 +115,9 @@ pub fn parse_request(line: [u8]) -> Request {
     ["announce", child] => :announce(parse_name(child))
     ["watch", child, pid] => :watch(parse_name(child), parse_pid(pid))
     ["lost", child] => :lost(parse_name(child))
+    ["spawn", name] => :spawn(parse_name(name))
+    ["report", name, how, number] =>
+      :report(parse_name(name), parse_outcome([how, number]) else fail Refusal.bad_request)
     ["stop"] => :stop(:after(0s))
     ["stop", when] => :stop(parse_when(when))
     ["step"] => :step(none)
@@ -147,6 +152,8 @@ pub fn format_request(request: Request) -> Text {
     :announce(child) => "announce {child}\n"
     :watch(child, pid) => "watch {child} {pid}\n"
     :lost(child) => "lost {child}\n"
+    :spawn(name) => "spawn {name}\n"
+    :report(name, outcome) => "report {name} {outcome.describe()}\n"
     :stop(when) => "stop {format_when(when)}\n"
     :step(none) => "step\n"
     :step(some(when)) => "step {format_when(when)}\n"

@@ -26,6 +26,9 @@ test "a line is read as the request that it was written from" {
     :announce("a"),
     :watch("a", 12),
     :lost("a"),
+    :spawn("a"),
+    :report("a", :exited(255)),
+    :report("a", :killed(9)),
     :stop(when),
     :step(none),
     :step(when),
@@ -87,8 +90,11 @@ test "a name can't hold a second word or line" {
 test "a line that isn't quite a request is refused" {
   expect parse_request([0x6e, 0x6f, 0x77, 0xff]) fails :bad_request
   expect parse_request(each("", "sleep", "leave now", "sleep 1h 2h", "join")) fails :bad_request
+  expect parse_request("report a {each("left", "exited 256", "killed x")}") fails :bad_request
   expect parse_request("watch a {each("0", "-1", "x", "2147483648")}") fails :bad_pid
-  expect parse_request("{each("join", "as", "announce", "lost", "send", "wait")} -") fails :bad_name
+  expect parse_request(
+    "{each("join", "as", "announce", "lost", "send", "wait", "spawn")} -"
+  ) fails :bad_name
 }
 
 test "a time is read in UTC, to the microsecond, in the years 0 to 9999" {

@@ -5,15 +5,16 @@ import ./refusal { Refusal }
 pub type Activity =
   | announced  // a child that has yet to join
   | busy
+  | ending  // a spawned program that has ended, whose outcome isn't known yet
   | sleeping(until: Moment)
   | receiving(until: Moment?)  // waiting for a message, perhaps with a deadline
   | waiting(until: Moment?)    // waiting for another name to go, and due at that time if it has one
 
 pub fn Activity.holds_clock(self) -> Bool {
-  claim result == (self is :busy | :announced)
+  claim result == (self is :busy | :announced | :ending)
 
   match self {
-    :announced | :busy => true
+    :announced | :busy | :ending => true
     :sleeping(_) | :receiving(_) | :waiting(_) => false
   }
 }
@@ -24,7 +25,7 @@ pub fn Activity.wake_time(self) -> Moment? {
   }
 
   match self {
-    :announced | :busy => none
+    :announced | :busy | :ending => none
     :sleeping(until) => until
     :receiving(deadline) | :waiting(deadline) => deadline
   }
@@ -174,6 +175,16 @@ pub fn Timeline.leave(edit self, name: Str) {
   @round.swap_remove(name)
 }
 
+// Ends any wait, and holds the clock until `leave`.
+pub fn Timeline.begin_to_end(edit self, name: Str) {
+  require @activity(name) is not (none | some(:announced))
+  claim @activity(name) == :ending
+  claim others_unchanged(old self, self, name)
+
+  @participants[name].activity = :ending
+  @round.swap_remove(name)
+}
+
 // A sleep until the present time ends in the next round, so it lets those who are due go first.
 pub fn Timeline.sleep(edit self, name: Str, until: Moment) {
   claim succeeds == ((old self).activity(name) == :busy and until >= @now)
@@ -196,7 +207,7 @@ pub fn Timeline.check_is_busy(self, name: Str) {
 // Returns true if the recipient was waiting for a message. It's then busy, so the clock stays still
 // while the message travels. A sleeper sleeps on.
 pub fn Timeline.send(edit self, to: Str, take message: Message) -> Bool {
-  claim succeeds == (old @participants).has(to)
+  claim succeeds == ((old self).activity(to) is not (none | some(:ending)))
   claim if fails {
     identical(self, old self)
   } else {
@@ -208,6 +219,7 @@ pub fn Timeline.send(edit self, to: Str, take message: Message) -> Bool {
   claim others_unchanged(old self, self, to)
 
   edit recipient = @participants.get(to) else fail Refusal.unknown_name
+  if recipient.activity is :ending { fail Refusal.unknown_name }
   was_receiving = recipient.activity is :receiving(_)
   recipient.inbox.push_back(message)
   if was_receiving {
@@ -328,7 +340,9 @@ pub fn Timeline.set_pace(edit self, pace: Pace) {
 pub fn Timeline.advance(edit self) -> Text? {
   // Nothing happens while anyone is busy, or a child has yet to join.
   claim every _, each in old @participants {
-    if each.activity is :busy | :announced { result is none and identical(self, old self) }
+    if each.activity is :busy | :announced | :ending {
+      result is none and identical(self, old self)
+    }
   }
 
   // Whoever wakes had asked for exactly this time, and nobody else is disturbed.
@@ -411,7 +425,7 @@ spec fn is_in_round(timeline: Timeline, at: Moment, name: Str) -> Bool {
 }
 
 pub spec fn is_anyone_holding(timeline: Timeline) -> Bool {
-  any _, each in timeline.participants { each.activity is :busy | :announced }
+  any _, each in timeline.participants { each.activity is :busy | :announced | :ending }
 }
 
 pub spec fn has_wake_up(timeline: Timeline) -> Bool {
