@@ -22,8 +22,8 @@ pub fn Failure.describe(self) -> Text {
   }
 }
 
-pub fn connect(path: Path) -> Client {
-  deadline = Clock.monotonic() + startup_wait
+pub fn connect(path: Path, patience: Duration = startup_wait) -> Client {
+  deadline = Clock.monotonic() + patience
   loop {
     socket = net.connect_at(path) catch e {
       if Clock.monotonic() < deadline and tasks.sleep(10ms) is :woke { continue }

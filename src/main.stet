@@ -18,6 +18,7 @@ import ./refusal { Refusal }
 type Command =
   | serve(Serve)  // run the daemon
   | run(name: Text, program: cli.Rest)  // run a program, with its arguments, as a participant
+  | spawn(name: Text, program: cli.Rest)  // start one in the background, and have its end noted
   | now  // print the pretend time
   | sleep(when: Text)  // sleep until then
   | send(name: Text, text: cli.Rest)  // send one line, as one argument, to a participant
@@ -63,10 +64,20 @@ fn serve(socket: Path, options: Serve) -> u8 {
   if daemon.serve(socket, Hub.new(start, options.stopped)) { 0 } else { 1 }
 }
 
+fn command_line(words: [Text]) -> [Text] {
+  if words.first() == "--" { words[1..] } else { words }
+}
+
 fn run_program(socket: Path, name: Str, words: [Text]) -> u8 {
-  command = if words.first() == "--" { words[1..] } else { words }
+  command = command_line(words)
   program = command.first() else return report(2, "run needs a program after the name")
   launch.run_as(socket, name, program, command[1..])
+}
+
+fn spawn_program(socket: Path, name: Str, words: [Text]) -> u8 {
+  command = command_line(words)
+  program = command.first() else return report(2, "spawn needs a program after the name")
+  launch.spawn(socket, participant(), name, program, command[1..])
 }
 
 fn participant() -> Text? {
@@ -92,6 +103,7 @@ fn run(socket: Path, command: Command) -> u8 {
   match command {
     :serve(options) => serve(socket, options)
     :run(name, words) => run_program(socket, parse_name(name), words.texts())
+    :spawn(name, words) => spawn_program(socket, parse_name(name), words.texts())
     :now => commands.now(socket)
     :sleep(when) => commands.tell(socket, participant(), :sleep(parse_when(when)))
     :send(name, words) => send(socket, name, words.texts())
