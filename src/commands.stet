@@ -10,7 +10,7 @@ import ./status { Status }
 // What the command waited for didn't come in time.
 const timed_out_code: u8 = 3
 
-// The name that was waited for didn't end well.
+// The name that was waited for didn't end well, or there's a failure that no `wait` has been told.
 const failure_code: u8 = 4
 
 // How long a command that has run out of time waits to be told why.
@@ -66,7 +66,13 @@ pub fn settle(socket: Path, participant: Text?, request: Request, timeout: Durat
   var daemon = client.connect(socket)
   reply = ask_within(edit daemon, participant, request, timeout)
     else return report_timeout(socket, "the clock didn't come to rest")
-  print_time(reply)
+  :failed(moment, count) = reply else return print_time(reply)
+  Console.print(time.format(moment))
+  io.print_error(
+    describe_status(socket)
+      else "pretend: {count.with_noun("program", "programs")} failed, and the daemon didn't say which"
+  )
+  failure_code
 }
 
 // Returns none if the reply takes longer than `timeout` in real time.
@@ -84,16 +90,17 @@ fn ask_within(
 }
 
 fn report_timeout(socket: Path, complaint: Str) -> u8 {
-  io.print_error("pretend: {complaint}{explain_timeout(socket)}")
+  io.print_error(match describe_status(socket) {
+    some(lines) => "pretend: {complaint}\n{lines}"
+    none => "pretend: {complaint}, and the daemon didn't say why"
+  })
+
   timed_out_code
 }
 
-fn explain_timeout(socket: Path) -> Text {
-  found = tasks.limit_waits(status_wait, () => read_status(socket)) catch _ {
-    return ", and the daemon didn't say why"
-  }
-
-  "\n{found.describe()}"
+fn describe_status(socket: Path) -> Text? {
+  found = tasks.limit_waits(status_wait, () => read_status(socket)) catch _ { return none }
+  found.describe()
 }
 
 pub fn status(socket: Path, as_json: Bool) -> u8 {

@@ -254,6 +254,17 @@ fn wait_for_reply(edit connection: listener.Connection, client: ClientId) -> Rep
 
     // SIGTERM doesn't end this wait, so it's taken in short pieces.
     outcome = connection.wait_for(reply_ready.derive(client), 250ms, () => Shared.has_reply(client))
-    if outcome is :peer_closed { fail listener.EndReason.closed }
+    if outcome is :peer_closed {
+      if not listener.is_stopping() { send_any_outcome(edit connection, client) }
+      fail listener.EndReason.closed
+    }
+  }
+}
+
+// An outcome that's ready counts as heard, and a `wait` that has timed out is still reading.
+fn send_any_outcome(edit connection: listener.Connection, client: ClientId) {
+  if Shared.take_reply(client) is some(reply) and reply is :ended(_, _) {
+    protocol.write_reply(reply, piece => connection.send(piece))
+    connection.flush()
   }
 }

@@ -7,7 +7,7 @@ import ./outcomes { Outcome, Outcomes }
 import ./processes { Lookup, OsProcess }
 import ./protocol { Reply, Request, When, time_of }
 import ./refusal { Refusal }
-import ./status { Entry, Status }
+import ./status { Entry, FailureEntry, Status }
 import ./timeline {
   Activity, Message, Pace, Timeline, has_wake_up, is_anyone_holding, is_at_rest, unread,
 }
@@ -45,7 +45,13 @@ data Details {
 
 // A participant's `wait`. The outcome is kept here from the moment that the target goes, since its
 // name may be taken again before this participant's turn.
-data Wait { target: Text, deadline: Moment?, outcome: Outcome? = none }
+data Wait {
+  target: Text,
+  deadline: Moment?,
+  outcome: Outcome? = none,
+  // That outcome is the target's unheard failure, and not an earlier one.
+  is_unheard: Bool = false,
+}
 
 pub type Hub {
   timeline: Timeline,
@@ -496,6 +502,7 @@ fn Hub.carry_out(
     }
     :announce(child) => {
       announced_by = @speaker(client)
+      @check_no_failure(child)
       @timeline.announce(child)
       @details[child] = Details { holding_since: Clock.monotonic(), announced_by }
     }
@@ -518,10 +525,16 @@ fn Hub.carry_out(
   :ok(@timeline.now)
 }
 
+// An unheard failure keeps its name in use.
+fn Hub.check_no_failure(self, name: Str) {
+  if @outcomes.unheard.has(name) { fail Refusal.name_taken }
+}
+
 fn Hub.join(edit self, client: ClientId, name: Str) {
   claim every each: ClientId { owed(self, each) == owed(old self, each) }
 
   if @is_participant(client) { fail Refusal.has_joined }
+  @check_no_failure(name)
   @timeline.join(name)
   @details[name] = Details { holding_since: Clock.monotonic() }
   @roles[client] = :owner(name)
@@ -537,6 +550,7 @@ fn Hub.spawn(
   edit effects: List<Effect>,
 ) {
   _ = @speaker(client)
+  @check_no_failure(name)
   if @timeline.participants.has(name) { fail Refusal.name_taken }
   (:found(program), some(parent)) = (process, keeper) else fail Refusal.hidden_process
   @timeline.join(name)
@@ -664,7 +678,7 @@ fn Hub.report_lost(edit self, child: Str, edit effects: List<Effect>) {
   unread_count = @timeline.participants.get(child)?.inbox.size else fail Refusal.unknown_name
   @timeline.report_lost(child)
   @details.swap_remove(child)
-  @outcomes.record(child, :lost)
+  @outcomes.record(child, :lost, @timeline.now)
   effects.push(:log("{child} is lost"))
   log_unread(child, unread_count, edit effects)
 }
@@ -712,7 +726,7 @@ fn Hub.remove(edit self, name: Str, outcome: Outcome, edit effects: List<Effect>
   @timeline.leave(name)
   @details.swap_remove(name)
   @keepers.swap_remove(name)
-  @outcomes.record(name, outcome)
+  @outcomes.record(name, outcome, @timeline.now)
   @release_connections(name, edit effects)
 }
 
@@ -739,7 +753,8 @@ fn Hub.release_waits(edit self) {
   released =
     @waits.filter((_, wait) => wait.outcome is none and not @timeline.participants.has(wait.target))
   for name, wait in released {
-    @waits[name].outcome = @remembered(wait.target)
+    is_unheard = @outcomes.unheard.has(wait.target)
+    @waits[name] = Wait { ..wait, outcome: @remembered(wait.target), is_unheard }
     @timeline.make_due(name)
   }
 }
@@ -748,6 +763,17 @@ fn Hub.answer_tester_waits(edit self, edit effects: List<Effect>) {
   for tester, target in @tester_waits.filter((_, name) => not @timeline.participants.has(name)) {
     @tester_waits.swap_remove(tester)
     effects.push(:reply(tester, :ended(@timeline.now, @remembered(target))))
+    @hear(target)
+  }
+}
+
+// The name is then free, so whoever has yet to be told mustn't be taken to hear of its next
+// failure.
+fn Hub.hear(edit self, target: Str) {
+  if not @outcomes.unheard.has(target) { return }
+  @outcomes.hear(target)
+  for _, edit wait in @waits {
+    if wait.target == target { wait.is_unheard = false }
   }
 }
 
@@ -785,7 +811,9 @@ fn Hub.move_clock(edit self, edit effects: List<Effect>) {
 
   if @timeline.advance() is some(woken) {
     waiter = @waiters.swap_remove(woken) else panic("a waiting participant has a connection")
-    reply: Reply = match @waits.swap_remove(woken)?.outcome {
+    wait = @waits.swap_remove(woken)
+    if wait is some(told) and told.is_unheard { @hear(told.target) }
+    reply: Reply = match wait?.outcome {
       some(outcome) => :ended(@timeline.now, outcome)
       none => :ok(@timeline.now)
     }
@@ -794,12 +822,12 @@ fn Hub.move_clock(edit self, edit effects: List<Effect>) {
   }
 
   if not @settling.is_empty() and not @timeline.is_held() {
+    count = @outcomes.unheard.size
+    reply: Reply = if count == 0 { :ok(@timeline.now) } else { :failed(@timeline.now, count) }
     spec before = effects
     for tester in @settling {
       invariant before.is_prefix_of(effects)
-      invariant every each in @settling {
-        _rest.has(each) or effects.has(:reply(each, :ok(@timeline.now)))
-      }
+      invariant every each in @settling { _rest.has(each) or effects.has(:reply(each, reply)) }
 
       invariant every each: ClientId {
         reply_count(effects, each)
@@ -807,7 +835,7 @@ fn Hub.move_clock(edit self, edit effects: List<Effect>) {
             + if @settling.has(each) and not _rest.has(each) { 1 } else { 0 }
       }
 
-      effects.push(:reply(tester, :ok(@timeline.now)))
+      effects.push(:reply(tester, reply))
     }
 
     @settling.clear()
@@ -841,6 +869,7 @@ pub fn Hub.status_cost(self) -> Int {
   }
 
   for _, wait in @waits { bytes = bytes.saturating_add(wait.target.size) }
+  for name, _ in @outcomes.unheard { bytes = bytes.saturating_add(256 + name.size) }
   bytes
 }
 
@@ -848,7 +877,12 @@ fn Hub.status(self) -> Status {
   participants = @timeline.participants.keys().sorted().map(name => @entry(name))
   held_by =
     participants.filter_map(entry => if entry.held_ms is none { none } else { copy entry.name })
-  Status { now: @timeline.now, stop: @timeline.pace.stop(), held_by, participants }
+  var failures = @outcomes.unheard.map((name, failure) => {
+    FailureEntry { name, at: failure.at, outcome: failure.outcome.describe() }
+  })
+
+  failures.sort_by(failure => failure.name[..])
+  Status { now: @timeline.now, stop: @timeline.pace.stop(), held_by, participants, failures }
 }
 
 fn Hub.entry(self, name: Str) -> Entry {

@@ -7,7 +7,10 @@ const names: List<Text> = ["a", "b", "c"]
 
 type Doing = absent | expected | working | asleep | listening | following | dead
 
-data Following { target: Int, deadline: Int?, news: Outcome? = none }
+// One of the model's departures, which are all kept, and known by their places in that list.
+data Departure { who: Int, hour: Int, outcome: Outcome, is_heard: Bool = false }
+
+data Following { target: Int, deadline: Int?, news: Int? = none }
 
 data Person {
   doing: Doing = :absent,
@@ -39,7 +42,7 @@ data Output {
 type Model {
   people: List<Person> = [Person {}, Person {}, Person {}],
   connections: Map<ClientId, Connection> = Map(),
-  outcomes: List<Outcome?> = [none, none, none],
+  departures: List<Departure> = [],
   watched: List<OsProcess> = [],
   hour: Int = 0,
   round: Int = 0,  // the latest to have begun in this hour
@@ -110,20 +113,32 @@ fn Model.depart(edit self, who: Int, outcome: Outcome) {
   }
 
   @silence(who)
-  @outcomes[who] = outcome
+  news = @departures.size
+  @departures.push(Departure { who, hour: @hour, outcome })
   for client, connection in copy @connections {
-    if connection.waits_for == who { @reply(client, :ended(moment(@hour), outcome)) }
+    if connection.waits_for == who { @reply(client, @tell(news)) }
   }
 
   for follower in 0..names.size {
-    if @people[follower].follows?.target == who { @break_news(follower, outcome) }
+    if @people[follower].follows?.target == who { @break_news(follower, news) }
   }
 }
 
+fn Model.tell(edit self, news: Int) -> Reply {
+  @departures[news].is_heard = true
+  :ended(moment(@hour), @departures[news].outcome)
+}
+
+fn Model.failures(self) -> List<Departure> {
+  @departures.filter(each => not each.is_heard and each.outcome is not (:exited(0) | :lost | :left))
+}
+
+fn Model.has_failed(self, who: Int) -> Bool { @failures().any(failure => failure.who == who) }
+
 // One that's already due keeps its round, and only the first news counts.
-fn Model.break_news(edit self, who: Int, outcome: Outcome) {
+fn Model.break_news(edit self, who: Int, news: Int) {
   edit person = @people[who]
-  if edit person.follows is some(following) and following.news is none { following.news = outcome }
+  if edit person.follows is some(following) and following.news is none { following.news = news }
   if person.due != @hour {
     person.due = @hour
     person.round = @round + 1
@@ -171,8 +186,8 @@ fn Model.begin_wait(edit self, client: ClientId, doing: Doing, until: When?) -> 
 }
 
 fn Model.wait(edit self, client: ClientId, target: Int, until: When?) -> Reply? {
-  outcome: Outcome? = if @people[target].doing is :absent {
-    @outcomes[target] else fail Refusal.unknown_name
+  departure: Int? = if @people[target].doing is :absent {
+    @departures.find_last_where(each => each.who == target) else fail Refusal.unknown_name
   } else {
     none
   }
@@ -181,12 +196,12 @@ fn Model.wait(edit self, client: ClientId, target: Int, until: When?) -> Reply? 
     if who == target { fail Refusal.own_name }
     _ = @begin_wait(client, :following, until)
     @people[who].follows = Following { target, deadline: @people[who].due }
-    if outcome is some(news) { @break_news(who, news) }
+    if departure is some(news) { @break_news(who, news) }
     return none
   }
 
   if until is not none { fail Refusal.not_joined }
-  if outcome is some(news) { return :ended(moment(@hour), news) }
+  if departure is some(news) { return @tell(news) }
   @connections[client].waits_for = target
   none
 }
@@ -208,7 +223,7 @@ fn Model.answer(
       doing = @people[who].doing
       if is_participant { fail Refusal.has_joined }
       if request is :join(_) {
-        if doing is not (:absent | :expected) { fail Refusal.name_taken }
+        if doing is not (:absent | :expected) or @has_failed(who) { fail Refusal.name_taken }
         @people[who] = Person { mail: @people[who].mail }
         @set_to_work(who)
         if process is :found(found) { @watch(who, found) }
@@ -243,6 +258,7 @@ fn Model.answer(
     :announce(name) => {
       parent = @signature(client)
       if @people[number_of(name)].doing is not :absent { fail Refusal.name_taken }
+      if @has_failed(number_of(name)) { fail Refusal.name_taken }
       @people[number_of(name)] = Person { doing: :expected, parent, began_to_hold: @real_seconds }
     }
     :watch(name, _) => if @people[number_of(name)].doing is :expected {
@@ -260,7 +276,7 @@ fn Model.answer(
     :spawn(name) => {
       who = number_of(name)
       _ = @signature(client)
-      if @people[who].doing is not :absent { fail Refusal.name_taken }
+      if @people[who].doing is not :absent or @has_failed(who) { fail Refusal.name_taken }
       :found(found) = process else fail Refusal.hidden_process
       if keeper is none { fail Refusal.hidden_process }
       @people[who] = Person { keeper }
@@ -334,8 +350,8 @@ fn Model.tick(edit self) {
     if @people.find_where(person => person.due == @hour and person.round == round) is some(who) {
       @round = @people[who].round
       if @stops_at_next_wake_up and @hour > began { @limit_to(@hour) }
-      news = @people[who].follows?.news
-      @end_waits(who, if news is some(outcome) { :ended(moment(@hour), outcome) } else { @ok() })
+      reply = if @people[who].follows?.news is some(news) { @tell(news) } else { @ok() }
+      @end_waits(who, reply)
       return @set_to_work(who)
     }
 
@@ -346,7 +362,8 @@ fn Model.tick(edit self) {
   }
 
   if @stops_at_next_wake_up { @limit_to(@hour) }
-  @end_waits(none, @ok())
+  count = @failures().size
+  @end_waits(none, if count > 0 { :failed(moment(@hour), count) } else { @ok() })
 }
 
 fn Model.status(self) -> Status {
@@ -355,6 +372,11 @@ fn Model.status(self) -> Status {
     stop: @limit.map(moment),
     held_by: [],
     participants: [],
+    failures: @failures().sorted_by(each => each.who).map(each => FailureEntry {
+      name: names[each.who],
+      at: moment(each.hour),
+      outcome: each.outcome.describe(),
+    }),
   }
 
   for who, person in @people {
@@ -567,6 +589,33 @@ test "a spawned program that dies asleep holds the clock until its outcome is kn
   }
 
   expect output_of(effects).replies[2] == :ended(Moment.epoch(), outcome)
+}
+
+fn Hub.spawn_and_crash(edit self, name: Str) {
+  expect @submit(0, :spawn(name), :found(program), its_keeper).has(:reply(0, :ok(Moment.epoch())))
+  _ = @submit(0, :report(name, :killed(9)), :found(its_keeper))
+}
+
+test "a failure is heard only when a wait is answered with that very one" {
+  var hub = Hub.new(Moment.epoch())
+  killed = Reply.ended(Moment.epoch(), :killed(9))
+  _ = hub.ask_in_order([(1, :join("busy")), (2, :join("parent")), (3, :act_as("parent"))])
+  hub.spawn_and_crash("kid")
+  expect hub.ask(3, :wait("kid", none)).is_empty()
+  if each(true, false) {
+    // A tester hears it first, and the same happens again before the parent's turn.
+    expect hub.ask(4, :wait("kid", none))[4] == killed
+    hub.spawn_and_crash("kid")
+    expect hub.ask(1, :leave)[3] == killed
+  } else {
+    _ = hub.disconnect(3, :peer)
+    _ = hub.ask(1, :leave)
+  }
+
+  _ = hub.ask(2, :leave)
+  expect hub.ask(4, :settle)[4] == :failed(Moment.epoch(), 1)
+  expect hub.ask(4, :wait("kid", none))[4] == killed
+  expect hub.ask(4, :settle)[4] == :ok(Moment.epoch())
 }
 
 // Each has a connection whose number is its place in this list.

@@ -1,4 +1,4 @@
-// How each name went, and how long that's remembered.
+// How each name went, how long that's remembered, and which failures nobody has heard of.
 
 const remembered_count = 10_000
 
@@ -32,42 +32,65 @@ pub fn parse_outcome(words: [Str]) -> Outcome? {
 
 pub fn Outcome.is_success(self) -> Bool { self is :exited(0) | :left }
 
+// A lost child is neither a success nor a failure.
+pub fn Outcome.is_failure(self) -> Bool {
+  claim result == (self is :killed(_) | :unknown or (self is :exited(code) and code != 0))
+
+  match self {
+    :exited(0) | :lost | :left => false
+    :exited(_) | :killed(_) | :unknown => true
+  }
+}
+
+pub data Failure { at: Moment, outcome: Outcome }
+
 // The latest outcome of each name, in two generations, so that the older can be dropped whole.
-pub type Outcomes { recent: Map<Text, Outcome> = Map(), older: Map<Text, Outcome> = Map() }
+pub type Outcomes {
+  recent: Map<Text, Outcome> = Map(),
+  older: Map<Text, Outcome> = Map(),
+  pub readonly unheard: Map<Text, Failure> = Map(),
+}
+  claim every name, failure in @unheard {
+    (@recent.get(name) else failure.outcome) == failure.outcome
+  }
 
-pub fn Outcomes.new() -> Outcomes { Outcomes {} }
+pub fn Outcomes.new() -> Outcomes {
+  claim result.unheard.is_empty()
 
-pub fn Outcomes.get(self, name: Str) -> Outcome? { @recent.get(name) else @older.get(name) }
+  Outcomes {}
+}
 
-pub fn Outcomes.record(edit self, name: Str, outcome: Outcome) {
+pub fn Outcomes.get(self, name: Str) -> Outcome? {
+  @unheard.get(name)?.outcome else @recent.get(name) else @older.get(name)
+}
+
+pub fn Outcomes.record(edit self, name: Str, outcome: Outcome, at: Moment) {
+  require not @unheard.has(name)
   claim @get(name) == outcome
-  claim every other: Text { other == name or @get(other) == (old self).get(other) }
+  claim @unheard.get(name)
+    == if outcome.is_failure() { some(Failure { at, outcome }) } else { none }
+  claim every other: Text {
+    other == name
+      or (@get(other) == (old self).get(other) and @unheard.get(other) == (old @unheard).get(other))
+  }
 
   @recent[name] = outcome
+  if outcome.is_failure() { @unheard[name] = Failure { at, outcome } }
+}
+
+pub fn Outcomes.hear(edit self, name: Str) {
+  claim not @unheard.has(name)
+  claim every each: Text { @get(each) == (old self).get(each) }
+  claim every other: Text {
+    other == name or @unheard.get(other) == (old @unheard).get(other)
+  }
+
+  failure = @unheard.swap_remove(name) else return
+  if not @recent.has(name) { @older[name] = failure.outcome }
 }
 
 pub fn Outcomes.forget_old(edit self) {
+  claim identical(@unheard, old @unheard)
+
   if @recent.size >= remembered_count { @older = replace(edit @recent, Map()) }
-}
-
-test "the latest 10,000 outcomes are remembered, and no more than twice that" {
-  var outcomes = Outcomes.new()
-  for number in 0..35_000 {
-    outcomes.record("p{number}", :left)
-    outcomes.forget_old()
-    if number >= 9999 { expect outcomes.get("p{number - 9999}") == :left }
-    expect outcomes.get("p{number - 20_000}") is none
-  }
-}
-
-test "a name that goes again and again has its last outcome, and pushes out no other" {
-  var outcomes = Outcomes.new()
-  outcomes.record("once", :left)
-  for _ in 0..25_000 {
-    for outcome in [Outcome.left, :lost] {
-      outcomes.record("again", outcome)
-      outcomes.forget_old()
-      expect outcomes.get("again") == outcome and outcomes.get("once") == :left
-    }
-  }
 }

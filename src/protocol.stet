@@ -41,6 +41,7 @@ pub type Reply =
   | ok(now: Moment)
   | message(now: Moment, Message)
   | ended(now: Moment, Outcome)
+  | failed(now: Moment, unheard_count: Int)
   | status(Frozen<Status>)
   | error(Refusal)
 
@@ -171,6 +172,7 @@ pub fn write_reply<E>(reply: Reply, send: fn(Str) fails E) {
     :ok(now) => send("ok {time.format(now)}\n")
     :message(now, message) => send("message {time.format(now)} {format_message(message)}\n")
     :ended(now, outcome) => send("ended {time.format(now)} {outcome.describe()}\n")
+    :failed(now, count) => send("failed {time.format(now)} {count}\n")
     :status(status) => {
       var piece = "status {time.format(status.now)} "
       status.encode_in_parts(part => {
@@ -197,6 +199,7 @@ pub fn parse_reply(line: [u8]) -> Reply? {
       :message(try time.parse(word), Message { sender, text: try text })
     }
     "ended" => :ended(try time.parse(word), try parse_outcome((try rest).words().list()))
+    "failed" => :failed(try time.parse(word), try (try rest).to_int())
     "status" => :status(Frozen.of(try json.try_decode<Status>(try rest)))
     "error" => :error(try Refusal.from_name(word))
     else => none

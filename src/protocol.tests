@@ -1,4 +1,4 @@
-import ./status { Entry }
+import ./status { Entry, FailureEntry }
 
 fn line_of(text: Str) -> Str { text.trim_suffix("\n") }
 
@@ -65,17 +65,19 @@ test "every refusal is read back" (refusal: Refusal) {
 
 test "a status's pieces are short, and add up to its JSON" (has_stop: Bool, entry: Entry) {
   now = Moment.epoch()
+  failure = FailureEntry { name: "a", at: now, outcome: "unknown" }
   count = each(0, 1, 2, 300)
   status = Status {
     now,
     stop: if has_stop { now + 1h } else { none },
     held_by: List.filled_by(count, index => "p{index}"),
     participants: List.filled(count, entry),
+    failures: List.filled(each(0, 1, 300), failure),
   }
 
   var line = ""
   write_reply(:status(Frozen.of(status)), piece => {
-    expect piece.size <= piece_bytes + json.encode(entry).size
+    expect piece.size <= piece_bytes + max(json.encode(entry).size, json.encode(failure).size)
     line.add(piece)
   })
 

@@ -6,7 +6,8 @@ pub data Status {
   now: Moment,
   stop: Moment?,
   held_by: List<Text>,
-  participants: List<Entry>,  // in order of name
+  participants: List<Entry>,          // in order of name
+  failures: List<FailureEntry> = [],  // those that are unheard, in order of name
 }
 
 pub type State = announced | busy | sleeping | receiving | waiting
@@ -22,7 +23,10 @@ pub data Entry {
   unread: Int = 0,
 }
 
-Status is Json
+pub data FailureEntry { name: Text, at: Moment, outcome: Text }
+
+Status is Json { omits_defaults = true }
+FailureEntry is Json
 Entry is Json { waits_for as "for" }
 
 // Passes `add` what `json.encode` would return, with no more than one participant at a time.
@@ -33,6 +37,11 @@ pub fn Status.encode_in_parts<E>(self, add: fn(Str) fails E) {
   encode_list(@held_by, add)
   add(`,"participants":`)
   encode_list(@participants, add)
+  if not @failures.is_empty() {
+    add(`,"failures":`)
+    encode_list(@failures, add)
+  }
+
   add("}")
 }
 
@@ -50,6 +59,10 @@ pub fn Status.describe(self) -> Text {
   var lines = "{time.format(@now)}, {@describe_clock()}"
   if @stop is some(stop) and stop > @now { lines.add("\nstops at {time.format(stop)}") }
   for entry in @participants { lines.add("\n  {entry.name}: {entry.describe()}") }
+  for failure in @failures {
+    lines.add("\n  {failure.name}: failed at {time.format(failure.at)}, {failure.outcome}")
+  }
+
   lines
 }
 
@@ -84,7 +97,7 @@ fn Entry.describe(self) -> Text {
   words
 }
 
-test "the holders come first, and then a line for each participant" {
+test "the holders come first, and then a line for each participant and each failure" {
   now = Moment.epoch()
   status = Status {
     now,
@@ -98,6 +111,7 @@ test "the holders come first, and then a line for each participant" {
       Entry { name: "e", state: :waiting, waits_for: "c" },
       Entry { name: "f", state: :waiting, waits_for: "c", until: now + 1h },
     ],
+    failures: [FailureEntry { name: "coach", at: now, outcome: "killed 11" }],
   }
 
   expect status.describe() == """
@@ -109,5 +123,6 @@ test "the holders come first, and then a line for each participant" {
       d: waiting for a message
       e: waiting for c to end
       f: waiting for c to end until 1970-01-01T01:00:00.000Z
+      coach: failed at 1970-01-01T00:00:00.000Z, killed 11
     """
 }

@@ -72,6 +72,41 @@ def a_parent_spawns_a_child_and_hears_that_it_failed(_):
     assert printed("parent") == ["3", "exited 7", "4", day(3)]
 
 
+def a_crash_fails_every_step_until_it_is_heard(_):
+    spawn("coach", "ulimit -c 0; pretend sleep 11d; kill -SEGV $$")
+    status = f"{day(31)}, stopped\n  coach: failed at {day(12)}, killed 11"
+    step = subprocess.run(["pretend", "step", "30d"], capture_output=True, text=True)
+    assert (step.returncode, step.stdout, step.stderr) == (4, f"{day(31)}\n", f"{status}\n")
+    assert pretend("status") == (0, status)
+    assert pretend("status", "--json")[1].endswith(
+        f'"failures":[{{"name":"coach","at":"{day(12)}","outcome":"killed 11"}}]}}'
+    )
+    assert Client().ask("settle") == f"failed {day(31)} 1"
+    assert pretend("spawn", "coach", "touch", "started") == (1, "") and not os.path.exists("started")
+    assert Client().ask("send coach hi").startswith("error unknown_name ")
+    for _ in range(2):
+        assert pretend("wait", "coach") == (4, "killed 11")
+
+    assert pretend("settle") == (0, day(31)) and "failures" not in pretend("status", "--json")[1]
+    assert pretend("spawn", "coach", "true") == (0, "")
+
+
+def a_program_that_cannot_start_has_failed_and_a_lost_child_has_not(_):
+    assert pretend("spawn", "bad", "./missing") == (0, "")
+    assert pretend("settle") == (4, day(1)) and pretend("wait", "bad") == (4, "exited 127")
+    assert pretend("wait", "nobody") == (1, "")
+    assert pretend("announce", "late") == pretend("lost", "late") == (0, "")
+    assert pretend("settle") == (0, day(1)) and pretend("wait", "late") == (4, "lost")
+
+
+def a_wait_that_timed_out_has_heard_nothing(_):
+    for microseconds in range(1, 3000, 100):
+        spawn("kid", "exit 1")
+        waited = pretend("wait", "kid", "--timeout", f"{microseconds}us")
+        assert (waited, pretend("settle")[0]) in [((4, "exited 1"), 0), ((3, ""), 4)]
+        assert pretend("wait", "kid") == (4, "exited 1")
+
+
 def a_step_cannot_overtake_a_kill(server, script, is_daemon_late):
     spawn("kid", script)
     spawn("parent", "pretend wait kid; pretend now")
@@ -228,6 +263,9 @@ def of_many_that_spawn_one_name_at_once_exactly_one_does(_):
 for case, *arguments in [
     [a_parent_wakes_when_its_child_ends],
     [a_parent_spawns_a_child_and_hears_that_it_failed],
+    [a_crash_fails_every_step_until_it_is_heard],
+    [a_program_that_cannot_start_has_failed_and_a_lost_child_has_not],
+    [a_wait_that_timed_out_has_heard_nothing],
     *[
         [a_step_cannot_overtake_a_kill, script, is_daemon_late]
         for script in ["exec pretend sleep 10d", "pretend sleep 10d; true"]
