@@ -8,11 +8,9 @@ export PRETEND_CLOCK="$folder/clock.sock"
 pretend serve --start 2027-01-01 --stopped > /dev/null &
 trap "kill $!; wait; rm -r '$folder'" EXIT
 
-# They're announced first, so the clock waits for them however slowly they start.
-pretend announce mailer
-pretend announce signups
-pretend run mailer "$demo/mailer.sh" &
-pretend run signups "$demo/signups.sh" &
+# If one of these or a coach crashes, the next step or settle says so, and ends this script.
+pretend spawn mailer "$demo/mailer.sh"
+pretend spawn signups "$demo/signups.sh"
 
 pretend send signups zoe
 pretend step 2d --timeout 1m > /dev/null
@@ -24,6 +22,7 @@ pretend resume
 pretend settle --timeout 1m > /dev/null
 pretend status
 
-pretend send signups quit
-pretend send mailer quit
-pretend settle --timeout 1m > /dev/null
+for name in signups mailer; do
+  pretend send "$name" quit
+  pretend wait "$name" --timeout 1m > /dev/null
+done

@@ -1,11 +1,15 @@
 #!/bin/sh
-# Starts a coach for each member whose name it's sent.
+# Starts a coach for each member whose name it's sent. Told to quit, it lets them all finish first.
 set -eu
+coaches=
 while message=$(pretend receive); do
   member=${message#* }
   [ "$member" != quit ] || break
 
-  pretend announce "coach-$member"
-  pretend run "coach-$member" "$(dirname "$0")/coach.sh" "$member" &
-  pretend watch "coach-$member" $!
+  pretend spawn "coach-$member" "$(dirname "$0")/coach.sh" "$member"
+  coaches="$coaches coach-$member"
+done
+
+for coach in $coaches; do
+  pretend wait "$coach" > /dev/null
 done

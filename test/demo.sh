@@ -26,7 +26,7 @@ cat >> expected <<'END'
 END
 
 for run in 1 2 3 4; do
-  "$(dirname "$0")/../demo/month.sh" > "printed$run" &
+  "$(dirname "$0")/../demo/month.sh" > "printed$run" || echo "exited with $?" >> "printed$run" &
 done
 wait
 
