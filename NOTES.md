@@ -33,7 +33,7 @@ None.
 - An outcome is remembered until its name is taken again, or at least until 10,000 other names have gone. An unheard failure is never forgotten.
 - A failure is heard when a `wait` is answered with it, and not when that becomes due. The answer doesn't count for a later failure under the same name. As with a message, it does count if the `wait` dies while the reply is on its way.
 - `spawn` is refused whenever `announce` would be, and also if the daemon can't see its processes. It returns once the program has started, or has been found not to.
-- Each spawned program has a keeper, a `pretend` process that's its parent and tells the daemon how it ended. The keeper ignores SIGTERM, SIGINT, SIGHUP and SIGQUIT. If it's killed, or can't get a connection within 5 s, the program keeps its place until it ends, and the outcome is `unknown`.
+- Each spawned program has a keeper, a `pretend` process that's its parent and tells the daemon how it ended. The keeper ignores SIGTERM, SIGINT, SIGHUP and SIGQUIT. If it's killed, or can't get a connection within 5 s, the program keeps its place until it ends, and the outcome is `unknown`. It closes its standard streams, but keeps any other descriptors that it inherited until the program ends.
 - A `status` waits up to 250 ms for the outcome of a spawned program that has ended. After that it shows the name as busy, with no pid.
 - Times are in UTC, to the microsecond, in the years 0 to 9999. Anything finer is dropped, and a day is always 24 hours.
 - A message is delivered once it's in its recipient's inbox. It never ends a sleep, and the clock may jump while a sleeper has unread mail.
@@ -50,7 +50,7 @@ None.
 - `run` and `spawn` pass on no variable whose name begins with `STET_`, and a script that they run needs a `#!` line.
 - If the daemon can't watch a process, as when it's out of descriptors, it logs that and tries again every 250 ms. The participant or child keeps its place meanwhile.
 - A participant is never dropped for being silent, for a bad request or for leaving its replies unread.
-- `send`, `announce` and `spawn` are refused as `full` once the daemon's data fills 70% of its memory limit. A `send` counts 48 bytes more for each message that its recipient hasn't read, so that the inbox has room to grow.
+- `send`, `announce` and `spawn` are refused as `full` once the daemon's data fills 70% of its memory limit. A `send` counts 48 bytes more for each message that its recipient hasn't read, so that the inbox has room to grow. A `spawn` counts 64 bytes for each unheard failure and each spawned program.
 - A `status` is reckoned to need 256 bytes for each participant, plus its name twice, and its announcer's and the one that it waits for once. An unheard failure counts as 256 bytes and its name. It's refused if that would take the daemon past 80% of its memory limit. One that needs over 5% of the limit also has to fit in the 70% that names and messages may fill. It takes up that room until it's been read.
 - When memory runs out, the daemon may have to close a connection. If that one had joined, the daemon logs it, and the participant stays until its process ends. It can come back with `as`. If the daemon can't see its process, it stays until someone sends `as` and `leave` for it.
 - A command waits up to 5 s for the daemon to start listening. One whose `--timeout` has run out waits up to 5 s more for the status, and so does a `step` or `settle` that has a failure to show. A `wait` that turns out to have been answered in that time prints its outcome after all.

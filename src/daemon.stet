@@ -34,6 +34,7 @@ shared port Shared = State {
   is_anyone_ending,
   status_cost,
   send_cost,
+  spawn_cost,
   has_reply,
   take_reply,
   next_watch,
@@ -80,6 +81,8 @@ fn State.is_anyone_ending(self) -> Bool { @hub.is_anyone_ending() }
 fn State.status_cost(self) -> Int { @hub.status_cost() }
 
 fn State.send_cost(self, to: Str) -> Int { @hub.send_cost(to) }
+
+fn State.spawn_cost(self) -> Int { @hub.spawn_cost() }
 
 fn State.has_reply(self, client: ClientId) -> Bool { @replies.has(client) }
 
@@ -224,7 +227,8 @@ fn wait_for_keepers() {
 fn has_room_for(request: Request) -> Bool {
   match request {
     :send(to, _) => config.has_memory_for_growth(Shared.send_cost(to))
-    :announce(_) | :spawn(_) => config.has_memory_for_growth()
+    :announce(_) => config.has_memory_for_growth()
+    :spawn(_) => config.has_memory_for_growth(Shared.spawn_cost())
     :status => has_room_for_status(Shared.status_cost())
     else => true
   }

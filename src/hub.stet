@@ -3,7 +3,7 @@
 must not panic  // The hub is shared state, so a panic here would end the daemon.
 
 import time
-import ./outcomes { Outcome, Outcomes }
+import ./outcomes { Outcome }
 import ./processes { Lookup, OsProcess }
 import ./protocol { Reply, Request, When, time_of }
 import ./refusal { Refusal }
@@ -11,6 +11,7 @@ import ./status { Entry, FailureEntry, Status }
 import ./timeline {
   Activity, Message, Pace, Timeline, has_wake_up, is_anyone_holding, is_at_rest, unread,
 }
+import ./waits { Waits }
 
 part hub_terms
 
@@ -43,16 +44,6 @@ data Details {
   is_cut_off: Bool = false,  // The daemon closed the connection that owned it.
 }
 
-// A participant's `wait`. The outcome is kept here from the moment that the target goes, since its
-// name may be taken again before this participant's turn.
-data Wait {
-  target: Text,
-  deadline: Moment?,
-  outcome: Outcome? = none,
-  // That outcome is the target's unheard failure, and not an earlier one.
-  is_unheard: Bool = false,
-}
-
 pub type Hub {
   timeline: Timeline,
   details: Map<Text, Details> = Map(),
@@ -60,10 +51,8 @@ pub type Hub {
   waiters: Map<Text, ClientId> = Map(),  // the connection that each waiting participant waits on
   settling: Set<ClientId> = Set(),  // the testers that are waiting for the clock to come to rest
   watched: Set<OsProcess> = Set(),
-  keepers: Map<Text, OsProcess> = Map(),      // the parent that reports each spawned program's end
-  waits: Map<Text, Wait> = Map(),             // for each participant that's in `wait`
-  tester_waits: Map<ClientId, Text> = Map(),  // the name that each tester in `wait` is waiting for
-  outcomes: Outcomes = Outcomes.new(),
+  keepers: Map<Text, OsProcess> = Map(),  // the parent that reports each spawned program's end
+  waits: Waits = Waits.new(),
 }
   // Each participant has its details.
   claim every name: Text { @details.has(name) == @timeline.participants.has(name) }
@@ -270,12 +259,12 @@ pub fn Hub.disconnect(edit self, client: ClientId, closer: Closer) -> List<Effec
 
   var effects = List<Effect>()
   @settling.swap_remove(client)
-  @tester_waits.swap_remove(client)
+  @waits.cancel_tester(client)
 
   // Whatever started the wait is running again, as a script is after its command was killed.
   if @roles.get(client)?.name() is some(name) and @waiters.get(name) == client {
     @waiters.swap_remove(name)
-    @waits.swap_remove(name)
+    @waits.cancel_participant(name)
     @timeline.cancel_wait(name)
     @details[name].holding_since = Clock.monotonic()
   }
@@ -361,9 +350,8 @@ fn Hub.see_off(edit self, name: Str, process: OsProcess, edit effects: List<Effe
 
   keeper = @keepers.get(name) else return @remove(name, :left, edit effects)
   if keeper == process { return @remove(name, :unknown, edit effects) }
-  @timeline.begin_to_end(name)
+  @begin_to_end(name, edit effects)
   @details[name].holding_since = Clock.monotonic()
-  @release_connections(name, edit effects)
   @tie_to_process(name, keeper, edit effects)
 }
 
@@ -527,7 +515,7 @@ fn Hub.carry_out(
 
 // An unheard failure keeps its name in use.
 fn Hub.check_no_failure(self, name: Str) {
-  if @outcomes.unheard.has(name) { fail Refusal.name_taken }
+  if @waits.outcomes.unheard.has(name) { fail Refusal.name_taken }
 }
 
 fn Hub.join(edit self, client: ClientId, name: Str) {
@@ -620,23 +608,20 @@ fn Hub.receive(edit self, client: ClientId, when: When?) -> Reply? {
   none
 }
 
-// Even if the name has already gone, that's left to `finish`, so it makes no difference which came
-// first.
+// Even if the name has already gone, the answer is left to `finish`, so it makes no difference
+// which came first.
 fn Hub.wait(edit self, client: ClientId, target: Str, when: When?) {
-  if not @timeline.participants.has(target) and @outcomes.get(target) is none {
-    fail Refusal.unknown_name
-  }
-
+  has_gone = not @timeline.participants.has(target)
+  if has_gone and @waits.outcomes.get(target) is none { fail Refusal.unknown_name }
   if not @is_participant(client) and when is none {
-    @tester_waits[client] = target
-    return
+    return @waits.add_tester(client, target, has_gone)
   }
 
   name = @participant(client)
   if name == target { fail Refusal.own_name }
-  deadline = when.map(given => given.resolve(@timeline.now))
-  @timeline.wait(name, deadline)
-  @waits[name] = Wait { target, deadline }
+  until = when.map(given => given.resolve(@timeline.now))
+  @timeline.wait(name, until)
+  @waits.add_participant(name, target, has_gone, until)
   @waiters[name] = client
 }
 
@@ -678,7 +663,7 @@ fn Hub.report_lost(edit self, child: Str, edit effects: List<Effect>) {
   unread_count = @timeline.participants.get(child)?.inbox.size else fail Refusal.unknown_name
   @timeline.report_lost(child)
   @details.swap_remove(child)
-  @outcomes.record(child, :lost, @timeline.now)
+  @waits.record(child, :lost, @timeline.now)
   effects.push(:log("{child} is lost"))
   log_unread(child, unread_count, edit effects)
 }
@@ -723,16 +708,17 @@ fn Hub.remove(edit self, name: Str, outcome: Outcome, edit effects: List<Effect>
   claim keeps_round(old self, self)
 
   log_unread(name, @timeline.participants[name].inbox.size, edit effects)
+  @begin_to_end(name, edit effects)
   @timeline.leave(name)
   @details.swap_remove(name)
   @keepers.swap_remove(name)
-  @outcomes.record(name, outcome, @timeline.now)
-  @release_connections(name, edit effects)
+  @waits.record(name, outcome, @timeline.now)
 }
 
 // Its connections lose their roles, so that they can't speak for whoever takes the name next.
-fn Hub.release_connections(edit self, name: Str, edit effects: List<Effect>) {
-  @waits.swap_remove(name)
+fn Hub.begin_to_end(edit self, name: Str, edit effects: List<Effect>) {
+  @timeline.begin_to_end(name)
+  @waits.cancel_participant(name)
   for _, edit role in @roles {
     if role.name() == name { role = :former }
   }
@@ -744,41 +730,20 @@ fn Hub.release_connections(edit self, name: Str, edit effects: List<Effect>) {
 fn Hub.finish(edit self, edit effects: List<Effect>) {
   @release_waits()
   @answer_tester_waits(edit effects)
-  @outcomes.forget_old()
   @move_clock(edit effects)
 }
 
-// Gives each participant that's waiting for a name which has gone its outcome, and makes it due.
 fn Hub.release_waits(edit self) {
-  released =
-    @waits.filter((_, wait) => wait.outcome is none and not @timeline.participants.has(wait.target))
-  for name, wait in released {
-    is_unheard = @outcomes.unheard.has(wait.target)
-    @waits[name] = Wait { ..wait, outcome: @remembered(wait.target), is_unheard }
-    @timeline.make_due(name)
+  for name, wait in @waits.participants {
+    if wait.outcome is not none { @timeline.make_due(name) }
   }
 }
 
 fn Hub.answer_tester_waits(edit self, edit effects: List<Effect>) {
-  for tester, target in @tester_waits.filter((_, name) => not @timeline.participants.has(name)) {
-    @tester_waits.swap_remove(tester)
-    effects.push(:reply(tester, :ended(@timeline.now, @remembered(target))))
-    @hear(target)
+  for tester, _ in @waits.testers.filter((_, wait) => wait.outcome is not none) {
+    outcome = @waits.answer_tester(tester) else panic("its outcome is known")
+    effects.push(:reply(tester, :ended(@timeline.now, outcome)))
   }
-}
-
-// The name is then free, so whoever has yet to be told mustn't be taken to hear of its next
-// failure.
-fn Hub.hear(edit self, target: Str) {
-  if not @outcomes.unheard.has(target) { return }
-  @outcomes.hear(target)
-  for _, edit wait in @waits {
-    if wait.target == target { wait.is_unheard = false }
-  }
-}
-
-fn Hub.remembered(self, target: Str) -> Outcome {
-  @outcomes.get(target) else panic("a name that's waited for is present or remembered")
 }
 
 fn Hub.move_clock(edit self, edit effects: List<Effect>) {
@@ -811,9 +776,7 @@ fn Hub.move_clock(edit self, edit effects: List<Effect>) {
 
   if @timeline.advance() is some(woken) {
     waiter = @waiters.swap_remove(woken) else panic("a waiting participant has a connection")
-    wait = @waits.swap_remove(woken)
-    if wait is some(told) and told.is_unheard { @hear(told.target) }
-    reply: Reply = match wait?.outcome {
+    reply: Reply = match @waits.answer_participant(woken) {
       some(outcome) => :ended(@timeline.now, outcome)
       none => :ok(@timeline.now)
     }
@@ -822,7 +785,7 @@ fn Hub.move_clock(edit self, edit effects: List<Effect>) {
   }
 
   if not @settling.is_empty() and not @timeline.is_held() {
-    count = @outcomes.unheard.size
+    count = @waits.outcomes.unheard.size
     reply: Reply = if count == 0 { :ok(@timeline.now) } else { :failed(@timeline.now, count) }
     spec before = effects
     for tester in @settling {
@@ -860,6 +823,9 @@ pub fn Hub.send_cost(self, to: Str) -> Int {
   (@timeline.participants.get(to)?.inbox.size else 0) * 48
 }
 
+// How many bytes the table of unheard failures may grow by, since it doubles too, and can't refuse.
+pub fn Hub.spawn_cost(self) -> Int { (@waits.outcomes.unheard.size + @keepers.size) * 64 }
+
 // How many bytes it may take to build the status. Beside their text, a participant's entry and its
 // place in `held_by` were measured at 170 to 210.
 pub fn Hub.status_cost(self) -> Int {
@@ -868,8 +834,8 @@ pub fn Hub.status_cost(self) -> Int {
     bytes = bytes.saturating_add(256 + 2 * name.size + (details.announced_by?.size else 0))
   }
 
-  for _, wait in @waits { bytes = bytes.saturating_add(wait.target.size) }
-  for name, _ in @outcomes.unheard { bytes = bytes.saturating_add(256 + name.size) }
+  for _, wait in @waits.participants { bytes = bytes.saturating_add(wait.target.size) }
+  for name, _ in @waits.outcomes.unheard { bytes = bytes.saturating_add(256 + name.size) }
   bytes
 }
 
@@ -877,7 +843,7 @@ fn Hub.status(self) -> Status {
   participants = @timeline.participants.keys().sorted().map(name => @entry(name))
   held_by =
     participants.filter_map(entry => if entry.held_ms is none { none } else { copy entry.name })
-  var failures = @outcomes.unheard.map((name, failure) => {
+  var failures = @waits.outcomes.unheard.map((name, failure) => {
     FailureEntry { name, at: failure.at, outcome: failure.outcome.describe() }
   })
 
@@ -890,7 +856,7 @@ fn Hub.entry(self, name: Str) -> Entry {
 
   participant = @timeline.participants[name]
   details = @details[name]
-  wait = @waits.get(name)
+  wait = @waits.participants.get(name)
   held_for = Clock.monotonic() - details.holding_since
   Entry {
     name,

@@ -26,7 +26,7 @@ spec fn owed(hub: Hub, client: ClientId) -> Int {
     hub.roles.get(client) is some(:owner(name) | :helper(name)) and hub.waiters.get(name) == client
   (if is_waiter { 1 } else { 0 })
     + (if hub.settling.has(client) { 1 } else { 0 })
-    + (if hub.tester_waits.has(client) { 1 } else { 0 })
+    + (if hub.waits.testers.has(client) { 1 } else { 0 })
 }
 
 spec fn reply_count(effects: [Effect], client: ClientId) -> Int {

@@ -50,9 +50,6 @@ pub type Outcomes {
   older: Map<Text, Outcome> = Map(),
   pub readonly unheard: Map<Text, Failure> = Map(),
 }
-  claim every name, failure in @unheard {
-    (@recent.get(name) else failure.outcome) == failure.outcome
-  }
 
 pub fn Outcomes.new() -> Outcomes {
   claim result.unheard.is_empty()
@@ -70,27 +67,20 @@ pub fn Outcomes.record(edit self, name: Str, outcome: Outcome, at: Moment) {
   claim @unheard.get(name)
     == if outcome.is_failure() { some(Failure { at, outcome }) } else { none }
   claim every other: Text {
-    other == name
-      or (@get(other) == (old self).get(other) and @unheard.get(other) == (old @unheard).get(other))
+    other == name or @unheard.get(other) == (old @unheard).get(other)
   }
 
+  if @recent.size >= remembered_count { @older = replace(edit @recent, Map()) }
   @recent[name] = outcome
   if outcome.is_failure() { @unheard[name] = Failure { at, outcome } }
 }
 
+// If the failure is an old one, this forgets it.
 pub fn Outcomes.hear(edit self, name: Str) {
   claim not @unheard.has(name)
-  claim every each: Text { @get(each) == (old self).get(each) }
   claim every other: Text {
     other == name or @unheard.get(other) == (old @unheard).get(other)
   }
 
-  failure = @unheard.swap_remove(name) else return
-  if not @recent.has(name) { @older[name] = failure.outcome }
-}
-
-pub fn Outcomes.forget_old(edit self) {
-  claim identical(@unheard, old @unheard)
-
-  if @recent.size >= remembered_count { @older = replace(edit @recent, Map()) }
+  @unheard.swap_remove(name)
 }

@@ -14,7 +14,7 @@ os.environ.pop("PRETEND_NAME", None)
 
 
 @contextlib.contextmanager
-def daemon(*options, max_files=None, max_memory=None, is_stopped_by_test=False):
+def daemon(*options, max_files=None, max_memory=None, is_stopped_by_test=False, log=None):
     def limit_files():
         if max_files:
             resource.setrlimit(resource.RLIMIT_NOFILE, (max_files, max_files))
@@ -25,6 +25,7 @@ def daemon(*options, max_files=None, max_memory=None, is_stopped_by_test=False):
     process = subprocess.Popen(
         [PROGRAM, "serve", "--start=2027-01-01", *options],
         stdout=subprocess.PIPE,
+        stderr=log,
         preexec_fn=limit_files,
         env={**os.environ, "STET_MEMORY": max_memory} if max_memory else None,
     )

@@ -1,9 +1,10 @@
 #!/usr/bin/env python3
 """Many participants, and the largest messages, through the built daemon."""
 import resource
+import subprocess
 import time
 
-from harness import Client, daemon, ok_at
+from harness import PROGRAM, Client, daemon, ok_at
 
 _, max_files = resource.getrlimit(resource.RLIMIT_NOFILE)
 resource.setrlimit(resource.RLIMIT_NOFILE, (max_files, max_files))
@@ -48,10 +49,41 @@ def one_participant_wakes_every_minute_for_thirty_days():
     assert client.ask("now") == "ok 2027-01-31T00:00:00.000Z"
 
 
+def a_thousand_wait_in_a_chain():
+    clients = [Client(f"p{number:04}") for number in range(1000)]
+    for number, client in enumerate(clients[:-1]):
+        client.write(f"wait p{number + 1:04}")
+
+    assert clients[-1].ask("sleep 1h") == ok_at(1)
+    clients[-1].close()
+    for client in reversed(clients[:-1]):
+        assert client.read() == "ended 2027-01-01T01:00:00.000Z left"
+        client.close()
+
+
+def hundreds_of_spawned_programs_fail():
+    tester, names = Client(), [f"p{number:03}" for number in range(200)]
+    tester.tell("stop")
+    for name in reversed(names):
+        script = '"$0" sleep 1h; exit 1'
+        subprocess.run([PROGRAM, "spawn", name, "sh", "-c", script, PROGRAM], check=True)
+
+    assert tester.ask("step 2h") == "failed 2027-01-01T02:00:00.000Z 200"
+    assert tester.status()["failures"] == [
+        {"name": name, "at": "2027-01-01T01:00:00.000Z", "outcome": "exited 1"} for name in names
+    ]
+    for name in names:
+        assert tester.ask(f"wait {name}") == "ended 2027-01-01T02:00:00.000Z exited 1"
+
+    assert tester.ask("settle") == ok_at(2)
+
+
 for case in [
     a_thousand_sleepers_take_turns_for_thirty_days,
     a_sleeper_gets_a_backlog_of_the_largest_messages,
     one_participant_wakes_every_minute_for_thirty_days,
+    a_thousand_wait_in_a_chain,
+    hundreds_of_spawned_programs_fail,
 ]:
     began = time.monotonic()
     with daemon():

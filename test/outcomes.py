@@ -1,0 +1,84 @@
+#!/usr/bin/env python3
+"""The built daemon, with more outcomes and failures than it has memory for."""
+import itertools
+import json
+import multiprocessing
+import subprocess
+
+from harness import Client, daemon, ok_at
+
+START = "2027-01-01T00:00:00.000Z"
+NUMBERS = itertools.count()
+
+
+def ask_all(client, requests):
+    replies = []
+    for start in range(0, len(requests), 200):
+        batch = requests[start : start + 200]
+        client.write("\n".join(batch))
+        replies += [client.read() for _ in batch]
+
+    return replies
+
+
+def new_names(count, width):
+    return [f"{next(NUMBERS):0{width}}" for _ in range(count)]
+
+
+def old_outcomes_make_way_for_the_latest():
+    tester, names = Client(), new_names(150_000, 200)
+    requests = [line for name in names for line in [f"join {name}", "leave"]]
+    assert set(ask_all(tester, requests)) == {ok_at(0)}
+    waits = [f"wait {name}" for name in names[-10_000:]]
+    assert set(ask_all(tester, waits)) == {f"ended {START} left"}
+    Client().tell("announce child")
+
+
+def children_that_fill_the_memory_are_all_lost_at_once():
+    tester, names = Client(), new_names(100_000, 200)
+    assert ask_all(tester, [f"announce {name}" for name in names])[-1].startswith("error full ")
+    first = Client()
+    first.write(f"wait {names[0]}")
+    with subprocess.Popen(["cat"], stdin=subprocess.PIPE) as launcher:
+        ask_all(tester, [f"watch {name} {launcher.pid}" for name in names])
+
+    assert first.read() == f"ended {START} lost" and tester.ask("settle") == ok_at(0)
+
+
+def spawn_all(names):
+    """Returns those that were accepted, for a program that has ended and has this as its keeper."""
+    with multiprocessing.get_context("fork").Pool(1) as program:
+        replies = program.apply(ask_as_program, [names])
+
+    assert all(reply == ok_at(0) or reply.startswith("error full ") for reply in replies)
+    return [name for name, reply in zip(names, replies) if reply == ok_at(0)]
+
+
+def ask_as_program(names):
+    return ask_all(Client(), [f"spawn {name}" for name in names])
+
+
+def failures_fill_the_memory_and_none_is_forgotten(width):
+    tester, failed = Client(), []
+    while names := spawn_all(new_names(500 + len(failed) // 16, width)):
+        assert set(ask_all(tester, [f"report {name} killed 11" for name in names])) == {ok_at(0)}
+        failed += names
+        reply = tester.ask("status")
+        if not reply.startswith("error full ") or len(failed) < 10_000:
+            status = json.loads(reply.split(" ", 2)[2])
+            assert [each["name"] for each in status["failures"]] == failed
+
+    assert len(failed) > 20_000 and tester.ask("settle") == f"failed {START} {len(failed)}"
+    assert set(ask_all(tester, [f"wait {name}" for name in failed])) == {f"ended {START} killed 11"}
+    assert tester.ask("settle") == ok_at(0)
+    tester.tell("announce child")
+
+
+for case, *arguments in [
+    [old_outcomes_make_way_for_the_latest],
+    [children_that_fill_the_memory_are_all_lost_at_once],
+    *[[failures_fill_the_memory_and_none_is_forgotten, width] for width in [8, 200]],
+]:
+    print(case.__name__, *arguments, flush=True)
+    with daemon(max_memory="32M", log=subprocess.DEVNULL):
+        case(*arguments)
