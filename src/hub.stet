@@ -11,7 +11,7 @@ import ./status { Entry, FailureEntry, Status }
 import ./timeline {
   Activity, Message, Pace, Timeline, has_wake_up, is_anyone_holding, is_at_rest, unread,
 }
-import ./waits { Waits }
+import ./waits { Waits, is_same_wait }
 
 part hub_terms
 
@@ -62,6 +62,29 @@ pub type Hub {
       == (@timeline.activity(name) is some(:sleeping(_) | :receiving(_) | :waiting(_)))
   }
   claim every name, waiter in @waiters { speaks_for(self, waiter, name) }
+  claim every name: Text {
+    @waits.participants.has(name) == (@timeline.activity(name) is some(:waiting(_)))
+  }
+  // Nobody is left waiting to hear of a name that has already gone.
+  claim every _, wait in @waits.participants {
+    wait.outcome is not none or @timeline.participants.has(wait.target)
+  }
+  claim every _, wait in @waits.testers {
+    wait.outcome is not none or @timeline.participants.has(wait.target)
+  }
+  // An unheard failure keeps its name from everyone else.
+  claim every name: Text {
+    if @waits.outcomes.unheard.has(name) { not @timeline.participants.has(name) }
+  }
+  // A spawned program is tied to a process, and no connection's hang-up makes it leave.
+  claim every name: Text {
+    if @keepers.has(name) {
+      process_of(self, name) is not none and @timeline.activity(name) != :announced
+    }
+  }
+  claim every _, role in @roles {
+    if role is :owner(name) { not @keepers.has(name) }
+  }
   // A connection speaks only for a participant that has joined, and is still here.
   claim every _, role in @roles {
     if role is :owner(name) | :helper(name) { has_joined(self, name) }
@@ -89,6 +112,12 @@ pub type Hub {
       if is_left_over(old self, self, name) { @timeline.round.has(name) }
     }
   }
+  // Once a name has gone, the testers that waited for it have been answered, and the time can't
+  // move until the participants have.
+  claim every pub method {
+    every _, wait in @waits.testers { wait.outcome is none }
+  }
+  claim every pub method { are_released_waits_due(self) }
   // Each event takes the clock as far as it can go. Testers wait for that, and no longer.
   claim every pub method {
     is_anyone_holding(@timeline) or (is_at_rest(@timeline) and @settling.is_empty())
@@ -117,14 +146,14 @@ pub fn Hub.submit(
     }
   }
 
-  // A wait ends only at its time, unless this request is a message for it or has it leave.
+  // A wait ends only at its time, unless this request is a message for it or has it go.
   claim every name, _ in old @waiters {
     waits_or_wakes(old self, self, result, name)
       or (request is :send(to, text)
         and to == name
         and has_received(old self, self, result, name, message_from(old self, client, text)))
-      or (request is :leave
-        and speaks_for(old self, client, name)
+      or (((request is :leave and speaks_for(old self, client, name))
+          or is_report(old self, request, process, name))
         and has_departed(old self, self, result, name))
   }
 
@@ -159,6 +188,27 @@ pub fn Hub.submit(
     }
   }
 
+  // Its `wait` begins too, and is due at once if the name has already gone.
+  claim if request is :wait(target, when) and follower(old self, client, request) is some(name) {
+    (@waits.participants.get(name)?.target else target) == target
+      and if (old @timeline.participants).has(target) {
+        has_begun_wait(old self, self, result, name, client, :waiting(deadline(old self, when)))
+      } else {
+        is_due_or_woken(old self, self, result, name, client)
+      }
+  }
+
+  claim keeps_waits(old self, self)
+
+  // A failure that a keeper reports is unheard until a `wait` is answered with it.
+  claim if request is :report(name, outcome)
+      and is_report(old self, request, process, name)
+      and outcome.is_failure() {
+    is_unheard_or_told(self, result, name, outcome)
+  }
+
+  claim keeps_or_tells_failures(old self, self, result)
+
   // A message goes to a recipient that's waiting for one, or else to the back of its inbox.
   claim if request is :send(_, text) and recipient(old self, client, request) is some(to) {
     result.has(:reply(client, :ok(old @timeline.now)))
@@ -184,6 +234,11 @@ pub fn Hub.submit(
     }
   }
 
+  claim if spawned(old self, client, request, process, keeper) is some(name) {
+    result.has(:reply(client, :ok(old @timeline.now)))
+      and has_spawned(old self, self, name, process, keeper)
+  }
+
   // A connection keeps its participant until that leaves, and only `detach` gives up owning it.
   claim every each: ClientId {
     keeps_role(old self, self, each)
@@ -200,7 +255,9 @@ pub fn Hub.submit(
   }
 
   claim every name: Text {
-    keeps_process(old self, self, name) or tied_by(old self, client, request, process) == name
+    keeps_process(old self, self, name)
+      or (tied_by(old self, client, request, process) == name and not @keepers.has(name))
+      or spawned(old self, client, request, process, keeper) == name
   }
 
   claim every each in @watched { (old @watched).has(each) or result.has(:watch(each)) }
@@ -214,6 +271,7 @@ pub fn Hub.submit(
   spec between = self
   @finish(edit effects)
   proof turn_carries_over(old self, between, self)
+  proof waits_carry_over(old self, between, self)
   effects
 }
 
@@ -256,6 +314,7 @@ pub fn Hub.disconnect(edit self, client: ClientId, closer: Closer) -> List<Effec
 
   claim every each: ClientId { each == client or keeps_role(old self, self, each) }
   claim every name: Text { keeps_process(old self, self, name) }
+  claim keeps_waits(old self, self) and keeps_or_tells_failures(old self, self, result)
 
   var effects = List<Effect>()
   @settling.swap_remove(client)
@@ -281,8 +340,22 @@ pub fn Hub.disconnect(edit self, client: ClientId, closer: Closer) -> List<Effec
 
   @roles.swap_remove(client)
   spec between = self
+  prove every each: ClientId { each == client or keeps_role(old self, self, each) }
+  prove every name: Text { keeps_process(old self, self, name) }
+  prove keeps_waits(old self, self)
+  prove every name, waiter in old @waiters {
+    if leaves_with(old self, client, closer, name) {
+      waiter == client or has_departed(old self, self, effects, name)
+    } else if waiter == client {
+      @timeline.activity(name) == :busy
+    } else {
+      is_still_waiting(old self, self, name)
+    }
+  }
+
   @finish(edit effects)
   proof turn_carries_over(old self, between, self)
+  proof waits_carry_over(old self, between, self)
   effects
 }
 
@@ -290,10 +363,10 @@ pub fn Hub.disconnect(edit self, client: ClientId, closer: Closer) -> List<Effec
 pub fn Hub.process_ended(edit self, process: OsProcess) -> List<Effect> {
   claim every each: ClientId { balance(self, result, each) == owed(old self, each) }
 
-  // Exactly those who are tied to the process go.
+  // Exactly those who are tied to the process go, or hold the clock until their keepers report.
   claim every name, details in old @details {
     if details.process == process {
-      has_departed(old self, self, result, name)
+      is_seen_off(old self, self, result, name)
     } else if (old @waiters).has(name) {
       waits_or_wakes(old self, self, result, name)
     } else {
@@ -306,14 +379,28 @@ pub fn Hub.process_ended(edit self, process: OsProcess) -> List<Effect> {
   claim every name: Text { keeps_messages(old self, self, name) }
   claim every each: ClientId { keeps_role(old self, self, each) }
   claim not @watched.has(process)
-  claim every name: Text { keeps_process(old self, self, name) }
+  claim every name: Text {
+    keeps_process(old self, self, name) or process_of(old self, name) == process
+  }
+
+  claim every each in @watched { (old @watched).has(each) or result.has(:watch(each)) }
+  claim keeps_waits(old self, self) and keeps_or_tells_failures(old self, self, result)
+
+  // A program whose keeper ends without a report has failed.
+  claim every name, keeper in old @keepers {
+    if keeper == process and process_of(old self, name) == process {
+      is_unheard_or_told(self, result, name, :unknown)
+    }
+  }
 
   var effects = List<Effect>()
   ended = @details.filter((_, details) => details.process == process)
   for name, _ in ended {
     invariant every other: Text {
       if ended.has(other) and not _rest.has(other) {
-        has_departed(old self, self, effects, other)
+        is_seen_off(old self, self, effects, other)
+          and keeps_messages(old self, self, other)
+          and if (old @keepers).get(other) == process { unheard(self, other) == :unknown }
       } else {
         is_unchanged(old self, self, other)
       }
@@ -321,6 +408,9 @@ pub fn Hub.process_ended(edit self, process: OsProcess) -> List<Effect> {
 
     invariant every each: ClientId { keeps_role(old self, self, each) }
     invariant keeps_round(old self, self)
+    invariant keeps_waits(old self, self) and keeps_failures(old self, self)
+    invariant every each in @watched { (old @watched).has(each) or effects.has(:watch(each)) }
+    invariant every each: ClientId { balance(self, effects, each) == owed(old self, each) }
 
     @see_off(name, process, edit effects)
   }
@@ -329,7 +419,7 @@ pub fn Hub.process_ended(edit self, process: OsProcess) -> List<Effect> {
   spec between = self
   prove every name, details in old @details {
     if details.process == process {
-      has_departed(old self, self, effects, name)
+      is_seen_off(old self, self, effects, name)
     } else {
       is_unchanged(old self, self, name)
     }
@@ -337,12 +427,28 @@ pub fn Hub.process_ended(edit self, process: OsProcess) -> List<Effect> {
 
   @finish(edit effects)
   proof turn_carries_over(old self, between, self)
+  proof waits_carry_over(old self, between, self)
   effects
 }
 
 // Deals with a name whose process has ended. Only a spawned program's keeper knows how it did, so
 // that name holds the clock until the keeper reports or ends too.
 fn Hub.see_off(edit self, name: Str, process: OsProcess, edit effects: List<Effect>) {
+  proved require process_of(self, name) == process
+  claim is_seen_off(old self, self, effects, name) and others_unchanged(old self, self, name)
+  claim if (old @keepers).get(name) == process { unheard(self, name) == :unknown }
+  claim every each: ClientId {
+    balance(self, effects, each) == balance(old self, old effects, each)
+  }
+
+  claim (old effects).is_prefix_of(effects)
+  claim every each: ClientId { keeps_role(old self, self, each) }
+  claim keeps_round(old self, self)
+    and keeps_waits(old self, self)
+    and keeps_failures(old self, self)
+  claim every each in @watched { (old @watched).has(each) or effects.has(:watch(each)) }
+  claim keeps_messages(old self, self, name)
+
   if @timeline.activity(name) == :announced {
     @report_lost(name, edit effects) catch _ { panic("an announced child can be reported lost") }
     return
@@ -393,8 +499,8 @@ fn Hub.carry_out(
       or (request is :send(to, text)
         and to == name
         and has_received(old self, self, effects, name, message_from(old self, client, text)))
-      or (request is :leave
-        and speaks_for(old self, client, name)
+      or (((request is :leave and speaks_for(old self, client, name))
+          or is_report(old self, request, process, name))
         and has_departed(old self, self, effects, name))
   }
 
@@ -424,6 +530,28 @@ fn Hub.carry_out(
         and result is none
         and is_waiting_on(self, name, client, :receiving(deadline(old self, when)))
     }
+  }
+
+  claim if request is :wait(target, when) and follower(old self, client, request) is some(name) {
+    succeeds
+      and result is none
+      and is_waiting_on(self, name, client, :waiting(deadline(old self, when)))
+      and @waits.participants.get(name) is some(wait)
+      and wait.target == target
+      and (wait.outcome is none) == (old @timeline.participants).has(target)
+      and @timeline.participants.has(target) == (old @timeline.participants).has(target)
+  }
+
+  claim keeps_waits(old self, self)
+  claim if request is :report(name, outcome)
+      and is_report(old self, request, process, name)
+      and outcome.is_failure() {
+    unheard(self, name) == outcome
+  }
+
+  claim keeps_failures(old self, self)
+  claim if spawned(old self, client, request, process, keeper) is some(name) {
+    succeeds and result == :ok(@timeline.now) and has_spawned(old self, self, name, process, keeper)
   }
 
   claim if request is :send(_, text) and recipient(old self, client, request) is some(to) {
@@ -462,10 +590,25 @@ fn Hub.carry_out(
   }
 
   claim every name: Text {
-    keeps_process(old self, self, name) or tied_by(old self, client, request, process) == name
+    keeps_process(old self, self, name)
+      or (tied_by(old self, client, request, process) == name and not @keepers.has(name))
+      or spawned(old self, client, request, process, keeper) == name
   }
 
   claim every each in @watched { (old @watched).has(each) or effects.has(:watch(each)) }
+
+  // There are too many helpers for the prover to look inside them all unasked.
+  proof {
+    unfold Hub.join
+    unfold Hub.spawn
+    unfold Hub.act_as
+    unfold Hub.detach
+    unfold Hub.receive
+    unfold Hub.wait
+    unfold Hub.watch
+    unfold Hub.tie_to_process
+    unfold Hub.settle
+  }
 
   match request {
     :now => {}
@@ -537,14 +680,19 @@ fn Hub.spawn(
   keeper: OsProcess?,
   edit effects: List<Effect>,
 ) {
+  claim every each: ClientId {
+    balance(self, effects, each) == balance(old self, old effects, each)
+  }
+
   _ = @speaker(client)
   @check_no_failure(name)
   if @timeline.participants.has(name) { fail Refusal.name_taken }
-  (:found(program), some(parent)) = (process, keeper) else fail Refusal.hidden_process
+  :found(program) = process else fail Refusal.hidden_process
+  parent = keeper else fail Refusal.hidden_process
   @timeline.join(name)
-  @details[name] = Details { holding_since: Clock.monotonic() }
+  @details[name] = Details { holding_since: Clock.monotonic(), process: program }
   @keepers[name] = parent
-  @tie_to_process(name, program, edit effects)
+  if @watched.add(program) { effects.push(:watch(program)) }
 }
 
 fn Hub.act_as(edit self, client: ClientId, name: Str) {
@@ -577,7 +725,7 @@ fn Hub.send(edit self, client: ClientId, to: Str, text: Str, edit effects: List<
     balance(self, effects, each) == balance(old self, old effects, each)
   }
 
-  claim succeeds == (may_speak(old self, client) and (old @timeline.participants).has(to))
+  claim succeeds == (may_speak(old self, client) and takes_messages(old self, to))
   claim if fails {
     identical(self, old self)
   } else {
@@ -585,7 +733,7 @@ fn Hub.send(edit self, client: ClientId, to: Str, text: Str, edit effects: List<
   }
 
   claim every name: Text { keeps_process(old self, self, name) }
-  claim keeps_round(old self, self)
+  claim keeps_round(old self, self) and identical(@waits, old @waits)
 
   sender = @speaker(client)
   if @timeline.send(to, Message { sender, text }) {
@@ -611,6 +759,12 @@ fn Hub.receive(edit self, client: ClientId, when: When?) -> Reply? {
 // Even if the name has already gone, the answer is left to `finish`, so it makes no difference
 // which came first.
 fn Hub.wait(edit self, client: ClientId, target: Str, when: When?) {
+  claim if owed(old self, client) == 0 {
+    every each: ClientId {
+      owed(self, each) == owed(old self, each) + if each == client and succeeds { 1 } else { 0 }
+    }
+  }
+
   has_gone = not @timeline.participants.has(target)
   if has_gone and @waits.outcomes.get(target) is none { fail Refusal.unknown_name }
   if not @is_participant(client) and when is none {
@@ -659,6 +813,7 @@ fn Hub.report_lost(edit self, child: Str, edit effects: List<Effect>) {
 
   claim (old effects).is_prefix_of(effects)
   claim identical(@roles, old @roles) and keeps_round(old self, self)
+  claim keeps_waits(old self, self) and keeps_failures(old self, self)
 
   unread_count = @timeline.participants.get(child)?.inbox.size else fail Refusal.unknown_name
   @timeline.report_lost(child)
@@ -697,7 +852,7 @@ fn log_unread(name: Str, count: Int, edit effects: List<Effect>) {
 }
 
 fn Hub.remove(edit self, name: Str, outcome: Outcome, edit effects: List<Effect>) {
-  proved require has_joined(self, name)
+  proved require @timeline.activity(name) is not (none | some(:announced))
   claim has_departed(old self, self, effects, name) and others_unchanged(old self, self, name)
   claim every each: ClientId {
     balance(self, effects, each) == balance(old self, old effects, each)
@@ -706,6 +861,9 @@ fn Hub.remove(edit self, name: Str, outcome: Outcome, edit effects: List<Effect>
   claim (old effects).is_prefix_of(effects)
   claim every each: ClientId { keeps_role(old self, self, each) }
   claim keeps_round(old self, self)
+    and keeps_waits(old self, self)
+    and keeps_failures(old self, self)
+  claim if outcome.is_failure() { unheard(self, name) == outcome }
 
   log_unread(name, @timeline.participants[name].inbox.size, edit effects)
   @begin_to_end(name, edit effects)
@@ -717,6 +875,19 @@ fn Hub.remove(edit self, name: Str, outcome: Outcome, edit effects: List<Effect>
 
 // Its connections lose their roles, so that they can't speak for whoever takes the name next.
 fn Hub.begin_to_end(edit self, name: Str, edit effects: List<Effect>) {
+  proved require @timeline.activity(name) is not (none | some(:announced))
+  claim @timeline.activity(name) == :ending and is_waiter_dismissed(old self, effects, name)
+  claim others_unchanged(old self, self, name) and keeps_messages(old self, self, name)
+  claim every each: ClientId {
+    balance(self, effects, each) == balance(old self, old effects, each)
+  }
+
+  claim (old effects).is_prefix_of(effects)
+  claim every each: ClientId { keeps_role(old self, self, each) }
+  claim keeps_round(old self, self)
+    and keeps_waits(old self, self)
+    and keeps_failures(old self, self)
+
   @timeline.begin_to_end(name)
   @waits.cancel_participant(name)
   for _, edit role in @roles {
@@ -728,25 +899,6 @@ fn Hub.begin_to_end(edit self, name: Str, edit effects: List<Effect>) {
 
 // Any change may have taken a name away or freed the clock, so each one ends here.
 fn Hub.finish(edit self, edit effects: List<Effect>) {
-  @release_waits()
-  @answer_tester_waits(edit effects)
-  @move_clock(edit effects)
-}
-
-fn Hub.release_waits(edit self) {
-  for name, wait in @waits.participants {
-    if wait.outcome is not none { @timeline.make_due(name) }
-  }
-}
-
-fn Hub.answer_tester_waits(edit self, edit effects: List<Effect>) {
-  for tester, _ in @waits.testers.filter((_, wait) => wait.outcome is not none) {
-    outcome = @waits.answer_tester(tester) else panic("its outcome is known")
-    effects.push(:reply(tester, :ended(@timeline.now, outcome)))
-  }
-}
-
-fn Hub.move_clock(edit self, edit effects: List<Effect>) {
   claim every name: Text {
     if (old @waiters).has(name) {
       waits_or_wakes(old self, self, effects, name)
@@ -761,19 +913,168 @@ fn Hub.move_clock(edit self, edit effects: List<Effect>) {
 
   claim (old effects).is_prefix_of(effects)
   claim every name: Text {
-    if holds_clock(old self, name) { identical(self, old self) }
+    if holds_clock(old self, name) {
+      @timeline.now == old @timeline.now
+        and every other: Text { @waiters.get(other) == (old @waiters).get(other) }
+    }
   }
 
   claim is_anyone_holding(@timeline) or (is_at_rest(@timeline) and @settling.is_empty())
   claim every tester in old @settling { waits_or_settles(self, effects, tester) }
   claim has_pace(old self, self, old @timeline.pace)
   claim every name: Text { unread(@timeline, name) == unread(old @timeline, name) }
-  claim identical(@roles, old @roles) and identical(@watched, old @watched)
+  claim identical(@keepers, old @keepers)
+    and identical(@roles, old @roles)
+    and identical(@watched, old @watched)
   claim every name: Text { keeps_process(old self, self, name) }
   claim every name: Text {
     if is_left_over(old self, self, name) { @timeline.round.has(name) }
   }
 
+  claim keeps_waits(old self, self) and keeps_or_tells_failures(old self, self, effects)
+  claim every name: Text {
+    @timeline.participants.has(name) == (old @timeline.participants).has(name)
+      and has_joined(self, name) == has_joined(old self, name)
+  }
+
+  claim every _, wait in @waits.testers { wait.outcome is none }
+  claim are_released_waits_due(self)
+
+  @release_waits()
+  @answer_tester_waits(edit effects)
+  spec between = self
+
+  // This step only makes the proof quicker.
+  prove every name, waiter in old @waiters {
+    is_released(old self, self, name) == is_released(self, self, name)
+      and if is_released(old self, self, name) {
+        is_waiting_on(self, name, waiter, :waiting(@timeline.now))
+      } else {
+        is_still_waiting(old self, self, name)
+      }
+  }
+
+  @move_clock(edit effects)
+  proof turn_carries_over(old self, between, self)
+}
+
+fn Hub.release_waits(edit self) {
+  claim are_released_waits_due(self)
+  claim identical(self, Hub { ..old self, timeline: @timeline })
+  claim @timeline.pace == old @timeline.pace and @timeline.now == old @timeline.now
+  claim identical(@timeline.round, old @timeline.round)
+  claim every name: Text { unread(@timeline, name) == unread(old @timeline, name) }
+  claim every name: Text {
+    @waits.participants.get(name)?.outcome is not none
+      or @timeline.participants.get(name) == (old @timeline.participants).get(name)
+  }
+
+  for name, wait in @waits.participants {
+    invariant @timeline.pace == old @timeline.pace and @timeline.now == old @timeline.now
+    invariant identical(@timeline.round, old @timeline.round)
+    invariant every each: Text { unread(@timeline, each) == unread(old @timeline, each) }
+    invariant every each: Text {
+      if @waits.participants.get(each)?.outcome is not none and not _rest.has(each) {
+        @timeline.activity(each) == :waiting(@timeline.now)
+      } else {
+        @timeline.participants.get(each) == (old @timeline.participants).get(each)
+      }
+    }
+
+    if wait.outcome is not none { @timeline.make_due(name) }
+  }
+}
+
+fn Hub.answer_tester_waits(edit self, edit effects: List<Effect>) {
+  claim every _, wait in @waits.testers { wait.outcome is none }
+  claim identical(self, Hub { ..old self, waits: @waits })
+  claim every name: Text {
+    was = (old @waits.participants).get(name)
+    is_same_wait(was, @waits.participants.get(name), was?.outcome)
+  }
+
+  claim every each: ClientId {
+    balance(self, effects, each) == balance(old self, old effects, each)
+  }
+
+  claim (old effects).is_prefix_of(effects) and keeps_or_tells_failures(old self, self, effects)
+
+  answered = @waits.testers.filter((_, wait) => wait.outcome is not none)
+  for tester, _ in answered {
+    invariant every each: ClientId {
+      was = (old @waits.testers).get(each)
+      if answered.has(each) and not _rest.has(each) {
+        not @waits.testers.has(each)
+      } else {
+        is_same_wait(was, @waits.testers.get(each), was?.outcome)
+      }
+    }
+
+    invariant every name: Text {
+      was = (old @waits.participants).get(name)
+      is_same_wait(was, @waits.participants.get(name), was?.outcome)
+    }
+
+    invariant every each: ClientId {
+      balance(self, effects, each) == balance(old self, old effects, each)
+    }
+
+    invariant (old effects).is_prefix_of(effects)
+      and keeps_or_tells_failures(old self, self, effects)
+    invariant every name: Text {
+      unheard(self, name) is none or unheard(old self, name) is not none
+    }
+
+    outcome = @waits.answer_tester(tester) else panic("its outcome is known")
+    effects.push(:reply(tester, :ended(@timeline.now, outcome)))
+  }
+}
+
+fn Hub.move_clock(edit self, edit effects: List<Effect>) {
+  proved require are_released_waits_due(self)
+  proved require every _, wait in @waits.testers { wait.outcome is none }
+  claim every name: Text {
+    if (old @waiters).has(name) {
+      waits_or_wakes(old self, self, effects, name)
+    } else {
+      is_unchanged(old self, self, name)
+    }
+  }
+
+  claim every each: ClientId {
+    balance(self, effects, each) == balance(old self, old effects, each)
+  }
+
+  claim (old effects).is_prefix_of(effects)
+  claim every name: Text {
+    if holds_clock(old self, name) {
+      @timeline.now == old @timeline.now
+        and every other: Text { @waiters.get(other) == (old @waiters).get(other) }
+    }
+  }
+
+  claim is_anyone_holding(@timeline) or (is_at_rest(@timeline) and @settling.is_empty())
+  claim every tester in old @settling { waits_or_settles(self, effects, tester) }
+  claim has_pace(old self, self, old @timeline.pace)
+  claim every name: Text { unread(@timeline, name) == unread(old @timeline, name) }
+  claim identical(@keepers, old @keepers)
+    and identical(@roles, old @roles)
+    and identical(@watched, old @watched)
+  claim every name: Text { keeps_process(old self, self, name) }
+  claim every name: Text {
+    if is_left_over(old self, self, name) { @timeline.round.has(name) }
+  }
+
+  claim keeps_waits(old self, self) and keeps_or_tells_failures(old self, self, effects)
+  claim every name: Text {
+    @timeline.participants.has(name) == (old @timeline.participants).has(name)
+      and has_joined(self, name) == has_joined(old self, name)
+  }
+
+  claim every _, wait in @waits.testers { wait.outcome is none }
+  claim are_released_waits_due(self)
+
+  proof unfold Hub.end_wait
   if @timeline.advance() is some(woken) {
     waiter = @waiters.swap_remove(woken) else panic("a waiting participant has a connection")
     reply: Reply = match @waits.answer_participant(woken) {
@@ -781,7 +1082,12 @@ fn Hub.move_clock(edit self, edit effects: List<Effect>) {
       none => :ok(@timeline.now)
     }
 
+    spec told = reply
     @end_wait(woken, waiter, reply, edit effects)
+    prove effects.has(:reply(waiter, told))
+    prove if told is :ended(_, outcome) {
+      is_told(effects, outcome) and is_told_outcome(effects, waiter, @timeline.now)
+    }
   }
 
   if not @settling.is_empty() and not @timeline.is_held() {

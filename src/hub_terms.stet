@@ -13,6 +13,7 @@ spec fn is_unchanged(before: Hub, after: Hub, name: Str) -> Bool {
   after.timeline.participants.get(name) == before.timeline.participants.get(name)
     and after.details.get(name) == before.details.get(name)
     and after.waiters.get(name) == before.waiters.get(name)
+    and after.keepers.get(name) == before.keepers.get(name)
 }
 
 // Says that only the participant called `name` may have changed, come or gone.
@@ -44,7 +45,7 @@ spec fn is_still_waiting(before: Hub, after: Hub, name: Str) -> Bool {
 }
 
 // Says that a wait until `due` has ended at exactly that time and in its turn, and that `waiter`
-// was told that time.
+// was told that time, along with an outcome if it waited for a name that has gone.
 spec fn has_woken(
   before: Hub,
   after: Hub,
@@ -52,11 +53,62 @@ spec fn has_woken(
   name: Str,
   waiter: ClientId,
   due: Moment?,
+  has_news: Bool,
 ) -> Bool {
   after.timeline.now == due
     and after.timeline.activity(name) == :busy
-    and effects.has(:reply(waiter, :ok(after.timeline.now)))
     and has_turn(before, after, name)
+    and if has_news {
+      is_told_outcome(effects, waiter, after.timeline.now)
+    } else {
+      effects.has(:reply(waiter, :ok(after.timeline.now)))
+    }
+}
+
+spec fn is_told_outcome(effects: [Effect], client: ClientId, now: Moment) -> Bool {
+  any effect in effects {
+    effect is :reply(to, :ended(at, _)) and to == client and at == now
+  }
+}
+
+// Says that a participant is in `wait` for a name that has gone, in this event or before it.
+spec fn is_released(before: Hub, after: Hub, name: Str) -> Bool {
+  before.waits.participants.get(name) is some(wait)
+    and (wait.outcome is not none or not after.timeline.participants.has(wait.target))
+}
+
+spec fn are_released_waits_due(hub: Hub) -> Bool {
+  every name, wait in hub.waits.participants {
+    if wait.outcome is not none { hub.timeline.activity(name) == :waiting(hub.timeline.now) }
+  }
+}
+
+// Says that each `wait` that goes on is for the same name, and has an outcome once that has gone.
+// It keeps the first that it gets.
+spec fn keeps_waits(before: Hub, after: Hub) -> Bool {
+  every name, wait in after.waits.participants {
+    if before.waits.participants.get(name) is some(was) {
+      wait.target == was.target
+        and (wait.outcome is not none) == is_released(before, after, name)
+        and (was.outcome is none or wait.outcome == was.outcome)
+    }
+  }
+}
+
+proof fn waits_carry_over(before: Hub, between: Hub, after: Hub) {
+  require keeps_waits(before, between), keeps_waits(between, after)
+  require every name, _ in after.waits.participants { between.waits.participants.has(name) }
+  require every name: Text {
+    after.timeline.participants.has(name) == between.timeline.participants.has(name)
+  }
+
+  claim keeps_waits(before, after)
+
+  prove every name, wait in after.waits.participants {
+    between.waits.participants.get(name) is some(then)
+      and then.target == wait.target
+      and then.outcome == wait.outcome
+  }
 }
 
 // Says that everyone else is waiting, and that the rest of a participant's round have later names.
@@ -99,11 +151,28 @@ proof fn turn_carries_over(before: Hub, between: Hub, after: Hub) {
   }
 }
 
-// Says that a participant's wait goes on as it was, or else has ended at its time.
+// Says that a participant's wait goes on as it was, or else has ended at its time. That's now for
+// one that waited for a name which has gone.
 spec fn waits_or_wakes(before: Hub, after: Hub, effects: [Effect], name: Str) -> Bool {
   waiter = before.waiters.get(name) else return false
-  is_still_waiting(before, after, name)
-    or has_woken(before, after, effects, name, waiter, before.timeline.activity(name)?.wake_time())
+  wait = before.timeline.activity(name) else return false
+  if is_released(before, after, name) {
+    is_due_or_woken(before, after, effects, name, waiter)
+  } else {
+    is_still_waiting(before, after, name)
+      or has_woken(before, after, effects, name, waiter, wait.wake_time(), false)
+  }
+}
+
+spec fn is_due_or_woken(
+  before: Hub,
+  after: Hub,
+  effects: [Effect],
+  name: Str,
+  waiter: ClientId,
+) -> Bool {
+  is_waiting_on(after, name, waiter, :waiting(before.timeline.now))
+    or has_woken(before, after, effects, name, waiter, before.timeline.now, true)
 }
 
 spec fn message_from(hub: Hub, client: ClientId, text: Text) -> Message {
@@ -130,14 +199,64 @@ spec fn has_received(
 
 // Says that a participant is gone, and that any connection that waited for it was told so.
 spec fn has_departed(before: Hub, after: Hub, effects: [Effect], name: Str) -> Bool {
-  not after.timeline.participants.has(name)
-    and if before.waiters.get(name) is some(waiter) {
-      effects.has(:reply(waiter, :error(:has_left)))
+  not after.timeline.participants.has(name) and is_waiter_dismissed(before, effects, name)
+}
+
+spec fn is_waiter_dismissed(before: Hub, effects: [Effect], name: Str) -> Bool {
+  if before.waiters.get(name) is some(waiter) { effects.has(:reply(waiter, :error(:has_left))) }
+}
+
+// Says that a name whose process has ended is gone, or else holds the clock for its keeper.
+spec fn is_seen_off(before: Hub, after: Hub, effects: [Effect], name: Str) -> Bool {
+  is_waiter_dismissed(before, effects, name)
+    and if awaits_keeper(before, name) {
+      after.timeline.activity(name) == :ending
+        and after.timeline.now == before.timeline.now
+        and process_of(after, name) == before.keepers.get(name)
+        and after.keepers.get(name) == before.keepers.get(name)
+    } else {
+      not after.timeline.participants.has(name)
     }
 }
 
+// Says that a name is a spawned program's, and isn't yet tied to the keeper in its place.
+spec fn awaits_keeper(hub: Hub, name: Str) -> Bool {
+  hub.keepers.has(name) and hub.keepers.get(name) != process_of(hub, name)
+}
+
+spec fn unheard(hub: Hub, name: Str) -> Outcome? { hub.waits.outcomes.unheard.get(name)?.outcome }
+
+// Says that a failure is unheard, or that some `wait` has just been answered with it.
+spec fn is_unheard_or_told(hub: Hub, effects: [Effect], name: Str, outcome: Outcome) -> Bool {
+  unheard(hub, name) == outcome or is_told(effects, outcome)
+}
+
+spec fn is_told(effects: [Effect], outcome: Outcome) -> Bool {
+  any effect in effects { effect is :reply(_, :ended(_, told)) and told == outcome }
+}
+
+spec fn keeps_failures(before: Hub, after: Hub) -> Bool {
+  every name: Text {
+    if unheard(before, name) is some(outcome) { unheard(after, name) == outcome }
+  }
+}
+
+spec fn keeps_or_tells_failures(before: Hub, after: Hub, effects: [Effect]) -> Bool {
+  every name: Text {
+    if unheard(before, name) is some(outcome) { is_unheard_or_told(after, effects, name, outcome) }
+  }
+}
+
+// Says that a request is the report of this name's keeper.
+spec fn is_report(hub: Hub, request: Request, process: Lookup, name: Str) -> Bool {
+  request is :report(its, _)
+    and its == name
+    and process is :found(caller)
+    and hub.keepers.get(name) == caller
+}
+
 spec fn holds_clock(hub: Hub, name: Str) -> Bool {
-  hub.timeline.activity(name) is some(:busy | :announced)
+  hub.timeline.activity(name) is some(:busy | :announced | :ending)
 }
 
 spec fn is_still_holding(before: Hub, after: Hub, name: Str) -> Bool {
@@ -149,12 +268,14 @@ spec fn has_arrived(before: Hub, after: Hub, name: Str) -> Bool {
   after.timeline.activity(name) == :busy and after.timeline.now == before.timeline.now
 }
 
-// The only requests by which a busy participant or an announced child stops holding the clock.
+// The only requests by which a name stops holding the clock.
 spec fn lets_go(hub: Hub, client: ClientId, request: Request, process: Lookup, name: Str) -> Bool {
   is_child = hub.timeline.activity(name) == :announced
   match request {
     :sleep(when) => speaks_for(hub, client, name) and valid_time(hub, when) is not none
     :receive(_) => reader(hub, client, request) == name and unread(hub.timeline, name).size == 0
+    :wait(_, _) => follower(hub, client, request) == name
+    :report(_, _) => is_report(hub, request, process, name)
     :leave => speaks_for(hub, client, name)
     :lost(child) => is_child and child == name
     :watch(child, _) => is_child and child == name and process is :ended
@@ -163,11 +284,14 @@ spec fn lets_go(hub: Hub, client: ClientId, request: Request, process: Lookup, n
 }
 
 // Says that a tester is still waiting if the clock is held, and has been told the time if it isn't.
+// That's a success only if no failure is unheard.
 spec fn waits_or_settles(hub: Hub, effects: [Effect], tester: ClientId) -> Bool {
   if is_anyone_holding(hub.timeline) {
     hub.settling.has(tester)
-  } else {
+  } else if hub.waits.outcomes.unheard.is_empty() {
     effects.has(:reply(tester, :ok(hub.timeline.now)))
+  } else {
+    effects.has(:reply(tester, :failed(hub.timeline.now, hub.waits.outcomes.unheard.size)))
   }
 }
 
@@ -214,10 +338,24 @@ spec fn reader(hub: Hub, client: ClientId, request: Request) -> Text? {
   if when is none or deadline(hub, when) is not none { busy_speaker(hub, client) } else { none }
 }
 
+// Who begins to wait for another, if a request is a participant's valid `wait`.
+spec fn follower(hub: Hub, client: ClientId, request: Request) -> Text? {
+  :wait(target, when) = request else return none
+  is_known = hub.timeline.participants.has(target) or hub.waits.outcomes.get(target) is not none
+  is_valid = is_known
+    and not speaks_for(hub, client, target)
+    and (when is none or deadline(hub, when) is not none)
+  if is_valid { busy_speaker(hub, client) } else { none }
+}
+
 // Whom a request is for, if it's a valid `send`.
 spec fn recipient(hub: Hub, client: ClientId, request: Request) -> Text? {
   :send(to, _) = request else return none
-  if may_speak(hub, client) and hub.timeline.participants.has(to) { to } else { none }
+  if may_speak(hub, client) and takes_messages(hub, to) { to } else { none }
+}
+
+spec fn takes_messages(hub: Hub, name: Str) -> Bool {
+  hub.timeline.activity(name) is not (none | some(:ending))
 }
 
 spec fn is_waiting_on(hub: Hub, name: Str, client: ClientId, wait: Activity) -> Bool {
@@ -234,7 +372,7 @@ spec fn has_begun_wait(
   wait: Activity,
 ) -> Bool {
   is_waiting_on(after, name, client, wait)
-    or has_woken(before, after, effects, name, client, wait.wake_time())
+    or has_woken(before, after, effects, name, client, wait.wake_time(), false)
 }
 
 spec fn has_read_one(before: Hub, after: Hub, name: Str) -> Bool {
@@ -287,10 +425,41 @@ spec fn pace_after(hub: Hub, client: ClientId, request: Request) -> Pace {
 // Whom a request brings in, if it's a valid `join` or `announce`.
 spec fn newcomer(hub: Hub, client: ClientId, request: Request) -> Text? {
   match request {
-    :join(name) if is_tester(hub, client) and not has_joined(hub, name) => name
-    :announce(name) if may_speak(hub, client) and not hub.timeline.participants.has(name) => name
+    :join(name)
+      if is_tester(hub, client)
+        and (is_free(hub, name) or hub.timeline.activity(name) == :announced) => name
+    :announce(name) if may_speak(hub, client) and is_free(hub, name) => name
     else => none
   }
+}
+
+spec fn is_free(hub: Hub, name: Str) -> Bool {
+  not hub.timeline.participants.has(name) and not hub.waits.outcomes.unheard.has(name)
+}
+
+// Whom a request brings in, if it's a valid `spawn`.
+spec fn spawned(
+  hub: Hub,
+  client: ClientId,
+  request: Request,
+  process: Lookup,
+  keeper: OsProcess?,
+) -> Text? {
+  :spawn(name) = request else return none
+  is_seen = process is :found(_) and keeper is not none
+  if is_seen and may_speak(hub, client) and is_free(hub, name) { name } else { none }
+}
+
+spec fn has_spawned(
+  before: Hub,
+  after: Hub,
+  name: Str,
+  process: Lookup,
+  keeper: OsProcess?,
+) -> Bool {
+  has_arrived(before, after, name)
+    and process_of(after, name) == found_process(process)
+    and after.keepers.get(name) == keeper
 }
 
 spec fn has_entered(before: Hub, after: Hub, request: Request, name: Str) -> Bool {
@@ -309,7 +478,8 @@ spec fn is_sent_away(
   process: Lookup,
   name: Str,
 ) -> Bool {
-  lets_go(hub, client, request, process, name) and request is not (:sleep(_) | :receive(_))
+  lets_go(hub, client, request, process, name)
+    and request is not (:sleep(_) | :receive(_) | :wait(_, _))
 }
 
 spec fn has_owner(hub: Hub, name: Str) -> Bool {
@@ -322,10 +492,10 @@ spec fn leaves_with(hub: Hub, client: ClientId, closer: Closer, name: Str) -> Bo
   closer is :peer and hub.roles.get(client) is some(:owner(its)) and its == name
 }
 
-// Says that a connection has the role that it had, unless its participant has gone.
+// Says that a connection has the role that it had, unless its participant has gone or is ending.
 spec fn keeps_role(before: Hub, after: Hub, client: ClientId) -> Bool {
   if before.roles.get(client) is some(:owner(name) | :helper(name))
-      and not after.timeline.participants.has(name) {
+      and not has_joined(after, name) {
     after.roles.get(client) == :former
   } else {
     after.roles.get(client) == before.roles.get(client)
@@ -359,5 +529,7 @@ spec fn tied_by(hub: Hub, client: ClientId, request: Request, process: Lookup) -
 }
 
 spec fn keeps_process(before: Hub, after: Hub, name: Str) -> Bool {
-  not after.details.has(name) or process_of(after, name) == process_of(before, name)
+  not after.details.has(name)
+    or (process_of(after, name) == process_of(before, name)
+      and after.keepers.get(name) == before.keepers.get(name))
 }

@@ -58,6 +58,8 @@ pub fn Outcomes.new() -> Outcomes {
 }
 
 pub fn Outcomes.get(self, name: Str) -> Outcome? {
+  claim if @unheard.get(name) is some(failure) { result == failure.outcome }
+
   @unheard.get(name)?.outcome else @recent.get(name) else @older.get(name)
 }
 
