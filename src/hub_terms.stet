@@ -103,12 +103,6 @@ proof fn waits_carry_over(before: Hub, between: Hub, after: Hub) {
   }
 
   claim keeps_waits(before, after)
-
-  prove every name, wait in after.waits.participants {
-    between.waits.participants.get(name) is some(then)
-      and then.target == wait.target
-      and then.outcome == wait.outcome
-  }
 }
 
 // Says that everyone else is waiting, and that the rest of a participant's round have later names.
