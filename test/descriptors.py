@@ -1,9 +1,11 @@
 #!/usr/bin/env python3
 """The built daemon, with too few file descriptors for its clients."""
+import os
+import signal
 import subprocess
 import time
 
-from harness import Client, daemon, ok_at
+from harness import PROGRAM, Client, daemon, ok_at
 
 MAX_FILES = 128
 
@@ -44,9 +46,27 @@ def a_newcomer_is_refused_and_nobody_is_dropped_for_it():
     assert sleeper.read() == ok_at(1)
 
 
+def a_keeper_waits_a_while_for_a_connection():
+    tester = Client()
+    for name in ["first", "second"]:
+        subprocess.run([PROGRAM, "spawn", name, "sleep", "60"], check=True)
+
+    pids = [each["pid"] for each in tester.status()["participants"]]
+    crowd = [Client() for _ in range(MAX_FILES // 2)]
+    assert crowd[-1].read().startswith("error full ")
+    os.kill(pids[0], signal.SIGKILL)
+    assert tester.ask("wait first") == "ended 2027-01-01T00:00:00.000Z unknown"
+
+    os.kill(pids[1], signal.SIGKILL)
+    time.sleep(0.5)
+    crowd[0].close()
+    assert tester.ask("wait second") == "ended 2027-01-01T00:00:00.000Z killed 9"
+
+
 for case in [
     children_hold_the_clock_until_they_end_though_too_many_to_watch,
     a_newcomer_is_refused_and_nobody_is_dropped_for_it,
+    a_keeper_waits_a_while_for_a_connection,
 ]:
     print(case.__name__, flush=True)
     with daemon(max_files=MAX_FILES):
