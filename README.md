@@ -16,31 +16,33 @@ The demo runs thirty days of a meditation app's welcome messages, in four proces
     pretend serve --start 2027-01-01 --stopped &
     daemon=$!
 
-    pretend announce reminder
-    pretend run reminder sh -c 'pretend sleep 30d; echo "It is $(pretend now)"' &
+    pretend spawn reminder sh -c 'pretend sleep 30d; echo "It is $(pretend now)"'
 
     pretend step 2027-01-15    # goes to that date, and stops there
     pretend status             # reminder: asleep until 2027-01-31T00:00:00.000Z
     pretend step               # It is 2027-01-31T00:00:00.000Z
+    pretend wait reminder      # exited 0
     kill $daemon
 
-Announce every program before you let the clock run, or a quick one may sleep through a month
-before a slow one has joined. Start with `--stopped` to leave time for that.
+Spawn or announce every program before you let the clock run, or a quick one may sleep through a
+month before a slow one has joined. Start with `--stopped` to leave time for that.
 
 ## Commands
 
 `PRETEND_CLOCK` is the socket's path. Make it absolute if your programs change folder.
-`PRETEND_NAME` is the participant that a command speaks for, and `run` sets it. WHEN is a length
-(`90s`, `1d12h`), a date (`2027-01-31`, at midnight UTC) or a time in RFC 3339.
+`PRETEND_NAME` is the participant that a command speaks for, and `run` and `spawn` set it. WHEN is a
+length (`90s`, `1d12h`), a date (`2027-01-31`, at midnight UTC) or a time in RFC 3339.
 
 | Command | What it does |
 |-|-|
 | `serve [--start TIME] [--stopped]` | Runs the daemon. The clock starts at the real time unless you give one. |
 | `run NAME PROGRAM…` | Runs a program as a participant, until it ends. |
+| `spawn NAME PROGRAM…` | Starts one in the background, and has the daemon note how it ends. |
 | `now` | Prints the time. |
 | `sleep WHEN` | Sleeps until then. |
 | `send NAME TEXT` | Sends one line, even one that looks like an option. A tester may send too, and is shown as `-`. |
 | `receive [WHEN]` | Waits for a message, until then at most, and prints `SENDER TEXT`. |
+| `wait NAME [WHEN]` | Waits for that name to go, until then at most, and prints its outcome. |
 | `announce NAME` | Holds the clock until a child of that name joins or is reported lost. |
 | `watch NAME PID` | Has the daemon report that child lost if the process ends before it joins. |
 | `lost NAME` | Reports the child lost. |
@@ -49,22 +51,56 @@ before a slow one has joined. Start with `--stopped` to leave time for that.
 | `step [WHEN]` | Goes to the next wake-up, or to then, stops there, settles and prints the time. |
 | `settle` | Waits until nobody holds the clock and it can go no further, and prints the time. |
 | `resume` | Lets the clock run freely. |
-| `status [--json]` | Shows who holds the clock, with their pids and for how long, and what the others wait for. |
+| `status [--json]` | Shows who holds the clock, with their pids and for how long, what the others wait for, and any unheard failures. |
 
-`step` and `settle` take `--timeout 30s`, in real time, and then print the status if they give up.
-The exit code is 1 if the daemon refuses or can't be reached, 2 for a bad argument, and 3 if
-`receive`, `step` or `settle` runs out of time. `run` exits as its program does.
+`step`, `settle` and `wait` take `--timeout 30s`, in real time, and then print the status if they
+give up. The exit code is 1 if the daemon refuses or can't be reached, 2 for a bad argument, 3 if
+`receive`, `wait`, `step` or `settle` runs out of time, and 4 if a program didn't end well (see
+below). `run` exits as its program does.
 
-A participant is *busy*, and holds the clock, whenever it isn't in `sleep` or `receive`. So a parent
-that waits for a sleeping child in any other way, as by the shell's `wait`, waits for ever. Have it
-receive a message from the child, or leave first. A thread or a background job that uses the clock
-needs a name of its own.
+A participant is *busy*, and holds the clock, whenever it isn't in `sleep`, `receive` or `wait`. So
+a parent that waits for a sleeping child in any other way, as by the shell's `wait`, waits for ever.
+Use `pretend wait`. A thread or a background job that uses the clock needs a name of its own.
 
 Ties go in *rounds*. A round is all the waits that are due when it begins, and they end one at a
 time, in order of name. A wait for the present time, such as `sleep 0s` or `receive 0s`, goes in the
 next round, so a program that polls lets everyone else who's due have a turn. But the time moves
 only when no round is left, so a program that polls for something that only comes later keeps it
 still for ever. The cure is a deadline above zero, as in `receive 1m`.
+
+## Children and failures
+
+A tester or a busy participant may `spawn`. The name holds the clock by the time that returns, and
+if `announce` would be refused, nothing starts. The program runs as under `run`, but with no input.
+It shares the caller's output, so `$(pretend spawn …)` lasts as long as the program does.
+
+**A crash is noticed only under `spawn`.** A program that's under `run`, or that joined by itself,
+has simply `left`, however it ended.
+
+| Outcome | When | `wait` exits with | Is it a failure? |
+|-|-|-|-|
+| `exited 0` | A spawned program succeeded. | 0 | no |
+| `exited CODE` | It didn't. The code is 126 or 127 if it couldn't start. | 4 | yes |
+| `killed SIGNAL` | A signal ended it, such as `killed 11`. | 4 | yes |
+| `unknown` | It ended, and its parent, `pretend-keeper`, couldn't say how. | 4 | yes |
+| `lost` | An announced child was reported lost. | 4 | no |
+| `left` | The name went in any other way, as by `leave`. | 0 | no |
+
+An outcome is remembered until its name is taken again, so a `wait` may come late, or twice. Beyond
+the latest 10,000 it may be forgotten, unless it's an unheard failure.
+
+A participant's `wait` doesn't hold the clock, and no message ends it. It wakes at the very time
+that the name went, in the next round, or else at WHEN, and then prints nothing and exits with 3. A
+tester's neither holds nor moves the clock, takes no WHEN, and is answered as soon as the name goes.
+
+A failure is *unheard* until some `wait` has been answered with it. Meanwhile its name can't be
+taken, and the status lists it. `step` and `settle` go as far as usual and print the time, but then
+print the status on standard error and exit with 4:
+
+    pretend spawn coach sh -c 'pretend sleep 11d; kill -SEGV $$'
+    pretend step 30d      # coach: failed at 2027-01-12T00:00:00.000Z, killed 11
+    pretend wait coach    # killed 11
+    pretend settle        # exits with 0 again
 
 ## The protocol
 
@@ -91,20 +127,28 @@ The requests are the commands from `now` to `status`, without options, and these
 | Request | What it does |
 |-|-|
 | `join NAME` | Becomes a participant, until `leave`, or until the connection or its process ends. |
-| `as NAME` | Speaks for one that has joined. A program under `run` sends this in place of `join`. |
+| `as NAME` | Speaks for one that has joined. A program under `run` or `spawn` sends this in place of `join`. |
 | `detach` | Lets the participant outlast this connection, until its process ends. |
+
+The `spawn` command uses two more, `spawn` and `report`, which are for its own processes only.
 
 | Reply | When |
 |-|-|
-| `ok NOW` | The request is done. After `receive`, the deadline came and no message did. |
+| `ok NOW` | The request is done. After `receive` or `wait`, the deadline came first. |
 | `message NOW SENDER TEXT` | After `receive`. |
+| `ended NOW OUTCOME` | After `wait`. |
+| `failed NOW COUNT` | After `step` or `settle`, in place of `ok`, if that many failures are unheard. |
 | `status NOW JSON` | After `status`. If there's no room for all of it, the reply is `error full`. |
 | `error CODE EXPLANATION` | Nothing was done. src/refusal.stet lists the codes. |
+
+In the status's JSON, a participant in `wait` has `"state":"waiting"` and `"for":"NAME"`. If any
+failures are unheard, `failures` lists them by name, each with its `name`, `at` and `outcome`.
 
 ## Limits
 
 A message is handed over once at most, since readers don't confirm. So it's lost if its `receive`
-dies while the reply is on its way, or can't print it.
+dies while the reply is on its way, or can't print it. In the same way, a failure counts as heard
+even if its `wait` dies just then.
 
 There's no fixed limit on names, but the daemon's hard limit on descriptors sets two:
 
@@ -114,37 +158,48 @@ There's no fixed limit on names, but the daemon's hard limit on descriptors sets
 | 4,096 | 1,984 | about 4,080 |
 | N | N / 2 − 64 | about N − 12 |
 
-A participant that joins through the socket keeps a connection, and one under `run` has one while it
-waits or runs a command. So 448 participants fit under 1,024, or one fewer for each tester who's
-connected. The daemon also watches each process that has joined, and each child that `watch` names.
-Those 448, each in its own process, leave room for about 115 watched children.
+A participant that joins through the socket keeps a connection, and one under `run` or `spawn` has
+one while it waits or runs a command. So 448 participants fit under 1,024, or one fewer for each
+tester who's connected. The daemon also watches each process that has joined, and each child that
+`watch` names. Those 448, each in its own process, leave room for about 115 watched children.
 
 - Past the limit on connections, a new one is told `error full` and closed. A command prints
   `the daemon is short of memory or descriptors`, and exits with 1. Nobody is dropped to make room.
+  A spawned program's keeper needs a connection to say how it ended, and gives up after 5 s.
 - When watched processes use up the rest, the daemon logs `can't watch process PID yet`, and may
-  notice an end late. `run` and `watch` fail with `the daemon can't see that process`, and a new
-  connection may have to wait until a descriptor is free.
+  notice an end late. `run`, `spawn` and `watch` fail with `the daemon can't see that process`, and
+  a new connection may have to wait until a descriptor is free.
 
 To allow more, raise the hard limit before you start the daemon, to twice the participants, plus the
 watched children, plus 128. That takes `ulimit -Hn 4096` as root, `nofile` in limits.conf,
 `LimitNOFILE=` in systemd or `--ulimit nofile=` in Docker. The daemon raises its own soft limit.
 
 The daemon's memory limit is the machine's or the container's, unless you set one as in
-`STET_MEMORY=64M`. It allows a connection for each 40 KB. When memory is short, `send`, `announce`
-and `status` are refused as `full`. Reading messages or reporting children lost makes room.
+`STET_MEMORY=64M`. It allows a connection for each 40 KB. When memory is short, `send`, `announce`,
+`spawn` and `status` are refused as `full`. Reading messages, reporting children lost or hearing
+failures makes room.
 
 ## What's proved
 
-The proofs cover the hub, src/hub.stet, and the timeline inside it. The hub takes each request,
-hang-up and process exit, and says which replies to send. For any order of those:
+The proofs cover the hub, src/hub.stet, and the timeline and the waits inside it. The hub takes each
+request, hang-up and process exit, and says which replies to send. For any order of those:
 
 - The time never goes backward. It stands still while a participant is busy, until that one sleeps,
-  waits for a message or leaves, and while a child is announced, until it joins or is reported lost.
-  A `sleep` or `receive` for a time that has passed doesn't let it go.
-- A busy participant's `sleep` or `receive` is accepted, unless its time has passed or is after the
-  year 9999. Each waiting participant has a connection that's owed a reply.
+  waits or goes, and while a child is announced, until it joins or is reported lost. A `sleep`,
+  `receive` or `wait` for a time that has passed doesn't let it go.
+- A busy participant's `sleep`, `receive` or `wait` is accepted, unless its time has passed or is
+  after the year 9999, or the `wait` is for itself or for a name that's neither present nor
+  remembered. Each waiting participant has a connection that's owed a reply.
 - A wait ends at exactly its time, and the connection that began it is told that time. It ends
-  sooner only if a `receive` gets a message, that connection closes, or the participant leaves.
+  sooner only if a `receive` gets a message, the name that a `wait` is for goes, that connection
+  closes, or the participant goes.
+- A participant in `wait` wakes at the very time that the name went, or at the time that it asked if
+  the name had already gone, and is told an outcome. If its turn comes first, at its deadline, it's
+  told none. No tester is left waiting for a name that has gone.
+- Once the hub hears that a spawned program has ended, nobody can speak for it, and the time stands
+  still until its keeper reports or ends. If that ends first, the outcome is `unknown`.
+- A failure is unheard until a `wait` is answered with that outcome, and its name can't be taken
+  meanwhile.
 - Ties wake one at a time, in rounds, and by name within each. A round begins only when nobody holds
   the clock and none of the last one's waits is left, and has exactly the waits that are due then.
   No wait joins it later, and none loses its place until it ends. So nobody who's due is passed over
@@ -152,19 +207,20 @@ hang-up and process exit, and says which replies to send. For any order of those
 - A message from a tester or a busy participant, to anyone who's joined or announced, goes at once
   to a connection that's waiting for it, or else to the back of the inbox. `receive` takes the
   oldest. Nothing else adds or drops one, until its recipient leaves or is lost.
-- A valid `join`, `announce`, `leave`, `lost`, `stop`, `step` or `resume` takes effect.
+- A valid `join`, `announce`, `spawn`, `leave`, `lost`, `stop`, `step` or `resume` takes effect.
 - The clock never passes a stop, and nothing but those last three requests changes a stop.
 - The clock never stalls: if everyone is waiting, the next sleeper wakes, unless a stop comes first.
   A plain `step` goes to the next wake-up, if there is one, and stops there.
 - `step` and `settle` are told the time as soon as nobody holds the clock and it can go no further.
+  The reply is `ok` if no failure is unheard, and otherwise `failed`, with their number.
 - Each request gets exactly one reply, or is still owed it, until its connection closes. This
   assumes that a connection's next request isn't taken until then.
 - A connection can't swap its participant, and comes to own one only by a valid `join`.
 - Whoever has joined has a connection that owns it or a process that the daemon was told to watch,
   unless the daemon itself had to close that connection. It leaves when the hub hears that its owner
-  hung up or its process ended.
+  hung up or its process ended, though a spawned one first waits for its keeper.
 - A connection that the daemon closes makes nobody leave, and whoever held the clock still does.
-- The hub and the timeline never panic, short of running out of memory.
+- The hub, the timeline and the waits never panic, short of running out of memory.
 
 The proofs stop at the hub's edge. These are only tested:
 
@@ -172,6 +228,9 @@ The proofs stop at the hub's edge. These are only tested:
 |-|-|
 | Which refusal a bad request gets, that `as` and `detach` are accepted, `now`, `status` and the log | src/hub.tests compares every kind of request, and the whole status, with a plain model. |
 | That the order of waking doesn't depend on which busy program asked first | src/timeline.tests plays drawn programs in two orders. |
+| Nor on whether a `wait` came just before or just after its name went | src/hub.tests does the same with waits and leaves. |
+| That a `wait` is told the right outcome, that this frees a failure's name, and how long outcomes are remembered | The model in src/hub.tests, src/outcomes.tests, and test/outcomes.py with the memory full. |
+| Starting a spawned program, learning how it ended, and that no `step` overtakes its death | test/spawn.py, with real programs and keepers that are stopped or killed. |
 | Reading requests one at a time, writing each reply to its socket, noticing hang-ups and who caused them, and the commands | src/protocol.tests, and the whole program on a simulated machine in src/daemon.tests and src/main.tests. |
 | Finding a process and noticing its end, `run`, and a shutdown's races | src/processes.tests on a fake machine, and scripts in test/ with real processes. |
 | That the hub hears of a killed wait before whatever came after it, and that a shutdown ends no wait | test/overtaking.py, which tries each way to kill with each thing that may come next. |
