@@ -17,6 +17,8 @@ None.
 11. A participant that waits for another wakes at the very time that the other went, or at its deadline if that's earlier.
 12. No failure slips by: once a spawned participant has failed, no `step` or `settle` succeeds until a `wait` has been told.
 13. The order of waking never depends on whether a `wait` was asked just before or just after its name went.
+14. When `kill` succeeds for a name that was present, that program is no longer running.
+15. `kill` never signals any process but the one that was spawned under that name, and a `kill` that's refused signals nothing.
 
 ## Other rules
 - All the rounds at a stop's very time are played before the clock comes to rest, and none uses up a plain `step`.
@@ -33,7 +35,11 @@ None.
 - An outcome is remembered until its name is taken again, or at least until 10,000 other names have gone. An unheard failure is never forgotten.
 - A failure is heard when a `wait` is answered with it, and not when that becomes due. The answer doesn't count for a later failure under the same name. As with a message, it does count if the `wait` dies while the reply is on its way.
 - `spawn` is refused whenever `announce` would be, and also if the daemon can't see its processes. It returns once the program has started, or has been found not to.
-- Each spawned program has a keeper, a `pretend` process that's its parent and tells the daemon how it ended. The keeper ignores SIGTERM, SIGINT, SIGHUP and SIGQUIT. If it's killed, or can't get a connection within 5 s, the program keeps its place until it ends, and the outcome is `unknown`. It closes its standard streams, but keeps any other descriptors that it inherited until the program ends.
+- Each spawned program has a keeper, a `pretend` process that's its parent and tells the daemon how it ended. The keeper ignores SIGTERM, SIGINT, SIGHUP and SIGQUIT. If it's killed, or can't get a connection within 5 s, the program keeps its place until it ends, and the outcome is `unknown` unless `kill` ended it. It closes its standard streams, but keeps any other descriptors that it inherited until the program ends.
+- From the moment that a `kill` is accepted, its program counts as ended, so nobody can speak for it or send to it, and it holds the clock. The name goes, and every `kill` for it is answered, when the keeper has reported or ended. So a keeper that's stopped holds up a `kill`, and one whose caller hangs up still takes effect.
+- `kill` hides no failure. A program that had already ended, or that ends in another way before the signal takes effect, keeps its own outcome, and `kill` doesn't hear it. One that was signaled has `left` if its keeper reports SIGKILL or never reports.
+- A spawned program that has asked to `leave` has gone, so `kill` succeeds and leaves it running.
+- `kill` is also refused if the daemon can't send the signal, as when the program has changed user or the daemon is out of descriptors. As with `send`, a connection whose participant has left can't use it.
 - A `status` waits up to 250 ms for the outcome of a spawned program that has ended. After that it shows the name as busy, with no pid.
 - Times are in UTC, to the microsecond, in the years 0 to 9999. Anything finer is dropped, and a day is always 24 hours.
 - A message is delivered once it's in its recipient's inbox. It never ends a sleep, and the clock may jump while a sleeper has unread mail.
