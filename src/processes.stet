@@ -1,4 +1,4 @@
-// Finds and watches the real processes behind participants.
+// Finds, watches and kills the real processes behind participants.
 import io
 import net
 import tasks
@@ -71,5 +71,16 @@ pub fn wait_for_end(process: OsProcess) -> Bool {
     }
 
     if tasks.sleep(250ms) is not :woke { return false }
+  }
+}
+
+// Sends SIGKILL to that very process, and never to a later one with its pid. It's `found` if the
+// signal was sent, and `hidden` if it may be running but couldn't be signaled.
+pub fn kill(process: OsProcess) -> Lookup {
+  if process.pid == 1 { return :hidden }  // The system lets nobody kill that one.
+  match ProcessControl.signal_exact(process.pid, process.start_time, :kill) {
+    :done => :found(process)
+    :failed(:missing) => :ended
+    :failed(_) => :hidden
   }
 }

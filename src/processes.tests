@@ -2,7 +2,7 @@
 import fake_net { FakeNet, FakeSockets }
 import sockets { Credentials }
 import system { FakeDisk, FakeLog }
-import unix { FakeMachine, FakeProcess, ProcessInfo }
+import unix { FakeMachine, FakeProcess, ProcessInfo, SentSignal }
 
 fn running(start_time: Int?) -> ProcessInfo {
   ProcessInfo { name: "sh", parent: 1, memory: none, start_time }
@@ -93,4 +93,22 @@ test "a watch that can't be set up is tried again, and isn't taken for an exit"
 test "a watch that's canceled isn't taken for an exit" {
   ProcessControl.wait_for_exit.answer_next(:canceled)
   expect not wait_for_end(OsProcess { pid: 30, start_time: 6 })
+}
+
+test "a kill reaches that one process, and not a later one with its pid" {
+  ProcessControl.live_pids = [30]
+  ProcessControl.start_times[30] = 6
+  expect kill(OsProcess { pid: 30, start_time: 5 }) == :ended
+  expect kill(OsProcess { pid: 31, start_time: 6 }) == :ended
+  expect ProcessControl.sent_signals.is_empty()
+
+  program = OsProcess { pid: 30, start_time: 6 }
+  expect kill(program) == :found(program)
+  expect ProcessControl.sent_signals == [SentSignal { pid: 30, what: :kill, group: false }]
+}
+
+test "a process that can't be signaled isn't taken for ended" {
+  expect kill(OsProcess { pid: 1, start_time: 0 }) == :hidden
+  ProcessControl.signal_exact.answer_next(:failed(each(:denied, :too_many)))
+  expect kill(OsProcess { pid: 30, start_time: 6 }) == :hidden
 }
