@@ -60,7 +60,14 @@ fn State.submit(
   process: Lookup,
   keeper: OsProcess?,
 ) {
-  @apply(@hub.submit(client, request, process, keeper))
+  // Nothing may come between the signal and the hub's hearing of it, so it's sent from here.
+  lookup = if request is :kill(name) and @hub.victim(client, name) is some(victim) {
+    processes.kill(victim)
+  } else {
+    process
+  }
+
+  @apply(@hub.submit(client, request, lookup, keeper))
 }
 
 fn State.disconnect(edit self, client: ClientId, closer: Closer) {

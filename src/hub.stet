@@ -42,6 +42,7 @@ data Details {
   process: OsProcess? = none,    // When this ends, the participant has left or the child is lost.
   announced_by: Text? = none,
   is_cut_off: Bool = false,  // The daemon closed the connection that owned it.
+  is_killed: Bool = false,   // A `kill` has signaled its process.
 }
 
 pub type Hub {
@@ -52,6 +53,7 @@ pub type Hub {
   settling: Set<ClientId> = Set(),  // the testers that are waiting for the clock to come to rest
   watched: Set<OsProcess> = Set(),
   keepers: Map<Text, OsProcess> = Map(),  // the parent that reports each spawned program's end
+  killers: Map<ClientId, Text> = Map(),   // the name that each unanswered `kill` is for
   waits: Waits = Waits.new(),
 }
   // Each participant has its details.
@@ -132,7 +134,8 @@ pub fn Hub.new(start: Moment, is_stopped: Bool = false) -> Hub {
 
 // Each request gets one reply, now or from a later call. A client sends no other until then.
 // `process` is the caller's for a `join`, a `spawn` or a `report`, and the one that's named for a
-// `watch`. `keeper` is the caller's parent for a `spawn`.
+// `watch`. For a `kill`, it's what came of signaling its `victim`. `keeper` is the caller's parent
+// for a `spawn`.
 pub fn Hub.submit(
   edit self,
   client: ClientId,
@@ -319,6 +322,7 @@ pub fn Hub.disconnect(edit self, client: ClientId, closer: Closer) -> List<Effec
   var effects = List<Effect>()
   @settling.swap_remove(client)
   @waits.cancel_tester(client)
+  @killers.swap_remove(client)
 
   // Whatever started the wait is running again, as a script is after its command was killed.
   if @roles.get(client)?.name() is some(name) and @waiters.get(name) == client {
@@ -455,7 +459,10 @@ fn Hub.see_off(edit self, name: Str, process: OsProcess, edit effects: List<Effe
   }
 
   keeper = @keepers.get(name) else return @remove(name, :left, edit effects)
-  if keeper == process { return @remove(name, :unknown, edit effects) }
+  if keeper == process {
+    return @remove(name, @outcome_of(name, :unknown), edit effects)
+  }
+
   @begin_to_end(name, edit effects)
   @details[name].holding_since = Clock.monotonic()
   @tie_to_process(name, keeper, edit effects)
@@ -643,8 +650,9 @@ fn Hub.carry_out(
     :report(name, outcome) => {
       :found(caller) = process else fail Refusal.hidden_process
       if @keepers.get(name) != caller { fail Refusal.unknown_name }
-      @remove(name, outcome, edit effects)
+      @remove(name, @outcome_of(name, outcome), edit effects)
     }
+    :kill(name) => return @kill(client, name, process, edit effects)
     :stop(when) => @timeline.set_pace(:stop_at(when.resolve(@timeline.now)))
     :step(none) => return @settle(client, :step_once)
     :step(some(when)) => return @settle(client, :step_to(when.resolve(@timeline.now)))
@@ -693,6 +701,51 @@ fn Hub.spawn(
   @details[name] = Details { holding_since: Clock.monotonic(), process: program }
   @keepers[name] = parent
   if @watched.add(program) { effects.push(:watch(program)) }
+}
+
+// The process to signal before a `kill` is submitted. There's none if that will be refused, or if
+// the program has already ended or been killed.
+pub fn Hub.victim(self, client: ClientId, name: Str) -> OsProcess? {
+  @check_may_kill(client, name) catch _ { return none }
+  if @timeline.activity(name) == :ending { return none }  // Its process may be the keeper by now.
+  @details.get(name)?.process
+}
+
+fn Hub.check_may_kill(self, client: ClientId, name: Str) {
+  if @speaker(client) == name { fail Refusal.kills_itself }
+  if @timeline.participants.has(name) {
+    if not @keepers.has(name) { fail Refusal.not_spawned }
+  } else if @waits.outcomes.get(name) is none {
+    fail Refusal.unknown_name
+  }
+}
+
+// The program counts as ended from here on, so it can neither be woken nor leave. Its name goes as
+// any spawned program's does, and only then is the `kill` answered.
+fn Hub.kill(
+  edit self,
+  client: ClientId,
+  name: Str,
+  victim: Lookup,
+  edit effects: List<Effect>,
+) -> Reply? {
+  @check_may_kill(client, name)
+  activity = @timeline.activity(name) else return :ok(@timeline.now)
+  if activity is not :ending {
+    if victim is :hidden { fail Refusal.cannot_signal }
+    @begin_to_end(name, edit effects)
+    @details[name].holding_since = Clock.monotonic()
+    @details[name].is_killed = victim is :found(_)
+  }
+
+  @killers[client] = name
+  none
+}
+
+// A program may fail by itself just as it's signaled, and the `kill` mustn't hide that.
+fn Hub.outcome_of(self, name: Str, reported: Outcome) -> Outcome {
+  is_killed = @details.get(name)?.is_killed == true
+  if is_killed and reported is :killed(9) | :unknown { :left } else { reported }
 }
 
 fn Hub.act_as(edit self, client: ClientId, name: Str) {
@@ -867,10 +920,19 @@ fn Hub.remove(edit self, name: Str, outcome: Outcome, edit effects: List<Effect>
 
   log_unread(name, @timeline.participants[name].inbox.size, edit effects)
   @begin_to_end(name, edit effects)
+  @answer_killers(name, edit effects)
   @timeline.leave(name)
   @details.swap_remove(name)
   @keepers.swap_remove(name)
   @waits.record(name, outcome, @timeline.now)
+}
+
+fn Hub.answer_killers(edit self, name: Str, edit effects: List<Effect>) {
+  for killer, target in @killers {
+    if target == name { effects.push(:reply(killer, :ok(@timeline.now))) }
+  }
+
+  @killers.retain((_, target) => target != name)
 }
 
 // Its connections lose their roles, so that they can't speak for whoever takes the name next.

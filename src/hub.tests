@@ -20,6 +20,8 @@ data Person {
   follows: Following? = none,
   process: OsProcess? = none,
   keeper: OsProcess? = none,
+  is_signaled: Bool = false,
+  has_exited: Bool = false,  // so `process` is its keeper
   parent: Text? = none,
   began_to_hold: Int = 0,  // in real seconds
 }
@@ -30,12 +32,14 @@ data Connection {
   has_spoken_for_anyone: Bool = false,
   is_waiting: Bool = false,  // for its participant to wake, or else for the clock to settle
   waits_for: Int? = none,    // or for this one to go
+  is_killing: Bool = false,  // in a `kill`, and not a `wait`
 }
 
 // All that one step tells the daemon to do.
 data Output {
   replies: Map<ClientId, Reply> = Map(),
   watches: List<OsProcess> = [],
+  signaled: OsProcess? = none,  // whether or not the signal gets through
   log: List<Text> = [],
 }
 
@@ -77,6 +81,7 @@ fn Model.reply(edit self, client: ClientId, take reply: Reply) {
   @output.replies[client] = reply
   @connections[client].is_waiting = false
   @connections[client].waits_for = none
+  @connections[client].is_killing = false
 }
 
 // Replies to whatever waits for that participant, or with none, to the testers that settle.
@@ -101,12 +106,21 @@ fn Model.set_to_work(edit self, who: Int) {
 fn Model.silence(edit self, who: Int) {
   @end_waits(who, :error(:has_left))
   for _, edit connection in @connections {
-    if connection.speaks_for == who { connection = Connection { has_spoken_for_anyone: true } }
+    if connection.speaks_for == who {
+      connection = Connection { ..connection, speaks_for: none, is_owner: false }
+    }
   }
 }
 
-fn Model.depart(edit self, who: Int, outcome: Outcome) {
+fn Model.declare_dead(edit self, who: Int) {
+  @silence(who)
+  @set_to_work(who)
+  @people[who].doing = :dead
+}
+
+fn Model.depart(edit self, who: Int, how: Outcome) {
   person = replace(edit @people[who], Person {})
+  outcome = if person.is_signaled and how is :killed(9) | :unknown { Outcome.left } else { how }
   if person.doing is :expected { @output.log.push("\"{names[who]}\" is lost") }
   if person.mail.size > 0 {
     @output.log.push("\"{names[who]}\" never read {person.mail.size} of its messages")
@@ -116,7 +130,9 @@ fn Model.depart(edit self, who: Int, outcome: Outcome) {
   news = @departures.size
   @departures.push(Departure { who, hour: @hour, outcome })
   for client, connection in copy @connections {
-    if connection.waits_for == who { @reply(client, @tell(news)) }
+    if connection.waits_for == who {
+      @reply(client, if connection.is_killing { @ok() } else { @tell(news) })
+    }
   }
 
   for follower in 0..names.size {
@@ -206,6 +222,27 @@ fn Model.wait(edit self, client: ClientId, target: Int, until: When?) -> Reply? 
   none
 }
 
+fn Model.kill(edit self, client: ClientId, who: Int, signal: Lookup) -> Reply? {
+  if @signature(client) == names[who] { fail Refusal.kills_itself }
+  person = @people[who]
+  if person.doing is :absent {
+    if not @departures.any(each => each.who == who) { fail Refusal.unknown_name }
+    return @ok()
+  }
+
+  if person.keeper is none { fail Refusal.not_spawned }
+  if person.doing is not :dead {
+    @output.signaled = person.process
+    if signal is :hidden { fail Refusal.cannot_signal }
+    @declare_dead(who)
+    @people[who].is_signaled = signal is :found(_)
+  }
+
+  @connections[client].waits_for = who
+  @connections[client].is_killing = true
+  none
+}
+
 // Returns none if the connection has to wait.
 fn Model.answer(
   edit self,
@@ -288,6 +325,7 @@ fn Model.answer(
       if @people[number_of(name)].keeper != found { fail Refusal.unknown_name }
       @depart(number_of(name), outcome)
     }
+    :kill(name) => return @kill(client, number_of(name), process)
     :stop(when) => @limit_to(@hour_of(when))
     :resume => @limit_to(none)
     :step(to) => {
@@ -317,7 +355,7 @@ fn Model.submit(
 fn Model.hang_up(edit self, client: ClientId, closer: Closer) {
   connection = @connections.swap_remove(client) else panic("it's open")
   who = connection.speaks_for else return
-  if connection.is_waiting { @set_to_work(who) }
+  if connection.is_waiting and not connection.is_killing { @set_to_work(who) }
   if not connection.is_owner { return }
   if closer is :peer { return @depart(who, :left) }
   @output.log.push("\"{names[who]}\" was cut off, and stays until it leaves or its process ends")
@@ -331,11 +369,10 @@ fn Model.end_process(edit self, process: OsProcess) {
     match (person.doing, person.keeper) {
       (:expected, _) => @depart(who, :lost)
       (_, none) => @depart(who, :left)
-      (:dead, _) => @depart(who, :unknown)
+      (_, _) if person.has_exited => @depart(who, :unknown)
       (_, some(keeper)) => {
-        @silence(who)
-        @set_to_work(who)
-        @people[who].doing = :dead
+        @declare_dead(who)
+        @people[who].has_exited = true
         @watch(who, keeper)
       }
     }
@@ -442,7 +479,7 @@ fn Trial.draw_request(edit self, is_for_participant: Bool) -> Request {
   maybe_when: When? = if @rng.below(3) == 0 { none } else { when }
 
   // Most of a participant's requests are waits, or someone would nearly always hold the clock.
-  match @rng.below(if is_for_participant { 88 } else { 38 }) {
+  match @rng.below(if is_for_participant { 92 } else { 41 }) {
     0..=4 => :join(name)
     5..=9 => :act_as(name)
     10 => :announce(name)
@@ -454,14 +491,15 @@ fn Trial.draw_request(edit self, is_for_participant: Bool) -> Request {
     21 => :settle
     22 => :now
     23 => :status
-    24 | 38 => :leave
-    25 | 39..=40 => :detach
-    26..=27 | 41..=47 => :send(name, "sent after {@model.real_seconds} s")
-    28 | 48..=59 => :receive(maybe_when)
+    24 | 41 => :leave
+    25 | 42..=43 => :detach
+    26..=27 | 44..=50 => :send(name, "sent after {@model.real_seconds} s")
+    28 | 51..=62 => :receive(maybe_when)
     29 => :wait(name, none)
-    30 | 60..=69 => :wait(name, maybe_when)
+    30 | 63..=72 => :wait(name, maybe_when)
     31..=32 => :spawn(name)
     33..=36 => :report(name, [Outcome.exited(0), :exited(1), :killed(9)][@rng.below(3)])
+    38..=40 | 73 => :kill(name)
     else => :sleep(when)
   }
 }
@@ -496,6 +534,7 @@ fn output_of(effects: [Effect]) -> Output {
 fn Trial.take_step(edit self) -> Output {
   _ = tasks.sleep(1s)
   @model.real_seconds += 1
+  var signaled: OsProcess? = none
   effects = if @rng.below(20) == 0 {
     process = @draw_process()
     @model.end_process(process)
@@ -516,12 +555,14 @@ fn Trial.take_step(edit self) -> Output {
       if @rng.below(4) > 0 { process = :found(its) }
     }
 
+    if request is :kill(name) { signaled = @hub.victim(client, name) }
     @model.submit(client, request, process, keeper)
     @hub.submit(client, request, process, keeper)
   }
 
   @model.tick()
   var output = output_of(effects), expected = replace(edit @model.output, Output {})
+  output.signaled = signaled
 
   // Those who end with one process may be logged, and have their keepers watched, in any order.
   output.log.sort()
@@ -616,6 +657,57 @@ test "a failure is heard only when a wait is answered with that very one" {
   expect hub.ask(4, :settle)[4] == :failed(Moment.epoch(), 1)
   expect hub.ask(4, :wait("kid", none))[4] == killed
   expect hub.ask(4, :settle)[4] == :ok(Moment.epoch())
+}
+
+// The kid sleeps on connection 1, and its parent waits for it on 2.
+fn hub_with_sleeping_kid() -> Hub {
+  var hub = Hub.new(Moment.epoch())
+  _ = hub.submit(0, :spawn("kid"), :found(program), its_keeper)
+  _ = hub.ask_in_order([(2, :join("parent")), (1, :act_as("kid")), (0, :stop(:after(0s)))])
+  _ = hub.ask_in_order([(1, :sleep(:after(1h))), (2, :wait("kid", none))])
+  hub
+}
+
+test "a killed program holds the clock, and every kill waits, until its name has gone" {
+  var hub = hub_with_sleeping_kid()
+  expect hub.victim(3, "kid") == program
+  expect hub.submit(3, :kill("kid"), :found(program)) == [:reply(1, :error(:has_left))]
+  expect hub.ask(1, :leave)[1] == :error(:not_joined)
+  expect hub.ask(4, :step(:after(5h))).is_empty()
+
+  // Neither it nor its keeper is signaled by a second kill, and a kill's hang-up changes nothing.
+  expect hub.victim(5, "kid") is none and hub.ask(5, :kill("kid")).is_empty()
+  expect hub.process_ended(program) == [:watch(its_keeper)]
+  expect hub.victim(6, "kid") is none and hub.ask(6, :kill("kid")).is_empty()
+  expect hub.disconnect(3, :peer).is_empty()
+
+  effects = if each(true, false) {
+    hub.submit(7, :report("kid", :killed(9)), :found(its_keeper))
+  } else {
+    hub.process_ended(its_keeper)
+  }
+
+  replies = output_of(effects).replies
+  expect replies[5] == :ok(Moment.epoch()) and replies[6] == :ok(Moment.epoch())
+  expect replies[2] == :ended(Moment.epoch(), :left) and not replies.has(3)
+  expect hub.ask(2, :leave)[4] == :ok(moment(5))
+}
+
+test "a kill hides no failure that it didn't cause" {
+  var hub = hub_with_sleeping_kid()
+  _ = hub.disconnect(2, :peer)
+  (signal, outcome) = each((Lookup.ended, Outcome.killed(9)), (:found(program), :killed(11)))
+  _ = hub.submit(3, :kill("kid"), signal)
+  expect hub.submit(4, :report("kid", outcome), :found(its_keeper)).has(:reply(3, :ok(moment(0))))
+  expect hub.victim(3, "kid") is none and hub.ask(3, :kill("kid"))[3] == :ok(moment(0))
+  expect hub.ask(3, :settle)[3] == :failed(moment(0), 1)
+  expect hub.ask(3, :wait("kid", none))[3] == :ended(moment(0), outcome)
+}
+
+test "a program that can't be signaled carries on" {
+  var hub = hub_with_sleeping_kid()
+  expect hub.submit(3, :kill("kid"), :hidden) == [:reply(3, :error(:cannot_signal))]
+  expect hub.ask(3, :resume)[1] == :ok(moment(1))
 }
 
 // Each has a connection whose number is its place in this list.

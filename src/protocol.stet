@@ -30,6 +30,7 @@ pub type Request =
   | lost(child: Text)
   | spawn(name: Text)
   | report(name: Text, Outcome)
+  | kill(name: Text)
   | stop(at: When)
   | step(to: When?)
   | resume
@@ -119,6 +120,7 @@ pub fn parse_request(line: [u8]) -> Request {
     ["spawn", name] => :spawn(parse_name(name))
     ["report", name, how, number] =>
       :report(parse_name(name), parse_outcome([how, number]) else fail Refusal.bad_request)
+    ["kill", name] => :kill(parse_name(name))
     ["stop"] => :stop(:after(0s))
     ["stop", when] => :stop(parse_when(when))
     ["step"] => :step(none)
@@ -155,6 +157,7 @@ pub fn format_request(request: Request) -> Text {
     :lost(child) => "lost {child}\n"
     :spawn(name) => "spawn {name}\n"
     :report(name, outcome) => "report {name} {outcome.describe()}\n"
+    :kill(name) => "kill {name}\n"
     :stop(when) => "stop {format_when(when)}\n"
     :step(none) => "step\n"
     :step(some(when)) => "step {format_when(when)}\n"

@@ -29,6 +29,7 @@ test "a line is read as the request that it was written from" {
     :spawn("a"),
     :report("a", :exited(255)),
     :report("a", :killed(9)),
+    :kill("a"),
     :stop(when),
     :step(none),
     :step(when),
@@ -95,7 +96,7 @@ test "a line that isn't quite a request is refused" {
   expect parse_request("report a {each("left", "exited 256", "killed x")}") fails :bad_request
   expect parse_request("watch a {each("0", "-1", "x", "2147483648")}") fails :bad_pid
   expect parse_request(
-    "{each("join", "as", "announce", "lost", "send", "wait", "spawn")} -"
+    "{each("join", "as", "announce", "lost", "send", "wait", "spawn", "kill")} -"
   ) fails :bad_name
 }
 

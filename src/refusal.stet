@@ -13,9 +13,12 @@ pub table Refusal | explanation: Str {
   name_taken      | "that name is in use"
   unknown_name    | "nobody has that name"
   own_name        | "a participant can't wait for itself"
+  kills_itself    | "a participant can't kill itself"
+  not_spawned     | "only a spawned program can be killed"
   not_arrived     | "that child hasn't joined yet"
   has_arrived     | "that participant has joined, so it isn't lost"
   hidden_process  | "the daemon can't see that process"
+  cannot_signal   | "the daemon can't signal that process"
   not_busy        | "the participant is already waiting"
   past            | "that time has passed"
   too_far         | "the clock ends with the year 9999"

@@ -5,7 +5,7 @@ import ./refusal { Refusal }
 pub type Activity =
   | announced  // a child that has yet to join
   | busy
-  | ending  // a spawned program that has ended, whose outcome isn't known yet
+  | ending  // a spawned program that has ended or been killed, whose outcome isn't known yet
   | sleeping(until: Moment)
   | receiving(until: Moment?)  // waiting for a message, perhaps with a deadline
   | waiting(until: Moment?)    // waiting for another name to go, and due at that time if it has one
