@@ -19,6 +19,7 @@ type Command =
   | serve(Serve)  // run the daemon
   | run(name: Text, program: cli.Rest)  // run a program, with its arguments, as a participant
   | spawn(name: Text, program: cli.Rest)  // start one in the background, and have its end noted
+  | kill(name: Text)  // end a spawned program with SIGKILL, and wait until it has gone
   | now  // print the pretend time
   | sleep(when: Text)  // sleep until then
   | send(name: Text, text: cli.Rest)  // send one line, as one argument, to a participant
@@ -104,6 +105,7 @@ fn run(socket: Path, command: Command) -> u8 {
     :serve(options) => serve(socket, options)
     :run(name, words) => run_program(socket, parse_name(name), words.texts())
     :spawn(name, words) => spawn_program(socket, parse_name(name), words.texts())
+    :kill(name) => commands.tell(socket, participant(), :kill(parse_name(name)))
     :now => commands.now(socket)
     :sleep(when) => commands.tell(socket, participant(), :sleep(parse_when(when)))
     :send(name, words) => send(socket, name, words.texts())

@@ -210,6 +210,25 @@ test "a script waits for another, or exits with 3 at its deadline" with scenario
   })
 }
 
+test "kill is refused for a name that wasn't spawned, unless that has gone" with scenarios {
+  with_daemon(() => {
+    _a = join("a")
+    expect run_command("announce late") == CommandResult {}
+    expect run_command("kill {each("a", "late")}") == failed(1, Refusal.not_spawned.explanation)
+    expect run_command("PRETEND_NAME=a kill a") == failed(1, Refusal.kills_itself.explanation)
+    expect run_command("kill nobody") == failed(1, Refusal.unknown_name.explanation)
+    expect run_command("kill a/b") == failed(2, Refusal.bad_name.explanation)
+
+    expect run_command("lost late") == CommandResult {}
+    expect run_command("PRETEND_NAME=a kill late") == CommandResult {}
+    expect run_command("wait late") == CommandResult { exit_code: 4, stdout: "lost\n" }
+
+    _sleep = start_command("PRETEND_NAME=a sleep 1h")
+    expect run_command("settle").exit_code == 0
+    expect run_command("PRETEND_NAME=a kill late") == failed(1, Refusal.not_busy.explanation)
+  })
+}
+
 test "a wait that takes too long shows the status" with scenarios {
   with_daemon(() => {
     expect run_command("announce child") == CommandResult {}

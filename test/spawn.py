@@ -4,56 +4,12 @@ import concurrent.futures
 import contextlib
 import os
 import pathlib
-import select
 import signal
 import subprocess
 import time
 
-from harness import PROGRAM, Client, daemon, paused, wait_until
-
-os.symlink(PROGRAM, "pretend")
-os.environ["PATH"] = f"{os.getcwd()}:{os.environ['PATH']}"
-
-
-def day(number):
-    return f"2027-01-{number:02}T00:00:00.000Z"
-
-
-def pretend(*words):
-    """Returns the exit code and the output, once all who share that have closed it."""
-    done = subprocess.run(["pretend", *words], capture_output=True, text=True)
-    return done.returncode, done.stdout.strip()
-
-
-def spawn(name, script, **options):
-    with open(f"{name}.out", "w") as output:
-        command = ["pretend", "spawn", name, "sh", "-c", script]
-        return subprocess.run(command, stdout=output, stderr=output, **options).returncode
-
-
-def printed(name):
-    return pathlib.Path(f"{name}.out").read_text().splitlines()
-
-
-def entry(name):
-    return next((each for each in Client().status()["participants"] if each["name"] == name), None)
-
-
-def parent_of(pid):
-    return int(pathlib.Path(f"/proc/{pid}/stat").read_text().rsplit(")", 1)[1].split()[1])
-
-
-@contextlib.contextmanager
-def until_dead(pid):
-    descriptor = os.pidfd_open(pid)
-    yield
-    select.select([descriptor], [], [])
-    os.close(descriptor)
-
-
-def kill(pid):
-    with until_dead(pid):
-        os.kill(pid, signal.SIGKILL)
+from harness import Client, daemon, paused, wait_until
+from programs import day, entry, kill, parent_of, pretend, printed, spawn, until_dead
 
 
 def a_parent_wakes_when_its_child_ends(_):
