@@ -63,10 +63,34 @@ def a_keeper_waits_a_while_for_a_connection():
     assert tester.ask("wait second") == "ended 2027-01-01T00:00:00.000Z killed 9"
 
 
+def a_kill_that_has_no_descriptor_is_refused_and_does_nothing():
+    tester = Client()
+    subprocess.run([PROGRAM, "spawn", "kid", "sleep", "60"], check=True)
+    before = tester.status()["participants"][0]["pid"]
+    children = [subprocess.Popen(["sleep", "120"]) for _ in range(MAX_FILES)]
+    try:
+        for number, child in enumerate(children):
+            tester.tell(f"announce z{number}")
+            tester.tell(f"watch z{number} {child.pid}")
+
+        time.sleep(0.6)
+        assert tester.ask("kill kid").startswith("error cannot_signal ")
+        assert tester.status()["participants"][0]["pid"] == before
+    finally:
+        for child in children:
+            child.kill()
+            child.wait()
+
+    assert all(tester.ask(f"wait z{number}").endswith(" lost") for number in range(MAX_FILES))
+    assert tester.ask("kill kid") == ok_at(0)
+    assert tester.ask("wait kid") == "ended 2027-01-01T00:00:00.000Z left"
+
+
 for case in [
     children_hold_the_clock_until_they_end_though_too_many_to_watch,
     a_newcomer_is_refused_and_nobody_is_dropped_for_it,
     a_keeper_waits_a_while_for_a_connection,
+    a_kill_that_has_no_descriptor_is_refused_and_does_nothing,
 ]:
     print(case.__name__, flush=True)
     with daemon(max_files=MAX_FILES):

@@ -1,10 +1,14 @@
 #!/usr/bin/env python3
 """Real programs that `kill` ends, or has to leave alone, under the built daemon."""
+import concurrent.futures
+import contextlib
 import os
+import select
+import signal
 import subprocess
 
-from harness import Client, daemon, wait_until
-from programs import day, entry, pretend, printed, spawn
+from harness import Client, daemon, paused, wait_until
+from programs import day, entry, kill, parent_of, pretend, printed, spawn, until_dead
 
 
 def a_killed_program_has_left_and_its_name_is_free(_):
@@ -76,6 +80,116 @@ def only_another_program_that_was_spawned_can_be_killed(_):
     assert refused == (1, "") and program.returncode == -15
 
 
+def is_silent(client):
+    return select.select([client.socket], [], [], 0.1)[0] == []
+
+
+@contextlib.contextmanager
+def stopped(keeper, then=signal.SIGCONT):
+    os.kill(keeper, signal.SIGSTOP)
+    try:
+        yield
+    finally:
+        os.kill(keeper, then)  # This fails if a `kill` has ended the keeper.
+
+
+def only_that_process_is_signaled(_):
+    spawn("a", "sleep 100 & echo $!; wait", start_new_session=True)
+    wait_until(lambda: printed("a"))
+    child = os.pidfd_open(int(printed("a")[0]))
+    assert pretend("kill", "a") == (0, "")
+    assert select.select([child], [], [], 0.1)[0] == []
+    signal.pidfd_send_signal(child, signal.SIGKILL)
+
+
+def a_program_that_left_is_not_signaled(_):
+    spawn("a", "pretend leave; echo $$; exec sleep 100")
+    wait_until(lambda: printed("a"))
+    first = os.pidfd_open(int(printed("a")[0]))
+    assert pretend("kill", "a") == (0, "")
+    assert spawn("a", "exec sleep 100") == 0 and pretend("kill", "a") == (0, "")
+    assert select.select([first], [], [], 0.1)[0] == []
+    signal.pidfd_send_signal(first, signal.SIGKILL)
+
+
+def a_killed_script_is_dead_before_its_sleep_ends(_):
+    for _ in range(30):
+        spawn("a", "pretend sleep 1d 2> /dev/null; echo woke")
+        assert pretend("settle") == (0, day(1)) and pretend("kill", "a") == (0, "")
+        assert printed("a") == []
+
+
+def the_clock_and_the_kills_wait_for_a_slow_keeper(_, then):
+    spawn("kid", "exec pretend sleep 10d")
+    spawn("parent", "pretend wait kid; pretend now")
+    assert pretend("step", "1d") == (0, day(2))
+    pid, impatient, second = entry("kid")["pid"], Client(), Client()
+    with stopped(parent_of(pid), then):
+        with until_dead(pid):
+            impatient.write("kill kid")
+
+        assert pretend("step", "20d", "--timeout", "100ms") == (3, "")
+        second.write("kill kid")
+        assert is_silent(impatient) and is_silent(second)
+        impatient.close()
+
+    assert second.read() == f"ok {day(2)}" and pretend("settle") == (0, day(22))
+    assert printed("parent") == ["left", day(2)]
+
+
+def a_program_without_a_keeper_can_be_killed(_):
+    spawn("kid", "exec sleep 100")
+    pid = entry("kid")["pid"]
+    program = os.pidfd_open(pid)
+    kill(parent_of(pid))
+    assert pretend("kill", "kid") == (0, "") and select.select([program], [], [], 0)[0]
+    assert pretend("settle") == (0, day(1)) and pretend("wait", "kid") == (0, "left")
+
+
+def a_program_that_died_first_has_still_failed(server, is_daemon_late):
+    spawn("kid", "exec sleep 100")
+    tester, pid = Client(), entry("kid")["pid"]
+    tester.tell("now")
+    with stopped(parent_of(pid)):
+        with paused(server) if is_daemon_late else contextlib.nullcontext():
+            tester.socket.sendall(b"kill ")
+            kill(pid)
+            tester.write("kid")
+
+        assert is_silent(tester)
+
+    assert tester.read() == f"ok {day(1)}" and pretend("kill", "kid") == (0, "")
+    assert pretend("settle") == (4, day(1)) and pretend("wait", "kid") == (4, "killed 9")
+
+
+def of_two_that_kill_each_other_exactly_one_survives(server):
+    clients = {}
+    for name in "ab":
+        spawn(name, "exec sleep 100")
+        clients[name] = Client()
+        clients[name].tell(f"as {name}")
+
+    with paused(server):
+        clients["a"].write("kill b")
+        clients["b"].write("kill a")
+
+    winners = [name for name, client in clients.items() if client.read() == f"ok {day(1)}"]
+    assert len(winners) == 1 and Client().status()["held_by"] == winners
+    assert pretend("kill", winners[0]) == (0, "") and pretend("settle") == (0, day(1))
+
+
+def many_kill_one_program_as_the_clock_runs(_):
+    def kill_and_look(pid):
+        return pretend("kill", "a"), os.path.exists(f"/proc/{pid}")
+
+    assert pretend("resume") == (0, "")
+    with concurrent.futures.ThreadPoolExecutor(8) as pool:
+        for _ in range(10):
+            spawn("a", "while pretend sleep 1m; do true; done")
+            assert set(pool.map(kill_and_look, [entry("a")["pid"]] * 8)) == {((0, ""), False)}
+            assert pretend("settle")[0] == 0 and pretend("wait", "a") == (0, "left")
+
+
 for case, *arguments in [
     [a_killed_program_has_left_and_its_name_is_free],
     [killing_a_busy_program_frees_the_clock],
@@ -84,6 +198,16 @@ for case, *arguments in [
     [the_children_of_a_killed_program_carry_on],
     [a_name_that_has_gone_can_be_killed_again_and_again],
     [only_another_program_that_was_spawned_can_be_killed],
+    [only_that_process_is_signaled],
+    [a_program_that_left_is_not_signaled],
+    [a_killed_script_is_dead_before_its_sleep_ends],
+    [the_clock_and_the_kills_wait_for_a_slow_keeper, signal.SIGCONT],
+    [the_clock_and_the_kills_wait_for_a_slow_keeper, signal.SIGKILL],
+    [a_program_without_a_keeper_can_be_killed],
+    [a_program_that_died_first_has_still_failed, False],
+    [a_program_that_died_first_has_still_failed, True],
+    [of_two_that_kill_each_other_exactly_one_survives],
+    [many_kill_one_program_as_the_clock_runs],
 ]:
     print(case.__name__, *arguments, flush=True)
     with daemon("--stopped") as server:

@@ -78,12 +78,25 @@ def hundreds_of_spawned_programs_fail():
     assert tester.ask("settle") == ok_at(2)
 
 
+def hundreds_of_spawned_programs_are_killed_at_once():
+    killers = {f"{number:0200}": Client() for number in range(200)}
+    for name in killers:
+        subprocess.run([PROGRAM, "spawn", name, "sleep", "100"], check=True)
+
+    for name, killer in killers.items():
+        killer.write(f"kill {name}")
+
+    assert {killer.read() for killer in killers.values()} == {ok_at(0)}
+    assert Client().ask("step 1h") == ok_at(1)
+
+
 for case in [
     a_thousand_sleepers_take_turns_for_thirty_days,
     a_sleeper_gets_a_backlog_of_the_largest_messages,
     one_participant_wakes_every_minute_for_thirty_days,
     a_thousand_wait_in_a_chain,
     hundreds_of_spawned_programs_fail,
+    hundreds_of_spawned_programs_are_killed_at_once,
 ]:
     began = time.monotonic()
     with daemon():
