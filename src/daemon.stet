@@ -4,7 +4,7 @@ import runtime
 import tasks
 import server/config
 import server/listener
-import ./hub { ClientId, Closer, Effect, Hub }
+import ./hub { ClientId, Closer, Effect, Hub, is_killing }
 import ./processes { Lookup, OsProcess }
 import ./protocol { Reply, Request }
 
@@ -60,6 +60,15 @@ fn State.submit(
   process: Lookup,
   keeper: OsProcess?,
 ) {
+  // Only a `kill`'s victim is signaled, and that `kill` isn't then refused.
+  claim before ProcessControl.signal_exact(pid, start_time, signal) {
+    request is :kill(name)
+      and (old @hub).victim(client, name) is some(victim)
+      and (pid, start_time, signal) == (victim.pid, victim.start_time, :kill)
+  }
+
+  claim if ProcessControl.signal_exact returned :done { is_killing(@hub, client) }
+
   // Nothing may come between the signal and the hub's hearing of it, so it's sent from here.
   lookup = if request is :kill(name) and @hub.victim(client, name) is some(victim) {
     processes.kill(victim)

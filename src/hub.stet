@@ -87,6 +87,8 @@ pub type Hub {
   claim every _, role in @roles {
     if role is :owner(name) { not @keepers.has(name) }
   }
+  // While a `kill` waits, its program holds the clock, and nobody can speak for it.
+  claim every _, name in @killers { @timeline.activity(name) == :ending }
   // A connection speaks only for a participant that has joined, and is still here.
   claim every _, role in @roles {
     if role is :owner(name) | :helper(name) { has_joined(self, name) }
@@ -104,6 +106,11 @@ pub type Hub {
   claim every method except [disconnect] {
     every name: Text {
       if is_cut_off(self, name) { is_cut_off(old self, name) }
+    }
+  }
+  claim every method except [submit, carry_out, kill] {
+    every name: Text {
+      if is_killed(self, name) { is_killed(old self, name) }
     }
   }
   // No request, hang-up or exit sets the time back.
@@ -149,7 +156,7 @@ pub fn Hub.submit(
     }
   }
 
-  // A wait ends only at its time, unless this request is a message for it or has it go.
+  // A wait ends only at its time, unless this request is a message for it, kills it or has it go.
   claim every name, _ in old @waiters {
     waits_or_wakes(old self, self, result, name)
       or (request is :send(to, text)
@@ -158,6 +165,8 @@ pub fn Hub.submit(
       or (((request is :leave and speaks_for(old self, client, name))
           or is_report(old self, request, process, name))
         and has_departed(old self, self, result, name))
+      or (ends_program(old self, client, request, process, name)
+        and has_begun_to_end(old self, self, result, name))
   }
 
   // Whoever holds the clock goes on holding it, unless this request lets go for them.
@@ -165,6 +174,8 @@ pub fn Hub.submit(
     if holds_clock(old self, name) and not lets_go(old self, client, request, process, name) {
       is_still_holding(old self, self, name)
         or (request == :join(name) and has_arrived(old self, self, name))
+        or (ends_program(old self, client, request, process, name)
+          and has_begun_to_end(old self, self, result, name))
     }
   }
 
@@ -203,11 +214,36 @@ pub fn Hub.submit(
 
   claim keeps_waits(old self, self)
 
-  // A failure that a keeper reports is unheard until a `wait` is answered with it.
-  claim if request is :report(name, outcome)
-      and is_report(old self, request, process, name)
-      and outcome.is_failure() {
-    is_unheard_or_told(self, result, name, outcome)
+  // A valid `kill` is done at once if its name has gone, and otherwise waits for that.
+  claim if request is :kill(name) and may_kill(old self, client, name) {
+    if not (old @timeline.participants).has(name) {
+      result.has(:reply(client, :ok(old @timeline.now)))
+    } else if process is not :hidden or not has_joined(old self, name) {
+      @killers.get(client) == name
+    }
+  }
+
+  claim every each: ClientId {
+    each == client or waits_or_is_done(old self, self, result, each)
+  }
+
+  // A program counts as killed exactly if a valid `kill` has signaled it.
+  claim every name: Text {
+    if ends_program(old self, client, request, process, name) {
+      is_killed(self, name) == (process is :found(_))
+    } else if is_killed(self, name) {
+      is_killed(old self, name)
+    }
+  }
+
+  // A failure that a keeper reports is unheard until a `wait` is answered with it, but a death by
+  // `kill` is no failure.
+  claim if request is :report(name, outcome) and is_report(old self, request, process, name) {
+    if is_due_to_kill(old self, name, outcome) {
+      is_free(self, name)
+    } else if outcome.is_failure() {
+      is_unheard_or_told(self, result, name, outcome)
+    }
   }
 
   claim keeps_or_tells_failures(old self, self, result)
@@ -316,6 +352,10 @@ pub fn Hub.disconnect(edit self, client: ClientId, closer: Closer) -> List<Effec
   }
 
   claim every each: ClientId { each == client or keeps_role(old self, self, each) }
+  claim every each: ClientId {
+    each == client or waits_or_is_done(old self, self, result, each)
+  }
+
   claim every name: Text { keeps_process(old self, self, name) }
   claim keeps_waits(old self, self) and keeps_or_tells_failures(old self, self, result)
 
@@ -346,6 +386,14 @@ pub fn Hub.disconnect(edit self, client: ClientId, closer: Closer) -> List<Effec
   spec between = self
   prove every each: ClientId { each == client or keeps_role(old self, self, each) }
   prove every name: Text { keeps_process(old self, self, name) }
+  prove every each: ClientId {
+    balance(self, effects, each) == if each == client { 0 } else { owed(old self, each) }
+  }
+
+  prove every each: ClientId {
+    each == client or waits_or_is_done(old self, self, effects, each)
+  }
+
   prove keeps_waits(old self, self)
   prove every name, waiter in old @waiters {
     if leaves_with(old self, client, closer, name) {
@@ -358,7 +406,7 @@ pub fn Hub.disconnect(edit self, client: ClientId, closer: Closer) -> List<Effec
   }
 
   @finish(edit effects)
-  proof turn_carries_over(old self, between, self)
+  proof waking_carries_over(old self, between, self, effects)
   proof waits_carry_over(old self, between, self)
   effects
 }
@@ -390,9 +438,13 @@ pub fn Hub.process_ended(edit self, process: OsProcess) -> List<Effect> {
   claim every each in @watched { (old @watched).has(each) or result.has(:watch(each)) }
   claim keeps_waits(old self, self) and keeps_or_tells_failures(old self, self, result)
 
-  // A program whose keeper ends without a report has failed.
+  claim every each: ClientId { waits_or_is_done(old self, self, result, each) }
+
+  // A program whose keeper ends without a report has failed, unless a `kill` signaled it.
   claim every name, keeper in old @keepers {
-    if keeper == process and process_of(old self, name) == process {
+    if keeper == process
+        and process_of(old self, name) == process
+        and not is_killed(old self, name) {
       is_unheard_or_told(self, result, name, :unknown)
     }
   }
@@ -404,13 +456,16 @@ pub fn Hub.process_ended(edit self, process: OsProcess) -> List<Effect> {
       if ended.has(other) and not _rest.has(other) {
         is_seen_off(old self, self, effects, other)
           and keeps_messages(old self, self, other)
-          and if (old @keepers).get(other) == process { unheard(self, other) == :unknown }
+          and if (old @keepers).get(other) == process and not is_killed(old self, other) {
+            unheard(self, other) == :unknown
+          }
       } else {
         is_unchanged(old self, self, other)
       }
     }
 
     invariant every each: ClientId { keeps_role(old self, self, each) }
+    invariant every each: ClientId { waits_or_is_done(old self, self, effects, each) }
     invariant keeps_round(old self, self)
     invariant keeps_waits(old self, self) and keeps_failures(old self, self)
     invariant every each in @watched { (old @watched).has(each) or effects.has(:watch(each)) }
@@ -440,7 +495,11 @@ pub fn Hub.process_ended(edit self, process: OsProcess) -> List<Effect> {
 fn Hub.see_off(edit self, name: Str, process: OsProcess, edit effects: List<Effect>) {
   proved require process_of(self, name) == process
   claim is_seen_off(old self, self, effects, name) and others_unchanged(old self, self, name)
-  claim if (old @keepers).get(name) == process { unheard(self, name) == :unknown }
+  claim if (old @keepers).get(name) == process and not is_killed(old self, name) {
+    unheard(self, name) == :unknown
+  }
+
+  claim every each: ClientId { waits_or_is_done(old self, self, effects, each) }
   claim every each: ClientId {
     balance(self, effects, each) == balance(old self, old effects, each)
   }
@@ -509,12 +568,16 @@ fn Hub.carry_out(
       or (((request is :leave and speaks_for(old self, client, name))
           or is_report(old self, request, process, name))
         and has_departed(old self, self, effects, name))
+      or (ends_program(old self, client, request, process, name)
+        and has_begun_to_end(old self, self, effects, name))
   }
 
   claim every name: Text {
     if holds_clock(old self, name) and not lets_go(old self, client, request, process, name) {
       is_still_holding(old self, self, name)
         or (request == :join(name) and has_arrived(old self, self, name))
+        or (ends_program(old self, client, request, process, name)
+          and has_begun_to_end(old self, self, effects, name))
     }
   }
 
@@ -550,10 +613,32 @@ fn Hub.carry_out(
   }
 
   claim keeps_waits(old self, self)
-  claim if request is :report(name, outcome)
-      and is_report(old self, request, process, name)
-      and outcome.is_failure() {
-    unheard(self, name) == outcome
+  claim if request is :kill(name) and may_kill(old self, client, name) {
+    if not (old @timeline.participants).has(name) {
+      succeeds and result == :ok(@timeline.now)
+    } else if process is not :hidden or not has_joined(old self, name) {
+      @killers.get(client) == name
+    }
+  }
+
+  claim every each: ClientId {
+    each == client or waits_or_is_done(old self, self, effects, each)
+  }
+
+  claim every name: Text {
+    if ends_program(old self, client, request, process, name) {
+      is_killed(self, name) == (process is :found(_))
+    } else if is_killed(self, name) {
+      is_killed(old self, name)
+    }
+  }
+
+  claim if request is :report(name, outcome) and is_report(old self, request, process, name) {
+    if is_due_to_kill(old self, name, outcome) {
+      is_free(self, name)
+    } else if outcome.is_failure() {
+      unheard(self, name) == outcome
+    }
   }
 
   claim keeps_failures(old self, self)
@@ -608,6 +693,7 @@ fn Hub.carry_out(
   proof {
     unfold Hub.join
     unfold Hub.spawn
+    unfold Hub.kill
     unfold Hub.act_as
     unfold Hub.detach
     unfold Hub.receive
@@ -706,12 +792,21 @@ fn Hub.spawn(
 // The process to signal before a `kill` is submitted. There's none if that will be refused, or if
 // the program has already ended or been killed.
 pub fn Hub.victim(self, client: ClientId, name: Str) -> OsProcess? {
+  claim result
+    == if may_kill(self, client, name) and has_joined(self, name) {
+      process_of(self, name)
+    } else {
+      none
+    }
+
   @check_may_kill(client, name) catch _ { return none }
   if @timeline.activity(name) == :ending { return none }  // Its process may be the keeper by now.
   @details.get(name)?.process
 }
 
 fn Hub.check_may_kill(self, client: ClientId, name: Str) {
+  claim succeeds == may_kill(self, client, name)
+
   if @speaker(client) == name { fail Refusal.kills_itself }
   if @timeline.participants.has(name) {
     if not @keepers.has(name) { fail Refusal.not_spawned }
@@ -729,6 +824,14 @@ fn Hub.kill(
   victim: Lookup,
   edit effects: List<Effect>,
 ) -> Reply? {
+  claim if owed(old self, client) == 0 {
+    every each: ClientId {
+      balance(self, effects, each)
+        == balance(old self, old effects, each)
+          + if each == client and succeeds and result is none { 1 } else { 0 }
+    }
+  }
+
   @check_may_kill(client, name)
   activity = @timeline.activity(name) else return :ok(@timeline.now)
   if activity is not :ending {
@@ -916,7 +1019,8 @@ fn Hub.remove(edit self, name: Str, outcome: Outcome, edit effects: List<Effect>
   claim keeps_round(old self, self)
     and keeps_waits(old self, self)
     and keeps_failures(old self, self)
-  claim if outcome.is_failure() { unheard(self, name) == outcome }
+  claim unheard(self, name) == if outcome.is_failure() { some(outcome) } else { none }
+  claim every each: ClientId { waits_or_is_done(old self, self, effects, each) }
 
   log_unread(name, @timeline.participants[name].inbox.size, edit effects)
   @begin_to_end(name, edit effects)
@@ -928,7 +1032,29 @@ fn Hub.remove(edit self, name: Str, outcome: Outcome, edit effects: List<Effect>
 }
 
 fn Hub.answer_killers(edit self, name: Str, edit effects: List<Effect>) {
+  claim identical(self, Hub { ..old self, killers: @killers })
+  claim (old effects).is_prefix_of(effects)
+  claim every each: ClientId {
+    if (old @killers).get(each) == name {
+      not @killers.has(each) and effects.has(:reply(each, :ok(@timeline.now)))
+    } else {
+      @killers.get(each) == (old @killers).get(each)
+    }
+  }
+
+  claim every each: ClientId {
+    balance(self, effects, each) == balance(old self, old effects, each)
+  }
+
   for killer, target in @killers {
+    invariant (old effects).is_prefix_of(effects)
+    invariant every each: ClientId {
+      is_answered = @killers.get(each) == name and not _rest.has(each)
+      reply_count(effects, each)
+          == reply_count(old effects, each) + (if is_answered { 1 } else { 0 })
+        and if is_answered { effects.has(:reply(each, :ok(@timeline.now))) }
+    }
+
     if target == name { effects.push(:reply(killer, :ok(@timeline.now))) }
   }
 
@@ -985,7 +1111,9 @@ fn Hub.finish(edit self, edit effects: List<Effect>) {
   claim every tester in old @settling { waits_or_settles(self, effects, tester) }
   claim has_pace(old self, self, old @timeline.pace)
   claim every name: Text { unread(@timeline, name) == unread(old @timeline, name) }
+  claim adds_no_failure(old self, self)
   claim identical(@keepers, old @keepers)
+    and identical(@killers, old @killers)
     and identical(@roles, old @roles)
     and identical(@watched, old @watched)
   claim every name: Text { keeps_process(old self, self, name) }
@@ -1060,6 +1188,7 @@ fn Hub.answer_tester_waits(edit self, edit effects: List<Effect>) {
   }
 
   claim (old effects).is_prefix_of(effects) and keeps_or_tells_failures(old self, self, effects)
+  claim adds_no_failure(old self, self)
 
   answered = @waits.testers.filter((_, wait) => wait.outcome is not none)
   for tester, _ in answered {
@@ -1083,9 +1212,7 @@ fn Hub.answer_tester_waits(edit self, edit effects: List<Effect>) {
 
     invariant (old effects).is_prefix_of(effects)
       and keeps_or_tells_failures(old self, self, effects)
-    invariant every name: Text {
-      unheard(self, name) is none or unheard(old self, name) is not none
-    }
+    invariant adds_no_failure(old self, self)
 
     outcome = @waits.answer_tester(tester) else panic("its outcome is known")
     effects.push(:reply(tester, :ended(@timeline.now, outcome)))
@@ -1119,7 +1246,9 @@ fn Hub.move_clock(edit self, edit effects: List<Effect>) {
   claim every tester in old @settling { waits_or_settles(self, effects, tester) }
   claim has_pace(old self, self, old @timeline.pace)
   claim every name: Text { unread(@timeline, name) == unread(old @timeline, name) }
+  claim adds_no_failure(old self, self)
   claim identical(@keepers, old @keepers)
+    and identical(@killers, old @killers)
     and identical(@roles, old @roles)
     and identical(@watched, old @watched)
   claim every name: Text { keeps_process(old self, self, name) }

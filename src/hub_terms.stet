@@ -28,6 +28,7 @@ spec fn owed(hub: Hub, client: ClientId) -> Int {
   (if is_waiter { 1 } else { 0 })
     + (if hub.settling.has(client) { 1 } else { 0 })
     + (if hub.waits.testers.has(client) { 1 } else { 0 })
+    + (if hub.killers.has(client) { 1 } else { 0 })
 }
 
 spec fn reply_count(effects: [Effect], client: ClientId) -> Int {
@@ -158,6 +159,23 @@ spec fn waits_or_wakes(before: Hub, after: Hub, effects: [Effect], name: Str) ->
   }
 }
 
+// A wait that an event left alone, and that then goes on or ends at its time, does so overall.
+proof fn waking_carries_over(before: Hub, between: Hub, after: Hub, effects: [Effect]) {
+  require keeps_round(before, between), keeps_waits(before, between)
+  require between.timeline.now == before.timeline.now
+  require every name, _ in after.waiters { between.waiters.has(name) }
+  require every name: Text {
+    after.timeline.participants.has(name) == between.timeline.participants.has(name)
+  }
+
+  require every name, _ in between.waiters { waits_or_wakes(between, after, effects, name) }
+  claim every name, _ in before.waiters {
+    if is_still_waiting(before, between, name) { waits_or_wakes(before, after, effects, name) }
+  }
+
+  turn_carries_over(before, between, after)
+}
+
 spec fn is_due_or_woken(
   before: Hub,
   after: Hub,
@@ -235,6 +253,12 @@ spec fn keeps_failures(before: Hub, after: Hub) -> Bool {
   }
 }
 
+spec fn adds_no_failure(before: Hub, after: Hub) -> Bool {
+  every name: Text {
+    unheard(after, name) is none or unheard(before, name) is not none
+  }
+}
+
 spec fn keeps_or_tells_failures(before: Hub, after: Hub, effects: [Effect]) -> Bool {
   every name: Text {
     if unheard(before, name) is some(outcome) { is_unheard_or_told(after, effects, name, outcome) }
@@ -247,6 +271,59 @@ spec fn is_report(hub: Hub, request: Request, process: Lookup, name: Str) -> Boo
     and its == name
     and process is :found(caller)
     and hub.keepers.get(name) == caller
+}
+
+// Says that a connection may ask to `kill` this name, which may have gone.
+spec fn may_kill(hub: Hub, client: ClientId, name: Str) -> Bool {
+  may_speak(hub, client)
+    and not speaks_for(hub, client, name)
+    and if hub.timeline.participants.has(name) {
+      hub.keepers.has(name)
+    } else {
+      hub.waits.outcomes.get(name) is not none
+    }
+}
+
+// Says that a request is a valid `kill` of a program that hadn't been heard to end, and that this
+// has been signaled or found dead.
+spec fn ends_program(
+  hub: Hub,
+  client: ClientId,
+  request: Request,
+  victim: Lookup,
+  name: Str,
+) -> Bool {
+  request is :kill(its)
+    and its == name
+    and may_kill(hub, client, name)
+    and has_joined(hub, name)
+    and victim is not :hidden
+}
+
+spec fn has_begun_to_end(before: Hub, after: Hub, effects: [Effect], name: Str) -> Bool {
+  after.timeline.activity(name) == :ending
+    and after.timeline.now == before.timeline.now
+    and is_waiter_dismissed(before, effects, name)
+}
+
+spec fn is_killed(hub: Hub, name: Str) -> Bool { hub.details.get(name)?.is_killed == true }
+
+// Says that a `kill` has signaled the program, and that this outcome shows no other cause.
+spec fn is_due_to_kill(hub: Hub, name: Str, outcome: Outcome) -> Bool {
+  is_killed(hub, name) and outcome is :killed(9) | :unknown
+}
+
+pub spec fn is_killing(hub: Hub, client: ClientId) -> Bool { hub.killers.has(client) }
+
+// Says that a `kill` goes on waiting while its name is here, and is told the time when that goes.
+spec fn waits_or_is_done(before: Hub, after: Hub, effects: [Effect], killer: ClientId) -> Bool {
+  if before.killers.get(killer) is some(name) {
+    if after.timeline.participants.has(name) {
+      after.killers.get(killer) == name
+    } else {
+      effects.has(:reply(killer, :ok(before.timeline.now)))
+    }
+  }
 }
 
 spec fn holds_clock(hub: Hub, name: Str) -> Bool {

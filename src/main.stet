@@ -12,6 +12,9 @@ import ./launch
 import ./protocol { When, parse_name, parse_pid, parse_when }
 import ./refusal { Refusal }
 
+// The daemon's claims about signals cover every one that's sent.
+claim never uses ProcessControl.signal except [daemon.State.submit]
+
 // Gives test processes one artificial clock, which jumps ahead only when they're all waiting.
 // PRETEND_CLOCK is the path of the daemon's socket, and PRETEND_NAME the participant to speak for.
 // WHEN is a length such as 90s or 1d12h, a date such as 2027-01-31, or a time in RFC 3339.
