@@ -38,6 +38,7 @@ length (`90s`, `1d12h`), a date (`2027-01-31`, at midnight UTC) or a time in RFC
 | `serve [--start TIME] [--stopped]` | Runs the daemon. The clock starts at the real time unless you give one. |
 | `run NAME PROGRAM…` | Runs a program as a participant, until it ends. |
 | `spawn NAME PROGRAM…` | Starts one in the background, and has the daemon note how it ends. |
+| `kill NAME` | Ends a spawned program with SIGKILL, and returns once it has gone. |
 | `now` | Prints the time. |
 | `sleep WHEN` | Sleeps until then. |
 | `send NAME TEXT` | Sends one line, even one that looks like an option. A tester may send too, and is shown as `-`. |
@@ -81,10 +82,10 @@ has simply `left`, however it ended.
 |-|-|-|-|
 | `exited 0` | A spawned program succeeded. | 0 | no |
 | `exited CODE` | It didn't. The code is 126 or 127 if it couldn't start. | 4 | yes |
-| `killed SIGNAL` | A signal ended it, such as `killed 11`. | 4 | yes |
+| `killed SIGNAL` | A signal ended it, such as `killed 11`, and not `pretend kill`. | 4 | yes |
 | `unknown` | It ended, and its parent, `pretend-keeper`, couldn't say how. | 4 | yes |
 | `lost` | An announced child was reported lost. | 4 | no |
-| `left` | The name went in any other way, as by `leave`. | 0 | no |
+| `left` | The name went in any other way, as by `leave` or `kill`. | 0 | no |
 
 An outcome is remembered until its name is taken again, so a `wait` may come late, or twice. Beyond
 the latest 10,000 it may be forgotten, unless it's an unheard failure.
@@ -101,6 +102,15 @@ print the status on standard error and exit with 4:
     pretend step 30d      # coach: failed at 2027-01-12T00:00:00.000Z, killed 11
     pretend wait coach    # killed 11
     pretend settle        # exits with 0 again
+
+To try an outage or clear up, a tester or a busy participant may `kill` a spawned program, whether
+that's busy or waiting. It has then `left`, so its name can be spawned again at once. Only that one
+process is signaled, and whatever it started carries on. If a script was in a command such as
+`pretend sleep`, that command fails with `the participant has left`.
+
+`kill` also succeeds if the name has already gone, and then signals nothing. A program that failed
+first has still failed, until a `wait` hears it. `kill` is refused for one's own name, for one
+that's neither present nor remembered, and for one that's present but wasn't spawned.
 
 ## The protocol
 
@@ -122,7 +132,7 @@ ask("join scheduler")
 print(ask("sleep 1d"))  # such as: ok 2027-01-02T00:00:00.000Z
 ```
 
-The requests are the commands from `now` to `status`, without options, and these:
+The requests are the commands from `kill` to `status`, without options, and these:
 
 | Request | What it does |
 |-|-|
@@ -167,8 +177,9 @@ tester who's connected. The daemon also watches each process that has joined, an
   `the daemon is short of memory or descriptors`, and exits with 1. Nobody is dropped to make room.
   A spawned program's keeper needs a connection to say how it ended, and gives up after 5 s.
 - When watched processes use up the rest, the daemon logs `can't watch process PID yet`, and may
-  notice an end late. `run`, `spawn` and `watch` fail with `the daemon can't see that process`, and
-  a new connection may have to wait until a descriptor is free.
+  notice an end late. `run`, `spawn` and `watch` fail with `the daemon can't see that process`,
+  `kill` fails with `the daemon can't signal that process`, and a new connection may have to wait
+  until a descriptor is free.
 
 To allow more, raise the hard limit before you start the daemon, to twice the participants, plus the
 watched children, plus 128. That takes `ulimit -Hn 4096` as root, `nofile` in limits.conf,
@@ -192,12 +203,18 @@ request, hang-up and process exit, and says which replies to send. For any order
   remembered. Each waiting participant has a connection that's owed a reply.
 - A wait ends at exactly its time, and the connection that began it is told that time. It ends
   sooner only if a `receive` gets a message, the name that a `wait` is for goes, that connection
-  closes, or the participant goes.
+  closes, or the participant is killed or goes.
 - A participant in `wait` wakes at the very time that the name went, or at the time that it asked if
   the name had already gone, and is told an outcome. If its turn comes first, at its deadline, it's
   told none. No tester is left waiting for a name that has gone.
 - Once the hub hears that a spawned program has ended, nobody can speak for it, and the time stands
-  still until its keeper reports or ends. If that ends first, the outcome is `unknown`.
+  still until its keeper reports or ends. If that ends first, the outcome is `unknown`, unless a
+  `kill` had signaled the program.
+- A valid `kill` of a name that has gone is answered at once. If the name is present, and the
+  signal isn't refused by the system, the `kill` is answered when the name goes and no sooner. The
+  time stands still meanwhile, and nobody can speak for the program.
+- A program that a `kill` signaled is no failure, and its name is free, if its keeper reports
+  SIGKILL. Any other failure that a keeper reports is still one.
 - A failure is unheard until a `wait` is answered with that outcome, and its name can't be taken
   meanwhile.
 - Ties wake one at a time, in rounds, and by name within each. A round begins only when nobody holds
@@ -222,7 +239,11 @@ request, hang-up and process exit, and says which replies to send. For any order
 - A connection that the daemon closes makes nobody leave, and whoever held the clock still does.
 - The hub, the timeline and the waits never panic, short of running out of memory.
 
-The proofs stop at the hub's edge. These are only tested:
+Outside the hub, the only signal that the code sends to a pid is SIGKILL, for a valid `kill`. It
+goes to the pid and start time that the hub has for that spawned program, and never once the hub has
+heard that this ended. A `kill` whose signal was sent isn't refused.
+
+The proofs stop there. These are only tested:
 
 | What | How |
 |-|-|
@@ -231,6 +252,7 @@ The proofs stop at the hub's edge. These are only tested:
 | Nor on whether a `wait` came just before or just after its name went | src/hub.tests does the same with waits and leaves. |
 | That a `wait` is told the right outcome, that this frees a failure's name, and how long outcomes are remembered | The model in src/hub.tests, src/outcomes.tests, and test/outcomes.py with the memory full. |
 | Starting a spawned program, learning how it ended, and that no `step` overtakes its death | test/spawn.py, with real programs and keepers that are stopped or killed. |
+| That a killed program is dead when `kill` returns, and that its outcome is `left` | test/kill.py, with real programs, slow keepers and kills that race, and the model in src/hub.tests. |
 | Reading requests one at a time, writing each reply to its socket, noticing hang-ups and who caused them, and the commands | src/protocol.tests, and the whole program on a simulated machine in src/daemon.tests and src/main.tests. |
 | Finding a process and noticing its end, `run`, and a shutdown's races | src/processes.tests on a fake machine, and scripts in test/ with real processes. |
 | That the hub hears of a killed wait before whatever came after it, and that a shutdown ends no wait | test/overtaking.py, which tries each way to kill with each thing that may come next. |
