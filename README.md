@@ -193,28 +193,36 @@ failures makes room.
 ## What's proved
 
 The proofs cover the hub, src/hub.stet, and the timeline and the waits inside it. The hub takes each
-request, hang-up and process exit, and says which replies to send. For any order of those:
+request, hang-up and process exit, and says which replies to send. The rules below hold for any
+order of those, with two gaps:
+
+- The hub takes a command's word for which participant it speaks for. So if a killed script leaves a
+  process behind, and its name is spawned again, that process can sleep or receive for the new
+  program. The time may then move while the new one is still working.
+- When memory is short, the daemon may refuse a valid request as `full` before the hub sees it.
+
+These are proved:
 
 - The time never goes backward. It stands still while a participant is busy, until that one sleeps,
-  waits or goes, and while a child is announced, until it joins or is reported lost. A `sleep`,
-  `receive` or `wait` for a time that has passed doesn't let it go.
+  waits or goes, and while a child is announced, until it joins or is reported lost. Asking to wait
+  until a time that has passed doesn't free the clock.
 - A busy participant's `sleep`, `receive` or `wait` is accepted, unless its time has passed or is
   after the year 9999, or the `wait` is for itself or for a name that's neither present nor
   remembered. Each waiting participant has a connection that's owed a reply.
 - A wait ends at exactly its time, and the connection that began it is told that time. It ends
   sooner only if a `receive` gets a message, the name that a `wait` is for goes, that connection
   closes, or the participant is killed or goes.
-- A participant in `wait` wakes at the very time that the name went, or at the time that it asked if
-  the name had already gone, and is told an outcome. If its turn comes first, at its deadline, it's
-  told none. No tester is left waiting for a name that has gone.
-- Once the hub hears that a spawned program has ended, nobody can speak for it, and the time stands
-  still until its keeper reports or ends. If that ends first, the outcome is `unknown`, unless a
-  `kill` had signaled the program.
+- A participant in `wait` wakes at the very time that the name went, and is told an outcome. If the
+  name had already gone, it wakes with no time passing. If its deadline comes first, it's told no
+  outcome. No tester is left waiting for a name that has gone.
+- Once the hub hears that a spawned program has ended, the time stands still until its keeper, the
+  `pretend-keeper` process, reports how or ends too. Nobody can speak for the name meanwhile. With
+  no report, the outcome is `unknown`, unless a `kill` had signaled the program.
 - A valid `kill` of a name that has gone is answered at once. If the name is present, and the
   signal isn't refused by the system, the `kill` is answered when the name goes and no sooner. The
   time stands still meanwhile, and nobody can speak for the program.
-- A program that a `kill` signaled is no failure, and its name is free, if its keeper reports
-  SIGKILL. Any other failure that a keeper reports is still one.
+- Any failure that a keeper reports counts as one, except a SIGKILL after a `kill` signaled that
+  program. It's only tested that a death by `kill` is no failure.
 - A failure is unheard until a `wait` is answered with that outcome, and its name can't be taken
   meanwhile.
 - Ties wake one at a time, in rounds, and by name within each. A round begins only when nobody holds
@@ -225,23 +233,24 @@ request, hang-up and process exit, and says which replies to send. For any order
   to a connection that's waiting for it, or else to the back of the inbox. `receive` takes the
   oldest. Nothing else adds or drops one, until its recipient leaves or is lost.
 - A valid `join`, `announce`, `spawn`, `leave`, `lost`, `stop`, `step` or `resume` takes effect.
-- The clock never passes a stop, and nothing but those last three requests changes a stop.
+- The clock never passes a stop, and only `stop`, `step` and `resume` change one.
 - The clock never stalls: if everyone is waiting, the next sleeper wakes, unless a stop comes first.
   A plain `step` goes to the next wake-up, if there is one, and stops there.
 - `step` and `settle` are told the time as soon as nobody holds the clock and it can go no further.
   The reply is `ok` if no failure is unheard, and otherwise `failed`, with their number.
 - Each request gets exactly one reply, or is still owed it, until its connection closes. This
   assumes that a connection's next request isn't taken until then.
-- A connection can't swap its participant, and comes to own one only by a valid `join`.
-- Whoever has joined has a connection that owns it or a process that the daemon was told to watch,
-  unless the daemon itself had to close that connection. It leaves when the hub hears that its owner
-  hung up or its process ended, though a spawned one first waits for its keeper.
+- A connection can't swap its participant. It *owns* one only after a valid `join`.
+- A participant leaves when the hub hears that its owner hung up or its process ended, though a
+  spawned one first waits for its keeper. Each has an owner or a process to watch, unless the daemon
+  itself had to close the owner's connection.
 - A connection that the daemon closes makes nobody leave, and whoever held the clock still does.
 - The hub, the timeline and the waits never panic, short of running out of memory.
 
-Outside the hub, the only signal that the code sends to a pid is SIGKILL, for a valid `kill`. It
-goes to the pid and start time that the hub has for that spawned program, and never once the hub has
-heard that this ended. A `kill` whose signal was sent isn't refused.
+Outside the hub, it's proved that `kill`'s signal is SIGKILL, and is sent only for a valid `kill`.
+It goes to the process that the hub has for that spawned name, and never once the hub has heard that
+this ended. A `kill` whose signal was sent isn't refused. The daemon has no code to send any other
+signal, but the proofs don't rule that out.
 
 The proofs stop there. These are only tested:
 
@@ -250,9 +259,10 @@ The proofs stop there. These are only tested:
 | Which refusal a bad request gets, that `as` and `detach` are accepted, `now`, `status` and the log | src/hub.tests compares every kind of request, and the whole status, with a plain model. |
 | That the order of waking doesn't depend on which busy program asked first | src/timeline.tests plays drawn programs in two orders. |
 | Nor on whether a `wait` came just before or just after its name went | src/hub.tests does the same with waits and leaves. |
+| That a tester's `wait` is accepted, and lasts until the name goes | The model in src/hub.tests, and src/daemon.tests. |
 | That a `wait` is told the right outcome, that this frees a failure's name, and how long outcomes are remembered | The model in src/hub.tests, src/outcomes.tests, and test/outcomes.py with the memory full. |
 | Starting a spawned program, learning how it ended, and that no `step` overtakes its death | test/spawn.py, with real programs and keepers that are stopped or killed. |
-| That a killed program is dead when `kill` returns, and that its outcome is `left` | test/kill.py, with real programs, slow keepers and kills that race, and the model in src/hub.tests. |
+| That a killed program is dead when `kill` returns, and that it has `left`, so its name is free | test/kill.py, with real programs, slow keepers and kills that race, and the model in src/hub.tests. |
 | Reading requests one at a time, writing each reply to its socket, noticing hang-ups and who caused them, and the commands | src/protocol.tests, and the whole program on a simulated machine in src/daemon.tests and src/main.tests. |
 | Finding a process and noticing its end, `run`, and a shutdown's races | src/processes.tests on a fake machine, and scripts in test/ with real processes. |
 | That the hub hears of a killed wait before whatever came after it, and that a shutdown ends no wait | test/overtaking.py, which tries each way to kill with each thing that may come next. |
