@@ -82,3 +82,77 @@ these aren't proved:
 - The hub forgets that a `kill` signaled a program, so that its SIGKILL counts as a failure.
 - The daemon also sends a plain SIGTERM to every process that joins.
 - A tester's `wait` is refused whenever the name is still present.
+
+## 2027-01-07, at d75ac08
+A second review of the same code, so the two bugs above still stand. Three more, all seen in the
+built program, and all when the daemon's memory is short. Each example has a fresh daemon, started
+with `STET_MEMORY=64M pretend serve --start 2027-01-01 --stopped` and a limit of 20,000 descriptors.
+README.md allows that daemon about 1,600 connections. The first two examples begin by filling an
+inbox, which takes 666 messages before `send` is refused as `full`:
+
+    pretend run reader sleep 150 &
+    sleep 0.2; text=$(printf %060000d 0); n=0
+    while pretend send reader "$n $text"; do n=$((n+1)); done
+
+### Bugs
+
+**1. The daemon destroys accepted messages when their reader asks for them.** Fill the inbox, then:
+
+    for i in $(seq 800); do pretend run p$i pretend sleep 1d & sleep 0.003; done
+    for i in 1 2 3 4 5; do PRETEND_NAME=reader pretend receive | cut -c-10; done
+    kill $(jobs -p | tail -n 800); sleep 2
+    PRETEND_NAME=reader pretend receive | cut -c-10
+
+- Right: each `receive` prints the oldest message, or fails and leaves it in the inbox. README.md
+  says that a message is lost if its `receive` dies or can't print it, and neither happened here. It
+  also gives reading messages as the way to make room. NOTES.md lets the daemon close a connection
+  when memory runs out, but not drop the mail of a participant who's still there.
+- Seen, in all 8 runs with 600 to 900 sleepers: `receive` failed with `the daemon closed the
+  connection`, and each failure used up a message. With 800, all five failed, and the last `receive`
+  printed message 5. So messages 0 to 4 were gone, and a reader that tries again loses more.
+- Nothing was lost with 500 sleepers, or when the sleepers came before the mail.
+
+**2. Programs that have ended hold the clock for good.** Fill the inbox, then:
+
+    for i in $(seq 1300); do pretend run p$i pretend sleep 1d & sleep 0.003; done
+    kill $(jobs -p); wait    # all but the daemon
+    sleep 10; pretend step 2d --timeout 2s
+
+- Right: it prints January 3, since every program has ended. Rule 9 in NOTES.md says that a
+  participant leaves when its process ends, and NOTES.md says the same of one whose connection the
+  daemon had to close. Rule 7 says that the clock never stalls without a reason.
+- Seen, in all 16 runs with 1,100 to 1,500 programs: the step exited with 3, still on January 1. The
+  status listed 500 to 920 participants as busy, each with a pid that no longer existed.
+- It also happened with 300 programs in 16 MB, 600 in 32 MB and 3,000 in 128 MB. It didn't with
+  1,000 in 64 MB, or with `spawn` in place of `run`, which is refused as `full`.
+
+**3. `join` isn't refused when memory is short, and the daemon then hangs up on everyone for good.**
+With no mail, have one process connect, send `join n0` and `detach`, and close. Have it do the same
+with `n1`, `n2` and so on until one fails, and then exit.
+
+- Right: the `join` that doesn't fit gets `error full`, as an `announce` does, and the others carry
+  on. README.md says that a connection too many is told `error full`, and that nobody is dropped to
+  make room. By rule 9, the names then leave when their process ends.
+- Seen, every time: at `n236196` the daemon began to close every connection with no reply, including
+  those of testers and of participants who had joined before. It kept running, but 30 s after that
+  process had exited, `pretend now` still failed with `the daemon closed the connection`.
+- Far fewer names can do it. Once, with the inbox of an announced `reader` filled and 1,200 programs
+  started under `run` with no pause, `lost reader`, `step` and `settle` all failed in that way.
+
+### Tried, with nothing wrong
+- What a program inherits under `run` and `spawn`: variables, limits, descriptors and an ignored
+  SIGCHLD. A deleted folder, odd PATHs, low limits, 100,000 arguments, and 5 MB into a slow pipe.
+- Every Unicode code point in a message and in arguments, and names such as `help`, `.` and `1d`.
+- An `exec` from a second thread, `watch` of a thread, and 13 signals sent to a waiting `sleep`.
+- Races: 1,100 waits killed before the daemon had read them, hang-ups with 160 KB of input behind
+  them, 500 parents killed while they spawn, and 1,600 `spawn` commands killed as they start.
+- The daemon suspended for 8 s during a `spawn` and a report, its log unread or closed, and the
+  program's file replaced while in use. Three daemons started at once on a stale socket, 300 times.
+- Memory: floods of `announce` and `send` under 16 limits from 16 MB to 512 MB, 12,000 watched
+  children, and a `status` of 300,000 names. In 16 MB, 180,000 connections, 750,000 sleeps and
+  18,000 spawns left no growth in memory or descriptors.
+- Trees of programs that sleep, send, receive, spawn, wait and kill at random, on an overloaded
+  machine. In 14 runs every wait ended on time. An earlier version of that script once found
+  participants left after `step 30d`. I didn't learn why, and couldn't repeat it, so it's not counted.
+
+Not tried: another user, or another PID namespace. What's called proved wasn't checked again.
