@@ -22,6 +22,11 @@ def announce(client, width, count=1_000_000, first=0):
     return names
 
 
+def next_number(names):
+    """At the limit, a name may be accepted after others were refused, so there can be gaps."""
+    return int(names[-1]) + 1 if names else 0
+
+
 def send_mail(sender, to, count=2000):
     """Sends that many long messages, or until one is refused, and returns how many went."""
     for sent in range(count):
@@ -72,7 +77,7 @@ def one_asks_at_every_size_until_the_memory_is_full(width, parent_width, mail_co
     members = ["a", parent_name] if parent_width else ["a"]
     assert send_mail(parent, "a", mail_count) == mail_count
     names = []
-    while more := announce(parent, width, 500 + len(names) // 4, first=len(names)):
+    while more := announce(parent, width, 500 + len(names) // 4, first=next_number(names)):
         names += more
         assert is_whole(a.ask("status"), names + members) or len(names) > 2000
         assert parent.ask("now") == ok_at(0)
