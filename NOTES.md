@@ -19,6 +19,7 @@ None.
 13. The order of waking never depends on whether a `wait` was asked just before or just after its name went.
 14. When `kill` succeeds for a name that was present, that program is no longer running.
 15. `kill` never signals any process but the one that was spawned under that name, and a `kill` that's refused signals nothing.
+16. A command that inherited its name from a program that has gone never acts for a later holder of that name.
 
 ## Other rules
 - All the rounds at a stop's very time are played before the clock comes to rest, and none uses up a plain `step`.
@@ -53,6 +54,7 @@ None.
 - If a wait is killed, or a waiting participant's process ends, the daemon deals with that before any request that was sent afterward, unless it has fallen more than about 60 connections behind.
 - A request that finds its name taken, or its participant waiting, is refused only after 250 ms, in case the daemon has yet to see a hang-up or an exit.
 - `watch` does nothing unless the name is still announced, since a quick child may have come and gone. It's refused from another PID namespace, where pids mean something else. `run` and `detach` are refused if the daemon can't see the caller's process, as may happen when it's out of descriptors. A plain `join` then works, and only its connection's end makes it leave.
+- `now`, `status`, `stop`, `resume`, `watch`, `lost` and `run` speak for nobody, so they work even with the name of a program that has gone. That includes one that asked to `leave` and is still running.
 - `run` and `spawn` pass on no variable whose name begins with `STET_`, and a script that they run needs a `#!` line.
 - If the daemon can't watch a process, as when it's out of descriptors, it logs that and tries again every 250 ms. The participant or child keeps its place meanwhile.
 - A participant is never dropped for being silent, for a bad request or for leaving its replies unread.

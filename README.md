@@ -108,6 +108,13 @@ that's busy or waiting. It has then `left`, so its name can be spawned again at 
 process is signaled, and whatever it started carries on. If a script was in a command such as
 `pretend sleep`, that command fails with `the participant has left`.
 
+Once a program under `run` or `spawn` has gone, a command that inherited its name acts as if nobody
+had that name, whoever has it now, even under a new daemon. So its `sleep` fails with `nobody has
+that name`, while `now` still works. That rests on a second variable, `PRETEND_AS`, so pass it on
+wherever you pass on `PRETEND_NAME`. **There's no such protection** if you drop it, set
+`PRETEND_NAME` by hand to someone else's name, or send a plain `as NAME`. Those speak for whoever
+has the name.
+
 `kill` also succeeds if the name has already gone, and then signals nothing. A program that failed
 first has still failed, until a `wait` hears it. `kill` is refused for one's own name, for one
 that's neither present nor remembered, and for one that's present but wasn't spawned.
@@ -132,12 +139,22 @@ ask("join scheduler")
 print(ask("sleep 1d"))  # such as: ok 2027-01-02T00:00:00.000Z
 ```
 
+A program under `run` or `spawn` has already joined. In place of the `join`, it sends this, which is
+refused with `error unknown_name` once that program has gone:
+
+```python
+ask(f"as {os.environ['PRETEND_AS']}")  # such as: as mailer 5207716334960102811
+```
+
+`PRETEND_AS` holds the name and a *stamp*, which is a random number from 0 to 2^63 − 1 that tells
+this holder of the name from any other.
+
 The requests are the commands from `kill` to `status`, without options, and these:
 
 | Request | What it does |
 |-|-|
-| `join NAME` | Becomes a participant, until `leave`, or until the connection or its process ends. |
-| `as NAME` | Speaks for one that has joined. A program under `run` or `spawn` sends this in place of `join`. |
+| `join NAME [STAMP]` | Becomes a participant, until `leave`, or until the connection or its process ends. |
+| `as NAME [STAMP]` | Speaks for whoever has that name. With a stamp, it has to be the one that took the name with that stamp. |
 | `detach` | Lets the participant outlast this connection, until its process ends. |
 
 The `spawn` command uses two more, `spawn` and `report`, which are for its own processes only.
@@ -196,9 +213,8 @@ The proofs cover the hub, src/hub.stet, and the timeline and the waits inside it
 request, hang-up and process exit, and says which replies to send. The rules below hold for any
 order of those, with two gaps:
 
-- The hub takes a command's word for which participant it speaks for. So if a killed script leaves a
-  process behind, and its name is spawned again, that process can sleep or receive for the new
-  program. The time may then move while the new one is still working.
+- The hub takes the word of a plain `as NAME` for which participant it speaks for. So a process that
+  sends one can sleep or receive for a program that's still working, and the time may then move.
 - When memory is short, the daemon may refuse a valid request as `full` before the hub sees it.
 
 These are proved:
@@ -241,6 +257,8 @@ These are proved:
 - Each request gets exactly one reply, or is still owed it, until its connection closes. This
   assumes that a connection's next request isn't taken until then.
 - A connection can't swap its participant. It *owns* one only after a valid `join`.
+- An `as` with a stamp speaks only for a participant that gave that stamp when it took its name. It's
+  only tested that `run` and `spawn` draw a new stamp each time, and that commands send it.
 - A participant leaves when the hub hears that its owner hung up or its process ended, though a
   spawned one first waits for its keeper. Each has an owner or a process to watch, unless the daemon
   itself had to close the owner's connection.
@@ -262,6 +280,7 @@ The proofs stop there. These are only tested:
 | That a tester's `wait` is accepted, and lasts until the name goes | The model in src/hub.tests, and src/daemon.tests. |
 | That a `wait` is told the right outcome, that this frees a failure's name, and how long outcomes are remembered | The model in src/hub.tests, src/outcomes.tests, and test/outcomes.py with the memory full. |
 | Starting a spawned program, learning how it ended, and that no `step` overtakes its death | test/spawn.py, with real programs and keepers that are stopped or killed. |
+| That a command acts as if nobody had the name that it inherited, once that program has gone | test/leftovers.py, and test/successors.py, which tries each way to go with each kind of successor. |
 | That a killed program is dead when `kill` returns, and that it has `left`, so its name is free | test/kill.py, with real programs, slow keepers and kills that race, and the model in src/hub.tests. |
 | Reading requests one at a time, writing each reply to its socket, noticing hang-ups and who caused them, and the commands | src/protocol.tests, and the whole program on a simulated machine in src/daemon.tests and src/main.tests. |
 | Finding a process and noticing its end, `run`, and a shutdown's races | src/processes.tests on a fake machine, and scripts in test/ with real processes. |

@@ -4,6 +4,7 @@ import json
 import tasks
 import time
 import ./client { Client, Failure }
+import ./identity { Identity }
 import ./protocol { Reply, Request, When }
 import ./status { Status }
 
@@ -17,13 +18,13 @@ const failure_code: u8 = 4
 const status_wait = 5s
 
 // Asks on behalf of the participant that this command is part of, if there is one.
-fn ask_as(edit daemon: Client, participant: Text?, request: Request) -> Reply {
-  if participant is some(name) { _ = daemon.ask(:act_as(name)) }
+fn ask_as(edit daemon: Client, participant: Identity?, request: Request) -> Reply {
+  if participant is some(own) { _ = daemon.ask(:act_as(own.name, own.stamp)) }
   daemon.ask(request)
 }
 
 // Makes a request whose reply isn't worth printing.
-pub fn tell(socket: Path, participant: Text?, request: Request) -> u8 {
+pub fn tell(socket: Path, participant: Identity?, request: Request) -> u8 {
   var daemon = client.connect(socket)
   _ = ask_as(edit daemon, participant, request)
   0
@@ -34,7 +35,7 @@ pub fn now(socket: Path) -> u8 {
   print_time(daemon.ask(:now))
 }
 
-pub fn receive(socket: Path, participant: Text?, until: When?) -> u8 {
+pub fn receive(socket: Path, participant: Identity?, until: When?) -> u8 {
   var daemon = client.connect(socket)
   :message(_, message) =
     ask_as(edit daemon, participant, :receive(until)) else return timed_out_code
@@ -42,7 +43,13 @@ pub fn receive(socket: Path, participant: Text?, until: When?) -> u8 {
   0
 }
 
-pub fn wait(socket: Path, participant: Text?, name: Str, until: When?, timeout: Duration) -> u8 {
+pub fn wait(
+  socket: Path,
+  participant: Identity?,
+  name: Str,
+  until: When?,
+  timeout: Duration,
+) -> u8 {
   var daemon = client.connect(socket)
   reply = ask_within(edit daemon, participant, :wait(name, until), timeout)
   if reply is some(in_time) { return print_outcome(in_time) }
@@ -62,7 +69,7 @@ fn print_outcome(reply: Reply) -> u8 {
 
 // Makes a request that ends when the clock comes to rest. If that takes longer than `timeout` in
 // real time, it says who is in the way.
-pub fn settle(socket: Path, participant: Text?, request: Request, timeout: Duration) -> u8 {
+pub fn settle(socket: Path, participant: Identity?, request: Request, timeout: Duration) -> u8 {
   var daemon = client.connect(socket)
   reply = ask_within(edit daemon, participant, request, timeout)
     else return report_timeout(socket, "the clock didn't come to rest")
@@ -78,7 +85,7 @@ pub fn settle(socket: Path, participant: Text?, request: Request, timeout: Durat
 // Returns none if the reply takes longer than `timeout` in real time.
 fn ask_within(
   edit daemon: Client,
-  participant: Text?,
+  participant: Identity?,
   request: Request,
   timeout: Duration,
 ) -> Reply? {

@@ -213,13 +213,13 @@ fn answer_next_request(edit connection: listener.Connection, client: ClientId) -
   if not has_room_for(request) { return :error(:full) }
 
   process: Lookup = match request {
-    :join(_) | :spawn(_) | :report(_, _) => processes.peer(connection.socket)
+    :join(_, _) | :spawn(_, _) | :report(_, _) => processes.peer(connection.socket)
     :watch(_, pid) => processes.named_by_peer(connection.socket, pid)
     else => :hidden
   }
 
   keeper = match process {
-    :found(found) if request is :spawn(_) => processes.keeper_of(found)
+    :found(found) if request is :spawn(_, _) => processes.keeper_of(found)
     else => none
   }
 
@@ -244,7 +244,7 @@ fn has_room_for(request: Request) -> Bool {
   match request {
     :send(to, _) => config.has_memory_for_growth(Shared.send_cost(to))
     :announce(_) => config.has_memory_for_growth()
-    :spawn(_) => config.has_memory_for_growth(Shared.spawn_cost())
+    :spawn(_, _) => config.has_memory_for_growth(Shared.spawn_cost())
     :status => has_room_for_status(Shared.status_cost())
     else => true
   }

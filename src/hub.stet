@@ -5,7 +5,7 @@ must not panic  // The hub is shared state, so a panic here would end the daemon
 import time
 import ./outcomes { Outcome }
 import ./processes { Lookup, OsProcess }
-import ./protocol { Reply, Request, When, time_of }
+import ./protocol { Reply, Request, Stamp, When, time_of }
 import ./refusal { Refusal }
 import ./status { Entry, FailureEntry, Status }
 import ./timeline {
@@ -40,6 +40,7 @@ fn Role.name(self) -> Str? {
 data Details {
   holding_since: MonotonicTime,  // when it last began to hold the clock
   process: OsProcess? = none,    // When this ends, the participant has left or the child is lost.
+  stamp: Stamp? = none,
   announced_by: Text? = none,
   is_cut_off: Bool = false,  // The daemon closed the connection that owned it.
   is_killed: Bool = false,   // A `kill` has signaled its process.
@@ -113,6 +114,10 @@ pub type Hub {
       if is_killed(self, name) { is_killed(old self, name) }
     }
   }
+  // Only the request that takes a name can give it a stamp.
+  claim every method except [submit, carry_out, join, spawn] {
+    every name: Text { gains_no_stamp(old self, self, name) }
+  }
   // No request, hang-up or exit sets the time back.
   claim every method { @timeline.now >= old @timeline.now }
   // Nobody loses a place in the round while their wait goes on.
@@ -173,7 +178,7 @@ pub fn Hub.submit(
   claim every name: Text {
     if holds_clock(old self, name) and not lets_go(old self, client, request, process, name) {
       is_still_holding(old self, self, name)
-        or (request == :join(name) and has_arrived(old self, self, name))
+        or (is_join(request, name) and has_arrived(old self, self, name))
         or (ends_program(old self, client, request, process, name)
           and has_begun_to_end(old self, self, result, name))
     }
@@ -278,14 +283,20 @@ pub fn Hub.submit(
       and has_spawned(old self, self, name, process, keeper)
   }
 
-  // A connection keeps its participant until that leaves, and only `detach` gives up owning it.
+  // A connection keeps its participant until that leaves, and only `detach` gives up owning it. An
+  // `as` with a stamp gets no participant but the one that has that stamp.
   claim every each: ClientId {
     keeps_role(old self, self, each)
       or (each == client and takes_role(old self, self, client, request))
   }
 
-  claim if request is :join(name) and newcomer(old self, client, request) == name {
+  claim if request is :join(name, _) and newcomer(old self, client, request) == name {
     @roles.get(client) == :owner(name)
+  }
+
+  // A name has the stamp that its present holder gave, and never an earlier holder's.
+  claim every name: Text {
+    is_stamped_rightly(old self, self, client, request, process, keeper, name)
   }
 
   // A participant is tied to the process that joined, and a child to the one that's watched for it.
@@ -575,7 +586,7 @@ fn Hub.carry_out(
   claim every name: Text {
     if holds_clock(old self, name) and not lets_go(old self, client, request, process, name) {
       is_still_holding(old self, self, name)
-        or (request == :join(name) and has_arrived(old self, self, name))
+        or (is_join(request, name) and has_arrived(old self, self, name))
         or (ends_program(old self, client, request, process, name)
           and has_begun_to_end(old self, self, effects, name))
     }
@@ -673,8 +684,12 @@ fn Hub.carry_out(
       or (each == client and takes_role(old self, self, client, request))
   }
 
-  claim if request is :join(name) and newcomer(old self, client, request) == name {
+  claim if request is :join(name, _) and newcomer(old self, client, request) == name {
     @roles.get(client) == :owner(name)
+  }
+
+  claim every name: Text {
+    is_stamped_rightly(old self, self, client, request, process, keeper, name)
   }
 
   claim if tied_by(old self, client, request, process) is some(name) {
@@ -705,11 +720,11 @@ fn Hub.carry_out(
 
   match request {
     :now => {}
-    :join(name) => {
-      @join(client, name)
+    :join(name, stamp) => {
+      @join(client, name, stamp)
       if process is :found(found) { @tie_to_process(name, found, edit effects) }
     }
-    :act_as(name) => @act_as(client, name)
+    :act_as(name, stamp) => @act_as(client, name, stamp)
     :detach => @detach(client)
     :leave => @remove(@participant(client), :left, edit effects)
     :sleep(when) => {
@@ -732,7 +747,7 @@ fn Hub.carry_out(
     }
     :watch(child, _) => @watch(child, process, edit effects)
     :lost(child) => @report_lost(child, edit effects)
-    :spawn(name) => @spawn(client, name, process, keeper, edit effects)
+    :spawn(name, stamp) => @spawn(client, name, stamp, process, keeper, edit effects)
     :report(name, outcome) => {
       :found(caller) = process else fail Refusal.hidden_process
       if @keepers.get(name) != caller { fail Refusal.unknown_name }
@@ -755,13 +770,13 @@ fn Hub.check_no_failure(self, name: Str) {
   if @waits.outcomes.unheard.has(name) { fail Refusal.name_taken }
 }
 
-fn Hub.join(edit self, client: ClientId, name: Str) {
+fn Hub.join(edit self, client: ClientId, name: Str, stamp: Stamp?) {
   claim every each: ClientId { owed(self, each) == owed(old self, each) }
 
   if @is_participant(client) { fail Refusal.has_joined }
   @check_no_failure(name)
   @timeline.join(name)
-  @details[name] = Details { holding_since: Clock.monotonic() }
+  @details[name] = Details { holding_since: Clock.monotonic(), stamp }
   @roles[client] = :owner(name)
 }
 
@@ -770,6 +785,7 @@ fn Hub.spawn(
   edit self,
   client: ClientId,
   name: Str,
+  stamp: Stamp?,
   process: Lookup,
   keeper: OsProcess?,
   edit effects: List<Effect>,
@@ -784,7 +800,7 @@ fn Hub.spawn(
   :found(program) = process else fail Refusal.hidden_process
   parent = keeper else fail Refusal.hidden_process
   @timeline.join(name)
-  @details[name] = Details { holding_since: Clock.monotonic(), process: program }
+  @details[name] = Details { holding_since: Clock.monotonic(), process: program, stamp }
   @keepers[name] = parent
   if @watched.add(program) { effects.push(:watch(program)) }
 }
@@ -851,11 +867,12 @@ fn Hub.outcome_of(self, name: Str, reported: Outcome) -> Outcome {
   if is_killed and reported is :killed(9) | :unknown { :left } else { reported }
 }
 
-fn Hub.act_as(edit self, client: ClientId, name: Str) {
+fn Hub.act_as(edit self, client: ClientId, name: Str, stamp: Stamp?) {
   claim every each: ClientId { owed(self, each) == owed(old self, each) }
 
   if @is_participant(client) { fail Refusal.has_joined }
   activity = @timeline.activity(name) else fail Refusal.unknown_name
+  if stamp is not none and stamp != @details[name].stamp { fail Refusal.unknown_name }
   if activity is :announced { fail Refusal.not_arrived }
   if activity is :ending { fail Refusal.unknown_name }
   @roles[client] = :helper(name)

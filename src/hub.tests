@@ -20,6 +20,7 @@ data Person {
   follows: Following? = none,
   process: OsProcess? = none,
   keeper: OsProcess? = none,
+  stamp: Stamp? = none,
   is_signaled: Bool = false,
   has_exited: Bool = false,  // so `process` is its keeper
   parent: Text? = none,
@@ -255,21 +256,22 @@ fn Model.answer(
   match request {
     :now => {}
     :status => return :status(Frozen.of(@status()))
-    :join(name) | :act_as(name) => {
+    :join(name, stamp) | :act_as(name, stamp) => {
       who = number_of(name)
       doing = @people[who].doing
       if is_participant { fail Refusal.has_joined }
-      if request is :join(_) {
+      if request is :join(_, _) {
         if doing is not (:absent | :expected) or @has_failed(who) { fail Refusal.name_taken }
-        @people[who] = Person { mail: @people[who].mail }
+        @people[who] = Person { mail: @people[who].mail, stamp }
         @set_to_work(who)
         if process is :found(found) { @watch(who, found) }
       } else {
-        if doing is :absent | :dead { fail Refusal.unknown_name }
+        is_for_another = stamp is some(given) and @people[who].stamp != given
+        if doing is :absent | :dead or is_for_another { fail Refusal.unknown_name }
         if doing is :expected { fail Refusal.not_arrived }
       }
 
-      is_owner = request is :join(_)
+      is_owner = request is :join(_, _)
       @connections[client] = Connection { speaks_for: who, is_owner, has_spoken_for_anyone: true }
     }
     :detach => {
@@ -310,13 +312,13 @@ fn Model.answer(
       :expected => @depart(number_of(name), :lost)
       else => fail Refusal.has_arrived
     }
-    :spawn(name) => {
+    :spawn(name, stamp) => {
       who = number_of(name)
       _ = @signature(client)
       if @people[who].doing is not :absent or @has_failed(who) { fail Refusal.name_taken }
       :found(found) = process else fail Refusal.hidden_process
       if keeper is none { fail Refusal.hidden_process }
-      @people[who] = Person { keeper }
+      @people[who] = Person { keeper, stamp }
       @set_to_work(who)
       @watch(who, found)
     }
@@ -477,11 +479,12 @@ fn Trial.draw_request(edit self, is_for_participant: Bool) -> Request {
   name = names[@rng.below(names.size)]
   when = @draw_when()
   maybe_when: When? = if @rng.below(3) == 0 { none } else { when }
+  stamp: Stamp? = if @rng.below(2) == 0 { none } else { @rng.below(2) }
 
   // Most of a participant's requests are waits, or someone would nearly always hold the clock.
   match @rng.below(if is_for_participant { 92 } else { 41 }) {
-    0..=4 => :join(name)
-    5..=9 => :act_as(name)
+    0..=4 => :join(name, stamp)
+    5..=9 => :act_as(name, stamp)
     10 => :announce(name)
     11..=12 => :watch(name, 1)
     13..=14 => :lost(name)
@@ -497,7 +500,7 @@ fn Trial.draw_request(edit self, is_for_participant: Bool) -> Request {
     28 | 51..=62 => :receive(maybe_when)
     29 => :wait(name, none)
     30 | 63..=72 => :wait(name, maybe_when)
-    31..=32 => :spawn(name)
+    31..=32 => :spawn(name, stamp)
     33..=36 => :report(name, [Outcome.exited(0), :exited(1), :killed(9)][@rng.below(3)])
     38..=40 | 73 => :kill(name)
     else => :sleep(when)
@@ -598,7 +601,7 @@ test "a process that the daemon can't see can be neither watched nor detached" {
   var hub = Hub.new(Moment.epoch())
   _ = hub.submit(0, :announce("child"), :hidden)
   expect hub.submit(1, :watch("child", 5), :hidden) == [:reply(1, :error(:hidden_process))]
-  _ = hub.submit(2, :join("a"), :hidden)
+  _ = hub.submit(2, :join("a", none), :hidden)
   expect hub.submit(2, :detach, :hidden) == [:reply(2, :error(:hidden_process))]
   expect hub.status().held_by == ["a", "child"]
 }
@@ -612,15 +615,19 @@ fn Hub.ask(edit self, client: ClientId, request: Request) -> Map<ClientId, Reply
 
 test "a spawned program that dies asleep holds the clock until its outcome is known" {
   var hub = Hub.new(Moment.epoch(), is_stopped: true)
-  _ = hub.submit(0, :spawn("kid"), :found(program), its_keeper)
-  _ = hub.ask_in_order([(1, :act_as("kid")), (1, :sleep(:after(9h))), (2, :join("parent"))])
+  _ = hub.submit(0, :spawn("kid", none), :found(program), its_keeper)
+  _ = hub.ask_in_order([
+    (1, :act_as("kid", none)),
+    (1, :sleep(:after(9h))),
+    (2, :join("parent", none)),
+  ])
   expect hub.ask(2, :wait("kid", none)).is_empty()
   expect hub.process_ended(program) == [:reply(1, :error(:has_left)), :watch(its_keeper)]
   expect hub.ask(3, :step(:after(5h))).is_empty()
 
   // What it left running can't free the clock, or hide the failure.
   expect hub.ask(1, each(Request.leave, :sleep(:after(1h))))[1] == :error(:not_joined)
-  expect hub.ask(1, each(Request.act_as("kid"), :send("kid", "")))[1] is :error(_)
+  expect hub.ask(1, each(Request.act_as("kid", none), :send("kid", "")))[1] is :error(_)
   expect hub.ask(1, :lost("kid"))[1] == :error(:has_arrived)
 
   outcome = each(Outcome.killed(9), :unknown)
@@ -633,14 +640,19 @@ test "a spawned program that dies asleep holds the clock until its outcome is kn
 }
 
 fn Hub.spawn_and_crash(edit self, name: Str) {
-  expect @submit(0, :spawn(name), :found(program), its_keeper).has(:reply(0, :ok(Moment.epoch())))
+  expect @submit(0, :spawn(name, none), :found(program), its_keeper)
+    .has(:reply(0, :ok(Moment.epoch())))
   _ = @submit(0, :report(name, :killed(9)), :found(its_keeper))
 }
 
 test "a failure is heard only when a wait is answered with that very one" {
   var hub = Hub.new(Moment.epoch())
   killed = Reply.ended(Moment.epoch(), :killed(9))
-  _ = hub.ask_in_order([(1, :join("busy")), (2, :join("parent")), (3, :act_as("parent"))])
+  _ = hub.ask_in_order([
+    (1, :join("busy", none)),
+    (2, :join("parent", none)),
+    (3, :act_as("parent", none)),
+  ])
   hub.spawn_and_crash("kid")
   expect hub.ask(3, :wait("kid", none)).is_empty()
   if each(true, false) {
@@ -662,8 +674,12 @@ test "a failure is heard only when a wait is answered with that very one" {
 // The kid sleeps on connection 1, and its parent waits for it on 2.
 fn hub_with_sleeping_kid() -> Hub {
   var hub = Hub.new(Moment.epoch())
-  _ = hub.submit(0, :spawn("kid"), :found(program), its_keeper)
-  _ = hub.ask_in_order([(2, :join("parent")), (1, :act_as("kid")), (0, :stop(:after(0s)))])
+  _ = hub.submit(0, :spawn("kid", none), :found(program), its_keeper)
+  _ = hub.ask_in_order([
+    (2, :join("parent", none)),
+    (1, :act_as("kid", none)),
+    (0, :stop(:after(0s))),
+  ])
   _ = hub.ask_in_order([(1, :sleep(:after(1h))), (2, :wait("kid", none))])
   hub
 }
@@ -739,7 +755,8 @@ test "the order of waking doesn't depend on whether a wait or a leave came first
     // Some of those who have left come back, so that several are busy at once.
     for client, name in cast {
       if one.timeline.participants.has(name) or (turn > 0 and rng.below(2) == 0) { continue }
-      expect one.submit(client, :join(name), :hidden) == other.submit(client, :join(name), :hidden)
+      expect one.submit(client, :join(name, none), :hidden)
+        == other.submit(client, :join(name, none), :hidden)
     }
 
     var moves = List<(ClientId, Request)>()

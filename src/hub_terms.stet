@@ -496,7 +496,7 @@ spec fn pace_after(hub: Hub, client: ClientId, request: Request) -> Pace {
 // Whom a request brings in, if it's a valid `join` or `announce`.
 spec fn newcomer(hub: Hub, client: ClientId, request: Request) -> Text? {
   match request {
-    :join(name)
+    :join(name, _)
       if is_tester(hub, client)
         and (is_free(hub, name) or hub.timeline.activity(name) == :announced) => name
     :announce(name) if may_speak(hub, client) and is_free(hub, name) => name
@@ -516,7 +516,7 @@ spec fn spawned(
   process: Lookup,
   keeper: OsProcess?,
 ) -> Text? {
-  :spawn(name) = request else return none
+  :spawn(name, _) = request else return none
   is_seen = process is :found(_) and keeper is not none
   if is_seen and may_speak(hub, client) and is_free(hub, name) { name } else { none }
 }
@@ -535,7 +535,7 @@ spec fn has_spawned(
 
 spec fn has_entered(before: Hub, after: Hub, request: Request, name: Str) -> Bool {
   after.timeline.now == before.timeline.now
-    and if request is :join(_) {
+    and if request is :join(_, _) {
       after.timeline.activity(name) == :busy
     } else {
       after.timeline.activity(name) == :announced
@@ -575,12 +575,40 @@ spec fn keeps_role(before: Hub, after: Hub, client: ClientId) -> Bool {
 
 spec fn takes_role(before: Hub, after: Hub, client: ClientId, request: Request) -> Bool {
   match request {
-    :join(name) =>
+    :join(name, _) =>
       newcomer(before, client, request) == name and after.roles.get(client) == :owner(name)
-    :act_as(name) => is_tester(before, client) and after.roles.get(client) == :helper(name)
+    :act_as(name, stamp) => is_tester(before, client)
+      and (stamp is none or stamp == stamp_of(before, name))
+      and after.roles.get(client) == :helper(name)
     :detach =>
       before.roles.get(client) is some(:owner(name)) and after.roles.get(client) == :helper(name)
     else => false
+  }
+}
+
+spec fn is_join(request: Request, name: Str) -> Bool { request is :join(its, _) and its == name }
+
+spec fn stamp_of(hub: Hub, name: Str) -> Stamp? { hub.details.get(name)?.stamp }
+
+spec fn gains_no_stamp(before: Hub, after: Hub, name: Str) -> Bool {
+  stamp_of(after, name) is none or stamp_of(after, name) == stamp_of(before, name)
+}
+
+spec fn is_stamped_rightly(
+  before: Hub,
+  after: Hub,
+  client: ClientId,
+  request: Request,
+  process: Lookup,
+  keeper: OsProcess?,
+  name: Str,
+) -> Bool {
+  if newcomer(before, client, request) == name
+      or spawned(before, client, request, process, keeper) == name {
+    stamp_of(after, name)
+      == if request is :join(_, stamp) | :spawn(_, stamp) { stamp } else { none }
+  } else {
+    gains_no_stamp(before, after, name)
   }
 }
 
@@ -593,7 +621,7 @@ spec fn found_process(lookup: Lookup) -> OsProcess? {
 // Whose process a request sets, if it's a valid `join` or `watch`.
 spec fn tied_by(hub: Hub, client: ClientId, request: Request, process: Lookup) -> Text? {
   match request {
-    :join(_) => newcomer(hub, client, request)
+    :join(_, _) => newcomer(hub, client, request)
     :watch(child, _) if process is :found(_) and hub.timeline.activity(child) == :announced => child
     else => none
   }

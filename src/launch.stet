@@ -7,24 +7,23 @@ import tasks
 import unix
 import ./client { Failure }
 import ./commands
+import ./identity { Identity }
 import ./outcomes { Outcome }
+import ./protocol { Stamp }
 
 // Joins, and then turns into the program, so that its pid, signals, terminal and exit code are the
 // ones that a shell expects. The daemon sees the participant leave when this process ends.
 // It returns only if the program can't be started, with the code that a shell gives for that.
 pub fn run_as(socket: Path, name: Str, program: Str, arguments: [Text]) -> u8 {
   var daemon = client.connect(socket)
-  _ = daemon.ask(:join(name))
+  stamp = identity.new_stamp()
+  _ = daemon.ask(:join(name, stamp))
   _ = daemon.ask(:detach)
-  become(name, program, arguments, :inherit)
+  become(name, stamp, program, arguments, :inherit)
 }
 
-fn become(name: Str, program: Str, arguments: [Text], input: exec.Stdio) -> u8 {
-  options = exec.Start {
-    input,
-    env: [exec.Variable { name: "PRETEND_NAME", value: name }],
-    passes_inherited_fds: true,
-  }
+fn become(name: Str, stamp: Stamp, program: Str, arguments: [Text], input: exec.Stdio) -> u8 {
+  options = exec.Start { input, env: identity.variables(name, stamp), passes_inherited_fds: true }
 
   reason = exec.replace(exec.any_program(program, arguments), options)
   io.report(if reason is :missing { 127 } else { 126 }, "pretend: can't run {program}: {reason}")
@@ -39,7 +38,7 @@ const starter_name = "pretend-starter"
 // How long a keeper keeps trying to report to a daemon that has no room for it.
 const report_wait = 5s
 
-pub fn spawn(socket: Path, parent: Text?, name: Str, program: Str, arguments: [Text]) -> u8 {
+pub fn spawn(socket: Path, parent: Identity?, name: Str, program: Str, arguments: [Text]) -> u8 {
   words = ["spawn", name, "--", program] + arguments
   match Process.program_name() {
     :ok(own_name) if own_name == keeper_name => keep(socket, name, words)
@@ -77,12 +76,13 @@ fn start_keeper(words: [Text]) -> u8 {
   if has_name { 0 } else { 1 }
 }
 
-fn start(socket: Path, parent: Text?, name: Str, program: Str, arguments: [Text]) -> u8 {
-  _ = commands.tell(socket, parent, :spawn(name))
+fn start(socket: Path, parent: Identity?, name: Str, program: Str, arguments: [Text]) -> u8 {
+  stamp = identity.new_stamp()
+  _ = commands.tell(socket, parent, :spawn(name, stamp))
 
   // The command may have been killed by now, and that's no reason to stop.
   if Exec.standard_stream(:input) is :ok(channel) { _ = Net.write(channel, "\n") }
-  become(name, program, arguments, :discard)
+  become(name, stamp, program, arguments, :discard)
 }
 
 fn keep(socket: Path, name: Str, words: [Text]) -> u8 {

@@ -8,6 +8,7 @@ import ./client
 import ./commands
 import ./daemon
 import ./hub { Hub }
+import ./identity
 import ./launch
 import ./protocol { When, parse_name, parse_pid, parse_when }
 import ./refusal { Refusal }
@@ -81,12 +82,7 @@ fn run_program(socket: Path, name: Str, words: [Text]) -> u8 {
 fn spawn_program(socket: Path, name: Str, words: [Text]) -> u8 {
   command = command_line(words)
   program = command.first() else return report(2, "spawn needs a program after the name")
-  launch.spawn(socket, participant(), name, program, command[1..])
-}
-
-fn participant() -> Text? {
-  name = try Env.get("PRETEND_NAME")
-  if name.is_empty() { none } else { parse_name(name) }
+  launch.spawn(socket, identity.inherited(), name, program, command[1..])
 }
 
 // The message is never read as an option, even if it's `--help`. A `--` before it is allowed.
@@ -98,7 +94,7 @@ fn send(socket: Path, name: Str, words: [Text]) -> u8 {
 
   // An argument's stray bytes come escaped, and would reach the recipient as other characters.
   message = system.raw_name_bytes(argument).into_text() else fail Refusal.bad_message
-  commands.tell(socket, participant(), protocol.new_send(name, message))
+  commands.tell(socket, identity.inherited(), protocol.new_send(name, message))
 }
 
 fn parse_optional_when(text: Text?) -> When? { text.map(given => parse_when(given)) }
@@ -108,32 +104,32 @@ fn run(socket: Path, command: Command) -> u8 {
     :serve(options) => serve(socket, options)
     :run(name, words) => run_program(socket, parse_name(name), words.texts())
     :spawn(name, words) => spawn_program(socket, parse_name(name), words.texts())
-    :kill(name) => commands.tell(socket, participant(), :kill(parse_name(name)))
+    :kill(name) => commands.tell(socket, identity.inherited(), :kill(parse_name(name)))
     :now => commands.now(socket)
-    :sleep(when) => commands.tell(socket, participant(), :sleep(parse_when(when)))
+    :sleep(when) => commands.tell(socket, identity.inherited(), :sleep(parse_when(when)))
     :send(name, words) => send(socket, name, words.texts())
-    :receive(when) => commands.receive(socket, participant(), parse_optional_when(when))
+    :receive(when) => commands.receive(socket, identity.inherited(), parse_optional_when(when))
     :wait(name, when, patience) => commands.wait(
       socket,
-      participant(),
+      identity.inherited(),
       parse_name(name),
       parse_optional_when(when),
       patience.timeout else forever,
     )
-    :announce(name) => commands.tell(socket, participant(), :announce(parse_name(name)))
+    :announce(name) => commands.tell(socket, identity.inherited(), :announce(parse_name(name)))
     :watch(name, pid) => commands.tell(socket, none, :watch(parse_name(name), parse_pid(pid)))
     :lost(name) => commands.tell(socket, none, :lost(parse_name(name)))
-    :leave => commands.tell(socket, participant(), :leave)
+    :leave => commands.tell(socket, identity.inherited(), :leave)
     :stop(when) => commands.tell(socket, none, :stop(parse_optional_when(when) else :after(0s)))
     :step(when, patience) => commands.settle(
       socket,
-      participant(),
+      identity.inherited(),
       :step(parse_optional_when(when)),
       patience.timeout else forever,
     )
     :resume => commands.tell(socket, none, :resume)
     :settle(patience) =>
-      commands.settle(socket, participant(), :settle, patience.timeout else forever)
+      commands.settle(socket, identity.inherited(), :settle, patience.timeout else forever)
     :status(options) => commands.status(socket, options.json)
   }
 }

@@ -160,6 +160,19 @@ test "a participant's command can't step or settle, or announce while it's aslee
   })
 }
 
+test "an inherited name is for one holder, and one that's set by hand is for any" with scenarios {
+  with_daemon(() => {
+    _a = join("a 7")
+    for holder in ["a 7", "b 8", "ab 8"] {
+      expect run_command("PRETEND_NAME=a PRETEND_AS='{holder}' send a hi") == CommandResult {}
+    }
+
+    expect run_command("PRETEND_NAME=a PRETEND_AS='a 8' receive")
+      == failed(1, "nobody has that name")
+    expect run_command("PRETEND_NAME= PRETEND_AS='a 8' send a hi") == CommandResult {}
+  })
+}
+
 test "a script that leaves stops holding the clock" with scenarios {
   with_daemon(() => {
     _a = join("a")

@@ -15,10 +15,14 @@ const no_sender = "-"  // No name begins with a dash.
 // A time, as a client may give it.
 pub type When = after(Duration) | at(Moment)
 
+// Tells one holder of a name from all the others, under this daemon or any other. Whoever takes the
+// name draws it at random.
+pub type Stamp = Int where it >= 0
+
 pub type Request =
   | now
-  | join(name: Text)
-  | act_as(name: Text)
+  | join(name: Text, Stamp?)
+  | act_as(name: Text, Stamp?)  // With no stamp, it's for whoever has the name.
   | detach
   | leave
   | sleep(When)
@@ -28,7 +32,7 @@ pub type Request =
   | announce(child: Text)
   | watch(child: Text, Pid)
   | lost(child: Text)
-  | spawn(name: Text)
+  | spawn(name: Text, Stamp?)
   | report(name: Text, Outcome)
   | kill(name: Text)
   | stop(at: When)
@@ -85,6 +89,11 @@ pub fn parse_name(text: Str) -> Text {
   text
 }
 
+pub fn parse_stamp(text: Str) -> Stamp {
+  number = text.to_int() else fail Refusal.bad_request
+  Stamp.of(number) else fail Refusal.bad_request
+}
+
 pub fn parse_pid(text: Str) -> Pid {
   number = text.to_int() else fail Refusal.bad_pid
   if not (0 < number <= Int(i32.max_value())) { fail Refusal.bad_pid }
@@ -105,8 +114,10 @@ pub fn parse_request(line: [u8]) -> Request {
 
   match text.words().list() {
     ["now"] => :now
-    ["join", name] => :join(parse_name(name))
-    ["as", name] => :act_as(parse_name(name))
+    ["join", name] => :join(parse_name(name), none)
+    ["join", name, stamp] => :join(parse_name(name), parse_stamp(stamp))
+    ["as", name] => :act_as(parse_name(name), none)
+    ["as", name, stamp] => :act_as(parse_name(name), parse_stamp(stamp))
     ["detach"] => :detach
     ["leave"] => :leave
     ["sleep", when] => :sleep(parse_when(when))
@@ -117,7 +128,8 @@ pub fn parse_request(line: [u8]) -> Request {
     ["announce", child] => :announce(parse_name(child))
     ["watch", child, pid] => :watch(parse_name(child), parse_pid(pid))
     ["lost", child] => :lost(parse_name(child))
-    ["spawn", name] => :spawn(parse_name(name))
+    ["spawn", name] => :spawn(parse_name(name), none)
+    ["spawn", name, stamp] => :spawn(parse_name(name), parse_stamp(stamp))
     ["report", name, how, number] =>
       :report(parse_name(name), parse_outcome([how, number]) else fail Refusal.bad_request)
     ["kill", name] => :kill(parse_name(name))
@@ -139,11 +151,15 @@ fn format_when(when: When) -> Text {
   }
 }
 
+pub fn format_holder(name: Str, stamp: Stamp?) -> Text {
+  if stamp is some(number) { "{name} {number}" } else { name }
+}
+
 pub fn format_request(request: Request) -> Text {
   match request {
     :now => "now\n"
-    :join(name) => "join {name}\n"
-    :act_as(name) => "as {name}\n"
+    :join(name, stamp) => "join {format_holder(name, stamp)}\n"
+    :act_as(name, stamp) => "as {format_holder(name, stamp)}\n"
     :detach => "detach\n"
     :leave => "leave\n"
     :sleep(when) => "sleep {format_when(when)}\n"
@@ -155,7 +171,7 @@ pub fn format_request(request: Request) -> Text {
     :announce(child) => "announce {child}\n"
     :watch(child, pid) => "watch {child} {pid}\n"
     :lost(child) => "lost {child}\n"
-    :spawn(name) => "spawn {name}\n"
+    :spawn(name, stamp) => "spawn {format_holder(name, stamp)}\n"
     :report(name, outcome) => "report {name} {outcome.describe()}\n"
     :kill(name) => "kill {name}\n"
     :stop(when) => "stop {format_when(when)}\n"

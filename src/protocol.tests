@@ -12,8 +12,10 @@ test "a line is read as the request that it was written from" {
   when = each(When.after(0s), :after(36h + 1us), :after(-1s), :at(Moment.from_ms(1)))
   requests: List<Request> = [
     :now,
-    :join("a.b_c-1"),
-    :act_as("a"),
+    :join("a.b_c-1", none),
+    :join("a", 0),
+    :act_as("a", none),
+    :act_as("a", Int.max_value()),
     :detach,
     :leave,
     :sleep(when),
@@ -26,7 +28,8 @@ test "a line is read as the request that it was written from" {
     :announce("a"),
     :watch("a", 12),
     :lost("a"),
-    :spawn("a"),
+    :spawn("a", none),
+    :spawn("a", 7),
     :report("a", :exited(255)),
     :report("a", :killed(9)),
     :kill("a"),
@@ -94,6 +97,9 @@ test "a line that isn't quite a request is refused" {
   expect parse_request([0x6e, 0x6f, 0x77, 0xff]) fails :bad_request
   expect parse_request(each("", "sleep", "leave now", "sleep 1h 2h", "join")) fails :bad_request
   expect parse_request("report a {each("left", "exited 256", "killed x")}") fails :bad_request
+  expect parse_request(
+    "{each("join", "as", "spawn")} a {each("b", "-1", "1 2")}"
+  ) fails :bad_request
   expect parse_request("watch a {each("0", "-1", "x", "2147483648")}") fails :bad_pid
   expect parse_request(
     "{each("join", "as", "announce", "lost", "send", "wait", "spawn", "kill")} -"
