@@ -1,0 +1,76 @@
+"""What the scripts that fill the daemon's memory share."""
+import contextlib
+import pathlib
+import resource
+import subprocess
+import time
+
+from harness import Client, ok_at
+from programs import pretend
+
+FULL = "the daemon is short of memory or descriptors"
+
+_, max_files = resource.getrlimit(resource.RLIMIT_NOFILE)
+resource.setrlimit(resource.RLIMIT_NOFILE, (max_files, max_files))
+
+
+def long_text(number):
+    return f"{number} {'x' * 60000}"
+
+
+def fill_inbox(name):
+    """Sends long messages, numbered from 0, until one is refused. Returns how many went."""
+    with contextlib.closing(Client()) as sender:
+        count = 0
+        while (reply := sender.ask(f"send {name} {long_text(count)}")) == ok_at(0):
+            count += 1
+
+    assert reply == f"error full {FULL}", reply
+    return count
+
+
+@contextlib.contextmanager
+def running(commands, pause=0):
+    """Starts them, and kills them afterward. Gives a function that returns their complaints."""
+    processes = []
+    with open("errors", "w") as errors:
+        try:
+            for command in commands:
+                processes.append(subprocess.Popen(command, stderr=errors))
+                time.sleep(pause)
+
+            yield lambda: set(pathlib.Path("errors").read_text().splitlines())
+        finally:
+            for process in processes:
+                process.kill()
+            for process in processes:
+                process.wait()
+
+
+@contextlib.contextmanager
+def reader():
+    command = ["pretend", "run", "reader", "sh", "-c", "echo; exec cat"]
+    with subprocess.Popen(command, stdin=subprocess.PIPE, stdout=subprocess.PIPE) as process:
+        assert process.stdout.readline()
+        try:
+            yield
+        finally:
+            process.kill()
+
+
+def sleepers(count, pause=0):
+    commands = (["pretend", "run", f"p{n}", "pretend", "sleep", "1d"] for n in range(count))
+    return running(commands, pause)
+
+
+def expect_only(*names):
+    """Gives the others 10 s to go."""
+    deadline = time.monotonic() + 10
+    while True:
+        code, status = pretend("status")
+        listed = [line.split(":")[0].strip() for line in status.splitlines()[1:]]
+        if code == 0 and listed == sorted(names):
+            return
+
+        assert time.monotonic() < deadline, f"exit code {code}, and {len(listed)} are listed"
+        time.sleep(0.05)
