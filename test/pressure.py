@@ -1,0 +1,90 @@
+#!/usr/bin/env python3
+"""The built daemon keeps its promises under drawn mixes of all that can fill its memory.
+
+Give two numbers to try that range of seeds.
+"""
+import contextlib
+import random
+import subprocess
+import sys
+import time
+
+import crowds
+from crowds import expect_only, long_text
+from harness import Client, daemon, ok_at
+from programs import day, pretend
+
+
+class Trial:
+    """Each load is a method, which takes up memory until `loads` is closed."""
+
+    def __init__(self, rng, megabytes):
+        self.rng, self.megabytes = rng, megabytes
+        self.loads = contextlib.ExitStack()
+        self.tester = Client()
+        self.unwatched = []
+
+    def draw_count(self, most_per_megabyte):
+        return int(self.megabytes * most_per_megabyte * self.rng.choice([0.2, 0.6, 1, 1]))
+
+    def is_accepted(self, client, request):
+        with contextlib.suppress(ConnectionError):
+            return client.ask(request) == ok_at(0)
+
+    def connect(self):
+        return self.loads.enter_context(contextlib.closing(Client()))
+
+    def mail(self):
+        for number in range(self.draw_count(17)):
+            if not self.is_accepted(self.tester, f"send reader {long_text(number)}"):
+                return
+
+    def sleepers(self):
+        self.loads.enter_context(crowds.sleepers(self.draw_count(20)))
+
+    def watched_children(self):
+        for number in range(self.draw_count(120)):
+            child = self.loads.enter_context(subprocess.Popen(["sleep", "100"]))
+            self.loads.callback(child.kill)
+            if not self.is_accepted(self.tester, f"announce c{number}"):
+                return
+            if not self.is_accepted(self.tester, f"watch c{number} {child.pid}"):
+                return self.unwatched.append(f"c{number}")
+
+    def idle_connections(self):
+        for _ in range(self.draw_count(25)):
+            self.connect()
+
+    def unfinished_requests(self):
+        for _ in range(self.draw_count(6)):
+            with contextlib.suppress(ConnectionError):
+                self.connect().socket.sendall(b"now".ljust(60000))
+
+    def run(self):
+        loads = [self.mail, self.sleepers, self.watched_children, self.idle_connections]
+        self.rng.shuffle(loads)
+        loads = loads[self.rng.randrange(2) :]
+        if self.rng.randrange(2):
+            loads.append(self.unfinished_requests)
+
+        with crowds.reader(), self.loads:
+            for load in loads:
+                print(f"  {load.__name__}", flush=True)
+                load()
+
+            time.sleep(0.2)
+
+        # Whoever's process has ended has gone.
+        expect_only(*self.unwatched)
+        for name in self.unwatched:
+            assert pretend("lost", name) == (0, "")
+
+        assert pretend("step", "2d", "--timeout", "10s") == (0, day(3))
+
+
+for seed in range(*map(int, sys.argv[1:] or [8])):
+    rng = random.Random(seed)
+    megabytes = rng.choice([16, 16, 24, 32])
+    print(f"seed {seed}, in {megabytes} MB", flush=True)
+    with daemon("--stopped", max_memory=f"{megabytes}M", log=subprocess.DEVNULL):
+        Trial(rng, megabytes).run()
