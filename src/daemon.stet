@@ -22,8 +22,11 @@ const options: listener.Options = listener.Options {
 // a request's way, that has this long to go.
 const departure_wait = 250ms
 
+const watchers_per_batch = 64
+
 const reply_ready = tasks.Notify.new()
 const watch_added = tasks.Notify.new()
+const watcher_wanted = tasks.Notify.new()
 
 shared port Shared = State {
   connect,
@@ -37,6 +40,7 @@ shared port Shared = State {
   spawn_cost,
   has_reply,
   take_reply,
+  watch_count,
   next_watch,
   process_ended,
 }
@@ -104,6 +108,8 @@ fn State.has_reply(self, client: ClientId) -> Bool { @replies.has(client) }
 
 fn State.take_reply(edit self, client: ClientId) -> Reply? { @replies.swap_remove(client) }
 
+fn State.watch_count(self) -> Int { @hub.watch_count() }
+
 fn State.next_watch(edit self) -> OsProcess? { @new_watches.pop() }
 
 fn State.process_ended(edit self, process: OsProcess) { @apply(@hub.process_ended(process)) }
@@ -120,6 +126,7 @@ fn State.apply(edit self, take effects: List<Effect>) {
       :watch(process) => {
         @new_watches.push(process)
         watch_added.wake_all()
+        watcher_wanted.wake_one()
       }
       :log(line) => Log.line(line)
     }
@@ -137,7 +144,7 @@ pub fn serve(socket: Path, take hub: Hub) -> Bool {
       _ => Console.line("listening on {socket.display()}"),
       connection => handle_connection(edit connection),
       say_goodbye,
-      background: watch_processes,
+      background: () => add_watchers(0),
     )
   }
 }
@@ -146,12 +153,20 @@ fn say_goodbye(socket: net.Conn, reason: listener.EndReason) {
   if reason is :full { _ = Net.write(socket, protocol.format_refusal(:full)) }
 }
 
-fn watch_processes() {
-  tasks.workers(
-    max_tasks: tasks.unlimited,
-    () => watch_added.wait_for_item(() => Shared.next_watch()),
-    process => if processes.wait_for_end(process) { end_process(process) },
+// Keeps a task for each watched process. These are main's own tasks, and not a pool's, since the
+// runtime stops those when memory is short and an end would then never be noticed.
+fn add_watchers(watcher_count: Int) {
+  if not watch_added.wait_until(() => Shared.watch_count() > watcher_count) { return }
+  _ = tasks.all(
+    () => tasks.each_index(watchers_per_batch, _ => watch_processes()),
+    () => add_watchers(watcher_count + watchers_per_batch),
   )
+}
+
+fn watch_processes() {
+  while watcher_wanted.wait_for_item(() => Shared.next_watch()) is :ok(process) {
+    if processes.wait_for_end(process) { end_process(process) }
+  }
 }
 
 fn end_process(process: OsProcess) {

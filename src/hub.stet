@@ -538,6 +538,8 @@ fn Hub.see_off(edit self, name: Str, process: OsProcess, edit effects: List<Effe
   @tie_to_process(name, keeper, edit effects)
 }
 
+pub fn Hub.watch_count(self) -> Int { @watched.size }
+
 pub fn Hub.is_anyone_ending(self) -> Bool {
   @keepers.any((name, _) => @timeline.activity(name) == :ending)
 }
