@@ -1,5 +1,6 @@
 """What the scripts that fill the daemon's memory share."""
 import contextlib
+import os
 import pathlib
 import resource
 import subprocess
@@ -61,6 +62,24 @@ def reader():
 def sleepers(count, pause=0):
     commands = (["pretend", "run", f"p{n}", "pretend", "sleep", "1d"] for n in range(count))
     return running(commands, pause)
+
+
+def receive():
+    """Returns the exit code and the output of a command that takes the reader's next message."""
+    variables = {**os.environ, "PRETEND_NAME": "reader"}
+    done = subprocess.run(["pretend", "receive"], env=variables, capture_output=True, text=True)
+    return done.returncode, done.stdout
+
+
+def receive_all():
+    with contextlib.closing(Client()) as helper:
+        helper.tell("as reader")
+        texts = []
+        while (reply := helper.ask("receive 0s")).startswith("message "):
+            texts.append(reply.split(" ", 3)[3])
+
+    assert reply == ok_at(0), reply
+    return texts
 
 
 def expect_only(*names):

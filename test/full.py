@@ -1,8 +1,9 @@
 #!/usr/bin/env python3
 """The built daemon in 64 MB, during and after some ways of filling that."""
 import subprocess
+import time
 
-from crowds import expect_only, fill_inbox, reader, sleepers
+from crowds import expect_only, fill_inbox, long_text, reader, receive, receive_all, sleepers
 from harness import daemon
 from programs import day, pretend
 
@@ -17,8 +18,22 @@ def programs_that_have_ended_let_the_clock_go():
     assert pretend("step", "2d", "--timeout", "2s") == (0, day(3))
 
 
+def a_receive_prints_the_oldest_message_or_leaves_it():
+    with reader():
+        count = fill_inbox("reader")
+        with sleepers(800, pause=0.003):
+            tries = [receive() for _ in range(5)]
+
+        assert all(code == 0 or (code, output) == (1, "") for code, output in tries)
+        time.sleep(2)
+        texts = [output[2:-1] for code, output in tries if code == 0] + receive_all()
+        assert len(texts) == count, f"{count - len(texts)} were lost"
+        assert texts == [long_text(number) for number in range(count)]
+
+
 for case in [
     programs_that_have_ended_let_the_clock_go,
+    a_receive_prints_the_oldest_message_or_leaves_it,
 ]:
     print(case.__name__, flush=True)
     with daemon("--stopped", max_memory="64M", log=subprocess.DEVNULL):
