@@ -67,16 +67,15 @@ def sleepers(count, pause=0):
 def receive():
     """Returns the exit code and the output of a command that takes the reader's next message."""
     variables = {**os.environ, "PRETEND_NAME": "reader"}
-    done = subprocess.run(["pretend", "receive"], env=variables, capture_output=True, text=True)
+    command = ["pretend", "receive"]
+    done = subprocess.run(command, env=variables, capture_output=True, text=True, timeout=20)
     return done.returncode, done.stdout
 
 
-def receive_all():
-    with contextlib.closing(Client()) as helper:
-        helper.tell("as reader")
-        texts = []
-        while (reply := helper.ask("receive 0s")).startswith("message "):
-            texts.append(reply.split(" ", 3)[3])
+def receive_all(helper):
+    texts = []
+    while (reply := helper.ask("receive 0s")).startswith("message "):
+        texts.append(reply.split(" ", 3)[3])
 
     assert reply == ok_at(0), reply
     return texts

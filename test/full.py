@@ -4,7 +4,7 @@ import subprocess
 import time
 
 from crowds import expect_only, fill_inbox, long_text, reader, receive, receive_all, sleepers
-from harness import daemon
+from harness import Client, daemon
 from programs import day, pretend
 
 
@@ -26,7 +26,9 @@ def a_receive_prints_the_oldest_message_or_leaves_it():
 
         assert all(code == 0 or (code, output) == (1, "") for code, output in tries)
         time.sleep(2)
-        texts = [output[2:-1] for code, output in tries if code == 0] + receive_all()
+        helper = Client()
+        helper.tell("as reader")
+        texts = [output[2:-1] for code, output in tries if code == 0] + receive_all(helper)
         assert len(texts) == count, f"{count - len(texts)} were lost"
         assert texts == [long_text(number) for number in range(count)]
 

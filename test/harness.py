@@ -75,6 +75,13 @@ class Client:
         self.write(request)
         return self.read()
 
+    def ask_whole(self, request):
+        """Returns None if the daemon hangs up before the reply's end."""
+        with contextlib.suppress(ConnectionError):
+            self.write(request)
+            line = self.lines.readline().decode()
+            return line[:-1] if line.endswith("\n") else None
+
     def tell(self, request):
         reply = self.ask(request)
         assert reply.startswith("ok "), f"{request[:80]}: {reply}"

@@ -7,7 +7,6 @@ import contextlib
 import random
 import subprocess
 import sys
-import time
 
 import crowds
 from crowds import expect_only, long_text
@@ -23,6 +22,8 @@ class Trial:
         self.loads = contextlib.ExitStack()
         self.tester = Client()
         self.unwatched = []
+        self.helpers = [Client() for _ in range(31)]  # One outlasts all the tries.
+        self.sent, self.received = [], []
 
     def draw_count(self, most_per_megabyte):
         return int(self.megabytes * most_per_megabyte * self.rng.choice([0.2, 0.6, 1, 1]))
@@ -35,9 +36,23 @@ class Trial:
         return self.loads.enter_context(contextlib.closing(Client()))
 
     def mail(self):
-        for number in range(self.draw_count(17)):
-            if not self.is_accepted(self.tester, f"send reader {long_text(number)}"):
+        for _ in range(self.draw_count(17)):
+            text = long_text(len(self.sent))
+            if not self.is_accepted(self.tester, f"send reader {text}"):
                 return
+            self.sent.append(text)
+
+    def read_some_mail(self):
+        """Tries by commands, and by connections that were made while there was room."""
+        for _ in range(min(6, len(self.sent) - len(self.received))):
+            if self.rng.randrange(3) == 0:
+                code, output = crowds.receive()
+                assert code == 0 or (code, output) == (1, ""), (code, output[:80])
+                self.received += [output[2:-1]] if code == 0 else []
+            elif line := self.helpers[-1].ask_whole("receive"):
+                self.received.append(line.split(" ", 3)[3])
+            else:
+                self.helpers.pop()
 
     def sleepers(self):
         self.loads.enter_context(crowds.sleepers(self.draw_count(20)))
@@ -67,18 +82,26 @@ class Trial:
         if self.rng.randrange(2):
             loads.append(self.unfinished_requests)
 
-        with crowds.reader(), self.loads:
-            for load in loads:
-                print(f"  {load.__name__}", flush=True)
-                load()
+        with crowds.reader():
+            for helper in self.helpers:
+                helper.tell("as reader")
 
-            time.sleep(0.2)
+            with self.loads:
+                for load in loads:
+                    print(f"  {load.__name__}", flush=True)
+                    load()
+                    self.read_some_mail()
+
+            for name in self.unwatched:
+                self.helpers[0].tell(f"lost {name}")
+
+            # Every message that was accepted is read once, in order.
+            self.received += crowds.receive_all(self.helpers[0])
+            assert len(self.received) == len(self.sent), (len(self.received), len(self.sent))
+            assert self.received == self.sent
 
         # Whoever's process has ended has gone.
-        expect_only(*self.unwatched)
-        for name in self.unwatched:
-            assert pretend("lost", name) == (0, "")
-
+        expect_only()
         assert pretend("step", "2d", "--timeout", "10s") == (0, day(3))
 
 
