@@ -20,7 +20,7 @@ None.
 14. When `kill` succeeds for a name that was present, that program is no longer running.
 15. `kill` never signals any process but the one that was spawned under that name, and a `kill` that's refused signals nothing.
 16. A command that inherited its name from a program that has gone never acts for a later holder of that name.
-17. A shortage of memory never makes the daemon keep a participant whose watched process has ended.
+17. A shortage of memory never makes the daemon lose a message that it has accepted, or keep a participant whose watched process has ended.
 
 ## Other rules
 - All the rounds at a stop's very time are played before the clock comes to rest, and none uses up a plain `step`.
@@ -61,7 +61,7 @@ None.
 - A participant is never dropped for being silent, for a bad request or for leaving its replies unread.
 - `send`, `announce` and `spawn` are refused as `full` once the daemon's data fills 70% of its memory limit. A `send` counts 48 bytes more for each message that its recipient hasn't read, so that the inbox has room to grow. A `spawn` counts 64 bytes for each unheard failure and each spawned program.
 - A `status` is reckoned to need 256 bytes for each participant, plus its name twice, and its announcer's and the one that it waits for once. An unheard failure counts as 256 bytes and its name. It's refused if that would take the daemon past 80% of its memory limit. One that needs over 5% of the limit also has to fit in the 70% that names and messages may fill. It takes up that room until it's been read.
-- When memory runs out, the daemon may have to close a connection. If that one had joined, the daemon logs it, and the participant stays until its process ends. It can come back with `as`. If the daemon can't see its process, it stays until someone sends `as` and `leave` for it.
+- When memory runs out, the daemon may have to close a connection. If that one had joined, the daemon logs it, and the participant stays until its process ends. It can come back with `as`. If the daemon can't see its process, it stays until someone sends `as` and `leave` for it. A message that the connection hadn't been sent in full goes back to the front of its inbox.
 - A command waits up to 5 s for the daemon to start listening. One whose `--timeout` has run out waits up to 5 s more for the status, and so does a `step` or `settle` that has a failure to show. A `wait` that turns out to have been answered in that time prints its outcome after all.
 - Only the daemon's user can connect. The socket's file stays after the daemon ends, and the next daemon replaces it. Nothing else is saved.
 - Once the daemon has noticed SIGTERM or SIGINT, it answers no more valid requests, so no sleeper is told that it woke. Its connections close. What a program does in the moment before it notices still counts, so to end a test cleanly, wait for the daemon to exit before killing the programs.

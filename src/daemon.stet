@@ -40,6 +40,7 @@ shared port Shared = State {
   spawn_cost,
   has_reply,
   take_reply,
+  forget_message,
   watch_count,
   next_watch,
   process_ended,
@@ -84,6 +85,10 @@ fn State.submit(
 }
 
 fn State.disconnect(edit self, client: ClientId, closer: Closer) {
+  if @replies.swap_remove(client) is some(:message(_, unsent)) and closer is :daemon {
+    @apply(@hub.put_back(client, unsent))
+  }
+
   @apply(@hub.disconnect(client, closer))
   @replies.swap_remove(client)
 }
@@ -106,7 +111,13 @@ fn State.spawn_cost(self) -> Int { @hub.spawn_cost() }
 
 fn State.has_reply(self, client: ClientId) -> Bool { @replies.has(client) }
 
-fn State.take_reply(edit self, client: ClientId) -> Reply? { @replies.swap_remove(client) }
+// A message stays here until it has been written, in case its task is stopped for want of memory.
+fn State.take_reply(edit self, client: ClientId) -> Reply? {
+  if @replies.get(client) is some(:message(_, _)) { return @replies.get(client) }
+  @replies.swap_remove(client)
+}
+
+fn State.forget_message(edit self, client: ClientId) { @replies.swap_remove(client) }
 
 fn State.watch_count(self) -> Int { @hub.watch_count() }
 
@@ -155,6 +166,7 @@ fn say_goodbye(socket: net.Conn, reason: listener.EndReason) {
 
 // Keeps a task for each watched process. These are main's own tasks, and not a pool's, since the
 // runtime stops those when memory is short and an end would then never be noticed.
+// allow(may-not-terminate): it goes a level deeper only for another batch of watched processes.
 fn add_watchers(watcher_count: Int) {
   if not watch_added.wait_until(() => Shared.watch_count() > watcher_count) { return }
   _ = tasks.all(
@@ -200,12 +212,20 @@ fn handle_connection(edit connection: listener.Connection) {
   }
 }
 
+// A task can be stopped at a plain call of `forget_message`, and the message would then be read
+// twice. A cleanup runs even so, and before the session's.
+unique type WrittenMessage { client: ClientId } cleanup Shared.forget_message(client)
+
 // A bad line doesn't end the connection, since a participant needs it.
 fn answer_requests(edit connection: listener.Connection, client: ClientId) {
   loop {
     connection.mark_idle()
     reply = answer_next_request(edit connection, client)
     protocol.write_reply(reply, piece => connection.send(piece))
+    if reply is :message(_, _) {
+      connection.flush()
+      _written = WrittenMessage { client }
+    }
   }
 }
 

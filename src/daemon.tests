@@ -582,3 +582,33 @@ test "a reply isn't kept for a connection that has gone" {
   state.disconnect(client, each(Closer.all))
   expect state.replies.is_empty()
 }
+
+fn State.ask(edit self, client: ClientId, request: Request) -> Reply? {
+  @submit(client, request, :hidden, none)
+  @take_reply(client)
+}
+
+test "a message that the daemon couldn't write is the next to be read" {
+  var state = State { hub: Hub.new(Moment.epoch()) }
+  (owner, helper, tester) = (state.connect(), state.connect(), state.connect())
+  _ = state.ask(owner, :join("a", none))
+  _ = state.ask(helper, :act_as("a", none))
+  was_waiting = each(true, false)
+  if was_waiting { expect state.ask(helper, :receive(none)) is none }
+  for text in ["first", "second"] { _ = state.ask(tester, :send("a", text)) }
+  if not was_waiting { state.submit(helper, :receive(none), :hidden, none) }
+
+  // Its task may be stopped at any point on the way to the socket.
+  progress = each(0, 1, 2)
+  if progress >= 1 { expect state.take_reply(helper) is some(:message(_, _)) }
+  if progress == 2 { state.forget_message(helper) }
+  for _ in 0..2 { state.disconnect(helper, :daemon) }  // A cleanup may run again.
+
+  var texts = List<Text>()
+  while state.ask(owner, :receive(none)) is some(:message(_, message)) {
+    texts.push(message.text)
+    state.forget_message(owner)
+  }
+
+  expect texts == if progress == 2 { ["second"] } else { ["first", "second"] }
+}

@@ -9,7 +9,8 @@ import ./protocol { Reply, Request, Stamp, When, time_of }
 import ./refusal { Refusal }
 import ./status { Entry, FailureEntry, Status }
 import ./timeline {
-  Activity, Message, Pace, Timeline, has_wake_up, is_anyone_holding, is_at_rest, unread,
+  Activity, Message, Pace, Place, Timeline, has_wake_up, is_anyone_holding, is_at_rest, unread,
+  with_message,
 }
 import ./waits { Waits, is_same_wait }
 
@@ -256,7 +257,7 @@ pub fn Hub.submit(
   // A message goes to a recipient that's waiting for one, or else to the back of its inbox.
   claim if request is :send(_, text) and recipient(old self, client, request) is some(to) {
     result.has(:reply(client, :ok(old @timeline.now)))
-      and is_delivered(old self, self, result, to, message_from(old self, client, text))
+      and is_delivered(old self, self, result, to, message_from(old self, client, text), :back)
   }
 
   // Nothing else touches the messages of a participant that's still here.
@@ -416,6 +417,49 @@ pub fn Hub.disconnect(edit self, client: ClientId, closer: Closer) -> List<Effec
     }
   }
 
+  @finish(edit effects)
+  proof waking_carries_over(old self, between, self, effects)
+  proof waits_carry_over(old self, between, self)
+  effects
+}
+
+// Takes back a message that the daemon couldn't write to this connection. Call it before
+// `disconnect`, while it's still known whom the connection spoke for.
+pub fn Hub.put_back(edit self, client: ClientId, take message: Message) -> List<Effect> {
+  // It's the next that its reader gets, unless that has gone, and nobody else's mail is touched.
+  claim every name: Text {
+    if speaks_for(old self, client, name) {
+      is_delivered(old self, self, result, name, old message, :front)
+    } else {
+      keeps_messages(old self, self, name)
+    }
+  }
+
+  claim every name, _ in old @waiters {
+    waits_or_wakes(old self, self, result, name)
+      or (speaks_for(old self, client, name)
+        and has_received(old self, self, result, name, old message))
+  }
+
+  claim every name: Text {
+    if holds_clock(old self, name) { is_still_holding(old self, self, name) }
+  }
+
+  claim every each: ClientId { balance(self, result, each) == owed(old self, each) }
+  claim every tester in old @settling { waits_or_settles(self, result, tester) }
+  claim has_pace(old self, self, old @timeline.pace)
+  claim identical(@roles, old @roles) and identical(@killers, old @killers)
+  claim every name: Text { keeps_process(old self, self, name) }
+  claim keeps_waits(old self, self) and keeps_or_tells_failures(old self, self, result)
+
+  var effects = List<Effect>()
+  if @roles.get(client)?.name() is some(name) {
+    @deliver(copy name, message, :front, edit effects) catch _ {
+      panic("whoever has joined takes messages")
+    }
+  }
+
+  spec between = self
   @finish(edit effects)
   proof waking_carries_over(old self, between, self, effects)
   proof waits_carry_over(old self, between, self)
@@ -662,7 +706,7 @@ fn Hub.carry_out(
   claim if request is :send(_, text) and recipient(old self, client, request) is some(to) {
     succeeds
       and result == :ok(@timeline.now)
-      and is_delivered(old self, self, effects, to, message_from(old self, client, text))
+      and is_delivered(old self, self, effects, to, message_from(old self, client, text), :back)
   }
 
   claim every name: Text {
@@ -735,7 +779,7 @@ fn Hub.carry_out(
       @waiters[name] = client
       return none
     }
-    :send(to, text) => @send(client, to, text, edit effects)
+    :send(to, text) => @deliver(to, Message { sender: @speaker(client), text }, :back, edit effects)
     :receive(when) => return @receive(client, when)
     :wait(target, when) => {
       @wait(client, target, when)
@@ -888,9 +932,15 @@ fn Hub.detach(edit self, client: ClientId) {
   @roles[client] = :helper(name)
 }
 
-fn Hub.send(edit self, client: ClientId, to: Str, text: Str, edit effects: List<Effect>) {
+fn Hub.deliver(
+  edit self,
+  to: Str,
+  take message: Message,
+  place: Place,
+  edit effects: List<Effect>,
+) {
   claim if succeeds and (old self).timeline.activity(to) is some(:receiving(_)) {
-    has_received(old self, self, effects, to, message_from(old self, client, text))
+    has_received(old self, self, effects, to, old message)
   } else {
     is_still_waiting(old self, self, to)
   }
@@ -900,21 +950,20 @@ fn Hub.send(edit self, client: ClientId, to: Str, text: Str, edit effects: List<
     balance(self, effects, each) == balance(old self, old effects, each)
   }
 
-  claim succeeds == (may_speak(old self, client) and takes_messages(old self, to))
+  claim succeeds == takes_messages(old self, to)
   claim if fails {
     identical(self, old self)
   } else {
-    is_delivered(old self, self, effects, to, message_from(old self, client, text))
+    is_delivered(old self, self, effects, to, old message, place)
   }
 
   claim every name: Text { keeps_process(old self, self, name) }
   claim keeps_round(old self, self) and identical(@waits, old @waits)
 
-  sender = @speaker(client)
-  if @timeline.send(to, Message { sender, text }) {
-    message = @timeline.receive(to, none) else panic("a message was just sent")
+  if @timeline.send(to, message, place) {
+    oldest = @timeline.receive(to, none) else panic("a message was just sent")
     waiter = @waiters.swap_remove(to) else panic("a waiting participant has a connection")
-    @end_wait(to, waiter, :message(@timeline.now, message), edit effects)
+    @end_wait(to, waiter, :message(@timeline.now, oldest), edit effects)
   }
 }
 

@@ -363,6 +363,13 @@ fn Model.hang_up(edit self, client: ClientId, closer: Closer) {
   @output.log.push("\"{names[who]}\" was cut off, and stays until it leaves or its process ends")
 }
 
+fn Model.put_back(edit self, client: ClientId, message: Message) {
+  who = @connections[client].speaks_for else return
+  if @people[who].doing is not :listening { return @people[who].mail.insert(0, message) }
+  @end_waits(who, :message(moment(@hour), message))
+  @set_to_work(who)
+}
+
 fn Model.end_process(edit self, process: OsProcess) {
   @watched.retain(each => each != process)
   for who in 0..names.size {
@@ -542,6 +549,11 @@ fn Trial.take_step(edit self) -> Output {
     process = @draw_process()
     @model.end_process(process)
     @hub.process_ended(process)
+  } else if @rng.below(30) == 0 {
+    client = @draw_client()
+    message = Message { sender: none, text: "put back after {@model.real_seconds} s" }
+    @model.put_back(client, message)
+    @hub.put_back(client, message)
   } else if @rng.below(40) < @model.connections.size {
     client = @model.connections.keys()[@rng.below(@model.connections.size)]
     closer: Closer = if @rng.below(5) == 0 { :daemon } else { :peer }

@@ -458,11 +458,12 @@ spec fn is_delivered(
   effects: [Effect],
   to: Str,
   message: Message,
+  place: Place,
 ) -> Bool {
   if before.timeline.activity(to) is some(:receiving(_)) {
     has_received(before, after, effects, to, message) and unread(after.timeline, to).size == 0
   } else {
-    unread(after.timeline, to) == unread(before.timeline, to) + [message]
+    unread(after.timeline, to) == with_message(unread(before.timeline, to), message, place)
   }
 }
 

@@ -185,10 +185,16 @@ pub fn format_request(request: Request) -> Text {
 
 pub fn format_message(message: Message) -> Text { "{message.sender else no_sender} {message.text}" }
 
-// Passes the reply's line to `send`, in pieces if it's a long status.
+// Passes the reply's line to `send`, in pieces if it's a long status or message.
 pub fn write_reply<E>(reply: Reply, send: fn(Str) fails E) {
   match reply {
     :ok(now) => send("ok {time.format(now)}\n")
+    // Reading is how room is made, so it mustn't take several copies of a long text.
+    :message(now, message) if message.text.size > piece_bytes => {
+      send("message {time.format(now)} {message.sender else no_sender} ")
+      send(message.text)
+      send("\n")
+    }
     :message(now, message) => send("message {time.format(now)} {format_message(message)}\n")
     :ended(now, outcome) => send("ended {time.format(now)} {outcome.describe()}\n")
     :failed(now, count) => send("failed {time.format(now)} {count}\n")

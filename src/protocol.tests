@@ -58,6 +58,12 @@ test "a message reaches its reader unchanged, or is refused" (text: Text, is_fro
   expect parse_reply(line_of(format_reply(reply))) == reply
 }
 
+test "a long message is read back, though it's written in pieces" {
+  text = "x".repeat(each(piece_bytes, piece_bytes + 1))
+  reply = Reply.message(Moment.epoch(), Message { sender: each(none, some("a")), text })
+  expect parse_reply(line_of(format_reply(reply))) == reply and format_reply(reply).ends_with("x\n")
+}
+
 test "every outcome is read back" (outcome: Outcome) {
   reply = Reply.ended(Moment.epoch(), outcome)
   expect parse_reply(line_of(format_reply(reply))) == reply

@@ -34,6 +34,9 @@ pub fn Activity.wake_time(self) -> Moment? {
 // A message with no sender is from a tester.
 pub data Message { sender: Text?, text: Text }
 
+// Where a message goes in an inbox. One that never reached its reader goes back to the front.
+pub type Place = back | front
+
 pub data Participant { activity: Activity, inbox: Deque<Message> = Deque() }
 
 pub data WakeUp { at: Moment, name: Text }
@@ -103,6 +106,10 @@ pub type Timeline {
 
 pub spec fn unread(timeline: Timeline, name: Str) -> [Message] {
   if timeline.participants.get(name) is some(each) { each.inbox.into_list() } else { [] }
+}
+
+pub spec fn with_message(inbox: [Message], message: Message, place: Place) -> [Message] {
+  if place is :back { inbox + [message] } else { [message] + inbox }
 }
 
 // Says that only the participant called `name` may have changed, come or gone.
@@ -206,12 +213,12 @@ pub fn Timeline.check_is_busy(self, name: Str) {
 
 // Returns true if the recipient was waiting for a message. It's then busy, so the clock stays still
 // while the message travels. A sleeper sleeps on.
-pub fn Timeline.send(edit self, to: Str, take message: Message) -> Bool {
+pub fn Timeline.send(edit self, to: Str, take message: Message, place: Place = :back) -> Bool {
   claim succeeds == ((old self).activity(to) is not (none | some(:ending)))
   claim if fails {
     identical(self, old self)
   } else {
-    unread(self, to) == unread(old self, to) + [old message]
+    unread(self, to) == with_message(unread(old self, to), old message, place)
       and result == ((old self).activity(to) is some(:receiving(_)))
       and if result { @activity(to) == :busy } else { @activity(to) == (old self).activity(to) }
   }
@@ -221,7 +228,11 @@ pub fn Timeline.send(edit self, to: Str, take message: Message) -> Bool {
   edit recipient = @participants.get(to) else fail Refusal.unknown_name
   if recipient.activity is :ending { fail Refusal.unknown_name }
   was_receiving = recipient.activity is :receiving(_)
-  recipient.inbox.push_back(message)
+  match place {
+    :back => recipient.inbox.push_back(message)
+    :front => recipient.inbox.push_front(message)
+  }
+
   if was_receiving {
     recipient.activity = :busy
     @round.swap_remove(to)
