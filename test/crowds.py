@@ -1,8 +1,10 @@
 """What the scripts that fill the daemon's memory share."""
 import contextlib
+import multiprocessing
 import os
 import pathlib
 import resource
+import signal
 import subprocess
 import time
 
@@ -62,6 +64,33 @@ def reader():
 def sleepers(count, pause=0):
     commands = (["pretend", "run", f"p{n}", "pretend", "sleep", "1d"] for n in range(count))
     return running(commands, pause)
+
+
+@contextlib.contextmanager
+def detached_names(most, width=0):
+    """Has one process join until it's refused. Gives how many it joined, and the last reply."""
+
+    def join_all(pipe):
+        count, reply = 0, ok_at(0)
+        while count < most and reply == ok_at(0):
+            with contextlib.closing(Client()) as client:
+                reply = client.ask_whole(f"join n{count:0{width}}")
+                if reply == ok_at(0):
+                    count += 1
+                    reply = client.ask_whole("detach")
+
+        pipe.send((count, reply))
+        signal.pause()
+
+    ours, theirs = multiprocessing.Pipe()
+    process = multiprocessing.get_context("fork").Process(target=join_all, args=[theirs])
+    process.start()
+    theirs.close()
+    try:
+        yield ours.recv()
+    finally:
+        process.kill()
+        process.join()
 
 
 def receive():

@@ -3,16 +3,17 @@
 import subprocess
 import time
 
-from crowds import expect_only, fill_inbox, long_text, reader, receive, receive_all, sleepers
-from harness import Client, daemon
+from crowds import FULL, detached_names, expect_only, fill_inbox, long_text, reader, receive
+from crowds import receive_all, sleepers
+from harness import Client, daemon, ok_at
 from programs import day, pretend
 
 
 def programs_that_have_ended_let_the_clock_go():
     with reader():
         fill_inbox("reader")
-        with sleepers(1300, pause=0.003):
-            pass
+        with sleepers(1300, pause=0.003) as complaints:
+            assert complaints() == {f"pretend: {FULL}"}, complaints()
 
     expect_only()
     assert pretend("step", "2d", "--timeout", "2s") == (0, day(3))
@@ -33,9 +34,20 @@ def a_receive_prints_the_oldest_message_or_leaves_it():
         assert texts == [long_text(number) for number in range(count)]
 
 
+def the_join_that_does_not_fit_is_refused():
+    early = Client("early")
+    with detached_names(1_000_000) as (count, reply):
+        assert count >= 100_000 and reply == f"error full {FULL}", (count, reply)
+        assert early.ask("now") == ok_at(0)
+
+    expect_only("early")
+    assert pretend("spawn", "a", "true") == (0, "")
+
+
 for case in [
     programs_that_have_ended_let_the_clock_go,
     a_receive_prints_the_oldest_message_or_leaves_it,
+    the_join_that_does_not_fit_is_refused,
 ]:
     print(case.__name__, flush=True)
     with daemon("--stopped", max_memory="64M", log=subprocess.DEVNULL):
