@@ -9,9 +9,11 @@ import subprocess
 import sys
 
 import crowds
-from crowds import expect_only, long_text
+from crowds import FULL, expect_only, long_text
 from harness import Client, daemon, ok_at
 from programs import day, pretend
+
+REFUSAL = f"error full {FULL}"
 
 
 class Trial:
@@ -22,6 +24,7 @@ class Trial:
         self.loads = contextlib.ExitStack()
         self.tester = Client()
         self.unwatched = []
+        self.may_cut_off = False
         self.helpers = [Client() for _ in range(31)]  # One outlasts all the tries.
         self.sent, self.received = [], []
 
@@ -29,8 +32,9 @@ class Trial:
         return int(self.megabytes * most_per_megabyte * self.rng.choice([0.2, 0.6, 1, 1]))
 
     def is_accepted(self, client, request):
-        with contextlib.suppress(ConnectionError):
-            return client.ask(request) == ok_at(0)
+        reply = client.ask_whole(request)
+        assert reply in [ok_at(0), REFUSAL], f"{request[:20]}: {reply}"
+        return reply == ok_at(0)
 
     def connect(self):
         return self.loads.enter_context(contextlib.closing(Client()))
@@ -52,10 +56,17 @@ class Trial:
             elif line := self.helpers[-1].ask_whole("receive"):
                 self.received.append(line.split(" ", 3)[3])
             else:
+                assert self.may_cut_off, "a reader was cut off"
                 self.helpers.pop()
 
     def sleepers(self):
-        self.loads.enter_context(crowds.sleepers(self.draw_count(20)))
+        complaints = self.loads.enter_context(crowds.sleepers(self.draw_count(20)))
+        assert complaints() <= {f"pretend: {FULL}"}, complaints()
+
+    def joined_names(self):
+        names = crowds.detached_names(self.draw_count(1000), width=self.rng.choice([100, 199]))
+        _, reply = self.loads.enter_context(names)
+        assert reply in [ok_at(0), REFUSAL], reply
 
     def watched_children(self):
         for number in range(self.draw_count(120)):
@@ -67,18 +78,24 @@ class Trial:
                 return self.unwatched.append(f"c{number}")
 
     def idle_connections(self):
-        for _ in range(self.draw_count(25)):
-            self.connect()
+        for client in [self.connect() for _ in range(self.draw_count(25))]:
+            with contextlib.suppress(ConnectionError):  # Its refusal may have come already.
+                client.write("now")
+            assert client.read() in [ok_at(0), REFUSAL]
 
     def unfinished_requests(self):
+        """This is the only load that may cost anyone a connection."""
+        self.may_cut_off = True
         for _ in range(self.draw_count(6)):
             with contextlib.suppress(ConnectionError):
                 self.connect().socket.sendall(b"now".ljust(60000))
 
     def run(self):
-        loads = [self.mail, self.sleepers, self.watched_children, self.idle_connections]
+        loads = [
+            self.mail, self.sleepers, self.joined_names, self.watched_children, self.idle_connections
+        ]
         self.rng.shuffle(loads)
-        loads = loads[self.rng.randrange(2) :]
+        loads = loads[self.rng.randrange(3) :]
         if self.rng.randrange(2):
             loads.append(self.unfinished_requests)
 
@@ -91,6 +108,7 @@ class Trial:
                     print(f"  {load.__name__}", flush=True)
                     load()
                     self.read_some_mail()
+                    assert self.may_cut_off or self.tester.ask("now") == ok_at(0)
 
             for name in self.unwatched:
                 self.helpers[0].tell(f"lost {name}")
