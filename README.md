@@ -175,7 +175,7 @@ failures are unheard, `failures` lists them by name, each with its `name`, `at` 
 
 A message is handed over once at most, since readers don't confirm. So it's lost if its `receive`
 dies while the reply is on its way, or can't print it. In the same way, a failure counts as heard
-even if its `wait` dies just then.
+even if its `wait` dies just then, or is cut off. Another `wait` still prints the outcome.
 
 There's no fixed limit on names, but the daemon's hard limit on descriptors sets two:
 
@@ -203,14 +203,29 @@ watched children, plus 128. That takes `ulimit -Hn 4096` as root, `nofile` in li
 `LimitNOFILE=` in systemd or `--ulimit nofile=` in Docker. The daemon raises its own soft limit.
 
 The daemon's memory limit is the machine's or the container's, unless you set one as in
-`STET_MEMORY=64M`. It allows a connection for each 40 KB. When memory is short, `send`, `announce`,
-`spawn` and `status` are refused as `full`. Reading messages, reporting children lost or hearing
-failures makes room.
+`STET_MEMORY=64M`. It allows a connection for each 40 KB, and a watched process for each 10 KB,
+which is about 1,600 and 6,500 in 64 MB. Past those, and as memory fills, it refuses as `full`:
+
+| Share of the limit in use | What's refused |
+|-|-|
+| 70% | `send`, `announce` and `spawn` |
+| 75% | `join` and `run`, and a `watch` of a process that isn't watched yet |
+| 80%, with the reply | `status` |
+| 82% | A new connection, and so any command |
+| 87%, less 2 MB | A request of over 4 KB |
+
+For a newcomer, a message or a connection, each open connection counts as 8 KB more than it's using.
+So 64 MB holds about 150,000 short names, or 650 of the largest messages. Those who are connected
+can always sleep, wait, receive, leave, kill and report a child lost.
+
+If many clients stop partway through long requests, or don't read their replies, memory can still
+run out. The daemon then closes some connections, but their participants stay. A message that it
+hadn't finished writing goes back to the front of its inbox, so ignore a reply with no newline.
 
 ## What's proved
 
 The proofs cover the hub, src/hub.stet, and the timeline and the waits inside it. The hub takes each
-request, hang-up and process exit, and says which replies to send. The rules below hold for any
+request, hang-up, process exit and unwritten message, and says which replies to send. The rules below hold for any
 order of those, with two gaps:
 
 - The hub takes the word of a plain `as NAME` for which participant it speaks for. So a process that
@@ -247,7 +262,8 @@ These are proved:
   for a wait that began after their round did.
 - A message from a tester or a busy participant, to anyone who's joined or announced, goes at once
   to a connection that's waiting for it, or else to the back of the inbox. `receive` takes the
-  oldest. Nothing else adds or drops one, until its recipient leaves or is lost.
+  oldest. One that the daemon hands back, because it couldn't write it, is the next that its reader
+  gets. Nothing else adds or drops one, until its recipient leaves or is lost.
 - A valid `join`, `announce`, `spawn`, `leave`, `lost`, `stop`, `step` or `resume` takes effect.
 - The clock never passes a stop, and only `stop`, `step` and `resume` change one.
 - The clock never stalls: if everyone is waiting, the next sleeper wakes, unless a stop comes first.
@@ -286,6 +302,7 @@ The proofs stop there. These are only tested:
 | Finding a process and noticing its end, `run`, and a shutdown's races | src/processes.tests on a fake machine, and scripts in test/ with real processes. |
 | That the hub hears of a killed wait before whatever came after it, and that a shutdown ends no wait | test/overtaking.py, which tries each way to kill with each thing that may come next. |
 | That a `status` is whole or refused as `full`, and harms nobody either way | test/status.py, with 64 MB filled in many ways. |
+| That a shortage of memory loses no message, keeps nobody whose process has ended, and is refused as `full` | test/full.py in 64 MB, test/pressure.py with drawn loads and limits, and src/daemon.tests for which messages are handed back. |
 | The demo, a thousand participants, the largest messages, and running short of descriptors or memory | Scripts in test/. |
 
 A peer in another PID namespace has been tried only on the fake machine. One check is left to run

@@ -36,7 +36,8 @@ pub fn connect(path: Path, patience: Duration = startup_wait) -> Client {
 
 // Waits for the reply for as long as it takes. A refusal is a failure.
 pub fn Client.ask(edit self, request: Request) -> Reply {
-  @socket.add(protocol.format_request(request)) catch _ { fail Failure.disconnected }
+  // A daemon that has no room may have said so and hung up by now, so it's the read that decides.
+  @socket.add(protocol.format_request(request)) catch _ { Net.shutdown(@socket) }
   @read_reply()
 }
 

@@ -1,12 +1,12 @@
 // Serves the Unix socket, with a task for each connection.
 import net
-import runtime
 import tasks
-import server/config
 import server/listener
 import ./hub { ClientId, Closer, Effect, Hub, is_killing }
 import ./processes { Lookup, OsProcess }
 import ./protocol { Reply, Request }
+import ./refusal { Refusal }
+import ./room { Room }
 
 // A participant may be silent, or leave its replies unread, for as long as it's busy.
 const options: listener.Options = listener.Options {
@@ -22,6 +22,8 @@ const options: listener.Options = listener.Options {
 // a request's way, that has this long to go.
 const departure_wait = 250ms
 
+const goodbye_wait = 500ms
+const short_line_bytes = 4 << 10
 const watchers_per_batch = 64
 
 const reply_ready = tasks.Notify.new()
@@ -30,6 +32,7 @@ const watcher_wanted = tasks.Notify.new()
 
 shared port Shared = State {
   connect,
+  client_count,
   submit,
   disconnect,
   owns_busy_participant,
@@ -37,11 +40,13 @@ shared port Shared = State {
   is_anyone_ending,
   status_cost,
   send_cost,
+  name_cost,
   spawn_cost,
   has_reply,
   take_reply,
   forget_message,
   watch_count,
+  is_watching,
   next_watch,
   process_ended,
 }
@@ -49,14 +54,18 @@ shared port Shared = State {
 type State {
   hub: Hub,
   last_client: ClientId = 0,
+  clients: Set<ClientId> = Set(),
   replies: Map<ClientId, Reply> = Map(),
   new_watches: List<OsProcess> = [],
 }
 
 fn State.connect(edit self) -> ClientId {
   @last_client += 1
+  @clients.add(@last_client)
   @last_client
 }
+
+fn State.client_count(self) -> Int { @clients.size }
 
 fn State.submit(
   edit self,
@@ -91,6 +100,7 @@ fn State.disconnect(edit self, client: ClientId, closer: Closer) {
 
   @apply(@hub.disconnect(client, closer))
   @replies.swap_remove(client)
+  @clients.swap_remove(client)
 }
 
 fn State.owns_busy_participant(self, client: ClientId) -> Bool {
@@ -107,6 +117,8 @@ fn State.status_cost(self) -> Int { @hub.status_cost() }
 
 fn State.send_cost(self, to: Str) -> Int { @hub.send_cost(to) }
 
+fn State.name_cost(self, name: Str) -> Int { @hub.name_cost(name) }
+
 fn State.spawn_cost(self) -> Int { @hub.spawn_cost() }
 
 fn State.has_reply(self, client: ClientId) -> Bool { @replies.has(client) }
@@ -120,6 +132,8 @@ fn State.take_reply(edit self, client: ClientId) -> Reply? {
 fn State.forget_message(edit self, client: ClientId) { @replies.swap_remove(client) }
 
 fn State.watch_count(self) -> Int { @hub.watch_count() }
+
+fn State.is_watching(self, process: OsProcess) -> Bool { @hub.is_watching(process) }
 
 fn State.next_watch(edit self) -> OsProcess? { @new_watches.pop() }
 
@@ -201,6 +215,7 @@ fn end_session(client: ClientId, closer: Closer) {
 
 fn handle_connection(edit connection: listener.Connection) {
   session = Session { client: Shared.connect() }
+  if not room_now().for_connection() { return turn_away(edit connection) }
   answer_requests(edit connection, session.client) catch reason {
     if reason is :closed | :aborted {
       if Shared.owns_busy_participant(session.client) { catch_up() }
@@ -210,6 +225,17 @@ fn handle_connection(edit connection: listener.Connection) {
 
     fail reason
   }
+}
+
+// A client that can't send its request may never read the refusal, so it's given a moment. The
+// listener would wait for any number of them, and that takes as much memory as serving them.
+fn turn_away(edit connection: listener.Connection) {
+  say_goodbye(connection.socket, :full)
+  if room_now().for_goodbye() {
+    tasks.limit_waits(goodbye_wait, () => connection.skip_line()) catch _ {}
+  }
+
+  Net.close(connection.socket)
 }
 
 // A task can be stopped at a plain call of `forget_message`, and the message would then be read
@@ -229,23 +255,28 @@ fn answer_requests(edit connection: listener.Connection, client: ClientId) {
   }
 }
 
-// Returns none if the line is too long.
-fn read_request(edit connection: listener.Connection) -> List<u8>? {
+fn read_request(edit connection: listener.Connection) -> Request {
   has_caught_up = connection.buffered().has('\n')  // It came with the request before.
-  line: List<u8>? = connection.read_line(protocol.max_line_bytes) catch :too_long {
+  line = read_line(edit connection) catch Refusal(refusal) {
     connection.skip_line()
-    none
+    catch_up()
+    fail refusal
   }
 
   if not has_caught_up { catch_up() }
-  line
+  protocol.parse_request(line)
+}
+
+fn read_line(edit connection: listener.Connection) -> List<u8> {
+  connection.read_line(short_line_bytes) catch :too_long {
+    if not room_now().for_long_request() { fail Refusal.full }
+    connection.read_line(protocol.max_line_bytes) catch :too_long { fail Refusal.too_long }
+  }
 }
 
 fn answer_next_request(edit connection: listener.Connection, client: ClientId) -> Reply {
-  line = read_request(edit connection) else return :error(:too_long)
-  request = protocol.parse_request(line) catch refusal { return :error(refusal) }
+  request = read_request(edit connection) catch Refusal(refusal) { return :error(refusal) }
   if request is :status { wait_for_keepers() }
-  if not has_room_for(request) { return :error(:full) }
 
   process: Lookup = match request {
     :join(_, _) | :spawn(_, _) | :report(_, _) => processes.peer(connection.socket)
@@ -260,6 +291,7 @@ fn answer_next_request(edit connection: listener.Connection, client: ClientId) -
 
   deadline = Clock.monotonic() + departure_wait
   loop {
+    if not has_room_for(request, process) { return :error(:full) }
     Shared.submit(client, request, process, keeper)
     reply = wait_for_reply(edit connection, client)
     is_in_the_way = reply is :error(:name_taken | :not_busy)
@@ -275,28 +307,28 @@ fn wait_for_keepers() {
   while Shared.is_anyone_ending() and Clock.monotonic() < deadline and tasks.sleep(5ms) is :woke {}
 }
 
-fn has_room_for(request: Request) -> Bool {
+fn room_now() -> Room { Room.new(Shared.client_count()) }
+
+fn has_room_for(request: Request, process: Lookup) -> Bool {
   match request {
-    :send(to, _) => config.has_memory_for_growth(Shared.send_cost(to))
-    :announce(_) => config.has_memory_for_growth()
-    :spawn(_, _) => config.has_memory_for_growth(Shared.spawn_cost())
-    :status => has_room_for_status(Shared.status_cost())
-    else => true
+    :send(to, _) => room_now().for_data(Shared.send_cost(to))
+    :announce(name) => room_now().for_data(Shared.name_cost(name))
+    :spawn(name, _) => room_now().for_data(Shared.name_cost(name) + Shared.spawn_cost())
+      and has_room_to_watch(process)
+    :join(name, _) => room_now().for_arrival(Shared.name_cost(name)) and has_room_to_watch(process)
+    :watch(_, _) => has_room_to_watch(process)
+    :status => room_now().for_status(Shared.status_cost())
+
+    // These add nothing that lasts, and some are how room is made.
+    :now | :act_as(_, _) | :detach | :leave | :sleep(_) | :receive(_) | :wait(_, _) | :lost(_) =>
+      true
+    :report(_, _) | :kill(_) | :stop(_) | :step(_) | :resume | :settle => true
   }
 }
 
-// The hub can't be stopped partway through a status, so the room has to be there first. The status
-// then counts as long-lived memory until it's been read. `reserve_memory` wouldn't do, since it
-// gives up on a slow reader as if that had hung up.
-fn has_room_for_status(bytes: Int) -> Bool {
-  limit = runtime.read(:memory_limit) else return true
-  used = runtime.read(:memory) else return true
-
-  // Not far past four fifths of the limit, the runtime starts to stop connections.
-  if bytes > limit / 5 * 4 - used { return false }
-
-  // A large one mustn't crowd out messages, but a small one is given even when they've filled up.
-  bytes <= limit / 20 or config.has_memory_for_growth(bytes)
+fn has_room_to_watch(process: Lookup) -> Bool {
+  :found(found) = process else return true
+  Shared.is_watching(found) or room_now().for_watcher(Shared.watch_count())
 }
 
 fn wait_for_reply(edit connection: listener.Connection, client: ClientId) -> Reply {

@@ -584,6 +584,8 @@ fn Hub.see_off(edit self, name: Str, process: OsProcess, edit effects: List<Effe
 
 pub fn Hub.watch_count(self) -> Int { @watched.size }
 
+pub fn Hub.is_watching(self, process: OsProcess) -> Bool { @watched.has(process) }
+
 pub fn Hub.is_anyone_ending(self) -> Bool {
   @keepers.any((name, _) => @timeline.activity(name) == :ending)
 }
@@ -1386,6 +1388,11 @@ fn Hub.end_wait(
 // How many bytes one more message may take besides its text, since a full inbox doubles its slots.
 pub fn Hub.send_cost(self, to: Str) -> Int {
   (@timeline.participants.get(to)?.inbox.size else 0) * 48
+}
+
+// How many bytes the tables of participants may grow by in one go, if this name is new to them.
+pub fn Hub.name_cost(self, name: Str) -> Int {
+  if @details.has(name) { 0 } else { @details.size * 64 }
 }
 
 // How many bytes the table of unheard failures may grow by, since it doubles too, and can't refuse.

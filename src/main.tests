@@ -112,6 +112,21 @@ test "a command that is waiting fails if the daemon dies" with scenarios {
   })
 }
 
+test "a command that's turned away before it can ask says why" with scenarios {
+  with_daemon(() => {
+    crowded = net.listen_at("crowded.sock") catch e { panic("can't listen: {e}") }
+    command = start_command("PRETEND_CLOCK=crowded.sock PRETEND_NAME=a sleep 1h")
+    :ok(socket) = crowded.next_client() else panic("the command didn't connect")
+    socket.add("ok 2027-01-01T00:00:00.000Z\n{protocol.format_refusal(:full)}") catch e {
+      panic("can't answer: {e}")
+    }
+
+    Net.close(socket)
+    expect command.wait_for_exit(1s) == 1
+    expect command.stderr() == "pretend: {Refusal.full.explanation}\n"
+  })
+}
+
 test "a refusal exits with 1, and a bad argument with 2" with scenarios {
   with_daemon(() => {
     expect run_command("sleep 1h") == failed(1, "only a participant can do that")

@@ -77,8 +77,9 @@ class Client:
 
     def ask_whole(self, request):
         """Returns None if the daemon hangs up before the reply's end."""
-        with contextlib.suppress(ConnectionError):
+        with contextlib.suppress(ConnectionError):  # A refusal may have come already.
             self.write(request)
+        with contextlib.suppress(ConnectionError):
             line = self.lines.readline().decode()
             return line[:-1] if line.endswith("\n") else None
 

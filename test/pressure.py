@@ -79,9 +79,7 @@ class Trial:
 
     def idle_connections(self):
         for client in [self.connect() for _ in range(self.draw_count(25))]:
-            with contextlib.suppress(ConnectionError):  # Its refusal may have come already.
-                client.write("now")
-            assert client.read() in [ok_at(0), REFUSAL]
+            self.is_accepted(client, "now")
 
     def unfinished_requests(self):
         """This is the only load that may cost anyone a connection."""

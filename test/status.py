@@ -126,6 +126,7 @@ def many_ask_for_a_small_status_again_and_again_without_reading():
     a = Client("a")
     names = [*announce(a, 12, 200), "a"]
     crowd = [Client() for _ in range(400)]
+    crowd[-1].tell("now")  # They're all let in while there's room.
     send_mail(a, "a")
     for client in crowd:
         client.write("status\n" * 20 + "now")
