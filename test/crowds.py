@@ -1,5 +1,6 @@
 """What the scripts that fill the daemon's memory share."""
 import contextlib
+import itertools
 import multiprocessing
 import os
 import pathlib
@@ -15,6 +16,31 @@ FULL = "the daemon is short of memory or descriptors"
 
 _, max_files = resource.getrlimit(resource.RLIMIT_NOFILE)
 resource.setrlimit(resource.RLIMIT_NOFILE, (max_files, max_files))
+
+
+def ask_all(client, requests):
+    replies = []
+    for start in range(0, len(requests), 200):
+        batch = requests[start : start + 200]
+        client.write("\n".join(batch))
+        replies += [client.read() for _ in batch]
+
+    return replies
+
+
+def announce_until_full(client, prefix, width=0):
+    names = []
+    for start in itertools.count(0, 200):
+        batch = [f"{prefix}{number:0{width}}" for number in range(start, start + 200)]
+        replies = ask_all(client, [f"announce {name}" for name in batch])
+        names += [name for name, reply in zip(batch, replies) if reply == ok_at(0)]
+        if set(replies) != {ok_at(0)}:
+            assert set(replies) <= {ok_at(0), f"error full {FULL}"}, set(replies)
+            return names
+
+
+def report_lost(client, names):
+    assert set(ask_all(client, [f"lost {name}" for name in names])) <= {ok_at(0)}
 
 
 def long_text(number):

@@ -3,8 +3,8 @@
 import subprocess
 import time
 
-from crowds import FULL, detached_names, expect_only, fill_inbox, long_text, reader, receive
-from crowds import receive_all, sleepers
+from crowds import FULL, announce_until_full, ask_all, detached_names, expect_only, fill_inbox
+from crowds import long_text, reader, receive, receive_all, report_lost, sleepers
 from harness import Client, daemon, ok_at
 from programs import day, pretend
 
@@ -44,10 +44,28 @@ def the_join_that_does_not_fit_is_refused():
     assert pretend("spawn", "a", "true") == (0, "")
 
 
+def messages_that_were_read_give_their_room_back():
+    clients = []
+    for name in (f"m{number}" for number in range(20)):
+        clients.append(Client(name))
+        assert set(ask_all(clients[-1], [f"send {name} hi"] * 70_000)) == {ok_at(0)}, name
+        assert set(ask_all(clients[-1], ["receive"] * 70_000)) == {f"message {day(1)} {name} hi"}
+
+
+def names_that_have_gone_give_their_room_back():
+    tester = Client()
+    report_lost(tester, announce_until_full(tester, "c"))
+    assert pretend("announce", "x") == pretend("send", "x", "hi") == (0, "")
+    assert pretend("spawn", "a", "true") == (0, "")
+    assert len(announce_until_full(tester, "d")) >= 100_000
+
+
 for case in [
     programs_that_have_ended_let_the_clock_go,
     a_receive_prints_the_oldest_message_or_leaves_it,
     the_join_that_does_not_fit_is_refused,
+    messages_that_were_read_give_their_room_back,
+    names_that_have_gone_give_their_room_back,
 ]:
     print(case.__name__, flush=True)
     with daemon("--stopped", max_memory="64M", log=subprocess.DEVNULL):

@@ -5,20 +5,11 @@ import json
 import multiprocessing
 import subprocess
 
+from crowds import ask_all
 from harness import Client, daemon, ok_at
 
 START = "2027-01-01T00:00:00.000Z"
 NUMBERS = itertools.count()
-
-
-def ask_all(client, requests):
-    replies = []
-    for start in range(0, len(requests), 200):
-        batch = requests[start : start + 200]
-        client.write("\n".join(batch))
-        replies += [client.read() for _ in batch]
-
-    return replies
 
 
 def new_names(count, width):
