@@ -120,8 +120,13 @@ class Trial:
         expect_only()
         assert pretend("step", "2d", "--timeout", "10s") == (0, day(3))
 
+        # Everyone is served again.
+        for command in ["announce x", f"send x {long_text(0)}", "run y true", "spawn z true"]:
+            assert pretend(*command.split(" ", 2)) == (0, ""), command[:10]
 
-for seed in range(*map(int, sys.argv[1:] or [8])):
+
+# With 116, what departed names, connections and watches leave behind all adds up.
+for seed in range(*map(int, sys.argv[1:])) if sys.argv[1:] else [*range(8), 116]:
     rng = random.Random(seed)
     megabytes = rng.choice([16, 16, 24, 32])
     print(f"seed {seed}, in {megabytes} MB", flush=True)

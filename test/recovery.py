@@ -1,0 +1,84 @@
+#!/usr/bin/env python3
+"""Whatever filled the built daemon, its room is back once all but a few of those have gone.
+
+Give two numbers to try that range of seeds.
+"""
+import multiprocessing
+import random
+import subprocess
+import sys
+
+from crowds import announce_until_full, ask_all, fill_inbox, report_lost
+from harness import Client, daemon, ok_at
+
+
+def send_until_full(client, names, text):
+    """Returns how many each was sent."""
+    counts = dict.fromkeys(names, 0)
+    while True:
+        batch = [names[number % len(names)] for number in range(200)]
+        replies = ask_all(client, [f"send {name} {text}" for name in batch])
+        for name, reply in zip(batch, replies):
+            counts[name] += reply == ok_at(0)
+        if set(replies) != {ok_at(0)}:
+            return counts
+
+
+def mail_is_read(rng, tester):
+    readers = {f"r{number}": Client(f"r{number}") for number in range(rng.choice([1, 3, 50]))}
+    counts = send_until_full(tester, list(readers), "x" * rng.choice([0, 20, 300]))
+    for name, client in readers.items():
+        replies = ask_all(client, ["receive"] * (counts[name] - rng.choice([0, 1, 5])))
+        assert all(reply.startswith("message ") for reply in replies)
+        client.tell("detach")  # It stays.
+
+
+def children_are_lost(rng, tester):
+    names = announce_until_full(tester, "c", rng.choice([6, 30, 199]))
+    if rng.randrange(2):
+        rng.shuffle(names)
+
+    report_lost(tester, names[rng.choice([0, 1, 100]) :])
+
+
+def spawn_as_program(names):
+    return ask_all(Client(), [f"spawn {name}" for name in names])
+
+
+def failures_are_heard(rng, tester):
+    width, failed = rng.choice([6, 30, 199]), []
+    for start in range(0, 1_000_000, 5000):
+        names = [f"f{number:0{width}}" for number in range(start, start + 5000)]
+        with multiprocessing.get_context("fork").Pool(1) as program:
+            replies = program.apply(spawn_as_program, [names])
+
+        names = [name for name, reply in zip(names, replies) if reply == ok_at(0)]
+        assert set(ask_all(tester, [f"report {name} exited 1" for name in names])) <= {ok_at(0)}
+        failed += names
+        if len(names) < 100:
+            break
+
+    if rng.randrange(2):
+        rng.shuffle(failed)
+
+    replies = ask_all(tester, [f"wait {name}" for name in failed[rng.choice([0, 1, 100]) :]])
+    assert all(reply.endswith(" exited 1") for reply in replies)
+
+
+def room_for_mail(tester):
+    tester.tell("announce probe")
+    count = fill_inbox("probe")
+    tester.tell("lost probe")
+    return count
+
+
+for seed in range(*map(int, sys.argv[1:] or [9])):
+    rng = random.Random(seed)
+    load = [mail_is_read, children_are_lost, failures_are_heard][seed % 3]
+    with daemon("--stopped", max_memory="32M", log=subprocess.DEVNULL):
+        tester = Client()
+        before = room_for_mail(tester)
+        load(rng, tester)
+        after = room_for_mail(tester)
+        print(f"seed {seed}, {load.__name__}: room for {after} of {before}", flush=True)
+        assert after >= before * 0.85  # The rest is for connections and remembered outcomes.
