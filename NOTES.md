@@ -21,6 +21,7 @@ None.
 15. `kill` never signals any process but the one that was spawned under that name, and a `kill` that's refused signals nothing.
 16. A command that inherited its name from a program that has gone never acts for a later holder of that name.
 17. A shortage of memory never makes the daemon lose a message that it has accepted, or keep a participant whose watched process has ended.
+18. Once what filled the daemon has gone, it serves everyone again, with no restart.
 
 ## Other rules
 - All the rounds at a stop's very time are played before the clock comes to rest, and none uses up a plain `step`.

@@ -218,6 +218,10 @@ For a newcomer, a message or a connection, each open connection counts as 8 KB m
 So 64 MB holds about 150,000 short names, or 650 of the largest messages. Those who are connected
 can always sleep, wait, receive, leave, kill and report a child lost.
 
+Reading messages, hearing failures and names going all make room. An inbox or a table gives back its
+spare slots whenever half of what it held has gone. The daemon does keep about 8 KB for each
+connection and 2 KB for each watched process that it ever had at once, and uses that for later ones.
+
 If many clients stop partway through long requests, or don't read their replies, memory can still
 run out. The daemon then closes some connections, but their participants stay. A message that it
 hadn't finished writing goes back to the front of its inbox, so ignore a reply with no newline.
@@ -303,6 +307,7 @@ The proofs stop there. These are only tested:
 | That the hub hears of a killed wait before whatever came after it, and that a shutdown ends no wait | test/overtaking.py, which tries each way to kill with each thing that may come next. |
 | That a `status` is whole or refused as `full`, and harms nobody either way | test/status.py, with 64 MB filled in many ways. |
 | That a shortage of memory loses no message, keeps nobody whose process has ended, and is refused as `full` | test/full.py in 64 MB, test/pressure.py with drawn loads and limits, and src/daemon.tests for which messages are handed back. |
+| That the room comes back | test/recovery.py, with drawn ways to fill the daemon and empty it. |
 | The demo, a thousand participants, the largest messages, and running short of descriptors or memory | Scripts in test/. |
 
 A peer in another PID namespace has been tried only on the fake machine. One check is left to run

@@ -4,6 +4,7 @@ must not panic  // The hub is shared state, so a panic here would end the daemon
 
 import time
 import ./outcomes { Outcome }
+import ./peak { Peak }
 import ./processes { Lookup, OsProcess }
 import ./protocol { Reply, Request, Stamp, When, time_of }
 import ./refusal { Refusal }
@@ -57,6 +58,8 @@ pub type Hub {
   keepers: Map<Text, OsProcess> = Map(),  // the parent that reports each spawned program's end
   killers: Map<ClientId, Text> = Map(),   // the name that each unanswered `kill` is for
   waits: Waits = Waits.new(),
+  details_peak: Peak = Peak.new(),
+  keepers_peak: Peak = Peak.new(),
 }
   // Each participant has its details.
   claim every name: Text { @details.has(name) == @timeline.participants.has(name) }
@@ -1044,6 +1047,7 @@ fn Hub.report_lost(edit self, child: Str, edit effects: List<Effect>) {
   unread_count = @timeline.participants.get(child)?.inbox.size else fail Refusal.unknown_name
   @timeline.report_lost(child)
   @details.swap_remove(child)
+  @details_peak.trim_map(edit @details)
   @waits.record(child, :lost, @timeline.now)
   effects.push(:log("{child} is lost"))
   log_unread(child, unread_count, edit effects)
@@ -1097,7 +1101,9 @@ fn Hub.remove(edit self, name: Str, outcome: Outcome, edit effects: List<Effect>
   @answer_killers(name, edit effects)
   @timeline.leave(name)
   @details.swap_remove(name)
+  @details_peak.trim_map(edit @details)
   @keepers.swap_remove(name)
+  @keepers_peak.trim_map(edit @keepers)
   @waits.record(name, outcome, @timeline.now)
 }
 

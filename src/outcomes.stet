@@ -1,4 +1,5 @@
 // How each name went, how long that's remembered, and which failures nobody has heard of.
+import ./peak { Peak }
 
 const remembered_count = 10_000
 
@@ -49,6 +50,7 @@ pub type Outcomes {
   recent: Map<Text, Outcome> = Map(),
   older: Map<Text, Outcome> = Map(),
   pub readonly unheard: Map<Text, Failure> = Map(),
+  unheard_peak: Peak = Peak.new(),
 }
 
 pub fn Outcomes.new() -> Outcomes {
@@ -85,4 +87,5 @@ pub fn Outcomes.hear(edit self, name: Str) {
   }
 
   @unheard.swap_remove(name)
+  @unheard_peak.trim_map(edit @unheard)
 }

@@ -1,5 +1,6 @@
 // The pretend time, and the rules for when it moves. This module knows nothing of sockets or
 // processes, and only `advance` changes the time.
+import ./peak { Peak }
 import ./refusal { Refusal }
 
 pub type Activity =
@@ -37,7 +38,11 @@ pub data Message { sender: Text?, text: Text }
 // Where a message goes in an inbox. One that never reached its reader goes back to the front.
 pub type Place = back | front
 
-pub data Participant { activity: Activity, inbox: Deque<Message> = Deque() }
+pub data Participant {
+  activity: Activity,
+  inbox: Deque<Message> = Deque(),
+  inbox_peak: Peak = Peak.new(),
+}
 
 pub data WakeUp { at: Moment, name: Text }
 
@@ -65,6 +70,7 @@ pub type Timeline {
   pub readonly participants: Map<Text, Participant>,
   // Ties go in rounds. These were due when the present round began, and are still in that wait.
   pub readonly round: Set<Text> = Set(),
+  participants_peak: Peak = Peak.new(),
 }
   // The clock is never past a stop.
   claim if @pace.stop() is some(stop) { @now <= stop }
@@ -160,6 +166,7 @@ pub fn Timeline.report_lost(edit self, name: Str) {
   activity = @activity(name) else fail Refusal.unknown_name
   if activity is not :announced { fail Refusal.has_arrived }
   @participants.swap_remove(name)
+  @participants_peak.trim_map(edit @participants)
 }
 
 // The name may be new or announced. A child gets the messages that were sent before it joined.
@@ -179,6 +186,7 @@ pub fn Timeline.leave(edit self, name: Str) {
   claim others_unchanged(old self, self, name)
 
   @participants.swap_remove(name)
+  @participants_peak.trim_map(edit @participants)
   @round.swap_remove(name)
 }
 
@@ -258,6 +266,7 @@ pub fn Timeline.receive(edit self, name: Str, until: Moment?) -> Message? {
   if until is some(deadline) and deadline < @now { fail Refusal.past }
   edit recipient = @participants[name]
   message = recipient.inbox.pop_front()
+  recipient.inbox_peak.trim_queue(edit recipient.inbox)
   if message is none { recipient.activity = :receiving(until) }
   message
 }
