@@ -1,4 +1,5 @@
 // How each name went, how long that's remembered, and which failures nobody has heard of.
+import sha256
 import ./peak { Peak }
 
 const remembered_count = 10_000
@@ -45,10 +46,16 @@ pub fn Outcome.is_failure(self) -> Bool {
 
 pub data Failure { at: Moment, outcome: Outcome }
 
+// Stands for a name that has gone. The names themselves would lie scattered over the memory that
+// the departed had used, and keep most of that from being used again.
+type Digest = [u8; 32]
+
+fn digest(name: Str) -> Digest { sha256.sha256(name) }
+
 // The latest outcome of each name, in two generations, so that the older can be dropped whole.
 pub type Outcomes {
-  recent: Map<Text, Outcome> = Map(),
-  older: Map<Text, Outcome> = Map(),
+  recent: Map<Digest, Outcome> = Map(),
+  older: Map<Digest, Outcome> = Map(),
   pub readonly unheard: Map<Text, Failure> = Map(),
   unheard_peak: Peak = Peak.new(),
 }
@@ -62,7 +69,8 @@ pub fn Outcomes.new() -> Outcomes {
 pub fn Outcomes.get(self, name: Str) -> Outcome? {
   claim if @unheard.get(name) is some(failure) { result == failure.outcome }
 
-  @unheard.get(name)?.outcome else @recent.get(name) else @older.get(name)
+  key = digest(name)
+  @unheard.get(name)?.outcome else @recent.get(key) else @older.get(key)
 }
 
 pub fn Outcomes.record(edit self, name: Str, outcome: Outcome, at: Moment) {
@@ -75,7 +83,7 @@ pub fn Outcomes.record(edit self, name: Str, outcome: Outcome, at: Moment) {
   }
 
   if @recent.size >= remembered_count { @older = replace(edit @recent, Map()) }
-  @recent[name] = outcome
+  @recent[digest(name)] = outcome
   if outcome.is_failure() { @unheard[name] = Failure { at, outcome } }
 }
 

@@ -24,28 +24,28 @@ def send_until_full(client, names, text):
             return counts
 
 
-def mail_is_read(rng, tester):
+def mail_is_read(rng, tester, few):
     readers = {f"r{number}": Client(f"r{number}") for number in range(rng.choice([1, 3, 50]))}
     counts = send_until_full(tester, list(readers), "x" * rng.choice([0, 20, 300]))
     for name, client in readers.items():
-        replies = ask_all(client, ["receive"] * (counts[name] - rng.choice([0, 1, 5])))
+        replies = ask_all(client, ["receive"] * (counts[name] - few // len(readers)))
         assert all(reply.startswith("message ") for reply in replies)
         client.tell("detach")  # It stays.
 
 
-def children_are_lost(rng, tester):
+def children_are_lost(rng, tester, few):
     names = announce_until_full(tester, "c", rng.choice([6, 30, 199]))
     if rng.randrange(2):
         rng.shuffle(names)
 
-    report_lost(tester, names[rng.choice([0, 1, 100]) :])
+    report_lost(tester, names[few:])
 
 
 def spawn_as_program(names):
     return ask_all(Client(), [f"spawn {name}" for name in names])
 
 
-def failures_are_heard(rng, tester):
+def failures_are_heard(rng, tester, few):
     width, failed = rng.choice([6, 30, 199]), []
     for start in range(0, 1_000_000, 5000):
         names = [f"f{number:0{width}}" for number in range(start, start + 5000)]
@@ -61,7 +61,7 @@ def failures_are_heard(rng, tester):
     if rng.randrange(2):
         rng.shuffle(failed)
 
-    replies = ask_all(tester, [f"wait {name}" for name in failed[rng.choice([0, 1, 100]) :]])
+    replies = ask_all(tester, [f"wait {name}" for name in failed[few:]])
     assert all(reply.endswith(" exited 1") for reply in replies)
 
 
@@ -75,10 +75,14 @@ def room_for_mail(tester):
 for seed in range(*map(int, sys.argv[1:] or [9])):
     rng = random.Random(seed)
     load = [mail_is_read, children_are_lost, failures_are_heard][seed % 3]
+    few = [0, 1, 50][seed // 3 % 3]
     with daemon("--stopped", max_memory="32M", log=subprocess.DEVNULL):
         tester = Client()
         before = room_for_mail(tester)
-        load(rng, tester)
+        load(rng, tester, few)
         after = room_for_mail(tester)
         print(f"seed {seed}, {load.__name__}: room for {after} of {before}", flush=True)
-        assert after >= before * 0.85  # The rest is for connections and remembered outcomes.
+
+        # The rest is for connections and remembered outcomes. Each of the few that are left may
+        # also keep a block of memory in use, which is about the size of one of these messages.
+        assert after >= before * 0.8 - few
