@@ -375,18 +375,8 @@ pub fn Hub.disconnect(edit self, client: ClientId, closer: Closer) -> List<Effec
   claim keeps_waits(old self, self) and keeps_or_tells_failures(old self, self, result)
 
   var effects = List<Effect>()
-  @settling.swap_remove(client)
-  @waits.cancel_tester(client)
-  @killers.swap_remove(client)
-
-  // Whatever started the wait is running again, as a script is after its command was killed.
-  if @roles.get(client)?.name() is some(name) and @waiters.get(name) == client {
-    @waiters.swap_remove(name)
-    @waits.cancel_participant(name)
-    @timeline.cancel_wait(name)
-    @details[name].holding_since = Clock.monotonic()
-  }
-
+  @cancel_request(client)
+  spec canceled = self
   if @roles.get(client) is some(:owner(name)) {
     match closer {
       :peer => @remove(copy name, :left, edit effects)
@@ -409,7 +399,14 @@ pub fn Hub.disconnect(edit self, client: ClientId, closer: Closer) -> List<Effec
     each == client or waits_or_is_done(old self, self, effects, each)
   }
 
-  prove keeps_waits(old self, self)
+  prove keeps_waits(old self, self) by {
+    prove keeps_waits(canceled, self)
+    prove every name, _ in @waits.participants {
+      canceled.waits.participants.has(name)
+        and canceled.waits.participants.get(name) == (old @waits.participants).get(name)
+    }
+  }
+
   prove every name, waiter in old @waiters {
     if leaves_with(old self, client, closer, name) {
       waiter == client or has_departed(old self, self, effects, name)
@@ -424,6 +421,51 @@ pub fn Hub.disconnect(edit self, client: ClientId, closer: Closer) -> List<Effec
   proof waking_carries_over(old self, between, self, effects)
   proof waits_carry_over(old self, between, self)
   effects
+}
+
+// Gives up whatever a connection is waiting for, with no reply.
+fn Hub.cancel_request(edit self, client: ClientId) {
+  claim every each: ClientId {
+    owed(self, each) == if each == client { 0 } else { owed(old self, each) }
+  }
+
+  claim every name: Text {
+    if (old @waiters).get(name) == client {
+      @timeline.activity(name) == :busy
+    } else {
+      is_unchanged(old self, self, name)
+    }
+  }
+
+  claim every name: Text {
+    unread(@timeline, name) == unread(old @timeline, name)
+      and process_of(self, name) == process_of(old self, name)
+  }
+
+  claim every each: ClientId {
+    each == client
+      or (@settling.has(each) == (old @settling).has(each)
+        and @killers.get(each) == (old @killers).get(each))
+  }
+
+  claim every name, wait in @waits.participants { (old @waits.participants).get(name) == wait }
+  claim @timeline.now == old @timeline.now and @timeline.pace == old @timeline.pace
+  claim identical(@roles, old @roles) and identical(@keepers, old @keepers)
+  claim keeps_round(old self, self)
+    and keeps_waits(old self, self)
+    and keeps_failures(old self, self)
+
+  @settling.swap_remove(client)
+  @waits.cancel_tester(client)
+  @killers.swap_remove(client)
+
+  // Whatever started the wait is running again, as a script is after its command was killed.
+  if @roles.get(client)?.name() is some(name) and @waiters.get(name) == client {
+    @waiters.swap_remove(name)
+    @waits.cancel_participant(name)
+    @timeline.cancel_wait(name)
+    @details[name].holding_since = Clock.monotonic()
+  }
 }
 
 // Takes back a message that the daemon couldn't write to this connection. Call it before

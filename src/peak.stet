@@ -7,14 +7,14 @@ pub type Peak { size: Size = 0 }
 pub fn Peak.new() -> Peak { Peak {} }
 
 // Call this after each removal.
-pub fn Peak.trim_map<K: Key, V>(edit self, edit map: Map<K, V>) {
-  claim identical(map, old map)
+pub fn Peak.trim_map<K: Key + Copy, V: Copy>(edit self, edit map: Map<K, V>) {
+  claim identical(map.entry_list(), (old map).entry_list())
 
   if @has_halved(map.size) { map.shrink_to_fit() }
 }
 
-pub fn Peak.trim_queue<T>(edit self, edit queue: Deque<T>) {
-  claim identical(queue, old queue)
+pub fn Peak.trim_queue<T: Copy>(edit self, edit queue: Deque<T>) {
+  claim identical(queue.into_list(), (old queue).into_list())
 
   if @has_halved(queue.size) { queue.shrink_to_fit() }
 }
