@@ -7,6 +7,7 @@ import contextlib
 import random
 import subprocess
 import sys
+import time
 
 import crowds
 from crowds import FULL, expect_only, long_text
@@ -84,9 +85,13 @@ class Trial:
     def unfinished_requests(self):
         """This is the only load that may cost anyone a connection."""
         self.may_cut_off = True
-        for _ in range(self.draw_count(6)):
-            with contextlib.suppress(ConnectionError):
-                self.connect().socket.sendall(b"now".ljust(60000))
+        clients = [self.connect() for _ in range(self.draw_count(10))]
+        for size in [5000, 55_000]:  # They all begin while there's room, and then grow.
+            for client in clients:
+                with contextlib.suppress(ConnectionError):
+                    client.socket.sendall(b" " * size)
+
+            time.sleep(0.1)
 
     def run(self):
         loads = [
