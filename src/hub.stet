@@ -17,6 +17,8 @@ import ./waits { Waits, is_same_wait }
 
 part hub_terms
 
+const names_per_batch = 1000
+
 // Stands for one connection.
 pub type ClientId = Int
 
@@ -550,10 +552,14 @@ pub fn Hub.process_ended(edit self, process: OsProcess) -> List<Effect> {
   }
 
   var effects = List<Effect>()
-  ended = @details.filter((_, details) => details.process == process)
-  for name, _ in ended {
+  var batch = List<Text>()
+  loop {
+    invariant every each in batch {
+      process_of(self, each) == process and batch.count(other => other == each) == 1
+    }
+
     invariant every other: Text {
-      if ended.has(other) and not _rest.has(other) {
+      if process_of(old self, other) == process and process_of(self, other) != process {
         is_seen_off(old self, self, effects, other)
           and keeps_messages(old self, self, other)
           and if (old @keepers).get(other) == process and not is_killed(old self, other) {
@@ -571,7 +577,9 @@ pub fn Hub.process_ended(edit self, process: OsProcess) -> List<Effect> {
     invariant every each in @watched { (old @watched).has(each) or effects.has(:watch(each)) }
     invariant every each: ClientId { balance(self, effects, each) == owed(old self, each) }
 
-    @see_off(name, process, edit effects)
+    if batch.is_empty() { batch = @some_names_in(process) }
+    if batch.is_empty() { break }
+    @see_off(batch.remove(0), process, edit effects)
   }
 
   @watched.swap_remove(process)
@@ -588,6 +596,31 @@ pub fn Hub.process_ended(edit self, process: OsProcess) -> List<Effect> {
   proof turn_carries_over(old self, between, self)
   proof waits_carry_over(old self, between, self)
   effects
+}
+
+// A process may have so many names that there's no room to copy them all.
+fn Hub.some_names_in(self, process: OsProcess) -> List<Text> {
+  claim every name in result {
+    process_of(self, name) == process and result.count(other => other == name) == 1
+  }
+
+  claim if result.is_empty() {
+    every name: Text { process_of(self, name) != process }
+  }
+
+  var names = List<Text>()
+  for name, details in @details {
+    invariant every each in names {
+      process_of(self, each) == process
+        and not _rest.has(each)
+        and names.count(other => other == each) == 1
+    }
+
+    if details.process == process { names.push(name) }
+    if names.size == names_per_batch { break }
+  }
+
+  names
 }
 
 // Deals with a name whose process has ended. Only a spawned program's keeper knows how it did, so

@@ -1,5 +1,7 @@
 #!/usr/bin/env python3
 """The built daemon in 64 MB, during and after some ways of filling that."""
+import pathlib
+import re
 import subprocess
 import time
 
@@ -9,7 +11,7 @@ from harness import Client, daemon, ok_at
 from programs import day, pretend
 
 
-def programs_that_have_ended_let_the_clock_go():
+def programs_that_have_ended_let_the_clock_go(_):
     with reader():
         fill_inbox("reader")
         with sleepers(1300, pause=0.003) as complaints:
@@ -19,7 +21,7 @@ def programs_that_have_ended_let_the_clock_go():
     assert pretend("step", "2d", "--timeout", "2s") == (0, day(3))
 
 
-def a_receive_prints_the_oldest_message_or_leaves_it():
+def a_receive_prints_the_oldest_message_or_leaves_it(_):
     with reader():
         count = fill_inbox("reader")
         with sleepers(800, pause=0.003):
@@ -34,17 +36,21 @@ def a_receive_prints_the_oldest_message_or_leaves_it():
         assert texts == [long_text(number) for number in range(count)]
 
 
-def the_join_that_does_not_fit_is_refused():
+def the_join_that_does_not_fit_is_refused(server):
     early = Client("early")
     with detached_names(1_000_000) as (count, reply):
         assert count >= 100_000 and reply == f"error full {FULL}", (count, reply)
         assert early.ask("now") == ok_at(0)
 
     expect_only("early")
+
+    # In a container, going past the limit even for a moment would end the daemon.
+    status = pathlib.Path(f"/proc/{server.pid}/status").read_text()
+    assert int(re.search(r"VmHWM:\s*(\d+) kB", status)[1]) < 60 << 10
     assert pretend("spawn", "a", "true") == (0, "")
 
 
-def messages_that_were_read_give_their_room_back():
+def messages_that_were_read_give_their_room_back(_):
     clients = []
     for name in (f"m{number}" for number in range(20)):
         clients.append(Client(name))
@@ -52,7 +58,7 @@ def messages_that_were_read_give_their_room_back():
         assert set(ask_all(clients[-1], ["receive"] * 70_000)) == {f"message {day(1)} {name} hi"}
 
 
-def names_that_have_gone_give_their_room_back():
+def names_that_have_gone_give_their_room_back(_):
     tester = Client()
     report_lost(tester, announce_until_full(tester, "c"))
     assert pretend("announce", "x") == pretend("send", "x", "hi") == (0, "")
@@ -68,5 +74,5 @@ for case in [
     names_that_have_gone_give_their_room_back,
 ]:
     print(case.__name__, flush=True)
-    with daemon("--stopped", max_memory="64M", log=subprocess.DEVNULL):
-        case()
+    with daemon("--stopped", max_memory="64M", log=subprocess.DEVNULL) as server:
+        case(server)
