@@ -1,5 +1,6 @@
 #!/usr/bin/env python3
-"""The built daemon in 64 MB, during and after some ways of filling that."""
+"""The built daemon, during and after some ways of filling its memory."""
+import contextlib
 import pathlib
 import re
 import subprocess
@@ -76,3 +77,26 @@ for case in [
     print(case.__name__, flush=True)
     with daemon("--stopped", max_memory="64M", log=subprocess.DEVNULL) as server:
         case(server)
+
+
+def there_is_a_watcher_for_each_10_kb():
+    tester, most = Client(), 16 * 1024 // 10
+    with contextlib.ExitStack() as children:
+        for number in range(most + 1):
+            child = children.enter_context(subprocess.Popen(["sleep", "100"]))
+            children.callback(child.kill)
+            tester.tell(f"announce c{number}")
+            if number < most:
+                tester.tell(watch := f"watch c{number} {child.pid}")
+
+        assert tester.ask(f"watch c{most} {child.pid}") == f"error full {FULL}"
+        assert tester.ask(watch) == ok_at(0)  # That one takes no new watcher.
+        assert pretend("run", "a", "true") == pretend("spawn", "a", "true") == (1, "")
+
+    expect_only(f"c{most}")
+    assert pretend("run", "a", "true") == pretend("spawn", "b", "true") == (0, "")
+
+
+print(there_is_a_watcher_for_each_10_kb.__name__, flush=True)
+with daemon("--stopped", max_memory="16M", log=subprocess.DEVNULL):
+    there_is_a_watcher_for_each_10_kb()
