@@ -63,7 +63,7 @@ None.
 - README.md gives the shares of the memory limit at which things are refused as `full`. A name that isn't present counts 64 bytes for each that is, so an announced child may join when a newcomer can't. A `send` counts 48 bytes more for each message that its recipient hasn't read, so that the inbox has room to grow. A `spawn` counts 64 bytes for each unheard failure and each spawned program.
 - A connection that's refused for want of memory has 500 ms to send its request, or none if 84% is in use. Its write may then fail, but `error full` is there to be read.
 - A `status` is reckoned to need 256 bytes for each participant, plus its name twice, and its announcer's and the one that it waits for once. An unheard failure counts as 256 bytes and its name. It's refused if that would take the daemon past 80% of its memory limit. One that needs over 5% of the limit also has to fit in the 70% that names and messages may fill. It takes up that room until it's been read.
-- When memory runs out, the daemon may have to close a connection. If that one had joined, the daemon logs it, and the participant stays until its process ends. It can come back with `as`. If the daemon can't see its process, it stays until someone sends `as` and `leave` for it. A message that the connection hadn't been sent in full goes back to the front of its inbox.
+- When memory runs out, the daemon may have to close a connection. If that one had joined, the daemon logs it, and the participant stays until its process ends. It can come back with `as`. If the daemon can't see its process, it stays until someone sends `as` and `leave` for it. A message that the connection hadn't been sent in full goes back to the front of its inbox, even if the participant has read on through another connection.
 - A command waits up to 5 s for the daemon to start listening. One whose `--timeout` has run out waits up to 5 s more for the status, and so does a `step` or `settle` that has a failure to show. A `wait` that turns out to have been answered in that time prints its outcome after all.
 - Only the daemon's user can connect. The socket's file stays after the daemon ends, and the next daemon replaces it. Nothing else is saved.
 - Once the daemon has noticed SIGTERM or SIGINT, it answers no more valid requests, so no sleeper is told that it woke. Its connections close. What a program does in the moment before it notices still counts, so to end a test cleanly, wait for the daemon to exit before killing the programs.

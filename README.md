@@ -31,7 +31,8 @@ month before a slow one has joined. Start with `--stopped` to leave time for tha
 
 `PRETEND_CLOCK` is the socket's path. Make it absolute if your programs change folder.
 `PRETEND_NAME` is the participant that a command speaks for, and `run` and `spawn` set it. WHEN is a
-length (`90s`, `1d12h`), a date (`2027-01-31`, at midnight UTC) or a time in RFC 3339.
+length (`90s`, `1d12h`), a date (`2027-01-31`, at midnight UTC) or a time in RFC 3339. A day is 24
+hours, and `1y` is 365 days, even in a leap year.
 
 | Command | What it does |
 |-|-|
@@ -59,6 +60,9 @@ give up. The exit code is 1 if the daemon refuses or can't be reached, 2 for a b
 `receive`, `wait`, `step` or `settle` runs out of time, and 4 if a program didn't end well (see
 below). `run` exits as its program does.
 
+Each `stop`, `step` or `resume` replaces the one before. So **a `step` that another tester cuts short
+still succeeds,** and prints the time at which the clock came to rest.
+
 A participant is *busy*, and holds the clock, whenever it isn't in `sleep`, `receive` or `wait`. So
 a parent that waits for a sleeping child in any other way, as by the shell's `wait`, waits for ever.
 Use `pretend wait`. A thread or a background job that uses the clock needs a name of its own.
@@ -76,7 +80,8 @@ if `announce` would be refused, nothing starts. The program runs as under `run`,
 It shares the caller's output, so `$(pretend spawn …)` lasts as long as the program does.
 
 **A crash is noticed only under `spawn`.** A program that's under `run`, or that joined by itself,
-has simply `left`, however it ended.
+has simply `left`, however it ended. **A spawned program's failure after `leave` is never heard**
+either, since it has `left` by then. So don't call `leave` from a script's exit trap.
 
 | Outcome | When | `wait` exits with | Is it a failure? |
 |-|-|-|-|
@@ -214,9 +219,10 @@ which is about 1,600 and 6,500 in 64 MB. Past those, and as memory fills, it ref
 | 82% | A new connection, and so any command |
 | 87%, less 2 MB | A request of over 4 KB |
 
-For a newcomer, a message or a connection, each open connection counts as 8 KB more than it's using.
-So 64 MB holds about 150,000 short names, or 650 of the largest messages. Those who are connected
-can always sleep, wait, receive, leave, kill and report a child lost.
+For the 70%, 75% and 82%, each open connection counts as 8 KB more than it's using, and tables and
+inboxes need room to grow. So 64 MB holds 120,000 to 150,000 short names, or about 650 of the
+largest messages. Those who are connected are never refused a `sleep`, `wait`, `receive`, `leave`,
+`kill` or `lost` for want of memory.
 
 Reading messages, hearing failures and names going all make room. An inbox or a table gives back its
 spare slots whenever half of what it held has gone. The daemon does keep about 8 KB for each
@@ -306,7 +312,7 @@ The proofs stop there. These are only tested:
 | Finding a process and noticing its end, `run`, and a shutdown's races | src/processes.tests on a fake machine, and scripts in test/ with real processes. |
 | That the hub hears of a killed wait before whatever came after it, and that a shutdown ends no wait | test/overtaking.py, which tries each way to kill with each thing that may come next. |
 | That a `status` is whole or refused as `full`, and harms nobody either way | test/status.py, with 64 MB filled in many ways. |
-| That a shortage of memory loses no message, keeps nobody whose process has ended, and is refused as `full` | test/full.py in 64 MB, test/pressure.py with drawn loads and limits, and src/daemon.tests for which messages are handed back. |
+| That a shortage of memory loses no message, keeps nobody whose process has ended, and is refused as `full` | test/full.py, and test/pressure.py with drawn loads and limits. Those seldom get a reader cut off, so src/daemon.tests checks which messages are handed back. |
 | That the room comes back | test/recovery.py, with drawn ways to fill the daemon and empty it. |
 | The demo, a thousand participants, the largest messages, and running short of descriptors or memory | Scripts in test/. |
 
