@@ -148,7 +148,8 @@ def the_program_is_running_and_holds_the_clock_when_spawn_returns(_):
 def the_program_runs_as_under_run_but_with_no_input(_):
     script = """
         cat; echo "$PRETEND_NAME" "$@" | od -c; echo error >&2; echo third >&3
-        umask; ulimit -n; ls /proc/$$/fd; env | grep -v ^_= | sort
+        umask; ulimit -n; ls /proc/$$/fd
+        env | grep -v ^_= | sed '/^PRETEND_AS=a /s/[0-9][0-9]*$/STAMP/' | sort
         exec grep '^Sig[BI]' /proc/self/status"""
 
     def output(verb, redirection):
