@@ -60,8 +60,8 @@ give up. The exit code is 1 if the daemon refuses or can't be reached, 2 for a b
 `receive`, `wait`, `step` or `settle` runs out of time, and 4 if a program didn't end well (see
 below). `run` exits as its program does.
 
-Each `stop`, `step` or `resume` replaces the one before. So **a `step` that another tester cuts short
-still succeeds,** and prints the time at which the clock came to rest.
+Each `stop`, `step` or `resume` replaces the one before. So **a `step` that another tester cuts
+short still succeeds,** and prints the time at which the clock came to rest.
 
 A participant is *busy*, and holds the clock, whenever it isn't in `sleep`, `receive` or `wait`. So
 a parent that waits for a sleeping child in any other way, as by the shell's `wait`, waits for ever.
@@ -80,8 +80,8 @@ if `announce` would be refused, nothing starts. The program runs as under `run`,
 It shares the caller's output, so `$(pretend spawn …)` lasts as long as the program does.
 
 **A crash is noticed only under `spawn`.** A program that's under `run`, or that joined by itself,
-has simply `left`, however it ended. **A spawned program's failure after `leave` is never heard**
-either, since it has `left` by then. So don't call `leave` from a script's exit trap.
+has simply `left`, however it ended. **A spawned program's failure after `leave` is never
+heard** either, since it has `left` by then. So don't call `leave` from a script's exit trap.
 
 | Outcome | When | `wait` exits with | Is it a failure? |
 |-|-|-|-|
@@ -235,8 +235,8 @@ hadn't finished writing goes back to the front of its inbox, so ignore a reply w
 ## What's proved
 
 The proofs cover the hub, src/hub.stet, and the timeline and the waits inside it. The hub takes each
-request, hang-up, process exit and unwritten message, and says which replies to send. The rules below hold for any
-order of those, with two gaps:
+request, hang-up, process exit and unwritten message, and says which replies to send. The rules
+below hold for any order of those, with two gaps:
 
 - The hub takes the word of a plain `as NAME` for which participant it speaks for. So a process that
   sends one can sleep or receive for a program that's still working, and the time may then move.
