@@ -132,6 +132,17 @@ test "a helper doesn't outlast its participant, even if the name is used again" 
   })
 }
 
+test "an `as` with a stamp is only for the holder that gave that stamp" with scenarios {
+  with_daemon(() => {
+    var a = joined("a 7")
+    expect connect().ask("as a 7") == ok_at(0) and connect().ask("as a") == ok_at(0)
+    expect connect().ask("as a 8") == "error unknown_name nobody has that name"
+    expect connect().ask("as a 9223372036854775808") == "error bad_request that isn't a request"
+    expect a.ask("leave") == ok_at(0) and a.ask("join a") == ok_at(0)
+    expect connect().ask("as a 7") == "error unknown_name nobody has that name"
+  })
+}
+
 test "a connection can't swap its participant for another" with scenarios {
   with_daemon(() => {
     var a = joined("a"), b = joined("b"), helper = helper_of("a")

@@ -78,6 +78,23 @@ test "so does one that means something to the command line or the listener" with
   expect_to_arrive(each("", "-", "--", "-h", "--help", "--json", "help", "HTTP/1.1", "HTTP/2"))
 }
 
+test "a year is 365 days, even in a leap year" with scenarios {
+  with_daemon(() => {
+    expect run_command("step 2028-01-01") == printed("2028-01-01T00:00:00.000Z")
+    expect run_command("step 1y") == printed("2028-12-31T00:00:00.000Z")
+  })
+}
+
+test "a step that another tester cuts short still succeeds" with scenarios {
+  with_daemon(() => {
+    expect run_command("announce k") == CommandResult {}
+    step = start_command("step 30d")
+    expect step.wait_for_exit(1s) is none and run_command("status").stdout.contains("stops at")
+    expect run_command("stop") == CommandResult {} and run_command("lost k") == CommandResult {}
+    expect step.wait_for_exit(1s) == 0 and step.stdout() == "2027-01-01T00:00:00.000Z\n"
+  })
+}
+
 test "a step that takes too long says who holds the clock" with scenarios {
   with_daemon(() => {
     expect run_command("announce child") == CommandResult {}
@@ -137,6 +154,17 @@ test "a refusal exits with 1, and a bad argument with 2" with scenarios {
     expect run_command("announce a/b") == failed(2, Refusal.bad_name.explanation)
     expect run_command("send a").exit_code == 2 and run_command("send a two words").exit_code == 2
     expect run_command("serve --start 1h").exit_code == 2
+  })
+}
+
+test "run and spawn each need a program" with scenarios {
+  verb = each("run", "spawn")
+  with_daemon(() => {
+    for command in ["{verb} a", "{verb} a --"] {
+      expect run_command(command) == failed(2, "{verb} needs a program after the name")
+    }
+
+    expect run_command("status") == printed("2027-01-01T00:00:00.000Z, stopped")
   })
 }
 

@@ -53,3 +53,26 @@ expect "$(cat woke)" 2027-01-02T00:00:00.000Z
 pretend stop
 expect "$(pretend run e sh -c 'timeout 0.3 pretend sleep 1d; pretend resume; pretend sleep 1h; pretend now')" \
   2027-01-02T01:00:00.000Z
+
+# A script with no #! line isn't handed to a shell.
+echo 'echo hi' > plain
+chmod +x plain
+expect "$(exit_code pretend run a ./plain)" 126
+expect "$(pretend wait a)" left
+expect "$(exit_code pretend spawn b ./plain)" 0
+expect "$(exit_code pretend wait b)" "exited 126
+4"
+
+# A receive that can't print exits with 101, and its message is used up.
+script='pretend send a hi; pretend receive > /dev/full; echo $?; pretend receive 0s; echo $?'
+expect "$(pretend run a sh -c "$script" 2> err)" "101
+3"
+
+# Commands that speak for nobody work even with the name of a program that has gone.
+holder=$(pretend run a printenv PRETEND_AS)
+pretend announce k
+export PRETEND_NAME=a PRETEND_AS="$holder"
+for command in status stop resume "watch k $$" "lost k" "run b true"; do
+  pretend $command > /dev/null
+done
+expect "$(exit_code pretend spawn c true)" 1
