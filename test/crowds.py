@@ -1,21 +1,19 @@
 """What the scripts that fill the daemon's memory share."""
 import contextlib
-import itertools
 import multiprocessing
 import os
 import pathlib
-import resource
 import signal
 import subprocess
+import sys
 import time
 
 from harness import Client, ok_at
-from programs import pretend
+from programs import busy_program, day, pretend, running
 
-FULL = "the daemon is short of memory or descriptors"
-
-_, max_files = resource.getrlimit(resource.RLIMIT_NOFILE)
-resource.setrlimit(resource.RLIMIT_NOFILE, (max_files, max_files))
+# What a connection is told, and what a command then prints.
+FULL = "error full the daemon is short of memory or descriptors"
+FULL_COMPLAINT = "pretend: the daemon is short of memory or descriptors"
 
 
 def ask_all(client, requests):
@@ -28,15 +26,37 @@ def ask_all(client, requests):
     return replies
 
 
-def announce_until_full(client, prefix, width=0):
+def accepted(names, replies):
+    """Returns the names whose requests were accepted. The others have to be refused as full."""
+    assert set(replies) <= {ok_at(0), FULL}, set(replies)
+    return [name for name, reply in zip(names, replies) if reply == ok_at(0)]
+
+
+def announce(client, width, most=sys.maxsize, first=0, prefix=""):
+    """Announces names with that many digits, until the daemon is full at most. Returns them."""
     names = []
-    for start in itertools.count(0, 200):
-        batch = [f"{prefix}{number:0{width}}" for number in range(start, start + 200)]
+    for start in range(first, first + most, 500):
+        numbers = range(start, min(start + 500, first + most))
+        batch = [f"{prefix}{number:0{width}}" for number in numbers]
         replies = ask_all(client, [f"announce {name}" for name in batch])
-        names += [name for name, reply in zip(batch, replies) if reply == ok_at(0)]
-        if set(replies) != {ok_at(0)}:
-            assert set(replies) <= {ok_at(0), f"error full {FULL}"}, set(replies)
-            return names
+        names += accepted(batch, replies)
+        if replies[-1] == FULL:
+            break
+
+    return names
+
+
+def ask_to_spawn(names):
+    return ask_all(Client(), [f"spawn {name}" for name in names])
+
+
+def spawn_and_fail(keeper, names, outcome):
+    """Has one child spawn them all, and reports how it ended. Returns those that were accepted."""
+    with multiprocessing.get_context("fork").Pool(1) as child:
+        names = accepted(names, child.apply(ask_to_spawn, [names]))
+
+    assert set(ask_all(keeper, [f"report {name} {outcome}" for name in names])) <= {ok_at(0)}
+    return names
 
 
 def report_lost(client, names):
@@ -47,49 +67,34 @@ def long_text(number):
     return f"{number} {'x' * 60000}"
 
 
-def fill_inbox(name):
-    """Sends long messages, numbered from 0, until one is refused. Returns how many went."""
-    with contextlib.closing(Client()) as sender:
-        count = 0
-        while (reply := sender.ask(f"send {name} {long_text(count)}")) == ok_at(0):
-            count += 1
+def send_mail(sender, to, most):
+    """Sends long messages, numbered from 0, until the daemon is full at most. Returns how many."""
+    for number in range(most):
+        reply = sender.ask(f"send {to} {long_text(number)}")
+        if reply != ok_at(0):
+            assert reply == FULL, reply
+            return number
 
-    assert reply == f"error full {FULL}", reply
+    return most
+
+
+def fill_inbox(sender, to):
+    count = send_mail(sender, to, 2000)
+    assert count < 2000, "the daemon is far past its limit"
     return count
 
 
-@contextlib.contextmanager
-def running(commands, pause=0):
-    """Starts them, and kills them afterward. Gives a function that returns their complaints."""
-    processes = []
-    with open("errors", "w") as errors:
-        try:
-            for command in commands:
-                processes.append(subprocess.Popen(command, stderr=errors))
-                time.sleep(pause)
-
-            yield lambda: set(pathlib.Path("errors").read_text().splitlines())
-        finally:
-            for process in processes:
-                process.kill()
-            for process in processes:
-                process.wait()
+def read_mail(reader, sender_name, count):
+    for number in range(count):
+        assert reader.ask("receive") == f"message {day(1)} {sender_name} {long_text(number)}"
 
 
 @contextlib.contextmanager
-def reader():
-    command = ["pretend", "run", "reader", "sh", "-c", "echo; exec cat"]
-    with subprocess.Popen(command, stdin=subprocess.PIPE, stdout=subprocess.PIPE) as process:
-        assert process.stdout.readline()
-        try:
-            yield
-        finally:
-            process.kill()
-
-
 def sleepers(count, pause=0):
-    commands = (["pretend", "run", f"p{n}", "pretend", "sleep", "1d"] for n in range(count))
-    return running(commands, pause)
+    """Runs programs that each try to sleep. Gives a function that returns their complaints."""
+    commands = [["pretend", "run", f"p{n}", "pretend", "sleep", "1d"] for n in range(count)]
+    with open("errors", "w") as errors, running(commands, pause, stderr=errors):
+        yield lambda: set(pathlib.Path("errors").read_text().splitlines())
 
 
 @contextlib.contextmanager

@@ -6,14 +6,14 @@ import subprocess
 import time
 
 from harness import PROGRAM, Client, daemon, ok_at
+from programs import idle_processes
 
 MAX_FILES = 128
 
 
 def children_hold_the_clock_until_they_end_though_too_many_to_watch():
     parent, tester = Client("parent"), Client()
-    children = [subprocess.Popen(["sleep", "120"]) for _ in range(MAX_FILES + 20)]
-    try:
+    with idle_processes(MAX_FILES + 20) as children:
         for number, child in enumerate(children):
             parent.tell(f"announce child{number}")
             parent.tell(f"watch child{number} {child.pid}")
@@ -21,10 +21,6 @@ def children_hold_the_clock_until_they_end_though_too_many_to_watch():
         parent.write("sleep 1h")
         time.sleep(0.6)
         assert sum(name != "parent" for name in tester.status()["held_by"]) == len(children)
-    finally:
-        for child in children:
-            child.kill()
-            child.wait()
 
     parent.socket.settimeout(30)
     assert parent.read() == ok_at(1)
@@ -67,8 +63,7 @@ def a_kill_that_has_no_descriptor_is_refused_and_does_nothing():
     tester = Client()
     subprocess.run([PROGRAM, "spawn", "kid", "sleep", "60"], check=True)
     before = tester.status()["participants"][0]["pid"]
-    children = [subprocess.Popen(["sleep", "120"]) for _ in range(MAX_FILES)]
-    try:
+    with idle_processes(MAX_FILES) as children:
         for number, child in enumerate(children):
             tester.tell(f"announce z{number}")
             tester.tell(f"watch z{number} {child.pid}")
@@ -76,10 +71,6 @@ def a_kill_that_has_no_descriptor_is_refused_and_does_nothing():
         time.sleep(0.6)
         assert tester.ask("kill kid").startswith("error cannot_signal ")
         assert tester.status()["participants"][0]["pid"] == before
-    finally:
-        for child in children:
-            child.kill()
-            child.wait()
 
     assert all(tester.ask(f"wait z{number}").endswith(" lost") for number in range(MAX_FILES))
     assert tester.ask("kill kid") == ok_at(0)

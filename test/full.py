@@ -1,30 +1,29 @@
 #!/usr/bin/env python3
 """The built daemon, during and after some ways of filling its memory."""
-import contextlib
 import pathlib
 import re
 import subprocess
 import time
 
-from crowds import FULL, announce_until_full, ask_all, detached_names, expect_only, fill_inbox
-from crowds import long_text, reader, receive, receive_all, report_lost, sleepers
+from crowds import FULL, FULL_COMPLAINT, announce, ask_all, detached_names, expect_only, fill_inbox
+from crowds import long_text, receive, receive_all, report_lost, sleepers
 from harness import Client, daemon, ok_at
-from programs import day, pretend
+from programs import busy_program, day, idle_processes, pretend
 
 
 def programs_that_have_ended_let_the_clock_go(_):
-    with reader():
-        fill_inbox("reader")
+    with busy_program("reader"):
+        fill_inbox(Client(), "reader")
         with sleepers(1300, pause=0.003) as complaints:
-            assert complaints() == {f"pretend: {FULL}"}, complaints()
+            assert complaints() == {FULL_COMPLAINT}, complaints()
 
     expect_only()
     assert pretend("step", "2d", "--timeout", "2s") == (0, day(3))
 
 
 def a_receive_prints_the_oldest_message_or_leaves_it(_):
-    with reader():
-        count = fill_inbox("reader")
+    with busy_program("reader"):
+        count = fill_inbox(Client(), "reader")
         with sleepers(800, pause=0.003):
             tries = [receive() for _ in range(5)]
 
@@ -40,7 +39,7 @@ def a_receive_prints_the_oldest_message_or_leaves_it(_):
 def the_join_that_does_not_fit_is_refused(server):
     early = Client("early")
     with detached_names(1_000_000) as (count, reply):
-        assert count >= 100_000 and reply == f"error full {FULL}", (count, reply)
+        assert count >= 100_000 and reply == FULL, (count, reply)
         assert early.ask("now") == ok_at(0)
 
     expect_only("early")
@@ -61,10 +60,10 @@ def messages_that_were_read_give_their_room_back(_):
 
 def names_that_have_gone_give_their_room_back(_):
     tester = Client()
-    report_lost(tester, announce_until_full(tester, "c"))
+    report_lost(tester, announce(tester, 1, prefix="c"))
     assert pretend("announce", "x") == pretend("send", "x", "hi") == (0, "")
     assert pretend("spawn", "a", "true") == (0, "")
-    assert len(announce_until_full(tester, "d")) >= 100_000
+    assert len(announce(tester, 1, prefix="d")) >= 100_000
 
 
 for case in [
@@ -81,15 +80,13 @@ for case in [
 
 def there_is_a_watcher_for_each_10_kb():
     tester, most = Client(), 16 * 1024 // 10
-    with contextlib.ExitStack() as children:
-        for number in range(most + 1):
-            child = children.enter_context(subprocess.Popen(["sleep", "100"]))
-            children.callback(child.kill)
+    with idle_processes(most + 1) as children:
+        for number, child in enumerate(children):
             tester.tell(f"announce c{number}")
             if number < most:
                 tester.tell(watch := f"watch c{number} {child.pid}")
 
-        assert tester.ask(f"watch c{most} {child.pid}") == f"error full {FULL}"
+        assert tester.ask(f"watch c{most} {child.pid}") == FULL
         assert tester.ask(watch) == ok_at(0)  # That one takes no new watcher.
         assert pretend("run", "a", "true") == pretend("spawn", "a", "true") == (1, "")
 

@@ -12,6 +12,9 @@ PROGRAM = os.environ["PROGRAM"]
 os.environ["PRETEND_CLOCK"] = "clock.sock"
 os.environ.pop("PRETEND_NAME", None)
 
+_, hard_file_limit = resource.getrlimit(resource.RLIMIT_NOFILE)
+resource.setrlimit(resource.RLIMIT_NOFILE, (hard_file_limit, hard_file_limit))
+
 
 @contextlib.contextmanager
 def daemon(*options, max_files=None, max_memory=None, is_stopped_by_test=False, log=None):

@@ -1,13 +1,9 @@
 #!/usr/bin/env python3
 """Many participants, and the largest messages, through the built daemon."""
-import resource
 import subprocess
 import time
 
 from harness import PROGRAM, Client, daemon, ok_at
-
-_, max_files = resource.getrlimit(resource.RLIMIT_NOFILE)
-resource.setrlimit(resource.RLIMIT_NOFILE, (max_files, max_files))
 
 
 def a_thousand_sleepers_take_turns_for_thirty_days():

@@ -2,28 +2,20 @@
 """The built daemon, with too little memory for the messages that it's sent."""
 import time
 
+from crowds import FULL, ask_all, fill_inbox, long_text, read_mail
 from harness import Client, daemon, ok_at
-
-
-def text(number):
-    return f"{number} ".ljust(60000, "x")
 
 
 def a_sender_is_refused_and_nothing_is_lost():
     sender, reader = Client("sender"), Client("reader")
-    sent = 0
-    while (reply := sender.ask(f"send reader {text(sent)}")) == ok_at(0):
-        sent += 1
-        assert sent < 2000, "the daemon is far past its limit"
+    sent = fill_inbox(sender, "reader")
 
-    # The sender is refused, and keeps its place.
-    assert reply.startswith("error full ") and sent > 100, (reply, sent)
+    # The sender has been refused, and keeps its place.
+    assert sent > 100, sent
     assert sender.status()["held_by"] == ["reader", "sender"]
 
     # All that was accepted is there, and reading it makes room.
-    for number in range(sent):
-        assert reader.ask("receive") == f"message 2027-01-01T00:00:00.000Z sender {text(number)}"
-
+    read_mail(reader, "sender", sent)
     sender.tell("send reader last")
     assert reader.ask("receive") == "message 2027-01-01T00:00:00.000Z sender last"
 
@@ -32,10 +24,9 @@ def a_flood_of_short_messages_is_refused_and_the_daemon_carries_on(size):
     sender, reader = Client("sender"), Client("reader")
     replies = [ok_at(0)]
     while replies[-1] == ok_at(0):
-        sender.write("\n".join([f"send reader {'x' * size}"] * 500))
-        replies = [sender.read() for _ in range(500)]
+        replies = ask_all(sender, [f"send reader {'x' * size}"] * 500)
 
-    assert replies[-1].startswith("error full "), replies[-1]
+    assert replies[-1] == FULL, replies[-1]
     assert Client().status()["held_by"] == ["reader", "sender"]
     assert reader.ask("receive") == f"message 2027-01-01T00:00:00.000Z sender {'x' * size}"
     sender.tell("leave")
@@ -44,12 +35,11 @@ def a_flood_of_short_messages_is_refused_and_the_daemon_carries_on(size):
 def those_whose_connections_are_closed_for_room_go_on_holding_the_clock():
     sender, reader = Client("sender"), Client("reader")
     crowd = {f"p{number:03}": Client(f"p{number:03}") for number in range(200)}
-    while sender.ask(f"send reader {text(0)}") == ok_at(0):
-        pass
+    fill_inbox(sender, "reader")
 
     # Each is partway through a long request, and there's no room for them all.
     for client in crowd.values():
-        client.socket.sendall(f"send reader {text(0)}".encode())
+        client.socket.sendall(f"send reader {long_text(0)}".encode())
 
     def is_answered(client):
         try:

@@ -2,10 +2,9 @@
 """The built daemon, with more outcomes and failures than it has memory for."""
 import itertools
 import json
-import multiprocessing
 import subprocess
 
-from crowds import ask_all
+from crowds import FULL, ask_all, spawn_and_fail
 from harness import Client, daemon, ok_at
 
 START = "2027-01-01T00:00:00.000Z"
@@ -27,7 +26,7 @@ def old_outcomes_make_way_for_the_latest():
 
 def children_that_fill_the_memory_are_all_lost_at_once():
     tester, names = Client(), new_names(100_000, 200)
-    assert ask_all(tester, [f"announce {name}" for name in names])[-1].startswith("error full ")
+    assert ask_all(tester, [f"announce {name}" for name in names])[-1] == FULL
     first = Client()
     first.write(f"wait {names[0]}")
     with subprocess.Popen(["cat"], stdin=subprocess.PIPE) as launcher:
@@ -36,26 +35,12 @@ def children_that_fill_the_memory_are_all_lost_at_once():
     assert first.read() == f"ended {START} lost" and tester.ask("settle") == ok_at(0)
 
 
-def spawn_all(names):
-    """Returns those that were accepted, for a program that has ended and has this as its keeper."""
-    with multiprocessing.get_context("fork").Pool(1) as program:
-        replies = program.apply(ask_as_program, [names])
-
-    assert all(reply == ok_at(0) or reply.startswith("error full ") for reply in replies)
-    return [name for name, reply in zip(names, replies) if reply == ok_at(0)]
-
-
-def ask_as_program(names):
-    return ask_all(Client(), [f"spawn {name}" for name in names])
-
-
 def failures_fill_the_memory_and_none_is_forgotten(width):
     tester, failed = Client(), []
-    while names := spawn_all(new_names(500 + len(failed) // 16, width)):
-        assert set(ask_all(tester, [f"report {name} killed 11" for name in names])) == {ok_at(0)}
+    while names := spawn_and_fail(tester, new_names(500 + len(failed) // 16, width), "killed 11"):
         failed += names
         reply = tester.ask("status")
-        if not reply.startswith("error full ") or len(failed) < 10_000:
+        if reply != FULL or len(failed) < 10_000:
             status = json.loads(reply.split(" ", 2)[2])
             assert [each["name"] for each in status["failures"]] == failed
 

@@ -6,9 +6,9 @@ Each case kills a's wait or the daemon in one way, and then has b act in one way
 import contextlib
 import itertools
 import signal
-import subprocess
 
-from harness import PROGRAM, Client, daemon, is_listening, ok_at, paused, wait_until
+from harness import Client, daemon, is_listening, ok_at, paused, wait_until
+from programs import busy_program
 
 
 class Participant:
@@ -16,9 +16,7 @@ class Participant:
 
     def __init__(self, name, has_process, cleanups):
         if has_process:
-            command = [PROGRAM, "run", name, "sh", "-c", "echo; exec cat"]
-            self.process = subprocess.Popen(command, stdin=subprocess.PIPE, stdout=subprocess.PIPE)
-            cleanups.enter_context(self.process).stdout.readline()
+            self.process = cleanups.enter_context(busy_program(name))
         else:
             self.owner = Client(name)
         self.helper = Client()

@@ -10,11 +10,9 @@ import sys
 import time
 
 import crowds
-from crowds import FULL, expect_only, long_text
+from crowds import FULL, FULL_COMPLAINT, expect_only, long_text
 from harness import Client, daemon, ok_at
-from programs import day, pretend
-
-REFUSAL = f"error full {FULL}"
+from programs import busy_program, day, idle_processes, pretend
 
 
 class Trial:
@@ -34,7 +32,7 @@ class Trial:
 
     def is_accepted(self, client, request):
         reply = client.ask_whole(request)
-        assert reply in [ok_at(0), REFUSAL], f"{request[:20]}: {reply}"
+        assert reply in [ok_at(0), FULL], f"{request[:20]}: {reply}"
         return reply == ok_at(0)
 
     def connect(self):
@@ -62,17 +60,16 @@ class Trial:
 
     def sleepers(self):
         complaints = self.loads.enter_context(crowds.sleepers(self.draw_count(20)))
-        assert complaints() <= {f"pretend: {FULL}"}, complaints()
+        assert complaints() <= {FULL_COMPLAINT}, complaints()
 
     def joined_names(self):
         names = crowds.detached_names(self.draw_count(1000), width=self.rng.choice([100, 199]))
         _, reply = self.loads.enter_context(names)
-        assert reply in [ok_at(0), REFUSAL], reply
+        assert reply in [ok_at(0), FULL], reply
 
     def watched_children(self):
         for number in range(self.draw_count(120)):
-            child = self.loads.enter_context(subprocess.Popen(["sleep", "100"]))
-            self.loads.callback(child.kill)
+            [child] = self.loads.enter_context(idle_processes(1))
             if not self.is_accepted(self.tester, f"announce c{number}"):
                 return
             if not self.is_accepted(self.tester, f"watch c{number} {child.pid}"):
@@ -102,7 +99,7 @@ class Trial:
         if self.rng.randrange(2):
             loads.append(self.unfinished_requests)
 
-        with crowds.reader():
+        with busy_program("reader"):
             for helper in self.helpers:
                 helper.tell("as reader")
 

@@ -5,6 +5,7 @@ import pathlib
 import select
 import signal
 import subprocess
+import time
 
 from harness import PROGRAM, Client
 
@@ -26,6 +27,36 @@ def spawn(name, script, **options):
     with open(f"{name}.out", "w") as output:
         command = ["pretend", "spawn", name, "sh", "-c", script]
         return subprocess.run(command, stdout=output, stderr=output, **options).returncode
+
+
+@contextlib.contextmanager
+def running(commands, pause=0, **options):
+    """Gives a process for each command, and kills them afterward."""
+    processes = []
+    try:
+        for command in commands:
+            processes.append(subprocess.Popen(command, **options))
+            time.sleep(pause)
+
+        yield processes
+    finally:
+        for process in processes:
+            process.kill()
+        for process in processes:
+            process.wait()
+
+
+def idle_processes(count):
+    return running([["sleep", "120"]] * count)
+
+
+@contextlib.contextmanager
+def busy_program(name):
+    """Gives the process of a participant that has joined, and does nothing by itself."""
+    command = ["pretend", "run", name, "sh", "-c", "echo; exec cat"]
+    with running([command], stdin=subprocess.PIPE, stdout=subprocess.PIPE) as [process]:
+        assert process.stdout.readline()
+        yield process
 
 
 def printed(name):

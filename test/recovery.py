@@ -3,12 +3,11 @@
 
 Give two numbers to try that range of seeds.
 """
-import multiprocessing
 import random
 import subprocess
 import sys
 
-from crowds import announce_until_full, ask_all, fill_inbox, report_lost
+from crowds import announce, ask_all, fill_inbox, report_lost, spawn_and_fail
 from harness import Client, daemon, ok_at
 
 
@@ -34,26 +33,18 @@ def mail_is_read(rng, tester, few):
 
 
 def children_are_lost(rng, tester, few):
-    names = announce_until_full(tester, "c", rng.choice([6, 30, 199]))
+    names = announce(tester, rng.choice([6, 30, 199]), prefix="c")
     if rng.randrange(2):
         rng.shuffle(names)
 
     report_lost(tester, names[few:])
 
 
-def spawn_as_program(names):
-    return ask_all(Client(), [f"spawn {name}" for name in names])
-
-
 def failures_are_heard(rng, tester, few):
     width, failed = rng.choice([6, 30, 199]), []
     for start in range(0, 1_000_000, 5000):
         names = [f"f{number:0{width}}" for number in range(start, start + 5000)]
-        with multiprocessing.get_context("fork").Pool(1) as program:
-            replies = program.apply(spawn_as_program, [names])
-
-        names = [name for name, reply in zip(names, replies) if reply == ok_at(0)]
-        assert set(ask_all(tester, [f"report {name} exited 1" for name in names])) <= {ok_at(0)}
+        names = spawn_and_fail(tester, names, "exited 1")
         failed += names
         if len(names) < 100:
             break
@@ -67,7 +58,7 @@ def failures_are_heard(rng, tester, few):
 
 def room_for_mail(tester):
     tester.tell("announce probe")
-    count = fill_inbox("probe")
+    count = fill_inbox(Client(), "probe")
     tester.tell("lost probe")
     return count
 

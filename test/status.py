@@ -4,22 +4,8 @@ import itertools
 import json
 import time
 
+from crowds import FULL, announce, fill_inbox, read_mail, send_mail
 from harness import Client, daemon, ok_at
-
-
-def announce(client, width, count=1_000_000, first=0):
-    """Announces that many names of that width, or until one is refused, and returns them."""
-    names = []
-    for start in range(first, first + count, 500):
-        batch = [f"{number:0{width}}" for number in range(start, min(start + 500, first + count))]
-        client.write("\n".join(f"announce {name}" for name in batch))
-        replies = [client.read() for _ in batch]
-        assert all(reply == ok_at(0) or reply.startswith("error full ") for reply in replies)
-        names += [name for name, reply in zip(batch, replies) if reply == ok_at(0)]
-        if replies[-1] != ok_at(0):
-            break
-
-    return names
 
 
 def next_number(names):
@@ -27,25 +13,9 @@ def next_number(names):
     return int(names[-1]) + 1 if names else 0
 
 
-def send_mail(sender, to, count=2000):
-    """Sends that many long messages, or until one is refused, and returns how many went."""
-    for sent in range(count):
-        reply = sender.ask(f"send {to} {'x' * 60000}")
-        if reply != ok_at(0):
-            assert reply.startswith("error full "), reply
-            return sent
-
-    return count
-
-
-def read_mail(reader, count):
-    for _ in range(count):
-        assert reader.ask("receive").endswith("x" * 60000)
-
-
 def is_whole(reply, names):
     """Expects the whole status, with these names holding the clock, or else the refusal."""
-    if reply.startswith("error full "):
+    if reply == FULL:
         return False
 
     assert reply.startswith("status 2027-01-01T00:00:00.000Z "), reply[:80]
@@ -82,7 +52,7 @@ def one_asks_at_every_size_until_the_memory_is_full(width, parent_width, mail_co
         assert is_whole(a.ask("status"), names + members) or len(names) > 2000
         assert parent.ask("now") == ok_at(0)
 
-    read_mail(a, mail_count)
+    read_mail(a, parent_name or "-", mail_count)
 
 
 def many_ask_and_are_slow_to_read_while_mail_fills_the_memory(count):
@@ -93,12 +63,12 @@ def many_ask_and_are_slow_to_read_while_mail_fills_the_memory(count):
         client.write("status")
 
     time.sleep(1)
-    sent = send_mail(tester, "p000")
+    sent = fill_inbox(tester, "p000")
     time.sleep(2.5)  # A listener may give up on a slow reader after 2 s, when memory is short.
     assert sum(is_whole(client.read(), names) for client in crowd.values()) > 0
 
     # Each still speaks for its participant, and there's room for a status again.
-    read_mail(crowd["p000"], sent)
+    read_mail(crowd["p000"], "-", sent)
     for name, client in crowd.items():
         client.tell(f"send {name} hi")
         assert client.ask("receive") == f"message 2027-01-01T00:00:00.000Z {name} hi"
@@ -127,7 +97,7 @@ def many_ask_for_a_small_status_again_and_again_without_reading():
     names = [*announce(a, 12, 200), "a"]
     crowd = [Client() for _ in range(400)]
     crowd[-1].tell("now")  # They're all let in while there's room.
-    send_mail(a, "a")
+    fill_inbox(a, "a")
     for client in crowd:
         client.write("status\n" * 20 + "now")
 
@@ -141,13 +111,13 @@ def many_ask_for_a_small_status_again_and_again_without_reading():
 def a_status_is_given_when_there_is_room_and_gives_it_back(width, count):
     a = Client("a")
     names = [*announce(Client(), width, count), "a"]
-    room = send_mail(a, "a")
+    room = fill_inbox(a, "a")
     assert is_whole(a.ask("status"), names) or count > 2000
-    read_mail(a, room)
+    read_mail(a, "a", room)
     for _ in range(5):
         assert is_whole(a.ask("status"), names)
 
-    assert send_mail(a, "a") >= room * 0.95
+    assert fill_inbox(a, "a") >= room * 0.95
 
 
 for case, *arguments in [
