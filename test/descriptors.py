@@ -5,12 +5,13 @@ import signal
 import subprocess
 import time
 
-from harness import PROGRAM, Client, daemon, ok_at
+from harness import PROGRAM, Client, case, ok_at, run_cases
 from programs import idle_processes
 
 MAX_FILES = 128
 
 
+@case()
 def children_hold_the_clock_until_they_end_though_too_many_to_watch():
     parent, tester = Client("parent"), Client()
     with idle_processes(MAX_FILES + 20) as children:
@@ -26,6 +27,7 @@ def children_hold_the_clock_until_they_end_though_too_many_to_watch():
     assert parent.read() == ok_at(1)
 
 
+@case()
 def a_newcomer_is_refused_and_nobody_is_dropped_for_it():
     busy, sleeper, tester = Client("busy"), Client("sleeper"), Client()
     sleeper.write("sleep 1h")
@@ -42,6 +44,7 @@ def a_newcomer_is_refused_and_nobody_is_dropped_for_it():
     assert sleeper.read() == ok_at(1)
 
 
+@case()
 def a_keeper_waits_a_while_for_a_connection():
     tester = Client()
     for name in ["first", "second"]:
@@ -59,6 +62,7 @@ def a_keeper_waits_a_while_for_a_connection():
     assert tester.ask("wait second") == "ended 2027-01-01T00:00:00.000Z killed 9"
 
 
+@case()
 def a_kill_that_has_no_descriptor_is_refused_and_does_nothing():
     tester = Client()
     subprocess.run([PROGRAM, "spawn", "kid", "sleep", "60"], check=True)
@@ -77,12 +81,4 @@ def a_kill_that_has_no_descriptor_is_refused_and_does_nothing():
     assert tester.ask("wait kid") == "ended 2027-01-01T00:00:00.000Z left"
 
 
-for case in [
-    children_hold_the_clock_until_they_end_though_too_many_to_watch,
-    a_newcomer_is_refused_and_nobody_is_dropped_for_it,
-    a_keeper_waits_a_while_for_a_connection,
-    a_kill_that_has_no_descriptor_is_refused_and_does_nothing,
-]:
-    print(case.__name__, flush=True)
-    with daemon(max_files=MAX_FILES):
-        case()
+run_cases(max_files=MAX_FILES)

@@ -7,11 +7,12 @@ import time
 
 from crowds import FULL, FULL_COMPLAINT, announce, ask_all, detached_names, expect_only, fill_inbox
 from crowds import long_text, receive, receive_all, report_lost, sleepers
-from harness import Client, daemon, ok_at
+from harness import Client, case, ok_at, run_cases
 from programs import busy_program, day, idle_processes, pretend
 
 
-def programs_that_have_ended_let_the_clock_go(_):
+@case()
+def programs_that_have_ended_let_the_clock_go():
     with busy_program("reader"):
         fill_inbox(Client(), "reader")
         with sleepers(1300, pause=0.003) as complaints:
@@ -21,7 +22,8 @@ def programs_that_have_ended_let_the_clock_go(_):
     assert pretend("step", "2d", "--timeout", "2s") == (0, day(3))
 
 
-def a_receive_prints_the_oldest_message_or_leaves_it(_):
+@case()
+def a_receive_prints_the_oldest_message_or_leaves_it():
     with busy_program("reader"):
         count = fill_inbox(Client(), "reader")
         with sleepers(800, pause=0.003):
@@ -36,6 +38,7 @@ def a_receive_prints_the_oldest_message_or_leaves_it(_):
         assert texts == [long_text(number) for number in range(count)]
 
 
+@case()
 def the_join_that_does_not_fit_is_refused(server):
     early = Client("early")
     with detached_names(1_000_000) as (count, reply):
@@ -45,12 +48,13 @@ def the_join_that_does_not_fit_is_refused(server):
     expect_only("early")
 
     # In a container, going past the limit even for a moment would end the daemon.
-    status = pathlib.Path(f"/proc/{server.pid}/status").read_text()
+    status = pathlib.Path(f"/proc/{server.process.pid}/status").read_text()
     assert int(re.search(r"VmHWM:\s*(\d+) kB", status)[1]) < 60 << 10
     assert pretend("spawn", "a", "true") == (0, "")
 
 
-def messages_that_were_read_give_their_room_back(_):
+@case()
+def messages_that_were_read_give_their_room_back():
     clients = []
     for name in (f"m{number}" for number in range(20)):
         clients.append(Client(name))
@@ -58,7 +62,8 @@ def messages_that_were_read_give_their_room_back(_):
         assert set(ask_all(clients[-1], ["receive"] * 70_000)) == {f"message {day(1)} {name} hi"}
 
 
-def names_that_have_gone_give_their_room_back(_):
+@case()
+def names_that_have_gone_give_their_room_back():
     tester = Client()
     report_lost(tester, announce(tester, 1, prefix="c"))
     assert pretend("announce", "x") == pretend("send", "x", "hi") == (0, "")
@@ -66,18 +71,7 @@ def names_that_have_gone_give_their_room_back(_):
     assert len(announce(tester, 1, prefix="d")) >= 100_000
 
 
-for case in [
-    programs_that_have_ended_let_the_clock_go,
-    a_receive_prints_the_oldest_message_or_leaves_it,
-    the_join_that_does_not_fit_is_refused,
-    messages_that_were_read_give_their_room_back,
-    names_that_have_gone_give_their_room_back,
-]:
-    print(case.__name__, flush=True)
-    with daemon("--stopped", max_memory="64M", log=subprocess.DEVNULL) as server:
-        case(server)
-
-
+@case(max_memory="16M")
 def there_is_a_watcher_for_each_10_kb():
     tester, most = Client(), 16 * 1024 // 10
     with idle_processes(most + 1) as children:
@@ -94,6 +88,4 @@ def there_is_a_watcher_for_each_10_kb():
     assert pretend("run", "a", "true") == pretend("spawn", "b", "true") == (0, "")
 
 
-print(there_is_a_watcher_for_each_10_kb.__name__, flush=True)
-with daemon("--stopped", max_memory="16M", log=subprocess.DEVNULL):
-    there_is_a_watcher_for_each_10_kb()
+run_cases(is_clock_stopped=True, max_memory="64M", is_quiet=True)

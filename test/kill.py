@@ -7,11 +7,12 @@ import select
 import signal
 import subprocess
 
-from harness import Client, daemon, paused, wait_until
+from harness import Client, case, run_cases, wait_until
 from programs import day, entry, kill, parent_of, pretend, printed, spawn, until_dead
 
 
-def a_killed_program_has_left_and_its_name_is_free(_):
+@case()
+def a_killed_program_has_left_and_its_name_is_free():
     mailer = "exec 2> /dev/null; while pretend sleep 1d; do pretend now; done"
     assert spawn("mailer", mailer) == 0 and pretend("step", "2d") == (0, day(3))
     pid = entry("mailer")["pid"]
@@ -26,7 +27,8 @@ def a_killed_program_has_left_and_its_name_is_free(_):
     assert printed("mailer") == [day(5)]
 
 
-def killing_a_busy_program_frees_the_clock(_):
+@case()
+def killing_a_busy_program_frees_the_clock():
     spawn("stuck", "trap '' TERM; exec sleep 1000")
     spawn("a", "pretend sleep 1d; pretend now")
     assert pretend("step", "2d", "--timeout", "1s") == (3, "")
@@ -34,7 +36,8 @@ def killing_a_busy_program_frees_the_clock(_):
     assert pretend("settle") == (0, day(3)) and printed("a") == [day(2)]
 
 
-def a_parent_wakes_when_its_child_is_killed(_):
+@case()
+def a_parent_wakes_when_its_child_is_killed():
     spawn("kid", "exec pretend sleep 10d")
     spawn("parent", "pretend wait kid; pretend now")
     assert pretend("step", "1d") == (0, day(2))
@@ -43,7 +46,8 @@ def a_parent_wakes_when_its_child_is_killed(_):
     assert printed("parent") == ["left", day(2)] and printed("kid") == []
 
 
-def a_busy_participant_kills_its_child(_):
+@case()
+def a_busy_participant_kills_its_child():
     spawn("boss", """
         pretend spawn kid pretend sleep 10d
         pretend wait kid 3d || pretend kill kid; pretend wait kid; pretend now""")
@@ -51,7 +55,8 @@ def a_busy_participant_kills_its_child(_):
     assert printed("boss") == ["left", day(4)]
 
 
-def the_children_of_a_killed_program_carry_on(_):
+@case()
+def the_children_of_a_killed_program_carry_on():
     spawn("parent", """
         pretend spawn kid sh -c "pretend sleep 2d; pretend now"; pretend wait kid 2> /dev/null""")
     assert pretend("step", "1d") == (0, day(2)) and pretend("kill", "parent") == (0, "")
@@ -59,13 +64,15 @@ def the_children_of_a_killed_program_carry_on(_):
     assert pretend("wait", "kid") == (0, "exited 0")
 
 
-def a_name_that_has_gone_can_be_killed_again_and_again(_):
+@case()
+def a_name_that_has_gone_can_be_killed_again_and_again():
     assert pretend("spawn", "quick", "true") == (0, "") and pretend("settle") == (0, day(1))
     assert pretend("kill", "quick") == pretend("kill", "quick") == (0, "")
     assert pretend("wait", "quick") == (0, "exited 0") and pretend("kill", "nobody") == (1, "")
 
 
-def only_another_program_that_was_spawned_can_be_killed(_):
+@case()
+def only_another_program_that_was_spawned_can_be_killed():
     spawn("me", "pretend kill me 2> /dev/null; echo $?")
     assert pretend("wait", "me") == (0, "exited 0") and printed("me") == ["1"]
 
@@ -93,7 +100,8 @@ def stopped(keeper, then=signal.SIGCONT):
         os.kill(keeper, then)  # This fails if a `kill` has ended the keeper.
 
 
-def only_that_process_is_signaled(_):
+@case()
+def only_that_process_is_signaled():
     spawn("a", "sleep 100 & echo $!; wait", start_new_session=True)
     wait_until(lambda: printed("a"))
     child = os.pidfd_open(int(printed("a")[0]))
@@ -102,7 +110,8 @@ def only_that_process_is_signaled(_):
     signal.pidfd_send_signal(child, signal.SIGKILL)
 
 
-def a_program_that_left_is_not_signaled(_):
+@case()
+def a_program_that_left_is_not_signaled():
     spawn("a", "pretend leave; echo $$; exec sleep 100")
     wait_until(lambda: printed("a"))
     first = os.pidfd_open(int(printed("a")[0]))
@@ -112,14 +121,16 @@ def a_program_that_left_is_not_signaled(_):
     signal.pidfd_send_signal(first, signal.SIGKILL)
 
 
-def a_killed_script_is_dead_before_its_sleep_ends(_):
+@case()
+def a_killed_script_is_dead_before_its_sleep_ends():
     for _ in range(30):
         spawn("a", "pretend sleep 1d 2> /dev/null; echo woke")
         assert pretend("settle") == (0, day(1)) and pretend("kill", "a") == (0, "")
         assert printed("a") == []
 
 
-def the_clock_and_the_kills_wait_for_a_slow_keeper(_, then):
+@case([signal.SIGCONT, signal.SIGKILL])
+def the_clock_and_the_kills_wait_for_a_slow_keeper(then):
     spawn("kid", "exec pretend sleep 10d")
     spawn("parent", "pretend wait kid; pretend now")
     assert pretend("step", "1d") == (0, day(2))
@@ -137,7 +148,8 @@ def the_clock_and_the_kills_wait_for_a_slow_keeper(_, then):
     assert printed("parent") == ["left", day(2)]
 
 
-def a_program_without_a_keeper_can_be_killed(_):
+@case()
+def a_program_without_a_keeper_can_be_killed():
     spawn("kid", "exec sleep 100")
     pid = entry("kid")["pid"]
     program = os.pidfd_open(pid)
@@ -146,12 +158,13 @@ def a_program_without_a_keeper_can_be_killed(_):
     assert pretend("settle") == (0, day(1)) and pretend("wait", "kid") == (0, "left")
 
 
-def a_program_that_died_first_has_still_failed(server, is_daemon_late):
+@case([False, True])
+def a_program_that_died_first_has_still_failed(is_daemon_late, server):
     spawn("kid", "exec sleep 100")
     tester, pid = Client(), entry("kid")["pid"]
     tester.tell("now")
     with stopped(parent_of(pid)):
-        with paused(server) if is_daemon_late else contextlib.nullcontext():
+        with server.paused() if is_daemon_late else contextlib.nullcontext():
             tester.socket.sendall(b"kill ")
             kill(pid)
             tester.write("kid")
@@ -162,6 +175,7 @@ def a_program_that_died_first_has_still_failed(server, is_daemon_late):
     assert pretend("settle") == (4, day(1)) and pretend("wait", "kid") == (4, "killed 9")
 
 
+@case()
 def of_two_that_kill_each_other_exactly_one_survives(server):
     clients = {}
     for name in "ab":
@@ -169,7 +183,7 @@ def of_two_that_kill_each_other_exactly_one_survives(server):
         clients[name] = Client()
         clients[name].tell(f"as {name}")
 
-    with paused(server):
+    with server.paused():
         clients["a"].write("kill b")
         clients["b"].write("kill a")
 
@@ -178,7 +192,8 @@ def of_two_that_kill_each_other_exactly_one_survives(server):
     assert pretend("kill", winners[0]) == (0, "") and pretend("settle") == (0, day(1))
 
 
-def many_kill_one_program_as_the_clock_runs(_):
+@case()
+def many_kill_one_program_as_the_clock_runs():
     def kill_and_look(pid):
         return pretend("kill", "a"), os.path.exists(f"/proc/{pid}")
 
@@ -190,25 +205,4 @@ def many_kill_one_program_as_the_clock_runs(_):
             assert pretend("settle")[0] == 0 and pretend("wait", "a") == (0, "left")
 
 
-for case, *arguments in [
-    [a_killed_program_has_left_and_its_name_is_free],
-    [killing_a_busy_program_frees_the_clock],
-    [a_parent_wakes_when_its_child_is_killed],
-    [a_busy_participant_kills_its_child],
-    [the_children_of_a_killed_program_carry_on],
-    [a_name_that_has_gone_can_be_killed_again_and_again],
-    [only_another_program_that_was_spawned_can_be_killed],
-    [only_that_process_is_signaled],
-    [a_program_that_left_is_not_signaled],
-    [a_killed_script_is_dead_before_its_sleep_ends],
-    [the_clock_and_the_kills_wait_for_a_slow_keeper, signal.SIGCONT],
-    [the_clock_and_the_kills_wait_for_a_slow_keeper, signal.SIGKILL],
-    [a_program_without_a_keeper_can_be_killed],
-    [a_program_that_died_first_has_still_failed, False],
-    [a_program_that_died_first_has_still_failed, True],
-    [of_two_that_kill_each_other_exactly_one_survives],
-    [many_kill_one_program_as_the_clock_runs],
-]:
-    print(case.__name__, *arguments, flush=True)
-    with daemon("--stopped") as server:
-        case(server, *arguments)
+run_cases(is_clock_stopped=True)

@@ -1,10 +1,9 @@
 #!/usr/bin/env python3
 """What's left of a program that has gone, when another has taken its name."""
-import contextlib
 import os
 import subprocess
 
-from harness import Client, daemon, wait_until
+from harness import Client, case, run_cases, wait_until
 from programs import day, pretend, printed, spawn
 
 # The leftover acts only once its successor has started, and that stays busy until it has.
@@ -32,17 +31,27 @@ def a_background_job_under_run():
     subprocess.run(["pretend", "run", "mailer", "sh", "-c", f"{{ {STRAY_SLEEP}; }} &"], check=True)
 
 
-def an_earlier_daemons_script():
-    spawn("mailer", STRAY_SLEEP)
-    wait_for_leftover()
-
-
-def the_time_stays_still_for_the_successor():
+def expect_the_time_to_stay_still_for_a_successor():
     assert spawn("mailer", f"pretend now; {AFTER_LEFTOVER}; pretend now") == 0
     assert pretend("step", "1d") == (0, day(2))
     assert printed("mailer") == [day(1), day(1)] and open("code").read() == "1\n"
 
 
+@case([a_killed_scripts_pipeline, a_spawned_scripts_background_job, a_background_job_under_run])
+def a_leftover_cannot_sleep_for_its_successor(make_leftover):
+    make_leftover()
+    expect_the_time_to_stay_still_for_a_successor()
+
+
+@case()
+def nor_can_an_earlier_daemons_script(server):
+    spawn("mailer", STRAY_SLEEP)
+    wait_for_leftover()
+    server.restart()
+    expect_the_time_to_stay_still_for_a_successor()
+
+
+@case()
 def the_successor_keeps_its_messages():
     spawn("mailer", f"{{ {AFTER_SUCCESSOR}; pretend receive > /dev/null 2>&1; echo $? > code; }} | cat")
     wait_for_leftover()
@@ -52,6 +61,7 @@ def the_successor_keeps_its_messages():
     assert printed("mailer") == ["- hello", "0"]
 
 
+@case()
 def a_name_that_is_given_by_hand_speaks_for_whoever_has_it():
     spawn("a", "exec sleep 60")
     spawn("b", "PRETEND_NAME=a pretend send b hi; pretend receive | cat; echo $PRETEND_NAME")
@@ -59,35 +69,4 @@ def a_name_that_is_given_by_hand_speaks_for_whoever_has_it():
     assert Client().ask("as a") == f"ok {day(1)}" and pretend("kill", "a") == (0, "")
 
 
-@contextlib.contextmanager
-def fresh_start(*title):
-    print(*title, flush=True)
-    for file in ["started", "successor", "code"]:
-        with contextlib.suppress(FileNotFoundError):
-            os.remove(file)
-
-    with daemon("--stopped"):
-        yield
-
-
-for leftover in [
-    a_killed_scripts_pipeline,
-    a_spawned_scripts_background_job,
-    a_background_job_under_run,
-]:
-    with fresh_start(leftover.__name__):
-        leftover()
-        the_time_stays_still_for_the_successor()
-
-with fresh_start(an_earlier_daemons_script.__name__):
-    an_earlier_daemons_script()
-
-with daemon("--stopped"):
-    the_time_stays_still_for_the_successor()
-
-for case in [
-    the_successor_keeps_its_messages,
-    a_name_that_is_given_by_hand_speaks_for_whoever_has_it,
-]:
-    with fresh_start(case.__name__):
-        case()
+run_cases(is_clock_stopped=True)

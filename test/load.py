@@ -1,11 +1,11 @@
 #!/usr/bin/env python3
 """Many participants, and the largest messages, through the built daemon."""
 import subprocess
-import time
 
-from harness import PROGRAM, Client, daemon, ok_at
+from harness import PROGRAM, Client, case, ok_at, run_cases
 
 
+@case()
 def a_thousand_sleepers_take_turns_for_thirty_days():
     clients = [Client(f"p{number:04}") for number in range(1000)]
     for client in reversed(clients):
@@ -20,6 +20,7 @@ def a_thousand_sleepers_take_turns_for_thirty_days():
     assert len(Client().status()["participants"]) == 1000
 
 
+@case()
 def a_sleeper_gets_a_backlog_of_the_largest_messages():
     sender, reader = Client("sender"), Client("reader")
     reader.write("sleep 1h")
@@ -37,6 +38,7 @@ def a_sleeper_gets_a_backlog_of_the_largest_messages():
     assert reader.ask("receive 1h") == ok_at(2)
 
 
+@case()
 def one_participant_wakes_every_minute_for_thirty_days():
     client = Client("poller")
     for _ in range(30 * 24 * 60):
@@ -45,6 +47,7 @@ def one_participant_wakes_every_minute_for_thirty_days():
     assert client.ask("now") == "ok 2027-01-31T00:00:00.000Z"
 
 
+@case()
 def a_thousand_wait_in_a_chain():
     clients = [Client(f"p{number:04}") for number in range(1000)]
     for number, client in enumerate(clients[:-1]):
@@ -57,6 +60,7 @@ def a_thousand_wait_in_a_chain():
         client.close()
 
 
+@case()
 def hundreds_of_spawned_programs_fail():
     tester, names = Client(), [f"p{number:03}" for number in range(200)]
     tester.tell("stop")
@@ -74,6 +78,7 @@ def hundreds_of_spawned_programs_fail():
     assert tester.ask("settle") == ok_at(2)
 
 
+@case()
 def hundreds_of_spawned_programs_are_killed_at_once():
     killers = {f"{number:0200}": Client() for number in range(200)}
     for name in killers:
@@ -86,15 +91,4 @@ def hundreds_of_spawned_programs_are_killed_at_once():
     assert Client().ask("step 1h") == ok_at(1)
 
 
-for case in [
-    a_thousand_sleepers_take_turns_for_thirty_days,
-    a_sleeper_gets_a_backlog_of_the_largest_messages,
-    one_participant_wakes_every_minute_for_thirty_days,
-    a_thousand_wait_in_a_chain,
-    hundreds_of_spawned_programs_fail,
-    hundreds_of_spawned_programs_are_killed_at_once,
-]:
-    began = time.monotonic()
-    with daemon():
-        case()
-    print(f"{case.__name__}: {time.monotonic() - began:.1f} s", flush=True)
+run_cases()

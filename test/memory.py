@@ -3,9 +3,10 @@
 import time
 
 from crowds import FULL, ask_all, fill_inbox, long_text, read_mail
-from harness import Client, daemon, ok_at
+from harness import Client, case, ok_at, run_cases
 
 
+@case()
 def a_sender_is_refused_and_nothing_is_lost():
     sender, reader = Client("sender"), Client("reader")
     sent = fill_inbox(sender, "reader")
@@ -20,6 +21,7 @@ def a_sender_is_refused_and_nothing_is_lost():
     assert reader.ask("receive") == "message 2027-01-01T00:00:00.000Z sender last"
 
 
+@case([0, 10, 30, 60, 100, 150, 300])
 def a_flood_of_short_messages_is_refused_and_the_daemon_carries_on(size):
     sender, reader = Client("sender"), Client("reader")
     replies = [ok_at(0)]
@@ -32,6 +34,7 @@ def a_flood_of_short_messages_is_refused_and_the_daemon_carries_on(size):
     sender.tell("leave")
 
 
+@case()
 def those_whose_connections_are_closed_for_room_go_on_holding_the_clock():
     sender, reader = Client("sender"), Client("reader")
     crowd = {f"p{number:03}": Client(f"p{number:03}") for number in range(200)}
@@ -58,14 +61,4 @@ def those_whose_connections_are_closed_for_room_go_on_holding_the_clock():
     again.tell("leave")
 
 
-for case, *arguments in [
-    [a_sender_is_refused_and_nothing_is_lost],
-    *[
-        [a_flood_of_short_messages_is_refused_and_the_daemon_carries_on, size]
-        for size in [0, 10, 30, 60, 100, 150, 300]
-    ],
-    [those_whose_connections_are_closed_for_room_go_on_holding_the_clock],
-]:
-    print(case.__name__, *arguments, flush=True)
-    with daemon(max_memory="64M"):
-        case(*arguments)
+run_cases(max_memory="64M")

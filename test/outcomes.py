@@ -5,7 +5,7 @@ import json
 import subprocess
 
 from crowds import FULL, ask_all, spawn_and_fail
-from harness import Client, daemon, ok_at
+from harness import Client, case, ok_at, run_cases
 
 START = "2027-01-01T00:00:00.000Z"
 NUMBERS = itertools.count()
@@ -15,6 +15,7 @@ def new_names(count, width):
     return [f"{next(NUMBERS):0{width}}" for _ in range(count)]
 
 
+@case()
 def old_outcomes_make_way_for_the_latest():
     tester, names = Client(), new_names(150_000, 200)
     requests = [line for name in names for line in [f"join {name}", "leave"]]
@@ -24,6 +25,7 @@ def old_outcomes_make_way_for_the_latest():
     Client().tell("announce child")
 
 
+@case()
 def children_that_fill_the_memory_are_all_lost_at_once():
     tester, names = Client(), new_names(100_000, 200)
     assert ask_all(tester, [f"announce {name}" for name in names])[-1] == FULL
@@ -35,6 +37,7 @@ def children_that_fill_the_memory_are_all_lost_at_once():
     assert first.read() == f"ended {START} lost" and tester.ask("settle") == ok_at(0)
 
 
+@case([8, 200])
 def failures_fill_the_memory_and_none_is_forgotten(width):
     tester, failed = Client(), []
     while names := spawn_and_fail(tester, new_names(500 + len(failed) // 16, width), "killed 11"):
@@ -50,11 +53,4 @@ def failures_fill_the_memory_and_none_is_forgotten(width):
     tester.tell("announce child")
 
 
-for case, *arguments in [
-    [old_outcomes_make_way_for_the_latest],
-    [children_that_fill_the_memory_are_all_lost_at_once],
-    *[[failures_fill_the_memory_and_none_is_forgotten, width] for width in [8, 200]],
-]:
-    print(case.__name__, *arguments, flush=True)
-    with daemon(max_memory="32M", log=subprocess.DEVNULL):
-        case(*arguments)
+run_cases(max_memory="32M", is_quiet=True)

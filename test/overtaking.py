@@ -7,8 +7,11 @@ import contextlib
 import itertools
 import signal
 
-from harness import Client, daemon, is_listening, ok_at, paused, wait_until
+from harness import Client, case, ok_at, run_cases, wait_until
 from programs import busy_program
+
+WAITS = ["sleep 1h", "receive 1h", "wait b 1h"]
+ACTIONS = ["send a hello", "sleep 3h", "receive", "leave", "close owner", "exit"]
 
 
 class Participant:
@@ -47,58 +50,49 @@ def state(tester, name):
     return {each["name"]: each["state"] for each in tester.status()["participants"]}.get(name)
 
 
-def check_killed_wait(server, cleanups, wait, kill, action):
-    tester, stepper, later = Client(), Client(), Client("later")
-    a = Participant("a", kill == "exit", cleanups)
-    b = Participant("b", action == "exit", cleanups)
-    a.act(wait)
-    later.write("sleep 2h")
-    stepper.write("step")
-    wait_until(lambda: (status := tester.status())["held_by"] == ["b"] and "stop" not in status)
+@case(WAITS, ["close helper", "close owner", "exit"], ACTIONS, is_clock_stopped=True)
+def nothing_overtakes_a_killed_wait(wait, kill, action, server):
+    with contextlib.ExitStack() as cleanups:
+        tester, stepper, later = Client(), Client(), Client("later")
+        a = Participant("a", kill == "exit", cleanups)
+        b = Participant("b", action == "exit", cleanups)
+        a.act(wait)
+        later.write("sleep 2h")
+        stepper.write("step")
+        wait_until(lambda: (status := tester.status())["held_by"] == ["b"] and "stop" not in status)
 
-    with paused(server):
-        rest = b.begin(action)
-        a.act(kill)
-        b.act(rest)
+        with server.paused():
+            rest = b.begin(action)
+            a.act(kill)
+            b.act(rest)
 
-    is_still_here = kill == "close helper"
-    wait_until(lambda: state(tester, "a") == ("busy" if is_still_here else None))
-    if action.startswith("send"):
-        if is_still_here:
-            assert b.helper.read() == ok_at(0)
-            assert tester.status()["participants"][0]["unread"] == 1
-            assert a.owner.ask("receive") == "message 2027-01-01T00:00:00.000Z b hello"
+        is_still_here = kill == "close helper"
+        wait_until(lambda: state(tester, "a") == ("busy" if is_still_here else None))
+        if action.startswith("send"):
+            if is_still_here:
+                assert b.helper.read() == ok_at(0)
+                assert tester.status()["participants"][0]["unread"] == 1
+                assert a.owner.ask("receive") == "message 2027-01-01T00:00:00.000Z b hello"
+            else:
+                assert b.helper.read().startswith("error unknown_name ")
         else:
-            assert b.helper.read().startswith("error unknown_name ")
-    else:
-        # Either a holds the clock, or the step passes over its wake-up.
-        wait_until(lambda: state(tester, "b") != "busy")
-        assert tester.ask("now") == ok_at(0 if is_still_here else 2)
+            # Either a holds the clock, or the step passes over its wake-up.
+            wait_until(lambda: state(tester, "b") != "busy")
+            assert tester.ask("now") == ok_at(0 if is_still_here else 2)
 
 
-def check_shutdown(server, cleanups, wait, kill, action):
-    tester, a = Client(), Participant("a", False, cleanups)
-    b = Participant("b", action == "exit", cleanups)
-    a.act(wait)
-    rest = b.begin(action)
-    wait_until(lambda: tester.status()["held_by"] == ["b"])
-    server.send_signal(kill)
-    wait_until(lambda: not is_listening())
-    with contextlib.suppress(ConnectionError):  # The daemon may have gone by now.
-        b.act(rest)
+@case(WAITS, [signal.SIGTERM, signal.SIGINT], ACTIONS)
+def nothing_overtakes_a_shutdown(wait, signal_number, action, server):
+    with contextlib.ExitStack() as cleanups:
+        tester, a = Client(), Participant("a", False, cleanups)
+        b = Participant("b", action == "exit", cleanups)
+        a.act(wait)
+        rest = b.begin(action)
+        wait_until(lambda: tester.status()["held_by"] == ["b"])
+        server.shut_down(signal_number)
+        with contextlib.suppress(ConnectionError):  # The daemon may have gone by now.
+            b.act(rest)
 
-    assert a.helper.read() == ""
+        assert a.helper.read() == ""
 
-
-WAITS = ["sleep 1h", "receive 1h", "wait b 1h"]
-ACTIONS = ["send a hello", "sleep 3h", "receive", "leave", "close owner", "exit"]
-
-for case in itertools.product(WAITS, ["close helper", "close owner", "exit"], ACTIONS):
-    print(case, flush=True)
-    with contextlib.ExitStack() as cleanups, daemon("--stopped") as server:
-        check_killed_wait(server, cleanups, *case)
-
-for case in itertools.product(WAITS, [signal.SIGTERM, signal.SIGINT], ACTIONS):
-    print(case, flush=True)
-    with contextlib.ExitStack() as cleanups, daemon(is_stopped_by_test=True) as server:
-        check_shutdown(server, cleanups, *case)
+run_cases()

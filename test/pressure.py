@@ -5,13 +5,11 @@ Give two numbers to try that range of seeds.
 """
 import contextlib
 import random
-import subprocess
-import sys
 import time
 
 import crowds
 from crowds import FULL, FULL_COMPLAINT, expect_only, long_text
-from harness import Client, daemon, ok_at
+from harness import Client, case, ok_at, run_cases, seeds
 from programs import busy_program, day, idle_processes, pretend
 
 
@@ -128,9 +126,13 @@ class Trial:
 
 
 # With 116, what departed names, connections and watches leave behind all adds up.
-for seed in range(*map(int, sys.argv[1:])) if sys.argv[1:] else [*range(8), 116]:
+@case(seeds([*range(8), 116]))
+def a_drawn_mix_of_loads(seed, server):
     rng = random.Random(seed)
     megabytes = rng.choice([16, 16, 24, 32])
-    print(f"seed {seed}, in {megabytes} MB", flush=True)
-    with daemon("--stopped", max_memory=f"{megabytes}M", log=subprocess.DEVNULL):
-        Trial(rng, megabytes).run()
+    print(f"  in {megabytes} MB", flush=True)
+    server.restart(max_memory=f"{megabytes}M")
+    Trial(rng, megabytes).run()
+
+
+run_cases(is_clock_stopped=True, is_quiet=True)

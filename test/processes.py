@@ -5,7 +5,7 @@ import signal
 import subprocess
 import time
 
-from harness import PROGRAM, Client, daemon, is_listening, ok_at, paused, wait_until
+from harness import PROGRAM, Client, case, ok_at, run_cases, wait_until
 
 
 def fork(work):
@@ -18,6 +18,7 @@ def fork(work):
     return pid
 
 
+@case()
 def a_child_that_dies_before_it_joins_is_lost():
     parent, tester = Client("parent"), Client()
     parent.tell("announce child")
@@ -37,6 +38,7 @@ def a_child_that_dies_before_it_joins_is_lost():
     os.waitpid(child, 0)
 
 
+@case()
 def a_child_that_died_before_the_watch_is_lost():
     parent = Client("parent")
     for hour, reap in [(1, 0), (2, os.WNOWAIT)]:
@@ -47,6 +49,7 @@ def a_child_that_died_before_the_watch_is_lost():
         assert parent.ask("sleep 1h") == ok_at(hour)
 
 
+@case()
 def a_watch_ends_when_the_child_joins():
     tester = Client()
     tester.tell("announce child")
@@ -59,6 +62,7 @@ def a_watch_ends_when_the_child_joins():
     assert child.ask("sleep 1h") == ok_at(1)
 
 
+@case()
 def a_parent_leaves_at_its_exit_though_its_child_has_its_socket():
     def child():
         me = Client("child")
@@ -76,11 +80,13 @@ def a_parent_leaves_at_its_exit_though_its_child_has_its_socket():
     assert tester.ask("receive") == "message 2027-01-01T01:00:00.000Z child awake"
 
 
+@case()
 def a_name_is_free_as_soon_as_its_connection_is_closed():
     for _ in range(3000):
         Client("again").close()
 
 
+@case()
 def a_participant_that_hangs_up_with_replies_unread_leaves():
     sleeper = Client("sleeper")
     for hour, count in enumerate([1, 5000], start=1):
@@ -92,6 +98,7 @@ def a_participant_that_hangs_up_with_replies_unread_leaves():
         assert sleeper.read() == ok_at(hour)
 
 
+@case()
 def what_a_process_sent_is_taken_before_its_exit(server):
     def work():
         me = Client("hasty")
@@ -102,7 +109,7 @@ def what_a_process_sent_is_taken_before_its_exit(server):
     hasty = fork(work)
     os.waitpid(hasty, os.WUNTRACED)
     reader.tell("now")
-    with paused(server):
+    with server.paused():
         os.kill(hasty, signal.SIGCONT)
         os.waitpid(hasty, 0)
 
@@ -110,6 +117,7 @@ def what_a_process_sent_is_taken_before_its_exit(server):
         assert reader.ask("receive 1h") == f"message 2027-01-01T00:00:00.000Z hasty {text}"
 
 
+@case()
 def an_exit_during_a_shutdown_wakes_nobody(server):
     sleeper, tester = Client("sleeper"), Client()
     sleeper.tell("announce busy")
@@ -117,39 +125,19 @@ def an_exit_during_a_shutdown_wakes_nobody(server):
         wait_until(lambda: tester.status()["participants"][0]["state"] == "busy")
         sleeper.write("sleep 1h")
         wait_until(lambda: tester.status()["held_by"] == ["busy"])
-        server.terminate()
-        wait_until(lambda: not is_listening())
+        server.shut_down()
 
     assert sleeper.read() == ""
 
 
+@case()
 def nor_does_a_hang_up(server):
     sleeper, busy = Client("sleeper"), Client("busy")
     sleeper.write("sleep 1h")
     wait_until(lambda: busy.status()["held_by"] == ["busy"])
-    server.terminate()
-    wait_until(lambda: not is_listening())
+    server.shut_down()
     busy.close()
     assert sleeper.read() == ""
 
 
-for case in [
-    a_name_is_free_as_soon_as_its_connection_is_closed,
-    a_participant_that_hangs_up_with_replies_unread_leaves,
-    a_child_that_dies_before_it_joins_is_lost,
-    a_child_that_died_before_the_watch_is_lost,
-    a_watch_ends_when_the_child_joins,
-    a_parent_leaves_at_its_exit_though_its_child_has_its_socket,
-]:
-    print(case.__name__, flush=True)
-    with daemon():
-        case()
-
-print(what_a_process_sent_is_taken_before_its_exit.__name__, flush=True)
-with daemon() as server:
-    what_a_process_sent_is_taken_before_its_exit(server)
-
-for case in [an_exit_during_a_shutdown_wakes_nobody, nor_does_a_hang_up]:
-    print(case.__name__, flush=True)
-    with daemon(is_stopped_by_test=True) as server:
-        case(server)
+run_cases()

@@ -4,11 +4,9 @@
 Give two numbers to try that range of seeds.
 """
 import random
-import subprocess
-import sys
 
 from crowds import announce, ask_all, fill_inbox, report_lost, spawn_and_fail
-from harness import Client, daemon, ok_at
+from harness import Client, case, ok_at, run_cases, seeds
 
 
 def send_until_full(client, names, text):
@@ -63,17 +61,19 @@ def room_for_mail(tester):
     return count
 
 
-for seed in range(*map(int, sys.argv[1:] or [9])):
-    rng = random.Random(seed)
+@case(seeds(range(9)), max_memory="32M")
+def the_room_is_back_once_all_but_a_few_of_a_drawn_load_have_gone(seed):
     load = [mail_is_read, children_are_lost, failures_are_heard][seed % 3]
     few = [0, 1, 50][seed // 3 % 3]
-    with daemon("--stopped", max_memory="32M", log=subprocess.DEVNULL):
-        tester = Client()
-        before = room_for_mail(tester)
-        load(rng, tester, few)
-        after = room_for_mail(tester)
-        print(f"seed {seed}, {load.__name__}: room for {after} of {before}", flush=True)
+    tester = Client()
+    before = room_for_mail(tester)
+    load(random.Random(seed), tester, few)
+    after = room_for_mail(tester)
+    print(f"  {load.__name__}: room for {after} of {before}", flush=True)
 
-        # The rest is for connections and remembered outcomes. Each of the few that are left may
-        # also keep a block of memory in use, which is about the size of one of these messages.
-        assert after >= before * 0.8 - few
+    # The rest is for connections and remembered outcomes. Each of the few that are left may also
+    # keep a block of memory in use, which is about the size of one of these messages.
+    assert after >= before * 0.8 - few
+
+
+run_cases(is_clock_stopped=True, is_quiet=True)

@@ -8,11 +8,12 @@ import signal
 import subprocess
 import time
 
-from harness import Client, daemon, paused, wait_until
+from harness import Client, case, run_cases, wait_until
 from programs import day, entry, kill, parent_of, pretend, printed, spawn, until_dead
 
 
-def a_parent_wakes_when_its_child_ends(_):
+@case()
+def a_parent_wakes_when_its_child_ends():
     assert spawn("kid", "exec pretend sleep 2d") == 0
     assert spawn("parent", "pretend wait kid; pretend now") == 0
     assert pretend("step", "5d") == (0, day(6))
@@ -20,7 +21,8 @@ def a_parent_wakes_when_its_child_ends(_):
     assert pretend("status") == (0, f"{day(6)}, stopped")
 
 
-def a_parent_spawns_a_child_and_hears_that_it_failed(_):
+@case()
+def a_parent_spawns_a_child_and_hears_that_it_failed():
     assert 0 == spawn("parent", """
         pretend spawn kid sh -c "pretend sleep 2d; exit 7"
         pretend wait kid 1d; echo $?; pretend wait kid; echo $?; pretend now""")
@@ -28,7 +30,8 @@ def a_parent_spawns_a_child_and_hears_that_it_failed(_):
     assert printed("parent") == ["3", "exited 7", "4", day(3)]
 
 
-def a_crash_fails_every_step_until_it_is_heard(_):
+@case()
+def a_crash_fails_every_step_until_it_is_heard():
     spawn("coach", "ulimit -c 0; pretend sleep 11d; kill -SEGV $$")
     status = f"{day(31)}, stopped\n  coach: failed at {day(12)}, killed 11"
     step = subprocess.run(["pretend", "step", "30d"], capture_output=True, text=True)
@@ -47,7 +50,8 @@ def a_crash_fails_every_step_until_it_is_heard(_):
     assert pretend("spawn", "coach", "true") == (0, "")
 
 
-def a_program_that_cannot_start_has_failed_and_a_lost_child_has_not(_):
+@case()
+def a_program_that_cannot_start_has_failed_and_a_lost_child_has_not():
     assert pretend("spawn", "bad", "./missing") == (0, "")
     assert pretend("settle") == (4, day(1)) and pretend("wait", "bad") == (4, "exited 127")
     assert pretend("wait", "nobody") == (1, "")
@@ -55,7 +59,8 @@ def a_program_that_cannot_start_has_failed_and_a_lost_child_has_not(_):
     assert pretend("settle") == (0, day(1)) and pretend("wait", "late") == (4, "lost")
 
 
-def a_wait_that_timed_out_has_heard_nothing(_):
+@case()
+def a_wait_that_timed_out_has_heard_nothing():
     for microseconds in range(1, 3000, 100):
         spawn("kid", "exit 1")
         waited = pretend("wait", "kid", "--timeout", f"{microseconds}us")
@@ -63,7 +68,8 @@ def a_wait_that_timed_out_has_heard_nothing(_):
         assert pretend("wait", "kid") == (4, "exited 1")
 
 
-def a_step_cannot_overtake_a_kill(server, script, is_daemon_late):
+@case(["exec pretend sleep 10d", "pretend sleep 10d; true"], [False, True])
+def a_step_cannot_overtake_a_kill(script, is_daemon_late, server):
     spawn("kid", script)
     spawn("parent", "pretend wait kid; pretend now")
     assert pretend("step", "1d") == (0, day(2))
@@ -71,7 +77,7 @@ def a_step_cannot_overtake_a_kill(server, script, is_daemon_late):
     assert pretend("wait", "kid", "1d") == (1, "")
     tester, pid = Client(), entry("kid")["pid"]
     tester.tell("now")
-    with paused(server) if is_daemon_late else contextlib.nullcontext():
+    with server.paused() if is_daemon_late else contextlib.nullcontext():
         tester.socket.sendall(b"step ")
         kill(pid)
         tester.write("20d")
@@ -80,7 +86,9 @@ def a_step_cannot_overtake_a_kill(server, script, is_daemon_late):
     assert printed("parent") == ["killed 9", day(2)]
 
 
-def a_slow_keeper_holds_the_clock(_, then, outcome):
+@case([signal.SIGCONT], ["killed 9"])
+@case([signal.SIGKILL], ["unknown"])
+def a_slow_keeper_holds_the_clock(then, outcome):
     spawn("kid", "pretend sleep 10d; true")
     spawn("parent", "pretend wait kid; pretend now")
     assert pretend("step", "1d") == (0, day(2))
@@ -99,7 +107,8 @@ def a_slow_keeper_holds_the_clock(_, then, outcome):
     assert printed("parent") == [outcome, day(2)]
 
 
-def a_program_outlives_its_keeper(_):
+@case()
+def a_program_outlives_its_keeper():
     spawn("kid", "pretend sleep 2d; pretend now")
     kill(parent_of(entry("kid")["pid"]))
     spawn("parent", "pretend wait kid; pretend now")
@@ -107,13 +116,15 @@ def a_program_outlives_its_keeper(_):
     assert printed("kid") == [day(3)] and printed("parent") == ["unknown", day(3)]
 
 
-def a_keeper_outlives_a_signal_to_its_group(_, number):
+@case([15])
+def a_keeper_outlives_a_signal_to_its_group(number):
     spawn("kid", "exec sleep 100", start_new_session=True)
     os.killpg(os.getpgid(entry("kid")["pid"]), number)
     assert pretend("wait", "kid") == (4, f"killed {number}")
 
 
-def a_keeper_ends_with_its_program_once_the_daemon_has_gone(_):
+@case()
+def a_keeper_ends_with_its_program_once_the_daemon_has_gone():
     environment = {**os.environ, "PRETEND_CLOCK": "other.sock"}
     with subprocess.Popen(["pretend", "serve"], env=environment, stdout=subprocess.PIPE) as other:
         try:
@@ -129,7 +140,8 @@ def a_keeper_ends_with_its_program_once_the_daemon_has_gone(_):
     assert time.monotonic() - began < 4
 
 
-def the_program_is_running_and_holds_the_clock_when_spawn_returns(_):
+@case()
+def the_program_is_running_and_holds_the_clock_when_spawn_returns():
     for _ in range(20):
         with open("kid.out", "w") as output:
             subprocess.run(["pretend", "spawn", "kid", "sleep", "100"], stdout=output, check=True)
@@ -145,7 +157,8 @@ def the_program_is_running_and_holds_the_clock_when_spawn_returns(_):
         assert pretend("wait", "kid") == (4, "killed 9")
 
 
-def the_program_runs_as_under_run_but_with_no_input(_):
+@case()
+def the_program_runs_as_under_run_but_with_no_input():
     script = """
         cat; echo "$PRETEND_NAME" "$@" | od -c; echo error >&2; echo third >&3
         umask; ulimit -n; ls /proc/$$/fd
@@ -165,7 +178,8 @@ def the_program_runs_as_under_run_but_with_no_input(_):
     assert pretend("step") == (0, day(2))
 
 
-def each_way_to_end_has_its_outcome(_):
+@case()
+def each_way_to_end_has_its_outcome():
     pathlib.Path("plain").write_text("")
     for outcome, *program in [
         ["exited 0", "true"],
@@ -184,7 +198,8 @@ def each_way_to_end_has_its_outcome(_):
     assert pretend("spawn", "a") == (2, "") and pretend("spawn", "a/b", "true") == (2, "")
 
 
-def a_program_that_left_is_not_taken_for_the_next_with_its_name(_):
+@case()
+def a_program_that_left_is_not_taken_for_the_next_with_its_name():
     spawn("a", "pretend leave; echo $$; exec sleep 100")
     wait_until(lambda: printed("a"))
     pid = int(printed("a")[0])
@@ -195,7 +210,8 @@ def a_program_that_left_is_not_taken_for_the_next_with_its_name(_):
     assert pretend("step") == (0, day(2)) and pretend("wait", "a") == (0, "exited 0")
 
 
-def nothing_starts_if_announce_would_be_refused(_):
+@case()
+def nothing_starts_if_announce_would_be_refused():
     sleeper = Client("sleeper")
     sleeper.tell("announce child")
     sleeper.write("sleep 1d")
@@ -208,7 +224,8 @@ def nothing_starts_if_announce_would_be_refused(_):
     assert Client().status()["held_by"] == ["child"] and not os.path.exists("started")
 
 
-def of_many_that_spawn_one_name_at_once_exactly_one_does(_):
+@case()
+def of_many_that_spawn_one_name_at_once_exactly_one_does():
     with concurrent.futures.ThreadPoolExecutor(8) as pool:
         codes = pool.map(lambda _: spawn("a", "echo >> starts; pretend sleep 1d"), range(8))
         assert sorted(codes) == [0] + [1] * 7
@@ -217,29 +234,4 @@ def of_many_that_spawn_one_name_at_once_exactly_one_does(_):
     assert pathlib.Path("starts").read_text() == "\n"
 
 
-for case, *arguments in [
-    [a_parent_wakes_when_its_child_ends],
-    [a_parent_spawns_a_child_and_hears_that_it_failed],
-    [a_crash_fails_every_step_until_it_is_heard],
-    [a_program_that_cannot_start_has_failed_and_a_lost_child_has_not],
-    [a_wait_that_timed_out_has_heard_nothing],
-    *[
-        [a_step_cannot_overtake_a_kill, script, is_daemon_late]
-        for script in ["exec pretend sleep 10d", "pretend sleep 10d; true"]
-        for is_daemon_late in [False, True]
-    ],
-    [a_slow_keeper_holds_the_clock, signal.SIGCONT, "killed 9"],
-    [a_slow_keeper_holds_the_clock, signal.SIGKILL, "unknown"],
-    [a_program_outlives_its_keeper],
-    [a_keeper_outlives_a_signal_to_its_group, 15],
-    [a_keeper_ends_with_its_program_once_the_daemon_has_gone],
-    [the_program_is_running_and_holds_the_clock_when_spawn_returns],
-    [the_program_runs_as_under_run_but_with_no_input],
-    [each_way_to_end_has_its_outcome],
-    [a_program_that_left_is_not_taken_for_the_next_with_its_name],
-    [nothing_starts_if_announce_would_be_refused],
-    [of_many_that_spawn_one_name_at_once_exactly_one_does],
-]:
-    print(case.__name__, *arguments, flush=True)
-    with daemon("--stopped") as server:
-        case(server, *arguments)
+run_cases(is_clock_stopped=True)

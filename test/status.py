@@ -1,11 +1,10 @@
 #!/usr/bin/env python3
 """The built daemon, asked for a status that it may have no room for."""
-import itertools
 import json
 import time
 
 from crowds import FULL, announce, fill_inbox, read_mail, send_mail
-from harness import Client, daemon, ok_at
+from harness import Client, case, ok_at, run_cases
 
 
 def next_number(names):
@@ -24,6 +23,7 @@ def is_whole(reply, names):
     return True
 
 
+@case()
 def a_tester_asks_once_long_names_have_filled_the_memory():
     a, tester = Client("a"), Client()
     names = announce(tester, 200)
@@ -32,6 +32,7 @@ def a_tester_asks_once_long_names_have_filled_the_memory():
     tester.tell(f"lost {names[0]}")
 
 
+@case()
 def a_participant_asks_among_many_short_names():
     a = Client("a")
     names = announce(Client(), 12, 100_000)
@@ -41,6 +42,7 @@ def a_participant_asks_among_many_short_names():
     assert a.ask("receive") == "message 2027-01-01T00:00:00.000Z a hi"
 
 
+@case([6, 33, 200], [0, 200], [0, 500])
 def one_asks_at_every_size_until_the_memory_is_full(width, parent_width, mail_count):
     parent_name = "p" * parent_width
     a, parent = Client("a"), Client(parent_name) if parent_width else Client()
@@ -55,6 +57,7 @@ def one_asks_at_every_size_until_the_memory_is_full(width, parent_width, mail_co
     read_mail(a, parent_name or "-", mail_count)
 
 
+@case([1000, 10_000])
 def many_ask_and_are_slow_to_read_while_mail_fills_the_memory(count):
     tester = Client()
     crowd = {f"p{number:03}": Client(f"p{number:03}") for number in range(100)}
@@ -76,6 +79,7 @@ def many_ask_and_are_slow_to_read_while_mail_fills_the_memory(count):
     assert is_whole(tester.ask("status"), names)
 
 
+@case()
 def some_ask_while_others_are_partway_through_long_requests():
     testers = [Client() for _ in range(10)]
     names = announce(testers[0], 12, 30_000)
@@ -92,6 +96,7 @@ def some_ask_while_others_are_partway_through_long_requests():
     assert sum(is_whole(tester.read(), [*names, *crowd]) for tester in testers) > 0
 
 
+@case()
 def many_ask_for_a_small_status_again_and_again_without_reading():
     a = Client("a")
     names = [*announce(a, 12, 200), "a"]
@@ -108,6 +113,8 @@ def many_ask_for_a_small_status_again_and_again_without_reading():
         assert client.read() == ok_at(0)
 
 
+@case([12], [2000, 65_000])
+@case([200], [20_000])
 def a_status_is_given_when_there_is_room_and_gives_it_back(width, count):
     a = Client("a")
     names = [*announce(Client(), width, count), "a"]
@@ -120,20 +127,4 @@ def a_status_is_given_when_there_is_room_and_gives_it_back(width, count):
     assert fill_inbox(a, "a") >= room * 0.95
 
 
-for case, *arguments in [
-    [a_tester_asks_once_long_names_have_filled_the_memory],
-    [a_participant_asks_among_many_short_names],
-    *itertools.product(
-        [one_asks_at_every_size_until_the_memory_is_full], [6, 33, 200], [0, 200], [0, 500]
-    ),
-    [many_ask_and_are_slow_to_read_while_mail_fills_the_memory, 1000],
-    [many_ask_and_are_slow_to_read_while_mail_fills_the_memory, 10_000],
-    [some_ask_while_others_are_partway_through_long_requests],
-    [many_ask_for_a_small_status_again_and_again_without_reading],
-    [a_status_is_given_when_there_is_room_and_gives_it_back, 12, 2000],
-    [a_status_is_given_when_there_is_room_and_gives_it_back, 12, 65_000],
-    [a_status_is_given_when_there_is_room_and_gives_it_back, 200, 20_000],
-]:
-    print(case.__name__, *arguments, flush=True)
-    with daemon(max_memory="64M"):
-        case(*arguments)
+run_cases(max_memory="64M")

@@ -4,15 +4,16 @@
 Each case starts the program in one way, has it go in one way, and gives its name to one successor.
 """
 import contextlib
-import itertools
 import os
 import pathlib
 import signal
 import subprocess
 
-from harness import Client, daemon, wait_until
+from harness import Client, case, run_cases, wait_until
 from programs import day, entry, kill, pretend
 
+BEGINNINGS = ["run", "spawn"]
+SUCCESSORS = ["run", "spawn", "join", "announce"]
 COMMANDS = [
     "sleep 0s", "sleep 1d", "receive", "receive 0s", "send a hi", "send other hi", "wait other 0s",
     "announce child", "spawn child true", "kill other", "leave", "step 1d", "settle", "now",
@@ -96,16 +97,17 @@ def try_everything(variables):
     return results
 
 
-def check(beginning, ending, successor):
-    with contextlib.ExitStack() as cleanups, contextlib.ExitStack() as server:
-        server.enter_context(daemon("--stopped"))
+@case(BEGINNINGS, ["exit", "crash", "leave", "restart"], SUCCESSORS)
+@case(["spawn"], ["kill"], SUCCESSORS)
+@case(BEGINNINGS, ["leave", "restart"], ["exec"])  # These leave the program running.
+def every_command_acts_as_if_nobody_had_the_name(beginning, ending, successor, server):
+    with contextlib.ExitStack() as cleanups:
         start(beginning, OBEY, cleanups)
         variables = inherited_variables()
         assert variables["PRETEND_NAME"] == "a"
         assert subprocess.run(["pretend", "send", "a", "mine"], env=variables).returncode == 0
         if ending == "restart":
-            server.close()
-            server.enter_context(daemon("--stopped"))
+            server.restart()
         else:
             go(ending)
 
@@ -120,13 +122,4 @@ def check(beginning, ending, successor):
         assert try_everything(variables) == alone
 
 
-for case in itertools.product(
-    ["run", "spawn"],
-    ["exit", "crash", "kill", "leave", "restart"],
-    ["run", "spawn", "join", "announce", "exec"],
-):
-    beginning, ending, successor = case
-    is_still_running = ending in ["leave", "restart"]
-    if (beginning, ending) != ("run", "kill") and (is_still_running or successor != "exec"):
-        print(*case, flush=True)
-        check(*case)
+run_cases(is_clock_stopped=True)
