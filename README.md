@@ -304,16 +304,16 @@ The proofs stop there. These are only tested:
 | That the order of waking doesn't depend on which busy program asked first | src/timeline.tests plays drawn programs in two orders. |
 | Nor on whether a `wait` came just before or just after its name went | src/hub.tests does the same with waits and leaves. |
 | That a tester's `wait` is accepted, and lasts until the name goes | The model in src/hub.tests, and src/daemon.tests. |
-| That a `wait` is told the right outcome, that this frees a failure's name, and how long outcomes are remembered | The model in src/hub.tests, src/outcomes.tests, and test/outcomes.py with the memory full. |
+| That a `wait` is told the right outcome, that this frees a failure's name, and how long outcomes are remembered | The model in src/hub.tests, src/outcomes.tests, and test/memory_outcomes.py with the memory full. |
 | Starting a spawned program, learning how it ended, and that no `step` overtakes its death | test/spawn.py, with real programs and keepers that are stopped or killed. |
-| That a command acts as if nobody had the name that it inherited, once that program has gone | test/leftovers.py, and test/successors.py, which tries each way to go with each kind of successor. |
+| That a command acts as if nobody had the name that it inherited, once that program has gone | test/inherited_names.py, which tries each way to go with each kind of successor. |
 | That a killed program is dead when `kill` returns, and that it has `left`, so its name is free | test/kill.py, with real programs, slow keepers and kills that race, and the model in src/hub.tests. |
 | Reading requests one at a time, writing each reply to its socket, noticing hang-ups and who caused them, and the commands | src/protocol.tests, and the whole program on a simulated machine in src/daemon.tests and src/main.tests. |
 | Finding a process and noticing its end, `run`, and a shutdown's races | src/processes.tests on a fake machine, and scripts in test/ with real processes. |
 | That the hub hears of a killed wait before whatever came after it, and that a shutdown ends no wait | test/overtaking.py, which tries each way to kill with each thing that may come next. |
-| That a `status` is whole or refused as `full`, and harms nobody either way | test/status.py, with 64 MB filled in many ways. |
-| That a shortage of memory loses no message, keeps nobody whose process has ended, and is refused as `full` | test/full.py, and test/pressure.py with drawn loads and limits. Those seldom get a reader cut off, so src/daemon.tests checks which messages are handed back. |
-| That the room comes back | test/recovery.py, with drawn ways to fill the daemon and empty it. |
+| That a `status` is whole or refused as `full`, and harms nobody either way | test/memory_status.py, with 64 MB filled in many ways. |
+| That a shortage of memory loses no message, keeps nobody whose process has ended, and is refused as `full` | test/memory_refusals.py, and test/memory_nothing_lost.py with drawn loads and limits. Those seldom get a reader cut off, so src/daemon.tests checks which messages are handed back. |
+| That the room comes back | test/memory_given_back.py, with drawn ways to fill the daemon and empty it. |
 | The demo, a thousand participants, the largest messages, and running short of descriptors or memory | Scripts in test/. |
 
 A peer in another PID namespace has been tried only on the fake machine. One check is left to run

@@ -1,14 +1,12 @@
 #!/usr/bin/env python3
-"""However late the built daemon runs, nothing overtakes what came before it.
-
-Each case kills a's wait or the daemon in one way, and then has b act in one way.
-"""
+"""However late the built daemon runs, nothing overtakes what came before it."""
 import contextlib
-import itertools
+import os
 import signal
+import subprocess
 
-from harness import Client, case, ok_at, run_cases, wait_until
-from programs import busy_program
+from harness import PROGRAM, Client, case, ok_at, run_cases, wait_until
+from programs import busy_program, fork
 
 WAITS = ["sleep 1h", "receive 1h", "wait b 1h"]
 ACTIONS = ["send a hello", "sleep 3h", "receive", "leave", "close owner", "exit"]
@@ -52,6 +50,7 @@ def state(tester, name):
 
 @case(WAITS, ["close helper", "close owner", "exit"], ACTIONS, is_clock_stopped=True)
 def nothing_overtakes_a_killed_wait(wait, kill, action, server):
+    """Kills a's wait in one way, and then has b act in one way."""
     with contextlib.ExitStack() as cleanups:
         tester, stepper, later = Client(), Client(), Client("later")
         a = Participant("a", kill == "exit", cleanups)
@@ -83,6 +82,7 @@ def nothing_overtakes_a_killed_wait(wait, kill, action, server):
 
 @case(WAITS, [signal.SIGTERM, signal.SIGINT], ACTIONS)
 def nothing_overtakes_a_shutdown(wait, signal_number, action, server):
+    """Signals the daemon while a waits, and then has b act in one way."""
     with contextlib.ExitStack() as cleanups:
         tester, a = Client(), Participant("a", False, cleanups)
         b = Participant("b", action == "exit", cleanups)
@@ -94,5 +94,47 @@ def nothing_overtakes_a_shutdown(wait, signal_number, action, server):
             b.act(rest)
 
         assert a.helper.read() == ""
+
+@case()
+def what_a_process_sent_is_taken_before_its_exit(server):
+    def work():
+        me = Client("hasty")
+        os.kill(os.getpid(), signal.SIGSTOP)
+        me.write("send reader one\nsend reader two")
+
+    reader = Client("reader")
+    hasty = fork(work)
+    os.waitpid(hasty, os.WUNTRACED)
+    reader.tell("now")
+    with server.paused():
+        os.kill(hasty, signal.SIGCONT)
+        os.waitpid(hasty, 0)
+
+    for text in ["one", "two"]:
+        assert reader.ask("receive 1h") == f"message 2027-01-01T00:00:00.000Z hasty {text}"
+
+
+@case()
+def an_exit_during_a_shutdown_wakes_nobody(server):
+    sleeper, tester = Client("sleeper"), Client()
+    sleeper.tell("announce busy")
+    with subprocess.Popen([PROGRAM, "run", "busy", "cat"], stdin=subprocess.PIPE):
+        wait_until(lambda: tester.status()["participants"][0]["state"] == "busy")
+        sleeper.write("sleep 1h")
+        wait_until(lambda: tester.status()["held_by"] == ["busy"])
+        server.shut_down()
+
+    assert sleeper.read() == ""
+
+
+@case()
+def nor_does_a_hang_up(server):
+    sleeper, busy = Client("sleeper"), Client("busy")
+    sleeper.write("sleep 1h")
+    wait_until(lambda: busy.status()["held_by"] == ["busy"])
+    server.shut_down()
+    busy.close()
+    assert sleeper.read() == ""
+
 
 run_cases()

@@ -1,21 +1,12 @@
 #!/usr/bin/env python3
-"""Real processes that fork, die and are killed around the built daemon."""
+"""The built daemon notices when real processes fork, die and hang up."""
 import os
 import signal
 import subprocess
 import time
 
-from harness import PROGRAM, Client, case, ok_at, run_cases, wait_until
-
-
-def fork(work):
-    pid = os.fork()
-    if pid == 0:
-        try:
-            work()
-        finally:
-            os._exit(0)
-    return pid
+from harness import Client, case, ok_at, run_cases, wait_until
+from programs import fork
 
 
 @case()
@@ -96,48 +87,6 @@ def a_participant_that_hangs_up_with_replies_unread_leaves():
         time.sleep(0.2)
         deaf.close()
         assert sleeper.read() == ok_at(hour)
-
-
-@case()
-def what_a_process_sent_is_taken_before_its_exit(server):
-    def work():
-        me = Client("hasty")
-        os.kill(os.getpid(), signal.SIGSTOP)
-        me.write("send reader one\nsend reader two")
-
-    reader = Client("reader")
-    hasty = fork(work)
-    os.waitpid(hasty, os.WUNTRACED)
-    reader.tell("now")
-    with server.paused():
-        os.kill(hasty, signal.SIGCONT)
-        os.waitpid(hasty, 0)
-
-    for text in ["one", "two"]:
-        assert reader.ask("receive 1h") == f"message 2027-01-01T00:00:00.000Z hasty {text}"
-
-
-@case()
-def an_exit_during_a_shutdown_wakes_nobody(server):
-    sleeper, tester = Client("sleeper"), Client()
-    sleeper.tell("announce busy")
-    with subprocess.Popen([PROGRAM, "run", "busy", "cat"], stdin=subprocess.PIPE):
-        wait_until(lambda: tester.status()["participants"][0]["state"] == "busy")
-        sleeper.write("sleep 1h")
-        wait_until(lambda: tester.status()["held_by"] == ["busy"])
-        server.shut_down()
-
-    assert sleeper.read() == ""
-
-
-@case()
-def nor_does_a_hang_up(server):
-    sleeper, busy = Client("sleeper"), Client("busy")
-    sleeper.write("sleep 1h")
-    wait_until(lambda: busy.status()["held_by"] == ["busy"])
-    server.shut_down()
-    busy.close()
-    assert sleeper.read() == ""
 
 
 run_cases()

@@ -1,4 +1,4 @@
-"""What the scripts that spawn real programs share. Importing this puts `pretend` on the PATH."""
+"""What the scripts that start real programs share. Importing this puts `pretend` on the PATH."""
 import contextlib
 import os
 import pathlib
@@ -57,6 +57,16 @@ def busy_program(name):
     with running([command], stdin=subprocess.PIPE, stdout=subprocess.PIPE) as [process]:
         assert process.stdout.readline()
         yield process
+
+
+def fork(work):
+    pid = os.fork()
+    if pid == 0:
+        try:
+            work()
+        finally:
+            os._exit(0)
+    return pid
 
 
 def printed(name):

@@ -4,7 +4,7 @@ import itertools
 import json
 import subprocess
 
-from crowds import FULL, ask_all, spawn_and_fail
+from filling import FULL, ask_all, spawn_and_fail
 from harness import Client, case, ok_at, run_cases
 
 START = "2027-01-01T00:00:00.000Z"

@@ -1,12 +1,31 @@
 #!/usr/bin/env python3
-"""Whatever filled the built daemon, its room is back once all but a few of those have gone.
+"""The built daemon gets its memory back once what filled it has gone.
 
 Give two numbers to try that range of seeds.
 """
 import random
 
-from crowds import announce, ask_all, fill_inbox, report_lost, spawn_and_fail
+from filling import announce, ask_all, fill_inbox, report_lost, spawn_and_fail
 from harness import Client, case, ok_at, run_cases, seeds
+from programs import day, pretend
+
+
+@case()
+def messages_that_were_read_give_their_room_back():
+    clients = []
+    for name in (f"m{number}" for number in range(20)):
+        clients.append(Client(name))
+        assert set(ask_all(clients[-1], [f"send {name} hi"] * 70_000)) == {ok_at(0)}, name
+        assert set(ask_all(clients[-1], ["receive"] * 70_000)) == {f"message {day(1)} {name} hi"}
+
+
+@case()
+def names_that_have_gone_give_their_room_back():
+    tester = Client()
+    report_lost(tester, announce(tester, 1, prefix="c"))
+    assert pretend("announce", "x") == pretend("send", "x", "hi") == (0, "")
+    assert pretend("spawn", "a", "true") == (0, "")
+    assert len(announce(tester, 1, prefix="d")) >= 100_000
 
 
 def send_until_full(client, names, text):
@@ -76,4 +95,4 @@ def the_room_is_back_once_all_but_a_few_of_a_drawn_load_have_gone(seed):
     assert after >= before * 0.8 - few
 
 
-run_cases(is_clock_stopped=True, is_quiet=True)
+run_cases(is_clock_stopped=True, max_memory="64M", is_quiet=True)

@@ -9,7 +9,7 @@ import sys
 import time
 
 from harness import Client, ok_at
-from programs import busy_program, day, pretend, running
+from programs import day, pretend, running
 
 # What a connection is told, and what a command then prints.
 FULL = "error full the daemon is short of memory or descriptors"

@@ -3,7 +3,7 @@
 import json
 import time
 
-from crowds import FULL, announce, fill_inbox, read_mail, send_mail
+from filling import FULL, announce, fill_inbox, read_mail, send_mail
 from harness import Client, case, ok_at, run_cases
 
 

@@ -1,5 +1,5 @@
 #!/usr/bin/env python3
-"""The built daemon keeps its promises under drawn mixes of all that can fill its memory.
+"""A shortage of memory costs the built daemon no message and no participant, and it misses no exit.
 
 Give two numbers to try that range of seeds.
 """
@@ -7,10 +7,64 @@ import contextlib
 import random
 import time
 
-import crowds
-from crowds import FULL, FULL_COMPLAINT, expect_only, long_text
+from filling import FULL, FULL_COMPLAINT, detached_names, expect_only, fill_inbox, long_text
+from filling import receive, receive_all, sleepers
 from harness import Client, case, ok_at, run_cases, seeds
 from programs import busy_program, day, idle_processes, pretend
+
+
+@case()
+def programs_that_have_ended_let_the_clock_go():
+    with busy_program("reader"):
+        fill_inbox(Client(), "reader")
+        with sleepers(1300, pause=0.003) as complaints:
+            assert complaints() == {FULL_COMPLAINT}, complaints()
+
+    expect_only()
+    assert pretend("step", "2d", "--timeout", "2s") == (0, day(3))
+
+
+@case()
+def a_receive_prints_the_oldest_message_or_leaves_it():
+    with busy_program("reader"):
+        count = fill_inbox(Client(), "reader")
+        with sleepers(800, pause=0.003):
+            tries = [receive() for _ in range(5)]
+
+        assert all(code == 0 or (code, output) == (1, "") for code, output in tries)
+        time.sleep(2)
+        helper = Client()
+        helper.tell("as reader")
+        texts = [output[2:-1] for code, output in tries if code == 0] + receive_all(helper)
+        assert len(texts) == count, f"{count - len(texts)} were lost"
+        assert texts == [long_text(number) for number in range(count)]
+
+
+@case(is_clock_stopped=False)
+def those_whose_connections_are_closed_for_room_go_on_holding_the_clock():
+    sender, reader = Client("sender"), Client("reader")
+    crowd = {f"p{number:03}": Client(f"p{number:03}") for number in range(200)}
+    fill_inbox(sender, "reader")
+
+    # Each is partway through a long request, and there's no room for them all.
+    for client in crowd.values():
+        client.socket.sendall(f"send reader {long_text(0)}".encode())
+
+    def is_answered(client):
+        try:
+            return client.ask("") != "" and client.ask("now") == ok_at(0)
+        except ConnectionError:
+            return False
+
+    time.sleep(1)
+    cut_off = [name for name, client in crowd.items() if not is_answered(client)]
+    assert cut_off, "memory never ran short"
+    assert Client().status()["held_by"] == [*crowd, "reader", "sender"]
+
+    # One that was cut off can come back.
+    again = Client()
+    again.tell(f"as {cut_off[0]}")
+    again.tell("leave")
 
 
 class Trial:
@@ -47,7 +101,7 @@ class Trial:
         """Tries by commands, and by connections that were made while there was room."""
         for _ in range(min(6, len(self.sent) - len(self.received))):
             if self.rng.randrange(3) == 0:
-                code, output = crowds.receive()
+                code, output = receive()
                 assert code == 0 or (code, output) == (1, ""), (code, output[:80])
                 self.received += [output[2:-1]] if code == 0 else []
             elif line := self.helpers[-1].ask_whole("receive"):
@@ -57,11 +111,11 @@ class Trial:
                 self.helpers.pop()
 
     def sleepers(self):
-        complaints = self.loads.enter_context(crowds.sleepers(self.draw_count(20)))
+        complaints = self.loads.enter_context(sleepers(self.draw_count(20)))
         assert complaints() <= {FULL_COMPLAINT}, complaints()
 
     def joined_names(self):
-        names = crowds.detached_names(self.draw_count(1000), width=self.rng.choice([100, 199]))
+        names = detached_names(self.draw_count(1000), width=self.rng.choice([100, 199]))
         _, reply = self.loads.enter_context(names)
         assert reply in [ok_at(0), FULL], reply
 
@@ -112,7 +166,7 @@ class Trial:
                 self.helpers[0].tell(f"lost {name}")
 
             # Every message that was accepted is read once, in order.
-            self.received += crowds.receive_all(self.helpers[0])
+            self.received += receive_all(self.helpers[0])
             assert len(self.received) == len(self.sent), (len(self.received), len(self.sent))
             assert self.received == self.sent
 
@@ -127,7 +181,7 @@ class Trial:
 
 # With 116, what departed names, connections and watches leave behind all adds up.
 @case(seeds([*range(8), 116]))
-def a_drawn_mix_of_loads(seed, server):
+def nothing_is_lost_under_a_drawn_mix_of_loads(seed, server):
     rng = random.Random(seed)
     megabytes = rng.choice([16, 16, 24, 32])
     print(f"  in {megabytes} MB", flush=True)
@@ -135,4 +189,4 @@ def a_drawn_mix_of_loads(seed, server):
     Trial(rng, megabytes).run()
 
 
-run_cases(is_clock_stopped=True, is_quiet=True)
+run_cases(is_clock_stopped=True, max_memory="64M", is_quiet=True)
