@@ -11,9 +11,10 @@ const startup_wait = 5s
 
 pub type Client { socket: net.Conn, lines: streams.LineReader }
 
-pub type Failure = unreachable(Text) | disconnected | bad_reply | refused(Refusal)
+// Why a command got no answer that it could use.
+pub type RequestError = unreachable(Text) | disconnected | bad_reply | refused(Refusal)
 
-pub fn Failure.describe(self) -> Text {
+pub fn RequestError.describe(self) -> Text {
   match self {
     :unreachable(why) => "can't reach the daemon: {why}"
     :disconnected => "the daemon closed the connection"
@@ -27,14 +28,14 @@ pub fn connect(path: Path, patience: Duration = startup_wait) -> Client {
   loop {
     socket = net.connect_at(path) catch e {
       if Clock.monotonic() < deadline and tasks.sleep(10ms) is :woke { continue }
-      fail Failure.unreachable("{e}")
+      fail RequestError.unreachable("{e}")
     }
 
     return Client { socket, lines: streams.LineReader.new(system.no_limit) }
   }
 }
 
-// Waits for the reply for as long as it takes. A refusal is a failure.
+// Waits for the reply for as long as it takes. It fails if that's a refusal.
 pub fn Client.ask(edit self, request: Request) -> Reply {
   // A daemon that has no room may have said so and hung up by now, so it's the read that decides.
   @socket.add(protocol.format_request(request)) catch _ { Net.shutdown(@socket) }
@@ -48,9 +49,9 @@ pub fn Client.give_up(edit self) -> Reply? {
 }
 
 fn Client.read_reply(edit self) -> Reply {
-  has_line = @socket.next_line(edit @lines) catch _ { fail Failure.disconnected }
-  if not has_line { fail Failure.disconnected }
-  reply = protocol.parse_reply(@lines.line()) else fail Failure.bad_reply
-  if reply is :error(refusal) { fail Failure.refused(refusal) }
+  has_line = @socket.next_line(edit @lines) catch _ { fail RequestError.disconnected }
+  if not has_line { fail RequestError.disconnected }
+  reply = protocol.parse_reply(@lines.line()) else fail RequestError.bad_reply
+  if reply is :error(refusal) { fail RequestError.refused(refusal) }
   reply
 }

@@ -3,7 +3,7 @@ import io
 import json
 import tasks
 import time
-import ./client { Client, Failure }
+import ./client { Client, RequestError }
 import ./identity { Identity }
 import ./protocol { Reply, Request, When }
 import ./status { Status }
@@ -90,8 +90,8 @@ fn ask_within(
   timeout: Duration,
 ) -> Reply? {
   deadline = Clock.monotonic() + timeout
-  tasks.limit_waits(timeout, () => ask_as(edit daemon, participant, request)) catch failure {
-    if Clock.monotonic() < deadline { fail failure }
+  tasks.limit_waits(timeout, () => ask_as(edit daemon, participant, request)) catch error {
+    if Clock.monotonic() < deadline { fail error }
     none
   }
 }
@@ -118,12 +118,12 @@ pub fn status(socket: Path, as_json: Bool) -> u8 {
 
 fn read_status(socket: Path) -> Status {
   var daemon = client.connect(socket)
-  :status(found) = daemon.ask(:status) else fail Failure.bad_reply
+  :status(found) = daemon.ask(:status) else fail RequestError.bad_reply
   found.into_owned()
 }
 
 fn print_time(reply: Reply) -> u8 {
-  :ok(moment) = reply else fail Failure.bad_reply
+  :ok(moment) = reply else fail RequestError.bad_reply
   Console.print(time.format(moment))
   0
 }

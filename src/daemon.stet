@@ -20,7 +20,10 @@ const options: listener.Options = listener.Options {
 
 // Even after `catch_up`, a hang-up or an exit may be on its way. So if another's name or wait is in
 // a request's way, that has this long to go.
-const departure_wait = 250ms
+const obstacle_wait = 250ms
+
+// A status waits this long for a keeper to say how its program ended.
+const keeper_wait = 250ms
 
 const goodbye_wait = 500ms
 const short_line_bytes = 4 << 10
@@ -289,7 +292,7 @@ fn answer_next_request(edit connection: listener.Connection, client: ClientId) -
     else => none
   }
 
-  deadline = Clock.monotonic() + departure_wait
+  deadline = Clock.monotonic() + obstacle_wait
   loop {
     if not has_room_for(request, process) { return :error(:full) }
     Shared.submit(client, request, process, keeper)
@@ -303,7 +306,7 @@ fn answer_next_request(edit connection: listener.Connection, client: ClientId) -
 
 // A status that's asked for after a spawned program has ended should show how it did.
 fn wait_for_keepers() {
-  deadline = Clock.monotonic() + departure_wait
+  deadline = Clock.monotonic() + keeper_wait
   while Shared.is_anyone_ending() and Clock.monotonic() < deadline and tasks.sleep(5ms) is :woke {}
 }
 

@@ -13,7 +13,7 @@ import ./timeline {
   Activity, Message, Pace, Place, Timeline, has_wake_up, is_anyone_holding, is_at_rest, unread,
   with_message,
 }
-import ./waits { Waits, is_same_wait }
+import ./outcome_waits { OutcomeWaits, is_same_wait }
 
 part hub_terms
 
@@ -54,12 +54,12 @@ pub type Hub {
   timeline: Timeline,
   details: Map<Text, Details> = Map(),
   roles: Map<ClientId, Role> = Map(),
-  waiters: Map<Text, ClientId> = Map(),  // the connection that each waiting participant waits on
+  waiters: Map<Text, ClientId> = Map(),  // the connection that's in `sleep`, `receive` or `wait`
   settling: Set<ClientId> = Set(),  // the testers that are waiting for the clock to come to rest
   watched: Set<OsProcess> = Set(),
   keepers: Map<Text, OsProcess> = Map(),  // the parent that reports each spawned program's end
   killers: Map<ClientId, Text> = Map(),   // the name that each unanswered `kill` is for
-  waits: Waits = Waits.new(),
+  outcome_waits: OutcomeWaits = OutcomeWaits.new(),
   details_peak: Peak = Peak.new(),
   keepers_peak: Peak = Peak.new(),
 }
@@ -72,18 +72,18 @@ pub type Hub {
   }
   claim every name, waiter in @waiters { speaks_for(self, waiter, name) }
   claim every name: Text {
-    @waits.participants.has(name) == (@timeline.activity(name) is some(:waiting(_)))
+    @outcome_waits.participants.has(name) == (@timeline.activity(name) is some(:waiting(_)))
   }
   // Nobody is left waiting to hear of a name that has already gone.
-  claim every _, wait in @waits.participants {
+  claim every _, wait in @outcome_waits.participants {
     wait.outcome is not none or @timeline.participants.has(wait.target)
   }
-  claim every _, wait in @waits.testers {
+  claim every _, wait in @outcome_waits.testers {
     wait.outcome is not none or @timeline.participants.has(wait.target)
   }
   // An unheard failure keeps its name from everyone else.
   claim every name: Text {
-    if @waits.outcomes.unheard.has(name) { not @timeline.participants.has(name) }
+    if @outcome_waits.outcomes.unheard.has(name) { not @timeline.participants.has(name) }
   }
   // A spawned program is tied to a process, and no connection's hang-up makes it leave.
   claim every name: Text {
@@ -135,7 +135,7 @@ pub type Hub {
   // Once a name has gone, the testers that waited for it have been answered, and the time can't
   // move until the participants have.
   claim every pub method {
-    every _, wait in @waits.testers { wait.outcome is none }
+    every _, wait in @outcome_waits.testers { wait.outcome is none }
   }
   claim every pub method { are_released_waits_due(self) }
   // Each event takes the clock as far as it can go. Testers wait for that, and no longer.
@@ -215,7 +215,7 @@ pub fn Hub.submit(
 
   // Its `wait` begins too, and is due at once if the name has already gone.
   claim if request is :wait(target, when) and follower(old self, client, request) is some(name) {
-    (@waits.participants.get(name)?.target else target) == target
+    (@outcome_waits.participants.get(name)?.target else target) == target
       and if (old @timeline.participants).has(target) {
         has_begun_wait(old self, self, result, name, client, :waiting(deadline(old self, when)))
       } else {
@@ -223,7 +223,7 @@ pub fn Hub.submit(
       }
   }
 
-  claim keeps_waits(old self, self)
+  claim keeps_outcome_waits(old self, self)
 
   // A valid `kill` is done at once if its name has gone, and otherwise waits for that.
   claim if request is :kill(name) and may_kill(old self, client, name) {
@@ -235,7 +235,7 @@ pub fn Hub.submit(
   }
 
   claim every each: ClientId {
-    each == client or waits_or_is_done(old self, self, result, each)
+    each == client or kill_waits_or_is_answered(old self, self, result, each)
   }
 
   // A program counts as killed exactly if a valid `kill` has signaled it.
@@ -327,7 +327,7 @@ pub fn Hub.submit(
   spec between = self
   @finish(edit effects)
   proof turn_carries_over(old self, between, self)
-  proof waits_carry_over(old self, between, self)
+  proof outcome_waits_carry_over(old self, between, self)
   effects
 }
 
@@ -370,11 +370,11 @@ pub fn Hub.disconnect(edit self, client: ClientId, closer: Closer) -> List<Effec
 
   claim every each: ClientId { each == client or keeps_role(old self, self, each) }
   claim every each: ClientId {
-    each == client or waits_or_is_done(old self, self, result, each)
+    each == client or kill_waits_or_is_answered(old self, self, result, each)
   }
 
   claim every name: Text { keeps_process(old self, self, name) }
-  claim keeps_waits(old self, self) and keeps_or_tells_failures(old self, self, result)
+  claim keeps_outcome_waits(old self, self) and keeps_or_tells_failures(old self, self, result)
 
   var effects = List<Effect>()
   @cancel_request(client)
@@ -398,14 +398,15 @@ pub fn Hub.disconnect(edit self, client: ClientId, closer: Closer) -> List<Effec
   }
 
   prove every each: ClientId {
-    each == client or waits_or_is_done(old self, self, effects, each)
+    each == client or kill_waits_or_is_answered(old self, self, effects, each)
   }
 
-  prove keeps_waits(old self, self) by {
-    prove keeps_waits(canceled, self)
-    prove every name, _ in @waits.participants {
-      canceled.waits.participants.has(name)
-        and canceled.waits.participants.get(name) == (old @waits.participants).get(name)
+  prove keeps_outcome_waits(old self, self) by {
+    prove keeps_outcome_waits(canceled, self)
+    prove every name, _ in @outcome_waits.participants {
+      canceled.outcome_waits.participants.has(name)
+        and canceled.outcome_waits.participants.get(name)
+          == (old @outcome_waits.participants).get(name)
     }
   }
 
@@ -421,7 +422,7 @@ pub fn Hub.disconnect(edit self, client: ClientId, closer: Closer) -> List<Effec
 
   @finish(edit effects)
   proof waking_carries_over(old self, between, self, effects)
-  proof waits_carry_over(old self, between, self)
+  proof outcome_waits_carry_over(old self, between, self)
   effects
 }
 
@@ -450,21 +451,24 @@ fn Hub.cancel_request(edit self, client: ClientId) {
         and @killers.get(each) == (old @killers).get(each))
   }
 
-  claim every name, wait in @waits.participants { (old @waits.participants).get(name) == wait }
+  claim every name, wait in @outcome_waits.participants {
+    (old @outcome_waits.participants).get(name) == wait
+  }
+
   claim @timeline.now == old @timeline.now and @timeline.pace == old @timeline.pace
   claim identical(@roles, old @roles) and identical(@keepers, old @keepers)
   claim keeps_round(old self, self)
-    and keeps_waits(old self, self)
+    and keeps_outcome_waits(old self, self)
     and keeps_failures(old self, self)
 
   @settling.swap_remove(client)
-  @waits.cancel_tester(client)
+  @outcome_waits.cancel_tester(client)
   @killers.swap_remove(client)
 
   // Whatever started the wait is running again, as a script is after its command was killed.
   if @roles.get(client)?.name() is some(name) and @waiters.get(name) == client {
     @waiters.swap_remove(name)
-    @waits.cancel_participant(name)
+    @outcome_waits.cancel_participant(name)
     @timeline.cancel_wait(name)
     @details[name].holding_since = Clock.monotonic()
   }
@@ -497,7 +501,7 @@ pub fn Hub.put_back(edit self, client: ClientId, take message: Message) -> List<
   claim has_pace(old self, self, old @timeline.pace)
   claim identical(@roles, old @roles) and identical(@killers, old @killers)
   claim every name: Text { keeps_process(old self, self, name) }
-  claim keeps_waits(old self, self) and keeps_or_tells_failures(old self, self, result)
+  claim keeps_outcome_waits(old self, self) and keeps_or_tells_failures(old self, self, result)
 
   var effects = List<Effect>()
   if @roles.get(client)?.name() is some(name) {
@@ -509,7 +513,7 @@ pub fn Hub.put_back(edit self, client: ClientId, take message: Message) -> List<
   spec between = self
   @finish(edit effects)
   proof waking_carries_over(old self, between, self, effects)
-  proof waits_carry_over(old self, between, self)
+  proof outcome_waits_carry_over(old self, between, self)
   effects
 }
 
@@ -538,9 +542,9 @@ pub fn Hub.process_ended(edit self, process: OsProcess) -> List<Effect> {
   }
 
   claim every each in @watched { (old @watched).has(each) or result.has(:watch(each)) }
-  claim keeps_waits(old self, self) and keeps_or_tells_failures(old self, self, result)
+  claim keeps_outcome_waits(old self, self) and keeps_or_tells_failures(old self, self, result)
 
-  claim every each: ClientId { waits_or_is_done(old self, self, result, each) }
+  claim every each: ClientId { kill_waits_or_is_answered(old self, self, result, each) }
 
   // A program whose keeper ends without a report has failed, unless a `kill` signaled it.
   claim every name, keeper in old @keepers {
@@ -571,9 +575,9 @@ pub fn Hub.process_ended(edit self, process: OsProcess) -> List<Effect> {
     }
 
     invariant every each: ClientId { keeps_role(old self, self, each) }
-    invariant every each: ClientId { waits_or_is_done(old self, self, effects, each) }
+    invariant every each: ClientId { kill_waits_or_is_answered(old self, self, effects, each) }
     invariant keeps_round(old self, self)
-    invariant keeps_waits(old self, self) and keeps_failures(old self, self)
+    invariant keeps_outcome_waits(old self, self) and keeps_failures(old self, self)
     invariant every each in @watched { (old @watched).has(each) or effects.has(:watch(each)) }
     invariant every each: ClientId { balance(self, effects, each) == owed(old self, each) }
 
@@ -594,7 +598,7 @@ pub fn Hub.process_ended(edit self, process: OsProcess) -> List<Effect> {
 
   @finish(edit effects)
   proof turn_carries_over(old self, between, self)
-  proof waits_carry_over(old self, between, self)
+  proof outcome_waits_carry_over(old self, between, self)
   effects
 }
 
@@ -632,7 +636,7 @@ fn Hub.see_off(edit self, name: Str, process: OsProcess, edit effects: List<Effe
     unheard(self, name) == :unknown
   }
 
-  claim every each: ClientId { waits_or_is_done(old self, self, effects, each) }
+  claim every each: ClientId { kill_waits_or_is_answered(old self, self, effects, each) }
   claim every each: ClientId {
     balance(self, effects, each) == balance(old self, old effects, each)
   }
@@ -640,7 +644,7 @@ fn Hub.see_off(edit self, name: Str, process: OsProcess, edit effects: List<Effe
   claim (old effects).is_prefix_of(effects)
   claim every each: ClientId { keeps_role(old self, self, each) }
   claim keeps_round(old self, self)
-    and keeps_waits(old self, self)
+    and keeps_outcome_waits(old self, self)
     and keeps_failures(old self, self)
   claim every each in @watched { (old @watched).has(each) or effects.has(:watch(each)) }
   claim keeps_messages(old self, self, name)
@@ -743,13 +747,13 @@ fn Hub.carry_out(
     succeeds
       and result is none
       and is_waiting_on(self, name, client, :waiting(deadline(old self, when)))
-      and @waits.participants.get(name) is some(wait)
+      and @outcome_waits.participants.get(name) is some(wait)
       and wait.target == target
       and (wait.outcome is none) == (old @timeline.participants).has(target)
       and @timeline.participants.has(target) == (old @timeline.participants).has(target)
   }
 
-  claim keeps_waits(old self, self)
+  claim keeps_outcome_waits(old self, self)
   claim if request is :kill(name) and may_kill(old self, client, name) {
     if not (old @timeline.participants).has(name) {
       succeeds and result == :ok(@timeline.now)
@@ -759,7 +763,7 @@ fn Hub.carry_out(
   }
 
   claim every each: ClientId {
-    each == client or waits_or_is_done(old self, self, effects, each)
+    each == client or kill_waits_or_is_answered(old self, self, effects, each)
   }
 
   claim every name: Text {
@@ -893,7 +897,7 @@ fn Hub.carry_out(
 
 // An unheard failure keeps its name in use.
 fn Hub.check_no_failure(self, name: Str) {
-  if @waits.outcomes.unheard.has(name) { fail Refusal.name_taken }
+  if @outcome_waits.outcomes.unheard.has(name) { fail Refusal.name_taken }
 }
 
 fn Hub.join(edit self, client: ClientId, name: Str, stamp: Stamp?) {
@@ -952,7 +956,7 @@ fn Hub.check_may_kill(self, client: ClientId, name: Str) {
   if @speaker(client) == name { fail Refusal.kills_itself }
   if @timeline.participants.has(name) {
     if not @keepers.has(name) { fail Refusal.not_spawned }
-  } else if @waits.outcomes.get(name) is none {
+  } else if @outcome_waits.outcomes.get(name) is none {
     fail Refusal.unknown_name
   }
 }
@@ -1038,7 +1042,7 @@ fn Hub.deliver(
   }
 
   claim every name: Text { keeps_process(old self, self, name) }
-  claim keeps_round(old self, self) and identical(@waits, old @waits)
+  claim keeps_round(old self, self) and identical(@outcome_waits, old @outcome_waits)
 
   if @timeline.send(to, message, place) {
     oldest = @timeline.receive(to, none) else panic("a message was just sent")
@@ -1070,16 +1074,16 @@ fn Hub.wait(edit self, client: ClientId, target: Str, when: When?) {
   }
 
   has_gone = not @timeline.participants.has(target)
-  if has_gone and @waits.outcomes.get(target) is none { fail Refusal.unknown_name }
+  if has_gone and @outcome_waits.outcomes.get(target) is none { fail Refusal.unknown_name }
   if not @is_participant(client) and when is none {
-    return @waits.add_tester(client, target, has_gone)
+    return @outcome_waits.add_tester(client, target, has_gone)
   }
 
   name = @participant(client)
   if name == target { fail Refusal.own_name }
   until = when.map(given => given.resolve(@timeline.now))
   @timeline.wait(name, until)
-  @waits.add_participant(name, target, has_gone, until)
+  @outcome_waits.add_participant(name, target, has_gone, until)
   @waiters[name] = client
 }
 
@@ -1117,13 +1121,13 @@ fn Hub.report_lost(edit self, child: Str, edit effects: List<Effect>) {
 
   claim (old effects).is_prefix_of(effects)
   claim identical(@roles, old @roles) and keeps_round(old self, self)
-  claim keeps_waits(old self, self) and keeps_failures(old self, self)
+  claim keeps_outcome_waits(old self, self) and keeps_failures(old self, self)
 
   unread_count = @timeline.participants.get(child)?.inbox.size else fail Refusal.unknown_name
   @timeline.report_lost(child)
   @details.swap_remove(child)
   @details_peak.trim_map(edit @details)
-  @waits.record(child, :lost, @timeline.now)
+  @outcome_waits.record(child, :lost, @timeline.now)
   effects.push(:log("{child} is lost"))
   log_unread(child, unread_count, edit effects)
 }
@@ -1166,10 +1170,10 @@ fn Hub.remove(edit self, name: Str, outcome: Outcome, edit effects: List<Effect>
   claim (old effects).is_prefix_of(effects)
   claim every each: ClientId { keeps_role(old self, self, each) }
   claim keeps_round(old self, self)
-    and keeps_waits(old self, self)
+    and keeps_outcome_waits(old self, self)
     and keeps_failures(old self, self)
   claim unheard(self, name) == if outcome.is_failure() { some(outcome) } else { none }
-  claim every each: ClientId { waits_or_is_done(old self, self, effects, each) }
+  claim every each: ClientId { kill_waits_or_is_answered(old self, self, effects, each) }
 
   log_unread(name, @timeline.participants[name].inbox.size, edit effects)
   @begin_to_end(name, edit effects)
@@ -1179,7 +1183,7 @@ fn Hub.remove(edit self, name: Str, outcome: Outcome, edit effects: List<Effect>
   @details_peak.trim_map(edit @details)
   @keepers.swap_remove(name)
   @keepers_peak.trim_map(edit @keepers)
-  @waits.record(name, outcome, @timeline.now)
+  @outcome_waits.record(name, outcome, @timeline.now)
 }
 
 fn Hub.answer_killers(edit self, name: Str, edit effects: List<Effect>) {
@@ -1224,11 +1228,11 @@ fn Hub.begin_to_end(edit self, name: Str, edit effects: List<Effect>) {
   claim (old effects).is_prefix_of(effects)
   claim every each: ClientId { keeps_role(old self, self, each) }
   claim keeps_round(old self, self)
-    and keeps_waits(old self, self)
+    and keeps_outcome_waits(old self, self)
     and keeps_failures(old self, self)
 
   @timeline.begin_to_end(name)
-  @waits.cancel_participant(name)
+  @outcome_waits.cancel_participant(name)
   for _, edit role in @roles {
     if role.name() == name { role = :former }
   }
@@ -1272,13 +1276,13 @@ fn Hub.finish(edit self, edit effects: List<Effect>) {
     if is_left_over(old self, self, name) { @timeline.round.has(name) }
   }
 
-  claim keeps_waits(old self, self) and keeps_or_tells_failures(old self, self, effects)
+  claim keeps_outcome_waits(old self, self) and keeps_or_tells_failures(old self, self, effects)
   claim every name: Text {
     @timeline.participants.has(name) == (old @timeline.participants).has(name)
       and has_joined(self, name) == has_joined(old self, name)
   }
 
-  claim every _, wait in @waits.testers { wait.outcome is none }
+  claim every _, wait in @outcome_waits.testers { wait.outcome is none }
   claim are_released_waits_due(self)
 
   @release_waits()
@@ -1306,16 +1310,16 @@ fn Hub.release_waits(edit self) {
   claim identical(@timeline.round, old @timeline.round)
   claim every name: Text { unread(@timeline, name) == unread(old @timeline, name) }
   claim every name: Text {
-    @waits.participants.get(name)?.outcome is not none
+    @outcome_waits.participants.get(name)?.outcome is not none
       or @timeline.participants.get(name) == (old @timeline.participants).get(name)
   }
 
-  for name, wait in @waits.participants {
+  for name, wait in @outcome_waits.participants {
     invariant @timeline.pace == old @timeline.pace and @timeline.now == old @timeline.now
     invariant identical(@timeline.round, old @timeline.round)
     invariant every each: Text { unread(@timeline, each) == unread(old @timeline, each) }
     invariant every each: Text {
-      if @waits.participants.get(each)?.outcome is not none and not _rest.has(each) {
+      if @outcome_waits.participants.get(each)?.outcome is not none and not _rest.has(each) {
         @timeline.activity(each) == :waiting(@timeline.now)
       } else {
         @timeline.participants.get(each) == (old @timeline.participants).get(each)
@@ -1327,11 +1331,11 @@ fn Hub.release_waits(edit self) {
 }
 
 fn Hub.answer_tester_waits(edit self, edit effects: List<Effect>) {
-  claim every _, wait in @waits.testers { wait.outcome is none }
-  claim identical(self, Hub { ..old self, waits: @waits })
+  claim every _, wait in @outcome_waits.testers { wait.outcome is none }
+  claim identical(self, Hub { ..old self, outcome_waits: @outcome_waits })
   claim every name: Text {
-    was = (old @waits.participants).get(name)
-    is_same_wait(was, @waits.participants.get(name), was?.outcome)
+    was = (old @outcome_waits.participants).get(name)
+    is_same_wait(was, @outcome_waits.participants.get(name), was?.outcome)
   }
 
   claim every each: ClientId {
@@ -1341,20 +1345,20 @@ fn Hub.answer_tester_waits(edit self, edit effects: List<Effect>) {
   claim (old effects).is_prefix_of(effects) and keeps_or_tells_failures(old self, self, effects)
   claim adds_no_failure(old self, self)
 
-  answered = @waits.testers.filter((_, wait) => wait.outcome is not none)
+  answered = @outcome_waits.testers.filter((_, wait) => wait.outcome is not none)
   for tester, _ in answered {
     invariant every each: ClientId {
-      was = (old @waits.testers).get(each)
+      was = (old @outcome_waits.testers).get(each)
       if answered.has(each) and not _rest.has(each) {
-        not @waits.testers.has(each)
+        not @outcome_waits.testers.has(each)
       } else {
-        is_same_wait(was, @waits.testers.get(each), was?.outcome)
+        is_same_wait(was, @outcome_waits.testers.get(each), was?.outcome)
       }
     }
 
     invariant every name: Text {
-      was = (old @waits.participants).get(name)
-      is_same_wait(was, @waits.participants.get(name), was?.outcome)
+      was = (old @outcome_waits.participants).get(name)
+      is_same_wait(was, @outcome_waits.participants.get(name), was?.outcome)
     }
 
     invariant every each: ClientId {
@@ -1365,14 +1369,14 @@ fn Hub.answer_tester_waits(edit self, edit effects: List<Effect>) {
       and keeps_or_tells_failures(old self, self, effects)
     invariant adds_no_failure(old self, self)
 
-    outcome = @waits.answer_tester(tester) else panic("its outcome is known")
+    outcome = @outcome_waits.answer_tester(tester) else panic("its outcome is known")
     effects.push(:reply(tester, :ended(@timeline.now, outcome)))
   }
 }
 
 fn Hub.move_clock(edit self, edit effects: List<Effect>) {
   proved require are_released_waits_due(self)
-  proved require every _, wait in @waits.testers { wait.outcome is none }
+  proved require every _, wait in @outcome_waits.testers { wait.outcome is none }
   claim every name: Text {
     if (old @waiters).has(name) {
       waits_or_wakes(old self, self, effects, name)
@@ -1407,19 +1411,19 @@ fn Hub.move_clock(edit self, edit effects: List<Effect>) {
     if is_left_over(old self, self, name) { @timeline.round.has(name) }
   }
 
-  claim keeps_waits(old self, self) and keeps_or_tells_failures(old self, self, effects)
+  claim keeps_outcome_waits(old self, self) and keeps_or_tells_failures(old self, self, effects)
   claim every name: Text {
     @timeline.participants.has(name) == (old @timeline.participants).has(name)
       and has_joined(self, name) == has_joined(old self, name)
   }
 
-  claim every _, wait in @waits.testers { wait.outcome is none }
+  claim every _, wait in @outcome_waits.testers { wait.outcome is none }
   claim are_released_waits_due(self)
 
   proof unfold Hub.end_wait
   if @timeline.advance() is some(woken) {
     waiter = @waiters.swap_remove(woken) else panic("a waiting participant has a connection")
-    reply: Reply = match @waits.answer_participant(woken) {
+    reply: Reply = match @outcome_waits.answer_participant(woken) {
       some(outcome) => :ended(@timeline.now, outcome)
       none => :ok(@timeline.now)
     }
@@ -1433,7 +1437,7 @@ fn Hub.move_clock(edit self, edit effects: List<Effect>) {
   }
 
   if not @settling.is_empty() and not @timeline.is_held() {
-    count = @waits.outcomes.unheard.size
+    count = @outcome_waits.outcomes.unheard.size
     reply: Reply = if count == 0 { :ok(@timeline.now) } else { :failed(@timeline.now, count) }
     spec before = effects
     for tester in @settling {
@@ -1477,7 +1481,7 @@ pub fn Hub.name_cost(self, name: Str) -> Int {
 }
 
 // How many bytes the table of unheard failures may grow by, since it doubles too, and can't refuse.
-pub fn Hub.spawn_cost(self) -> Int { (@waits.outcomes.unheard.size + @keepers.size) * 64 }
+pub fn Hub.spawn_cost(self) -> Int { (@outcome_waits.outcomes.unheard.size + @keepers.size) * 64 }
 
 // How many bytes it may take to build the status. Beside their text, a participant's entry and its
 // place in `held_by` were measured at 170 to 210.
@@ -1487,8 +1491,8 @@ pub fn Hub.status_cost(self) -> Int {
     bytes = bytes.saturating_add(256 + 2 * name.size + (details.announced_by?.size else 0))
   }
 
-  for _, wait in @waits.participants { bytes = bytes.saturating_add(wait.target.size) }
-  for name, _ in @waits.outcomes.unheard { bytes = bytes.saturating_add(256 + name.size) }
+  for _, wait in @outcome_waits.participants { bytes = bytes.saturating_add(wait.target.size) }
+  for name, _ in @outcome_waits.outcomes.unheard { bytes = bytes.saturating_add(256 + name.size) }
   bytes
 }
 
@@ -1496,7 +1500,7 @@ fn Hub.status(self) -> Status {
   participants = @timeline.participants.keys().sorted().map(name => @entry(name))
   held_by =
     participants.filter_map(entry => if entry.held_ms is none { none } else { copy entry.name })
-  var failures = @waits.outcomes.unheard.map((name, failure) => {
+  var failures = @outcome_waits.outcomes.unheard.map((name, failure) => {
     FailureEntry { name, at: failure.at, outcome: failure.outcome.describe() }
   })
 
@@ -1509,7 +1513,7 @@ fn Hub.entry(self, name: Str) -> Entry {
 
   participant = @timeline.participants[name]
   details = @details[name]
-  wait = @waits.participants.get(name)
+  wait = @outcome_waits.participants.get(name)
   held_for = Clock.monotonic() - details.holding_since
   Entry {
     name,

@@ -27,7 +27,7 @@ spec fn owed(hub: Hub, client: ClientId) -> Int {
     hub.roles.get(client) is some(:owner(name) | :helper(name)) and hub.waiters.get(name) == client
   (if is_waiter { 1 } else { 0 })
     + (if hub.settling.has(client) { 1 } else { 0 })
-    + (if hub.waits.testers.has(client) { 1 } else { 0 })
+    + (if hub.outcome_waits.testers.has(client) { 1 } else { 0 })
     + (if hub.killers.has(client) { 1 } else { 0 })
 }
 
@@ -74,21 +74,21 @@ spec fn is_told_outcome(effects: [Effect], client: ClientId, now: Moment) -> Boo
 
 // Says that a participant is in `wait` for a name that has gone, in this event or before it.
 spec fn is_released(before: Hub, after: Hub, name: Str) -> Bool {
-  before.waits.participants.get(name) is some(wait)
+  before.outcome_waits.participants.get(name) is some(wait)
     and (wait.outcome is not none or not after.timeline.participants.has(wait.target))
 }
 
 spec fn are_released_waits_due(hub: Hub) -> Bool {
-  every name, wait in hub.waits.participants {
+  every name, wait in hub.outcome_waits.participants {
     if wait.outcome is not none { hub.timeline.activity(name) == :waiting(hub.timeline.now) }
   }
 }
 
 // Says that each `wait` that goes on is for the same name, and has an outcome once that has gone.
 // It keeps the first that it gets.
-spec fn keeps_waits(before: Hub, after: Hub) -> Bool {
-  every name, wait in after.waits.participants {
-    if before.waits.participants.get(name) is some(was) {
+spec fn keeps_outcome_waits(before: Hub, after: Hub) -> Bool {
+  every name, wait in after.outcome_waits.participants {
+    if before.outcome_waits.participants.get(name) is some(was) {
       wait.target == was.target
         and (wait.outcome is not none) == is_released(before, after, name)
         and (was.outcome is none or wait.outcome == was.outcome)
@@ -96,14 +96,17 @@ spec fn keeps_waits(before: Hub, after: Hub) -> Bool {
   }
 }
 
-proof fn waits_carry_over(before: Hub, between: Hub, after: Hub) {
-  require keeps_waits(before, between), keeps_waits(between, after)
-  require every name, _ in after.waits.participants { between.waits.participants.has(name) }
+proof fn outcome_waits_carry_over(before: Hub, between: Hub, after: Hub) {
+  require keeps_outcome_waits(before, between), keeps_outcome_waits(between, after)
+  require every name, _ in after.outcome_waits.participants {
+    between.outcome_waits.participants.has(name)
+  }
+
   require every name: Text {
     after.timeline.participants.has(name) == between.timeline.participants.has(name)
   }
 
-  claim keeps_waits(before, after)
+  claim keeps_outcome_waits(before, after)
 }
 
 // Says that everyone else is waiting, and that the rest of a participant's round have later names.
@@ -161,7 +164,7 @@ spec fn waits_or_wakes(before: Hub, after: Hub, effects: [Effect], name: Str) ->
 
 // A wait that an event left alone, and that then goes on or ends at its time, does so overall.
 proof fn waking_carries_over(before: Hub, between: Hub, after: Hub, effects: [Effect]) {
-  require keeps_round(before, between), keeps_waits(before, between)
+  require keeps_round(before, between), keeps_outcome_waits(before, between)
   require between.timeline.now == before.timeline.now
   require every name, _ in after.waiters { between.waiters.has(name) }
   require every name: Text {
@@ -236,7 +239,9 @@ spec fn awaits_keeper(hub: Hub, name: Str) -> Bool {
   hub.keepers.has(name) and hub.keepers.get(name) != process_of(hub, name)
 }
 
-spec fn unheard(hub: Hub, name: Str) -> Outcome? { hub.waits.outcomes.unheard.get(name)?.outcome }
+spec fn unheard(hub: Hub, name: Str) -> Outcome? {
+  hub.outcome_waits.outcomes.unheard.get(name)?.outcome
+}
 
 // Says that a failure is unheard, or that some `wait` has just been answered with it.
 spec fn is_unheard_or_told(hub: Hub, effects: [Effect], name: Str, outcome: Outcome) -> Bool {
@@ -280,7 +285,7 @@ spec fn may_kill(hub: Hub, client: ClientId, name: Str) -> Bool {
     and if hub.timeline.participants.has(name) {
       hub.keepers.has(name)
     } else {
-      hub.waits.outcomes.get(name) is not none
+      hub.outcome_waits.outcomes.get(name) is not none
     }
 }
 
@@ -316,7 +321,12 @@ spec fn is_due_to_kill(hub: Hub, name: Str, outcome: Outcome) -> Bool {
 pub spec fn is_killing(hub: Hub, client: ClientId) -> Bool { hub.killers.has(client) }
 
 // Says that a `kill` goes on waiting while its name is here, and is told the time when that goes.
-spec fn waits_or_is_done(before: Hub, after: Hub, effects: [Effect], killer: ClientId) -> Bool {
+spec fn kill_waits_or_is_answered(
+  before: Hub,
+  after: Hub,
+  effects: [Effect],
+  killer: ClientId,
+) -> Bool {
   if before.killers.get(killer) is some(name) {
     if after.timeline.participants.has(name) {
       after.killers.get(killer) == name
@@ -359,10 +369,10 @@ spec fn lets_go(hub: Hub, client: ClientId, request: Request, process: Lookup, n
 spec fn waits_or_settles(hub: Hub, effects: [Effect], tester: ClientId) -> Bool {
   if is_anyone_holding(hub.timeline) {
     hub.settling.has(tester)
-  } else if hub.waits.outcomes.unheard.is_empty() {
+  } else if hub.outcome_waits.outcomes.unheard.is_empty() {
     effects.has(:reply(tester, :ok(hub.timeline.now)))
   } else {
-    effects.has(:reply(tester, :failed(hub.timeline.now, hub.waits.outcomes.unheard.size)))
+    effects.has(:reply(tester, :failed(hub.timeline.now, hub.outcome_waits.outcomes.unheard.size)))
   }
 }
 
@@ -412,7 +422,8 @@ spec fn reader(hub: Hub, client: ClientId, request: Request) -> Text? {
 // Who begins to wait for another, if a request is a participant's valid `wait`.
 spec fn follower(hub: Hub, client: ClientId, request: Request) -> Text? {
   :wait(target, when) = request else return none
-  is_known = hub.timeline.participants.has(target) or hub.waits.outcomes.get(target) is not none
+  is_known =
+    hub.timeline.participants.has(target) or hub.outcome_waits.outcomes.get(target) is not none
   is_valid = is_known
     and not speaks_for(hub, client, target)
     and (when is none or deadline(hub, when) is not none)
@@ -506,7 +517,7 @@ spec fn newcomer(hub: Hub, client: ClientId, request: Request) -> Text? {
 }
 
 spec fn is_free(hub: Hub, name: Str) -> Bool {
-  not hub.timeline.participants.has(name) and not hub.waits.outcomes.unheard.has(name)
+  not hub.timeline.participants.has(name) and not hub.outcome_waits.outcomes.unheard.has(name)
 }
 
 // Whom a request brings in, if it's a valid `spawn`.

@@ -5,7 +5,7 @@ import net
 import sockets
 import tasks
 import unix
-import ./client { Failure }
+import ./client { RequestError }
 import ./commands
 import ./identity { Identity }
 import ./outcomes { Outcome }
@@ -96,22 +96,22 @@ fn keep(socket: Path, name: Str, words: [Text]) -> u8 {
     }
 
     match exec.wait_for_end(program) {
-      :exited(code) => report(socket, name, :exited(u8(code)))
-      :killed(signal) => report(socket, name, :killed(u8(signal)))
+      :exited(code) => report_outcome(socket, name, :exited(u8(code)))
+      :killed(signal) => report_outcome(socket, name, :killed(u8(signal)))
       :gone | :timed_out => 1
     }
   })
 }
 
 // If the keeper ends without getting through, the daemon takes the outcome to be unknown.
-fn report(socket: Path, name: Str, outcome: Outcome) -> u8 {
+fn report_outcome(socket: Path, name: Str, outcome: Outcome) -> u8 {
   deadline = Clock.monotonic() + report_wait
   loop {
     {
       var daemon = client.connect(socket, patience: 0s)
       _ = daemon.ask(:report(name, outcome))
-    } catch failure {
-      may_pass = failure is :disconnected | :refused(:full | :hidden_process)
+    } catch error {
+      may_pass = error is :disconnected | :refused(:full | :hidden_process)
       if may_pass and Clock.monotonic() < deadline and tasks.sleep(20ms) is :woke { continue }
       return 1
     }

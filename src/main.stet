@@ -75,13 +75,13 @@ fn command_line(words: [Text]) -> [Text] {
 
 fn run_program(socket: Path, name: Str, words: [Text]) -> u8 {
   command = command_line(words)
-  program = command.first() else return report(2, "run needs a program after the name")
+  program = command.first() else return complain(2, "run needs a program after the name")
   launch.run_as(socket, name, program, command[1..])
 }
 
 fn spawn_program(socket: Path, name: Str, words: [Text]) -> u8 {
   command = command_line(words)
-  program = command.first() else return report(2, "spawn needs a program after the name")
+  program = command.first() else return complain(2, "spawn needs a program after the name")
   launch.spawn(socket, identity.inherited(), name, program, command[1..])
 }
 
@@ -89,7 +89,7 @@ fn spawn_program(socket: Path, name: Str, words: [Text]) -> u8 {
 fn send(socket: Path, name: Str, words: [Text]) -> u8 {
   argument = match words {
     [text] | ["--", text] => text
-    else => return report(2, "send needs the message after the name, as one argument")
+    else => return complain(2, "send needs the message after the name, as one argument")
   }
 
   // An argument's stray bytes come escaped, and would reach the recipient as other characters.
@@ -134,19 +134,19 @@ fn run(socket: Path, command: Command) -> u8 {
   }
 }
 
-fn report(exit_code: u8, message: Str) -> u8 {
+fn complain(exit_code: u8, message: Str) -> u8 {
   io.report(exit_code, "pretend: {system.unquoted_line(message)}")
 }
 
 fn main() -> u8 {
   command = cli.read<Command>("pretend") catch e { return cli.report(e) }
   socket = settings.path("PRETEND_CLOCK")
-    else return report(2, "set PRETEND_CLOCK to the path of the daemon's socket")
+    else return complain(2, "set PRETEND_CLOCK to the path of the daemon's socket")
 
   run(socket, command) catch e {
     match e {
-      Refusal(bad_argument) => report(2, bad_argument.explanation)
-      client.Failure(failure) => report(1, failure.describe())
+      Refusal(bad_argument) => complain(2, bad_argument.explanation)
+      client.RequestError(error) => complain(1, error.describe())
     }
   }
 }

@@ -87,7 +87,8 @@ pub fn Outcomes.record(edit self, name: Str, outcome: Outcome, at: Moment) {
   if outcome.is_failure() { @unheard[name] = Failure { at, outcome } }
 }
 
-// If the failure is an old one, this forgets it.
+// Marks the name's failure as heard, which frees the name. It's then remembered only as long as any
+// other outcome, so an old one is forgotten at once.
 pub fn Outcomes.hear(edit self, name: Str) {
   claim not @unheard.has(name)
   claim every other: Text {

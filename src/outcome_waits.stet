@@ -1,4 +1,5 @@
-// Who is waiting for which name to go, and what each is to be told.
+// The `wait` requests that are under way: who is waiting for which name to go, and the outcome that
+// each is to be told.
 import ./outcomes { Failure, Outcome, Outcomes }
 
 // The outcome is kept here from the moment that the target goes, since that name may be taken again
@@ -10,7 +11,7 @@ pub data Wait {
   is_unheard: Bool,  // That outcome is the target's unheard failure, and not an earlier one.
 }
 
-pub type Waits {
+pub type OutcomeWaits {
   pub readonly participants: Map<Text, Wait> = Map(),
   pub readonly testers: Map<Int, Wait> = Map(),  // by connection
   pub readonly outcomes: Outcomes = Outcomes.new(),
@@ -29,7 +30,7 @@ pub spec fn is_same_wait(before: Wait?, after: Wait?, outcome: Outcome?) -> Bool
   after?.target == before?.target and after?.outcome == outcome
 }
 
-spec fn is_new_wait(waits: Waits, wait: Wait, target: Str, has_gone: Bool) -> Bool {
+spec fn is_new_wait(waits: OutcomeWaits, wait: Wait, target: Str, has_gone: Bool) -> Bool {
   wait.target == target and wait.outcome == if has_gone { waits.outcomes.get(target) } else { none }
 }
 
@@ -43,7 +44,7 @@ spec fn news_for(wait: Wait?, name: Str, outcome: Outcome) -> Outcome? {
 }
 
 // Says that no failure has come or gone, unless it's the one that this wait was told.
-spec fn hears_only(before: Waits, after: Waits, wait: Wait?, told: Outcome?) -> Bool {
+spec fn hears_only(before: OutcomeWaits, after: OutcomeWaits, wait: Wait?, told: Outcome?) -> Bool {
   every name: Text {
     after.outcomes.unheard.get(name) == before.outcomes.unheard.get(name)
       or (wait?.target == name
@@ -53,14 +54,20 @@ spec fn hears_only(before: Waits, after: Waits, wait: Wait?, told: Outcome?) -> 
   }
 }
 
-pub fn Waits.new() -> Waits {
+pub fn OutcomeWaits.new() -> OutcomeWaits {
   claim result.participants.is_empty() and result.testers.is_empty()
   claim result.outcomes.unheard.is_empty()
 
-  Waits {}
+  OutcomeWaits {}
 }
 
-pub fn Waits.add_participant(edit self, name: Str, target: Str, has_gone: Bool, deadline: Moment?) {
+pub fn OutcomeWaits.add_participant(
+  edit self,
+  name: Str,
+  target: Str,
+  has_gone: Bool,
+  deadline: Moment?,
+) {
   claim @participants.get(name) is some(wait) and is_new_wait(old self, wait, target, has_gone)
   claim every other: Text {
     other == name or @participants.get(other) == (old @participants).get(other)
@@ -69,7 +76,7 @@ pub fn Waits.add_participant(edit self, name: Str, target: Str, has_gone: Bool, 
   @participants[name] = @new_wait(target, has_gone, deadline)
 }
 
-pub fn Waits.add_tester(edit self, tester: Int, target: Str, has_gone: Bool) {
+pub fn OutcomeWaits.add_tester(edit self, tester: Int, target: Str, has_gone: Bool) {
   claim @testers.get(tester) is some(wait) and is_new_wait(old self, wait, target, has_gone)
   claim every other: Int {
     other == tester or @testers.get(other) == (old @testers).get(other)
@@ -78,7 +85,7 @@ pub fn Waits.add_tester(edit self, tester: Int, target: Str, has_gone: Bool) {
   @testers[tester] = @new_wait(target, has_gone, none)
 }
 
-fn Waits.new_wait(self, target: Str, has_gone: Bool, deadline: Moment?) -> Wait {
+fn OutcomeWaits.new_wait(self, target: Str, has_gone: Bool, deadline: Moment?) -> Wait {
   Wait {
     target,
     deadline,
@@ -87,11 +94,11 @@ fn Waits.new_wait(self, target: Str, has_gone: Bool, deadline: Moment?) -> Wait 
   }
 }
 
-pub fn Waits.cancel_participant(edit self, name: Str) { @participants.swap_remove(name) }
+pub fn OutcomeWaits.cancel_participant(edit self, name: Str) { @participants.swap_remove(name) }
 
-pub fn Waits.cancel_tester(edit self, tester: Int) { @testers.swap_remove(tester) }
+pub fn OutcomeWaits.cancel_tester(edit self, tester: Int) { @testers.swap_remove(tester) }
 
-pub fn Waits.record(edit self, name: Str, outcome: Outcome, at: Moment) {
+pub fn OutcomeWaits.record(edit self, name: Str, outcome: Outcome, at: Moment) {
   require not @outcomes.unheard.has(name)
   claim every each: Text {
     was = (old @participants).get(each)
@@ -138,7 +145,7 @@ fn take_note<K: Key>(edit waits: Map<K, Wait>, name: Str, outcome: Outcome) {
 }
 
 // Ends the participant's `wait`, if it's in one, and returns any outcome that it has to be told.
-pub fn Waits.answer_participant(edit self, name: Str) -> Outcome? {
+pub fn OutcomeWaits.answer_participant(edit self, name: Str) -> Outcome? {
   claim result == (old @participants).get(name)?.outcome and not @participants.has(name)
   claim hears_only(old self, self, (old @participants).get(name), result)
   claim every each: Text {
@@ -154,7 +161,7 @@ pub fn Waits.answer_participant(edit self, name: Str) -> Outcome? {
   @answer(try @participants.swap_remove(name))
 }
 
-pub fn Waits.answer_tester(edit self, tester: Int) -> Outcome? {
+pub fn OutcomeWaits.answer_tester(edit self, tester: Int) -> Outcome? {
   claim result == (old @testers).get(tester)?.outcome and not @testers.has(tester)
   claim hears_only(old self, self, (old @testers).get(tester), result)
   claim every each: Text {
@@ -172,7 +179,7 @@ pub fn Waits.answer_tester(edit self, tester: Int) -> Outcome? {
 
 // Hearing a failure frees its name, so whoever has yet to be told mustn't be taken to hear of the
 // next one.
-fn Waits.answer(edit self, wait: Wait) -> Outcome? {
+fn OutcomeWaits.answer(edit self, wait: Wait) -> Outcome? {
   proved require is_marked_rightly(wait, @outcomes)
 
   if wait.is_unheard {
