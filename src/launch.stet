@@ -11,22 +11,27 @@ import ./identity { Identity }
 import ./outcomes { Outcome }
 import ./protocol { Stamp }
 
+pub data Program { file: Str, arguments: [Text] }
+
 // Joins, and then turns into the program, so that its pid, signals, terminal and exit code are the
 // ones that a shell expects. The daemon sees the participant leave when this process ends.
 // It returns only if the program can't be started, with the code that a shell gives for that.
-pub fn run_as(socket: Path, name: Str, program: Str, arguments: [Text]) -> u8 {
+pub fn run_as(socket: Path, name: Str, program: Program) -> u8 {
   var daemon = client.connect(socket)
   stamp = identity.new_stamp()
   _ = daemon.ask(:join(name, stamp))
   _ = daemon.ask(:detach)
-  become(name, stamp, program, arguments, :inherit)
+  become(name, stamp, program, :inherit)
 }
 
-fn become(name: Str, stamp: Stamp, program: Str, arguments: [Text], input: exec.Stdio) -> u8 {
+fn become(name: Str, stamp: Stamp, program: Program, input: exec.Stdio) -> u8 {
   options = exec.Start { input, env: identity.variables(name, stamp), passes_inherited_fds: true }
 
-  reason = exec.replace(exec.any_program(program, arguments), options)
-  io.report(if reason is :missing { 127 } else { 126 }, "pretend: can't run {program}: {reason}")
+  reason = exec.replace(exec.any_program(program.file, program.arguments), options)
+  io.report(
+    if reason is :missing { 127 } else { 126 },
+    "pretend: can't run {program.file}: {reason}",
+  )
 }
 
 // Only a parent can learn how a process ended, so `spawn` takes three copies of this program. The
@@ -38,11 +43,11 @@ const starter_name = "pretend-starter"
 // How long a keeper keeps trying to report to a daemon that has no room for it.
 const report_wait = 5s
 
-pub fn spawn(socket: Path, parent: Identity?, name: Str, program: Str, arguments: [Text]) -> u8 {
-  words = ["spawn", name, "--", program] + arguments
+pub fn spawn(socket: Path, name: Str, program: Program, parent: Identity?) -> u8 {
+  words = ["spawn", name, "--", program.file] + program.arguments
   match Process.program_name() {
     :ok(own_name) if own_name == keeper_name => keep(socket, name, words)
-    :ok(own_name) if own_name == starter_name => start(socket, parent, name, program, arguments)
+    :ok(own_name) if own_name == starter_name => start(socket, name, program, parent)
     else => start_keeper(words)
   }
 }
@@ -76,13 +81,13 @@ fn start_keeper(words: [Text]) -> u8 {
   if has_name { 0 } else { 1 }
 }
 
-fn start(socket: Path, parent: Identity?, name: Str, program: Str, arguments: [Text]) -> u8 {
+fn start(socket: Path, name: Str, program: Program, parent: Identity?) -> u8 {
   stamp = identity.new_stamp()
   _ = commands.tell(socket, parent, :spawn(name, stamp))
 
   // The command may have been killed by now, and that's no reason to stop.
   if Exec.standard_stream(:input) is :ok(channel) { _ = Net.write(channel, "\n") }
-  become(name, stamp, program, arguments, :discard)
+  become(name, stamp, program, :discard)
 }
 
 fn keep(socket: Path, name: Str, words: [Text]) -> u8 {

@@ -9,7 +9,7 @@ import ./commands
 import ./daemon
 import ./hub { Hub }
 import ./identity
-import ./launch
+import ./launch { Program }
 import ./protocol { When, parse_name, parse_pid, parse_when }
 import ./refusal { Refusal }
 
@@ -54,6 +54,8 @@ data StatusOptions {
 
 type Timeout = Duration where it > 0s, "has to be more than zero"
 
+data MissingProgram { verb: Text }
+
 Command is cli.Cli
 Serve is cli.Cli { start as "--start TIME" }
 Patience is cli.Cli { timeout as "--timeout LENGTH" }
@@ -69,20 +71,10 @@ fn serve(socket: Path, options: Serve) -> u8 {
   if daemon.serve(socket, Hub.new(start, options.stopped)) { 0 } else { 1 }
 }
 
-fn command_line(words: [Text]) -> [Text] {
-  if words.first() == "--" { words[1..] } else { words }
-}
-
-fn run_program(socket: Path, name: Str, words: [Text]) -> u8 {
-  command = command_line(words)
-  program = command.first() else return complain(2, "run needs a program after the name")
-  launch.run_as(socket, name, program, command[1..])
-}
-
-fn spawn_program(socket: Path, name: Str, words: [Text]) -> u8 {
-  command = command_line(words)
-  program = command.first() else return complain(2, "spawn needs a program after the name")
-  launch.spawn(socket, identity.inherited(), name, program, command[1..])
+fn parse_program(verb: Str, words: [Text]) -> Program {
+  command = if words.first() == "--" { words[1..] } else { words }
+  file = command.first() else fail MissingProgram { verb }
+  Program { file, arguments: command[1..] }
 }
 
 // The message is never read as an option, even if it's `--help`. A `--` before it is allowed.
@@ -102,8 +94,14 @@ fn parse_optional_when(text: Text?) -> When? { text.map(given => parse_when(give
 fn run(socket: Path, command: Command) -> u8 {
   match command {
     :serve(options) => serve(socket, options)
-    :run(name, words) => run_program(socket, parse_name(name), words.texts())
-    :spawn(name, words) => spawn_program(socket, parse_name(name), words.texts())
+    :run(name, words) =>
+      launch.run_as(socket, parse_name(name), parse_program("run", words.texts()))
+    :spawn(name, words) => launch.spawn(
+      socket,
+      parse_name(name),
+      parse_program("spawn", words.texts()),
+      identity.inherited(),
+    )
     :kill(name) => commands.tell(socket, identity.inherited(), :kill(parse_name(name)))
     :now => commands.now(socket)
     :sleep(when) => commands.tell(socket, identity.inherited(), :sleep(parse_when(when)))
@@ -146,6 +144,7 @@ fn main() -> u8 {
   run(socket, command) catch e {
     match e {
       Refusal(bad_argument) => complain(2, bad_argument.explanation)
+      MissingProgram(missing) => complain(2, "{missing.verb} needs a program after the name")
       client.RequestError(error) => complain(1, error.describe())
     }
   }
