@@ -2,8 +2,9 @@
 import net
 import tasks
 import server/listener
+import ./findings { Findings }
 import ./hub { ClientId, Closer, Effect, Hub, is_killing }
-import ./processes { Lookup, OsProcess }
+import ./processes { OsProcess, SignalResult }
 import ./protocol { Reply, Request }
 import ./refusal { Refusal }
 import ./room { Room }
@@ -70,13 +71,7 @@ fn State.connect(edit self) -> ClientId {
 
 fn State.client_count(self) -> Int { @clients.size }
 
-fn State.submit(
-  edit self,
-  client: ClientId,
-  request: Request,
-  process: Lookup,
-  keeper: OsProcess?,
-) {
+fn State.submit(edit self, client: ClientId, request: Request, findings: Findings) {
   // Only a `kill`'s victim is signaled, and that `kill` isn't then refused.
   claim before ProcessControl.signal_exact(pid, start_time, signal) {
     request is :kill(name)
@@ -87,13 +82,12 @@ fn State.submit(
   claim if ProcessControl.signal_exact returned :done { is_killing(@hub, client) }
 
   // Nothing may come between the signal and the hub's hearing of it, so it's sent from here.
-  lookup = if request is :kill(name) and @hub.victim(client, name) is some(victim) {
-    processes.kill(victim)
-  } else {
-    process
+  signal: SignalResult? = match request {
+    :kill(name) if @hub.victim(client, name) is some(victim) => processes.kill(victim)
+    else => none
   }
 
-  @apply(@hub.submit(client, request, lookup, keeper))
+  @apply(@hub.submit(client, request, Findings { ..findings, signal }))
 }
 
 fn State.disconnect(edit self, client: ClientId, closer: Closer) {
@@ -281,21 +275,11 @@ fn answer_next_request(edit connection: listener.Connection, client: ClientId) -
   request = read_request(edit connection) catch Refusal(refusal) { return :error(refusal) }
   if request is :status { wait_for_keepers() }
 
-  process: Lookup = match request {
-    :join(_, _) | :spawn(_, _) | :report(_, _) => processes.peer(connection.socket)
-    :watch(_, pid) => processes.named_by_peer(connection.socket, pid)
-    else => :hidden
-  }
-
-  keeper = match process {
-    :found(found) if request is :spawn(_, _) => processes.keeper_of(found)
-    else => none
-  }
-
+  findings = Findings.gather(connection.socket, request)
   deadline = Clock.monotonic() + obstacle_wait
   loop {
-    if not has_room_for(request, process) { return :error(:full) }
-    Shared.submit(client, request, process, keeper)
+    if not has_room_for(request, findings) { return :error(:full) }
+    Shared.submit(client, request, findings)
     reply = wait_for_reply(edit connection, client)
     is_in_the_way = reply is :error(:name_taken | :not_busy)
     if not is_in_the_way or Clock.monotonic() >= deadline or tasks.sleep(5ms) is not :woke {
@@ -312,14 +296,15 @@ fn wait_for_keepers() {
 
 fn room_now() -> Room { Room.new(Shared.client_count()) }
 
-fn has_room_for(request: Request, process: Lookup) -> Bool {
+fn has_room_for(request: Request, findings: Findings) -> Bool {
   match request {
     :send(to, _) => room_now().for_data(Shared.send_cost(to))
     :announce(name) => room_now().for_data(Shared.name_cost(name))
     :spawn(name, _) => room_now().for_data(Shared.name_cost(name) + Shared.spawn_cost())
-      and has_room_to_watch(process)
-    :join(name, _) => room_now().for_arrival(Shared.name_cost(name)) and has_room_to_watch(process)
-    :watch(_, _) => has_room_to_watch(process)
+      and has_room_to_watch(findings.caller)
+    :join(name, _) =>
+      room_now().for_arrival(Shared.name_cost(name)) and has_room_to_watch(findings.caller)
+    :watch(_, _) => has_room_to_watch(findings.child?.process())
     :status => room_now().for_status(Shared.status_cost())
 
     // These add nothing that lasts, and some are how room is made.
@@ -329,8 +314,8 @@ fn has_room_for(request: Request, process: Lookup) -> Bool {
   }
 }
 
-fn has_room_to_watch(process: Lookup) -> Bool {
-  :found(found) = process else return true
+fn has_room_to_watch(process: OsProcess?) -> Bool {
+  found = process else return true
   Shared.is_watching(found) or room_now().for_watcher(Shared.watch_count())
 }
 

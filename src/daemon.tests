@@ -588,14 +588,14 @@ test "a name that stays taken is refused after 250 ms" with scenarios {
 test "a reply isn't kept for a connection that has gone" {
   var state = State { hub: Hub.new(Moment.epoch()) }
   client = state.connect()
-  state.submit(client, :now, :hidden, none)
+  state.submit(client, :now, Findings {})
   expect state.has_reply(client)
   state.disconnect(client, each(Closer.all))
   expect state.replies.is_empty()
 }
 
 fn State.ask(edit self, client: ClientId, request: Request) -> Reply? {
-  @submit(client, request, :hidden, none)
+  @submit(client, request, Findings {})
   @take_reply(client)
 }
 
@@ -607,7 +607,7 @@ test "a message that the daemon couldn't write is the next to be read" {
   was_waiting = each(true, false)
   if was_waiting { expect state.ask(helper, :receive(none)) is none }
   for text in ["first", "second"] { _ = state.ask(tester, :send("a", text)) }
-  if not was_waiting { state.submit(helper, :receive(none), :hidden, none) }
+  if not was_waiting { state.submit(helper, :receive(none), Findings {}) }
 
   // Its task may be stopped at any point on the way to the socket.
   progress = each(0, 1, 2)

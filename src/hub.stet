@@ -3,9 +3,10 @@
 must not panic  // The hub is shared state, so a panic here would end the daemon.
 
 import time
+import ./findings { Findings }
 import ./outcomes { Outcome }
 import ./peak { Peak }
-import ./processes { Lookup, OsProcess }
+import ./processes { Lookup, OsProcess, SignalResult }
 import ./protocol { Reply, Request, Stamp, When, time_of }
 import ./refusal { Refusal }
 import ./status { Entry, FailureEntry, Status }
@@ -151,15 +152,11 @@ pub fn Hub.new(start: Moment, is_stopped: Bool = false) -> Hub {
 }
 
 // Each request gets one reply, now or from a later call. A client sends no other until then.
-// `process` is the caller's for a `join`, a `spawn` or a `report`, and the one that's named for a
-// `watch`. For a `kill`, it's what came of signaling its `victim`. `keeper` is the caller's parent
-// for a `spawn`.
 pub fn Hub.submit(
   edit self,
   client: ClientId,
   request: Request,
-  process: Lookup,
-  keeper: OsProcess? = none,
+  findings: Findings,
 ) -> List<Effect> {
   claim if owed(old self, client) == 0 {
     every each: ClientId {
@@ -174,18 +171,18 @@ pub fn Hub.submit(
         and to == name
         and has_received(old self, self, result, name, message_from(old self, client, text)))
       or (((request is :leave and speaks_for(old self, client, name))
-          or is_report(old self, request, process, name))
+          or is_report(old self, request, findings, name))
         and has_departed(old self, self, result, name))
-      or (ends_program(old self, client, request, process, name)
+      or (ends_program(old self, client, request, findings, name)
         and has_begun_to_end(old self, self, result, name))
   }
 
   // Whoever holds the clock goes on holding it, unless this request lets go for them.
   claim every name: Text {
-    if holds_clock(old self, name) and not lets_go(old self, client, request, process, name) {
+    if holds_clock(old self, name) and not lets_go(old self, client, request, findings, name) {
       is_still_holding(old self, self, name)
         or (is_join(request, name) and has_arrived(old self, self, name))
-        or (ends_program(old self, client, request, process, name)
+        or (ends_program(old self, client, request, findings, name)
           and has_begun_to_end(old self, self, result, name))
     }
   }
@@ -229,7 +226,7 @@ pub fn Hub.submit(
   claim if request is :kill(name) and may_kill(old self, client, name) {
     if not (old @timeline.participants).has(name) {
       result.has(:reply(client, :ok(old @timeline.now)))
-    } else if process is not :hidden or not has_joined(old self, name) {
+    } else if is_signaled_or_dead(findings) or not has_joined(old self, name) {
       @killers.get(client) == name
     }
   }
@@ -240,8 +237,8 @@ pub fn Hub.submit(
 
   // A program counts as killed exactly if a valid `kill` has signaled it.
   claim every name: Text {
-    if ends_program(old self, client, request, process, name) {
-      is_killed(self, name) == (process is :found(_))
+    if ends_program(old self, client, request, findings, name) {
+      is_killed(self, name) == (findings.signal == :sent)
     } else if is_killed(self, name) {
       is_killed(old self, name)
     }
@@ -249,7 +246,7 @@ pub fn Hub.submit(
 
   // A failure that a keeper reports is unheard until a `wait` is answered with it, but a death by
   // `kill` is no failure.
-  claim if request is :report(name, outcome) and is_report(old self, request, process, name) {
+  claim if request is :report(name, outcome) and is_report(old self, request, findings, name) {
     if is_due_to_kill(old self, name, outcome) {
       is_free(self, name)
     } else if outcome.is_failure() {
@@ -279,14 +276,14 @@ pub fn Hub.submit(
   }
 
   claim every name: Text {
-    if is_sent_away(old self, client, request, process, name) {
+    if is_sent_away(old self, client, request, findings, name) {
       not @timeline.participants.has(name)
     }
   }
 
-  claim if spawned(old self, client, request, process, keeper) is some(name) {
+  claim if spawned(old self, client, request, findings) is some(name) {
     result.has(:reply(client, :ok(old @timeline.now)))
-      and has_spawned(old self, self, name, process, keeper)
+      and has_spawned(old self, self, name, findings)
   }
 
   // A connection keeps its participant until that leaves, and only `detach` gives up owning it. An
@@ -302,26 +299,24 @@ pub fn Hub.submit(
 
   // A name has the stamp that its present holder gave, and never an earlier holder's.
   claim every name: Text {
-    is_stamped_rightly(old self, self, client, request, process, keeper, name)
+    is_stamped_rightly(old self, self, client, request, findings, name)
   }
 
   // A participant is tied to the process that joined, and a child to the one that's watched for it.
-  claim if tied_by(old self, client, request, process) is some(name) {
-    process_of(self, name) == found_process(process)
+  claim if tied_by(old self, client, request, findings) is some(name) {
+    process_of(self, name) == process_to_tie(request, findings)
   }
 
   claim every name: Text {
     keeps_process(old self, self, name)
-      or (tied_by(old self, client, request, process) == name and not @keepers.has(name))
-      or spawned(old self, client, request, process, keeper) == name
+      or (tied_by(old self, client, request, findings) == name and not @keepers.has(name))
+      or spawned(old self, client, request, findings) == name
   }
 
   claim every each in @watched { (old @watched).has(each) or result.has(:watch(each)) }
 
   var effects = List<Effect>()
-  reply = @carry_out(client, request, process, keeper, edit effects) catch refusal {
-    Reply.error(refusal)
-  }
+  reply = @carry_out(client, request, findings, edit effects) catch refusal { Reply.error(refusal) }
 
   if reply is some(ready) { effects.push(:reply(client, ready)) }
   spec between = self
@@ -689,8 +684,7 @@ fn Hub.carry_out(
   edit self,
   client: ClientId,
   request: Request,
-  process: Lookup,
-  keeper: OsProcess?,
+  findings: Findings,
   edit effects: List<Effect>,
 ) -> Reply? {
   claim if owed(old self, client) == 0 {
@@ -707,17 +701,17 @@ fn Hub.carry_out(
         and to == name
         and has_received(old self, self, effects, name, message_from(old self, client, text)))
       or (((request is :leave and speaks_for(old self, client, name))
-          or is_report(old self, request, process, name))
+          or is_report(old self, request, findings, name))
         and has_departed(old self, self, effects, name))
-      or (ends_program(old self, client, request, process, name)
+      or (ends_program(old self, client, request, findings, name)
         and has_begun_to_end(old self, self, effects, name))
   }
 
   claim every name: Text {
-    if holds_clock(old self, name) and not lets_go(old self, client, request, process, name) {
+    if holds_clock(old self, name) and not lets_go(old self, client, request, findings, name) {
       is_still_holding(old self, self, name)
         or (is_join(request, name) and has_arrived(old self, self, name))
-        or (ends_program(old self, client, request, process, name)
+        or (ends_program(old self, client, request, findings, name)
           and has_begun_to_end(old self, self, effects, name))
     }
   }
@@ -757,7 +751,7 @@ fn Hub.carry_out(
   claim if request is :kill(name) and may_kill(old self, client, name) {
     if not (old @timeline.participants).has(name) {
       succeeds and result == :ok(@timeline.now)
-    } else if process is not :hidden or not has_joined(old self, name) {
+    } else if is_signaled_or_dead(findings) or not has_joined(old self, name) {
       @killers.get(client) == name
     }
   }
@@ -767,14 +761,14 @@ fn Hub.carry_out(
   }
 
   claim every name: Text {
-    if ends_program(old self, client, request, process, name) {
-      is_killed(self, name) == (process is :found(_))
+    if ends_program(old self, client, request, findings, name) {
+      is_killed(self, name) == (findings.signal == :sent)
     } else if is_killed(self, name) {
       is_killed(old self, name)
     }
   }
 
-  claim if request is :report(name, outcome) and is_report(old self, request, process, name) {
+  claim if request is :report(name, outcome) and is_report(old self, request, findings, name) {
     if is_due_to_kill(old self, name, outcome) {
       is_free(self, name)
     } else if outcome.is_failure() {
@@ -783,8 +777,8 @@ fn Hub.carry_out(
   }
 
   claim keeps_failures(old self, self)
-  claim if spawned(old self, client, request, process, keeper) is some(name) {
-    succeeds and result == :ok(@timeline.now) and has_spawned(old self, self, name, process, keeper)
+  claim if spawned(old self, client, request, findings) is some(name) {
+    succeeds and result == :ok(@timeline.now) and has_spawned(old self, self, name, findings)
   }
 
   claim if request is :send(_, text) and recipient(old self, client, request) is some(to) {
@@ -804,7 +798,7 @@ fn Hub.carry_out(
   }
 
   claim every name: Text {
-    if is_sent_away(old self, client, request, process, name) {
+    if is_sent_away(old self, client, request, findings, name) {
       not @timeline.participants.has(name)
     }
   }
@@ -819,17 +813,17 @@ fn Hub.carry_out(
   }
 
   claim every name: Text {
-    is_stamped_rightly(old self, self, client, request, process, keeper, name)
+    is_stamped_rightly(old self, self, client, request, findings, name)
   }
 
-  claim if tied_by(old self, client, request, process) is some(name) {
-    process_of(self, name) == found_process(process)
+  claim if tied_by(old self, client, request, findings) is some(name) {
+    process_of(self, name) == process_to_tie(request, findings)
   }
 
   claim every name: Text {
     keeps_process(old self, self, name)
-      or (tied_by(old self, client, request, process) == name and not @keepers.has(name))
-      or spawned(old self, client, request, process, keeper) == name
+      or (tied_by(old self, client, request, findings) == name and not @keepers.has(name))
+      or spawned(old self, client, request, findings) == name
   }
 
   claim every each in @watched { (old @watched).has(each) or effects.has(:watch(each)) }
@@ -852,7 +846,7 @@ fn Hub.carry_out(
     :now => {}
     :join(name, stamp) => {
       @join(client, name, stamp)
-      if process is :found(found) { @tie_to_process(name, found, edit effects) }
+      if findings.caller is some(caller) { @tie_to_process(name, caller, edit effects) }
     }
     :act_as(name, stamp) => @act_as(client, name, stamp)
     :detach => @detach(client)
@@ -875,15 +869,15 @@ fn Hub.carry_out(
       @timeline.announce(child)
       @details[child] = Details { holding_since: Clock.monotonic(), announced_by }
     }
-    :watch(child, _) => @watch(child, process, edit effects)
+    :watch(child, _) => @watch(child, findings.child, edit effects)
     :lost(child) => @report_lost(child, edit effects)
-    :spawn(name, stamp) => @spawn(client, name, stamp, process, keeper, edit effects)
+    :spawn(name, stamp) => @spawn(client, name, stamp, findings, edit effects)
     :report(name, outcome) => {
-      :found(caller) = process else fail Refusal.hidden_process
+      caller = findings.caller else fail Refusal.hidden_process
       if @keepers.get(name) != caller { fail Refusal.unknown_name }
       @remove(name, @outcome_of(name, outcome), edit effects)
     }
-    :kill(name) => return @kill(client, name, process, edit effects)
+    :kill(name) => return @kill(client, name, findings.signal, edit effects)
     :stop(when) => @timeline.set_pace(:stop_at(when.resolve(@timeline.now)))
     :step(none) => return @settle(client, :step_once)
     :step(some(when)) => return @settle(client, :step_to(when.resolve(@timeline.now)))
@@ -916,8 +910,7 @@ fn Hub.spawn(
   client: ClientId,
   name: Str,
   stamp: Stamp?,
-  process: Lookup,
-  keeper: OsProcess?,
+  findings: Findings,
   edit effects: List<Effect>,
 ) {
   claim every each: ClientId {
@@ -927,11 +920,11 @@ fn Hub.spawn(
   _ = @speaker(client)
   @check_no_failure(name)
   if @timeline.participants.has(name) { fail Refusal.name_taken }
-  :found(program) = process else fail Refusal.hidden_process
-  parent = keeper else fail Refusal.hidden_process
+  program = findings.caller else fail Refusal.hidden_process
+  keeper = findings.keeper else fail Refusal.hidden_process
   @timeline.join(name)
   @details[name] = Details { holding_since: Clock.monotonic(), process: program, stamp }
-  @keepers[name] = parent
+  @keepers[name] = keeper
   if @watched.add(program) { effects.push(:watch(program)) }
 }
 
@@ -967,7 +960,7 @@ fn Hub.kill(
   edit self,
   client: ClientId,
   name: Str,
-  victim: Lookup,
+  signal: SignalResult?,
   edit effects: List<Effect>,
 ) -> Reply? {
   claim if owed(old self, client) == 0 {
@@ -981,10 +974,10 @@ fn Hub.kill(
   @check_may_kill(client, name)
   activity = @timeline.activity(name) else return :ok(@timeline.now)
   if activity is not :ending {
-    if victim is :hidden { fail Refusal.cannot_signal }
+    if signal is none | some(:failed) { fail Refusal.cannot_signal }
     @begin_to_end(name, edit effects)
     @details[name].holding_since = Clock.monotonic()
-    @details[name].is_killed = victim is :found(_)
+    @details[name].is_killed = signal == :sent
   }
 
   @killers[client] = name
@@ -1088,16 +1081,16 @@ fn Hub.wait(edit self, client: ClientId, target: Str, when: When?) {
 }
 
 // A quick child may have joined, and even left, before its parent asks for this.
-fn Hub.watch(edit self, child: Str, process: Lookup, edit effects: List<Effect>) {
+fn Hub.watch(edit self, child: Str, lookup: Lookup?, edit effects: List<Effect>) {
   claim every each: ClientId {
     balance(self, effects, each) == balance(old self, old effects, each)
   }
 
   if @timeline.activity(child) != :announced { return }
-  match process {
-    :found(found) => @tie_to_process(child, found, edit effects)
-    :ended => @report_lost(child, edit effects)
-    :hidden => fail Refusal.hidden_process
+  match lookup {
+    some(:found(process)) => @tie_to_process(child, process, edit effects)
+    some(:ended) => @report_lost(child, edit effects)
+    some(:hidden) | none => fail Refusal.hidden_process
   }
 }
 

@@ -223,7 +223,7 @@ fn Model.wait(edit self, client: ClientId, target: Int, until: When?) -> Reply? 
   none
 }
 
-fn Model.kill(edit self, client: ClientId, who: Int, signal: Lookup) -> Reply? {
+fn Model.kill(edit self, client: ClientId, who: Int, signal: SignalResult?) -> Reply? {
   if @signature(client) == names[who] { fail Refusal.kills_itself }
   person = @people[who]
   if person.doing is :absent {
@@ -234,9 +234,9 @@ fn Model.kill(edit self, client: ClientId, who: Int, signal: Lookup) -> Reply? {
   if person.keeper is none { fail Refusal.not_spawned }
   if person.doing is not :dead {
     @output.signaled = person.process
-    if signal is :hidden { fail Refusal.cannot_signal }
+    if signal is not some(:sent | :already_ended) { fail Refusal.cannot_signal }
     @declare_dead(who)
-    @people[who].is_signaled = signal is :found(_)
+    @people[who].is_signaled = signal == :sent
   }
 
   @connections[client].waits_for = who
@@ -245,13 +245,7 @@ fn Model.kill(edit self, client: ClientId, who: Int, signal: Lookup) -> Reply? {
 }
 
 // Returns none if the connection has to wait.
-fn Model.answer(
-  edit self,
-  client: ClientId,
-  request: Request,
-  process: Lookup,
-  keeper: OsProcess?,
-) -> Reply? {
+fn Model.answer(edit self, client: ClientId, request: Request, findings: Findings) -> Reply? {
   is_participant = @connections[client].speaks_for is not none
   match request {
     :now => {}
@@ -264,7 +258,7 @@ fn Model.answer(
         if doing is not (:absent | :expected) or @has_failed(who) { fail Refusal.name_taken }
         @people[who] = Person { mail: @people[who].mail, stamp }
         @set_to_work(who)
-        if process is :found(found) { @watch(who, found) }
+        if findings.caller is some(found) { @watch(who, found) }
       } else {
         is_for_another = stamp is some(given) and @people[who].stamp != given
         if doing is :absent | :dead or is_for_another { fail Refusal.unknown_name }
@@ -301,7 +295,7 @@ fn Model.answer(
       @people[number_of(name)] = Person { doing: :expected, parent, began_to_hold: @real_seconds }
     }
     :watch(name, _) => if @people[number_of(name)].doing is :expected {
-      match process {
+      match findings.child else :hidden {
         :found(found) => @watch(number_of(name), found)
         :ended => @depart(number_of(name), :lost)
         :hidden => fail Refusal.hidden_process
@@ -316,18 +310,18 @@ fn Model.answer(
       who = number_of(name)
       _ = @signature(client)
       if @people[who].doing is not :absent or @has_failed(who) { fail Refusal.name_taken }
-      :found(found) = process else fail Refusal.hidden_process
-      if keeper is none { fail Refusal.hidden_process }
-      @people[who] = Person { keeper, stamp }
+      found = findings.caller else fail Refusal.hidden_process
+      if findings.keeper is none { fail Refusal.hidden_process }
+      @people[who] = Person { keeper: findings.keeper, stamp }
       @set_to_work(who)
       @watch(who, found)
     }
     :report(name, outcome) => {
-      :found(found) = process else fail Refusal.hidden_process
+      found = findings.caller else fail Refusal.hidden_process
       if @people[number_of(name)].keeper != found { fail Refusal.unknown_name }
       @depart(number_of(name), outcome)
     }
-    :kill(name) => return @kill(client, number_of(name), process)
+    :kill(name) => return @kill(client, number_of(name), findings.signal)
     :stop(when) => @limit_to(@hour_of(when))
     :resume => @limit_to(none)
     :step(to) => {
@@ -343,14 +337,8 @@ fn Model.answer(
   @ok()
 }
 
-fn Model.submit(
-  edit self,
-  client: ClientId,
-  request: Request,
-  process: Lookup,
-  keeper: OsProcess?,
-) {
-  reply = @answer(client, request, process, keeper) catch refusal { Reply.error(refusal) }
+fn Model.submit(edit self, client: ClientId, request: Request, findings: Findings) {
+  reply = @answer(client, request, findings) catch refusal { Reply.error(refusal) }
   if reply is some(ready) { @reply(client, ready) } else { @connections[client].is_waiting = true }
 }
 
@@ -472,6 +460,30 @@ fn Trial.draw_lookup(edit self) -> Lookup {
   }
 }
 
+// Every field is drawn for every request, so the hub has to ignore those that aren't for it.
+fn Trial.draw_findings(edit self, request: Request) -> Findings {
+  var findings = Findings {
+    caller: @draw_lookup().process(),
+    keeper: @draw_process(),
+    child: if @rng.below(12) == 0 { none } else { @draw_lookup() },
+    signal: match @rng.below(12) {
+      0 => none
+      1 => :failed
+      2..=3 => :already_ended
+      else => :sent
+    },
+  }
+
+  if findings.keeper == findings.caller { findings.keeper = none }
+
+  // Most reports come from the right keeper.
+  if request is :report(name, _) and @model.people[number_of(name)].keeper is some(its) {
+    if @rng.below(4) > 0 { findings.caller = its }
+  }
+
+  findings
+}
+
 fn Trial.draw_when(edit self) -> When {
   hours = match @rng.below(30) {
     0 => hours_to_year_10000
@@ -562,17 +574,10 @@ fn Trial.take_step(edit self) -> Output {
   } else {
     client = @draw_client()
     request = @draw_request(@model.connections[client].speaks_for is not none)
-    var process = @draw_lookup(), keeper: OsProcess? = @draw_process()
-    if keeper is some(drawn) and process == :found(drawn) { keeper = none }
-
-    // Most reports come from the right keeper.
-    if request is :report(name, _) and @model.people[number_of(name)].keeper is some(its) {
-      if @rng.below(4) > 0 { process = :found(its) }
-    }
-
+    findings = @draw_findings(request)
     if request is :kill(name) { signaled = @hub.victim(client, name) }
-    @model.submit(client, request, process, keeper)
-    @hub.submit(client, request, process, keeper)
+    @model.submit(client, request, findings)
+    @hub.submit(client, request, findings)
   }
 
   @model.tick()
@@ -611,23 +616,26 @@ test "a long comparison meets every refusal that the hub has, and moves the cloc
 
 test "a process that the daemon can't see can be neither watched nor detached" {
   var hub = Hub.new(Moment.epoch())
-  _ = hub.submit(0, :announce("child"), :hidden)
-  expect hub.submit(1, :watch("child", 5), :hidden) == [:reply(1, :error(:hidden_process))]
-  _ = hub.submit(2, :join("a", none), :hidden)
-  expect hub.submit(2, :detach, :hidden) == [:reply(2, :error(:hidden_process))]
+  _ = hub.submit(0, :announce("child"), Findings {})
+  expect hub.submit(1, :watch("child", 5), Findings { child: :hidden })
+    == [:reply(1, :error(:hidden_process))]
+  _ = hub.submit(2, :join("a", none), Findings {})
+  expect hub.submit(2, :detach, Findings {}) == [:reply(2, :error(:hidden_process))]
   expect hub.status().held_by == ["a", "child"]
 }
 
 const program = OsProcess { pid: 10, start_time: 0 }
 const its_keeper = OsProcess { pid: 9, start_time: 0 }
+const from_program = Findings { caller: program, keeper: its_keeper }
+const from_keeper = Findings { caller: its_keeper }
 
 fn Hub.ask(edit self, client: ClientId, request: Request) -> Map<ClientId, Reply> {
-  output_of(@submit(client, request, :hidden)).replies
+  output_of(@submit(client, request, Findings {})).replies
 }
 
 test "a spawned program that dies asleep holds the clock until its outcome is known" {
   var hub = Hub.new(Moment.epoch(), is_stopped: true)
-  _ = hub.submit(0, :spawn("kid", none), :found(program), its_keeper)
+  _ = hub.submit(0, :spawn("kid", none), from_program)
   _ = hub.ask_in_order([
     (1, :act_as("kid", none)),
     (1, :sleep(:after(9h))),
@@ -645,16 +653,15 @@ test "a spawned program that dies asleep holds the clock until its outcome is kn
   outcome = each(Outcome.killed(9), :unknown)
   effects = match outcome {
     :unknown => hub.process_ended(its_keeper)
-    else => hub.submit(4, :report("kid", outcome), :found(its_keeper))
+    else => hub.submit(4, :report("kid", outcome), from_keeper)
   }
 
   expect output_of(effects).replies[2] == :ended(Moment.epoch(), outcome)
 }
 
 fn Hub.spawn_and_crash(edit self, name: Str) {
-  expect @submit(0, :spawn(name, none), :found(program), its_keeper)
-    .has(:reply(0, :ok(Moment.epoch())))
-  _ = @submit(0, :report(name, :killed(9)), :found(its_keeper))
+  expect @submit(0, :spawn(name, none), from_program).has(:reply(0, :ok(Moment.epoch())))
+  _ = @submit(0, :report(name, :killed(9)), from_keeper)
 }
 
 test "a failure is heard only when a wait is answered with that very one" {
@@ -686,7 +693,7 @@ test "a failure is heard only when a wait is answered with that very one" {
 // The kid sleeps on connection 1, and its parent waits for it on 2.
 fn hub_with_sleeping_kid() -> Hub {
   var hub = Hub.new(Moment.epoch())
-  _ = hub.submit(0, :spawn("kid", none), :found(program), its_keeper)
+  _ = hub.submit(0, :spawn("kid", none), from_program)
   _ = hub.ask_in_order([
     (2, :join("parent", none)),
     (1, :act_as("kid", none)),
@@ -699,7 +706,7 @@ fn hub_with_sleeping_kid() -> Hub {
 test "a killed program holds the clock, and every kill waits, until its name has gone" {
   var hub = hub_with_sleeping_kid()
   expect hub.victim(3, "kid") == program
-  expect hub.submit(3, :kill("kid"), :found(program)) == [:reply(1, :error(:has_left))]
+  expect hub.submit(3, :kill("kid"), Findings { signal: :sent }) == [:reply(1, :error(:has_left))]
   expect hub.ask(1, :leave)[1] == :error(:not_joined)
   expect hub.ask(4, :step(:after(5h))).is_empty()
 
@@ -710,7 +717,7 @@ test "a killed program holds the clock, and every kill waits, until its name has
   expect hub.disconnect(3, :peer).is_empty()
 
   effects = if each(true, false) {
-    hub.submit(7, :report("kid", :killed(9)), :found(its_keeper))
+    hub.submit(7, :report("kid", :killed(9)), from_keeper)
   } else {
     hub.process_ended(its_keeper)
   }
@@ -724,9 +731,9 @@ test "a killed program holds the clock, and every kill waits, until its name has
 test "a kill hides no failure that it didn't cause" {
   var hub = hub_with_sleeping_kid()
   _ = hub.disconnect(2, :peer)
-  (signal, outcome) = each((Lookup.ended, Outcome.killed(9)), (:found(program), :killed(11)))
-  _ = hub.submit(3, :kill("kid"), signal)
-  expect hub.submit(4, :report("kid", outcome), :found(its_keeper)).has(:reply(3, :ok(moment(0))))
+  (signal, outcome) = each((SignalResult.already_ended, Outcome.killed(9)), (:sent, :killed(11)))
+  _ = hub.submit(3, :kill("kid"), Findings { signal })
+  expect hub.submit(4, :report("kid", outcome), from_keeper).has(:reply(3, :ok(moment(0))))
   expect hub.victim(3, "kid") is none and hub.ask(3, :kill("kid"))[3] == :ok(moment(0))
   expect hub.ask(3, :settle)[3] == :failed(moment(0), 1)
   expect hub.ask(3, :wait("kid", none))[3] == :ended(moment(0), outcome)
@@ -734,7 +741,8 @@ test "a kill hides no failure that it didn't cause" {
 
 test "a program that can't be signaled carries on" {
   var hub = hub_with_sleeping_kid()
-  expect hub.submit(3, :kill("kid"), :hidden) == [:reply(3, :error(:cannot_signal))]
+  expect hub.submit(3, :kill("kid"), Findings { signal: :failed })
+    == [:reply(3, :error(:cannot_signal))]
   expect hub.ask(3, :resume)[1] == :ok(moment(1))
 }
 
@@ -767,8 +775,8 @@ test "the order of waking doesn't depend on whether a wait or a leave came first
     // Some of those who have left come back, so that several are busy at once.
     for client, name in cast {
       if one.timeline.participants.has(name) or (turn > 0 and rng.below(2) == 0) { continue }
-      expect one.submit(client, :join(name, none), :hidden)
-        == other.submit(client, :join(name, none), :hidden)
+      expect one.submit(client, :join(name, none), Findings {})
+        == other.submit(client, :join(name, none), Findings {})
     }
 
     var moves = List<(ClientId, Request)>()

@@ -271,10 +271,10 @@ spec fn keeps_or_tells_failures(before: Hub, after: Hub, effects: [Effect]) -> B
 }
 
 // Says that a request is the report of this name's keeper.
-spec fn is_report(hub: Hub, request: Request, process: Lookup, name: Str) -> Bool {
+spec fn is_report(hub: Hub, request: Request, findings: Findings, name: Str) -> Bool {
   request is :report(its, _)
     and its == name
-    and process is :found(caller)
+    and findings.caller is some(caller)
     and hub.keepers.get(name) == caller
 }
 
@@ -295,14 +295,18 @@ spec fn ends_program(
   hub: Hub,
   client: ClientId,
   request: Request,
-  victim: Lookup,
+  findings: Findings,
   name: Str,
 ) -> Bool {
   request is :kill(its)
     and its == name
     and may_kill(hub, client, name)
     and has_joined(hub, name)
-    and victim is not :hidden
+    and is_signaled_or_dead(findings)
+}
+
+spec fn is_signaled_or_dead(findings: Findings) -> Bool {
+  findings.signal is some(:sent | :already_ended)
 }
 
 spec fn has_begun_to_end(before: Hub, after: Hub, effects: [Effect], name: Str) -> Bool {
@@ -350,16 +354,22 @@ spec fn has_arrived(before: Hub, after: Hub, name: Str) -> Bool {
 }
 
 // The only requests by which a name stops holding the clock.
-spec fn lets_go(hub: Hub, client: ClientId, request: Request, process: Lookup, name: Str) -> Bool {
+spec fn lets_go(
+  hub: Hub,
+  client: ClientId,
+  request: Request,
+  findings: Findings,
+  name: Str,
+) -> Bool {
   is_child = hub.timeline.activity(name) == :announced
   match request {
     :sleep(when) => speaks_for(hub, client, name) and valid_time(hub, when) is not none
     :receive(_) => reader(hub, client, request) == name and unread(hub.timeline, name).size == 0
     :wait(_, _) => follower(hub, client, request) == name
-    :report(_, _) => is_report(hub, request, process, name)
+    :report(_, _) => is_report(hub, request, findings, name)
     :leave => speaks_for(hub, client, name)
     :lost(child) => is_child and child == name
-    :watch(child, _) => is_child and child == name and process is :ended
+    :watch(child, _) => is_child and child == name and findings.child == :ended
     else => false
   }
 }
@@ -521,28 +531,16 @@ spec fn is_free(hub: Hub, name: Str) -> Bool {
 }
 
 // Whom a request brings in, if it's a valid `spawn`.
-spec fn spawned(
-  hub: Hub,
-  client: ClientId,
-  request: Request,
-  process: Lookup,
-  keeper: OsProcess?,
-) -> Text? {
+spec fn spawned(hub: Hub, client: ClientId, request: Request, findings: Findings) -> Text? {
   :spawn(name, _) = request else return none
-  is_seen = process is :found(_) and keeper is not none
+  is_seen = findings.caller is not none and findings.keeper is not none
   if is_seen and may_speak(hub, client) and is_free(hub, name) { name } else { none }
 }
 
-spec fn has_spawned(
-  before: Hub,
-  after: Hub,
-  name: Str,
-  process: Lookup,
-  keeper: OsProcess?,
-) -> Bool {
+spec fn has_spawned(before: Hub, after: Hub, name: Str, findings: Findings) -> Bool {
   has_arrived(before, after, name)
-    and process_of(after, name) == found_process(process)
-    and after.keepers.get(name) == keeper
+    and process_of(after, name) == findings.caller
+    and after.keepers.get(name) == findings.keeper
 }
 
 spec fn has_entered(before: Hub, after: Hub, request: Request, name: Str) -> Bool {
@@ -558,10 +556,10 @@ spec fn is_sent_away(
   hub: Hub,
   client: ClientId,
   request: Request,
-  process: Lookup,
+  findings: Findings,
   name: Str,
 ) -> Bool {
-  lets_go(hub, client, request, process, name)
+  lets_go(hub, client, request, findings, name)
     and request is not (:sleep(_) | :receive(_) | :wait(_, _))
 }
 
@@ -611,12 +609,11 @@ spec fn is_stamped_rightly(
   after: Hub,
   client: ClientId,
   request: Request,
-  process: Lookup,
-  keeper: OsProcess?,
+  findings: Findings,
   name: Str,
 ) -> Bool {
   if newcomer(before, client, request) == name
-      or spawned(before, client, request, process, keeper) == name {
+      or spawned(before, client, request, findings) == name {
     stamp_of(after, name)
       == if request is :join(_, stamp) | :spawn(_, stamp) { stamp } else { none }
   } else {
@@ -626,15 +623,18 @@ spec fn is_stamped_rightly(
 
 spec fn process_of(hub: Hub, name: Str) -> OsProcess? { hub.details.get(name)?.process }
 
-spec fn found_process(lookup: Lookup) -> OsProcess? {
-  if lookup is :found(process) { process } else { none }
+// That's the child's for a `watch`, and the caller's for a `join`.
+spec fn process_to_tie(request: Request, findings: Findings) -> OsProcess? {
+  if request is not :watch(_, _) { return findings.caller }
+  if findings.child is some(:found(process)) { process } else { none }
 }
 
 // Whose process a request sets, if it's a valid `join` or `watch`.
-spec fn tied_by(hub: Hub, client: ClientId, request: Request, process: Lookup) -> Text? {
+spec fn tied_by(hub: Hub, client: ClientId, request: Request, findings: Findings) -> Text? {
   match request {
     :join(_, _) => newcomer(hub, client, request)
-    :watch(child, _) if process is :found(_) and hub.timeline.activity(child) == :announced => child
+    :watch(child, _)
+      if findings.child is some(:found(_)) and hub.timeline.activity(child) == :announced => child
     else => none
   }
 }

@@ -8,7 +8,15 @@ pub data OsProcess { pid: Pid, start_time: Int }
 
 pub type Pid = Int where it > 0
 
+// A process that's hidden may be running, but the daemon can't see it.
 pub type Lookup = found(OsProcess) | ended | hidden
+
+// After a signal that failed, the process may still be running.
+pub type SignalResult = sent | already_ended | failed
+
+pub fn Lookup.process(self) -> OsProcess? {
+  if self is :found(process) { process } else { none }
+}
 
 fn look_up(pid: Pid) -> Lookup {
   match Machine.process(pid) {
@@ -74,13 +82,12 @@ pub fn wait_for_end(process: OsProcess) -> Bool {
   }
 }
 
-// Sends SIGKILL to that very process, and never to a later one with its pid. It's `found` if the
-// signal was sent, and `hidden` if it may be running but couldn't be signaled.
-pub fn kill(process: OsProcess) -> Lookup {
-  if process.pid == 1 { return :hidden }  // The system lets nobody kill that one.
+// Sends SIGKILL to that very process, and never to a later one with its pid.
+pub fn kill(process: OsProcess) -> SignalResult {
+  if process.pid == 1 { return :failed }  // The system lets nobody kill that one.
   match ProcessControl.signal_exact(process.pid, process.start_time, :kill) {
-    :done => :found(process)
-    :failed(:missing) => :ended
-    :failed(_) => :hidden
+    :done => :sent
+    :failed(:missing) => :already_ended
+    :failed(_) => :failed
   }
 }

@@ -98,17 +98,17 @@ test "a watch that's canceled isn't taken for an exit" {
 test "a kill reaches that one process, and not a later one with its pid" {
   ProcessControl.live_pids = [30]
   ProcessControl.start_times[30] = 6
-  expect kill(OsProcess { pid: 30, start_time: 5 }) == :ended
-  expect kill(OsProcess { pid: 31, start_time: 6 }) == :ended
+  expect kill(OsProcess { pid: 30, start_time: 5 }) == :already_ended
+  expect kill(OsProcess { pid: 31, start_time: 6 }) == :already_ended
   expect ProcessControl.sent_signals.is_empty()
 
   program = OsProcess { pid: 30, start_time: 6 }
-  expect kill(program) == :found(program)
+  expect kill(program) == :sent
   expect ProcessControl.sent_signals == [SentSignal { pid: 30, what: :kill, group: false }]
 }
 
 test "a process that can't be signaled isn't taken for ended" {
-  expect kill(OsProcess { pid: 1, start_time: 0 }) == :hidden
+  expect kill(OsProcess { pid: 1, start_time: 0 }) == :failed
   ProcessControl.signal_exact.answer_next(:failed(each(:denied, :too_many)))
-  expect kill(OsProcess { pid: 30, start_time: 6 }) == :hidden
+  expect kill(OsProcess { pid: 30, start_time: 6 }) == :failed
 }
