@@ -27,7 +27,6 @@ const obstacle_wait = 250ms
 const keeper_wait = 250ms
 
 const goodbye_wait = 500ms
-const short_line_bytes = 4 << 10
 const watchers_per_batch = 64
 
 const reply_ready = tasks.Notify.new()
@@ -36,21 +35,17 @@ const watcher_wanted = tasks.Notify.new()
 
 shared port Shared = State {
   connect,
-  client_count,
+  room,
+  has_room_for,
   submit,
   disconnect,
   owns_busy_participant,
   has_busy_participant_in,
   is_anyone_ending,
-  status_cost,
-  send_cost,
-  name_cost,
-  spawn_cost,
   has_reply,
   take_reply,
   forget_message,
   watch_count,
-  is_watching,
   next_watch,
   process_ended,
 }
@@ -69,7 +64,11 @@ fn State.connect(edit self) -> ClientId {
   @last_client
 }
 
-fn State.client_count(self) -> Int { @clients.size }
+fn State.room(self) -> Room { Room { connection_count: @clients.size } }
+
+fn State.has_room_for(self, request: Request, findings: Findings) -> Bool {
+  @room().for_request(@hub, request, findings)
+}
 
 fn State.submit(edit self, client: ClientId, request: Request, findings: Findings) {
   // Only a `kill`'s victim is signaled, and that `kill` isn't then refused.
@@ -110,14 +109,6 @@ fn State.has_busy_participant_in(self, process: OsProcess) -> Bool {
 
 fn State.is_anyone_ending(self) -> Bool { @hub.is_anyone_ending() }
 
-fn State.status_cost(self) -> Int { @hub.status_cost() }
-
-fn State.send_cost(self, to: Str) -> Int { @hub.send_cost(to) }
-
-fn State.name_cost(self, name: Str) -> Int { @hub.name_cost(name) }
-
-fn State.spawn_cost(self) -> Int { @hub.spawn_cost() }
-
 fn State.has_reply(self, client: ClientId) -> Bool { @replies.has(client) }
 
 // A message stays here until it has been written, in case its task is stopped for want of memory.
@@ -129,8 +120,6 @@ fn State.take_reply(edit self, client: ClientId) -> Reply? {
 fn State.forget_message(edit self, client: ClientId) { @replies.swap_remove(client) }
 
 fn State.watch_count(self) -> Int { @hub.watch_count() }
-
-fn State.is_watching(self, process: OsProcess) -> Bool { @hub.is_watching(process) }
 
 fn State.next_watch(edit self) -> OsProcess? { @new_watches.pop() }
 
@@ -212,7 +201,7 @@ fn end_session(client: ClientId, closer: Closer) {
 
 fn handle_connection(edit connection: listener.Connection) {
   session = Session { client: Shared.connect() }
-  if not room_now().for_connection() { return turn_away(edit connection) }
+  if not Shared.room().for_connection() { return turn_away(edit connection) }
   answer_requests(edit connection, session.client) catch reason {
     if reason is :closed | :aborted {
       if Shared.owns_busy_participant(session.client) { catch_up() }
@@ -228,7 +217,7 @@ fn handle_connection(edit connection: listener.Connection) {
 // listener would wait for any number of them, and that takes as much memory as serving them.
 fn turn_away(edit connection: listener.Connection) {
   say_goodbye(connection.socket, :full)
-  if room_now().for_goodbye() {
+  if Shared.room().for_goodbye() {
     tasks.limit_waits(goodbye_wait, () => connection.skip_line()) catch _ {}
   }
 
@@ -265,8 +254,8 @@ fn read_request(edit connection: listener.Connection) -> Request {
 }
 
 fn read_line(edit connection: listener.Connection) -> List<u8> {
-  connection.read_line(short_line_bytes) catch :too_long {
-    if not room_now().for_long_request() { fail Refusal.full }
+  connection.read_line(room.short_line_bytes) catch :too_long {
+    if not room.for_long_request() { fail Refusal.full }
     connection.read_line(protocol.max_line_bytes) catch :too_long { fail Refusal.too_long }
   }
 }
@@ -278,7 +267,7 @@ fn answer_next_request(edit connection: listener.Connection, client: ClientId) -
   findings = Findings.gather(connection.socket, request)
   deadline = Clock.monotonic() + obstacle_wait
   loop {
-    if not has_room_for(request, findings) { return :error(:full) }
+    if not Shared.has_room_for(request, findings) { return :error(:full) }
     Shared.submit(client, request, findings)
     reply = wait_for_reply(edit connection, client)
     is_in_the_way = reply is :error(:name_taken | :not_busy)
@@ -292,31 +281,6 @@ fn answer_next_request(edit connection: listener.Connection, client: ClientId) -
 fn wait_for_keepers() {
   deadline = Clock.monotonic() + keeper_wait
   while Shared.is_anyone_ending() and Clock.monotonic() < deadline and tasks.sleep(5ms) is :woke {}
-}
-
-fn room_now() -> Room { Room.new(Shared.client_count()) }
-
-fn has_room_for(request: Request, findings: Findings) -> Bool {
-  match request {
-    :send(to, _) => room_now().for_data(Shared.send_cost(to))
-    :announce(name) => room_now().for_data(Shared.name_cost(name))
-    :spawn(name, _) => room_now().for_data(Shared.name_cost(name) + Shared.spawn_cost())
-      and has_room_to_watch(findings.caller)
-    :join(name, _) =>
-      room_now().for_arrival(Shared.name_cost(name)) and has_room_to_watch(findings.caller)
-    :watch(_, _) => has_room_to_watch(findings.child?.process())
-    :status => room_now().for_status(Shared.status_cost())
-
-    // These add nothing that lasts, and some are how room is made.
-    :now | :act_as(_, _) | :detach | :leave | :sleep(_) | :receive(_) | :wait(_, _) | :lost(_) =>
-      true
-    :report(_, _) | :kill(_) | :stop(_) | :step(_) | :resume | :settle => true
-  }
-}
-
-fn has_room_to_watch(process: OsProcess?) -> Bool {
-  found = process else return true
-  Shared.is_watching(found) or room_now().for_watcher(Shared.watch_count())
 }
 
 fn wait_for_reply(edit connection: listener.Connection, client: ClientId) -> Reply {

@@ -1463,29 +1463,27 @@ fn Hub.end_wait(
   effects.push(:reply(waiter, reply))
 }
 
-// How many bytes one more message may take besides its text, since a full inbox doubles its slots.
-pub fn Hub.send_cost(self, to: Str) -> Int {
-  (@timeline.participants.get(to)?.inbox.size else 0) * 48
+pub fn Hub.has_name(self, name: Str) -> Bool { @details.has(name) }
+
+pub fn Hub.name_count(self) -> Int { @details.size }
+
+pub fn Hub.spawned_count(self) -> Int { @keepers.size }
+
+pub fn Hub.failure_count(self) -> Int { @outcome_waits.outcomes.unheard.size }
+
+pub fn Hub.unread_count(self, name: Str) -> Int {
+  @timeline.participants.get(name)?.inbox.size else 0
 }
 
-// How many bytes the tables of participants may grow by in one go, if this name is new to them.
-pub fn Hub.name_cost(self, name: Str) -> Int {
-  if @details.has(name) { 0 } else { @details.size * 64 }
-}
-
-// How many bytes the table of unheard failures may grow by, since it doubles too, and can't refuse.
-pub fn Hub.spawn_cost(self) -> Int { (@outcome_waits.outcomes.unheard.size + @keepers.size) * 64 }
-
-// How many bytes it may take to build the status. Beside their text, a participant's entry and its
-// place in `held_by` were measured at 170 to 210.
-pub fn Hub.status_cost(self) -> Int {
+// How many bytes of names a status copies at most. A participant's may be in `held_by` too.
+pub fn Hub.status_text_bytes(self) -> Int {
   var bytes = 0
   for name, details in @details {
-    bytes = bytes.saturating_add(256 + 2 * name.size + (details.announced_by?.size else 0))
+    bytes = bytes.saturating_add(2 * name.size + (details.announced_by?.size else 0))
   }
 
   for _, wait in @outcome_waits.participants { bytes = bytes.saturating_add(wait.target.size) }
-  for name, _ in @outcome_waits.outcomes.unheard { bytes = bytes.saturating_add(256 + name.size) }
+  for name, _ in @outcome_waits.outcomes.unheard { bytes = bytes.saturating_add(name.size) }
   bytes
 }
 
