@@ -43,8 +43,8 @@ shared port Shared = State {
   has_busy_participant_in,
   is_anyone_ending,
   has_reply,
-  take_reply,
-  forget_message,
+  reply_to_write,
+  mark_message_written,
   watch_count,
   next_watch,
   process_ended,
@@ -89,13 +89,13 @@ fn State.submit(edit self, client: ClientId, request: Request, findings: Finding
   @apply(@hub.submit(client, request, Findings { ..findings, signal }))
 }
 
+// If the daemon cut the connection off before its message was written, that goes back in the inbox.
 fn State.disconnect(edit self, client: ClientId, closer: Closer) {
-  if @replies.swap_remove(client) is some(:message(_, unsent)) and closer is :daemon {
-    @apply(@hub.put_back(client, unsent))
+  if @replies.swap_remove(client) is some(:message(_, unwritten)) and closer is :daemon {
+    @apply(@hub.put_back(client, unwritten))
   }
 
   @apply(@hub.disconnect(client, closer))
-  @replies.swap_remove(client)
   @clients.swap_remove(client)
 }
 
@@ -111,13 +111,14 @@ fn State.is_anyone_ending(self) -> Bool { @hub.is_anyone_ending() }
 
 fn State.has_reply(self, client: ClientId) -> Bool { @replies.has(client) }
 
-// A message stays here until it has been written, in case its task is stopped for want of memory.
-fn State.take_reply(edit self, client: ClientId) -> Reply? {
+// Removes the reply, unless it's a message. That stays until `mark_message_written`, in case its
+// task is stopped for want of memory.
+fn State.reply_to_write(edit self, client: ClientId) -> Reply? {
   if @replies.get(client) is some(:message(_, _)) { return @replies.get(client) }
   @replies.swap_remove(client)
 }
 
-fn State.forget_message(edit self, client: ClientId) { @replies.swap_remove(client) }
+fn State.mark_message_written(edit self, client: ClientId) { @replies.swap_remove(client) }
 
 fn State.watch_count(self) -> Int { @hub.watch_count() }
 
@@ -224,20 +225,24 @@ fn turn_away(edit connection: listener.Connection) {
   Net.close(connection.socket)
 }
 
-// A task can be stopped at a plain call of `forget_message`, and the message would then be read
-// twice. A cleanup runs even so, and before the session's.
-unique type WrittenMessage { client: ClientId } cleanup Shared.forget_message(client)
+// A task can be stopped at a plain call of `mark_message_written`, and the message would then be
+// read twice. A cleanup runs even so, and before the session's.
+unique type WrittenMessage { client: ClientId } cleanup Shared.mark_message_written(client)
 
 // A bad line doesn't end the connection, since a participant needs it.
 fn answer_requests(edit connection: listener.Connection, client: ClientId) {
   loop {
     connection.mark_idle()
     reply = answer_next_request(edit connection, client)
-    protocol.write_reply(reply, piece => connection.send(piece))
-    if reply is :message(_, _) {
-      connection.flush()
-      _written = WrittenMessage { client }
-    }
+    send_reply(edit connection, client, reply)
+  }
+}
+
+fn send_reply(edit connection: listener.Connection, client: ClientId, reply: Reply) {
+  protocol.write_reply(reply, piece => connection.send(piece))
+  if reply is :message(_, _) {
+    connection.flush()
+    _written = WrittenMessage { client }
   }
 }
 
@@ -288,7 +293,7 @@ fn wait_for_reply(edit connection: listener.Connection, client: ClientId) -> Rep
     // A test's programs are often killed along with the daemon, and whatever they do on their way
     // out mustn't wake the sleepers.
     if listener.is_stopping() { fail listener.EndReason.draining }
-    if Shared.take_reply(client) is some(reply) { return reply }
+    if Shared.reply_to_write(client) is some(reply) { return reply }
     connection.flush()
 
     // SIGTERM doesn't end this wait, so it's taken in short pieces.
@@ -302,8 +307,8 @@ fn wait_for_reply(edit connection: listener.Connection, client: ClientId) -> Rep
 
 // An outcome that's ready counts as heard, and a `wait` that has timed out is still reading.
 fn send_any_outcome(edit connection: listener.Connection, client: ClientId) {
-  if Shared.take_reply(client) is some(reply) and reply is :ended(_, _) {
-    protocol.write_reply(reply, piece => connection.send(piece))
+  if Shared.reply_to_write(client) is some(reply) and reply is :ended(_, _) {
+    send_reply(edit connection, client, reply)
     connection.flush()
   }
 }

@@ -596,7 +596,7 @@ test "a reply isn't kept for a connection that has gone" {
 
 fn State.ask(edit self, client: ClientId, request: Request) -> Reply? {
   @submit(client, request, Findings {})
-  @take_reply(client)
+  @reply_to_write(client)
 }
 
 test "a message that the daemon couldn't write is the next to be read" {
@@ -611,14 +611,14 @@ test "a message that the daemon couldn't write is the next to be read" {
 
   // Its task may be stopped at any point on the way to the socket.
   progress = each(0, 1, 2)
-  if progress >= 1 { expect state.take_reply(helper) is some(:message(_, _)) }
-  if progress == 2 { state.forget_message(helper) }
+  if progress >= 1 { expect state.reply_to_write(helper) is some(:message(_, _)) }
+  if progress == 2 { state.mark_message_written(helper) }
   for _ in 0..2 { state.disconnect(helper, :daemon) }  // A cleanup may run again.
 
   var texts = List<Text>()
   while state.ask(owner, :receive(none)) is some(:message(_, message)) {
     texts.push(message.text)
-    state.forget_message(owner)
+    state.mark_message_written(owner)
   }
 
   expect texts == if progress == 2 { ["second"] } else { ["first", "second"] }
