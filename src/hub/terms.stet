@@ -96,19 +96,6 @@ spec fn keeps_outcome_waits(before: Hub, after: Hub) -> Bool {
   }
 }
 
-proof fn outcome_waits_carry_over(before: Hub, between: Hub, after: Hub) {
-  require keeps_outcome_waits(before, between), keeps_outcome_waits(between, after)
-  require every name, _ in after.outcome_waits.participants {
-    between.outcome_waits.participants.has(name)
-  }
-
-  require every name: Text {
-    after.timeline.participants.has(name) == between.timeline.participants.has(name)
-  }
-
-  claim keeps_outcome_waits(before, after)
-}
-
 // Says that everyone else is waiting, and that the rest of a participant's round have later names.
 // That's the round from before or, only if none of that one's waits is left, a new one of all who
 // are due.
@@ -140,15 +127,6 @@ spec fn keeps_round(before: Hub, after: Hub) -> Bool {
   }
 }
 
-// Whoever has the turn once an event has been dealt with also has it by the round from before that.
-proof fn turn_carries_over(before: Hub, between: Hub, after: Hub) {
-  require keeps_round(before, between)
-  require every name, _ in after.waiters { between.waiters.has(name) }
-  claim every name, _ in between.waiters {
-    if has_turn(between, after, name) { has_turn(before, after, name) }
-  }
-}
-
 // Says that a participant's wait goes on as it was, or else has ended at its time. That's now for
 // one that waited for a name which has gone.
 spec fn waits_or_wakes(before: Hub, after: Hub, effects: [Effect], name: Str) -> Bool {
@@ -160,23 +138,6 @@ spec fn waits_or_wakes(before: Hub, after: Hub, effects: [Effect], name: Str) ->
     is_still_waiting(before, after, name)
       or has_woken(before, after, effects, name, waiter, wait.wake_time(), false)
   }
-}
-
-// A wait that an event left alone, and that then goes on or ends at its time, does so overall.
-proof fn waking_carries_over(before: Hub, between: Hub, after: Hub, effects: [Effect]) {
-  require keeps_round(before, between), keeps_outcome_waits(before, between)
-  require between.timeline.now == before.timeline.now
-  require every name, _ in after.waiters { between.waiters.has(name) }
-  require every name: Text {
-    after.timeline.participants.has(name) == between.timeline.participants.has(name)
-  }
-
-  require every name, _ in between.waiters { waits_or_wakes(between, after, effects, name) }
-  claim every name, _ in before.waiters {
-    if is_still_waiting(before, between, name) { waits_or_wakes(before, after, effects, name) }
-  }
-
-  turn_carries_over(before, between, after)
 }
 
 spec fn is_due_or_woken(
