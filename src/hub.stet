@@ -19,7 +19,7 @@ import ./timeline {
 part hub/requests, hub/messages, hub/departures, hub/kills, hub/waking, hub/queries
 
 // These are only for claims and proofs.
-part hub/terms, hub/lemmas
+part hub/request_rules, hub/terms, hub/lemmas
 
 // Stands for one connection.
 pub type ClientId = Int
@@ -117,13 +117,13 @@ pub type Hub {
       if is_cut_off(self, name) { is_cut_off(old self, name) }
     }
   }
-  claim every method except [submit, carry_out, kill] {
+  claim every method except [submit, handle_request, carry_out, kill] {
     every name: Text {
       if is_killed(self, name) { is_killed(old self, name) }
     }
   }
   // Only the request that takes a name can give it a stamp.
-  claim every method except [submit, carry_out, join, spawn] {
+  claim every method except [submit, handle_request, carry_out, join, spawn] {
     every name: Text { gains_no_stamp(old self, self, name) }
   }
   // No request, hang-up or exit sets the time back.

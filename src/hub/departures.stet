@@ -170,7 +170,7 @@ pub fn Hub.process_ended(edit self, process: OsProcess) -> List<Effect> {
     keeps_process(old self, self, name) or process_of(old self, name) == process
   }
 
-  claim every each in @watched { (old @watched).has(each) or result.has(:watch(each)) }
+  claim asks_for_watches(old self, self, result)
   claim keeps_outcome_waits(old self, self) and keeps_or_tells_failures(old self, self, result)
 
   claim every each: ClientId { kill_waits_or_is_answered(old self, self, result, each) }
@@ -207,7 +207,7 @@ pub fn Hub.process_ended(edit self, process: OsProcess) -> List<Effect> {
     invariant every each: ClientId { kill_waits_or_is_answered(old self, self, effects, each) }
     invariant keeps_round(old self, self)
     invariant keeps_outcome_waits(old self, self) and keeps_failures(old self, self)
-    invariant every each in @watched { (old @watched).has(each) or effects.has(:watch(each)) }
+    invariant asks_for_watches(old self, self, effects)
     invariant every each: ClientId { balance(self, effects, each) == owed(old self, each) }
 
     if batch.is_empty() { batch = @some_names_in(process) }
@@ -275,7 +275,7 @@ fn Hub.see_off(edit self, name: Str, process: OsProcess, edit effects: List<Effe
   claim keeps_round(old self, self)
     and keeps_outcome_waits(old self, self)
     and keeps_failures(old self, self)
-  claim every each in @watched { (old @watched).has(each) or effects.has(:watch(each)) }
+  claim asks_for_watches(old self, self, effects)
   claim keeps_messages(old self, self, name)
 
   if @timeline.activity(name) == :announced {

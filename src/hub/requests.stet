@@ -8,56 +8,34 @@ pub fn Hub.submit(
   request: Request,
   findings: Findings,
 ) -> List<Effect> {
-  claim if owed(old self, client) == 0 {
-    every each: ClientId {
-      balance(self, result, each) == owed(old self, each) + if each == client { 1 } else { 0 }
-    }
-  }
+  // request_rules.stet spells these out.
+  claim owes_one_reply(old self, self, result, client)
+  claim keeps_holders(old self, self, result, client, request, findings)
+  claim admits_newcomer(old self, self, result, client, request, findings)
+  claim sends_away(old self, self, client, request, findings)
+  claim sets_roles(old self, self, client, request)
+  claim sets_stamps(old self, self, client, request, findings)
+  claim ties_processes(old self, self, client, request, findings)
+  claim asks_for_watches(old self, self, result)
+  claim delivers_message(old self, self, result, client, request)
+  claim hands_over_oldest(old self, self, result, client, request)
+  claim keeps_other_messages(old self, self, client, request)
+  claim accepts_kill(old self, self, result, client, request, findings)
+  claim keeps_other_kills(old self, self, result, client)
+  claim marks_killed(old self, self, client, request, findings)
+  claim excuses_death_by_kill(old self, self, request, findings)
+  claim keeps_outcome_waits(old self, self)
 
   // A wait ends only at its time, unless this request is a message for it, kills it or has it go.
   claim every name, _ in old @waiters {
     waits_or_wakes(old self, self, result, name)
-      or (request is :send(to, text)
-        and to == name
-        and has_received(old self, self, result, name, message_from(old self, client, text)))
-      or (((request is :leave and speaks_for(old self, client, name))
-          or is_report(old self, request, findings, name))
-        and has_departed(old self, self, result, name))
-      or (ends_program(old self, client, request, findings, name)
-        and has_begun_to_end(old self, self, result, name))
+      or cuts_wait_short(old self, self, result, client, request, findings, name)
   }
 
-  // Whoever holds the clock goes on holding it, unless this request lets go for them.
-  claim every name: Text {
-    if holds_clock(old self, name) and not lets_go(old self, client, request, findings, name) {
-      is_still_holding(old self, self, name)
-        or (is_join(request, name) and has_arrived(old self, self, name))
-        or (ends_program(old self, client, request, findings, name)
-          and has_begun_to_end(old self, self, result, name))
-    }
-  }
-
-  claim every tester in old @settling { waits_or_settles(self, result, tester) }
-
-  // A valid `stop`, `step` or `resume` takes effect, and nothing else changes how the clock runs.
-  claim has_pace(old self, self, pace_after(old self, client, request))
-  claim if begins_to_settle(old self, client, request) { waits_or_settles(self, result, client) }
-
-  // A busy participant's sleep begins, for the time that it asked for.
-  claim if request is :sleep(when)
-      and busy_speaker(old self, client) is some(name)
-      and valid_time(old self, when) is some(until) {
-    has_begun_wait(old self, self, result, name, client, :sleeping(until))
-  }
-
-  // Its `receive` gets the oldest unread message, or else begins a wait.
-  claim if request is :receive(when) and reader(old self, client, request) is some(name) {
-    if unread(old @timeline, name).first() is some(oldest) {
-      result.has(:reply(client, :message(old @timeline.now, oldest)))
-        and has_read_one(old self, self, name)
-    } else {
-      has_begun_wait(old self, self, result, name, client, :receiving(deadline(old self, when)))
-    }
+  // A busy participant's `sleep` or `receive` begins, for the time that it asked for.
+  claim if busy_speaker(old self, client) is some(name)
+      and begun_wait(old self, client, request, name) is some(wait) {
+    has_begun_wait(old self, self, result, name, client, wait)
   }
 
   // Its `wait` begins too, and is due at once if the name has already gone.
@@ -70,105 +48,20 @@ pub fn Hub.submit(
       }
   }
 
-  claim keeps_outcome_waits(old self, self)
+  // A valid `stop`, `step` or `resume` takes effect, and nothing else changes how the clock runs.
+  claim has_pace(old self, self, pace_after(old self, client, request))
 
-  // A valid `kill` is done at once if its name has gone, and otherwise waits for that.
-  claim if request is :kill(name) and may_kill(old self, client, name) {
-    if not (old @timeline.participants).has(name) {
-      result.has(:reply(client, :ok(old @timeline.now)))
-    } else if is_signaled_or_dead(findings) or not has_joined(old self, name) {
-      @killers.get(client) == name
-    }
-  }
+  // A `step` or a `settle` is answered as soon as nobody holds the clock.
+  claim every tester in old @settling { waits_or_settles(self, result, tester) }
+  claim if begins_to_settle(old self, client, request) { waits_or_settles(self, result, client) }
 
-  claim every each: ClientId {
-    each == client or kill_waits_or_is_answered(old self, self, result, each)
-  }
-
-  // A program counts as killed exactly if a valid `kill` has signaled it.
-  claim every name: Text {
-    if ends_program(old self, client, request, findings, name) {
-      is_killed(self, name) == (findings.signal == :sent)
-    } else if is_killed(self, name) {
-      is_killed(old self, name)
-    }
-  }
-
-  // A failure that a keeper reports is unheard until a `wait` is answered with it, but a death by
-  // `kill` is no failure.
-  claim if request is :report(name, outcome) and is_report(old self, request, findings, name) {
-    if is_due_to_kill(old self, name, outcome) {
-      is_free(self, name)
-    } else if outcome.is_failure() {
-      is_unheard_or_told(self, result, name, outcome)
-    }
-  }
-
+  // A failure is unheard from its keeper's report until a `wait` is answered with it.
   claim keeps_or_tells_failures(old self, self, result)
-
-  // A message goes to a recipient that's waiting for one, or else to the back of its inbox.
-  claim if request is :send(_, text) and recipient(old self, client, request) is some(to) {
-    result.has(:reply(client, :ok(old @timeline.now)))
-      and is_delivered(old self, self, result, to, message_from(old self, client, text), :back)
+  claim if request is :report(name, outcome) and reports_failure(old self, request, findings) {
+    is_unheard_or_told(self, result, name, outcome)
   }
 
-  // Nothing else touches the messages of a participant that's still here.
-  claim every name: Text {
-    keeps_messages(old self, self, name)
-      or reader(old self, client, request) == name
-      or recipient(old self, client, request) == name
-  }
-
-  // A valid `join` or `announce` holds the clock from then on, and `leave` and `lost` let it go.
-  claim if newcomer(old self, client, request) is some(name) {
-    result.has(:reply(client, :ok(old @timeline.now)))
-      and has_entered(old self, self, request, name)
-  }
-
-  claim every name: Text {
-    if is_sent_away(old self, client, request, findings, name) {
-      not @timeline.participants.has(name)
-    }
-  }
-
-  claim if spawned(old self, client, request, findings) is some(name) {
-    result.has(:reply(client, :ok(old @timeline.now)))
-      and has_spawned(old self, self, name, findings)
-  }
-
-  // A connection keeps its participant until that leaves, and only `detach` gives up owning it. An
-  // `as` with a stamp gets no participant but the one that has that stamp.
-  claim every each: ClientId {
-    keeps_role(old self, self, each)
-      or (each == client and takes_role(old self, self, client, request))
-  }
-
-  claim if request is :join(name, _) and newcomer(old self, client, request) == name {
-    @roles.get(client) == :owner(name)
-  }
-
-  // A name has the stamp that its present holder gave, and never an earlier holder's.
-  claim every name: Text {
-    is_stamped_rightly(old self, self, client, request, findings, name)
-  }
-
-  // A participant is tied to the process that joined, and a child to the one that's watched for it.
-  claim if tied_by(old self, client, request, findings) is some(name) {
-    process_of(self, name) == process_to_tie(request, findings)
-  }
-
-  claim every name: Text {
-    keeps_process(old self, self, name)
-      or (tied_by(old self, client, request, findings) == name and not @keepers.has(name))
-      or spawned(old self, client, request, findings) == name
-  }
-
-  claim every each in @watched { (old @watched).has(each) or result.has(:watch(each)) }
-
-  var effects = List<Effect>()
-  reply = @carry_out(client, request, findings, edit effects) catch refusal { Reply.error(refusal) }
-
-  if reply is some(ready) { effects.push(:reply(client, ready)) }
+  var effects = @handle_request(client, request, findings)
   spec between = self
   @finish(edit effects)
   proof turn_carries_over(old self, between, self)
@@ -176,158 +69,62 @@ pub fn Hub.submit(
   effects
 }
 
-// Returns none if the reply has to wait. The claims are `submit`'s, as they stand before `finish`
-// lets the clock move.
-fn Hub.carry_out(
+// Does all of `submit` but moving the clock. The prover can't take both steps at once, or many
+// rules as one claim, so it needs `submit`'s first block of claims repeated here, line for line.
+fn Hub.handle_request(
   edit self,
   client: ClientId,
   request: Request,
   findings: Findings,
-  edit effects: List<Effect>,
-) -> Reply? {
-  claim if owed(old self, client) == 0 {
-    every each: ClientId {
-      balance(self, effects, each)
-        == balance(old self, old effects, each)
-          + if each == client and succeeds and result is none { 1 } else { 0 }
-    }
-  }
+) -> List<Effect> {
+  claim owes_one_reply(old self, self, result, client)
+  claim keeps_holders(old self, self, result, client, request, findings)
+  claim admits_newcomer(old self, self, result, client, request, findings)
+  claim sends_away(old self, self, client, request, findings)
+  claim sets_roles(old self, self, client, request)
+  claim sets_stamps(old self, self, client, request, findings)
+  claim ties_processes(old self, self, client, request, findings)
+  claim asks_for_watches(old self, self, result)
+  claim delivers_message(old self, self, result, client, request)
+  claim hands_over_oldest(old self, self, result, client, request)
+  claim keeps_other_messages(old self, self, client, request)
+  claim accepts_kill(old self, self, result, client, request, findings)
+  claim keeps_other_kills(old self, self, result, client)
+  claim marks_killed(old self, self, client, request, findings)
+  claim excuses_death_by_kill(old self, self, request, findings)
+  claim keeps_outcome_waits(old self, self)
 
+  // This is how things stand before anyone is woken.
+  claim @timeline.now == old @timeline.now and keeps_round(old self, self)
   claim every name, _ in old @waiters {
     is_still_waiting(old self, self, name)
-      or (request is :send(to, text)
-        and to == name
-        and has_received(old self, self, effects, name, message_from(old self, client, text)))
-      or (((request is :leave and speaks_for(old self, client, name))
-          or is_report(old self, request, findings, name))
-        and has_departed(old self, self, effects, name))
-      or (ends_program(old self, client, request, findings, name)
-        and has_begun_to_end(old self, self, effects, name))
+      or cuts_wait_short(old self, self, result, client, request, findings, name)
   }
 
-  claim every name: Text {
-    if holds_clock(old self, name) and not lets_go(old self, client, request, findings, name) {
-      is_still_holding(old self, self, name)
-        or (is_join(request, name) and has_arrived(old self, self, name))
-        or (ends_program(old self, client, request, findings, name)
-          and has_begun_to_end(old self, self, effects, name))
-    }
-  }
-
-  claim every tester in old @settling { @settling.has(tester) }
-  claim @timeline.now == old @timeline.now and keeps_round(old self, self)
-  claim @timeline.pace == pace_after(old self, client, request)
-  claim if begins_to_settle(old self, client, request) { @settling.has(client) }
-
-  claim if request is :sleep(when)
-      and busy_speaker(old self, client) is some(name)
-      and valid_time(old self, when) is some(until) {
-    succeeds and result is none and is_waiting_on(self, name, client, :sleeping(until))
-  }
-
-  claim if request is :receive(when) and reader(old self, client, request) is some(name) {
-    if unread(old @timeline, name).first() is some(oldest) {
-      succeeds and result == :message(@timeline.now, oldest) and has_read_one(old self, self, name)
-    } else {
-      succeeds
-        and result is none
-        and is_waiting_on(self, name, client, :receiving(deadline(old self, when)))
-    }
+  claim if busy_speaker(old self, client) is some(name)
+      and begun_wait(old self, client, request, name) is some(wait) {
+    is_waiting_on(self, name, client, wait)
   }
 
   claim if request is :wait(target, when) and follower(old self, client, request) is some(name) {
-    succeeds
-      and result is none
-      and is_waiting_on(self, name, client, :waiting(deadline(old self, when)))
+    is_waiting_on(self, name, client, :waiting(deadline(old self, when)))
       and @outcome_waits.participants.get(name) is some(wait)
       and wait.target == target
       and (wait.outcome is none) == (old @timeline.participants).has(target)
       and @timeline.participants.has(target) == (old @timeline.participants).has(target)
   }
 
-  claim keeps_outcome_waits(old self, self)
-  claim if request is :kill(name) and may_kill(old self, client, name) {
-    if not (old @timeline.participants).has(name) {
-      succeeds and result == :ok(@timeline.now)
-    } else if is_signaled_or_dead(findings) or not has_joined(old self, name) {
-      @killers.get(client) == name
-    }
-  }
-
-  claim every each: ClientId {
-    each == client or kill_waits_or_is_answered(old self, self, effects, each)
-  }
-
-  claim every name: Text {
-    if ends_program(old self, client, request, findings, name) {
-      is_killed(self, name) == (findings.signal == :sent)
-    } else if is_killed(self, name) {
-      is_killed(old self, name)
-    }
-  }
-
-  claim if request is :report(name, outcome) and is_report(old self, request, findings, name) {
-    if is_due_to_kill(old self, name, outcome) {
-      is_free(self, name)
-    } else if outcome.is_failure() {
-      unheard(self, name) == outcome
-    }
-  }
-
+  claim @timeline.pace == pace_after(old self, client, request)
+  claim every tester in old @settling { @settling.has(tester) }
+  claim if begins_to_settle(old self, client, request) { @settling.has(client) }
   claim keeps_failures(old self, self)
-  claim if spawned(old self, client, request, findings) is some(name) {
-    succeeds and result == :ok(@timeline.now) and has_spawned(old self, self, name, findings)
+  claim if request is :report(name, outcome) and reports_failure(old self, request, findings) {
+    unheard(self, name) == outcome
   }
-
-  claim if request is :send(_, text) and recipient(old self, client, request) is some(to) {
-    succeeds
-      and result == :ok(@timeline.now)
-      and is_delivered(old self, self, effects, to, message_from(old self, client, text), :back)
-  }
-
-  claim every name: Text {
-    keeps_messages(old self, self, name)
-      or reader(old self, client, request) == name
-      or recipient(old self, client, request) == name
-  }
-
-  claim if newcomer(old self, client, request) is some(name) {
-    succeeds and result == :ok(@timeline.now) and has_entered(old self, self, request, name)
-  }
-
-  claim every name: Text {
-    if is_sent_away(old self, client, request, findings, name) {
-      not @timeline.participants.has(name)
-    }
-  }
-
-  claim every each: ClientId {
-    keeps_role(old self, self, each)
-      or (each == client and takes_role(old self, self, client, request))
-  }
-
-  claim if request is :join(name, _) and newcomer(old self, client, request) == name {
-    @roles.get(client) == :owner(name)
-  }
-
-  claim every name: Text {
-    is_stamped_rightly(old self, self, client, request, findings, name)
-  }
-
-  claim if tied_by(old self, client, request, findings) is some(name) {
-    process_of(self, name) == process_to_tie(request, findings)
-  }
-
-  claim every name: Text {
-    keeps_process(old self, self, name)
-      or (tied_by(old self, client, request, findings) == name and not @keepers.has(name))
-      or spawned(old self, client, request, findings) == name
-  }
-
-  claim every each in @watched { (old @watched).has(each) or effects.has(:watch(each)) }
 
   // There are too many helpers for the prover to look inside them all unasked.
   proof {
+    unfold Hub.carry_out
     unfold Hub.join
     unfold Hub.spawn
     unfold Hub.kill
@@ -340,6 +137,20 @@ fn Hub.carry_out(
     unfold Hub.settle
   }
 
+  var effects = List<Effect>()
+  reply = @carry_out(client, request, findings, edit effects) catch refusal { Reply.error(refusal) }
+  if reply is some(ready) { effects.push(:reply(client, ready)) }
+  effects
+}
+
+// Returns none if the reply has to wait.
+fn Hub.carry_out(
+  edit self,
+  client: ClientId,
+  request: Request,
+  findings: Findings,
+  edit effects: List<Effect>,
+) -> Reply? {
   match request {
     :now => {}
     :join(name, stamp) => {

@@ -182,6 +182,26 @@ spec fn is_waiter_dismissed(before: Hub, effects: [Effect], name: Str) -> Bool {
   if before.waiters.get(name) is some(waiter) { effects.has(:reply(waiter, :error(:has_left))) }
 }
 
+// Says that a request has ended a wait early: it's a message for it, kills it or has it go.
+spec fn cuts_wait_short(
+  before: Hub,
+  after: Hub,
+  effects: [Effect],
+  client: ClientId,
+  request: Request,
+  findings: Findings,
+  name: Str,
+) -> Bool {
+  (request is :send(to, text)
+      and to == name
+      and has_received(before, after, effects, name, message_from(before, client, text)))
+    or (((request is :leave and speaks_for(before, client, name))
+        or is_report(before, request, findings, name))
+      and has_departed(before, after, effects, name))
+    or (ends_program(before, client, request, findings, name)
+      and has_begun_to_end(before, after, effects, name))
+}
+
 // Says that a name whose process has ended is gone, or else holds the clock for its keeper.
 spec fn is_seen_off(before: Hub, after: Hub, effects: [Effect], name: Str) -> Bool {
   is_waiter_dismissed(before, effects, name)
@@ -237,6 +257,14 @@ spec fn is_report(hub: Hub, request: Request, findings: Findings, name: Str) -> 
     and its == name
     and findings.caller is some(caller)
     and hub.keepers.get(name) == caller
+}
+
+// Says that a request is a keeper's report of a failure, and not of a death by `kill`.
+spec fn reports_failure(hub: Hub, request: Request, findings: Findings) -> Bool {
+  request is :report(name, outcome)
+    and is_report(hub, request, findings, name)
+    and not is_due_to_kill(hub, name, outcome)
+    and outcome.is_failure()
 }
 
 // Says that a connection may ask to `kill` this name, which may have gone.
@@ -388,6 +416,18 @@ spec fn deadline(hub: Hub, when: When?) -> Moment? { valid_time(hub, try when) }
 spec fn reader(hub: Hub, client: ClientId, request: Request) -> Text? {
   :receive(when) = request else return none
   if when is none or deadline(hub, when) is not none { busy_speaker(hub, client) } else { none }
+}
+
+// What a busy participant begins to do, if a request is its valid `sleep`, or its valid `receive`
+// with nothing to read.
+spec fn begun_wait(hub: Hub, client: ClientId, request: Request, name: Str) -> Activity? {
+  match request {
+    :sleep(when) => :sleeping(try valid_time(hub, when))
+    :receive(when)
+      if reader(hub, client, request) == name and unread(hub.timeline, name).size == 0 =>
+        :receiving(deadline(hub, when))
+    else => none
+  }
 }
 
 // Who begins to wait for another, if a request is a participant's valid `wait`.
@@ -565,23 +605,6 @@ spec fn gains_no_stamp(before: Hub, after: Hub, name: Str) -> Bool {
   stamp_of(after, name) is none or stamp_of(after, name) == stamp_of(before, name)
 }
 
-spec fn is_stamped_rightly(
-  before: Hub,
-  after: Hub,
-  client: ClientId,
-  request: Request,
-  findings: Findings,
-  name: Str,
-) -> Bool {
-  if newcomer(before, client, request) == name
-      or spawned(before, client, request, findings) == name {
-    stamp_of(after, name)
-      == if request is :join(_, stamp) | :spawn(_, stamp) { stamp } else { none }
-  } else {
-    gains_no_stamp(before, after, name)
-  }
-}
-
 spec fn process_of(hub: Hub, name: Str) -> OsProcess? { hub.details.get(name)?.process }
 
 // That's the child's for a `watch`, and the caller's for a `join`.
@@ -604,4 +627,9 @@ spec fn keeps_process(before: Hub, after: Hub, name: Str) -> Bool {
   not after.details.has(name)
     or (process_of(after, name) == process_of(before, name)
       and after.keepers.get(name) == before.keepers.get(name))
+}
+
+// Says that the daemon is told to watch each process that the hub has begun to count as watched.
+spec fn asks_for_watches(before: Hub, after: Hub, effects: [Effect]) -> Bool {
+  every each in after.watched { before.watched.has(each) or effects.has(:watch(each)) }
 }
