@@ -19,7 +19,7 @@ import ./timeline {
 part hub/requests, hub/messages, hub/departures, hub/kills, hub/waking, hub/queries
 
 // These are only for claims and proofs.
-part hub/request_rules, hub/terms, hub/lemmas
+part hub/request_rules, hub/waking_rules, hub/terms, hub/lemmas
 
 // Stands for one connection.
 pub type ClientId = Int

@@ -64,6 +64,7 @@ pub fn Hub.submit(
   var effects = @handle_request(client, request, findings)
   spec between = self
   @finish(edit effects)
+  proof waking_carries_over(old self, between, self, effects)
   proof turn_carries_over(old self, between, self)
   proof outcome_waits_carry_over(old self, between, self)
   effects

@@ -3,48 +3,12 @@ part of hub
 
 // Any change may have taken a name away or freed the clock, so each one ends here.
 fn Hub.finish(edit self, edit effects: List<Effect>) {
-  claim every name: Text {
-    if (old @waiters).has(name) {
-      waits_or_wakes(old self, self, effects, name)
-    } else {
-      is_unchanged(old self, self, name)
-    }
-  }
-
-  claim every each: ClientId {
-    balance(self, effects, each) == balance(old self, old effects, each)
-  }
-
-  claim (old effects).is_prefix_of(effects)
-  claim every name: Text {
-    if holds_clock(old self, name) {
-      @timeline.now == old @timeline.now
-        and every other: Text { @waiters.get(other) == (old @waiters).get(other) }
-    }
-  }
-
-  claim is_anyone_holding(@timeline) or (is_at_rest(@timeline) and @settling.is_empty())
-  claim every tester in old @settling { waits_or_settles(self, effects, tester) }
-  claim has_pace(old self, self, old @timeline.pace)
-  claim every name: Text { unread(@timeline, name) == unread(old @timeline, name) }
-  claim adds_no_failure(old self, self)
-  claim identical(@keepers, old @keepers)
-    and identical(@killers, old @killers)
-    and identical(@roles, old @roles)
-    and identical(@watched, old @watched)
-  claim every name: Text { keeps_process(old self, self, name) }
-  claim every name: Text {
-    if is_left_over(old self, self, name) { @timeline.round.has(name) }
-  }
-
-  claim keeps_outcome_waits(old self, self) and keeps_or_tells_failures(old self, self, effects)
-  claim every name: Text {
-    @timeline.participants.has(name) == (old @timeline.participants).has(name)
-      and has_joined(self, name) == has_joined(old self, name)
-  }
-
-  claim every _, wait in @outcome_waits.testers { wait.outcome is none }
-  claim are_released_waits_due(self)
+  claim wakes_only_on_time(old self, self, effects)
+  claim stays_still_if_held(old self, self)
+  claim goes_as_far_as_it_can(old self, self, effects)
+  claim tells_outcomes(old self, self, effects)
+  claim gives_only_owed_replies(old self, self, old effects, effects)
+  claim changes_nothing_else(old self, self)
 
   @release_waits()
   @answer_tester_waits(edit effects)
@@ -135,51 +99,17 @@ fn Hub.answer_tester_waits(edit self, edit effects: List<Effect>) {
   }
 }
 
+// Wakes whoever is next, or else answers those who wait for the clock to come to rest. The prover
+// can't take all of `finish` at once, so it needs that one's claims repeated here, line for line.
 fn Hub.move_clock(edit self, edit effects: List<Effect>) {
   proved require are_released_waits_due(self)
   proved require every _, wait in @outcome_waits.testers { wait.outcome is none }
-  claim every name: Text {
-    if (old @waiters).has(name) {
-      waits_or_wakes(old self, self, effects, name)
-    } else {
-      is_unchanged(old self, self, name)
-    }
-  }
-
-  claim every each: ClientId {
-    balance(self, effects, each) == balance(old self, old effects, each)
-  }
-
-  claim (old effects).is_prefix_of(effects)
-  claim every name: Text {
-    if holds_clock(old self, name) {
-      @timeline.now == old @timeline.now
-        and every other: Text { @waiters.get(other) == (old @waiters).get(other) }
-    }
-  }
-
-  claim is_anyone_holding(@timeline) or (is_at_rest(@timeline) and @settling.is_empty())
-  claim every tester in old @settling { waits_or_settles(self, effects, tester) }
-  claim has_pace(old self, self, old @timeline.pace)
-  claim every name: Text { unread(@timeline, name) == unread(old @timeline, name) }
-  claim adds_no_failure(old self, self)
-  claim identical(@keepers, old @keepers)
-    and identical(@killers, old @killers)
-    and identical(@roles, old @roles)
-    and identical(@watched, old @watched)
-  claim every name: Text { keeps_process(old self, self, name) }
-  claim every name: Text {
-    if is_left_over(old self, self, name) { @timeline.round.has(name) }
-  }
-
-  claim keeps_outcome_waits(old self, self) and keeps_or_tells_failures(old self, self, effects)
-  claim every name: Text {
-    @timeline.participants.has(name) == (old @timeline.participants).has(name)
-      and has_joined(self, name) == has_joined(old self, name)
-  }
-
-  claim every _, wait in @outcome_waits.testers { wait.outcome is none }
-  claim are_released_waits_due(self)
+  claim wakes_only_on_time(old self, self, effects)
+  claim stays_still_if_held(old self, self)
+  claim goes_as_far_as_it_can(old self, self, effects)
+  claim tells_outcomes(old self, self, effects)
+  claim gives_only_owed_replies(old self, self, old effects, effects)
+  claim changes_nothing_else(old self, self)
 
   proof unfold Hub.end_wait
   if @timeline.advance() is some(woken) {
