@@ -1,49 +1,77 @@
 # Shared Pretend Clock
 
-`pretend` gives cooperating test processes one artificial clock. They ask its daemon for the time,
-sleep and exchange messages through a Unix socket. When every participant is waiting, the clock
-jumps to the next wake-up, so a month of reminders passes in a second or so. It runs on Linux.
+`pretend` gives the programs in a test one artificial clock, so that a month of reminders passes in
+a second or so. The programs ask its daemon for the time, sleep and exchange messages through a Unix
+socket. When all of them are waiting, the clock jumps to the next wake-up. You can stop it at a
+date, step it forward, and see who is holding it still. It runs on Linux.
 
 ## Try it
 
+Build the program, and put it on your path:
+
     stet release -o out/pretend
     export PATH="$PWD/out:$PATH"
-    demo/month.sh
 
-The demo runs thirty days of a meditation app's welcome messages, in four processes. By hand:
+In this example, a coach sleeps for thirty days and then sends a message, which a mailer prints.
 
-    export PRETEND_CLOCK="$(mktemp -d)/clock.sock"
-    pretend serve --start 2027-01-01 --stopped &
-    daemon=$!
+```sh
+export PRETEND_CLOCK="$(mktemp -d)/clock.sock"
+pretend serve --start 2027-01-01 --stopped > /dev/null &
+daemon=$!
 
-    pretend spawn reminder sh -c 'pretend sleep 30d; echo "It is $(pretend now)"'
+pretend spawn mailer sh -c 'message=$(pretend receive); echo "$(pretend now) $message"'
+pretend spawn coach sh -c 'pretend sleep 30d; pretend send mailer "Time to breathe"'
 
-    pretend step 2027-01-15    # goes to that date, and stops there
-    pretend status             # reminder: asleep until 2027-01-31T00:00:00.000Z
-    pretend step               # It is 2027-01-31T00:00:00.000Z
-    pretend wait reminder      # exited 0
-    kill $daemon
+pretend step 2027-01-15
+pretend step 30d
+pretend wait mailer
+kill $daemon
+```
 
-Spawn or announce every program before you let the clock run, or a quick one may sleep through a
-month before a slow one has joined. Start with `--stopped` to leave time for that.
+It prints the lines below. Each `step` prints the time at which it stopped, the mailer prints its
+line during the second step, and `wait` says how the mailer ended.
 
-## Commands
+```text
+2027-01-15T00:00:00.000Z
+2027-01-31T00:00:00.000Z coach Time to breathe
+2027-02-14T00:00:00.000Z
+exited 0
+```
 
-`PRETEND_CLOCK` is the socket's path. Make it absolute if your programs change folder.
-`PRETEND_NAME` is the participant that a command speaks for, and `run` and `spawn` set it. WHEN is a
-length (`90s`, `1d12h`), a date (`2027-01-31`, at midnight UTC) or a time in RFC 3339. A day is 24
-hours, and `1y` is 365 days, even in a leap year.
+For a longer example, run `demo/month.sh`, which sends a meditation app's welcome messages.
+
+## Everyday use
+
+A *participant* is a program that uses the clock under a name, as the coach does. A *tester* is
+anyone else who talks to the daemon, such as your test script. A participant is *waiting* while it's
+in `sleep`, `receive` or `wait`. At all other times it's *busy*, and holds the clock still.
+
+- Start the daemon with `--stopped`, and spawn every program before you let the clock run. Otherwise
+  a quick one may sleep through a month before a slow one has joined. If you start a child in some
+  other way, `announce` it first.
+- Wait for a child with `pretend wait`. A parent that uses the shell's `wait` stays busy, so its
+  sleeping child never wakes.
+- Give each thread or background job that uses the clock a name of its own.
+- Poll with a deadline above zero, as in `receive 1m`. A loop of `receive 0s` keeps the time still.
+- If the clock seems stuck, run `pretend status` to see who is holding it.
+
+### Commands
+
+`PRETEND_CLOCK` is the socket's path. Make it absolute if your programs change folder. `run` and
+`spawn` set `PRETEND_NAME` and `PRETEND_AS`, which tell a command whom it speaks for, so pass both
+on together. WHEN is a length (`90s`, `1d12h`), a date (`2027-01-31`, at midnight UTC) or a time in
+RFC 3339. A day is 24 hours, and `1y` is 365 days, even in a leap year.
 
 | Command | What it does |
 |-|-|
 | `serve [--start TIME] [--stopped]` | Runs the daemon. The clock starts at the real time unless you give one. |
 | `run NAME PROGRAM…` | Runs a program as a participant, until it ends. |
 | `spawn NAME PROGRAM…` | Starts one in the background, and has the daemon note how it ends. |
-| `kill NAME` | Ends a spawned program with SIGKILL, and returns once it has gone. |
+| `kill NAME` | Ends a spawned program with SIGKILL, and returns once it has gone. Whatever it started carries on. |
 | `now` | Prints the time. |
 | `sleep WHEN` | Sleeps until then. |
-| `send NAME TEXT` | Sends one line, even one that looks like an option. A tester may send too, and is shown as `-`. |
-| `receive [WHEN]` | Waits for a message, until then at most, and prints `SENDER TEXT`. |
+| `send NAME TEXT` | Sends one line, even one that looks like an option. |
+| `receive [WHEN]` | Waits for a message, until then at most, and prints `SENDER TEXT`. A tester is shown as `-`. |
 | `wait NAME [WHEN]` | Waits for that name to go, until then at most, and prints its outcome. |
 | `announce NAME` | Holds the clock until a child of that name joins or is reported lost. |
 | `watch NAME PID` | Has the daemon report that child lost if the process ends before it joins. |
@@ -55,79 +83,64 @@ hours, and `1y` is 365 days, even in a leap year.
 | `resume` | Lets the clock run freely. |
 | `status [--json]` | Shows who holds the clock, with their pids and for how long, what the others wait for, and any unheard failures. |
 
-`step`, `settle` and `wait` take `--timeout 30s`, in real time, and then print the status if they
-give up. The exit code is 1 if the daemon refuses or can't be reached, 2 for a bad argument, 3 if
-`receive`, `wait`, `step` or `settle` runs out of time, and 4 if a program didn't end well (see
-below). `run` exits as its program does.
+A tester or a busy participant may `send`, `announce`, `spawn` and `kill`. Only a tester may `step`
+or `settle`. A tester's `wait` takes no WHEN, and neither holds nor moves the clock. `step`,
+`settle` and `wait` take `--timeout 30s`, in real time, and print the status if they give up.
 
-Each `stop`, `step` or `resume` replaces the one before. So **a `step` that another tester cuts
-short still succeeds,** and prints the time at which the clock came to rest.
+A script under `run` or `spawn` needs a `#!` line. A spawned program has no input, and shares its
+caller's output, so `$(pretend spawn …)` lasts as long as the program does.
 
-A participant is *busy*, and holds the clock, whenever it isn't in `sleep`, `receive` or `wait`. So
-a parent that waits for a sleeping child in any other way, as by the shell's `wait`, waits for ever.
-Use `pretend wait`. A thread or a background job that uses the clock needs a name of its own.
+Each `stop`, `step` or `resume` replaces the one before. So a `step` that another tester cuts short
+still succeeds, and prints the time at which the clock came to rest.
 
-Ties go in *rounds*. A round is all the waits that are due when it begins, and they end one at a
-time, in order of name. A wait for the present time, such as `sleep 0s` or `receive 0s`, goes in the
-next round, so a program that polls lets everyone else who's due have a turn. But the time moves
-only when no round is left, so a program that polls for something that only comes later keeps it
-still for ever. The cure is a deadline above zero, as in `receive 1m`.
+`run` exits as its program does. Otherwise a command that fails has one of these codes:
 
-## Children and failures
+| Exit code | What happened |
+|-|-|
+| 1 | The daemon refused, or couldn't be reached. |
+| 2 | An argument was bad. |
+| 3 | `receive`, `wait`, `step` or `settle` ran out of time. |
+| 4 | A program didn't end well. |
+| 101 | `receive` couldn't print its message, which is then lost. |
 
-A tester or a busy participant may `spawn`. The name holds the clock by the time that returns, and
-if `announce` would be refused, nothing starts. The program runs as under `run`, but with no input.
-It shares the caller's output, so `$(pretend spawn …)` lasts as long as the program does.
+### How programs end
 
-**A crash is noticed only under `spawn`.** A program that's under `run`, or that joined by itself,
-has simply `left`, however it ended. **A spawned program's failure after `leave` is never
-heard** either, since it has `left` by then. So don't call `leave` from a script's exit trap.
+`wait` prints one of these outcomes:
 
 | Outcome | When | `wait` exits with | Is it a failure? |
 |-|-|-|-|
 | `exited 0` | A spawned program succeeded. | 0 | no |
 | `exited CODE` | It didn't. The code is 126 or 127 if it couldn't start. | 4 | yes |
 | `killed SIGNAL` | A signal ended it, such as `killed 11`, and not `pretend kill`. | 4 | yes |
-| `unknown` | It ended, and its parent, `pretend-keeper`, couldn't say how. | 4 | yes |
+| `unknown` | It ended, and its keeper couldn't say how. | 4 | yes |
 | `lost` | An announced child was reported lost. | 4 | no |
 | `left` | The name went in any other way, as by `leave` or `kill`. | 0 | no |
 
-An outcome is remembered until its name is taken again, so a `wait` may come late, or twice. Beyond
-the latest 10,000 it may be forgotten, unless it's an unheard failure.
+Each spawned program has a *keeper*, a parent process that tells the daemon how it ended. The name
+in a keeper's command line is `pretend-keeper`, but `ps -o comm` shows `exe`.
 
-A participant's `wait` doesn't hold the clock, and no message ends it. It wakes at the very time
-that the name went, in the next round, or else at WHEN, and then prints nothing and exits with 3. A
-tester's neither holds nor moves the clock, takes no WHEN, and is answered as soon as the name goes.
+**A crash is noticed only under `spawn`.** Any other participant has simply `left`, however it
+ended. So has a spawned program that calls `leave`, so don't call that from a script's exit trap.
 
 A failure is *unheard* until some `wait` has been answered with it. Meanwhile its name can't be
-taken, and the status lists it. `step` and `settle` go as far as usual and print the time, but then
-print the status on standard error and exit with 4:
+taken. `step` and `settle` go as far as usual and print the time, but then print the status on
+standard error and exit with 4:
 
     pretend spawn coach sh -c 'pretend sleep 11d; kill -SEGV $$'
     pretend step 30d      # coach: failed at 2027-01-12T00:00:00.000Z, killed 11
     pretend wait coach    # killed 11
     pretend settle        # exits with 0 again
 
-To try an outage or clear up, a tester or a busy participant may `kill` a spawned program, whether
-that's busy or waiting. It has then `left`, so its name can be spawned again at once. Only that one
-process is signaled, and whatever it started carries on. If a script was in a command such as
-`pretend sleep`, that command fails with `the participant has left`.
+### Who wakes first
 
-Once a program under `run` or `spawn` has gone, a command that inherited its name acts as if nobody
-had that name, whoever has it now, even under a new daemon. So its `sleep` fails with `nobody has
-that name`, while `now` still works. That rests on a second variable, `PRETEND_AS`, so pass it on
-wherever you pass on `PRETEND_NAME`. **There's no such protection** if you drop it, set
-`PRETEND_NAME` by hand to someone else's name, or send a plain `as NAME`. Those speak for whoever
-has the name.
+Ties go in *rounds*. A round is all the waits that are due when it begins, and they end one at a
+time, in order of name. A wait for the present time, such as `sleep 0s`, goes in the next round, and
+so does a `wait` whose name has gone. The time moves only when no round is left.
 
-`kill` also succeeds if the name has already gone, and then signals nothing. A program that failed
-first has still failed, until a `wait` hears it. `kill` is refused for one's own name, for one
-that's neither present nor remembered, and for one that's present but wasn't spawned.
+## Using the socket
 
-## The protocol
-
-A program can use the socket itself. It sends a line and reads a line, and has to keep both
-directions open until the reply comes. Each process should open its own connection.
+A program can use the socket in place of the commands. It sends a line and reads a line, and has to
+keep both directions open until the reply comes. Each process should open its own connection.
 
 ```python
 import os, socket
@@ -144,17 +157,20 @@ ask("join scheduler")
 print(ask("sleep 1d"))  # such as: ok 2027-01-02T00:00:00.000Z
 ```
 
-A program under `run` or `spawn` has already joined. In place of the `join`, it sends this, which is
-refused with `error unknown_name` once that program has gone:
+A program under `run` or `spawn` has already joined, so it sends this in place of the `join`:
 
 ```python
 ask(f"as {os.environ['PRETEND_AS']}")  # such as: as mailer 5207716334960102811
 ```
 
-`PRETEND_AS` holds the name and a *stamp*, which is a random number from 0 to 2^63 − 1 that tells
-this holder of the name from any other.
+`PRETEND_AS` holds the name and a *stamp*, a random number from 0 to 2^63 − 1 that tells this holder
+of the name from any other. Once the program has gone, its stamp gets `error unknown_name`, even
+from a new daemon. So a command that it left running fails with `nobody has that name`, and can't
+act for the next holder. There's no such protection if you drop `PRETEND_AS`, set `PRETEND_NAME` by
+hand to someone else's name, or send a plain `as NAME`.
 
-The requests are the commands from `kill` to `status`, without options, and these:
+The requests are the commands from `kill` to `status`, without options, and the three below. The
+`spawn` command uses two more, `spawn` and `report`, which are for its own processes only.
 
 | Request | What it does |
 |-|-|
@@ -162,15 +178,13 @@ The requests are the commands from `kill` to `status`, without options, and thes
 | `as NAME [STAMP]` | Speaks for whoever has that name. With a stamp, it has to be the one that took the name with that stamp. |
 | `detach` | Lets the participant outlast this connection, until its process ends. |
 
-The `spawn` command uses two more, `spawn` and `report`, which are for its own processes only.
-
 | Reply | When |
 |-|-|
 | `ok NOW` | The request is done. After `receive` or `wait`, the deadline came first. |
-| `message NOW SENDER TEXT` | After `receive`. |
-| `ended NOW OUTCOME` | After `wait`. |
-| `failed NOW COUNT` | After `step` or `settle`, in place of `ok`, if that many failures are unheard. |
-| `status NOW JSON` | After `status`. If there's no room for all of it, the reply is `error full`. |
+| `message NOW SENDER TEXT` | A `receive` got a message. |
+| `ended NOW OUTCOME` | A `wait`'s name has gone. |
+| `failed NOW COUNT` | A `step` or a `settle` is done, but that many failures are unheard. |
+| `status NOW JSON` | The request was `status`, and there was room for all of it. |
 | `error CODE EXPLANATION` | Nothing was done. src/refusal.stet lists the codes. |
 
 In the status's JSON, a participant in `wait` has `"state":"waiting"` and `"for":"NAME"`. If any
@@ -178,11 +192,20 @@ failures are unheard, `failures` lists them by name, each with its `name`, `at` 
 
 ## Limits
 
-A message is handed over once at most, since readers don't confirm. So it's lost if its `receive`
-dies while the reply is on its way, or can't print it. In the same way, a failure counts as heard
-even if its `wait` dies just then, or is cut off. Another `wait` still prints the outcome.
+- A name has 1 to 200 ASCII letters, digits, dots, dashes or underscores, and no dash first.
+- A request has at most 65,536 bytes.
+- Times are in UTC, in the years 0 to 9999. Anything finer than a microsecond is dropped.
+- An outcome is remembered until its name is taken again, so a `wait` may come late, or twice.
+  Beyond the latest 10,000 it may be forgotten, unless it's an unheard failure.
+- A message is handed over once at most, and readers don't confirm. So it's lost, with nothing
+  logged, if its `receive` dies while the reply is on its way. In the same way, a failure counts as
+  heard even if its `wait` dies or is cut off just then.
+- "Once at most" has a gap that nothing rules out, though it's never been seen. If a connection is
+  stopped for want of memory just after its message was written, that message could be read twice.
 
-There's no fixed limit on names, but the daemon's hard limit on descriptors sets two:
+### Descriptors
+
+There's no fixed limit on the number of names, but the daemon's hard limit on descriptors sets two:
 
 | Hard limit (`ulimit -Hn`) | Connections | Connections and watched processes together |
 |-|-|-|
@@ -195,21 +218,22 @@ one while it waits or runs a command. So 448 participants fit under 1,024, or on
 tester who's connected. The daemon also watches each process that has joined, and each child that
 `watch` names. Those 448, each in its own process, leave room for about 115 watched children.
 
-- Past the limit on connections, a new one is told `error full` and closed. A command prints
-  `the daemon is short of memory or descriptors`, and exits with 1. Nobody is dropped to make room.
-  A spawned program's keeper needs a connection to say how it ended, and gives up after 5 s.
+- Past the limit on connections, a new one is told `error full` and closed, and a command prints
+  `the daemon is short of memory or descriptors`. Nobody is dropped to make room. A keeper needs a
+  connection to say how its program ended, and gives up after 5 s.
 - When watched processes use up the rest, the daemon logs `can't watch process PID yet`, and may
   notice an end late. `run`, `spawn` and `watch` fail with `the daemon can't see that process`,
-  `kill` fails with `the daemon can't signal that process`, and a new connection may have to wait
-  until a descriptor is free.
+  `kill` fails with `the daemon can't signal that process`, and a new connection may have to wait.
 
 To allow more, raise the hard limit before you start the daemon, to twice the participants, plus the
 watched children, plus 128. That takes `ulimit -Hn 4096` as root, `nofile` in limits.conf,
 `LimitNOFILE=` in systemd or `--ulimit nofile=` in Docker. The daemon raises its own soft limit.
 
+### Memory
+
 The daemon's memory limit is the machine's or the container's, unless you set one as in
 `STET_MEMORY=64M`. It allows a connection for each 40 KB, and a watched process for each 10 KB,
-which is about 1,600 and 6,500 in 64 MB. Past those, and as memory fills, it refuses as `full`:
+which is about 1,600 and 6,500 in 64 MB. Past those, and as memory fills, it answers `error full`:
 
 | Share of the limit in use | What's refused |
 |-|-|
@@ -224,9 +248,9 @@ inboxes need room to grow. So 64 MB holds 120,000 to 150,000 short names, or abo
 largest messages. Those who are connected are never refused a `sleep`, `wait`, `receive`, `leave`,
 `kill` or `lost` for want of memory.
 
-Reading messages, hearing failures and names going all make room. An inbox or a table gives back its
-spare slots whenever half of what it held has gone. The daemon does keep about 8 KB for each
-connection and 2 KB for each watched process that it ever had at once, and uses that for later ones.
+Room comes back as messages are read, failures are heard and names go. An inbox or a table shrinks
+whenever half of what it held has gone. The daemon does keep about 8 KB for each connection and 2 KB
+for each watched process that it ever had at once, and uses that for later ones.
 
 If many clients stop partway through long requests, or don't read their replies, memory can still
 run out. The daemon then closes some connections, but their participants stay. A message that it
@@ -234,87 +258,81 @@ hadn't finished writing goes back to the front of its inbox, so ignore a reply w
 
 ## What's proved
 
-The proofs cover the hub, src/hub.stet, and the timeline and the waits inside it. The hub takes each
-request, hang-up, process exit and unwritten message, and says which replies to send. The rules
-below hold for any order of those, with two gaps:
+The proofs cover the part of the daemon that makes the decisions, which is src/hub.stet and the code
+that it calls. That part is told of each request, hang-up and ended process, and says how the clock
+moves and which replies to send. These rules are proved for any order of those events.
 
-- The hub takes the word of a plain `as NAME` for which participant it speaks for. So a process that
-  sends one can sleep or receive for a program that's still working, and the time may then move.
-- When memory is short, the daemon may refuse a valid request as `full` before the hub sees it.
+**The clock**
 
-These are proved:
+- The time never goes backward, and never passes a stop. Only `stop`, `step` and `resume` change a
+  stop, and a valid one takes effect.
+- The time stands still while a participant is busy, while an announced child has yet to join or be
+  reported lost, and while the daemon waits to learn how a spawned program ended.
+- If everyone is waiting, the next sleeper wakes, unless a stop comes first. A plain `step` goes to
+  the next wake-up, if there is one, and stops there.
+- `step` and `settle` are answered as soon as nobody holds the clock and it can go no further. They
+  succeed exactly if no failure is unheard.
 
-- The time never goes backward. It stands still while a participant is busy, until that one sleeps,
-  waits or goes, and while a child is announced, until it joins or is reported lost. Asking to wait
-  until a time that has passed doesn't free the clock.
+**Waiting and messages**
+
 - A busy participant's `sleep`, `receive` or `wait` is accepted, unless its time has passed or is
   after the year 9999, or the `wait` is for itself or for a name that's neither present nor
-  remembered. Each waiting participant has a connection that's owed a reply.
-- A wait ends at exactly its time, and the connection that began it is told that time. It ends
-  sooner only if a `receive` gets a message, the name that a `wait` is for goes, that connection
-  closes, or the participant is killed or goes.
-- A participant in `wait` wakes at the very time that the name went, and is told an outcome. If the
-  name had already gone, it wakes with no time passing. If its deadline comes first, it's told no
-  outcome. No tester is left waiting for a name that has gone.
-- Once the hub hears that a spawned program has ended, the time stands still until its keeper, the
-  `pretend-keeper` process, reports how or ends too. Nobody can speak for the name meanwhile. With
-  no report, the outcome is `unknown`, unless a `kill` had signaled the program.
-- A valid `kill` of a name that has gone is answered at once. If the name is present, and the
-  signal isn't refused by the system, the `kill` is answered when the name goes and no sooner. The
-  time stands still meanwhile, and nobody can speak for the program.
-- Any failure that a keeper reports counts as one, except a SIGKILL after a `kill` signaled that
-  program. It's only tested that a death by `kill` is no failure.
-- A failure is unheard until a `wait` is answered with that outcome, and its name can't be taken
-  meanwhile.
-- Ties wake one at a time, in rounds, and by name within each. A round begins only when nobody holds
-  the clock and none of the last one's waits is left, and has exactly the waits that are due then.
-  No wait joins it later, and none loses its place until it ends. So nobody who's due is passed over
-  for a wait that began after their round did.
+  remembered.
+- Each of those ends at exactly its time. It ends sooner only if a `receive` gets a message, a
+  `wait`'s name goes, its connection closes, or the participant is killed or goes.
+- A participant in `wait` is told an outcome at the very time that the name went, or with no time
+  passing if it had already gone. If its deadline comes first, it's told none. No tester is left
+  waiting for a name that has gone.
+- Ties wake in rounds, as described above. A round begins only when the last one is over and nobody
+  holds the clock.
 - A message from a tester or a busy participant, to anyone who's joined or announced, goes at once
-  to a connection that's waiting for it, or else to the back of the inbox. `receive` takes the
-  oldest. One that the daemon hands back, because it couldn't write it, is the next that its reader
-  gets. Nothing else adds or drops one, until its recipient leaves or is lost.
-- A valid `join`, `announce`, `spawn`, `leave`, `lost`, `stop`, `step` or `resume` takes effect.
-- The clock never passes a stop, and only `stop`, `step` and `resume` change one.
-- The clock never stalls: if everyone is waiting, the next sleeper wakes, unless a stop comes first.
-  A plain `step` goes to the next wake-up, if there is one, and stops there.
-- `step` and `settle` are told the time as soon as nobody holds the clock and it can go no further.
-  The reply is `ok` if no failure is unheard, and otherwise `failed`, with their number.
+  to a `receive` that's waiting, or else to the back of the inbox. `receive` takes the oldest, and
+  one that the daemon puts back is the next. Nothing else adds or drops one until its reader goes.
+
+**Coming and going**
+
+- A valid `join`, `announce`, `spawn`, `leave` or `lost` takes effect.
+- A participant leaves when the daemon hears that its process ended, or that it closed the
+  connection that joined without a `detach`. A spawned one first waits for its keeper, and nobody
+  can speak for it meanwhile. A connection that the daemon itself closes makes nobody leave.
+- Any failure that a keeper reports counts as one, except a SIGKILL after a `kill`. With neither a
+  report nor a `kill`, the outcome is `unknown`. A failure stays unheard, and keeps its name from
+  others, until a `wait` is answered with that outcome.
+- A valid `kill` is answered once its name has gone, and no sooner, unless the system refuses the
+  signal. Its signal is SIGKILL, and goes only to the process that's on record for that spawned
+  name. A `kill` that's refused signals nothing, and nor does one of a program that's known to have
+  ended. The daemon has no code to send any other signal, but the proofs don't rule that out.
+
+**Connections**
+
 - Each request gets exactly one reply, or is still owed it, until its connection closes. This
   assumes that a connection's next request isn't taken until then.
-- A connection can't swap its participant. It *owns* one only after a valid `join`.
-- An `as` with a stamp speaks only for a participant that gave that stamp when it took its name. It's
-  only tested that `run` and `spawn` draw a new stamp each time, and that commands send it.
-- A participant leaves when the hub hears that its owner hung up or its process ended, though a
-  spawned one first waits for its keeper. Each has an owner or a process to watch, unless the daemon
-  itself had to close the owner's connection.
-- A connection that the daemon closes makes nobody leave, and whoever held the clock still does.
-- The hub, the timeline and the waits never panic, short of running out of memory.
+- A connection can't swap its participant for another. An `as` with a stamp speaks only for a
+  participant that gave that stamp when it took its name.
+- This part of the daemon never panics, short of running out of memory.
 
-Outside the hub, it's proved that `kill`'s signal is SIGKILL, and is sent only for a valid `kill`.
-It goes to the process that the hub has for that spawned name, and never once the hub has heard that
-this ended. A `kill` whose signal was sent isn't refused. The daemon has no code to send any other
-signal, but the proofs don't rule that out.
+The proofs have two gaps. The daemon believes a plain `as NAME`, so a process that sends one can
+sleep for a program that's still working, and the time may then move. And when memory is short, even
+a valid request may be refused as `full`.
 
-The proofs stop there. These are only tested:
+## What's only tested
 
-| What | How |
+| What | Where |
 |-|-|
-| Which refusal a bad request gets, that `as` and `detach` are accepted, `now`, `status` and the log | src/hub.tests compares every kind of request, and the whole status, with a plain model. |
-| That the order of waking doesn't depend on which busy program asked first | src/timeline.tests plays drawn programs in two orders. |
-| Nor on whether a `wait` came just before or just after its name went | src/hub.tests does the same with waits and leaves. |
-| That a tester's `wait` is accepted, and lasts until the name goes | The model in src/hub.tests, and src/daemon.tests. |
-| That a `wait` is told the right outcome, that this frees a failure's name, and how long outcomes are remembered | The model in src/hub.tests, src/outcomes.tests, and test/memory_outcomes.py with the memory full. |
-| Starting a spawned program, learning how it ended, and that no `step` overtakes its death | test/spawn.py, with real programs and keepers that are stopped or killed. |
-| That a command acts as if nobody had the name that it inherited, once that program has gone | test/inherited_names.py, which tries each way to go with each kind of successor. |
-| That a killed program is dead when `kill` returns, and that it has `left`, so its name is free | test/kill.py, with real programs, slow keepers and kills that race, and the model in src/hub.tests. |
-| Reading requests one at a time, writing each reply to its socket, noticing hang-ups and who caused them, and the commands | src/protocol.tests, and the whole program on a simulated machine in src/daemon.tests and src/main.tests. |
-| Finding a process and noticing its end, `run`, and a shutdown's races | src/processes.tests on a fake machine, and scripts in test/ with real processes. |
-| That the hub hears of a killed wait before whatever came after it, and that a shutdown ends no wait | test/overtaking.py, which tries each way to kill with each thing that may come next. |
-| That a `status` is whole or refused as `full`, and harms nobody either way | test/memory_status.py, with 64 MB filled in many ways. |
-| That a shortage of memory loses no message, keeps nobody whose process has ended, and is refused as `full` | test/memory_refusals.py, and test/memory_nothing_lost.py with drawn loads and limits. Those seldom get a reader cut off, so src/daemon.tests checks which messages are handed back. |
-| That the room comes back | test/memory_given_back.py, with drawn ways to fill the daemon and empty it. |
-| The demo, a thousand participants, the largest messages, and running short of descriptors or memory | Scripts in test/. |
+| Each bad request gets the right refusal. `as`, `detach` and a tester's `wait` are accepted, and `now`, `status` and the log are right. | src/hub.tests, against a plain model |
+| The order of waking doesn't depend on which busy program asked first, or on whether a `wait` came just before or just after its name went. | src/timeline.tests, src/hub.tests |
+| A tester's `wait` lasts until its name goes. A `wait` is told the right outcome, which frees a failure's name, and outcomes are remembered for long enough. | src/hub.tests, src/outcomes.tests, test/memory_outcomes.py |
+| Requests are read one at a time, replies reach their sockets, hang-ups are noticed, and the commands do as described. | src/protocol.tests, src/daemon.tests, src/main.tests |
+| The daemon finds the right process, and notices its end. | src/processes.tests, test/processes.py |
+| `run` and `spawn` start their programs, and a keeper reports how its program ended. | test/run.sh, test/spawn.py |
+| Each program gets a new stamp, and its commands send it. | test/inherited_names.py |
+| A killed program is dead when `kill` returns, and has `left`, which is no failure. | test/kill.py, src/hub.tests |
+| A later request doesn't overtake a killed wait or a death, and a shutdown wakes nobody. | test/overtaking.py, test/spawn.py |
+| What doesn't fit is refused, and a status is whole or else refused. | test/descriptors.py, test/memory_refusals.py, test/memory_status.py |
+| A shortage of memory loses no message and hides no exit, and the room comes back. Real readers are seldom cut off, so a unit test checks which messages are put back. | test/memory_nothing_lost.py, test/memory_given_back.py, src/daemon.tests |
+| The first example, the Python program and the demo work, as do a thousand participants and the largest messages. | test/readme.py, test/demo.sh, test/load.py |
 
-A peer in another PID namespace has been tried only on the fake machine. One check is left to run
-time in the daemon's shared state: that its 64-bit count of connections doesn't overflow.
+A peer in another PID namespace has been tried only on a fake machine. The daemon checks as it runs
+that its count of connections and its sums of memory don't overflow.
+
+To check all of this, run `stet prove --thorough` and `stet test --thorough --scripts`.

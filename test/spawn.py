@@ -108,6 +108,14 @@ def a_slow_keeper_holds_the_clock(then, outcome):
 
 
 @case()
+def a_keeper_has_its_name_only_in_its_command_line():
+    spawn("kid", "exec sleep 100")
+    keeper = pathlib.Path(f"/proc/{parent_of(entry('kid')['pid'])}")
+    names = (keeper / "cmdline").read_text().split("\0")[0], (keeper / "comm").read_text().strip()
+    assert pretend("kill", "kid") == (0, "") and names == ("pretend-keeper", "exe")
+
+
+@case()
 def a_program_outlives_its_keeper():
     spawn("kid", "pretend sleep 2d; pretend now")
     kill(parent_of(entry("kid")["pid"]))
