@@ -4,7 +4,7 @@ import tasks
 import server/listener
 import ./findings { Findings }
 import ./hub { ClientId, Closer, Effect, Hub, is_killing }
-import ./processes { OsProcess, SignalResult }
+import ./processes { OsProcess }
 import ./protocol { Reply, Request }
 import ./refusal { Refusal }
 import ./room { Room }

@@ -49,12 +49,11 @@ fn State.submit(edit self, client: ClientId, request: Request, findings: Finding
   claim if ProcessControl.signal_exact returned :done { is_killing(@hub, client) }
 
   // Nothing may come between the signal and the hub's hearing of it, so it's sent from here.
-  signal: SignalResult? = match request {
-    :kill(name) if @hub.victim(client, name) is some(victim) => processes.kill(victim)
-    else => none
+  if request is :kill(name) and @hub.victim(client, name) is some(victim) {
+    @apply(@hub.submit(client, request, Findings { signal: processes.kill(victim) }))
+  } else {
+    @apply(@hub.submit(client, request, findings))
   }
-
-  @apply(@hub.submit(client, request, Findings { ..findings, signal }))
 }
 
 // If the daemon cut the connection off before its message was written, that goes back in the inbox.
