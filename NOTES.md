@@ -28,8 +28,9 @@ None.
 ### Waits and messages
 - If the command or connection that a participant waits on is killed, or its `--timeout` runs out, the participant is busy again.
 - Nothing joins a round that has begun, however its time is written. That includes a newcomer's wait, and one that's asked for again after it was killed.
-- A deadline on `receive` or `wait` ties with sleeps. A message that's sent before a `receive`'s turn ends it at once, whichever round it's in.
+- A deadline on `receive` or `wait` ties with sleeps, and the command prints nothing if it comes first. A message that's sent before a `receive`'s turn ends it at once, whichever round it's in.
 - A `wait` whose deadline is in the present round keeps its place when the name goes. Whoever's turn comes after the name went gets that outcome, even if the name has been taken again.
+- The status shows the deadline that a `wait` asked for, even once its name has gone.
 - A message is delivered once it's in its recipient's inbox, so the clock may jump while a sleeper has unread mail.
 - A message to a name that's neither joined nor announced is refused. Messages that are unread when their recipient goes are dropped, and the daemon logs how many.
 - A message that was cut off goes back to the front of its inbox even if the participant has read on through another connection.
