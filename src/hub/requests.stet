@@ -8,7 +8,7 @@ pub fn Hub.submit(
   request: Request,
   findings: Findings,
 ) -> List<Effect> {
-  // request_rules.stet spells these out.
+  // These are spelled out in request_rules.stet, or in terms.stet if other events share them.
   claim owes_one_reply(old self, self, result, client)
   claim keeps_holders(old self, self, result, client, request, findings)
   claim admits_newcomer(old self, self, result, client, request, findings)
